@@ -1,0 +1,14 @@
+# Notes
+
+## Open questions about the spec
+1. **Should a cycle of new objects that nothing else refers to be freed?** Its members are unreachable, so they could be said to "die within their period". But counting every write never brings them to zero, and the counts have to equal those. We keep the counts equal: such a cycle is counted and kept, like any other cycle. Freeing it would save memory, but what survives would then depend on where the periods end.
+2. **What about a new object whose holder is an older object that dies in the same period?** The holder isn't known to be dead until the decreases are applied, and all increases have to come first. So that new object is counted, and then freed by the same settling. It's the one case in which a new object that dies in its period is counted.
+
+## Rules that must always hold
+1. An object is logged at most once per period, however many tasks write to it.
+2. After settling, counts equal those that counting every write would give.
+3. Moving a reference never kills its target. Nothing that a task can reach is ever freed.
+4. Whatever has fallen to zero is freed by the end of that settling, along with all that only it held.
+5. A new object that dies within its period costs no logging and no counting (but see question 2).
+6. A reference to a freed object is refused, and never finds the object that took its place. A refused call changes nothing.
+7. The statistics are exact: the work avoided is what counting every write would have done, less what was done.
