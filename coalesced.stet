@@ -1,8 +1,14 @@
 // A heap with coalesced reference counting.
+//
+// Tasks write references freely, and no write touches a count. The first time that an object
+// changes in a period, its old fields are logged. `settle` ends the period: it compares old and
+// current fields, applies the differences to the counts, and frees what has fallen to zero. Nothing
+// is freed at any other time. As with any reference counting, cycles aren't collected.
 
 pub module
 
 import ./blocks { Address, Blocks, nowhere }
+import ./period { Period }
 import ./roots { Roots }
 
 pub type Task = roots.Task
@@ -34,10 +40,11 @@ pub type CountedHeap<T: Owned> {
   blocks: Blocks,
   values: List<T?>,  // This is indexed by a block's slot.
   roots: Roots,
+  period: Period,
 }
 
 pub fn CountedHeap.new() -> CountedHeap<T> {
-  CountedHeap { blocks: Blocks.new(), values: [], roots: Roots.new() }
+  CountedHeap { blocks: Blocks.new(), values: [], roots: Roots.new(), period: Period.new() }
 }
 
 // Tasks
@@ -64,9 +71,10 @@ pub fn CountedHeap.set_root(edit self, task: Task, index: Int, target: Ref?) fai
 
 // Objects
 
-// Makes an object whose fields are all empty.
+// Makes an object whose fields are all empty. It's freed at the end of this period, unless a root
+// or a field holds it by then.
 pub fn CountedHeap.allocate(edit self, take value: T, field_count: Size) -> Ref fails Refusal {
-  block = @blocks.allocate(field_count, 0) else fail :full
+  block = @period.allocate(edit @blocks, field_count) else fail :full
   slot = @blocks.slot(block)
   if slot < @values.size { @values[slot] = value } else { @values.push(value) }
   Ref { address: block, stamp: @blocks.stamp(block) }
@@ -97,7 +105,19 @@ pub fn CountedHeap.write(edit self, task: Task, object: Ref, field: Int, target:
   @check_task(task)
   @check_field(object, field)
   address = @address_of(target)
-  @blocks.field(object.address, field) = address
+  @period.write(edit @blocks, object.address, field, address)
+}
+
+// Counts
+
+// Ends the period. Afterward, each object's count is the number of roots and fields that refer to
+// it, and the objects with none are gone.
+pub fn CountedHeap.settle(edit self) { @period.settle(edit @blocks, edit @roots, edit @values) }
+
+// The object's count at the last settling, which is 0 if it's newer than that. It's none if the
+// object has been freed.
+pub fn CountedHeap.count(self, object: Ref) -> Int? {
+  if @has(object) { Int(@blocks.count(object.address)) } else { none }
 }
 
 // Checks and conversions

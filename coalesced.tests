@@ -57,3 +57,84 @@ test "another heap's Ref can't point into the middle of an object" {
   _ = other.allocate(1, 0)
   for _ in 0..10 { expect not heap.has(other.allocate(1, 1)) }
 }
+
+// A settled heap in which a task's two roots hold `left` and `right`, and left's first field holds
+// `leaf`.
+type Scene { heap: CountedHeap<Text>, task: Task, left: Ref, right: Ref, leaf: Ref }
+
+fn scene() -> Scene {
+  var heap = CountedHeap<Text>.new()
+  task = heap.start_task(2)
+  left = heap.allocate("left", 2)
+  right = heap.allocate("right", 2)
+  leaf = heap.allocate("leaf", 0)
+  heap.set_root(task, 0, left)
+  heap.set_root(task, 1, right)
+  heap.write(task, left, 0, leaf)
+  _ = heap.settle()
+  Scene { heap, task, left, right, leaf }
+}
+
+test "counts only change when a period is settled" {
+  var s = scene()
+  s.heap.write(s.task, s.left, 1, s.leaf)
+  s.heap.write(s.task, s.right, 0, s.leaf)
+  expect s.heap.count(s.leaf) == 1
+  _ = s.heap.settle()
+  expect s.heap.count(s.leaf) == 3 and s.heap.count(s.left) == 1
+}
+
+test "moving the only reference doesn't kill its target, whichever write comes first" {
+  var s = scene()
+  clears_first = each(true, false)
+  if clears_first { s.heap.write(s.task, s.left, 0, none) }
+  s.heap.write(s.task, s.right, 1, s.leaf)
+  if not clears_first { s.heap.write(s.task, s.left, 0, none) }
+  _ = s.heap.settle()
+  expect s.heap.count(s.leaf) == 1 and s.heap.value(s.leaf) == "leaf"
+}
+
+test "a reference can move from a dying object into a new one" {
+  var s = scene()
+  holder = s.heap.allocate("holder", 1)
+  s.heap.set_root(s.task, 0, holder)
+  s.heap.write(s.task, holder, 0, s.leaf)
+  _ = s.heap.settle()
+  expect not s.heap.has(s.left) and s.heap.count(s.leaf) == 1
+}
+
+test "freeing an object frees what only it held, by its current fields" {
+  var s = scene()
+  extra = s.heap.allocate("extra", 0)
+  s.heap.write(s.task, s.left, 0, extra)
+  s.heap.write(s.task, s.left, 1, s.right)
+  s.heap.set_root(s.task, 0, none)
+  _ = s.heap.settle()
+  expect [s.left, s.leaf, extra].all(object => not s.heap.has(object))
+  expect s.heap.count(s.right) == 1
+  expect s.heap.values.filter_map(value => value) == ["right"]
+}
+
+test "a task can hand an object to another as it ends" {
+  var s = scene()
+  s.heap.end_task(s.task)
+  heir = s.heap.start_task(each(1, 2, 3))
+  s.heap.set_root(heir, 0, s.leaf)
+  _ = s.heap.settle()
+  expect s.heap.count(s.leaf) == 1 and not s.heap.has(s.left) and not s.heap.has(s.right)
+}
+
+test "a freed object isn't mistaken for the one that takes its place" {
+  var s = scene()
+  s.heap.set_root(s.task, 1, none)
+  _ = s.heap.settle()
+  next = s.heap.allocate("next", 2)
+  expect next.address == s.right.address
+
+  expect s.heap.value(s.right) is none and s.heap.count(s.right) is none
+  expect s.heap.field_count(s.right) is none
+  expect s.heap.read(s.right, 0) fails :freed
+  expect s.heap.write(s.task, s.right, 0, none) fails :freed
+  expect s.heap.write(s.task, s.left, 0, s.right) fails :freed
+  expect s.heap.set_root(s.task, 0, s.right) fails :freed
+}
