@@ -107,7 +107,9 @@ pub fn Blocks.has_flag(self, block: Address, flags: u8) -> Bool {
 
 pub fn Blocks.set_flags(edit self, block: Address, flags: u8) { @words[block] |= u32(flags) }
 
-pub fn Blocks.clear_flags(edit self, block: Address) { @words[block] &= ~flag_bits }
+pub fn Blocks.clear_flags(edit self, block: Address, flags: u8 = 0xff) {
+  @words[block] &= ~u32(flags)
+}
 
 // Blocks are numbered from 0 in the order that they were made, and keep their numbers when they're
 // reused. The heap stores each object's value under that number.

@@ -138,3 +138,27 @@ test "a freed object isn't mistaken for the one that takes its place" {
   expect s.heap.write(s.task, s.left, 0, s.right) fails :freed
   expect s.heap.set_root(s.task, 0, s.right) fails :freed
 }
+
+test "a new cycle is kept with what it holds, as counting every write would keep it" {
+  var s = scene()
+  length = each(1, 2, 3)
+  ring = List.filled_by(length, _ => s.heap.allocate("ring", 2))
+  for i, member in ring { s.heap.write(s.task, member, 0, ring[(i + 1) % length]) }
+  s.heap.write(s.task, ring[0], 1, s.leaf)
+  above = s.heap.allocate("above", 1)
+  s.heap.write(s.task, above, 0, ring[0])
+  _ = s.heap.settle()
+  expect ring.all(member => s.heap.count(member) == 1)
+  expect s.heap.count(s.leaf) == 2 and not s.heap.has(above)
+}
+
+test "a new cycle that's broken in time is freed" {
+  var s = scene()
+  first = s.heap.allocate("first", 1)
+  second = s.heap.allocate("second", 1)
+  s.heap.write(s.task, first, 0, second)
+  s.heap.write(s.task, second, 0, first)
+  s.heap.write(s.task, first, 0, s.leaf)
+  _ = s.heap.settle()
+  expect not s.heap.has(first) and not s.heap.has(second) and s.heap.count(s.leaf) == 1
+}

@@ -3,6 +3,7 @@
 // Counts always describe the heap as it was at the last settling. Writes leave them alone.
 
 import ./blocks { Address, Blocks, nowhere }
+import ./cycles { CycleFinder }
 import ./flags { is_logged, is_new }
 import ./roots { Roots }
 
@@ -10,6 +11,7 @@ import ./roots { Roots }
 pub type Period {
   log: List<u32> = [],  // Each entry is an object's address, and then its old fields.
   born: List<Address> = [],
+  cycles: CycleFinder = CycleFinder.new(),
 
   // These two are only used while settling.
   to_scan: List<Address> = [],  // New objects that survive, and whose fields aren't counted yet.
@@ -34,7 +36,14 @@ pub inline fn Period.write(
   target: Address,
 ) {
   if blocks.field(object, field) == target { return }
-  if not blocks.has_flag(object, is_new | is_logged) { @save_fields(edit blocks, object) }
+  if blocks.has_flag(object, is_new) {
+    if target != nowhere and blocks.has_flag(target, is_new) {
+      @cycles.note_link(edit blocks, object, target)
+    }
+  } else if not blocks.has_flag(object, is_logged) {
+    @save_fields(edit blocks, object)
+  }
+
   blocks.field(object, field) = target
 }
 
@@ -56,6 +65,7 @@ pub fn Period.settle<T: Owned>(
   roots.drain_changes((before, now) => @replace_reference(edit blocks, before, now))
   @compare_logged(edit blocks)
   @count_survivors(edit blocks)
+  @count_new_cycles(edit blocks)
 
   @free_uncounted(edit blocks, edit values)
   @apply_decreases(edit blocks, edit values)
@@ -102,6 +112,14 @@ fn Period.count_survivors(edit self, edit blocks: Blocks) {
       if target != nowhere { @increase(edit blocks, target) }
     }
   }
+}
+
+fn Period.count_new_cycles(edit self, edit blocks: Blocks) {
+  for object in @cycles.drain(edit blocks) {
+    if blocks.has_flag(object, is_new) { @mark_survivor(edit blocks, object) }
+  }
+
+  @count_survivors(edit blocks)
 }
 
 // An object that's still new got no increase and gave none, so its fields needn't even be read.
