@@ -1,0 +1,89 @@
+import random
+import ./pair { Pair, root_count }
+
+// A number picks among the tasks, objects or fields that there are at the time.
+type Step =
+  | allocate(u8)
+  | write(u8, u8, u8, u8?)
+  | set_root(u8, u8, u8?)
+  | replace_task(u8)
+  | settle
+
+const field_counts = [2, 1, 0, 3, 2, 1, 17, 20]
+
+fn pick(items: [Int], number: u8?) -> Int? {
+  if items.is_empty() { none } else { items[items.size - 1 - Int(try number) % items.size] }
+}
+
+fn run(steps: [Step]) {
+  var pair = Pair {}
+  var running = List.filled_by(3, _ => pair.start_task())
+  for step in steps {
+    alive = pair.alive()
+    match step {
+      :allocate(size) => _ = pair.allocate(field_counts[size % 8])
+      :write(task, holder, field, target) => {
+        object = pick(alive, holder) else continue
+        size = pair.plain.objects[object].fields.size
+        if size > 0 {
+          pair.write(running[task % 3], object, Int(field) % size, pick(alive, target))
+        }
+      }
+      :set_root(task, index, target) =>
+        pair.set_root(running[task % 3], index % root_count, pick(alive, target))
+      :replace_task(task) => {
+        pair.end_task(running[task % 3])
+        running[task % 3] = pair.start_task()
+      }
+      :settle => pair.settle()
+    }
+  }
+
+  pair.settle()
+  for task in running { pair.end_task(task) }
+  pair.settle()
+}
+
+test "it agrees with counting every write" (steps: List<Step>) { run(steps) }
+
+// Generated lists are short, so this adds long runs with dense graphs. `reach` sets how far back
+// among the objects a step looks, and `period` how many steps a period has on average.
+test "it agrees with counting every write over long runs" (seed: u64) {
+  var rng = random.new(seed)
+  reach = rng.between(2, 40)
+  period = rng.between(3, 80)
+  run(List.filled_by(300, _ => {
+    task = u8(rng.below(3))
+    target: u8? = if rng.chance(0.25) { none } else { u8(rng.below(reach)) }
+    if rng.below(period) == 0 { return Step.settle }
+    match rng.below(20) {
+      0..=4 => Step.allocate(u8(rng.below(8)))
+      5..=15 => Step.write(task, u8(rng.below(reach)), u8(rng.below(20)), target)
+      16..=18 => Step.set_root(task, u8(rng.below(root_count)), target)
+      else => Step.replace_task(task)
+    }
+  }))
+}
+
+// Three objects with two fields each make 4^6 graphs. Each is built in one period, and then shifted
+// by one field in the next.
+test "it agrees with counting every write on every graph of three objects" {
+  is_rooted = each(false, true)
+  for graph in 0..4096 {
+    var pair = Pair {}
+    task = pair.start_task()
+    for _ in 0..3 { _ = pair.allocate(2) }
+    if is_rooted { pair.set_root(task, 0, 0) }
+    for shift in 0..2 {
+      alive = pair.alive()
+      for link in 0..6 {
+        target = (graph >> (2 * ((link + shift) % 6))) & 3
+        if alive.has(link / 2) {
+          pair.write(task, link / 2, link % 2, if alive.has(target) { target } else { none })
+        }
+      }
+
+      pair.settle()
+    }
+  }
+}
