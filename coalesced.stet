@@ -10,8 +10,11 @@ pub module
 import ./blocks { Address, Blocks, nowhere }
 import ./period { Period }
 import ./roots { Roots }
+import ./stats
 
 pub type Task = roots.Task
+pub type Stats = stats.Stats
+pub type TaskStats = stats.TaskStats
 
 // Refers to an object. Holding a Ref doesn't keep its object alive: only roots and fields do. Once
 // the object is freed, its Ref is refused, even after its memory has been reused. Nothing ties a
@@ -41,6 +44,7 @@ pub type CountedHeap<T: Owned> {
   values: List<T?>,  // This is indexed by a block's slot.
   roots: Roots,
   period: Period,
+  pub readonly totals: Stats = Stats {},  // The sum of all the periods that have been settled.
 }
 
 pub fn CountedHeap.new() -> CountedHeap<T> {
@@ -66,7 +70,15 @@ pub fn CountedHeap.root(self, task: Task, index: Int) -> Ref? fails Refusal {
 
 pub fn CountedHeap.set_root(edit self, task: Task, index: Int, target: Ref?) fails Refusal {
   @check_root(task, index)
-  @roots.set(task, index, @address_of(target))
+  address = @address_of(target)
+  @period.note_write(@roots.of(task)[index], address)
+  @roots.set(task, index, address)
+  @roots.stats(task).writes += 1
+}
+
+pub fn CountedHeap.task_stats(self, task: Task) -> TaskStats fails Refusal {
+  @check_task(task)
+  @roots.stats(task)
 }
 
 // Objects
@@ -105,14 +117,21 @@ pub fn CountedHeap.write(edit self, task: Task, object: Ref, field: Int, target:
   @check_task(task)
   @check_field(object, field)
   address = @address_of(target)
-  @period.write(edit @blocks, object.address, field, address)
+  did_log = @period.write(edit @blocks, object.address, field, address)
+  edit share = @roots.stats(task)
+  share.writes += 1
+  if did_log { share.objects_logged += 1 }
 }
 
 // Counts
 
-// Ends the period. Afterward, each object's count is the number of roots and fields that refer to
-// it, and the objects with none are gone.
-pub fn CountedHeap.settle(edit self) { @period.settle(edit @blocks, edit @roots, edit @values) }
+// Ends the period, and returns its statistics. Afterward, each object's count is the number of
+// roots and fields that refer to it, and the objects with none are gone.
+pub fn CountedHeap.settle(edit self) -> Stats {
+  settled = @period.settle(edit @blocks, edit @roots, edit @values)
+  @totals = @totals.plus(settled)
+  settled
+}
 
 // The object's count at the last settling, which is 0 if it's newer than that. It's none if the
 // object has been freed.

@@ -162,3 +162,51 @@ test "a new cycle that's broken in time is freed" {
   _ = s.heap.settle()
   expect not s.heap.has(first) and not s.heap.has(second) and s.heap.count(s.leaf) == 1
 }
+
+test "writes that cancel out change no count" {
+  var s = scene()
+  for _ in 0..500 {
+    s.heap.write(s.task, s.left, 0, s.right)
+    s.heap.write(s.task, s.left, 0, s.leaf)
+    s.heap.set_root(s.task, 0, s.leaf)
+    s.heap.set_root(s.task, 0, s.left)
+  }
+
+  stats = s.heap.settle()
+  expect stats
+    == Stats { writes: 2000, objects_logged: 1, eager_increases: 2000, eager_decreases: 2000 }
+  expect "{stats}"
+    == "2000 writes, 1 logged, 0 allocated, 0 freed (0 uncounted), 4000 of 4000 count changes avoided"
+}
+
+test "new objects that die within their period aren't logged or counted" {
+  var s = scene()
+  worker = s.heap.start_task(1)
+  for _ in 0..100 {
+    node = s.heap.allocate("node", 2)
+    s.heap.write(worker, node, 0, s.heap.root(worker, 0))
+    s.heap.write(worker, node, 1, s.leaf)
+    s.heap.set_root(worker, 0, node)
+  }
+
+  s.heap.end_task(worker)
+  stats = s.heap.settle()
+  expect stats.freed == 100 and stats.freed_uncounted == 100
+  expect stats.objects_logged == 0 and stats.count_changes() == 0
+  expect stats.count_changes_avoided() == 2 * (99 + 100 + 100)
+}
+
+test "a new object is counted if its holder is an older one that dies in the same period" {
+  var s = scene()
+  s.heap.write(s.task, s.right, 0, s.heap.allocate("late", 0))
+  s.heap.set_root(s.task, 1, none)
+  stats = s.heap.settle()
+  expect stats.freed == 2 and stats.freed_uncounted == 0
+  expect stats.increases == 1 and stats.decreases == 2
+}
+
+test "a period in which nothing happens does no work" {
+  var s = scene()
+  totals = s.heap.totals
+  expect s.heap.settle() == Stats {} and s.heap.totals == totals
+}

@@ -6,12 +6,14 @@ import ./blocks { Address, Blocks, nowhere }
 import ./cycles { CycleFinder }
 import ./flags { is_logged, is_new }
 import ./roots { Roots }
+import ./stats { Stats }
 
 // The lists are emptied at each settling, but keep their memory.
 pub type Period {
   log: List<u32> = [],  // Each entry is an object's address, and then its old fields.
   born: List<Address> = [],
   cycles: CycleFinder = CycleFinder.new(),
+  stats: Stats = Stats {},
 
   // These two are only used while settling.
   to_scan: List<Address> = [],  // New objects that survive, and whose fields aren't counted yet.
@@ -27,30 +29,41 @@ pub inline fn Period.allocate(edit self, edit blocks: Blocks, field_count: Size)
   object
 }
 
-// The write barrier. A new object is never logged, since all of its old fields are empty.
+// Keeps the statistics for a write to a field or a root.
+pub inline fn Period.note_write(edit self, before: Address, target: Address) {
+  @stats.writes += 1
+  @stats.eager_increases += Int((target != before) & (target != nowhere))
+}
+
+// The write barrier, which returns whether it logged the object. A new object is never logged,
+// since all of its old fields are empty.
 pub inline fn Period.write(
   edit self,
   edit blocks: Blocks,
   object: Address,
   field: Size,
   target: Address,
-) {
-  if blocks.field(object, field) == target { return }
-  if blocks.has_flag(object, is_new) {
-    if target != nowhere and blocks.has_flag(target, is_new) {
-      @cycles.note_link(edit blocks, object, target)
-    }
-  } else if not blocks.has_flag(object, is_logged) {
+) -> Bool {
+  before = blocks.field(object, field)
+  @note_write(before, target)
+  if before == target { return false }
+
+  is_first_change = not blocks.has_flag(object, is_new | is_logged)
+  if is_first_change {
     @save_fields(edit blocks, object)
+  } else if blocks.has_flag(object, is_new) and target != nowhere {
+    if blocks.has_flag(target, is_new) { @cycles.note_link(edit blocks, object, target) }
   }
 
   blocks.field(object, field) = target
+  is_first_change
 }
 
 fn Period.save_fields(edit self, edit blocks: Blocks, object: Address) {
   blocks.set_flags(object, is_logged)
   @log.push(object)
   @log.extend(blocks.fields(object))
+  @stats.objects_logged += 1
 }
 
 // Brings the counts up to date, and frees the objects whose count is zero, along with their values.
@@ -59,7 +72,9 @@ pub fn Period.settle<T: Owned>(
   edit blocks: Blocks,
   edit roots: Roots,
   edit values: [T?],
-) {
+) -> Stats {
+  @stats.allocated = @born.size
+
   // Every increase comes first. After that a count only falls, so one that reaches zero stays
   // there.
   roots.drain_changes((before, now) => @replace_reference(edit blocks, before, now))
@@ -69,6 +84,11 @@ pub fn Period.settle<T: Owned>(
 
   @free_uncounted(edit blocks, edit values)
   @apply_decreases(edit blocks, edit values)
+
+  // Both ways of counting end with the same counts, so each increase that was avoided also avoided
+  // a decrease. That saves reading the fields of the objects that were never counted.
+  @stats.eager_decreases = @stats.decreases + (@stats.eager_increases - @stats.increases)
+  replace(edit @stats, Stats {})
 }
 
 fn Period.compare_logged(edit self, edit blocks: Blocks) {
@@ -96,6 +116,7 @@ inline fn Period.replace_reference(edit self, edit blocks: Blocks, before: Addre
 
 inline fn Period.increase(edit self, edit blocks: Blocks, object: Address) {
   blocks.count(object) += 1
+  @stats.increases += 1
   if blocks.has_flag(object, is_new) { @mark_survivor(edit blocks, object) }
 }
 
@@ -126,7 +147,10 @@ fn Period.count_new_cycles(edit self, edit blocks: Blocks) {
 // Going backward lets the next period reuse the blocks in the same order.
 fn Period.free_uncounted<T: Owned>(edit self, edit blocks: Blocks, edit values: [T?]) {
   for object in reverse @born {
-    if blocks.has_flag(object, is_new) { free(edit blocks, edit values, object) }
+    if not blocks.has_flag(object, is_new) { continue }
+    free(edit blocks, edit values, object)
+    @stats.freed += 1
+    @stats.freed_uncounted += 1
   }
 
   @born.clear()
@@ -135,12 +159,14 @@ fn Period.free_uncounted<T: Owned>(edit self, edit blocks: Blocks, edit values: 
 fn Period.apply_decreases<T: Owned>(edit self, edit blocks: Blocks, edit values: [T?]) {
   while @to_decrease.pop() is some(object) {
     blocks.count(object) -= 1
+    @stats.decreases += 1
     if blocks.count(object) > 0 { continue }
     for target in blocks.fields(object) {
       if target != nowhere { @to_decrease.push(target) }
     }
 
     free(edit blocks, edit values, object)
+    @stats.freed += 1
   }
 }
 

@@ -1,6 +1,7 @@
 // The simulated tasks, and the references that they hold from outside the heap.
 
 import ./blocks { Address, nowhere }
+import ./stats { TaskStats }
 
 // Names a task. Use it only with the heap that started it.
 pub type Task { index: Size, generation: Int }
@@ -11,6 +12,7 @@ type Entry {
   roots: List<Address> = [],
   counted: List<Address> = [],  // The roots as they were at the last settling.
   is_changed: Bool = false,
+  stats: TaskStats = TaskStats {},
 }
 
 pub type Roots { entries: List<Entry> = [], vacant: List<Size> = [], changed: List<Size> = [] }
@@ -26,6 +28,7 @@ pub fn Roots.start(edit self, root_count: Size) -> Task {
   edit entry = @entries[index]
   entry.generation += 1
   entry.roots.grow_to(root_count, nowhere)
+  entry.stats = TaskStats {}
   Task { index, generation: entry.generation }
 }
 
@@ -55,6 +58,8 @@ pub fn Roots.drain_changes(edit self, report: fn(Address, Address)) {
 // The methods below are for a task that's running.
 
 pub fn Roots.of(self, task: Task) -> [Address] { @entries[task.index].roots }
+
+pub fn Roots.stats(self, task: Task) -> edit TaskStats { @entries[task.index].stats }
 
 pub fn Roots.set(edit self, task: Task, index: Size, target: Address) {
   @entries[task.index].roots[index] = target

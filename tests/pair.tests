@@ -1,6 +1,6 @@
 // Makes each call on both the real heap and the plain one, and compares them at each settling.
 
-import coalesced { CountedHeap, Ref, Task }
+import coalesced { CountedHeap, Ref, Stats, Task, TaskStats }
 import ./plain { PlainHeap }
 
 pub const root_count = 2
@@ -11,14 +11,21 @@ pub data Pair {
   plain: PlainHeap = PlainHeap {},
   refs: List<Ref> = [],
   tasks: List<Task> = [],
+
+  // What the statistics are checked against.
+  at_start: PlainHeap = PlainHeap {},  // The plain heap as it was when this period began.
+  changed: Set<Int> = Set(),           // The older objects that have changed in this period.
+  shares: List<TaskStats> = [],
 }
 
 pub fn Pair.start_task(edit self) -> Int {
   @tasks.push(@heap.start_task(root_count))
+  @shares.push(TaskStats {})
   @plain.start_task(root_count)
 }
 
 pub fn Pair.end_task(edit self, task: Int) {
+  expect @heap.task_stats(@tasks[task]) == @shares[task]
   @heap.end_task(@tasks[task])
   @plain.end_task(task)
 }
@@ -32,10 +39,18 @@ pub fn Pair.allocate(edit self, field_count: Size) -> Int {
 pub fn Pair.set_root(edit self, task: Int, index: Int, target: Int?) {
   @heap.set_root(@tasks[task], index, @ref_of(target))
   @plain.set_root(task, index, target)
+  @shares[task].writes += 1
   expect @heap.root(@tasks[task], index) == @ref_of(target)
 }
 
 pub fn Pair.write(edit self, task: Int, object: Int, field: Int, target: Int?) {
+  is_change = @plain.objects[object].fields[field] != target
+  if is_change and object < @at_start.objects.size and not @changed.has(object) {
+    @changed.add(object)
+    @shares[task].objects_logged += 1
+  }
+
+  @shares[task].writes += 1
   @heap.write(@tasks[task], @refs[object], field, @ref_of(target))
   @plain.write(object, field, target)
   expect @heap.read(@refs[object], field) == @ref_of(target)
@@ -43,7 +58,8 @@ pub fn Pair.write(edit self, task: Int, object: Int, field: Int, target: Int?) {
 
 pub fn Pair.settle(edit self) {
   reachable = @plain.reachable()
-  _ = @heap.settle()
+  unsettled = @plain
+  stats = @heap.settle()
   @plain.settle()
   expect reachable.all(id => @heap.has(@refs[id]))
 
@@ -57,6 +73,48 @@ pub fn Pair.settle(edit self) {
     expect @heap.count(ref) == object.count and @heap.value(ref) == id
     for field, target in object.fields { expect @heap.read(ref, field) == @ref_of(target) }
   }
+
+  @check_period(stats, unsettled)
+  @check_totals()
+  @at_start = @plain
+  @changed.clear()
+}
+
+fn Pair.check_period(self, stats: Stats, unsettled: PlainHeap) {
+  old_size = @at_start.objects.size
+  expect stats.objects_logged == @changed.size
+  expect stats.allocated == @plain.objects.size - old_size
+
+  // A new object may only be counted if it's still held once the new ones that nothing holds are
+  // gone. To find those, keep every older object alive.
+  var trial = copy unsettled
+  for edit object in trial.objects[..old_size] { object.count += 1 }
+  trial.settle()
+  expect stats.freed_uncounted == trial.objects[old_size..].count(object => object.is_freed)
+
+  // Only the references that differ from the period's start are added to the counts.
+  var differing = 0
+  for id, object in trial.objects {
+    for field, target in object.fields {
+      before = if id < old_size { @at_start.objects[id].fields[field] } else { none }
+      if target is not none and target != before { differing += 1 }
+    }
+  }
+
+  // A task may inherit an ended one's place, and gets no increase for a root that's the same.
+  roots_held = @plain.roots.sum(roots => roots.count(root => root is not none))
+  most = if @plain.roots == @at_start.roots { differing } else { differing + roots_held }
+  expect differing <= stats.increases <= most
+}
+
+fn Pair.check_totals(self) {
+  totals = @heap.totals
+  expect totals.writes == @shares.sum(share => share.writes)
+  expect totals.objects_logged == @shares.sum(share => share.objects_logged)
+  expect totals.allocated == @plain.objects.size
+  expect totals.freed == @plain.objects.count(object => object.is_freed)
+  expect totals.increases - totals.decreases == @plain.objects.sum(object => object.count)
+  expect totals.eager_increases == @plain.increases and totals.eager_decreases == @plain.decreases
 }
 
 // The objects that haven't been freed, oldest first.

@@ -3,7 +3,12 @@
 
 pub data Object { fields: List<Int?>, count: Int = 0, is_freed: Bool = false }
 
-pub data PlainHeap { objects: List<Object> = [], roots: List<List<Int?>> = [] }
+pub data PlainHeap {
+  objects: List<Object> = [],
+  roots: List<List<Int?>> = [],
+  increases: Int = 0,
+  decreases: Int = 0,
+}
 
 pub fn PlainHeap.start_task(edit self, root_count: Size) -> Int {
   @roots.push(List<Int?>.filled(root_count, none))
@@ -31,8 +36,15 @@ pub fn PlainHeap.write(edit self, object: Int, field: Int, target: Int?) {
 
 fn PlainHeap.count_write(edit self, before: Int?, now: Int?) {
   if before == now { return }
-  if now is some(id) { @objects[id].count += 1 }
-  if before is some(id) { @objects[id].count -= 1 }
+  if now is some(id) {
+    @objects[id].count += 1
+    @increases += 1
+  }
+
+  if before is some(id) {
+    @objects[id].count -= 1
+    @decreases += 1
+  }
 }
 
 // The counts are already right, so this only frees.
