@@ -92,6 +92,9 @@ pub inline fn Blocks.release(edit self, block: Address) {
   @first_free[class] = block
 }
 
+// Starts to load a block's header into the cache.
+pub fn Blocks.prefetch(self, block: Address) { @words.prefetch(block) }
+
 // Identifies the object that's now in a block, among all that the block ever holds.
 pub fn Blocks.stamp(self, block: Address) -> u32 { @words[block] & ~flag_bits }
 

@@ -106,13 +106,13 @@ pub fn CountedHeap.field_count(self, object: Ref) -> Size? {
   if @has(object) { @blocks.field_count(object.address) } else { none }
 }
 
-pub fn CountedHeap.read(self, object: Ref, field: Int) -> Ref? fails Refusal {
+pub inline fn CountedHeap.read(self, object: Ref, field: Int) -> Ref? fails Refusal {
   @check_field(object, field)
   @ref_to(@blocks.field(object.address, field))
 }
 
 // Points a field at the target, or empties it.
-pub fn CountedHeap.write(edit self, task: Task, object: Ref, field: Int, target: Ref?)
+pub inline fn CountedHeap.write(edit self, task: Task, object: Ref, field: Int, target: Ref?)
     fails Refusal {
   @check_task(task)
   @check_field(object, field)

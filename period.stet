@@ -8,15 +8,20 @@ import ./flags { is_logged, is_new }
 import ./roots { Roots }
 import ./stats { Stats }
 
+// In a large heap, nearly every object that settling visits is a cache miss, so it asks for each
+// one this many items early.
+const lookahead = 16
+
 // The lists are emptied at each settling, but keep their memory.
 pub type Period {
-  log: List<u32> = [],  // Each entry is an object's address, and then its old fields.
+  logged: List<Address> = [],
+  old_fields: List<Address> = [],  // Those of each logged object, in the same order.
   born: List<Address> = [],
   cycles: CycleFinder = CycleFinder.new(),
   stats: Stats = Stats {},
 
   // These two are only used while settling.
-  to_scan: List<Address> = [],  // New objects that survive, and whose fields aren't counted yet.
+  to_increase: List<Address> = [],
   to_decrease: List<Address> = [],
 }
 
@@ -61,8 +66,8 @@ pub inline fn Period.write(
 
 fn Period.save_fields(edit self, edit blocks: Blocks, object: Address) {
   blocks.set_flags(object, is_logged)
-  @log.push(object)
-  @log.extend(blocks.fields(object))
+  @logged.push(object)
+  @old_fields.extend(blocks.fields(object))
   @stats.objects_logged += 1
 }
 
@@ -77,10 +82,11 @@ pub fn Period.settle<T: Owned>(
 
   // Every increase comes first. After that a count only falls, so one that reaches zero stays
   // there.
-  roots.drain_changes((before, now) => @replace_reference(edit blocks, before, now))
+  roots.drain_changes((before, now) => @note_difference(before, now))
   @compare_logged(edit blocks)
-  @count_survivors(edit blocks)
-  @count_new_cycles(edit blocks)
+  @apply_increases(edit blocks)
+  for object in @cycles.drain(edit blocks) { @admit_if_new(edit blocks, object) }
+  @apply_increases(edit blocks)
 
   @free_uncounted(edit blocks, edit values)
   @apply_decreases(edit blocks, edit values)
@@ -93,54 +99,39 @@ pub fn Period.settle<T: Owned>(
 
 fn Period.compare_logged(edit self, edit blocks: Blocks) {
   var at = 0
-  while at < @log.size {
-    object = @log[at]
-    field_count = blocks.field_count(object)
+  for position in 0..@logged.size {
+    if @logged.get(position + lookahead) is some(ahead) { blocks.prefetch(ahead) }
+    object = @logged[position]
     blocks.clear_flags(object)
-    for field in 0..field_count {
-      @replace_reference(edit blocks, @log[at + 1 + field], blocks.field(object, field))
+    for now in blocks.fields(object) {
+      @note_difference(@old_fields[at], now)
+      at += 1
     }
-
-    at += 1 + field_count
   }
 
-  @log.clear()
+  @logged.clear()
+  @old_fields.clear()
 }
 
-// Applies the increase now, and keeps the decrease for later.
-inline fn Period.replace_reference(edit self, edit blocks: Blocks, before: Address, now: Address) {
+inline fn Period.note_difference(edit self, before: Address, now: Address) {
   if before == now { return }
-  if now != nowhere { @increase(edit blocks, now) }
+  if now != nowhere { @to_increase.push(now) }
   if before != nowhere { @to_decrease.push(before) }
 }
 
-inline fn Period.increase(edit self, edit blocks: Blocks, object: Address) {
-  blocks.count(object) += 1
-  @stats.increases += 1
-  if blocks.has_flag(object, is_new) { @mark_survivor(edit blocks, object) }
+fn Period.apply_increases(edit self, edit blocks: Blocks) {
+  while pop_prefetching(edit @to_increase, blocks) is some(object) {
+    blocks.count(object) += 1
+    @stats.increases += 1
+    @admit_if_new(edit blocks, object)
+  }
 }
 
-inline fn Period.mark_survivor(edit self, edit blocks: Blocks, object: Address) {
+// A new object that survives has its own references counted, which may make more of them survive.
+inline fn Period.admit_if_new(edit self, edit blocks: Blocks, object: Address) {
+  if not blocks.has_flag(object, is_new) { return }
   blocks.clear_flags(object)
-  @to_scan.push(object)
-}
-
-// Counts the references that surviving new objects hold, which may make more of them survive.
-fn Period.count_survivors(edit self, edit blocks: Blocks) {
-  while @to_scan.pop() is some(object) {
-    for field in 0..blocks.field_count(object) {
-      target = blocks.field(object, field)
-      if target != nowhere { @increase(edit blocks, target) }
-    }
-  }
-}
-
-fn Period.count_new_cycles(edit self, edit blocks: Blocks) {
-  for object in @cycles.drain(edit blocks) {
-    if blocks.has_flag(object, is_new) { @mark_survivor(edit blocks, object) }
-  }
-
-  @count_survivors(edit blocks)
+  push_targets(edit @to_increase, blocks, object)
 }
 
 // An object that's still new got no increase and gave none, so its fields needn't even be read.
@@ -157,14 +148,11 @@ fn Period.free_uncounted<T: Owned>(edit self, edit blocks: Blocks, edit values: 
 }
 
 fn Period.apply_decreases<T: Owned>(edit self, edit blocks: Blocks, edit values: [T?]) {
-  while @to_decrease.pop() is some(object) {
+  while pop_prefetching(edit @to_decrease, blocks) is some(object) {
     blocks.count(object) -= 1
     @stats.decreases += 1
     if blocks.count(object) > 0 { continue }
-    for target in blocks.fields(object) {
-      if target != nowhere { @to_decrease.push(target) }
-    }
-
+    push_targets(edit @to_decrease, blocks, object)
     free(edit blocks, edit values, object)
     @stats.freed += 1
   }
@@ -173,4 +161,15 @@ fn Period.apply_decreases<T: Owned>(edit self, edit blocks: Blocks, edit values:
 inline fn free<T: Owned>(edit blocks: Blocks, edit values: [T?], object: Address) {
   values[blocks.slot(object)] = none
   blocks.release(object)
+}
+
+inline fn push_targets(edit pending: List<Address>, blocks: Blocks, object: Address) {
+  for target in blocks.fields(object) {
+    if target != nowhere { pending.push(target) }
+  }
+}
+
+inline fn pop_prefetching(edit pending: List<Address>, blocks: Blocks) -> Address? {
+  if pending.get(pending.size - lookahead) is some(ahead) { blocks.prefetch(ahead) }
+  pending.pop()
 }

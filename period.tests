@@ -9,16 +9,16 @@ test "only an old object's first change in each period is logged, with its old f
   leaf = period.allocate(edit blocks, 0) else panic("it fits")
   roots.set(roots.start(1), 0, holder)
   _ = period.write(edit blocks, holder, 0, leaf)
-  expect period.log.is_empty()
+  expect period.logged.is_empty()
   period.end(edit blocks, edit roots)
 
   _ = period.write(edit blocks, holder, 0, leaf)
-  expect period.log.is_empty()
+  expect period.logged.is_empty()
   _ = period.write(edit blocks, holder, 1, leaf)
   _ = period.write(edit blocks, holder, 0, nowhere)
-  expect period.log == [holder, leaf, nowhere]
+  expect period.logged == [holder] and period.old_fields == [leaf, nowhere]
   period.end(edit blocks, edit roots)
 
   _ = period.write(edit blocks, holder, 1, nowhere)
-  expect period.log == [holder, nowhere, leaf]
+  expect period.logged == [holder] and period.old_fields == [nowhere, leaf]
 }
