@@ -59,6 +59,9 @@ pub fn CountedHeap.start_task(edit self, root_count: Size) -> Task { @roots.star
 
 // Ends a task, and lets go of what its roots held.
 pub fn CountedHeap.end_task(edit self, task: Task) fails Refusal {
+  claim fails == not (old @roots).is_running(task)
+  claim if succeeds { not @roots.is_running(task) } else { identical(self, old self) }
+
   @check_task(task)
   @roots.end(task)
 }
@@ -69,6 +72,9 @@ pub fn CountedHeap.root(self, task: Task, index: Int) -> Ref? fails Refusal {
 }
 
 pub fn CountedHeap.set_root(edit self, task: Task, index: Int, target: Ref?) fails Refusal {
+  claim succeeds == ((old self).has_root(task, index) and (old self).can_store(target))
+  claim if fails { identical(self, old self) }
+
   @check_root(task, index)
   address = @address_of(target)
   @period.note_write(@roots.of(task)[index], address)
@@ -86,6 +92,8 @@ pub fn CountedHeap.task_stats(self, task: Task) -> TaskStats fails Refusal {
 // Makes an object whose fields are all empty. It's freed at the end of this period, unless a root
 // or a field holds it by then.
 pub fn CountedHeap.allocate(edit self, take value: T, field_count: Size) -> Ref fails Refusal {
+  claim if fails { identical(self, old self) }
+
   block = @period.allocate(edit @blocks, field_count) else fail :full
   slot = @blocks.slot(block)
   if slot < @values.size { @values[slot] = value } else { @values.push(value) }
@@ -114,6 +122,12 @@ pub inline fn CountedHeap.read(self, object: Ref, field: Int) -> Ref? fails Refu
 // Points a field at the target, or empties it.
 pub inline fn CountedHeap.write(edit self, task: Task, object: Ref, field: Int, target: Ref?)
     fails Refusal {
+  claim succeeds
+    == ((old @roots).is_running(task)
+      and (old self).has_field(object, field)
+      and (old self).can_store(target))
+  claim if fails { identical(self, old self) }
+
   @check_task(task)
   @check_field(object, field)
   address = @address_of(target)
@@ -163,4 +177,18 @@ fn CountedHeap.address_of(self, target: Ref?) -> Address fails Refusal {
 
 fn CountedHeap.ref_to(self, address: Address) -> Ref? {
   if address == nowhere { none } else { Ref { address, stamp: @blocks.stamp(address) } }
+}
+
+// The claims above are written in terms of these definitions, which are never compiled.
+
+spec fn CountedHeap.has_root(self, task: Task, index: Int) -> Bool {
+  @roots.is_running(task) and 0 <= index < @roots.of(task).size
+}
+
+spec fn CountedHeap.has_field(self, object: Ref, field: Int) -> Bool {
+  @field_count(object) is some(size) and 0 <= field < size
+}
+
+spec fn CountedHeap.can_store(self, target: Ref?) -> Bool {
+  if target is some(object) { @has(object) } else { true }
 }

@@ -49,6 +49,13 @@ pub inline fn Period.write(
   field: Size,
   target: Address,
 ) -> Bool {
+  // It logs just the first change of an object that isn't new, and marks it so as not to again.
+  claim result
+    == ((old blocks).field(object, field) != target
+      and not (old blocks).has_flag(object, is_new | is_logged))
+  claim @logged == if result { old @logged + [object] } else { old @logged }
+  claim if result { blocks.has_flag(object, is_logged) }
+
   before = blocks.field(object, field)
   @note_write(before, target)
   if before == target { return false }
