@@ -12,3 +12,13 @@
 5. A new object that dies within its period costs no logging and no counting (but see question 2).
 6. A reference to a freed object is refused, and never finds the object that took its place. A refused call changes nothing.
 7. The statistics are exact: the work avoided is what counting every write would have done, less what was done.
+
+## Other rules
+- "Counting every write" means that counts change at once, roots included, and that objects at zero are freed at the period's end.
+- A write that stores what's already there isn't a change, so it doesn't log its object.
+- Old and current fields are compared one by one. A reference that ends the period in another field costs one increase and one decrease.
+- Roots are coalesced like fields, but they aren't objects, so they never add to `objects_logged`.
+- Any running task may write to any object that hasn't been freed, whether or not its roots reach it.
+- A value is dropped during the settling that frees its object, in no promised order.
+- Above 16 fields, an object's room is rounded up to a power of two, so the largest has 2^30 fields. Freed room is reused only for objects that need the same room, and is kept until the heap is dropped.
+- A `Ref` or a `Task` from another heap is either refused or names some object or task of this one. It can't corrupt the counts.

@@ -1,3 +1,79 @@
 # coalesced
 
-A heap with coalesced reference counting, as a Stet package. SPEC.md describes it.
+A heap with coalesced reference counting, as a Stet package. Simulated tasks write references freely, and no write touches a count. The first time that an object changes in a period, its old fields are logged. `settle` ends the period: it compares old and current fields, applies the differences, and frees what has fallen to zero. New objects that die within their period aren't counted.
+
+Add it to your program with `stet add PATH/TO/THIS/FOLDER local/coalesced`.
+
+```stet
+import local/coalesced { CountedHeap }
+
+fn main() {
+  var heap = CountedHeap<Text>.new()
+  ann = heap.start_task(1)  // Ann has one root, and Bo has none.
+  bo = heap.start_task(0)
+  shelf = heap.allocate("shelf", 2)  // An object has a value, and here two fields.
+  book = heap.allocate("book", 0)
+  heap.set_root(ann, 0, shelf)
+  heap.write(ann, shelf, 0, book)
+  _ = heap.settle()
+
+  for _ in 0..1000 {
+    heap.write(ann, shelf, 0, none)  // Nothing holds the book now, but it's safe until `settle`.
+    heap.write(bo, shelf, 0, book)
+  }
+
+  _ = heap.allocate("scrap", 0)
+  Console.print("{heap.settle()}")
+}
+```
+```text
+2000 writes, 1 logged, 1 allocated, 1 freed (1 uncounted), 2000 of 2000 count changes avoided
+```
+
+demo/main.stet is a longer example. Build and run it with `stet build demo/main.stet -o tmp/demo && tmp/demo`.
+
+## Calls
+| Call | What it does |
+|-|-|
+| `start_task(root_count)`, `end_task(task)` | Starts a task with empty roots, or ends it and lets go of them. |
+| `root(task, index)`, `set_root(task, index, target)` | Reads or writes a root. A target is a `Ref` or `none`. |
+| `allocate(value, field_count)` | Makes an object with empty fields, and returns its `Ref`. |
+| `read(object, field)`, `write(task, object, field, target)` | Reads or writes a field. |
+| `value(object)`, `field_count(object)`, `has(object)` | Looks at an object. The value can be edited in place. |
+| `settle()` | Ends the period, and returns its `Stats` (see stats.stet). |
+| `count(object)` | The number of roots and fields that referred to it at the last settling. |
+| `totals`, `task_stats(task)` | The sum of all settled periods, and a running task's share of the writes and logging. |
+
+For a freed object, `value`, `field_count` and `count` return none, and `has` returns false. Other calls fail with a `Refusal`: `freed`, `no_such_field`, `no_such_root`, `task_ended` or `full`.
+
+- **Only roots and fields keep an object alive.** A `Ref` in your own variable, or inside a value, is good until the next `settle`, and after that only if something else holds its object.
+- **You choose when to settle.** Nothing is freed until then.
+- **Cycles aren't collected,** even new ones. Empty one of a cycle's fields before you let go of it.
+- **Each call is one indivisible step.** To share a heap among real tasks, put it behind a port, as tests/tasks.tests does.
+- **Objects can take up 8 GiB in all,** since addresses have 31 bits and count 4-byte words. Each takes 16 bytes and 4 for each field, apart from its value.
+
+## Speed
+A write takes constant time, except that an object's first change in a period copies its fields. Settling looks only at new objects, logged ones, the ones whose counts change, and the roots of tasks that set one or ended.
+
+These are from bench/main.stet, on one core of a shared x86-64 machine, with 100,000 steps in a period. The times include the reads, allocation and settling.
+
+| Load | Time for each write | Count changes avoided |
+|-|-:|-:|
+| Shuffling references among 1,000 objects | 9 ns | 98% |
+| Building short-lived trees | 15 ns | over 99.9% |
+| Shuffling references among 1,000,000 objects | 180 ns | 2% |
+
+The last is the worst case: few objects change twice in a period, and nearly every access misses the cache. Coalescing pays when periods are long enough for writes to repeat.
+
+## What's proved, and what's tested
+Proved, for calls that return:
+- A write logs its object exactly when it changes a field and the object isn't marked as new or logged, and it then marks it as logged. That the marks last for exactly one period is only tested.
+- `write`, `set_root` and `end_task` are refused exactly when the heap's own check of the task, an object or the index fails. That those checks recognize every freed object, and every ended task whose place was reused, is only tested.
+- A refused call changes nothing.
+
+Only tested, by comparing the heap with a plain one that counts every write (tests/plain.tests):
+- Counts, fields and the set of freed objects are the same after every settling, and nothing that a task can reach is freed.
+- An object is logged at most once in a period.
+- New objects that die within their period aren't counted, with the exception in NOTES.md, and the statistics are right.
+
+That comparison runs on generated steps, on every graph of three objects with two fields each, and with concurrent tasks in varied orders. test/large.stet runs chains of two million objects. Indexes and arithmetic inside the package are checked at run time.
