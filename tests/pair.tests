@@ -16,6 +16,7 @@ pub data Pair {
   at_start: PlainHeap = PlainHeap {},  // The plain heap as it was when this period began.
   changed: Set<Int> = Set(),           // The older objects that have changed in this period.
   shares: List<TaskStats> = [],
+  freed_uncounted: Int = 0,
 }
 
 pub fn Pair.start_task(edit self) -> Int {
@@ -75,6 +76,7 @@ pub fn Pair.settle(edit self) {
   }
 
   @check_period(stats, unsettled)
+  @freed_uncounted += stats.freed_uncounted
   @check_totals()
   @at_start = @plain
   @changed.clear()
@@ -113,6 +115,7 @@ fn Pair.check_totals(self) {
   expect totals.objects_logged == @shares.sum(share => share.objects_logged)
   expect totals.allocated == @plain.objects.size
   expect totals.freed == @plain.objects.count(object => object.is_freed)
+  expect totals.freed_uncounted == @freed_uncounted
   expect totals.increases - totals.decreases == @plain.objects.sum(object => object.count)
   expect totals.eager_increases == @plain.increases and totals.eager_decreases == @plain.decreases
 }
