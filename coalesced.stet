@@ -7,10 +7,11 @@
 
 pub module
 
-import ./blocks { Address, Blocks, nowhere }
 import ./period { Period }
 import ./roots { Roots }
+import ./slots { Slots }
 import ./stats
+import ./tags { Slot, nowhere }
 
 pub type Task = roots.Task
 pub type Stats = stats.Stats
@@ -19,7 +20,7 @@ pub type TaskStats = stats.TaskStats
 // Refers to an object. Holding a Ref doesn't keep its object alive: only roots and fields do. Once
 // the object is freed, its Ref is refused, even after its memory has been reused. Nothing ties a
 // Ref to one heap, so use it only with the heap that it came from.
-pub type Ref { address: Address, stamp: u32 }
+pub type Ref { slot: Slot, stamp: u32 }
 
 Ref is Equal
 
@@ -40,15 +41,15 @@ Refusal is Shown {
 
 // Each object has a value of type T, and a fixed number of fields that may refer to other objects.
 pub type CountedHeap<T: Owned> {
-  blocks: Blocks,
-  values: List<T?>,  // This is indexed by a block's slot.
+  slots: Slots,
+  values: List<T?>,  // This is indexed by slot.
   roots: Roots,
   period: Period,
   pub readonly totals: Stats = Stats {},  // The sum of all the periods that have been settled.
 }
 
 pub fn CountedHeap.new() -> CountedHeap<T> {
-  CountedHeap { blocks: Blocks.new(), values: [], roots: Roots.new(), period: Period.new() }
+  CountedHeap { slots: Slots.new(), values: [], roots: Roots.new(), period: Period.new() }
 }
 
 // Tasks
@@ -59,8 +60,8 @@ pub fn CountedHeap.start_task(edit self, root_count: Size) -> Task { @roots.star
 
 // Ends a task, and lets go of what its roots held.
 pub fn CountedHeap.end_task(edit self, task: Task) fails Refusal {
-  claim fails == not (old @roots).is_running(task)
-  claim if succeeds { not @roots.is_running(task) } else { identical(self, old self) }
+  tested claim fails == not (old @roots).is_running(task)
+  tested claim if succeeds { not @roots.is_running(task) } else { identical(self, old self) }
 
   @check_task(task)
   @roots.end(task)
@@ -72,13 +73,13 @@ pub fn CountedHeap.root(self, task: Task, index: Int) -> Ref? fails Refusal {
 }
 
 pub fn CountedHeap.set_root(edit self, task: Task, index: Int, target: Ref?) fails Refusal {
-  claim succeeds == ((old self).has_root(task, index) and (old self).can_store(target))
-  claim if fails { identical(self, old self) }
+  tested claim succeeds == ((old self).has_root(task, index) and (old self).can_store(target))
+  tested claim if fails { identical(self, old self) }
 
   @check_root(task, index)
-  address = @address_of(target)
-  @period.note_write(@roots.of(task)[index], address)
-  @roots.set(task, index, address)
+  slot = @slot_of(target)
+  @period.note_write(@roots.of(task)[index], slot)
+  @roots.set(task, index, slot)
   @roots.stats(task).writes += 1
 }
 
@@ -91,47 +92,47 @@ pub fn CountedHeap.task_stats(self, task: Task) -> TaskStats fails Refusal {
 
 // Makes an object whose fields are all empty. It's freed at the end of this period, unless a root
 // or a field holds it by then.
-pub fn CountedHeap.allocate(edit self, take value: T, field_count: Size) -> Ref fails Refusal {
-  claim if fails { identical(self, old self) }
+pub inline fn CountedHeap.allocate(edit self, take value: T, field_count: Size) -> Ref
+    fails Refusal {
+  tested claim if fails { identical(self, old self) }
 
-  block = @period.allocate(edit @blocks, field_count) else fail :full
-  slot = @blocks.slot(block)
-  if slot < @values.size { @values[slot] = value } else { @values.push(value) }
-  Ref { address: block, stamp: @blocks.stamp(block) }
+  slot = @slots.allocate(field_count) else fail :full
+  while @values.size <= slot { @values.push(none) }
+  @values[slot] = value
+  Ref { slot, stamp: @slots.tags.stamp(slot) }
 }
 
 // Whether the object is still there.
-pub fn CountedHeap.has(self, object: Ref) -> Bool { @blocks.holds(object.address, object.stamp) }
+pub fn CountedHeap.has(self, object: Ref) -> Bool { @slots.tags.holds(object.slot, object.stamp) }
 
 // Returns the value itself, so "if edit heap.value(object) is some(value)" can change it in place.
 // It's none if the object has been freed. A Ref that's kept inside a value isn't counted.
 pub fn CountedHeap.value(self, object: Ref) -> edit T? {
-  if @has(object) { try @values[@blocks.slot(object.address)] } else { none }
+  if @has(object) { try @values[object.slot] } else { none }
 }
 
 // This is none if the object has been freed.
 pub fn CountedHeap.field_count(self, object: Ref) -> Size? {
-  if @has(object) { @blocks.field_count(object.address) } else { none }
+  if @has(object) { @slots.span(object.slot).size } else { none }
 }
 
 pub inline fn CountedHeap.read(self, object: Ref, field: Int) -> Ref? fails Refusal {
-  @check_field(object, field)
-  @ref_to(@blocks.field(object.address, field))
+  @ref_to(@slots.words[@word_of(object, field)])
 }
 
 // Points a field at the target, or empties it.
 pub inline fn CountedHeap.write(edit self, task: Task, object: Ref, field: Int, target: Ref?)
     fails Refusal {
-  claim succeeds
+  tested claim succeeds
     == ((old @roots).is_running(task)
       and (old self).has_field(object, field)
       and (old self).can_store(target))
-  claim if fails { identical(self, old self) }
+  tested claim if fails { identical(self, old self) }
 
   @check_task(task)
-  @check_field(object, field)
-  address = @address_of(target)
-  did_log = @period.write(edit @blocks, object.address, field, address)
+  word = @word_of(object, field)
+  slot = @slot_of(target)
+  did_log = @period.write(edit @slots, object.slot, word, slot)
   edit share = @roots.stats(task)
   share.writes += 1
   if did_log { share.objects_logged += 1 }
@@ -142,7 +143,7 @@ pub inline fn CountedHeap.write(edit self, task: Task, object: Ref, field: Int, 
 // Ends the period, and returns its statistics. Afterward, each object's count is the number of
 // roots and fields that refer to it, and the objects with none are gone.
 pub fn CountedHeap.settle(edit self) -> Stats {
-  settled = @period.settle(edit @blocks, edit @roots, edit @values)
+  settled = @period.settle(edit @slots, edit @roots, edit @values)
   @totals = @totals.plus(settled)
   settled
 }
@@ -150,7 +151,7 @@ pub fn CountedHeap.settle(edit self) -> Stats {
 // The object's count at the last settling, which is 0 if it's newer than that. It's none if the
 // object has been freed.
 pub fn CountedHeap.count(self, object: Ref) -> Int? {
-  if @has(object) { Int(@blocks.count(object.address)) } else { none }
+  if @has(object) { @slots.tags.count(object.slot) } else { none }
 }
 
 // Checks and conversions
@@ -164,19 +165,22 @@ fn CountedHeap.check_root(self, task: Task, index: Int) fails Refusal {
   if not 0 <= index < @roots.of(task).size { fail :no_such_root }
 }
 
-fn CountedHeap.check_field(self, object: Ref, field: Int) fails Refusal {
-  field_count = @field_count(object) else fail :freed
-  if not 0 <= field < field_count { fail :no_such_field }
+// Returns a field's position among the words.
+inline fn CountedHeap.word_of(self, object: Ref, field: Int) -> Size fails Refusal {
+  if not @has(object) { fail :freed }
+  span = @slots.span(object.slot)
+  if not 0 <= field < span.size { fail :no_such_field }
+  span.start + field
 }
 
-fn CountedHeap.address_of(self, target: Ref?) -> Address fails Refusal {
+fn CountedHeap.slot_of(self, target: Ref?) -> Slot fails Refusal {
   object = target else return nowhere
   if not @has(object) { fail :freed }
-  object.address
+  object.slot
 }
 
-fn CountedHeap.ref_to(self, address: Address) -> Ref? {
-  if address == nowhere { none } else { Ref { address, stamp: @blocks.stamp(address) } }
+fn CountedHeap.ref_to(self, slot: Slot) -> Ref? {
+  if slot == nowhere { none } else { Ref { slot, stamp: @slots.tags.stamp(slot) } }
 }
 
 // The claims above are written in terms of these definitions, which are never compiled.

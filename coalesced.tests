@@ -51,11 +51,12 @@ test "an object that's too large is refused" {
   expect heap.allocate(1, 1 << 31) fails :full
 }
 
-test "another heap's Ref can't point into the middle of an object" {
+test "another heap's Ref can't point to a slot that's vacant or doesn't exist" {
   var heap = CountedHeap<Int>.new(), other = CountedHeap<Int>.new()
   _ = heap.allocate(1, 16)
   _ = other.allocate(1, 0)
-  for _ in 0..10 { expect not heap.has(other.allocate(1, 1)) }
+  field_count = each(0, 1)
+  for _ in 0..100 { expect not heap.has(other.allocate(1, field_count)) }
 }
 
 // A settled heap in which a task's two roots hold `left` and `right`, and left's first field holds
@@ -129,7 +130,7 @@ test "a freed object isn't mistaken for the one that takes its place" {
   s.heap.set_root(s.task, 1, none)
   _ = s.heap.settle()
   next = s.heap.allocate("next", 2)
-  expect next.address == s.right.address
+  expect next.slot == s.right.slot
 
   expect s.heap.value(s.right) is none and s.heap.count(s.right) is none
   expect s.heap.field_count(s.right) is none

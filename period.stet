@@ -2,11 +2,12 @@
 //
 // Counts always describe the heap as it was at the last settling. Writes leave them alone.
 
-import ./blocks { Address, Blocks, nowhere }
+import masks
 import ./cycles { CycleFinder }
-import ./flags { is_logged, is_new }
 import ./roots { Roots }
+import ./slots { Slots }
 import ./stats { Stats }
+import ./tags { Slot, is_logged, is_new, nowhere, page_size }
 
 // In a large heap, nearly every object that settling visits is a cache miss, so it asks for each
 // one this many items early.
@@ -14,28 +15,20 @@ const lookahead = 16
 
 // The lists are emptied at each settling, but keep their memory.
 pub type Period {
-  logged: List<Address> = [],
-  old_fields: List<Address> = [],  // Those of each logged object, in the same order.
-  born: List<Address> = [],
+  logged: List<Slot> = [],
+  old_fields: List<Slot> = [],  // Those of each logged object, in the same order.
   cycles: CycleFinder = CycleFinder.new(),
   stats: Stats = Stats {},
 
   // These two are only used while settling.
-  to_increase: List<Address> = [],
-  to_decrease: List<Address> = [],
+  to_increase: List<Slot> = [],
+  to_decrease: List<Slot> = [],
 }
 
 pub fn Period.new() -> Period { Period {} }
 
-// Returns none if there's no room.
-pub inline fn Period.allocate(edit self, edit blocks: Blocks, field_count: Size) -> Address? {
-  object = try blocks.allocate(field_count, is_new)
-  @born.push(object)
-  object
-}
-
 // Keeps the statistics for a write to a field or a root.
-pub inline fn Period.note_write(edit self, before: Address, target: Address) {
+pub inline fn Period.note_write(edit self, before: Slot, target: Slot) {
   @stats.writes += 1
   @stats.eager_increases += Int((target != before) & (target != nowhere))
 }
@@ -44,59 +37,57 @@ pub inline fn Period.note_write(edit self, before: Address, target: Address) {
 // since all of its old fields are empty.
 pub inline fn Period.write(
   edit self,
-  edit blocks: Blocks,
-  object: Address,
-  field: Size,
-  target: Address,
+  edit slots: Slots,
+  object: Slot,
+  word: Size,
+  target: Slot,
 ) -> Bool {
   // It logs just the first change of an object that isn't new, and marks it so as not to again.
-  claim result
-    == ((old blocks).field(object, field) != target
-      and not (old blocks).has_flag(object, is_new | is_logged))
-  claim @logged == if result { old @logged + [object] } else { old @logged }
-  claim if result { blocks.has_flag(object, is_logged) }
+  tested claim result
+    == ((old slots.words)[word] != target
+      and not (old slots.tags).has_flag(object, is_new | is_logged))
+  tested claim @logged == if result { old @logged + [object] } else { old @logged }
+  tested claim if result { slots.tags.has_flag(object, is_logged) }
 
-  before = blocks.field(object, field)
+  before = slots.words[word]
   @note_write(before, target)
   if before == target { return false }
 
-  is_first_change = not blocks.has_flag(object, is_new | is_logged)
+  is_first_change = not slots.tags.has_flag(object, is_new | is_logged)
   if is_first_change {
-    @save_fields(edit blocks, object)
-  } else if blocks.has_flag(object, is_new) and target != nowhere {
-    if blocks.has_flag(target, is_new) { @cycles.note_link(edit blocks, object, target) }
+    @save_fields(edit slots, object)
+  } else if slots.tags.has_flag(object, is_new) and target != nowhere {
+    if slots.tags.has_flag(target, is_new) { @cycles.note_link(edit slots.tags, object, target) }
   }
 
-  blocks.field(object, field) = target
+  slots.words[word] = target
   is_first_change
 }
 
-fn Period.save_fields(edit self, edit blocks: Blocks, object: Address) {
-  blocks.set_flags(object, is_logged)
+fn Period.save_fields(edit self, edit slots: Slots, object: Slot) {
+  slots.tags.set_flags(object, is_logged)
   @logged.push(object)
-  @old_fields.extend(blocks.fields(object))
+  @old_fields.extend(slots.fields(object))
   @stats.objects_logged += 1
 }
 
 // Brings the counts up to date, and frees the objects whose count is zero, along with their values.
 pub fn Period.settle<T: Owned>(
   edit self,
-  edit blocks: Blocks,
+  edit slots: Slots,
   edit roots: Roots,
   edit values: [T?],
 ) -> Stats {
-  @stats.allocated = @born.size
-
   // Every increase comes first. After that a count only falls, so one that reaches zero stays
   // there.
   roots.drain_changes((before, now) => @note_difference(before, now))
-  @compare_logged(edit blocks)
-  @apply_increases(edit blocks)
-  for object in @cycles.drain(edit blocks) { @admit_if_new(edit blocks, object) }
-  @apply_increases(edit blocks)
+  @compare_logged(edit slots)
+  @apply_increases(edit slots)
+  for object in @cycles.drain(edit slots) { @admit_if_new(edit slots, object) }
+  @apply_increases(edit slots)
 
-  @free_uncounted(edit blocks, edit values)
-  @apply_decreases(edit blocks, edit values)
+  @free_uncounted(edit slots, edit values)
+  @apply_decreases(edit slots, edit values)
 
   // Both ways of counting end with the same counts, so each increase that was avoided also avoided
   // a decrease. That saves reading the fields of the objects that were never counted.
@@ -104,13 +95,13 @@ pub fn Period.settle<T: Owned>(
   replace(edit @stats, Stats {})
 }
 
-fn Period.compare_logged(edit self, edit blocks: Blocks) {
+fn Period.compare_logged(edit self, edit slots: Slots) {
   var at = 0
   for position in 0..@logged.size {
-    if @logged.get(position + lookahead) is some(ahead) { blocks.prefetch(ahead) }
+    if @logged.get(position + lookahead) is some(ahead) { slots.tags.prefetch(ahead) }
     object = @logged[position]
-    blocks.clear_flags(object)
-    for now in blocks.fields(object) {
+    slots.tags.clear_flags(object, is_logged)
+    for now in slots.fields(object) {
       @note_difference(@old_fields[at], now)
       at += 1
     }
@@ -120,63 +111,60 @@ fn Period.compare_logged(edit self, edit blocks: Blocks) {
   @old_fields.clear()
 }
 
-inline fn Period.note_difference(edit self, before: Address, now: Address) {
+inline fn Period.note_difference(edit self, before: Slot, now: Slot) {
   if before == now { return }
   if now != nowhere { @to_increase.push(now) }
   if before != nowhere { @to_decrease.push(before) }
 }
 
-fn Period.apply_increases(edit self, edit blocks: Blocks) {
-  while pop_prefetching(edit @to_increase, blocks) is some(object) {
-    blocks.count(object) += 1
+fn Period.apply_increases(edit self, edit slots: Slots) {
+  while pop_prefetching(edit @to_increase, slots) is some(object) {
+    @admit_if_new(edit slots, object)
+    slots.tags.increase(object)
     @stats.increases += 1
-    @admit_if_new(edit blocks, object)
   }
 }
 
 // A new object that survives has its own references counted, which may make more of them survive.
-inline fn Period.admit_if_new(edit self, edit blocks: Blocks, object: Address) {
-  if not blocks.has_flag(object, is_new) { return }
-  blocks.clear_flags(object)
-  push_targets(edit @to_increase, blocks, object)
+inline fn Period.admit_if_new(edit self, edit slots: Slots, object: Slot) {
+  if not slots.tags.has_flag(object, is_new) { return }
+  slots.tags.admit(object)
+  push_targets(edit @to_increase, slots, object)
 }
 
 // An object that's still new got no increase and gave none, so its fields needn't even be read.
-// Going backward lets the next period reuse the blocks in the same order.
-fn Period.free_uncounted<T: Owned>(edit self, edit blocks: Blocks, edit values: [T?]) {
-  for object in reverse @born {
-    if not blocks.has_flag(object, is_new) { continue }
-    free(edit blocks, edit values, object)
-    @stats.freed += 1
-    @stats.freed_uncounted += 1
-  }
+fn Period.free_uncounted<T: Owned>(edit self, edit slots: Slots, edit values: [T?]) {
+  slots.sweep((page, born, kept) => {
+    var dead = born & ~kept
+    @stats.allocated += born.count_ones()
+    @stats.freed_uncounted += dead.count_ones()
+    while dead != 0 {
+      values[Int(page) * page_size + masks.first_set_bit(dead)] = none
+      dead = masks.clear_first_set_bit(dead)
+    }
+  })
 
-  @born.clear()
+  @stats.freed = @stats.freed_uncounted
 }
 
-fn Period.apply_decreases<T: Owned>(edit self, edit blocks: Blocks, edit values: [T?]) {
-  while pop_prefetching(edit @to_decrease, blocks) is some(object) {
-    blocks.count(object) -= 1
+fn Period.apply_decreases<T: Owned>(edit self, edit slots: Slots, edit values: [T?]) {
+  while pop_prefetching(edit @to_decrease, slots) is some(object) {
     @stats.decreases += 1
-    if blocks.count(object) > 0 { continue }
-    push_targets(edit @to_decrease, blocks, object)
-    free(edit blocks, edit values, object)
+    if not slots.tags.decrease(object) { continue }
+    push_targets(edit @to_decrease, slots, object)
+    values[object] = none
+    slots.release(object)
     @stats.freed += 1
   }
 }
 
-inline fn free<T: Owned>(edit blocks: Blocks, edit values: [T?], object: Address) {
-  values[blocks.slot(object)] = none
-  blocks.release(object)
-}
-
-inline fn push_targets(edit pending: List<Address>, blocks: Blocks, object: Address) {
-  for target in blocks.fields(object) {
+inline fn push_targets(edit pending: List<Slot>, slots: Slots, object: Slot) {
+  for target in slots.fields(object) {
     if target != nowhere { pending.push(target) }
   }
 }
 
-inline fn pop_prefetching(edit pending: List<Address>, blocks: Blocks) -> Address? {
-  if pending.get(pending.size - lookahead) is some(ahead) { blocks.prefetch(ahead) }
+inline fn pop_prefetching(edit pending: List<Slot>, slots: Slots) -> Slot? {
+  if pending.get(pending.size - lookahead) is some(ahead) { slots.tags.prefetch(ahead) }
   pending.pop()
 }

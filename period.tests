@@ -1,24 +1,25 @@
-fn Period.end(edit self, edit blocks: Blocks, edit roots: Roots) {
-  var values = List<Int?>.filled(10, none)
-  _ = @settle(edit blocks, edit roots, edit values)
+fn Period.end(edit self, edit slots: Slots, edit roots: Roots) {
+  var values = List<Int?>.filled(1000, none)
+  _ = @settle(edit slots, edit roots, edit values)
 }
 
 test "only an old object's first change in each period is logged, with its old fields" {
-  var blocks = Blocks.new(), roots = Roots.new(), period = Period.new()
-  holder = period.allocate(edit blocks, 2) else panic("it fits")
-  leaf = period.allocate(edit blocks, 0) else panic("it fits")
+  var slots = Slots.new(), roots = Roots.new(), period = Period.new()
+  holder = slots.allocate(2) else panic("it fits")
+  leaf = slots.allocate(0) else panic("it fits")
+  first = slots.span(holder).start
   roots.set(roots.start(1), 0, holder)
-  _ = period.write(edit blocks, holder, 0, leaf)
+  _ = period.write(edit slots, holder, first, leaf)
   expect period.logged.is_empty()
-  period.end(edit blocks, edit roots)
+  period.end(edit slots, edit roots)
 
-  _ = period.write(edit blocks, holder, 0, leaf)
+  _ = period.write(edit slots, holder, first, leaf)
   expect period.logged.is_empty()
-  _ = period.write(edit blocks, holder, 1, leaf)
-  _ = period.write(edit blocks, holder, 0, nowhere)
+  _ = period.write(edit slots, holder, first + 1, leaf)
+  _ = period.write(edit slots, holder, first, nowhere)
   expect period.logged == [holder] and period.old_fields == [leaf, nowhere]
-  period.end(edit blocks, edit roots)
+  period.end(edit slots, edit roots)
 
-  _ = period.write(edit blocks, holder, 1, nowhere)
+  _ = period.write(edit slots, holder, first + 1, nowhere)
   expect period.logged == [holder] and period.old_fields == [nowhere, leaf]
 }

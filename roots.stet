@@ -1,7 +1,7 @@
 // The simulated tasks, and the references that they hold from outside the heap.
 
-import ./blocks { Address, nowhere }
 import ./stats { TaskStats }
+import ./tags { Slot, nowhere }
 
 // Names a task. Use it only with the heap that started it.
 pub type Task { index: Size, generation: Int }
@@ -9,8 +9,8 @@ pub type Task { index: Size, generation: Int }
 // An entry is reused once its task has ended. Its generation goes up at each start and each end.
 type Entry {
   generation: Int = 0,
-  roots: List<Address> = [],
-  counted: List<Address> = [],  // The roots as they were at the last settling.
+  roots: List<Slot> = [],
+  counted: List<Slot> = [],  // The roots as they were at the last settling.
   is_changed: Bool = false,
   stats: TaskStats = TaskStats {},
 }
@@ -38,7 +38,7 @@ pub fn Roots.is_running(self, task: Task) -> Bool {
 
 // Reports what each root held at the last settling and what it holds now, for just the tasks that
 // have set a root or ended since then.
-pub fn Roots.drain_changes(edit self, report: fn(Address, Address)) {
+pub fn Roots.drain_changes(edit self, report: fn(Slot, Slot)) {
   for index in @changed {
     edit entry = @entries[index]
 
@@ -57,11 +57,11 @@ pub fn Roots.drain_changes(edit self, report: fn(Address, Address)) {
 
 // The methods below are for a task that's running.
 
-pub fn Roots.of(self, task: Task) -> [Address] { @entries[task.index].roots }
+pub fn Roots.of(self, task: Task) -> [Slot] { @entries[task.index].roots }
 
 pub fn Roots.stats(self, task: Task) -> edit TaskStats { @entries[task.index].stats }
 
-pub fn Roots.set(edit self, task: Task, index: Size, target: Address) {
+pub fn Roots.set(edit self, task: Task, index: Size, target: Slot) {
   @entries[task.index].roots[index] = target
   @mark_changed(task)
 }

@@ -65,6 +65,26 @@ test "it agrees with counting every write over long runs" (seed: u64) {
   }))
 }
 
+// The runs above seldom fill a page or push a count past what a tag holds. Here a few hundred
+// objects of two sizes refer to each other, and most often to the oldest one.
+test "it agrees with counting every write on a crowded heap" (seed: u64) {
+  var rng = random.new(seed), pair = Pair {}
+  task = pair.start_task()
+  sizes = [1 + rng.below(20), 1 + rng.below(9)]
+  pair.set_root(task, 0, pair.allocate(100))
+  for _ in 0..4 {
+    for _ in 0..rng.below(200) { _ = pair.allocate(sizes[rng.below(2)]) }
+    alive = pair.alive()
+    for _ in 0..rng.below(600) {
+      holder = if rng.chance(0.2) { 0 } else { alive[rng.below(alive.size)] }
+      target: Int? = if rng.chance(0.4) { 0 } else { alive.get(rng.below(alive.size + 20)) }
+      pair.write(task, holder, rng.below(pair.plain.objects[holder].fields.size), target)
+    }
+
+    pair.settle()
+  }
+}
+
 // Three objects with two fields each make 4^6 graphs. Each is built in one period, and then shifted
 // by one field in the next.
 test "it agrees with counting every write on every graph of three objects" {

@@ -1,0 +1,215 @@
+// The heap's memory. Each object has a slot, and all the slots of a page are of one class, which
+// says how many fields they have. So a slot's number is enough to find its fields, which lie in one
+// list of 32-bit words with no headers.
+//
+// An object with more than 16 fields is wide. Its slot has just two words, which say where its
+// fields start and how many there are.
+
+import hint
+import masks
+import ./tags { Slot, Tags, nowhere, page_size }
+
+const max_words = 1 << 31
+
+const max_narrow_fields = 16
+const wide_class = max_narrow_fields + 1
+const class_count = wide_class + 1
+
+// A wide object's room is rounded up to a power of two, so that objects of many different sizes can
+// reuse each other's. No room starts at word 0.
+const room_sizes = 32
+const no_room: u32 = 0
+
+type Layout { first_word: u32, stride: u8, class: u8 }
+
+type Class {
+  pages: List<u32> = [],  // Those that had a vacant slot at the last settling, or were added since.
+  opened: Size = 0,       // How many of them have been allocated from in this period.
+
+  // These describe the last page that was opened.
+  unused: u64 = 0,
+  first_slot: u32 = 0,
+  first_word: u32 = 0,
+}
+
+// Where an object's fields are among the words.
+pub data Span { start: Size, size: Size }
+
+pub type Slots {
+  pub tags: Tags = Tags.new(),
+  pub words: List<Slot> = [nowhere],
+
+  // These two have an item for each page. Allocating doesn't change `vacant` until the settling.
+  layouts: List<Layout> = [Layout { first_word: 0, stride: 0, class: 0 }],
+  vacant: List<u64> = [0],
+
+  classes: [Class; class_count] = [Class {}; class_count],
+  opened_classes: u64 = 0,
+
+  // The first free room of each size. Its first word links to the next.
+  free_rooms: [u32; room_sizes] = [no_room; room_sizes],
+  word_limit: Int = max_words,  // This covers the tags too.
+}
+
+pub fn Slots.new() -> Slots { Slots {} }
+
+pub inline fn page_of(slot: Slot) -> u32 { slot / page_size }
+
+// A slot's bit in its page's masks.
+pub inline fn bit_of(slot: Slot) -> u64 { u64(1) << (slot % page_size) }
+
+pub inline fn Slots.span(self, slot: Slot) -> Span {
+  (start, layout) = @locate(slot)
+  if layout.class != wide_class { return Span { start, size: layout.stride } }
+  hint.cold_path()
+  Span { start: @words[start], size: @words[start + 1] }
+}
+
+inline fn Slots.locate(self, slot: Slot) -> (Size, Layout) {
+  layout = @layouts[page_of(slot)]
+  (Int(layout.first_word) + Int(slot % page_size) * Int(layout.stride), layout)
+}
+
+pub inline fn Slots.fields(self, slot: Slot) -> [Slot] {
+  span = @span(slot)
+  @words[span.start..span.start + span.size]
+}
+
+// Allocating
+
+// Makes a new object with empty fields, or returns none if there's no room for it.
+pub inline fn Slots.allocate(edit self, field_count: Size) -> Slot? {
+  if field_count > max_narrow_fields { return @allocate_wide(field_count) }
+  if @classes[field_count].unused == 0 {
+    if not @has_room(@words_to_open(field_count)) { return none }
+    @open_page(field_count)
+  }
+
+  (slot, start) = @take_slot(field_count)
+  @words[start..start + field_count].fill(nowhere)
+  slot
+}
+
+fn Slots.allocate_wide(edit self, field_count: Size) -> Slot? {
+  if field_count >= max_words { return none }
+  order = room_order(field_count)
+  var room = @free_rooms[order]
+  needs_page = @classes[wide_class].unused == 0
+  for_page = if needs_page { @words_to_open(wide_class) } else { 0 }
+  if not @has_room(for_page + (if room == no_room { 1 << order } else { 0 })) { return none }
+
+  if needs_page { @open_page(wide_class) }
+  if room == no_room {
+    room = u32(@words.size)
+    @words.grow_by(1 << order, nowhere)
+  } else {
+    @free_rooms[order] = @words[room]
+    @words[room..Int(room) + field_count].fill(nowhere)
+  }
+
+  (slot, start) = @take_slot(wide_class)
+  @words[start] = room
+  @words[start + 1] = u32(field_count)
+  slot
+}
+
+// A wide object's room has 2 to the power of this many words.
+fn room_order(field_count: Size) -> Int { u64(field_count - 1).bit_width() }
+
+inline fn stride_of(class: Size) -> Size {
+  if class == wide_class { 2 } else { class }
+}
+
+fn Slots.has_room(self, words: Int) -> Bool { words <= @word_limit - @words.size - @tags.size() }
+
+fn Slots.words_to_open(self, class: Size) -> Int {
+  is_added = @classes[class].opened == @classes[class].pages.size
+  if is_added { page_size * (1 + stride_of(class)) } else { 0 }
+}
+
+// Returns the lowest unused slot of the class's open page, and the position of its words.
+inline fn Slots.take_slot(edit self, class: Size) -> (Slot, Size) {
+  edit open = @classes[class]
+  place = masks.first_set_bit(open.unused)
+  open.unused = masks.clear_first_set_bit(open.unused)
+  slot = open.first_slot + u32(place)
+  start = Int(open.first_word) + place * stride_of(class)
+  @tags.occupy(slot)
+  (slot, start)
+}
+
+fn Slots.open_page(edit self, class: Size) {
+  hint.no_inline()
+  if @classes[class].opened == @classes[class].pages.size { @add_page(class) }
+  @opened_classes |= u64(1) << class
+  edit open = @classes[class]
+  page = open.pages[open.opened]
+  open.opened += 1
+  open.unused = @vacant[page]
+  open.first_slot = page * page_size
+  open.first_word = @layouts[page].first_word
+  if open.pages.get(open.opened) is some(next) { @prefetch_vacant(next) }
+}
+
+fn Slots.prefetch_vacant(self, page: u32) {
+  layout = @layouts[page]
+  var vacant = @vacant[page]
+  while vacant != 0 {
+    place = masks.first_set_bit(vacant)
+    vacant = masks.clear_first_set_bit(vacant)
+    @tags.prefetch(Int(page) * page_size + place)
+    @words.prefetch(Int(layout.first_word) + place * Int(layout.stride))
+  }
+}
+
+fn Slots.add_page(edit self, class: Size) {
+  stride = stride_of(class)
+  @classes[class].pages.push(u32(@layouts.size))
+  @layouts.push(Layout { first_word: u32(@words.size), stride: u8(stride), class: u8(class) })
+  @vacant.push(u64.max_value())
+  @tags.add_page()
+  @words.grow_by(page_size * stride, nowhere)
+}
+
+// Freeing
+
+// Frees every object that's still new, and ends the period's allocating. For each page that was
+// allocated from, it reports the slots that were given out, and those of them that survive.
+pub fn Slots.sweep(edit self, report: fn(u32, u64, u64)) {
+  while @opened_classes != 0 {
+    class = masks.first_set_bit(@opened_classes)
+    @opened_classes = masks.clear_first_set_bit(@opened_classes)
+    opened = replace(edit @classes[class].opened, 0)
+    var unused = replace(edit @classes[class].unused, 0)
+
+    // Going backward starts with what's still cached, and lets a full page be swapped out.
+    for position in reverse 0..opened {
+      page = @classes[class].pages[position]
+      born = @vacant[page] & ~replace(edit unused, 0)
+      after = @tags.sweep(page)
+      if class == wide_class { @release_rooms(page, born & ~after.held) }
+      @vacant[page] = after.vacant
+      if after.vacant == 0 { @classes[class].pages.swap_remove(position) }
+      report(page, born, born & after.held)
+    }
+  }
+}
+
+// Frees an old object. Call it only between a sweep and the next allocation.
+pub inline fn Slots.release(edit self, slot: Slot) {
+  page = page_of(slot)
+  class = @layouts[page].class
+  if class == wide_class { @release_rooms(page, bit_of(slot)) }
+  if not @tags.vacate(slot) { return }
+  if @vacant[page] == 0 { @classes[class].pages.push(page) }
+  @vacant[page] |= bit_of(slot)
+}
+
+fn Slots.release_rooms(edit self, page: u32, dead: u64) {
+  var left = dead
+  while left != 0 {
+    span = @span(page * page_size + u32(masks.first_set_bit(left)))
+    left = masks.clear_first_set_bit(left)
+    @words[span.start] = replace(edit @free_rooms[room_order(span.size)], u32(span.start))
+  }
+}

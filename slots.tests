@@ -1,0 +1,120 @@
+import ./tags { is_new }
+
+fn Slots.add(edit self, field_count: Size) -> Slot {
+  @allocate(field_count) else panic("the test's objects fit")
+}
+
+// Ends the period, which frees the new objects other than these.
+fn Slots.keep(edit self, kept: [Slot]) {
+  for slot in kept { @tags.admit(slot) }
+  @sweep((_, _, _) => {})
+}
+
+fn Slots.fill_fields(edit self, slot: Slot) {
+  span = @span(slot)
+  @words[span.start..span.start + span.size].fill(slot)
+}
+
+test "a reused slot starts empty, and its old stamp doesn't match" {
+  var slots = Slots.new()
+  field_count = each(0, 1, 2, 3, 4, 5, 8, 9, 16, 17, 32)
+  first = slots.add(field_count)
+  stamp = slots.tags.stamp(first)
+  slots.fill_fields(first)
+  slots.tags.set_flags(first, 0xff)
+  expect slots.tags.holds(first, stamp)
+
+  lasts = each(true, false)
+  slots.keep(if lasts { [first] } else { [] })
+  if lasts { slots.release(first) }
+  expect not slots.tags.holds(first, stamp) and not slots.tags.has_flag(first, 0xff)
+
+  second = slots.add(field_count)
+  expect second == first and not slots.tags.holds(first, stamp)
+  expect slots.fields(second) == List.filled(field_count, nowhere) and slots.tags.count(second) == 0
+}
+
+test "a wide object's room holds it, and wastes less than half" {
+  field_count = each(17, 32, 33, 1000, 1 << 30, max_words - 1)
+  order = room_order(field_count)
+  expect order < room_sizes
+  expect field_count <= (1 << order) <= 2 * field_count - 1
+}
+
+// An allocation is repeated up to 99 times, so that pages fill up. A settling keeps one in every
+// few of the new objects, and then releases one of the old ones.
+type Step = allocate(u8, u8) | settle(u8, u8)
+
+test "objects never overlap, and only their own stamps match" (steps: List<Step>) {
+  var slots = Slots.new(), used = List<(Slot, u32)>(), released = List<(Slot, u32)>()
+  for step in steps {
+    match step {
+      :allocate(size, times) => for _ in 0..=times % 99 {
+        slot = slots.add(size % 40)
+        expect slots.fields(slot) == List.filled(size % 40, nowhere)
+        slots.fill_fields(slot)
+        used.push((slot, slots.tags.stamp(slot)))
+      }
+      :settle(spacing, pick) => {
+        born = used.filter(((slot, _)) => slots.tags.has_flag(slot, is_new))
+        dying = Set.of(born.filter(((slot, _)) => slot % (1 + u32(spacing) % 5) != 0))
+        slots.keep(born.filter(object => not dying.has(object)).map(((slot, _)) => slot))
+        used.retain(object => not dying.has(object))
+        released.extend(dying.keys())
+        if used.is_empty() { continue }
+        gone = used.swap_remove(Int(pick) % used.size)
+        slots.release(gone.0)
+        released.push(gone)
+      }
+    }
+  }
+
+  expect released.all(((slot, stamp)) => not slots.tags.holds(slot, stamp))
+  expect Set.of(used.map(((slot, _)) => slot)).size == used.size
+  for (slot, stamp) in used {
+    expect slots.tags.holds(slot, stamp) and slots.fields(slot).all(field => field == slot)
+  }
+}
+
+test "an object that keeps growing reuses its room" {
+  var slots = Slots.new()
+  lasts = each(true, false)
+  for field_count in max_narrow_fields + 1..=1024 {
+    slot = slots.add(field_count)
+    slots.keep(if lasts { [slot] } else { [] })
+    if lasts { slots.release(slot) }
+  }
+
+  expect slots.words.size < 2500
+}
+
+test "full memory refuses an object, until one is released" {
+  var slots = Slots.new()
+  all = List.filled_by(page_size, _ => slots.add(1))
+  slots.word_limit = slots.words.size + slots.tags.size() + 2 * page_size - 1
+  expect slots.allocate(each(1, 2, 17)) is none
+  slots.keep(all)
+  slots.release(all[5])
+  expect slots.allocate(1) == all[5]
+  expect slots.allocate(1) is none
+  slots.word_limit += 1
+  expect slots.allocate(1) is not none
+}
+
+test "a wide object needs both a slot and room" {
+  var slots = Slots.new()
+  slots.word_limit = slots.words.size + slots.tags.size() + 3 * page_size + 32 - 1
+  before = slots
+  expect slots.allocate(17) is none
+  expect slots.words == before.words and slots.tags.size() == before.tags.size()
+  slots.word_limit += 1
+  wide = slots.add(17)
+  expect slots.allocate(17) is none
+  slots.keep([])
+  expect slots.allocate(32) == wide
+}
+
+test "an object that could never fit is refused" {
+  var slots = Slots.new()
+  expect slots.allocate(each((1 << 30) + 1, max_words, 1 << 56)) is none
+}

@@ -1,0 +1,137 @@
+// One 32-bit tag for each object. The tags are kept apart from the fields, since checking a
+// reference or changing a count needs nothing else, and this table is small enough to stay cached.
+//
+//   in use (1 bit) | generation (23) | is_new | is_logged | count (6)
+//
+// The generation tells apart the objects that a slot holds over time. A new object has no count
+// yet, so it uses those bits as more flags.
+
+import hint
+import masks
+
+// An object's position among the tags.
+pub type Slot = u32
+
+// What an empty field holds. No object is ever given slot 0.
+pub const nowhere: Slot = 0
+
+// Slots come in pages of this many, so a u64 has a bit for each slot of a page.
+pub const page_size = 64
+
+// The object was made in this period, and nothing that it refers to has been counted.
+pub const is_new: u8 = 128
+
+// The fields that the object had at the start of the period are in the log.
+pub const is_logged: u8 = 64
+
+// These are for cycles.stet, and only mean anything beside `is_new`. The first two say that at some
+// point in the period, the object was linked from a new one, or to a new one.
+pub const had_new_parent: u8 = 1
+pub const had_new_child: u8 = 2
+pub const is_suspect: u8 = 4
+pub const is_visited: u8 = 8
+pub const is_on_path: u8 = 16
+
+const in_use: u32 = 0x8000_0000
+const generation_bits: u32 = 0x7fff_ff00
+const generation_step: u32 = 0x100
+const stamp_bits = in_use | generation_bits
+const count_bits: u32 = 0x3f
+
+// A slot that reaches this generation is never used again, since starting over at 0 would revive
+// its old stamps.
+const retired = generation_bits
+
+pub type Tags {
+  tags: List<u32> = List.filled(page_size, retired),
+
+  // Where a tag's count is at its most, this has the rest. It's only as long as that needs.
+  excess: List<u32> = [],
+}
+
+pub fn Tags.new() -> Tags { Tags {} }
+
+pub fn Tags.size(self) -> Size { @tags.size }
+
+pub fn Tags.add_page(edit self) { @tags.grow_by(page_size, 0) }
+
+// Starts to load a tag into the cache.
+pub inline fn Tags.prefetch(self, slot: Int) { @tags.prefetch(slot) }
+
+// Identifies the object that's now in a slot, among all that the slot ever holds.
+pub inline fn Tags.stamp(self, slot: Slot) -> u32 { @tags[slot] & stamp_bits }
+
+// Whether the object that had this slot and stamp is still there.
+pub inline fn Tags.holds(self, slot: Slot, stamp: u32) -> Bool {
+  slot < @tags.size and @stamp(slot) == stamp
+}
+
+// Whether any of these flags is set.
+pub inline fn Tags.has_flag(self, slot: Slot, flags: u8) -> Bool { (@tags[slot] & u32(flags)) != 0 }
+
+pub inline fn Tags.set_flags(edit self, slot: Slot, flags: u8) { @tags[slot] |= u32(flags) }
+
+pub inline fn Tags.clear_flags(edit self, slot: Slot, flags: u8) { @tags[slot] &= ~u32(flags) }
+
+// Puts a new object in a vacant slot.
+pub inline fn Tags.occupy(edit self, slot: Slot) { @tags[slot] |= in_use | u32(is_new) }
+
+// Turns a new object into an old one whose count is zero.
+pub inline fn Tags.admit(edit self, slot: Slot) { @tags[slot] &= stamp_bits }
+
+// Frees an object, so that its stamp never matches again. Returns whether the slot can be reused.
+pub inline fn Tags.vacate(edit self, slot: Slot) -> Bool {
+  tag = vacated(@tags[slot])
+  @tags[slot] = tag
+  tag != retired
+}
+
+inline fn vacated(tag: u32) -> u32 { (tag & generation_bits) + generation_step }
+
+// The slots of a page that hold objects, and those that can be given out.
+pub data Occupancy { held: u64, vacant: u64 }
+
+// Frees all of a page's new objects at once.
+pub simd fn Tags.sweep(edit self, page: u32) -> Occupancy {
+  edit tags = @tags[Int(page) * page_size..][..page_size]
+  for k in 0..page_size {
+    tags[k] = if (tags[k] & u32(is_new)) != 0 { vacated(tags[k]) } else { tags[k] }
+  }
+
+  Occupancy {
+    held: masks.bitmask_x64(k => tags[k] >= in_use),
+    vacant: masks.bitmask_x64(k => tags[k] < retired),
+  }
+}
+
+// Counts
+
+pub inline fn Tags.count(self, slot: Slot) -> Int {
+  if @has_flag(slot, is_new) { return 0 }
+  count = @tags[slot] & count_bits
+  if count < count_bits { count } else { Int(count) + Int(@excess.get(slot) else 0) }
+}
+
+// The object has to be an old one.
+pub inline fn Tags.increase(edit self, slot: Slot) {
+  if (@tags[slot] & count_bits) < count_bits {
+    @tags[slot] += 1
+  } else {
+    hint.cold_path()
+    if slot >= @excess.size { @excess.grow_to(Int(slot) + 1, 0) }
+    @excess[slot] += 1
+  }
+}
+
+// Returns whether the count has fallen to zero. The object has to be an old one.
+pub inline fn Tags.decrease(edit self, slot: Slot) -> Bool {
+  count = @tags[slot] & count_bits
+  if count == count_bits and edit @excess.get(slot) is some(rest) and rest > 0 {
+    rest -= 1
+    return false
+  }
+
+  if count == 0 { panic("a count fell below zero") }
+  @tags[slot] -= 1
+  count == 1
+}
