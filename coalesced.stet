@@ -9,9 +9,10 @@ pub module
 
 import ./period { Period }
 import ./roots { Roots }
-import ./slots { Slots }
+import ./slots { Slots, class_of }
 import ./stats
-import ./tags { Slot, nowhere }
+import ./tags { Slot, is_new, nowhere }
+import ./values { Values }
 
 pub type Task = roots.Task
 pub type Stats = stats.Stats
@@ -42,14 +43,19 @@ Refusal is Shown {
 // Each object has a value of type T, and a fixed number of fields that may refer to other objects.
 pub type CountedHeap<T: Owned> {
   slots: Slots,
-  values: List<T?>,  // This is indexed by slot.
+  values: Values<T>,
   roots: Roots,
   period: Period,
   pub readonly totals: Stats = Stats {},  // The sum of all the periods that have been settled.
 }
 
 pub fn CountedHeap.new() -> CountedHeap<T> {
-  CountedHeap { slots: Slots.new(), values: [], roots: Roots.new(), period: Period.new() }
+  CountedHeap {
+    slots: Slots.new(),
+    values: Values<T>.new(),
+    roots: Roots.new(),
+    period: Period.new(),
+  }
 }
 
 // Tasks
@@ -97,8 +103,7 @@ pub inline fn CountedHeap.allocate(edit self, take value: T, field_count: Size) 
   tested claim if fails { identical(self, old self) }
 
   slot = @slots.allocate(field_count) else fail :full
-  while @values.size <= slot { @values.push(none) }
-  @values[slot] = value
+  @values.add(class_of(field_count), value)
   Ref { slot, stamp: @slots.tags.stamp(slot) }
 }
 
@@ -108,7 +113,9 @@ pub fn CountedHeap.has(self, object: Ref) -> Bool { @slots.tags.holds(object.slo
 // Returns the value itself, so "if edit heap.value(object) is some(value)" can change it in place.
 // It's none if the object has been freed. A Ref that's kept inside a value isn't counted.
 pub fn CountedHeap.value(self, object: Ref) -> edit T? {
-  if @has(object) { try @values[object.slot] } else { none }
+  if not @has(object) { return none }
+  if @slots.tags.has_flag(object.slot, is_new) { return @values.of_new(@slots.birth(object.slot)) }
+  @values.of_old(object.slot)
 }
 
 // This is none if the object has been freed.

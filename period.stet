@@ -2,12 +2,12 @@
 //
 // Counts always describe the heap as it was at the last settling. Writes leave them alone.
 
-import masks
 import ./cycles { CycleFinder }
 import ./roots { Roots }
 import ./slots { Slots }
 import ./stats { Stats }
-import ./tags { Slot, is_logged, is_new, nowhere, page_size }
+import ./tags { Slot, is_logged, is_new, nowhere }
+import ./values { Values }
 
 // In a large heap, nearly every object that settling visits is a cache miss, so it asks for each
 // one this many items early.
@@ -76,7 +76,7 @@ pub fn Period.settle<T: Owned>(
   edit self,
   edit slots: Slots,
   edit roots: Roots,
-  edit values: [T?],
+  edit values: Values<T>,
 ) -> Stats {
   // Every increase comes first. After that a count only falls, so one that reaches zero stays
   // there.
@@ -133,26 +133,24 @@ inline fn Period.admit_if_new(edit self, edit slots: Slots, object: Slot) {
 }
 
 // An object that's still new got no increase and gave none, so its fields needn't even be read.
-fn Period.free_uncounted<T: Owned>(edit self, edit slots: Slots, edit values: [T?]) {
-  slots.sweep((page, born, kept) => {
-    var dead = born & ~kept
-    @stats.allocated += born.count_ones()
-    @stats.freed_uncounted += dead.count_ones()
-    while dead != 0 {
-      values[Int(page) * page_size + masks.first_set_bit(dead)] = none
-      dead = masks.clear_first_set_bit(dead)
-    }
+fn Period.free_uncounted<T: Owned>(edit self, edit slots: Slots, edit values: Values<T>) {
+  var kept = 0
+  @stats.allocated = slots.sweep((birth, slot) => {
+    values.keep(birth, slot)
+    kept += 1
   })
 
+  if kept < @stats.allocated { values.drop_new() }
+  @stats.freed_uncounted = @stats.allocated - kept
   @stats.freed = @stats.freed_uncounted
 }
 
-fn Period.apply_decreases<T: Owned>(edit self, edit slots: Slots, edit values: [T?]) {
+fn Period.apply_decreases<T: Owned>(edit self, edit slots: Slots, edit values: Values<T>) {
   while pop_prefetching(edit @to_decrease, slots) is some(object) {
     @stats.decreases += 1
     if not slots.tags.decrease(object) { continue }
     push_targets(edit @to_decrease, slots, object)
-    values[object] = none
+    values.drop_old(object)
     slots.release(object)
     @stats.freed += 1
   }

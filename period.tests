@@ -1,5 +1,6 @@
 fn Period.end(edit self, edit slots: Slots, edit roots: Roots) {
-  var values = List<Int?>.filled(1000, none)
+  var values = Values<Int>.new()
+  for class in [0, 2] { values.add(class, 0) }
   _ = @settle(edit slots, edit roots, edit values)
 }
 

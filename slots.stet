@@ -13,7 +13,7 @@ const max_words = 1 << 31
 
 const max_narrow_fields = 16
 const wide_class = max_narrow_fields + 1
-const class_count = wide_class + 1
+pub const class_count = wide_class + 1
 
 // A wide object's room is rounded up to a power of two, so that objects of many different sizes can
 // reuse each other's. No room starts at word 0.
@@ -25,6 +25,7 @@ type Layout { first_word: u32, stride: u8, class: u8 }
 type Class {
   pages: List<u32> = [],  // Those that had a vacant slot at the last settling, or were added since.
   opened: Size = 0,       // How many of them have been allocated from in this period.
+  offered: u32 = 0,       // How many vacant slots those had.
 
   // These describe the last page that was opened.
   unused: u64 = 0,
@@ -35,13 +36,17 @@ type Class {
 // Where an object's fields are among the words.
 pub data Span { start: Size, size: Size }
 
+// Which of this period's new objects one is: its class, and how many of that class came before it.
+pub data Birth { class: Size, order: Size }
+
 pub type Slots {
   pub tags: Tags = Tags.new(),
   pub words: List<Slot> = [nowhere],
 
-  // These two have an item for each page. Allocating doesn't change `vacant` until the settling.
+  // These have an item for each page. Allocating doesn't change `vacant` until the settling.
   layouts: List<Layout> = [Layout { first_word: 0, stride: 0, class: 0 }],
   vacant: List<u64> = [0],
+  earlier_births: List<u32> = [0],  // How many its class had had when the page was last opened.
 
   classes: [Class; class_count] = [Class {}; class_count],
   opened_classes: u64 = 0,
@@ -75,7 +80,16 @@ pub inline fn Slots.fields(self, slot: Slot) -> [Slot] {
   @words[span.start..span.start + span.size]
 }
 
+// The object has to be a new one.
+pub inline fn Slots.birth(self, slot: Slot) -> Birth {
+  page = page_of(slot)
+  in_page = (@vacant[page] & (bit_of(slot) - 1)).count_ones()
+  Birth { class: @layouts[page].class, order: Int(@earlier_births[page]) + in_page }
+}
+
 // Allocating
+
+pub inline fn class_of(field_count: Size) -> Size { min(field_count, wide_class) }
 
 // Makes a new object with empty fields, or returns none if there's no room for it.
 pub inline fn Slots.allocate(edit self, field_count: Size) -> Slot? {
@@ -146,6 +160,8 @@ fn Slots.open_page(edit self, class: Size) {
   page = open.pages[open.opened]
   open.opened += 1
   open.unused = @vacant[page]
+  @earlier_births[page] = open.offered
+  open.offered += u32(open.unused.count_ones())
   open.first_slot = page * page_size
   open.first_word = @layouts[page].first_word
   if open.pages.get(open.opened) is some(next) { @prefetch_vacant(next) }
@@ -167,32 +183,43 @@ fn Slots.add_page(edit self, class: Size) {
   @classes[class].pages.push(u32(@layouts.size))
   @layouts.push(Layout { first_word: u32(@words.size), stride: u8(stride), class: u8(class) })
   @vacant.push(u64.max_value())
+  @earlier_births.push(0)
   @tags.add_page()
   @words.grow_by(page_size * stride, nowhere)
 }
 
 // Freeing
 
-// Frees every object that's still new, and ends the period's allocating. For each page that was
-// allocated from, it reports the slots that were given out, and those of them that survive.
-pub fn Slots.sweep(edit self, report: fn(u32, u64, u64)) {
+// Frees every object that's still new, and ends the period's allocating. It reports each survivor,
+// the youngest of a class first, and returns how many objects were allocated.
+pub fn Slots.sweep(edit self, keep: fn(Birth, Slot)) -> Int {
+  var allocated = 0
   while @opened_classes != 0 {
     class = masks.first_set_bit(@opened_classes)
     @opened_classes = masks.clear_first_set_bit(@opened_classes)
     opened = replace(edit @classes[class].opened, 0)
     var unused = replace(edit @classes[class].unused, 0)
+    allocated += Int(replace(edit @classes[class].offered, 0)) - unused.count_ones()
 
     // Going backward starts with what's still cached, and lets a full page be swapped out.
     for position in reverse 0..opened {
       page = @classes[class].pages[position]
       born = @vacant[page] & ~replace(edit unused, 0)
       after = @tags.sweep(page)
+      var kept = born & after.held
+      while kept != 0 {
+        slot = page * page_size + u32(kept.bit_width() - 1)
+        kept ^= bit_of(slot)
+        keep(@birth(slot), slot)
+      }
+
       if class == wide_class { @release_rooms(page, born & ~after.held) }
       @vacant[page] = after.vacant
       if after.vacant == 0 { @classes[class].pages.swap_remove(position) }
-      report(page, born, born & after.held)
     }
   }
+
+  allocated
 }
 
 // Frees an old object. Call it only between a sweep and the next allocation.

@@ -7,7 +7,7 @@ fn Slots.add(edit self, field_count: Size) -> Slot {
 // Ends the period, which frees the new objects other than these.
 fn Slots.keep(edit self, kept: [Slot]) {
   for slot in kept { @tags.admit(slot) }
-  @sweep((_, _, _) => {})
+  _ = @sweep((_, _) => {})
 }
 
 fn Slots.fill_fields(edit self, slot: Slot) {

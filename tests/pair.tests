@@ -58,6 +58,7 @@ pub fn Pair.write(edit self, task: Int, object: Int, field: Int, target: Int?) {
 }
 
 pub fn Pair.settle(edit self) {
+  expect @alive().all(id => @heap.value(@refs[id]) == id)
   reachable = @plain.reachable()
   unsettled = @plain
   stats = @heap.settle()
