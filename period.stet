@@ -6,12 +6,13 @@ import ./cycles { CycleFinder }
 import ./roots { Roots }
 import ./slots { Slots }
 import ./stats { Stats }
-import ./tags { Slot, is_logged, is_new, nowhere }
+import ./tags { Slot, Tags, is_logged, is_new, nowhere }
 import ./values { Values }
 
-// In a large heap, nearly every object that settling visits is a cache miss, so it asks for each
-// one this many items early.
-const lookahead = 16
+// In a large heap, nearly every object that settling visits is a cache miss. So it works on batches
+// of objects, and asks for the memory of each one this many items early.
+const batch_size = 1024
+const lookahead = 24
 
 // The lists are emptied at each settling, but keep their memory.
 pub type Period {
@@ -21,8 +22,8 @@ pub type Period {
   stats: Stats = Stats {},
 
   // These two are only used while settling.
-  to_increase: List<Slot> = [],
-  to_decrease: List<Slot> = [],
+  targets: List<Slot> = [],  // References that are about to be counted or discounted.
+  to_scan: List<Slot> = [],  // Objects just found to survive or to die, whose fields are next.
 }
 
 pub fn Period.new() -> Period { Period {} }
@@ -67,7 +68,7 @@ pub inline fn Period.write(
 fn Period.save_fields(edit self, edit slots: Slots, object: Slot) {
   slots.tags.set_flags(object, is_logged)
   @logged.push(object)
-  @old_fields.extend(slots.fields(object))
+  slots.append_fields(object, edit @old_fields)
   @stats.objects_logged += 1
 }
 
@@ -80,11 +81,11 @@ pub fn Period.settle<T: Owned>(
 ) -> Stats {
   // Every increase comes first. After that a count only falls, so one that reaches zero stays
   // there.
-  roots.drain_changes((before, now) => @note_difference(before, now))
   @compare_logged(edit slots)
-  @apply_increases(edit slots)
-  for object in @cycles.drain(edit slots) { @admit_if_new(edit slots, object) }
-  @apply_increases(edit slots)
+  @compare_roots(edit slots, edit roots)
+  @count_survivors(edit slots)
+  for object in @cycles.drain(edit slots) { @admit_if_new(edit slots.tags, object) }
+  @count_survivors(edit slots)
 
   @free_uncounted(edit slots, edit values)
   @apply_decreases(edit slots, edit values)
@@ -95,41 +96,76 @@ pub fn Period.settle<T: Owned>(
   replace(edit @stats, Stats {})
 }
 
+// Counts the references that logged objects have gained, and leaves the ones that they've lost in
+// `old_fields`.
 fn Period.compare_logged(edit self, edit slots: Slots) {
-  var at = 0
-  for position in 0..@logged.size {
-    if @logged.get(position + lookahead) is some(ahead) { slots.tags.prefetch(ahead) }
-    object = @logged[position]
-    slots.tags.clear_flags(object, is_logged)
-    for now in slots.fields(object) {
-      @note_difference(@old_fields[at], now)
-      at += 1
-    }
+  var compared = 0, lost = 0
+  for first in 0..@logged.size by batch_size {
+    batch = @logged[first..min(first + batch_size, @logged.size)]
+    for object in batch { slots.tags.clear_flags(object, is_logged) }
+    gather_fields(slots, batch, edit @targets)
+    size = @targets.size
+    lost += keep_differences(edit @old_fields[lost..], compared - lost, edit @targets)
+    compared += size
+    @increase_targets(edit slots.tags)
   }
 
   @logged.clear()
-  @old_fields.clear()
+  @old_fields.truncate(lost)
 }
 
-inline fn Period.note_difference(edit self, before: Slot, now: Slot) {
-  if before == now { return }
-  if now != nowhere { @to_increase.push(now) }
-  if before != nowhere { @to_decrease.push(before) }
-}
-
-fn Period.apply_increases(edit self, edit slots: Slots) {
-  while pop_prefetching(edit @to_increase, slots) is some(object) {
-    @admit_if_new(edit slots, object)
-    slots.tags.increase(object)
-    @stats.increases += 1
+// Compares `now` with the fields in `before` from `start` on, and moves the references that differ
+// to the front of each. Drops the rest of `now`, and returns how many `before` has.
+fn keep_differences(edit before: [Slot], start: Size, edit now: List<Slot>) -> Size {
+  var gained = 0, lost = 0
+  for at in 0..now.size {
+    (old_target, new_target) = (before[start + at], now[at])
+    before[lost] = old_target
+    now[gained] = new_target
+    lost += Int((old_target != new_target) & (old_target != nowhere))
+    gained += Int((old_target != new_target) & (new_target != nowhere))
   }
+
+  now.truncate(gained)
+  lost
+}
+
+// Counts the references that roots have gained, and adds the ones that they've lost to
+// `old_fields`.
+fn Period.compare_roots(edit self, edit slots: Slots, edit roots: Roots) {
+  roots.drain_changes((before, now) => {
+    if before == now { return }
+    if now != nowhere { @targets.push(now) }
+    if before != nowhere { @old_fields.push(before) }
+  })
+
+  @increase_targets(edit slots.tags)
 }
 
 // A new object that survives has its own references counted, which may make more of them survive.
-inline fn Period.admit_if_new(edit self, edit slots: Slots, object: Slot) {
-  if not slots.tags.has_flag(object, is_new) { return }
-  slots.tags.admit(object)
-  push_targets(edit @to_increase, slots, object)
+fn Period.count_survivors(edit self, edit slots: Slots) {
+  while not @to_scan.is_empty() {
+    @to_scan.truncate(@scan_last_batch(slots))
+    @increase_targets(edit slots.tags)
+  }
+}
+
+inline fn Period.increase_targets(edit self, edit tags: Tags) {
+  for at in 0..@targets.size {
+    if @targets.get(at + lookahead) is some(ahead) { tags.prefetch(ahead) }
+    object = @targets[at]
+    @admit_if_new(edit tags, object)
+    tags.increase(object)
+  }
+
+  @stats.increases += @targets.size
+  @targets.clear()
+}
+
+inline fn Period.admit_if_new(edit self, edit tags: Tags, object: Slot) {
+  if not tags.has_flag(object, is_new) { return }
+  tags.admit(object)
+  @to_scan.push(object)
 }
 
 // An object that's still new got no increase and gave none, so its fields needn't even be read.
@@ -146,23 +182,51 @@ fn Period.free_uncounted<T: Owned>(edit self, edit slots: Slots, edit values: Va
 }
 
 fn Period.apply_decreases<T: Owned>(edit self, edit slots: Slots, edit values: Values<T>) {
-  while pop_prefetching(edit @to_decrease, slots) is some(object) {
-    @stats.decreases += 1
-    if not slots.tags.decrease(object) { continue }
-    push_targets(edit @to_decrease, slots, object)
-    values.drop_old(object)
-    slots.release(object)
-    @stats.freed += 1
+  @stats.decreases += decrease_all(edit slots.tags, edit @old_fields, edit @to_scan)
+  while not @to_scan.is_empty() {
+    first = @scan_last_batch(slots)
+    for object in @to_scan[first..] {
+      values.drop_old(object)
+      slots.release(object)
+    }
+
+    @stats.freed += @to_scan.size - first
+    @to_scan.truncate(first)
+    @stats.decreases += decrease_all(edit slots.tags, edit @targets, edit @to_scan)
   }
 }
 
-inline fn push_targets(edit pending: List<Slot>, slots: Slots, object: Slot) {
-  for target in slots.fields(object) {
-    if target != nowhere { pending.push(target) }
+// Empties `targets`, and returns how many it had. Those whose counts reach zero are added to
+// `dead`.
+inline fn decrease_all(edit tags: Tags, edit targets: List<Slot>, edit dead: List<Slot>) -> Size {
+  for at, object in targets {
+    if targets.get(at + lookahead) is some(ahead) { tags.prefetch(ahead) }
+    if tags.decrease(object) { dead.push(object) }
   }
+
+  size = targets.size
+  targets.clear()
+  size
 }
 
-inline fn pop_prefetching(edit pending: List<Slot>, slots: Slots) -> Slot? {
-  if pending.get(pending.size - lookahead) is some(ahead) { slots.tags.prefetch(ahead) }
-  pending.pop()
+// Puts what the last objects of `to_scan` refer to in `targets`, and returns where they start.
+inline fn Period.scan_last_batch(edit self, slots: Slots) -> Size {
+  first = max(0, @to_scan.size - batch_size)
+  gather_fields(slots, @to_scan[first..], edit @targets)
+  var kept = 0
+  for at in 0..@targets.size {
+    target = @targets[at]
+    @targets[kept] = target
+    kept += Int(target != nowhere)
+  }
+
+  @targets.truncate(kept)
+  first
+}
+
+inline fn gather_fields(slots: Slots, objects: [Slot], edit fields: List<Slot>) {
+  for at, object in objects {
+    if objects.get(at + lookahead) is some(ahead) { slots.prefetch_fields(ahead) }
+    slots.append_fields(object, edit fields)
+  }
 }

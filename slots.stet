@@ -15,6 +15,9 @@ const max_narrow_fields = 16
 const wide_class = max_narrow_fields + 1
 pub const class_count = wide_class + 1
 
+// Up to this many fields are copied in one piece.
+const copy_width = 8
+
 // A wide object's room is rounded up to a power of two, so that objects of many different sizes can
 // reuse each other's. No room starts at word 0.
 const room_sizes = 32
@@ -75,9 +78,23 @@ inline fn Slots.locate(self, slot: Slot) -> (Size, Layout) {
   (Int(layout.first_word) + Int(slot % page_size) * Int(layout.stride), layout)
 }
 
-pub inline fn Slots.fields(self, slot: Slot) -> [Slot] {
+pub inline fn Slots.append_fields(self, slot: Slot, edit out: List<Slot>) {
   span = @span(slot)
-  @words[span.start..span.start + span.size]
+  if span.size > copy_width or span.start > @words.size - copy_width {
+    return out.extend(@words[span.start..][..span.size])
+  }
+
+  // Copying too much and dropping the rest saves a branch on the size, which can't be predicted.
+  size = out.size + span.size
+  out.extend(@words[span.start..][..copy_width])
+  out.truncate(size)
+}
+
+// Starts to load an object's first few fields into the cache.
+pub inline fn Slots.prefetch_fields(self, slot: Slot) {
+  (start, layout) = @locate(slot)
+  @words.prefetch(start)
+  @words.prefetch(start + Int(layout.stride) - 1)
 }
 
 // The object has to be a new one.

@@ -10,6 +10,12 @@ fn Slots.keep(edit self, kept: [Slot]) {
   _ = @sweep((_, _) => {})
 }
 
+fn Slots.fields(self, slot: Slot) -> List<Slot> {
+  var fields = List<Slot>()
+  @append_fields(slot, edit fields)
+  fields
+}
+
 fn Slots.fill_fields(edit self, slot: Slot) {
   span = @span(slot)
   @words[span.start..span.start + span.size].fill(slot)

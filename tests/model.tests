@@ -107,3 +107,25 @@ test "it agrees with counting every write on every graph of three objects" {
     }
   }
 }
+
+// Settling takes 1,024 objects at a time. Here more than that survive, are logged and die at once.
+test "it agrees with counting every write when a settling takes several batches" {
+  var rng = random.new(1), pair = Pair {}
+  task = pair.start_task()
+  size = 1100
+  top = pair.allocate(size)
+  pair.set_root(task, 0, top)
+  for field in 0..size { pair.write(task, top, field, pair.allocate(1 + field % 10)) }
+  for _ in 0..2 {
+    for holder in 1..=size {
+      field = rng.below(pair.plain.objects[holder].fields.size)
+      pair.write(task, holder, field, pair.allocate(0))
+    }
+
+    pair.settle()
+  }
+
+  pair.end_task(task)
+  pair.settle()
+  expect pair.alive().is_empty()
+}
