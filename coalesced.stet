@@ -7,11 +7,12 @@
 
 pub module
 
+import hint
 import ./period { Period }
 import ./roots { Roots }
-import ./slots { Slots, class_of }
+import ./slots { Slots }
 import ./stats
-import ./tags { Slot, is_new, nowhere }
+import ./tags { Slot, nowhere, page_of }
 import ./values { Values }
 
 pub type Task = roots.Task
@@ -102,9 +103,17 @@ pub inline fn CountedHeap.allocate(edit self, take value: T, field_count: Size) 
     fails Refusal {
   tested claim if fails { identical(self, old self) }
 
-  slot = @slots.allocate(field_count) else fail :full
-  @values.add(class_of(field_count), value)
+  slot = @slots.allocate_in_open_page(field_count) else @allocate_slowly(field_count)
+  @values.add(slot, value)
   Ref { slot, stamp: @slots.tags.stamp(slot) }
+}
+
+fn CountedHeap.allocate_slowly(edit self, field_count: Size) -> Slot fails Refusal {
+  hint.no_inline()
+  slot = @slots.allocate(field_count) else fail :full
+  @values.cover(page_of(slot))
+  @values.prefetch_for_adding(@slots.upcoming_pages(field_count))
+  slot
 }
 
 // Whether the object is still there.
@@ -114,8 +123,7 @@ pub fn CountedHeap.has(self, object: Ref) -> Bool { @slots.tags.holds(object.slo
 // It's none if the object has been freed. A Ref that's kept inside a value isn't counted.
 pub fn CountedHeap.value(self, object: Ref) -> edit T? {
   if not @has(object) { return none }
-  if @slots.tags.has_flag(object.slot, is_new) { return @values.of_new(@slots.birth(object.slot)) }
-  @values.of_old(object.slot)
+  @values.of(object.slot)
 }
 
 // This is none if the object has been freed.

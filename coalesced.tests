@@ -113,8 +113,7 @@ test "freeing an object frees what only it held, by its current fields" {
   _ = s.heap.settle()
   expect [s.left, s.leaf, extra].all(object => not s.heap.has(object))
   expect s.heap.count(s.right) == 1
-  expect s.heap.values.settled.filter_map(value => value) == ["right"]
-  expect s.heap.values.nurseries.all(nursery => nursery.is_empty())
+  expect s.heap.values.count() == 1 and s.heap.value(s.right) == "right"
 }
 
 test "a task can hand an object to another as it ends" {
@@ -194,7 +193,7 @@ test "new objects that die within their period aren't logged or counted" {
   s.heap.end_task(worker)
   stats = s.heap.settle()
   expect stats.freed == 100 and stats.freed_uncounted == 100
-  expect s.heap.values.nurseries.all(nursery => nursery.is_empty())
+  expect s.heap.values.count() == 3
   expect stats.objects_logged == 0 and stats.count_changes() == 0
   expect stats.count_changes_avoided() == 2 * (99 + 100 + 100)
 }

@@ -170,14 +170,12 @@ inline fn Period.admit_if_new(edit self, edit tags: Tags, object: Slot) {
 
 // An object that's still new got no increase and gave none, so its fields needn't even be read.
 fn Period.free_uncounted<T: Owned>(edit self, edit slots: Slots, edit values: Values<T>) {
-  var kept = 0
-  @stats.allocated = slots.sweep((birth, slot) => {
-    values.keep(birth, slot)
-    kept += 1
+  slots.sweep((page, born, survivors) => {
+    values.keep_only(page, survivors)
+    @stats.allocated += born.count_ones()
+    @stats.freed_uncounted += (born & ~survivors).count_ones()
   })
 
-  if kept < @stats.allocated { values.drop_new() }
-  @stats.freed_uncounted = @stats.allocated - kept
   @stats.freed = @stats.freed_uncounted
 }
 
@@ -185,11 +183,8 @@ fn Period.apply_decreases<T: Owned>(edit self, edit slots: Slots, edit values: V
   @stats.decreases += decrease_all(edit slots.tags, edit @old_fields, edit @to_scan)
   while not @to_scan.is_empty() {
     first = @scan_last_batch(slots)
-    for object in @to_scan[first..] {
-      values.drop_old(object)
-      slots.release(object)
-    }
-
+    values.drop_all(@to_scan[first..])
+    for object in @to_scan[first..] { slots.release(object) }
     @stats.freed += @to_scan.size - first
     @to_scan.truncate(first)
     @stats.decreases += decrease_all(edit slots.tags, edit @targets, edit @to_scan)

@@ -1,25 +1,29 @@
-fn Period.end(edit self, edit slots: Slots, edit roots: Roots) {
-  var values = Values<Int>.new()
-  for class in [0, 2] { values.add(class, 0) }
-  _ = @settle(edit slots, edit roots, edit values)
+import ./tags { page_of }
+
+fn Slots.add(edit self, edit values: Values<Int>, field_count: Size) -> Slot {
+  slot = @allocate(field_count) else panic("it fits")
+  values.cover(page_of(slot))
+  values.add(slot, 0)
+  slot
 }
 
 test "only an old object's first change in each period is logged, with its old fields" {
   var slots = Slots.new(), roots = Roots.new(), period = Period.new()
-  holder = slots.allocate(2) else panic("it fits")
-  leaf = slots.allocate(0) else panic("it fits")
+  var values = Values<Int>.new()
+  holder = slots.add(edit values, 2)
+  leaf = slots.add(edit values, 0)
   first = slots.span(holder).start
   roots.set(roots.start(1), 0, holder)
   _ = period.write(edit slots, holder, first, leaf)
   expect period.logged.is_empty()
-  period.end(edit slots, edit roots)
+  _ = period.settle(edit slots, edit roots, edit values)
 
   _ = period.write(edit slots, holder, first, leaf)
   expect period.logged.is_empty()
   _ = period.write(edit slots, holder, first + 1, leaf)
   _ = period.write(edit slots, holder, first, nowhere)
   expect period.logged == [holder] and period.old_fields == [leaf, nowhere]
-  period.end(edit slots, edit roots)
+  _ = period.settle(edit slots, edit roots, edit values)
 
   _ = period.write(edit slots, holder, first + 1, nowhere)
   expect period.logged == [holder] and period.old_fields == [nowhere, leaf]

@@ -7,13 +7,13 @@
 
 import hint
 import masks
-import ./tags { Slot, Tags, nowhere, page_size }
+import ./tags { Slot, Tags, bit_of, nowhere, page_of, page_size, slot_at }
 
 const max_words = 1 << 31
 
 const max_narrow_fields = 16
 const wide_class = max_narrow_fields + 1
-pub const class_count = wide_class + 1
+const class_count = wide_class + 1
 
 // Up to this many fields are copied in one piece.
 const copy_width = 8
@@ -28,7 +28,6 @@ type Layout { first_word: u32, stride: u8, class: u8 }
 type Class {
   pages: List<u32> = [],  // Those that had a vacant slot at the last settling, or were added since.
   opened: Size = 0,       // How many of them have been allocated from in this period.
-  offered: u32 = 0,       // How many vacant slots those had.
 
   // These describe the last page that was opened.
   unused: u64 = 0,
@@ -39,9 +38,6 @@ type Class {
 // Where an object's fields are among the words.
 pub data Span { start: Size, size: Size }
 
-// Which of this period's new objects one is: its class, and how many of that class came before it.
-pub data Birth { class: Size, order: Size }
-
 pub type Slots {
   pub tags: Tags = Tags.new(),
   pub words: List<Slot> = [nowhere],
@@ -49,7 +45,6 @@ pub type Slots {
   // These have an item for each page. Allocating doesn't change `vacant` until the settling.
   layouts: List<Layout> = [Layout { first_word: 0, stride: 0, class: 0 }],
   vacant: List<u64> = [0],
-  earlier_births: List<u32> = [0],  // How many its class had had when the page was last opened.
 
   classes: [Class; class_count] = [Class {}; class_count],
   opened_classes: u64 = 0,
@@ -60,11 +55,6 @@ pub type Slots {
 }
 
 pub fn Slots.new() -> Slots { Slots {} }
-
-pub inline fn page_of(slot: Slot) -> u32 { slot / page_size }
-
-// A slot's bit in its page's masks.
-pub inline fn bit_of(slot: Slot) -> u64 { u64(1) << (slot % page_size) }
 
 pub inline fn Slots.span(self, slot: Slot) -> Span {
   (start, layout) = @locate(slot)
@@ -97,16 +87,7 @@ pub inline fn Slots.prefetch_fields(self, slot: Slot) {
   @words.prefetch(start + Int(layout.stride) - 1)
 }
 
-// The object has to be a new one.
-pub inline fn Slots.birth(self, slot: Slot) -> Birth {
-  page = page_of(slot)
-  in_page = (@vacant[page] & (bit_of(slot) - 1)).count_ones()
-  Birth { class: @layouts[page].class, order: Int(@earlier_births[page]) + in_page }
-}
-
 // Allocating
-
-pub inline fn class_of(field_count: Size) -> Size { min(field_count, wide_class) }
 
 // Makes a new object with empty fields, or returns none if there's no room for it.
 pub inline fn Slots.allocate(edit self, field_count: Size) -> Slot? {
@@ -116,9 +97,22 @@ pub inline fn Slots.allocate(edit self, field_count: Size) -> Slot? {
     @open_page(field_count)
   }
 
+  @allocate_in_open_page(field_count)
+}
+
+// This is the common case of `allocate`. It returns none if the object is wide, or needs another
+// page.
+pub inline fn Slots.allocate_in_open_page(edit self, field_count: Size) -> Slot? {
+  if field_count > max_narrow_fields or @classes[field_count].unused == 0 { return none }
   (slot, start) = @take_slot(field_count)
   @words[start..start + field_count].fill(nowhere)
   slot
+}
+
+// The pages that will be opened next for objects of this size.
+pub inline fn Slots.upcoming_pages(self, field_count: Size) -> [u32] {
+  class = @classes[min(field_count, wide_class)]
+  class.pages[class.opened..]
 }
 
 fn Slots.allocate_wide(edit self, field_count: Size) -> Slot? {
@@ -177,8 +171,6 @@ fn Slots.open_page(edit self, class: Size) {
   page = open.pages[open.opened]
   open.opened += 1
   open.unused = @vacant[page]
-  @earlier_births[page] = open.offered
-  open.offered += u32(open.unused.count_ones())
   open.first_slot = page * page_size
   open.first_word = @layouts[page].first_word
   if open.pages.get(open.opened) is some(next) { @prefetch_vacant(next) }
@@ -200,43 +192,33 @@ fn Slots.add_page(edit self, class: Size) {
   @classes[class].pages.push(u32(@layouts.size))
   @layouts.push(Layout { first_word: u32(@words.size), stride: u8(stride), class: u8(class) })
   @vacant.push(u64.max_value())
-  @earlier_births.push(0)
   @tags.add_page()
   @words.grow_by(page_size * stride, nowhere)
 }
 
 // Freeing
 
-// Frees every object that's still new, and ends the period's allocating. It reports each survivor,
-// the youngest of a class first, and returns how many objects were allocated.
-pub fn Slots.sweep(edit self, keep: fn(Birth, Slot)) -> Int {
-  var allocated = 0
+// Frees every object that's still new, and ends the period's allocating. It reports each page that
+// was allocated from, with the slots that were given out and those of them that have survived.
+pub fn Slots.sweep(edit self, report: fn(u32, u64, u64)) {
   while @opened_classes != 0 {
     class = masks.first_set_bit(@opened_classes)
     @opened_classes = masks.clear_first_set_bit(@opened_classes)
     opened = replace(edit @classes[class].opened, 0)
     var unused = replace(edit @classes[class].unused, 0)
-    allocated += Int(replace(edit @classes[class].offered, 0)) - unused.count_ones()
 
     // Going backward starts with what's still cached, and lets a full page be swapped out.
     for position in reverse 0..opened {
+      if @classes[class].pages.get(position - 4) is some(ahead) { @tags.prefetch_page(ahead) }
       page = @classes[class].pages[position]
       born = @vacant[page] & ~replace(edit unused, 0)
       after = @tags.sweep(page)
-      var kept = born & after.held
-      while kept != 0 {
-        slot = page * page_size + u32(kept.bit_width() - 1)
-        kept ^= bit_of(slot)
-        keep(@birth(slot), slot)
-      }
-
+      report(page, born, born & after.held)
       if class == wide_class { @release_rooms(page, born & ~after.held) }
       @vacant[page] = after.vacant
       if after.vacant == 0 { @classes[class].pages.swap_remove(position) }
     }
   }
-
-  allocated
 }
 
 // Frees an old object. Call it only between a sweep and the next allocation.
@@ -252,7 +234,7 @@ pub inline fn Slots.release(edit self, slot: Slot) {
 fn Slots.release_rooms(edit self, page: u32, dead: u64) {
   var left = dead
   while left != 0 {
-    span = @span(page * page_size + u32(masks.first_set_bit(left)))
+    span = @span(slot_at(page, masks.first_set_bit(left)))
     left = masks.clear_first_set_bit(left)
     @words[span.start] = replace(edit @free_rooms[room_order(span.size)], u32(span.start))
   }

@@ -7,7 +7,7 @@ fn Slots.add(edit self, field_count: Size) -> Slot {
 // Ends the period, which frees the new objects other than these.
 fn Slots.keep(edit self, kept: [Slot]) {
   for slot in kept { @tags.admit(slot) }
-  _ = @sweep((_, _) => {})
+  @sweep((_, _, _) => {})
 }
 
 fn Slots.fields(self, slot: Slot) -> List<Slot> {

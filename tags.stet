@@ -18,6 +18,13 @@ pub const nowhere: Slot = 0
 // Slots come in pages of this many, so a u64 has a bit for each slot of a page.
 pub const page_size = 64
 
+pub inline fn page_of(slot: Slot) -> u32 { slot / page_size }
+
+// A slot's bit in its page's masks.
+pub inline fn bit_of(slot: Slot) -> u64 { u64(1) << (slot % page_size) }
+
+pub inline fn slot_at(page: u32, bit: Size) -> Slot { page * page_size + u32(bit) }
+
 // The object was made in this period, and nothing that it refers to has been counted.
 pub const is_new: u8 = 128
 
@@ -57,6 +64,10 @@ pub fn Tags.add_page(edit self) { @tags.grow_by(page_size, 0) }
 
 // Starts to load a tag into the cache.
 pub inline fn Tags.prefetch(self, slot: Int) { @tags.prefetch(slot) }
+
+pub inline fn Tags.prefetch_page(self, page: u32) {
+  for k in 0..page_size by 16 { @tags.prefetch(slot_at(page, k)) }
+}
 
 // Identifies the object that's now in a slot, among all that the slot ever holds.
 pub inline fn Tags.stamp(self, slot: Slot) -> u32 { @tags[slot] & stamp_bits }

@@ -1,34 +1,97 @@
-// The objects' values. A new object's value waits in a nursery, and only moves to its slot if the
-// object survives. So the many that die young are written in order, and dropped all at once.
+// The objects' values. Each page keeps its own in a list with no gaps, so a vacant slot needs no
+// placeholder, and a value takes just one byte more than its own size. New objects' values go at
+// the end, where the many that die young are dropped all at once.
 
-import ./slots { Birth, class_count }
-import ./tags { Slot }
+import masks
+import ./tags { Slot, bit_of, page_of, page_size, slot_at }
+
+type Page<T: Owned> {
+  values: List<T>,
+  settled: u64,  // The slots whose objects are older than this period. Their values come first.
+}
 
 pub type Values<T: Owned> {
-  pub readonly settled: List<T?>,         // This is indexed by slot.
-  pub readonly nurseries: List<List<T>>,  // Each class has one, in order of birth.
+  pages: List<Page<T>>,
+  places: List<u8>,  // For each slot that holds an object, where its value is in the page's list.
 }
 
-pub fn Values.new() -> Values<T> {
-  Values { settled: [], nurseries: List.filled_by(class_count, _ => List<T>()) }
+pub fn Values.new() -> Values<T> { Values { pages: [], places: [] } }
+
+// Call this before a page's first value is added.
+pub inline fn Values.cover(edit self, page: u32) {
+  while @pages.size <= page {
+    @pages.push(Page { values: List<T>(), settled: 0 })
+    @places.grow_by(page_size, 0)
+  }
+
+  edit values = @pages[page].values
+  values.reserve_exact(page_size - values.size)
 }
 
-pub inline fn Values.add(edit self, class: Size, take value: T) { @nurseries[class].push(value) }
-
-pub fn Values.of_new(self, birth: Birth) -> edit T { @nurseries[birth.class][birth.order] }
-
-pub fn Values.of_old(self, slot: Slot) -> edit T? { try @settled[slot] }
-
-// Moves a survivor's value to its slot. That disturbs the later births of its class, so call it for
-// the youngest first.
-pub inline fn Values.keep(edit self, birth: Birth, slot: Slot) {
-  while @settled.size <= slot { @settled.push(none) }
-  @settled[slot] = @nurseries[birth.class].swap_remove(birth.order)
+pub inline fn Values.add(edit self, slot: Slot, take value: T) {
+  edit values = @pages[page_of(slot)].values
+  @places[slot] = u8(values.size)
+  values.push(value)
 }
 
-// Drops the new values that weren't kept.
-pub fn Values.drop_new(edit self) {
-  for edit nursery in @nurseries { nursery.clear() }
+pub inline fn Values.of(self, slot: Slot) -> edit T { @pages[page_of(slot)].values[@places[slot]] }
+
+// Starts to load the memory that adding values to these pages will need, in this order.
+pub inline fn Values.prefetch_for_adding(self, pages: [u32]) {
+  if pages.get(1) is some(later) { @pages.prefetch(later) }
+  next = pages.first() else return
+  @places.prefetch(slot_at(next, 0))
+  values = @pages[next].values
+  for place in values.size..page_size by 8 { values.prefetch(place) }
 }
 
-pub inline fn Values.drop_old(edit self, slot: Slot) { @settled[slot] = none }
+// Drops the values of a page's new objects, other than the ones that have survived.
+pub inline fn Values.keep_only(edit self, page: u32, survivors: u64) {
+  edit entry = @pages[page]
+  var size = entry.settled.count_ones(), left = survivors
+  entry.settled |= survivors
+  if size + survivors.count_ones() == entry.values.size { return }
+
+  // A page's slots are given out in order, so no swap disturbs a later survivor.
+  while left != 0 {
+    slot = slot_at(page, masks.first_set_bit(left))
+    left = masks.clear_first_set_bit(left)
+    entry.values.swap(size, replace(edit @places[slot], u8(size)))
+    size += 1
+  }
+
+  entry.values.truncate(size)
+}
+
+// Drops the values of old objects. Call it only while there are no new ones.
+pub simd fn Values.drop_all(edit self, slots: [Slot]) {
+  for at, slot in slots {
+    if slots.get(at + 16) is some(later) {
+      @pages.prefetch(page_of(later))
+      @places.prefetch(later)
+    }
+
+    if slots.get(at + 8) is some(next) {
+      values = @pages[page_of(next)].values
+      values.prefetch(@places[next])
+      values.prefetch(values.size - 1)
+    }
+
+    @drop(slot)
+  }
+}
+
+// The page's last value fills the gap.
+inline fn Values.drop(edit self, slot: Slot) {
+  edit entry = @pages[page_of(slot)]
+  edit places = @places.chunk(page_of(slot), page_size)
+  gap = places[slot % page_size]
+  last = u8(entry.values.size - 1)
+  moved = masks.bitmask_x64(k => places[k] == last) & entry.settled
+  places[masks.first_set_bit(moved)] = gap
+  _ = entry.values.swap_remove(gap)
+  entry.settled &= ~bit_of(slot)
+}
+
+// How many values are being kept.
+pub fn Values.count(self) -> Int { @pages.sum(page => page.values.size) }
