@@ -74,20 +74,19 @@ pub fn CountedHeap.end_task(edit self, task: Task) fails Refusal {
   @roots.end(task)
 }
 
-pub fn CountedHeap.root(self, task: Task, index: Int) -> Ref? fails Refusal {
+pub inline fn CountedHeap.root(self, task: Task, index: Int) -> Ref? fails Refusal {
   @check_root(task, index)
   @ref_to(@roots.of(task)[index])
 }
 
-pub fn CountedHeap.set_root(edit self, task: Task, index: Int, target: Ref?) fails Refusal {
+pub inline fn CountedHeap.set_root(edit self, task: Task, index: Int, target: Ref?) fails Refusal {
   tested claim succeeds == ((old self).has_root(task, index) and (old self).can_store(target))
   tested claim if fails { identical(self, old self) }
 
   @check_root(task, index)
   slot = @slot_of(target)
-  @period.note_write(@roots.of(task)[index], slot)
-  @roots.set(task, index, slot)
-  @roots.stats(task).writes += 1
+  before = @roots.of(task)[index]
+  if @period.note_write(edit @roots.stats(task), before, slot) { @roots.set(task, index, slot) }
 }
 
 pub fn CountedHeap.task_stats(self, task: Task) -> TaskStats fails Refusal {
@@ -127,8 +126,13 @@ pub fn CountedHeap.value(self, object: Ref) -> edit T? {
 }
 
 // This is none if the object has been freed.
-pub fn CountedHeap.field_count(self, object: Ref) -> Size? {
-  if @has(object) { @slots.span(object.slot).size } else { none }
+pub inline fn CountedHeap.field_count(self, object: Ref) -> Size? {
+  if not @has(object) { return none }
+
+  // Whoever asks this is usually about to use a field.
+  span = @slots.span(object.slot)
+  @slots.words.prefetch(span.start)
+  span.size
 }
 
 pub inline fn CountedHeap.read(self, object: Ref, field: Int) -> Ref? fails Refusal {
@@ -147,10 +151,7 @@ pub inline fn CountedHeap.write(edit self, task: Task, object: Ref, field: Int, 
   @check_task(task)
   word = @word_of(object, field)
   slot = @slot_of(target)
-  did_log = @period.write(edit @slots, object.slot, word, slot)
-  edit share = @roots.stats(task)
-  share.writes += 1
-  if did_log { share.objects_logged += 1 }
+  @period.write(edit @slots, edit @roots.stats(task), object.slot, word, slot)
 }
 
 // Counts
@@ -183,9 +184,7 @@ fn CountedHeap.check_root(self, task: Task, index: Int) fails Refusal {
 // Returns a field's position among the words.
 inline fn CountedHeap.word_of(self, object: Ref, field: Int) -> Size fails Refusal {
   if not @has(object) { fail :freed }
-  span = @slots.span(object.slot)
-  if not 0 <= field < span.size { fail :no_such_field }
-  span.start + field
+  @slots.word_of(object.slot, field) else fail :no_such_field
 }
 
 fn CountedHeap.slot_of(self, target: Ref?) -> Slot fails Refusal {

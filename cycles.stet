@@ -4,6 +4,7 @@
 // settling has to keep it too. The search changes no count. It only starts from links that could
 // have closed a cycle, and a tree or a list that's built from one end has none of those.
 
+import hint
 import ./slots { Slots }
 import ./tags {
   Slot, Tags, had_new_child, had_new_parent, is_new, is_on_path, is_suspect, is_visited, nowhere,
@@ -19,14 +20,18 @@ pub fn CycleFinder.new() -> CycleFinder { CycleFinder {} }
 // Call this for each link from one new object to another. When a cycle's last link is written, all
 // of its others are in place, so the source has a new parent and the target has a new child.
 pub inline fn CycleFinder.note_link(edit self, edit tags: Tags, source: Slot, target: Slot) {
-  // These are set first, so that an object that refers to itself is a suspect too.
+  could_close = tags.has_flag(target, had_new_child) and tags.has_flag(source, had_new_parent)
   tags.set_flags(source, had_new_child)
   tags.set_flags(target, had_new_parent)
-  could_close = tags.has_flag(source, had_new_parent) and tags.has_flag(target, had_new_child)
-  if could_close and not tags.has_flag(target, is_suspect) {
-    tags.set_flags(target, is_suspect)
-    @suspects.push(target)
-  }
+  if could_close or source == target { @suspect(edit tags, target) }
+}
+
+fn CycleFinder.suspect(edit self, edit tags: Tags, object: Slot) {
+  hint.no_inline()
+  hint.cold_path()
+  if tags.has_flag(object, is_suspect) { return }
+  tags.set_flags(object, is_suspect)
+  @suspects.push(object)
 }
 
 // Among the objects that are still new, returns some that are on cycles, from which every cycle can

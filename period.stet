@@ -2,10 +2,11 @@
 //
 // Counts always describe the heap as it was at the last settling. Writes leave them alone.
 
+import hint
 import ./cycles { CycleFinder }
 import ./roots { Roots }
 import ./slots { Slots }
-import ./stats { Stats }
+import ./stats { Stats, TaskStats }
 import ./tags { Slot, Tags, is_logged, is_new, nowhere }
 import ./values { Values }
 
@@ -21,6 +22,10 @@ pub type Period {
   cycles: CycleFinder = CycleFinder.new(),
   stats: Stats = Stats {},
 
+  // The writes that counting every write would make no increase for. There are usually fewer of
+  // these, so they're the ones that are tallied.
+  writes_without_increase: Int = 0,
+
   // These two are only used while settling.
   targets: List<Slot> = [],  // References that are about to be counted or discounted.
   to_scan: List<Slot> = [],  // Objects just found to survive or to die, whose fields are next.
@@ -28,48 +33,69 @@ pub type Period {
 
 pub fn Period.new() -> Period { Period {} }
 
-// Keeps the statistics for a write to a field or a root.
-pub inline fn Period.note_write(edit self, before: Slot, target: Slot) {
+// Keeps the statistics for a write to a field or a root, and returns whether it's a change.
+pub inline fn Period.note_write(
+  edit self,
+  edit share: TaskStats,
+  before: Slot,
+  target: Slot,
+) -> Bool {
+  share.writes += 1
   @stats.writes += 1
-  @stats.eager_increases += Int((target != before) & (target != nowhere))
+  if target == before {
+    hint.cold_path()
+    @writes_without_increase += 1
+    return false
+  }
+
+  if target == nowhere { @writes_without_increase += 1 }
+  true
 }
 
-// The write barrier, which returns whether it logged the object. A new object is never logged,
-// since all of its old fields are empty.
+// The write barrier. A new object is never logged, since all of its old fields are empty.
 pub inline fn Period.write(
   edit self,
   edit slots: Slots,
+  edit share: TaskStats,
   object: Slot,
   word: Size,
   target: Slot,
-) -> Bool {
+) {
+  spec is_first_change =
+    (old slots.words)[word] != target and not (old slots.tags).has_flag(object, is_new | is_logged)
+
   // It logs just the first change of an object that isn't new, and marks it so as not to again.
-  tested claim result
-    == ((old slots.words)[word] != target
-      and not (old slots.tags).has_flag(object, is_new | is_logged))
-  tested claim @logged == if result { old @logged + [object] } else { old @logged }
-  tested claim if result { slots.tags.has_flag(object, is_logged) }
+  tested claim @logged == if is_first_change { old @logged + [object] } else { old @logged }
+  tested claim share.objects_logged == old share.objects_logged + Int(is_first_change)
+  tested claim if is_first_change { slots.tags.has_flag(object, is_logged) }
 
-  before = slots.words[word]
-  @note_write(before, target)
-  if before == target { return false }
+  if not @note_write(edit share, slots.words[word], target) { return }
+  if not slots.tags.has_flag(object, is_logged) {
+    if not slots.tags.has_flag(object, is_new) {
+      hint.cold_path()
+      return @log_and_write(edit slots, edit share, object, word, target)
+    }
 
-  is_first_change = not slots.tags.has_flag(object, is_new | is_logged)
-  if is_first_change {
-    @save_fields(edit slots, object)
-  } else if slots.tags.has_flag(object, is_new) and target != nowhere {
     if slots.tags.has_flag(target, is_new) { @cycles.note_link(edit slots.tags, object, target) }
   }
 
   slots.words[word] = target
-  is_first_change
 }
 
-fn Period.save_fields(edit self, edit slots: Slots, object: Slot) {
+fn Period.log_and_write(
+  edit self,
+  edit slots: Slots,
+  edit share: TaskStats,
+  object: Slot,
+  word: Size,
+  target: Slot,
+) {
+  hint.no_inline()
   slots.tags.set_flags(object, is_logged)
   @logged.push(object)
   slots.append_fields(object, edit @old_fields)
-  @stats.objects_logged += 1
+  share.objects_logged += 1
+  slots.words[word] = target
 }
 
 // Brings the counts up to date, and frees the objects whose count is zero, along with their values.
@@ -79,6 +105,9 @@ pub fn Period.settle<T: Owned>(
   edit roots: Roots,
   edit values: Values<T>,
 ) -> Stats {
+  @stats.objects_logged = @logged.size
+  @stats.eager_increases = @stats.writes - replace(edit @writes_without_increase, 0)
+
   // Every increase comes first. After that a count only falls, so one that reaches zero stays
   // there.
   @compare_logged(edit slots)

@@ -9,23 +9,23 @@ fn Slots.add(edit self, edit values: Values<Int>, field_count: Size) -> Slot {
 
 test "only an old object's first change in each period is logged, with its old fields" {
   var slots = Slots.new(), roots = Roots.new(), period = Period.new()
-  var values = Values<Int>.new()
+  var values = Values<Int>.new(), share = TaskStats {}
   holder = slots.add(edit values, 2)
   leaf = slots.add(edit values, 0)
   first = slots.span(holder).start
   roots.set(roots.start(1), 0, holder)
-  _ = period.write(edit slots, holder, first, leaf)
+  period.write(edit slots, edit share, holder, first, leaf)
   expect period.logged.is_empty()
   _ = period.settle(edit slots, edit roots, edit values)
 
-  _ = period.write(edit slots, holder, first, leaf)
+  period.write(edit slots, edit share, holder, first, leaf)
   expect period.logged.is_empty()
-  _ = period.write(edit slots, holder, first + 1, leaf)
-  _ = period.write(edit slots, holder, first, nowhere)
+  period.write(edit slots, edit share, holder, first + 1, leaf)
+  period.write(edit slots, edit share, holder, first, nowhere)
   expect period.logged == [holder] and period.old_fields == [leaf, nowhere]
   _ = period.settle(edit slots, edit roots, edit values)
 
-  _ = period.write(edit slots, holder, first + 1, nowhere)
+  period.write(edit slots, edit share, holder, first + 1, nowhere)
   expect period.logged == [holder] and period.old_fields == [nowhere, leaf]
 }
 

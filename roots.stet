@@ -1,5 +1,6 @@
 // The simulated tasks, and the references that they hold from outside the heap.
 
+import hint
 import ./stats { TaskStats }
 import ./tags { Slot, nowhere }
 
@@ -75,5 +76,8 @@ pub fn Roots.end(edit self, task: Task) {
 }
 
 fn Roots.mark_changed(edit self, task: Task) {
-  if not replace(edit @entries[task.index].is_changed, true) { @changed.push(task.index) }
+  if @entries[task.index].is_changed { return }
+  hint.cold_path()
+  @entries[task.index].is_changed = true
+  @changed.push(task.index)
 }

@@ -23,7 +23,8 @@ const copy_width = 8
 const room_sizes = 32
 const no_room: u32 = 0
 
-type Layout { first_word: u32, stride: u8, class: u8 }
+// A page of wide objects has a size of 0 here, so that one test finds any field of a narrow one.
+type Layout { first_word: u32, narrow_size: u16, class: u16 }
 
 type Class {
   pages: List<u32> = [],  // Those that had a vacant slot at the last settling, or were added since.
@@ -43,7 +44,7 @@ pub type Slots {
   pub words: List<Slot> = [nowhere],
 
   // These have an item for each page. Allocating doesn't change `vacant` until the settling.
-  layouts: List<Layout> = [Layout { first_word: 0, stride: 0, class: 0 }],
+  layouts: List<Layout> = [Layout { first_word: 0, narrow_size: 0, class: 0 }],
   vacant: List<u64> = [0],
 
   classes: [Class; class_count] = [Class {}; class_count],
@@ -57,15 +58,24 @@ pub type Slots {
 pub fn Slots.new() -> Slots { Slots {} }
 
 pub inline fn Slots.span(self, slot: Slot) -> Span {
-  (start, layout) = @locate(slot)
-  if layout.class != wide_class { return Span { start, size: layout.stride } }
+  layout = @layouts[page_of(slot)]
+  if layout.class != wide_class { return layout.narrow_span(slot) }
   hint.cold_path()
+  start = Int(layout.first_word) + Int(slot % page_size) * stride_of(wide_class)
   Span { start: @words[start], size: @words[start + 1] }
 }
 
-inline fn Slots.locate(self, slot: Slot) -> (Size, Layout) {
-  layout = @layouts[page_of(slot)]
-  (Int(layout.first_word) + Int(slot % page_size) * Int(layout.stride), layout)
+inline fn Layout.narrow_span(self, slot: Slot) -> Span {
+  Span { start: Int(@first_word) + Int(slot % page_size) * Int(@narrow_size), size: @narrow_size }
+}
+
+// Returns a field's position among the words, or none if the object has no such field.
+pub inline fn Slots.word_of(self, slot: Slot, field: Int) -> Size? {
+  narrow = @layouts[page_of(slot)].narrow_span(slot)
+  if 0 <= field < narrow.size { return narrow.start + field }
+  hint.cold_path()
+  span = @span(slot)
+  if 0 <= field < span.size { span.start + field } else { none }
 }
 
 pub inline fn Slots.append_fields(self, slot: Slot, edit out: List<Slot>) {
@@ -80,11 +90,11 @@ pub inline fn Slots.append_fields(self, slot: Slot, edit out: List<Slot>) {
   out.truncate(size)
 }
 
-// Starts to load an object's first few fields into the cache.
+// Starts to load a narrow object's fields into the cache.
 pub inline fn Slots.prefetch_fields(self, slot: Slot) {
-  (start, layout) = @locate(slot)
-  @words.prefetch(start)
-  @words.prefetch(start + Int(layout.stride) - 1)
+  span = @layouts[page_of(slot)].narrow_span(slot)
+  @words.prefetch(span.start)
+  @words.prefetch(span.start + span.size - 1)
 }
 
 // Allocating
@@ -183,17 +193,17 @@ fn Slots.prefetch_vacant(self, page: u32) {
     place = masks.first_set_bit(vacant)
     vacant = masks.clear_first_set_bit(vacant)
     @tags.prefetch(Int(page) * page_size + place)
-    @words.prefetch(Int(layout.first_word) + place * Int(layout.stride))
+    @words.prefetch(Int(layout.first_word) + place * stride_of(layout.class))
   }
 }
 
 fn Slots.add_page(edit self, class: Size) {
-  stride = stride_of(class)
+  narrow_size = if class == wide_class { 0 } else { u16(class) }
   @classes[class].pages.push(u32(@layouts.size))
-  @layouts.push(Layout { first_word: u32(@words.size), stride: u8(stride), class: u8(class) })
+  @layouts.push(Layout { first_word: u32(@words.size), narrow_size, class: u16(class) })
   @vacant.push(u64.max_value())
   @tags.add_page()
-  @words.grow_by(page_size * stride, nowhere)
+  @words.grow_by(page_size * stride_of(class), nowhere)
 }
 
 // Freeing
