@@ -33,7 +33,6 @@ type Class {
   // These describe the last page that was opened.
   unused: u64 = 0,
   first_slot: u32 = 0,
-  first_word: u32 = 0,
 }
 
 // Where an object's fields are among the words.
@@ -61,12 +60,16 @@ pub inline fn Slots.span(self, slot: Slot) -> Span {
   layout = @layouts[page_of(slot)]
   if layout.class != wide_class { return layout.narrow_span(slot) }
   hint.cold_path()
-  start = Int(layout.first_word) + Int(slot % page_size) * stride_of(wide_class)
+  start = layout.wide_start(slot)
   Span { start: @words[start], size: @words[start + 1] }
 }
 
 inline fn Layout.narrow_span(self, slot: Slot) -> Span {
   Span { start: Int(@first_word) + Int(slot % page_size) * Int(@narrow_size), size: @narrow_size }
+}
+
+inline fn Layout.wide_start(self, slot: Slot) -> Size {
+  Int(@first_word) + Int(slot % page_size) * stride_of(wide_class)
 }
 
 // Returns a field's position among the words, or none if the object has no such field.
@@ -90,11 +93,11 @@ pub inline fn Slots.append_fields(self, slot: Slot, edit out: List<Slot>) {
   out.truncate(size)
 }
 
-// Starts to load a narrow object's fields into the cache.
+// Starts to load what `append_fields` will read of a narrow object.
 pub inline fn Slots.prefetch_fields(self, slot: Slot) {
-  span = @layouts[page_of(slot)].narrow_span(slot)
-  @words.prefetch(span.start)
-  @words.prefetch(span.start + span.size - 1)
+  start = @layouts[page_of(slot)].narrow_span(slot).start
+  @words.prefetch(start)
+  @words.prefetch(start + copy_width - 1)
 }
 
 // Allocating
@@ -107,16 +110,14 @@ pub inline fn Slots.allocate(edit self, field_count: Size) -> Slot? {
     @open_page(field_count)
   }
 
-  @allocate_in_open_page(field_count)
+  @take_slot(field_count)
 }
 
 // This is the common case of `allocate`. It returns none if the object is wide, or needs another
 // page.
 pub inline fn Slots.allocate_in_open_page(edit self, field_count: Size) -> Slot? {
   if field_count > max_narrow_fields or @classes[field_count].unused == 0 { return none }
-  (slot, start) = @take_slot(field_count)
-  @words[start..start + field_count].fill(nowhere)
-  slot
+  @take_slot(field_count)
 }
 
 // The pages that will be opened next for objects of this size.
@@ -142,7 +143,8 @@ fn Slots.allocate_wide(edit self, field_count: Size) -> Slot? {
     @words[room..Int(room) + field_count].fill(nowhere)
   }
 
-  (slot, start) = @take_slot(wide_class)
+  slot = @take_slot(wide_class)
+  start = @layouts[page_of(slot)].wide_start(slot)
   @words[start] = room
   @words[start + 1] = u32(field_count)
   slot
@@ -162,38 +164,68 @@ fn Slots.words_to_open(self, class: Size) -> Int {
   if is_added { page_size * (1 + stride_of(class)) } else { 0 }
 }
 
-// Returns the lowest unused slot of the class's open page, and the position of its words.
-inline fn Slots.take_slot(edit self, class: Size) -> (Slot, Size) {
+// Returns the lowest unused slot of the class's open page.
+inline fn Slots.take_slot(edit self, class: Size) -> Slot {
   edit open = @classes[class]
-  place = masks.first_set_bit(open.unused)
+  slot = open.first_slot | u32(open.unused.trailing_zeros())
   open.unused = masks.clear_first_set_bit(open.unused)
-  slot = open.first_slot + u32(place)
-  start = Int(open.first_word) + place * stride_of(class)
   @tags.occupy(slot)
-  (slot, start)
+  slot
 }
 
+// Empties the fields of the page's vacant slots, so that allocating needn't touch them.
 fn Slots.open_page(edit self, class: Size) {
-  hint.no_inline()
   if @classes[class].opened == @classes[class].pages.size { @add_page(class) }
   @opened_classes |= u64(1) << class
   edit open = @classes[class]
   page = open.pages[open.opened]
   open.opened += 1
   open.unused = @vacant[page]
-  open.first_slot = page * page_size
-  open.first_word = @layouts[page].first_word
-  if open.pages.get(open.opened) is some(next) { @prefetch_vacant(next) }
+  open.first_slot = slot_at(page, 0)
+  stride = stride_of(class)
+  empty_slots(edit @words[@layouts[page].first_word..][..page_size * stride], open.unused, stride)
+  if open.pages.get(open.opened) is some(next) { @prefetch_vacant(next, stride) }
 }
 
-fn Slots.prefetch_vacant(self, page: u32) {
-  layout = @layouts[page]
-  var vacant = @vacant[page]
-  while vacant != 0 {
-    place = masks.first_set_bit(vacant)
-    vacant = masks.clear_first_set_bit(vacant)
-    @tags.prefetch(Int(page) * page_size + place)
-    @words.prefetch(Int(layout.first_word) + place * stride_of(layout.class))
+inline fn empty_slots(edit words: [Slot], vacant: u64, stride: Size) {
+  if vacant == u64.max_value() { return words.fill(nowhere) }
+
+  match stride {
+    0 => {}
+    1 => empty_each(edit words, vacant, 1, 1)
+    2 => empty_each(edit words, vacant, 2, 2)
+    3..=4 => empty_each(edit words, vacant, stride, 2)
+    5..=8 => empty_each(edit words, vacant, stride, 4)
+    else => empty_each(edit words, vacant, stride, 8)
+  }
+}
+
+// Empties `width` words at each end of each slot. With a constant width, that's just two stores.
+inline fn empty_each(edit words: [Slot], vacant: u64, stride: Size, width: Size) {
+  require width <= stride <= 2 * width
+
+  var left = vacant
+  while left != 0 {
+    edit fields = words.chunk(left.trailing_zeros(), stride)
+    fields[..width].fill(nowhere)
+    fields[stride - width..][..width].fill(nowhere)
+    left = masks.clear_first_set_bit(left)
+  }
+}
+
+// Starts to load the tags and fields of a page's vacant slots.
+inline fn Slots.prefetch_vacant(self, page: u32, stride: Size) {
+  var left = @vacant[page]
+  start = Int(@layouts[page].first_word)
+
+  // This skips the slots that are near the last one, since they're likely to share its cache line.
+  near = if stride <= 2 { u64(0xff) } else { 1 }
+  while left != 0 {
+    place = left.trailing_zeros()
+    left &= ~(near <<% place)
+    @tags.prefetch(slot_at(page, place))
+    @words.prefetch(start + place * stride)
+    @words.prefetch(start + (place + 1) * stride - 1)
   }
 }
 

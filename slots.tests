@@ -40,6 +40,22 @@ test "a reused slot starts empty, and its old stamp doesn't match" {
   expect slots.fields(second) == List.filled(field_count, nowhere) and slots.tags.count(second) == 0
 }
 
+test "reused slots start empty, and the objects between them keep their fields" {
+  var slots = Slots.new()
+  field_count = each(0..=max_narrow_fields + 1)
+  spacing = each(2, 63, 1000)
+  all = List.filled_by(2 * page_size, _ => slots.add(field_count))
+  for slot in all { slots.fill_fields(slot) }
+  kept = all.filter(slot => Int(slot) % spacing == 0)
+  slots.keep(kept)
+  for _ in kept.size..all.size {
+    slot = slots.add(field_count)
+    expect all.has(slot) and slots.fields(slot) == List.filled(field_count, nowhere)
+  }
+
+  expect kept.all(slot => slots.fields(slot) == List.filled(field_count, slot))
+}
+
 test "a wide object's room holds it, and wastes less than half" {
   field_count = each(17, 32, 33, 1000, 1 << 30, max_words - 1)
   order = room_order(field_count)

@@ -18,6 +18,8 @@ pub const nowhere: Slot = 0
 // Slots come in pages of this many, so a u64 has a bit for each slot of a page.
 pub const page_size = 64
 
+const tags_per_cache_line = 16
+
 pub inline fn page_of(slot: Slot) -> u32 { slot / page_size }
 
 // A slot's bit in its page's masks.
@@ -66,7 +68,7 @@ pub fn Tags.add_page(edit self) { @tags.grow_by(page_size, 0) }
 pub inline fn Tags.prefetch(self, slot: Int) { @tags.prefetch(slot) }
 
 pub inline fn Tags.prefetch_page(self, page: u32) {
-  for k in 0..page_size by 16 { @tags.prefetch(slot_at(page, k)) }
+  for k in 0..page_size by tags_per_cache_line { @tags.prefetch(slot_at(page, k)) }
 }
 
 // Identifies the object that's now in a slot, among all that the slot ever holds.
