@@ -110,7 +110,7 @@ pub fn Period.settle<T: Owned>(
 
   // Every increase comes first. After that a count only falls, so one that reaches zero stays
   // there.
-  @compare_logged(edit slots)
+  if not @logged.is_empty() { @compare_logged(edit slots) }
   @compare_roots(edit slots, edit roots)
   @count_survivors(edit slots)
   for object in @cycles.drain(edit slots) { @admit_if_new(edit slots.tags, object) }
@@ -161,7 +161,7 @@ fn keep_differences(edit before: [Slot], start: Size, edit now: List<Slot>) -> S
 
 // Counts the references that roots have gained, and adds the ones that they've lost to
 // `old_fields`.
-fn Period.compare_roots(edit self, edit slots: Slots, edit roots: Roots) {
+inline fn Period.compare_roots(edit self, edit slots: Slots, edit roots: Roots) {
   roots.drain_changes((before, now) => {
     if before == now { return }
     if now != nowhere { @targets.push(now) }
@@ -172,7 +172,7 @@ fn Period.compare_roots(edit self, edit slots: Slots, edit roots: Roots) {
 }
 
 // A new object that survives has its own references counted, which may make more of them survive.
-fn Period.count_survivors(edit self, edit slots: Slots) {
+inline fn Period.count_survivors(edit self, edit slots: Slots) {
   while not @to_scan.is_empty() {
     @to_scan.truncate(@scan_last_batch(slots))
     @increase_targets(edit slots.tags)

@@ -26,6 +26,10 @@ const no_room: u32 = 0
 // A page of wide objects has a size of 0 here, so that one test finds any field of a narrow one.
 type Layout { first_word: u32, narrow_size: u16, class: u16 }
 
+// Allocating doesn't change a page's vacant slots until the settling. The stale ones are those that
+// have been vacated since the page was last opened, and still have a freed object's fields.
+type Vacancies { vacant: u64, stale: u64 = 0 }
+
 type Class {
   pages: List<u32> = [],  // Those that had a vacant slot at the last settling, or were added since.
   opened: Size = 0,       // How many of them have been allocated from in this period.
@@ -42,9 +46,9 @@ pub type Slots {
   pub tags: Tags = Tags.new(),
   pub words: List<Slot> = [nowhere],
 
-  // These have an item for each page. Allocating doesn't change `vacant` until the settling.
+  // These have an item for each page.
   layouts: List<Layout> = [Layout { first_word: 0, narrow_size: 0, class: 0 }],
-  vacant: List<u64> = [0],
+  vacancies: List<Vacancies> = [Vacancies { vacant: 0 }],
 
   classes: [Class; class_count] = [Class {}; class_count],
   opened_classes: u64 = 0,
@@ -180,31 +184,32 @@ fn Slots.open_page(edit self, class: Size) {
   edit open = @classes[class]
   page = open.pages[open.opened]
   open.opened += 1
-  open.unused = @vacant[page]
+  open.unused = @vacancies[page].vacant
   open.first_slot = slot_at(page, 0)
   stride = stride_of(class)
-  empty_slots(edit @words[@layouts[page].first_word..][..page_size * stride], open.unused, stride)
+  stale = replace(edit @vacancies[page].stale, 0)
+  empty_slots(edit @words[@layouts[page].first_word..][..page_size * stride], stale, stride)
   if open.pages.get(open.opened) is some(next) { @prefetch_vacant(next, stride) }
 }
 
-inline fn empty_slots(edit words: [Slot], vacant: u64, stride: Size) {
-  if vacant == u64.max_value() { return words.fill(nowhere) }
+inline fn empty_slots(edit words: [Slot], stale: u64, stride: Size) {
+  if stale == u64.max_value() { return words.fill(nowhere) }
 
   match stride {
     0 => {}
-    1 => empty_each(edit words, vacant, 1, 1)
-    2 => empty_each(edit words, vacant, 2, 2)
-    3..=4 => empty_each(edit words, vacant, stride, 2)
-    5..=8 => empty_each(edit words, vacant, stride, 4)
-    else => empty_each(edit words, vacant, stride, 8)
+    1 => empty_each(edit words, stale, 1, 1)
+    2 => empty_each(edit words, stale, 2, 2)
+    3..=4 => empty_each(edit words, stale, stride, 2)
+    5..=8 => empty_each(edit words, stale, stride, 4)
+    else => empty_each(edit words, stale, stride, 8)
   }
 }
 
 // Empties `width` words at each end of each slot. With a constant width, that's just two stores.
-inline fn empty_each(edit words: [Slot], vacant: u64, stride: Size, width: Size) {
+inline fn empty_each(edit words: [Slot], stale: u64, stride: Size, width: Size) {
   require width <= stride <= 2 * width
 
-  var left = vacant
+  var left = stale
   while left != 0 {
     edit fields = words.chunk(left.trailing_zeros(), stride)
     fields[..width].fill(nowhere)
@@ -215,7 +220,7 @@ inline fn empty_each(edit words: [Slot], vacant: u64, stride: Size, width: Size)
 
 // Starts to load the tags and fields of a page's vacant slots.
 inline fn Slots.prefetch_vacant(self, page: u32, stride: Size) {
-  var left = @vacant[page]
+  var left = @vacancies[page].vacant
   start = Int(@layouts[page].first_word)
 
   // This skips the slots that are near the last one, since they're likely to share its cache line.
@@ -233,7 +238,7 @@ fn Slots.add_page(edit self, class: Size) {
   narrow_size = if class == wide_class { 0 } else { u16(class) }
   @classes[class].pages.push(u32(@layouts.size))
   @layouts.push(Layout { first_word: u32(@words.size), narrow_size, class: u16(class) })
-  @vacant.push(u64.max_value())
+  @vacancies.push(Vacancies { vacant: u64.max_value() })
   @tags.add_page()
   @words.grow_by(page_size * stride_of(class), nowhere)
 }
@@ -253,11 +258,11 @@ pub fn Slots.sweep(edit self, report: fn(u32, u64, u64)) {
     for position in reverse 0..opened {
       if @classes[class].pages.get(position - 4) is some(ahead) { @tags.prefetch_page(ahead) }
       page = @classes[class].pages[position]
-      born = @vacant[page] & ~replace(edit unused, 0)
+      born = @vacancies[page].vacant & ~replace(edit unused, 0)
       after = @tags.sweep(page)
       report(page, born, born & after.held)
       if class == wide_class { @release_rooms(page, born & ~after.held) }
-      @vacant[page] = after.vacant
+      @vacancies[page] = Vacancies { vacant: after.vacant, stale: born & ~after.held }
       if after.vacant == 0 { @classes[class].pages.swap_remove(position) }
     }
   }
@@ -269,8 +274,9 @@ pub inline fn Slots.release(edit self, slot: Slot) {
   class = @layouts[page].class
   if class == wide_class { @release_rooms(page, bit_of(slot)) }
   if not @tags.vacate(slot) { return }
-  if @vacant[page] == 0 { @classes[class].pages.push(page) }
-  @vacant[page] |= bit_of(slot)
+  if @vacancies[page].vacant == 0 { @classes[class].pages.push(page) }
+  @vacancies[page].vacant |= bit_of(slot)
+  @vacancies[page].stale |= bit_of(slot)
 }
 
 fn Slots.release_rooms(edit self, page: u32, dead: u64) {
