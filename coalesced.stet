@@ -67,8 +67,8 @@ pub fn CountedHeap.start_task(edit self, root_count: Size) -> Task { @roots.star
 
 // Ends a task, and lets go of what its roots held.
 pub fn CountedHeap.end_task(edit self, task: Task) fails Refusal {
-  tested claim fails == not (old @roots).is_running(task)
-  tested claim if succeeds { not @roots.is_running(task) } else { identical(self, old self) }
+  claim fails == not (old @roots).is_running(task)
+  claim if succeeds { not @roots.is_running(task) } else { identical(self, old self) }
 
   @check_task(task)
   @roots.end(task)
@@ -80,8 +80,8 @@ pub inline fn CountedHeap.root(self, task: Task, index: Int) -> Ref? fails Refus
 }
 
 pub inline fn CountedHeap.set_root(edit self, task: Task, index: Int, target: Ref?) fails Refusal {
-  tested claim succeeds == ((old self).has_root(task, index) and (old self).can_store(target))
-  tested claim if fails { identical(self, old self) }
+  claim succeeds == ((old self).has_root(task, index) and (old self).can_store(target))
+  claim if fails { identical(self, old self) }
 
   @check_root(task, index)
   slot = @slot_of(target)
@@ -100,7 +100,7 @@ pub fn CountedHeap.task_stats(self, task: Task) -> TaskStats fails Refusal {
 // or a field holds it by then.
 pub inline fn CountedHeap.allocate(edit self, take value: T, field_count: Size) -> Ref
     fails Refusal {
-  tested claim if fails { identical(self, old self) }
+  claim if fails { identical(self, old self) }
 
   slot = @slots.allocate_in_open_page(field_count) else @allocate_slowly(field_count)
   @values.add(slot, value)
@@ -127,6 +127,8 @@ pub fn CountedHeap.value(self, object: Ref) -> edit T? {
 
 // This is none if the object has been freed.
 pub inline fn CountedHeap.field_count(self, object: Ref) -> Size? {
+  claim result == if @has(object) { @slots.size_of(object.slot) } else { none }
+
   if not @has(object) { return none }
 
   // Whoever asks this is usually about to use a field.
@@ -142,11 +144,11 @@ pub inline fn CountedHeap.read(self, object: Ref, field: Int) -> Ref? fails Refu
 // Points a field at the target, or empties it.
 pub inline fn CountedHeap.write(edit self, task: Task, object: Ref, field: Int, target: Ref?)
     fails Refusal {
-  tested claim succeeds
+  claim succeeds
     == ((old @roots).is_running(task)
       and (old self).has_field(object, field)
       and (old self).can_store(target))
-  tested claim if fails { identical(self, old self) }
+  claim if fails { identical(self, old self) }
 
   @check_task(task)
   word = @word_of(object, field)
@@ -204,7 +206,7 @@ spec fn CountedHeap.has_root(self, task: Task, index: Int) -> Bool {
 }
 
 spec fn CountedHeap.has_field(self, object: Ref, field: Int) -> Bool {
-  @field_count(object) is some(size) and 0 <= field < size
+  @has(object) and 0 <= field < @slots.size_of(object.slot)
 }
 
 spec fn CountedHeap.can_store(self, target: Ref?) -> Bool {

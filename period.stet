@@ -65,9 +65,9 @@ pub inline fn Period.write(
     (old slots.words)[word] != target and not (old slots.tags).has_flag(object, is_new | is_logged)
 
   // It logs just the first change of an object that isn't new, and marks it so as not to again.
-  tested claim @logged == if is_first_change { old @logged + [object] } else { old @logged }
-  tested claim share.objects_logged == old share.objects_logged + Int(is_first_change)
-  tested claim if is_first_change { slots.tags.has_flag(object, is_logged) }
+  claim @logged == if is_first_change { old @logged + [object] } else { old @logged }
+  claim share.objects_logged == old share.objects_logged + Int(is_first_change)
+  claim if is_first_change { slots.tags.has_flag(object, is_logged) }
 
   if not @note_write(edit share, slots.words[word], target) { return }
   if not slots.tags.has_flag(object, is_logged) {

@@ -25,6 +25,7 @@ const no_room: u32 = 0
 
 // A page of wide objects has a size of 0 here, so that one test finds any field of a narrow one.
 type Layout { first_word: u32, narrow_size: u16, class: u16 }
+  where class != wide_class or narrow_size == 0
 
 // Allocating doesn't change a page's vacant slots until the settling. The stale ones are those that
 // have been vacated since the page was last opened, and still have a freed object's fields.
@@ -66,6 +67,13 @@ pub inline fn Slots.span(self, slot: Slot) -> Span {
   hint.cold_path()
   start = layout.wide_start(slot)
   Span { start: @words[start], size: @words[start + 1] }
+}
+
+// How many fields an object has. Claims use this, since it can't panic as `span` can.
+pub spec fn Slots.size_of(self, slot: Slot) -> Size {
+  layout = @layouts.get(page_of(slot)) else return 0
+  if layout.class != wide_class { return layout.narrow_size }
+  @words.get(layout.wide_start(slot) + 1) else 0
 }
 
 inline fn Layout.narrow_span(self, slot: Slot) -> Span {
