@@ -20,5 +20,5 @@
 - Roots are coalesced like fields, but they aren't objects, so they never add to `objects_logged`.
 - Any running task may write to any object that hasn't been freed, whether or not its roots reach it.
 - A value is dropped during the settling that frees its object, in no promised order.
-- Above 16 fields, an object's room is rounded up to a power of two, so the largest has 2^30 fields. Freed room is reused only for objects that need the same room, and is kept until the heap is dropped.
+- Above 16 fields, an object's room is rounded up to a power of two, so the largest has 2^30 fields. Freed room is reused only for objects with as many fields or, above 16, the same rounded room, and is kept until the heap is dropped.
 - A `Ref` or a `Task` from another heap is either refused or names some object or task of this one. It can't corrupt the counts.

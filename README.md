@@ -50,20 +50,22 @@ For a freed object, `value`, `field_count` and `count` return none, and `has` re
 - **You choose when to settle.** Nothing is freed until then.
 - **Cycles aren't collected,** even new ones. Empty one of a cycle's fields before you let go of it.
 - **Each call is one indivisible step.** To share a heap among real tasks, put it behind a port, as tests/tasks.tests does.
-- **Objects can take up 8 GiB in all,** since addresses have 31 bits and count 4-byte words. Each takes 16 bytes and 4 for each field, apart from its value.
+- **Objects can take up 8 GiB in all,** apart from their values. Each takes 4 bytes and 4 for each field, and its value takes one byte more than its own size. Room is set aside for 64 objects of a size at a time.
 
 ## Speed
-A write takes constant time, except that an object's first change in a period copies its fields. Settling looks only at new objects, logged ones, the ones whose counts change, and the roots of tasks that set one or ended.
+A write takes constant time, except that an object's first change in a period copies its fields. Settling looks only at new objects and their neighbors in memory, logged ones, the ones whose counts change, and the roots of tasks that set one or ended.
 
-These are from bench/main.stet, on one core of a shared x86-64 machine, with 100,000 steps in a period. The times include the reads, allocation and settling.
+These are from one core of a busy, shared x86-64 machine, with 100,000 steps in a period. The times include the reads, allocation and settling.
+
+bench/mixed.stet has 8 tasks take 20 million steps on a heap of a million objects, swapping references, building short-lived lists and trees, and replacing old objects. It takes about 5 s and 46 MB, of which 8 MB is the caller's own list of objects. A tenth of the time is settling, and most of the rest is spent waiting for memory. bench/main.stet times simpler loads:
 
 | Load | Time for each write | Count changes avoided |
 |-|-:|-:|
-| Shuffling references among 1,000 objects | 9 ns | 98% |
-| Building short-lived trees | 15 ns | over 99.9% |
-| Shuffling references among 1,000,000 objects | 180 ns | 2% |
+| Shuffling references among 1,000 objects | 14 ns | 98% |
+| Building short-lived trees | 12 ns | over 99.9% |
+| Shuffling references among 1,000,000 objects | 260 ns | 2% |
 
-The last is the worst case: few objects change twice in a period, and nearly every access misses the cache. Coalescing pays when periods are long enough for writes to repeat.
+The last is the worst case: few objects change twice in a period, and nearly every access misses the cache. Coalescing pays when periods are long enough for writes to repeat. Even the shortest period costs about 120 ns.
 
 ## What's proved, and what's tested
 Proved, for calls that return:
@@ -76,4 +78,4 @@ Only tested, by comparing the heap with a plain one that counts every write (tes
 - An object is logged at most once in a period.
 - New objects that die within their period aren't counted, with the exception in NOTES.md, and the statistics are right.
 
-That comparison runs on generated steps, on every graph of three objects with two fields each, and with concurrent tasks in varied orders. test/large.stet runs chains of two million objects. Indexes and arithmetic inside the package are checked at run time.
+That comparison runs on generated steps, on every graph of three objects with two fields each, on crowded heaps of up to a few thousand objects, and with concurrent tasks in varied orders. test/large.stet runs chains of two million objects. Indexes and arithmetic inside the package are checked at run time.
