@@ -65,7 +65,7 @@ bench/mixed.stet has 8 tasks take 20 million steps on a heap of a million object
 | Building short-lived trees | 12 ns | over 99.9% |
 | Shuffling references among 1,000,000 objects | 260 ns | 2% |
 
-The last is the worst case: few objects change twice in a period, and nearly every access misses the cache. Coalescing pays when periods are long enough for writes to repeat. Even the shortest period costs about 120 ns.
+The last is the worst case: few objects change twice in a period, and nearly every access misses the cache. Coalescing pays when periods are long enough for writes to repeat. Even the shortest period costs about 150 ns.
 
 ## What's proved, and what's tested
 Proved, for calls that return:

@@ -7,7 +7,6 @@
 
 pub module
 
-import hint
 import ./period { Period }
 import ./roots { Roots }
 import ./slots { Slots }
@@ -108,7 +107,6 @@ pub inline fn CountedHeap.allocate(edit self, take value: T, field_count: Size) 
 }
 
 fn CountedHeap.allocate_slowly(edit self, field_count: Size) -> Slot fails Refusal {
-  hint.no_inline()
   slot = @slots.allocate(field_count) else fail :full
   @values.cover(page_of(slot))
   @values.prefetch_for_adding(@slots.upcoming_pages(field_count))

@@ -4,7 +4,6 @@
 // settling has to keep it too. The search changes no count. It only starts from links that could
 // have closed a cycle, and a tree or a list that's built from one end has none of those.
 
-import hint
 import ./slots { Slots }
 import ./tags {
   Slot, Tags, had_new_child, had_new_parent, is_new, is_on_path, is_suspect, is_visited, nowhere,
@@ -27,8 +26,6 @@ pub inline fn CycleFinder.note_link(edit self, edit tags: Tags, source: Slot, ta
 }
 
 fn CycleFinder.suspect(edit self, edit tags: Tags, object: Slot) {
-  hint.no_inline()
-  hint.cold_path()
   if tags.has_flag(object, is_suspect) { return }
   tags.set_flags(object, is_suspect)
   @suspects.push(object)

@@ -2,7 +2,6 @@
 //
 // Counts always describe the heap as it was at the last settling. Writes leave them alone.
 
-import hint
 import ./cycles { CycleFinder }
 import ./roots { Roots }
 import ./slots { Slots }
@@ -43,7 +42,6 @@ pub inline fn Period.note_write(
   share.writes += 1
   @stats.writes += 1
   if target == before {
-    hint.cold_path()
     @writes_without_increase += 1
     return false
   }
@@ -72,7 +70,6 @@ pub inline fn Period.write(
   if not @note_write(edit share, slots.words[word], target) { return }
   if not slots.tags.has_flag(object, is_logged) {
     if not slots.tags.has_flag(object, is_new) {
-      hint.cold_path()
       return @log_and_write(edit slots, edit share, object, word, target)
     }
 
@@ -90,7 +87,6 @@ fn Period.log_and_write(
   word: Size,
   target: Slot,
 ) {
-  hint.no_inline()
   slots.tags.set_flags(object, is_logged)
   @logged.push(object)
   slots.append_fields(object, edit @old_fields)

@@ -1,6 +1,5 @@
 // The simulated tasks, and the references that they hold from outside the heap.
 
-import hint
 import ./stats { TaskStats }
 import ./tags { Slot, nowhere }
 
@@ -77,7 +76,6 @@ pub fn Roots.end(edit self, task: Task) {
 
 fn Roots.mark_changed(edit self, task: Task) {
   if @entries[task.index].is_changed { return }
-  hint.cold_path()
   @entries[task.index].is_changed = true
   @changed.push(task.index)
 }

@@ -5,7 +5,6 @@
 // An object with more than 16 fields is wide. Its slot has just two words, which say where its
 // fields start and how many there are.
 
-import hint
 import masks
 import ./tags { Slot, Tags, bit_of, nowhere, page_of, page_size, slot_at }
 
@@ -64,7 +63,6 @@ pub fn Slots.new() -> Slots { Slots {} }
 pub inline fn Slots.span(self, slot: Slot) -> Span {
   layout = @layouts[page_of(slot)]
   if layout.class != wide_class { return layout.narrow_span(slot) }
-  hint.cold_path()
   start = layout.wide_start(slot)
   Span { start: @words[start], size: @words[start + 1] }
 }
@@ -88,7 +86,6 @@ inline fn Layout.wide_start(self, slot: Slot) -> Size {
 pub inline fn Slots.word_of(self, slot: Slot, field: Int) -> Size? {
   narrow = @layouts[page_of(slot)].narrow_span(slot)
   if 0 <= field < narrow.size { return narrow.start + field }
-  hint.cold_path()
   span = @span(slot)
   if 0 <= field < span.size { span.start + field } else { none }
 }

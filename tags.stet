@@ -6,7 +6,6 @@
 // The generation tells apart the objects that a slot holds over time. A new object has no count
 // yet, so it uses those bits as more flags.
 
-import hint
 import masks
 
 // An object's position among the tags.
@@ -130,7 +129,6 @@ pub inline fn Tags.increase(edit self, slot: Slot) {
   if (@tags[slot] & count_bits) < count_bits {
     @tags[slot] += 1
   } else {
-    hint.cold_path()
     if slot >= @excess.size { @excess.grow_to(Int(slot) + 1, 0) }
     @excess[slot] += 1
   }
