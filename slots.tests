@@ -56,6 +56,30 @@ test "reused slots start empty, and the objects between them keep their fields" 
   expect kept.all(slot => slots.fields(slot) == List.filled(field_count, slot))
 }
 
+test "a slot is never given out again once its last generation has been freed" {
+  var slots = Slots.new()
+  field_count = each(1, max_narrow_fields + 1)
+  lasts = each(true, false)
+  worn = slots.add(field_count)
+  first_stamp = slots.tags.stamp(worn)
+  slots.keep([])
+
+  // A tag has 23 bits for its generation, and this leaves the slot just one more object.
+  for _ in 0..(1 << 23) - 3 { _ = slots.tags.vacate(worn) }
+  expect slots.add(field_count) == worn
+  last_stamp = slots.tags.stamp(worn)
+
+  // In a full page, the worn slot is the only one that could make the page worth opening again.
+  neighbors = List.filled_by(each(1, page_size - 1), _ => slots.add(field_count))
+  slots.keep(if lasts { neighbors + [worn] } else { neighbors })
+  if lasts { slots.release(worn) }
+  for _ in 0..2 {
+    for _ in 0..2 * page_size { expect slots.add(field_count) != worn }
+    slots.keep([])
+    expect not slots.tags.holds(worn, first_stamp) and not slots.tags.holds(worn, last_stamp)
+  }
+}
+
 test "a wide object's room holds it, and wastes less than half" {
   field_count = each(17, 32, 33, 1000, 1 << 30, max_words - 1)
   order = room_order(field_count)

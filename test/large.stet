@@ -61,7 +61,29 @@ fn check_many_tasks_and_fields() {
   check(heap.settle().freed == 2, "all is freed when the tasks end")
 }
 
+// A slot has 2^23 generations. This goes past the last, with objects that die new and that die old.
+fn check_worn_out_slots() {
+  for dies_old in [false, true] {
+    var heap = CountedHeap<Int>.new()
+    task = heap.start_task(1)
+    first = heap.allocate(0, 0)
+    _ = heap.settle()
+    for _ in 0..(1 << 23) + 2 {
+      object = heap.allocate(1, 0)
+      check(not heap.has(first), "a freed object never comes back")
+      if dies_old {
+        heap.set_root(task, 0, object)
+        _ = heap.settle()
+        heap.set_root(task, 0, none)
+      }
+
+      check(heap.settle().freed == 1 and not heap.has(object), "each object in the slot is freed")
+    }
+  }
+}
+
 fn main() {
   check_chains()
   check_many_tasks_and_fields()
+  check_worn_out_slots()
 }
