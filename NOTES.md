@@ -18,6 +18,7 @@
 - A write that stores what's already there isn't a change, so it doesn't log its object.
 - Old and current fields are compared one by one. A reference that ends the period in another field costs one increase and one decrease.
 - Roots are coalesced like fields, but they aren't objects, so they never add to `objects_logged`.
+- A task that starts takes the place of the last one to end whose place is still free. Roots are compared place by place, so if it sets a root to what that root held at the last settling, no count changes.
 - Any running task may write to any object that hasn't been freed, whether or not its roots reach it.
 - A value is dropped during the settling that frees its object, in no promised order.
 - Above 16 fields, an object's room is rounded up to a power of two, so the largest has 2^30 fields. Freed room is reused only for objects with as many fields or, above 16, the same rounded room, and is kept until the heap is dropped.

@@ -1,5 +1,5 @@
 import random
-import ./pair { Pair, root_count }
+import ./pair { Pair }
 
 // A number picks among the tasks, objects or fields that there are at the time.
 type Step =
@@ -7,6 +7,7 @@ type Step =
   | write(u8, u8, u8, u8?)
   | set_root(u8, u8, u8?)
   | replace_task(u8)
+  | replace_two_tasks(u8, u8, u8)
   | settle
 
 const field_counts = [2, 1, 0, 3, 2, 1, 17, 20]
@@ -29,11 +30,22 @@ fn run(steps: [Step]) {
           pair.write(running[task % 3], object, Int(field) % size, pick(alive, target))
         }
       }
-      :set_root(task, index, target) =>
-        pair.set_root(running[task % 3], index % root_count, pick(alive, target))
+      :set_root(task, index, target) => {
+        size = pair.plain.roots[running[task % 3]].size
+        if size > 0 {
+          pair.set_root(running[task % 3], Int(index) % size, pick(alive, target))
+        }
+      }
       :replace_task(task) => {
         pair.end_task(running[task % 3])
         running[task % 3] = pair.start_task()
+      }
+      :replace_two_tasks(task, first_roots, second_roots) => {
+        (first, second) = (task % 3, (task % 3 + 1) % 3)
+        pair.end_task(running[first])
+        pair.end_task(running[second])
+        running[first] = pair.start_task(first_roots % 5)
+        running[second] = pair.start_task(second_roots % 5)
       }
       :settle => pair.settle()
     }
@@ -59,8 +71,9 @@ test "it agrees with counting every write over long runs" (seed: u64) {
     match rng.below(20) {
       0..=4 => Step.allocate(u8(rng.below(8)))
       5..=15 => Step.write(task, u8(rng.below(reach)), u8(rng.below(20)), target)
-      16..=18 => Step.set_root(task, u8(rng.below(root_count)), target)
-      else => Step.replace_task(task)
+      16..=18 => Step.set_root(task, u8(rng.below(4)), target)
+      _ if rng.chance(0.5) => Step.replace_task(task)
+      else => Step.replace_two_tasks(task, u8(rng.below(5)), u8(rng.below(5)))
     }
   }))
 }

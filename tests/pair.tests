@@ -3,8 +3,6 @@
 import coalesced { CountedHeap, Ref, Stats, Task, TaskStats }
 import ./plain { PlainHeap }
 
-pub const root_count = 2
-
 // Objects and tasks go by the plain heap's numbers, and an object's value is its number.
 pub data Pair {
   heap: CountedHeap<Int> = CountedHeap<Int>.new(),
@@ -17,9 +15,16 @@ pub data Pair {
   changed: Set<Int> = Set(),           // The older objects that have changed in this period.
   shares: List<TaskStats> = [],
   freed_uncounted: Int = 0,
+  increases: Int = 0,
+
+  // A task takes the place of the last one to end whose place is free, as NOTES.md says. This has
+  // the first task that each one's place had.
+  places: List<Int> = [],
+  free_places: List<Int> = [],
 }
 
-pub fn Pair.start_task(edit self) -> Int {
+pub fn Pair.start_task(edit self, root_count: Size = 2) -> Int {
+  @places.push(@free_places.pop() else @tasks.size)
   @tasks.push(@heap.start_task(root_count))
   @shares.push(TaskStats {})
   @plain.start_task(root_count)
@@ -29,6 +34,7 @@ pub fn Pair.end_task(edit self, task: Int) {
   expect @heap.task_stats(@tasks[task]) == @shares[task]
   @heap.end_task(@tasks[task])
   @plain.end_task(task)
+  @free_places.push(@places[task])
 }
 
 pub fn Pair.allocate(edit self, field_count: Size) -> Int {
@@ -78,6 +84,7 @@ pub fn Pair.settle(edit self) {
 
   @check_period(stats, unsettled)
   @freed_uncounted += stats.freed_uncounted
+  @increases += stats.increases
   @check_totals()
   @at_start = @plain
   @changed.clear()
@@ -85,29 +92,50 @@ pub fn Pair.settle(edit self) {
 
 fn Pair.check_period(self, stats: Stats, unsettled: PlainHeap) {
   old_size = @at_start.objects.size
-  expect stats.objects_logged == @changed.size
-  expect stats.allocated == @plain.objects.size - old_size
 
   // A new object may only be counted if it's still held once the new ones that nothing holds are
   // gone. To find those, keep every older object alive.
   var trial = copy unsettled
   for edit object in trial.objects[..old_size] { object.count += 1 }
   trial.settle()
-  expect stats.freed_uncounted == trial.objects[old_size..].count(object => object.is_freed)
 
   // Only the references that differ from the period's start are added to the counts.
-  var differing = 0
-  for id, object in trial.objects {
+  (before, now) = (@references_in(@at_start), @references_in(trial))
+  gained = now.count(reference => not before.has(reference))
+  lost = before.count(reference => not now.has(reference))
+  held_by_the_dead = now.size - @references_in(@plain).size
+
+  expect stats == Stats {
+    writes: @plain.writes - @at_start.writes,
+    objects_logged: @changed.size,
+    allocated: @plain.objects.size - old_size,
+    freed: @plain.freed() - @at_start.freed(),
+    freed_uncounted: trial.objects[old_size..].count(object => object.is_freed),
+    increases: gained,
+    decreases: lost + held_by_the_dead,
+    eager_increases: @plain.increases - @at_start.increases,
+    eager_decreases: @plain.decreases - @at_start.decreases,
+  }
+}
+
+type Holder = object(Int) | place(Int)
+
+// Each reference's holder, its position there and its target.
+fn Pair.references_in(self, plain: PlainHeap) -> Set<(Holder, Int, Int)> {
+  var found = Set<(Holder, Int, Int)>()
+  for id, object in plain.objects {
     for field, target in object.fields {
-      before = if id < old_size { @at_start.objects[id].fields[field] } else { none }
-      if target is not none and target != before { differing += 1 }
+      if target is some(held) { found.add((:object(id), field, held)) }
     }
   }
 
-  // A task may inherit an ended one's place, and gets no increase for a root that's the same.
-  roots_held = @plain.roots.sum(roots => roots.count(root => root is not none))
-  most = if @plain.roots == @at_start.roots { differing } else { differing + roots_held }
-  expect differing <= stats.increases <= most
+  for task, roots in plain.roots {
+    for index, target in roots {
+      if target is some(held) { found.add((:place(@places[task]), index, held)) }
+    }
+  }
+
+  found
 }
 
 fn Pair.check_totals(self) {
@@ -115,8 +143,8 @@ fn Pair.check_totals(self) {
   expect totals.writes == @shares.sum(share => share.writes)
   expect totals.objects_logged == @shares.sum(share => share.objects_logged)
   expect totals.allocated == @plain.objects.size
-  expect totals.freed == @plain.objects.count(object => object.is_freed)
-  expect totals.freed_uncounted == @freed_uncounted
+  expect totals.freed == @plain.freed()
+  expect totals.freed_uncounted == @freed_uncounted and totals.increases == @increases
   expect totals.increases - totals.decreases == @plain.objects.sum(object => object.count)
   expect totals.eager_increases == @plain.increases and totals.eager_decreases == @plain.decreases
 }

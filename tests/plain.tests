@@ -6,6 +6,7 @@ pub data Object { fields: List<Int?>, count: Int = 0, is_freed: Bool = false }
 pub data PlainHeap {
   objects: List<Object> = [],
   roots: List<List<Int?>> = [],
+  writes: Int = 0,
   increases: Int = 0,
   decreases: Int = 0,
 }
@@ -16,7 +17,10 @@ pub fn PlainHeap.start_task(edit self, root_count: Size) -> Int {
 }
 
 pub fn PlainHeap.end_task(edit self, task: Int) {
-  for index in 0..@roots[task].size { @set_root(task, index, none) }
+  for index in 0..@roots[task].size {
+    before = replace(edit @roots[task][index], none)
+    @count_write(before, none)
+  }
 }
 
 pub fn PlainHeap.allocate(edit self, field_count: Size) -> Int {
@@ -25,11 +29,13 @@ pub fn PlainHeap.allocate(edit self, field_count: Size) -> Int {
 }
 
 pub fn PlainHeap.set_root(edit self, task: Int, index: Int, target: Int?) {
+  @writes += 1
   before = replace(edit @roots[task][index], target)
   @count_write(before, target)
 }
 
 pub fn PlainHeap.write(edit self, object: Int, field: Int, target: Int?) {
+  @writes += 1
   before = replace(edit @objects[object].fields[field], target)
   @count_write(before, target)
 }
@@ -57,6 +63,8 @@ pub fn PlainHeap.settle(edit self) {
     }
   }
 }
+
+pub fn PlainHeap.freed(self) -> Int { @objects.count(object => object.is_freed) }
 
 // Every object that some task can reach. This looks at no count.
 pub fn PlainHeap.reachable(self) -> Set<Int> {
