@@ -1,3 +1,4 @@
+import coalesced { Refusal }
 import random
 import ./pair { Pair }
 
@@ -16,7 +17,9 @@ fn pick(items: [Int], number: u8?) -> Int? {
   if items.is_empty() { none } else { items[items.size - 1 - Int(try number) % items.size] }
 }
 
-fn run(steps: [Step]) {
+// Takes the steps on a new pair of heaps, and calls `after_step` after each, and while an ended
+// task's place is free.
+fn run(steps: [Step], after_step: fn(edit Pair) fails Refusal) -> Pair {
   var pair = Pair {}
   var running = List.filled_by(3, _ => pair.start_task())
   for step in steps {
@@ -38,33 +41,39 @@ fn run(steps: [Step]) {
       }
       :replace_task(task) => {
         pair.end_task(running[task % 3])
+        after_step(edit pair)
         running[task % 3] = pair.start_task()
       }
       :replace_two_tasks(task, first_roots, second_roots) => {
         (first, second) = (task % 3, (task % 3 + 1) % 3)
         pair.end_task(running[first])
         pair.end_task(running[second])
+        after_step(edit pair)
         running[first] = pair.start_task(first_roots % 5)
         running[second] = pair.start_task(second_roots % 5)
       }
       :settle => pair.settle()
     }
+
+    after_step(edit pair)
   }
 
   pair.settle()
   for task in running { pair.end_task(task) }
   pair.settle()
+  pair
 }
 
-test "it agrees with counting every write" (steps: List<Step>) { run(steps) }
+test "it agrees with counting every write" (steps: List<Step>) {
+  _ = run(steps, (edit _) => {})
+}
 
-// Generated lists are short, so this adds long runs with dense graphs. `reach` sets how far back
+// Generated lists are short, so this makes long runs with dense graphs. `reach` sets how far back
 // among the objects a step looks, and `period` how many steps a period has on average.
-test "it agrees with counting every write over long runs" (seed: u64) {
-  var rng = random.new(seed)
+fn long_run(edit rng: random.Rng) -> List<Step> {
   reach = rng.between(2, 40)
   period = rng.between(3, 80)
-  run(List.filled_by(300, _ => {
+  List.filled_by(300, _ => {
     task = u8(rng.below(3))
     target: u8? = if rng.chance(0.25) { none } else { u8(rng.below(reach)) }
     if rng.below(period) == 0 { return Step.settle }
@@ -75,7 +84,22 @@ test "it agrees with counting every write over long runs" (seed: u64) {
       _ if rng.chance(0.5) => Step.replace_task(task)
       else => Step.replace_two_tasks(task, u8(rng.below(5)), u8(rng.below(5)))
     }
-  }))
+  })
+}
+
+test "it agrees with counting every write over long runs" (seed: u64) {
+  var rng = random.new(seed)
+  _ = run(long_run(edit rng), (edit _) => {})
+}
+
+test "another heap's Refs and Tasks are refused, or act as this one's own" (seed: u64) {
+  var rng = random.new(seed)
+  other = run(long_run(edit rng), (edit _) => {})
+  _ = run(long_run(edit rng), (edit pair) => {
+    task = other.tasks[rng.below(other.tasks.size)]
+    object = other.refs[rng.below(other.refs.size)]
+    pair.use_strangers(task, object, other.refs[rng.below(other.refs.size)])
+  })
 }
 
 // The runs above seldom fill a page or push a count past what a tag holds. Here a few hundred

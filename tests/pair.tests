@@ -9,6 +9,7 @@ pub data Pair {
   plain: PlainHeap = PlainHeap {},
   refs: List<Ref> = [],
   tasks: List<Task> = [],
+  running: List<Int> = [],
 
   // What the statistics are checked against.
   at_start: PlainHeap = PlainHeap {},  // The plain heap as it was when this period began.
@@ -25,6 +26,7 @@ pub data Pair {
 
 pub fn Pair.start_task(edit self, root_count: Size = 2) -> Int {
   @places.push(@free_places.pop() else @tasks.size)
+  @running.push(@tasks.size)
   @tasks.push(@heap.start_task(root_count))
   @shares.push(TaskStats {})
   @plain.start_task(root_count)
@@ -34,6 +36,7 @@ pub fn Pair.end_task(edit self, task: Int) {
   expect @heap.task_stats(@tasks[task]) == @shares[task]
   @heap.end_task(@tasks[task])
   @plain.end_task(task)
+  @running.retain(id => id != task)
   @free_places.push(@places[task])
 }
 
@@ -61,6 +64,45 @@ pub fn Pair.write(edit self, task: Int, object: Int, field: Int, target: Int?) {
   @heap.write(@tasks[task], @refs[object], field, @ref_of(target))
   @plain.write(object, field, target)
   expect @heap.read(@refs[object], field) == @ref_of(target)
+}
+
+// Makes calls with a Task and Refs that may be another heap's. One that names a running task or a
+// live object here has to act as that one does. Any other has to be refused, and change nothing.
+pub fn Pair.use_strangers(edit self, task: Task, object: Ref, target: Ref) {
+  own_task = @running.first_where(id => @tasks[id] == task)
+  alive = @alive()
+  own_object = alive.first_where(id => @refs[id] == object)
+  own_target = alive.first_where(id => @refs[id] == target)
+  expect @heap.has(object) == (own_object is not none) and @heap.value(object) == own_object
+  if own_object is none {
+    expect @heap.count(object) is none and @heap.field_count(object) is none
+    expect @heap.read(object, 0) fails :freed
+  }
+
+  writer = own_task else {
+    expect @heap.write(task, object, 0, target) fails :task_ended
+    expect @heap.set_root(task, 0, target) fails :task_ended
+    expect @heap.root(task, 0) fails :task_ended
+    expect @heap.task_stats(task) fails :task_ended
+    expect @heap.end_task(task) fails :task_ended
+    return
+  }
+
+  if @plain.roots[writer].is_empty() {
+    expect @heap.set_root(task, 0, target) fails :no_such_root
+  } else if own_target is none {
+    expect @heap.set_root(task, 0, target) fails :freed
+  } else {
+    @set_root(writer, 0, own_target)
+  }
+
+  if own_object is some(holder) and @plain.objects[holder].fields.is_empty() {
+    expect @heap.write(task, object, 0, target) fails :no_such_field
+  } else if own_object is some(holder) and own_target is not none {
+    @write(writer, holder, 0, own_target)
+  } else {
+    expect @heap.write(task, object, 0, target) fails :freed
+  }
 }
 
 pub fn Pair.settle(edit self) {
