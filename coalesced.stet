@@ -48,6 +48,12 @@ pub type CountedHeap<T: Owned> {
   period: Period,
   pub readonly totals: Stats = Stats {},  // The sum of all the periods that have been settled.
 }
+  // A task that has ended never runs again.
+  claim every pub method except [value] {
+    every task: Task {
+      if (old self).has_ended(task) { @has_ended(task) }
+    }
+  }
 
 pub fn CountedHeap.new() -> CountedHeap<T> {
   CountedHeap {
@@ -62,12 +68,27 @@ pub fn CountedHeap.new() -> CountedHeap<T> {
 
 // Starts a task whose roots are all empty. Roots are the task's variables: each one keeps an object
 // alive, and counts as a reference to it.
-pub fn CountedHeap.start_task(edit self, root_count: Size) -> Task { @roots.start(root_count) }
+pub fn CountedHeap.start_task(edit self, root_count: Size) -> Task {
+  // It's never a task that this heap has started before.
+  claim @is_running(result)
+    and not (old self).is_running(result)
+    and not (old self).has_ended(result)
+  claim @roots.of(result).size == root_count and every root in @roots.of(result) { root == nowhere }
+  claim every other: Task { other == result or @roots.is_as_in(old @roots, other) }
+
+  @roots.start(root_count)
+}
 
 // Ends a task, and lets go of what its roots held.
 pub fn CountedHeap.end_task(edit self, task: Task) fails Refusal {
-  claim fails == not (old @roots).is_running(task)
-  claim if succeeds { not @roots.is_running(task) } else { identical(self, old self) }
+  claim fails == not (old self).is_running(task)
+  claim if succeeds {
+    @has_ended(task) and not @is_running(task)
+  } else {
+    identical(self, old self)
+  }
+
+  claim every other: Task { other == task or @roots.is_as_in(old @roots, other) }
 
   @check_task(task)
   @roots.end(task)
@@ -143,7 +164,7 @@ pub inline fn CountedHeap.read(self, object: Ref, field: Int) -> Ref? fails Refu
 pub inline fn CountedHeap.write(edit self, task: Task, object: Ref, field: Int, target: Ref?)
     fails Refusal {
   claim succeeds
-    == ((old @roots).is_running(task)
+    == ((old self).is_running(task)
       and (old self).has_field(object, field)
       and (old self).can_store(target))
   claim if fails { identical(self, old self) }
@@ -199,8 +220,12 @@ fn CountedHeap.ref_to(self, slot: Slot) -> Ref? {
 
 // The claims above are written in terms of these definitions, which are never compiled.
 
+pub spec fn CountedHeap.is_running(self, task: Task) -> Bool { @roots.is_running(task) }
+
+pub spec fn CountedHeap.has_ended(self, task: Task) -> Bool { @roots.has_ended(task) }
+
 spec fn CountedHeap.has_root(self, task: Task, index: Int) -> Bool {
-  @roots.is_running(task) and 0 <= index < @roots.of(task).size
+  @is_running(task) and 0 <= index < @roots.of(task).size
 }
 
 spec fn CountedHeap.has_field(self, object: Ref, field: Int) -> Bool {

@@ -158,12 +158,7 @@ fn keep_differences(edit before: [Slot], start: Size, edit now: List<Slot>) -> S
 // Counts the references that roots have gained, and adds the ones that they've lost to
 // `old_fields`.
 inline fn Period.compare_roots(edit self, edit slots: Slots, edit roots: Roots) {
-  roots.drain_changes((before, now) => {
-    if before == now { return }
-    if now != nowhere { @targets.push(now) }
-    if before != nowhere { @old_fields.push(before) }
-  })
-
+  roots.drain_changes(edit @targets, edit @old_fields)
   @increase_targets(edit slots.tags)
 }
 

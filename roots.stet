@@ -5,8 +5,11 @@ import ./tags { Slot, nowhere }
 
 // Names a task. Use it only with the heap that started it.
 pub type Task { index: Size, generation: Int }
+  // So not even another heap's Task can name an entry that's vacant.
+  claim @generation % 2 == 1
 
-// An entry is reused once its task has ended. Its generation goes up at each start and each end.
+// An entry is reused once its task has ended. Its generation goes up at each start and each end, so
+// it's odd while a task is running.
 type Entry {
   generation: Int = 0,
   roots: List<Slot> = [],
@@ -16,10 +19,42 @@ type Entry {
 }
 
 pub type Roots { entries: List<Entry> = [], vacant: List<Size> = [], changed: List<Size> = [] }
+  claim every entry in @entries { entry.generation >= 0 }
+  claim every entry in @entries { entry.generation % 2 == 1 or entry.roots.is_empty() }
+  claim every index in @vacant {
+    index < @entries.size and @entries[index].generation % 2 == 0
+  }
+  claim every j in 0..@vacant.size {
+    every i in 0..j { @vacant[i] != @vacant[j] }
+  }
+  claim every index, entry in @entries {
+    if entry.is_changed { @changed.has(index) } else { entry.is_counted() }
+  }
+  // A task that has ended never runs again.
+  claim every pub method except [stats] {
+    every task: Task {
+      if (old self).has_ended(task) { @has_ended(task) }
+    }
+  }
 
-pub fn Roots.new() -> Roots { Roots {} }
+pub fn Roots.new() -> Roots {
+  claim every target: Slot {
+    result.references(target) == 0 and result.counted(target) == 0
+  }
+
+  Roots {}
+}
 
 pub fn Roots.start(edit self, root_count: Size) -> Task {
+  claim @is_running(result)
+  claim not (old self).is_running(result) and not (old self).has_ended(result)
+  claim @of(result).size == root_count and every root in @of(result) { root == nowhere }
+  claim every other: Task { other == result or @is_as_in(old self, other) }
+  claim every target: Slot {
+    @counted(target) == (old self).counted(target)
+      and (target == nowhere or @references(target) == (old self).references(target))
+  }
+
   index = @vacant.pop() else {
     @entries.push(Entry {})
     @entries.size - 1
@@ -36,23 +71,96 @@ pub fn Roots.is_running(self, task: Task) -> Bool {
   task.index < @entries.size and @entries[task.index].generation == task.generation
 }
 
-// Reports what each root held at the last settling and what it holds now, for just the tasks that
-// have set a root or ended since then.
-pub fn Roots.drain_changes(edit self, report: fn(Slot, Slot)) {
-  for index in @changed {
-    edit entry = @entries[index]
+// Adds what the roots have gained and lost since the last settling to these lists. It only looks at
+// the tasks that have set a root or ended since then.
+pub fn Roots.drain_changes(edit self, edit gained: List<Slot>, edit lost: List<Slot>) {
+  claim every task: Task { @is_as_in(old self, task) }
+  claim gained.count_of(nowhere) == (old gained).count_of(nowhere)
+  claim every target: Slot { @references(target) == (old self).references(target) }
+  claim every target: Slot { target == nowhere or @counted(target) == @references(target) }
+  claim every target: Slot {
+    target == nowhere
+      or gained.count_of(target) - lost.count_of(target) - @counted(target)
+        == (old gained).count_of(target) - (old lost).count_of(target) - (old self).counted(target)
+  }
 
-    // The sizes differ if a task has started or ended. A root that doesn't exist holds nothing.
-    for root in 0..max(entry.counted.size, entry.roots.size) {
-      report(entry.counted.get(root) else nowhere, entry.roots.get(root) else nowhere)
+  claim every target: Slot {
+    @references(target) > 0 or gained.count_of(target) == (old gained).count_of(target)
+  }
+
+  for at, index in @changed {
+    invariant @entries.size == (old @entries).size
+    invariant every i, entry in @entries {
+      entry.generation == (old @entries)[i].generation and entry.roots == (old @entries)[i].roots
     }
 
+    invariant every i, entry in @entries {
+      if entry.is_changed { @changed[at..].has(i) } else { entry.is_counted() }
+    }
+
+    invariant gained.count_of(nowhere) == (old gained).count_of(nowhere)
+    invariant every target: Slot { @references(target) == (old self).references(target) }
+    invariant every target: Slot {
+      target == nowhere
+        or gained.count_of(target) - lost.count_of(target) - @counted(target)
+          == (old gained).count_of(target)
+            - (old lost).count_of(target)
+            - (old self).counted(target)
+    }
+
+    invariant every target: Slot {
+      @references(target) > 0 or gained.count_of(target) == (old gained).count_of(target)
+    }
+
+    edit entry = @entries[index]
+    add_differences(entry.counted, entry.roots, edit gained, edit lost)
     entry.counted.clear()
     entry.counted.extend(entry.roots)
     entry.is_changed = false
   }
 
   @changed.clear()
+}
+
+// The sizes differ if a task has started or ended. A root that doesn't exist holds nothing.
+inline fn add_differences(
+  before: [Slot],
+  now: [Slot],
+  edit gained: List<Slot>,
+  edit lost: List<Slot>,
+) {
+  claim gained.count_of(nowhere) == (old gained).count_of(nowhere)
+  claim every target: Slot {
+    target == nowhere
+      or gained.count_of(target) - lost.count_of(target) - now.count_of(target)
+        == (old gained).count_of(target) - (old lost).count_of(target) - before.count_of(target)
+  }
+
+  claim every target: Slot {
+    now.has(target) or gained.count_of(target) == (old gained).count_of(target)
+  }
+
+  for root in 0..max(before.size, now.size) {
+    invariant gained.count_of(nowhere) == (old gained).count_of(nowhere)
+    invariant every target: Slot {
+      target == nowhere
+        or gained.count_of(target)
+            - lost.count_of(target)
+            - now[..min(root, now.size)].count_of(target)
+          == (old gained).count_of(target)
+            - (old lost).count_of(target)
+            - before[..min(root, before.size)].count_of(target)
+    }
+
+    invariant every target: Slot {
+      now.has(target) or gained.count_of(target) == (old gained).count_of(target)
+    }
+
+    (old_target, new_target) = (before.get(root) else nowhere, now.get(root) else nowhere)
+    if old_target == new_target { continue }
+    if new_target != nowhere { gained.push(new_target) }
+    if old_target != nowhere { lost.push(old_target) }
+  }
 }
 
 // The methods below are for a task that's running.
@@ -62,20 +170,63 @@ pub fn Roots.of(self, task: Task) -> [Slot] { @entries[task.index].roots }
 pub fn Roots.stats(self, task: Task) -> edit TaskStats { @entries[task.index].stats }
 
 pub fn Roots.set(edit self, task: Task, index: Size, target: Slot) {
-  @entries[task.index].roots[index] = target
+  proved require @is_running(task)
+  claim @is_running(task) and @of(task) == (old self).of(task).with_item_at(index, target)
+  claim every other: Task { other == task or @is_as_in(old self, other) }
+  claim every other: Slot { @counted(other) == (old self).counted(other) }
+  claim every other: Slot {
+    other == target or @references(other) <= (old self).references(other)
+  }
+
   @mark_changed(task)
+  @entries[task.index].roots[index] = target
 }
 
 pub fn Roots.end(edit self, task: Task) {
+  proved require @is_running(task)
+  claim @has_ended(task)
+  claim every other: Task { other == task or @is_as_in(old self, other) }
+  claim every target: Slot { @counted(target) == (old self).counted(target) }
+  claim every target: Slot { @references(target) <= (old self).references(target) }
+
+  @mark_changed(task)
   edit entry = @entries[task.index]
   entry.generation += 1
   entry.roots.clear()
   @vacant.push(task.index)
-  @mark_changed(task)
 }
 
 fn Roots.mark_changed(edit self, task: Task) {
   if @entries[task.index].is_changed { return }
   @entries[task.index].is_changed = true
   @changed.push(task.index)
+}
+
+// The claims are written in terms of these definitions, which are never compiled.
+
+// Whether the task's entry has moved on to a later generation.
+pub spec fn Roots.has_ended(self, task: Task) -> Bool {
+  task.index < @entries.size and task.generation < @entries[task.index].generation
+}
+
+// Whether the task is running in both or in neither, and has the same roots.
+pub spec fn Roots.is_as_in(self, before: Roots, task: Task) -> Bool {
+  @is_running(task) == before.is_running(task)
+    and (not @is_running(task) or @entries[task.index].roots == before.entries[task.index].roots)
+}
+
+// How many roots refer to the target.
+pub spec fn Roots.references(self, target: Slot) -> Int {
+  @entries.sum(entry => entry.roots.count_of(target))
+}
+
+// How many referred to it at the last settling.
+pub spec fn Roots.counted(self, target: Slot) -> Int {
+  @entries.sum(entry => entry.counted.count_of(target))
+}
+
+spec fn Entry.is_counted(self) -> Bool {
+  every target: Slot {
+    target == nowhere or @counted.count_of(target) == @roots.count_of(target)
+  }
 }
