@@ -20,14 +20,14 @@ pub fn CycleFinder.new() -> CycleFinder { CycleFinder {} }
 // of its others are in place, so the source has a new parent and the target has a new child.
 pub inline fn CycleFinder.note_link(edit self, edit tags: Tags, source: Slot, target: Slot) {
   could_close = tags.has_flag(target, had_new_child) and tags.has_flag(source, had_new_parent)
-  tags.set_flags(source, had_new_child)
-  tags.set_flags(target, had_new_parent)
+  tags.set_marks(source, had_new_child)
+  tags.set_marks(target, had_new_parent)
   if could_close or source == target { @suspect(edit tags, target) }
 }
 
 fn CycleFinder.suspect(edit self, edit tags: Tags, object: Slot) {
   if tags.has_flag(object, is_suspect) { return }
-  tags.set_flags(object, is_suspect)
+  tags.set_marks(object, is_suspect)
   @suspects.push(object)
 }
 
@@ -49,7 +49,7 @@ pub fn CycleFinder.drain(edit self, edit slots: Slots) -> List<Slot> {
 
 fn CycleFinder.visit(edit self, edit tags: Tags, object: Slot) {
   if not tags.has_flag(object, is_new) or tags.has_flag(object, is_visited) { return }
-  tags.set_flags(object, is_visited | is_on_path)
+  tags.set_marks(object, is_visited | is_on_path)
   @path.push(Visit { object })
 }
 
@@ -58,7 +58,7 @@ fn CycleFinder.next_link(edit self, edit slots: Slots) -> Slot? {
   while edit @path.last() is some(last) {
     fields = slots.span(last.object)
     if last.next_field == fields.size {
-      slots.tags.clear_flags(last.object, is_on_path)
+      slots.tags.clear_marks(last.object, is_on_path)
       _ = @path.pop()
       continue
     }

@@ -87,7 +87,7 @@ fn Period.log_and_write(
   word: Size,
   target: Slot,
 ) {
-  slots.tags.set_flags(object, is_logged)
+  slots.tags.log(object)
   @logged.push(object)
   slots.append_fields(object, edit @old_fields)
   share.objects_logged += 1
@@ -127,7 +127,7 @@ fn Period.compare_logged(edit self, edit slots: Slots) {
   var compared = 0, lost = 0
   for first in 0..@logged.size by batch_size {
     batch = @logged[first..min(first + batch_size, @logged.size)]
-    for object in batch { slots.tags.clear_flags(object, is_logged) }
+    for object in batch { slots.tags.unlog(object) }
     gather_fields(slots, batch, edit @targets)
     size = @targets.size
     lost += keep_differences(edit @old_fields[lost..], compared - lost, edit @targets)

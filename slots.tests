@@ -27,7 +27,7 @@ test "a reused slot starts empty, and its old stamp doesn't match" {
   first = slots.add(field_count)
   stamp = slots.tags.stamp(first)
   slots.fill_fields(first)
-  slots.tags.set_flags(first, 0xff)
+  slots.tags.set_marks(first, 0xff)
   expect slots.tags.holds(first, stamp)
 
   lasts = each(true, false)

@@ -4,7 +4,9 @@
 //   in use (1 bit) | generation (23) | is_new | is_logged | count (6)
 //
 // The generation tells apart the objects that a slot holds over time. A new object has no count
-// yet, so it uses those bits as more flags.
+// yet, so it uses those bits as marks.
+
+part proofs/tags
 
 import masks
 
@@ -32,13 +34,14 @@ pub const is_new: u8 = 128
 // The fields that the object had at the start of the period are in the log.
 pub const is_logged: u8 = 64
 
-// These are for cycles.stet, and only mean anything beside `is_new`. The first two say that at some
-// point in the period, the object was linked from a new one, or to a new one.
+// These marks are for cycles.stet, and only mean anything beside `is_new`. The first two say that
+// at some point in the period, the object was linked from a new one, or to a new one.
 pub const had_new_parent: u8 = 1
 pub const had_new_child: u8 = 2
 pub const is_suspect: u8 = 4
 pub const is_visited: u8 = 8
 pub const is_on_path: u8 = 16
+const all_marks: u8 = 31
 
 const in_use: u32 = 0x8000_0000
 const generation_bits: u32 = 0x7fff_ff00
@@ -56,12 +59,26 @@ pub type Tags {
   // Where a tag's count is at its most, this has the rest. It's only as long as that needs.
   excess: List<u32> = [],
 }
+  claim @excess.size <= @tags.size and @tags.size >= page_size and @tags[nowhere] == retired
+  claim every slot, tag in @tags { is_well_formed(tag, @excess.get(slot) else 0) }
 
-pub fn Tags.new() -> Tags { Tags {} }
+pub fn Tags.new() -> Tags {
+  claim result.size() == page_size
+  claim every slot: Slot { not result.is_held(slot) }
+  claim every slot: Slot { slot >= page_size or not result.is_vacant(slot) }
+
+  Tags {}
+}
 
 pub fn Tags.size(self) -> Size { @tags.size }
 
-pub fn Tags.add_page(edit self) { @tags.grow_by(page_size, 0) }
+pub fn Tags.add_page(edit self) {
+  claim @size() == old @size() + page_size
+  claim every slot: Slot { @state(slot) == (old self).state(slot) }
+  claim every slot: Slot { slot < old @size() or @is_vacant(slot) }
+
+  @tags.grow_by(page_size, 0)
+}
 
 // Starts to load a tag into the cache.
 pub inline fn Tags.prefetch(self, slot: Int) { @tags.prefetch(slot) }
@@ -71,28 +88,90 @@ pub inline fn Tags.prefetch_page(self, page: u32) {
 }
 
 // Identifies the object that's now in a slot, among all that the slot ever holds.
-pub inline fn Tags.stamp(self, slot: Slot) -> u32 { @tags[slot] & stamp_bits }
+pub inline fn Tags.stamp(self, slot: Slot) -> u32 {
+  claim result == @state(slot).stamp()
+
+  @tags[slot] & stamp_bits
+}
 
 // Whether the object that had this slot and stamp is still there.
 pub inline fn Tags.holds(self, slot: Slot, stamp: u32) -> Bool {
+  claim if is_stamp(stamp) { result == (@state(slot).stamp() == stamp) }
+
   slot < @tags.size and @stamp(slot) == stamp
 }
 
 // Whether any of these flags is set.
-pub inline fn Tags.has_flag(self, slot: Slot, flags: u8) -> Bool { (@tags[slot] & u32(flags)) != 0 }
+pub inline fn Tags.has_flag(self, slot: Slot, flags: u8) -> Bool {
+  claim if flags == is_new { result == (@state(slot).phase is :new) }
+  claim if flags == is_logged { result == (@state(slot).phase is :logged) }
+  claim if flags <= all_marks and @state(slot).phase is :new {
+    result == ((@state(slot).marks & flags) != 0)
+  }
 
-pub inline fn Tags.set_flags(edit self, slot: Slot, flags: u8) { @tags[slot] |= u32(flags) }
+  (@tags[slot] & u32(flags)) != 0
+}
 
-pub inline fn Tags.clear_flags(edit self, slot: Slot, flags: u8) { @tags[slot] &= ~u32(flags) }
+pub inline fn Tags.set_marks(edit self, slot: Slot, marks: u8) {
+  spec before = (old self).state(slot)
+
+  proved require marks <= all_marks and @state(slot).phase is :new
+  claim @is_update_of(old self, slot, State { ..before, marks: before.marks | marks })
+
+  @tags[slot] |= u32(marks)
+}
+
+pub inline fn Tags.clear_marks(edit self, slot: Slot, marks: u8) {
+  spec before = (old self).state(slot)
+
+  proved require marks <= all_marks and @state(slot).phase is :new
+  claim @is_update_of(old self, slot, State { ..before, marks: before.marks & ~marks })
+
+  @tags[slot] &= ~u32(marks)
+}
+
+pub inline fn Tags.log(edit self, slot: Slot) {
+  proved require @state(slot).phase is :counted
+  claim @is_update_of(old self, slot, State { ..(old self).state(slot), phase: :logged })
+
+  @tags[slot] |= u32(is_logged)
+}
+
+pub inline fn Tags.unlog(edit self, slot: Slot) {
+  proved require @state(slot).phase is :logged
+  claim @is_update_of(old self, slot, State { ..(old self).state(slot), phase: :counted })
+
+  @tags[slot] &= ~u32(is_logged)
+}
 
 // Puts a new object in a vacant slot.
-pub inline fn Tags.occupy(edit self, slot: Slot) { @tags[slot] |= in_use | u32(is_new) }
+pub inline fn Tags.occupy(edit self, slot: Slot) {
+  proved require @is_vacant(slot)
+  claim @is_update_of(old self, slot, State {
+    generation: (old self).state(slot).generation,
+    phase: :new,
+  })
+
+  @tags[slot] |= in_use | u32(is_new)
+}
 
 // Turns a new object into an old one whose count is zero.
-pub inline fn Tags.admit(edit self, slot: Slot) { @tags[slot] &= stamp_bits }
+pub inline fn Tags.admit(edit self, slot: Slot) {
+  proved require @state(slot).phase is :new
+  claim @is_update_of(old self, slot, State {
+    generation: (old self).state(slot).generation,
+    phase: :counted,
+  })
+
+  @tags[slot] &= stamp_bits
+}
 
 // Frees an object, so that its stamp never matches again. Returns whether the slot can be reused.
 pub inline fn Tags.vacate(edit self, slot: Slot) -> Bool {
+  proved require @is_held(slot) and @state(slot).count == 0
+  claim @is_update_of(old self, slot, (old self).state(slot).freed())
+  claim result == @is_vacant(slot)
+
   tag = vacated(@tags[slot])
   @tags[slot] = tag
   tag != retired
@@ -105,6 +184,20 @@ pub data Occupancy { held: u64, vacant: u64 }
 
 // Frees all of a page's new objects at once.
 pub simd fn Tags.sweep(edit self, page: u32) -> Occupancy {
+  claim @size() == old @size()
+  claim every slot: Slot {
+    before = (old self).state(slot)
+    @state(slot)
+      == if page_of(slot) == page and before.phase is :new { before.freed() } else { before }
+  }
+
+  claim every slot: Slot {
+    if page_of(slot) == page {
+      has_bit(result.held, slot % page_size) == @is_held(slot)
+        and has_bit(result.vacant, slot % page_size) == @is_vacant(slot)
+    }
+  }
+
   edit tags = @tags[Int(page) * page_size..][..page_size]
   for k in 0..page_size {
     tags[k] = if (tags[k] & u32(is_new)) != 0 { vacated(tags[k]) } else { tags[k] }
@@ -119,13 +212,19 @@ pub simd fn Tags.sweep(edit self, page: u32) -> Occupancy {
 // Counts
 
 pub inline fn Tags.count(self, slot: Slot) -> Int {
+  claim result == @state(slot).count
+
   if @has_flag(slot, is_new) { return 0 }
   count = @tags[slot] & count_bits
   if count < count_bits { count } else { Int(count) + Int(@excess.get(slot) else 0) }
 }
 
-// The object has to be an old one.
 pub inline fn Tags.increase(edit self, slot: Slot) {
+  spec before = (old self).state(slot)
+
+  proved require @is_old(slot)
+  claim @is_update_of(old self, slot, State { ..before, count: before.count + 1 })
+
   if (@tags[slot] & count_bits) < count_bits {
     @tags[slot] += 1
   } else {
@@ -134,8 +233,14 @@ pub inline fn Tags.increase(edit self, slot: Slot) {
   }
 }
 
-// Returns whether the count has fallen to zero. The object has to be an old one.
+// Returns whether the count has fallen to zero.
 pub inline fn Tags.decrease(edit self, slot: Slot) -> Bool {
+  spec before = (old self).state(slot)
+
+  proved require @state(slot).count > 0
+  claim @is_update_of(old self, slot, State { ..before, count: before.count - 1 })
+  claim result == (before.count == 1)
+
   count = @tags[slot] & count_bits
   if count == count_bits and edit @excess.get(slot) is some(rest) and rest > 0 {
     rest -= 1

@@ -39,6 +39,6 @@ test "a count that outgrows its tag stays exact, and leaves the stamp and flags 
 test "a new object's flags aren't mistaken for a count" {
   var tags = with_one_page()
   tags.occupy(slot)
-  tags.set_flags(slot, had_new_parent | had_new_child)
+  tags.set_marks(slot, had_new_parent | had_new_child)
   expect tags.count(slot) == 0
 }
