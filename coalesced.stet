@@ -146,18 +146,18 @@ pub fn CountedHeap.value(self, object: Ref) -> edit T? {
 
 // This is none if the object has been freed.
 pub inline fn CountedHeap.field_count(self, object: Ref) -> Size? {
-  claim result == if @has(object) { @slots.size_of(object.slot) } else { none }
+  claim result == if @has(object) { @slots.fields.size_of(object.slot) } else { none }
 
   if not @has(object) { return none }
 
   // Whoever asks this is usually about to use a field.
-  span = @slots.span(object.slot)
-  @slots.words.prefetch(span.start)
+  span = @slots.fields.span(object.slot)
+  @slots.fields.words.prefetch(span.start)
   span.size
 }
 
 pub inline fn CountedHeap.read(self, object: Ref, field: Int) -> Ref? fails Refusal {
-  @ref_to(@slots.words[@word_of(object, field)])
+  @ref_to(@slots.fields.words[@word_of(object, field)])
 }
 
 // Points a field at the target, or empties it.
@@ -205,7 +205,7 @@ fn CountedHeap.check_root(self, task: Task, index: Int) fails Refusal {
 // Returns a field's position among the words.
 inline fn CountedHeap.word_of(self, object: Ref, field: Int) -> Size fails Refusal {
   if not @has(object) { fail :freed }
-  @slots.word_of(object.slot, field) else fail :no_such_field
+  @slots.fields.word_of(object.slot, field) else fail :no_such_field
 }
 
 fn CountedHeap.slot_of(self, target: Ref?) -> Slot fails Refusal {
@@ -229,7 +229,7 @@ spec fn CountedHeap.has_root(self, task: Task, index: Int) -> Bool {
 }
 
 spec fn CountedHeap.has_field(self, object: Ref, field: Int) -> Bool {
-  @has(object) and 0 <= field < @slots.size_of(object.slot)
+  @has(object) and 0 <= field < @slots.fields.size_of(object.slot)
 }
 
 spec fn CountedHeap.can_store(self, target: Ref?) -> Bool {

@@ -4,7 +4,7 @@
 // settling has to keep it too. The search changes no count. It only starts from links that could
 // have closed a cycle, and a tree or a list that's built from one end has none of those.
 
-import ./slots { Slots }
+import ./fields { Fields }
 import ./tags {
   Slot, Tags, had_new_child, had_new_parent, is_new, is_on_path, is_suspect, is_visited, nowhere,
 }
@@ -33,14 +33,14 @@ fn CycleFinder.suspect(edit self, edit tags: Tags, object: Slot) {
 
 // Among the objects that are still new, returns some that are on cycles, from which every cycle can
 // be reached. The list may have repeats.
-pub fn CycleFinder.drain(edit self, edit slots: Slots) -> List<Slot> {
+pub fn CycleFinder.drain(edit self, edit tags: Tags, fields: Fields) -> List<Slot> {
   var on_cycles = List<Slot>()
   while @suspects.pop() is some(suspect) {
-    @visit(edit slots.tags, suspect)
-    while @next_link(edit slots) is some(target) {
-      if not slots.tags.has_flag(target, is_new) { continue }
-      if slots.tags.has_flag(target, is_on_path) { on_cycles.push(target) }
-      @visit(edit slots.tags, target)
+    @visit(edit tags, suspect)
+    while @next_link(edit tags, fields) is some(target) {
+      if not tags.has_flag(target, is_new) { continue }
+      if tags.has_flag(target, is_on_path) { on_cycles.push(target) }
+      @visit(edit tags, target)
     }
   }
 
@@ -54,16 +54,16 @@ fn CycleFinder.visit(edit self, edit tags: Tags, object: Slot) {
 }
 
 // Returns the target of the next link in depth-first order, backing up as far as it has to.
-fn CycleFinder.next_link(edit self, edit slots: Slots) -> Slot? {
+fn CycleFinder.next_link(edit self, edit tags: Tags, fields: Fields) -> Slot? {
   while edit @path.last() is some(last) {
-    fields = slots.span(last.object)
-    if last.next_field == fields.size {
-      slots.tags.clear_marks(last.object, is_on_path)
+    span = fields.span(last.object)
+    if last.next_field == span.size {
+      tags.clear_marks(last.object, is_on_path)
       _ = @path.pop()
       continue
     }
 
-    target = slots.words[fields.start + last.next_field]
+    target = fields.words[span.start + last.next_field]
     last.next_field += 1
     if target != nowhere { return target }
   }

@@ -3,6 +3,7 @@
 // Counts always describe the heap as it was at the last settling. Writes leave them alone.
 
 import ./cycles { CycleFinder }
+import ./fields { Fields }
 import ./roots { Roots }
 import ./slots { Slots }
 import ./stats { Stats, TaskStats }
@@ -59,15 +60,15 @@ pub inline fn Period.write(
   word: Size,
   target: Slot,
 ) {
-  spec is_first_change =
-    (old slots.words)[word] != target and not (old slots.tags).has_flag(object, is_new | is_logged)
+  spec is_first_change = (old slots.fields.words)[word] != target
+    and not (old slots.tags).has_flag(object, is_new | is_logged)
 
   // It logs just the first change of an object that isn't new, and marks it so as not to again.
   claim @logged == if is_first_change { old @logged + [object] } else { old @logged }
   claim share.objects_logged == old share.objects_logged + Int(is_first_change)
   claim if is_first_change { slots.tags.has_flag(object, is_logged) }
 
-  if not @note_write(edit share, slots.words[word], target) { return }
+  if not @note_write(edit share, slots.fields.words[word], target) { return }
   if not slots.tags.has_flag(object, is_logged) {
     if not slots.tags.has_flag(object, is_new) {
       return @log_and_write(edit slots, edit share, object, word, target)
@@ -76,7 +77,7 @@ pub inline fn Period.write(
     if slots.tags.has_flag(target, is_new) { @cycles.note_link(edit slots.tags, object, target) }
   }
 
-  slots.words[word] = target
+  slots.fields.store(object, word, target)
 }
 
 fn Period.log_and_write(
@@ -89,9 +90,9 @@ fn Period.log_and_write(
 ) {
   slots.tags.log(object)
   @logged.push(object)
-  slots.append_fields(object, edit @old_fields)
+  slots.fields.append(object, edit @old_fields)
   share.objects_logged += 1
-  slots.words[word] = target
+  slots.fields.store(object, word, target)
 }
 
 // Brings the counts up to date, and frees the objects whose count is zero, along with their values.
@@ -106,11 +107,14 @@ pub fn Period.settle<T: Owned>(
 
   // Every increase comes first. After that a count only falls, so one that reaches zero stays
   // there.
-  if not @logged.is_empty() { @compare_logged(edit slots) }
-  @compare_roots(edit slots, edit roots)
-  @count_survivors(edit slots)
-  for object in @cycles.drain(edit slots) { @admit_if_new(edit slots.tags, object) }
-  @count_survivors(edit slots)
+  if not @logged.is_empty() { @compare_logged(edit slots.tags, slots.fields) }
+  @compare_roots(edit slots.tags, edit roots)
+  @count_survivors(edit slots.tags, slots.fields)
+  for object in @cycles.drain(edit slots.tags, slots.fields) {
+    @admit_if_new(edit slots.tags, object)
+  }
+
+  @count_survivors(edit slots.tags, slots.fields)
 
   @free_uncounted(edit slots, edit values)
   @apply_decreases(edit slots, edit values)
@@ -123,16 +127,16 @@ pub fn Period.settle<T: Owned>(
 
 // Counts the references that logged objects have gained, and leaves the ones that they've lost in
 // `old_fields`.
-fn Period.compare_logged(edit self, edit slots: Slots) {
+fn Period.compare_logged(edit self, edit tags: Tags, fields: Fields) {
   var compared = 0, lost = 0
   for first in 0..@logged.size by batch_size {
     batch = @logged[first..min(first + batch_size, @logged.size)]
-    for object in batch { slots.tags.unlog(object) }
-    gather_fields(slots, batch, edit @targets)
+    for object in batch { tags.unlog(object) }
+    gather_fields(fields, batch, edit @targets)
     size = @targets.size
     lost += keep_differences(edit @old_fields[lost..], compared - lost, edit @targets)
     compared += size
-    @increase_targets(edit slots.tags)
+    @increase_targets(edit tags)
   }
 
   @logged.clear()
@@ -157,16 +161,16 @@ fn keep_differences(edit before: [Slot], start: Size, edit now: List<Slot>) -> S
 
 // Counts the references that roots have gained, and adds the ones that they've lost to
 // `old_fields`.
-inline fn Period.compare_roots(edit self, edit slots: Slots, edit roots: Roots) {
+inline fn Period.compare_roots(edit self, edit tags: Tags, edit roots: Roots) {
   roots.drain_changes(edit @targets, edit @old_fields)
-  @increase_targets(edit slots.tags)
+  @increase_targets(edit tags)
 }
 
 // A new object that survives has its own references counted, which may make more of them survive.
-inline fn Period.count_survivors(edit self, edit slots: Slots) {
+inline fn Period.count_survivors(edit self, edit tags: Tags, fields: Fields) {
   while not @to_scan.is_empty() {
-    @to_scan.truncate(@scan_last_batch(slots))
-    @increase_targets(edit slots.tags)
+    @to_scan.truncate(@scan_last_batch(fields))
+    @increase_targets(edit tags)
   }
 }
 
@@ -202,7 +206,7 @@ fn Period.free_uncounted<T: Owned>(edit self, edit slots: Slots, edit values: Va
 fn Period.apply_decreases<T: Owned>(edit self, edit slots: Slots, edit values: Values<T>) {
   @stats.decreases += decrease_all(edit slots.tags, edit @old_fields, edit @to_scan)
   while not @to_scan.is_empty() {
-    first = @scan_last_batch(slots)
+    first = @scan_last_batch(slots.fields)
     values.drop_all(@to_scan[first..])
     for object in @to_scan[first..] { slots.release(object) }
     @stats.freed += @to_scan.size - first
@@ -225,9 +229,9 @@ inline fn decrease_all(edit tags: Tags, edit targets: List<Slot>, edit dead: Lis
 }
 
 // Puts what the last objects of `to_scan` refer to in `targets`, and returns where they start.
-inline fn Period.scan_last_batch(edit self, slots: Slots) -> Size {
+inline fn Period.scan_last_batch(edit self, fields: Fields) -> Size {
   first = max(0, @to_scan.size - batch_size)
-  gather_fields(slots, @to_scan[first..], edit @targets)
+  gather_fields(fields, @to_scan[first..], edit @targets)
   var kept = 0
   for at in 0..@targets.size {
     target = @targets[at]
@@ -239,9 +243,9 @@ inline fn Period.scan_last_batch(edit self, slots: Slots) -> Size {
   first
 }
 
-inline fn gather_fields(slots: Slots, objects: [Slot], edit fields: List<Slot>) {
+inline fn gather_fields(fields: Fields, objects: [Slot], edit out: List<Slot>) {
   for at, object in objects {
-    if objects.get(at + lookahead) is some(ahead) { slots.prefetch_fields(ahead) }
-    slots.append_fields(object, edit fields)
+    if objects.get(at + lookahead) is some(ahead) { fields.prefetch(ahead) }
+    fields.append(object, edit out)
   }
 }

@@ -12,7 +12,7 @@ test "only an old object's first change in each period is logged, with its old f
   var values = Values<Int>.new(), share = TaskStats {}
   holder = slots.add(edit values, 2)
   leaf = slots.add(edit values, 0)
-  first = slots.span(holder).start
+  first = slots.fields.span(holder).start
   roots.set(roots.start(1), 0, holder)
   period.write(edit slots, edit share, holder, first, leaf)
   expect period.logged.is_empty()

@@ -1,4 +1,4 @@
-import ./tags { is_new }
+import ./tags { is_new, nowhere }
 
 fn Slots.add(edit self, field_count: Size) -> Slot {
   @allocate(field_count) else panic("the test's objects fit")
@@ -10,15 +10,15 @@ fn Slots.keep(edit self, kept: [Slot]) {
   @sweep((_, _, _) => {})
 }
 
-fn Slots.fields(self, slot: Slot) -> List<Slot> {
+fn Slots.fields_of(self, slot: Slot) -> List<Slot> {
   var fields = List<Slot>()
-  @append_fields(slot, edit fields)
+  @fields.append(slot, edit fields)
   fields
 }
 
 fn Slots.fill_fields(edit self, slot: Slot) {
-  span = @span(slot)
-  @words[span.start..span.start + span.size].fill(slot)
+  span = @fields.span(slot)
+  for word in span.start..span.start + span.size { @fields.store(slot, word, slot) }
 }
 
 test "a reused slot starts empty, and its old stamp doesn't match" {
@@ -37,7 +37,8 @@ test "a reused slot starts empty, and its old stamp doesn't match" {
 
   second = slots.add(field_count)
   expect second == first and not slots.tags.holds(first, stamp)
-  expect slots.fields(second) == List.filled(field_count, nowhere) and slots.tags.count(second) == 0
+  expect slots.fields_of(second) == List.filled(field_count, nowhere)
+    and slots.tags.count(second) == 0
 }
 
 test "reused slots start empty, and the objects between them keep their fields" {
@@ -50,10 +51,10 @@ test "reused slots start empty, and the objects between them keep their fields" 
   slots.keep(kept)
   for _ in kept.size..all.size {
     slot = slots.add(field_count)
-    expect all.has(slot) and slots.fields(slot) == List.filled(field_count, nowhere)
+    expect all.has(slot) and slots.fields_of(slot) == List.filled(field_count, nowhere)
   }
 
-  expect kept.all(slot => slots.fields(slot) == List.filled(field_count, slot))
+  expect kept.all(slot => slots.fields_of(slot) == List.filled(field_count, slot))
 }
 
 test "a slot is never given out again once its last generation has been freed" {
@@ -80,13 +81,6 @@ test "a slot is never given out again once its last generation has been freed" {
   }
 }
 
-test "a wide object's room holds it, and wastes less than half" {
-  field_count = each(17, 32, 33, 1000, 1 << 30, max_words - 1)
-  order = room_order(field_count)
-  expect order < room_sizes
-  expect field_count <= (1 << order) <= 2 * field_count - 1
-}
-
 // An allocation is repeated up to 99 times, so that pages fill up. A settling keeps one in every
 // few of the new objects, and then releases one of the old ones.
 type Step = allocate(u8, u8) | settle(u8, u8)
@@ -97,7 +91,7 @@ test "objects never overlap, and only their own stamps match" (steps: List<Step>
     match step {
       :allocate(size, times) => for _ in 0..=times % 99 {
         slot = slots.add(size % 40)
-        expect slots.fields(slot) == List.filled(size % 40, nowhere)
+        expect slots.fields_of(slot) == List.filled(size % 40, nowhere)
         slots.fill_fields(slot)
         used.push((slot, slots.tags.stamp(slot)))
       }
@@ -118,7 +112,7 @@ test "objects never overlap, and only their own stamps match" (steps: List<Step>
   expect released.all(((slot, stamp)) => not slots.tags.holds(slot, stamp))
   expect Set.of(used.map(((slot, _)) => slot)).size == used.size
   for (slot, stamp) in used {
-    expect slots.tags.holds(slot, stamp) and slots.fields(slot).all(field => field == slot)
+    expect slots.tags.holds(slot, stamp) and slots.fields_of(slot).all(field => field == slot)
   }
 }
 
@@ -131,13 +125,13 @@ test "an object that keeps growing reuses its room" {
     if lasts { slots.release(slot) }
   }
 
-  expect slots.words.size < 2500
+  expect slots.fields.words.size < 2500
 }
 
 test "full memory refuses an object, until one is released" {
   var slots = Slots.new()
   all = List.filled_by(page_size, _ => slots.add(1))
-  slots.word_limit = slots.words.size + slots.tags.size() + 2 * page_size - 1
+  slots.word_limit = slots.fields.words.size + slots.tags.size() + 2 * page_size - 1
   expect slots.allocate(each(1, 2, 17)) is none
   slots.keep(all)
   slots.release(all[5])
@@ -149,10 +143,10 @@ test "full memory refuses an object, until one is released" {
 
 test "a wide object needs both a slot and room" {
   var slots = Slots.new()
-  slots.word_limit = slots.words.size + slots.tags.size() + 3 * page_size + 32 - 1
+  slots.word_limit = slots.fields.words.size + slots.tags.size() + 3 * page_size + 32 - 1
   before = slots
   expect slots.allocate(17) is none
-  expect slots.words == before.words and slots.tags.size() == before.tags.size()
+  expect slots.fields.words == before.fields.words and slots.tags.size() == before.tags.size()
   slots.word_limit += 1
   wide = slots.add(17)
   expect slots.allocate(17) is none
