@@ -146,7 +146,7 @@ pub fn CountedHeap.value(self, object: Ref) -> edit T? {
 
 // This is none if the object has been freed.
 pub inline fn CountedHeap.field_count(self, object: Ref) -> Size? {
-  claim result == if @has(object) { @slots.fields.size_of(object.slot) } else { none }
+  claim result == if @has(object) { @slots.fields.of(object.slot).size } else { none }
 
   if not @has(object) { return none }
 
@@ -229,7 +229,7 @@ spec fn CountedHeap.has_root(self, task: Task, index: Int) -> Bool {
 }
 
 spec fn CountedHeap.has_field(self, object: Ref, field: Int) -> Bool {
-  @has(object) and 0 <= field < @slots.fields.size_of(object.slot)
+  @has(object) and 0 <= field < @slots.fields.of(object.slot).size
 }
 
 spec fn CountedHeap.can_store(self, target: Ref?) -> Bool {

@@ -5,8 +5,10 @@
 // An object with more than 16 fields is wide. Its slot has just two words, which say where its
 // fields start and how many there are.
 
+part proofs/fields
+
 import masks
-import ./tags { Slot, nowhere, page_of, page_size }
+import ./tags { Slot, is_among, max_pages, nowhere, page_of, page_size }
 
 pub const max_narrow_fields = 16
 pub const wide_class = max_narrow_fields + 1
@@ -23,6 +25,7 @@ const no_room: u32 = 0
 // A page of wide objects has a size of 0 here, so that one test finds any field of a narrow one.
 type Layout { first_word: u32, narrow_size: u16, class: u16 }
   where class != wide_class or narrow_size == 0
+  claim @class == wide_class or (@class <= max_narrow_fields and @narrow_size == @class)
 
 // Where an object's fields are among the words.
 pub data Span { start: Size, size: Size }
@@ -34,11 +37,30 @@ pub type Fields {
 
   // The first free room of each size. Its first word links to the next.
   free_rooms: [u32; room_sizes] = [no_room; room_sizes],
+
+  // These take no memory. They're what the claims below check the words against.
+  owners: ProofOnly<List<Owner>> = proof_only([:nobody]),
+  with_rooms: ProofOnly<SpecSet<Slot>> = proof_only(SpecSet<Slot>()),
+  free_stacks: ProofOnly<List<List<u32>>> = proof_only(empty_stacks()),
+}
+  // Each word has one owner, so no two objects overlap, and none overlaps a free room.
+  claim @owners.size == @words.size and @words.size > 0 and @free_stacks.size == room_sizes
+  claim cells_are_owned(@layouts, @owners)
+  claim rooms_are_owned(@layouts, @words, @owners, @with_rooms)
+  claim free_rooms_are_owned(@free_rooms, @words, @owners, @free_stacks)
+
+pub fn Fields.new() -> Fields {
+  claim result.page_count() == 1
+  claim every slot: Slot { not result.has_room(slot) }
+
+  Fields {}
 }
 
-pub fn Fields.new() -> Fields { Fields {} }
+pub inline fn Fields.class_of(self, page: u32) -> Size {
+  claim result == @class_at(page) and result < class_count
 
-pub inline fn Fields.class_of(self, page: u32) -> Size { @layouts[page].class }
+  @layouts[page].class
+}
 
 pub inline fn Fields.first_word(self, page: u32) -> Size { @layouts[page].first_word }
 
@@ -48,17 +70,18 @@ pub inline fn stride_of(class: Size) -> Size {
 }
 
 pub inline fn Fields.span(self, slot: Slot) -> Span {
+  claim if @has(slot) {
+    result.start == @start_of(slot) and result.size == @of(slot).size
+  }
+
+  claim if @has(slot) {
+    @words[result.start..result.start + result.size] == @of(slot)
+  }
+
   layout = @layouts[page_of(slot)]
   if layout.class != wide_class { return layout.narrow_span(slot) }
   start = layout.wide_start(slot)
   Span { start: @words[start], size: @words[start + 1] }
-}
-
-// How many fields an object has. Claims use this, since it can't panic as `span` can.
-pub spec fn Fields.size_of(self, slot: Slot) -> Size {
-  layout = @layouts.get(page_of(slot)) else return 0
-  if layout.class != wide_class { return layout.narrow_size }
-  @words.get(layout.wide_start(slot) + 1) else 0
 }
 
 inline fn Layout.narrow_span(self, slot: Slot) -> Span {
@@ -71,6 +94,11 @@ inline fn Layout.wide_start(self, slot: Slot) -> Size {
 
 // Returns a field's position among the words, or none if the object has no such field.
 pub inline fn Fields.word_of(self, slot: Slot, field: Int) -> Size? {
+  claim if @has(slot) { (result is not none) == (0 <= field < @of(slot).size) }
+  claim if @has(slot) and result is some(word) {
+    word == @start_of(slot) + field and @words.get(word) == @of(slot)[field]
+  }
+
   narrow = @layouts[page_of(slot)].narrow_span(slot)
   if 0 <= field < narrow.size { return narrow.start + field }
   span = @span(slot)
@@ -79,10 +107,20 @@ pub inline fn Fields.word_of(self, slot: Slot, field: Int) -> Size? {
 
 // Writes the field of this object that's at this word.
 pub inline fn Fields.store(edit self, _slot: Slot, word: Size, target: Slot) {
+  spec field = word - (old self).start_of(_slot)
+
+  proved require 0 <= field < @of(_slot).size
+  claim @of(_slot) == (old self).of(_slot).with_item_at(field, target)
+  claim @has_pages_of(old self) and @has_room(_slot) == (old self).has_room(_slot)
+  claim every other: Slot { other == _slot or @is_as_in(old self, other) }
+
   @words[word] = target
 }
 
 pub inline fn Fields.append(self, slot: Slot, edit out: List<Slot>) {
+  proved require @has(slot)
+  claim out == old out + @of(slot)
+
   span = @span(slot)
   if span.size > copy_width or span.start > @words.size - copy_width {
     return out.extend(@words[span.start..][..span.size])
@@ -105,20 +143,53 @@ pub inline fn Fields.prefetch(self, slot: Slot) {
 
 // Returns the new page's number.
 pub fn Fields.add_page(edit self, class: Size) -> u32 {
+  proved require class < class_count
+  claim result == old @page_count() and @page_count() == result + 1 and @class_at(result) == class
+  claim every other: u32 {
+    other == result or @class_at(other) == (old self).class_at(other)
+  }
+
+  claim every slot: Slot {
+    if page_of(slot) == result {
+      @is_blank(slot) and not @has_room(slot)
+    } else {
+      @is_as_in(old self, slot)
+    }
+  }
+
   page = u32(@layouts.size)
   narrow_size = if class == wide_class { 0 } else { u16(class) }
   @layouts.push(Layout { first_word: u32(@words.size), narrow_size, class: u16(class) })
   @words.grow_by(page_size * stride_of(class), nowhere)
+  @owners = proof_only(@owners + cells_of_page(page, stride_of(class)))
   page
 }
 
 // Empties the words of some of a page's slots.
 pub inline fn Fields.empty(edit self, page: u32, stale: u64) {
+  proved require page < max_pages
+  proved require every slot: Slot {
+    if is_among(slot, page, stale) { not @has_room(slot) }
+  }
+
+  claim @has_pages_of(old self)
+  claim every slot: Slot {
+    if is_among(slot, page, stale) {
+      @is_blank(slot) and not @has_room(slot)
+    } else {
+      @is_as_in(old self, slot)
+    }
+  }
+
   stride = stride_of(@class_of(page))
   empty_slots(edit @words[@layouts[page].first_word..][..page_size * stride], stale, stride)
+  proof only_stale_cells_change(@layouts, @owners, old @words, @words, page, stale)
 }
 
 inline fn empty_slots(edit words: [Slot], stale: u64, stride: Size) {
+  proved require words.size == page_size * stride and stride <= max_narrow_fields
+  claim is_emptied(words, old words, stale, stride)
+
   if stale == u64.max_value() { return words.fill(nowhere) }
 
   match stride {
@@ -134,9 +205,22 @@ inline fn empty_slots(edit words: [Slot], stale: u64, stride: Size) {
 // Empties `width` words at each end of each slot. With a constant width, that's just two stores.
 inline fn empty_each(edit words: [Slot], stale: u64, stride: Size, width: Size) {
   require width <= stride <= 2 * width
+  proved require words.size == page_size * stride and 0 < stride <= max_narrow_fields
+  claim is_emptied(words, old words, stale, stride)
 
   var left = stale
   while left != 0 {
+    invariant words.size == (old words).size
+    invariant every place in 0..page_size { has_bit(stale, place) or not has_bit(left, place) }
+    invariant every word in 0..words.size {
+      words[word]
+        == if has_bit(stale, word / stride) and not has_bit(left, word / stride) {
+          nowhere
+        } else {
+          (old words)[word]
+        }
+    }
+
     edit fields = words.chunk(left.trailing_zeros(), stride)
     fields[..width].fill(nowhere)
     fields[stride - width..][..width].fill(nowhere)
@@ -154,6 +238,11 @@ pub inline fn Fields.words_for_room(self, field_count: Size) -> Int {
 
 // Gives a wide object its fields, which are empty.
 pub inline fn Fields.give_room(edit self, slot: Slot, field_count: Size) {
+  proved require @is_wide(slot) and not @has_room(slot) and field_count > max_narrow_fields
+  claim @has_room(slot) and @of(slot).size == field_count and @is_blank(slot)
+  claim @has_pages_of(old self)
+  claim every other: Slot { other == slot or @is_as_in(old self, other) }
+
   order = room_order(field_count)
   var room = @free_rooms[order]
   if room == no_room {
@@ -162,17 +251,34 @@ pub inline fn Fields.give_room(edit self, slot: Slot, field_count: Size) {
   } else {
     @free_rooms[order] = @words[room]
     @words[room..Int(room) + field_count].fill(nowhere)
+    @free_stacks = proof_only(popped(@free_stacks, order))
   }
 
   start = @layouts[page_of(slot)].wide_start(slot)
   @words[start] = room
   @words[start + 1] = u32(field_count)
+  @owners = proof_only(given(@owners, room, room_size(order), :room(slot)))
+  @with_rooms = proof_only(@with_rooms.with_key(slot))
 }
 
 pub fn Fields.release_room(edit self, slot: Slot) {
+  proved require @has_room(slot)
+  claim not @has_room(slot) and @has_pages_of(old self)
+  claim every other: Slot { other == slot or @is_as_in(old self, other) }
+
   span = @span(slot)
-  @words[span.start] = replace(edit @free_rooms[room_order(span.size)], u32(span.start))
+  order = room_order(span.size)
+  @words[span.start] = replace(edit @free_rooms[order], u32(span.start))
+  @owners =
+    proof_only(given(@owners, span.start, room_size(order), :free(order, @free_stacks[order].size)))
+  @with_rooms = proof_only(@with_rooms.without(slot))
+  @free_stacks =
+    proof_only(@free_stacks.with_item_at(order, @free_stacks[order] + [u32(span.start)]))
 }
 
 // A wide object's room has 2 to the power of this many words.
-fn room_order(field_count: Size) -> Int { u64(field_count - 1).bit_width() }
+fn room_order(field_count: Size) -> Int {
+  claim result == order_of(field_count) and field_count <= room_size(result)
+
+  u64(field_count - 1).bit_width()
+}

@@ -18,6 +18,7 @@ pub const nowhere: Slot = 0
 
 // Slots come in pages of this many, so a u64 has a bit for each slot of a page.
 pub const page_size = 64
+pub const max_pages = (1 << 32) / page_size
 
 const tags_per_cache_line = 16
 

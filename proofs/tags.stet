@@ -65,3 +65,8 @@ pub spec fn Tags.is_update_of(self, before: Tags, slot: Slot, state: State) -> B
     and @state(slot) == state
     and every other: Slot { other == slot or @state(other) == before.state(other) }
 }
+
+// Whether a slot is one of those that a page's mask names.
+pub spec fn is_among(slot: Slot, page: u32, mask: u64) -> Bool {
+  page_of(slot) == page and has_bit(mask, slot % page_size)
+}

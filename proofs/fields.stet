@@ -1,0 +1,204 @@
+// What the words mean, so that no other module's proof has to look at them.
+
+part of fields
+
+// A slot's fields. A wide slot has none until it's given a room.
+pub spec fn Fields.of(self, slot: Slot) -> [Slot] {
+  opaque
+
+  claim if page_of(slot) < @page_count() and not @is_wide(slot) {
+    result.size == @class_at(page_of(slot))
+  }
+
+  claim @has(slot) or result.size == 0
+
+  if not @has(slot) { return [] }
+  layout = @layouts[page_of(slot)]
+  size = if @is_wide(slot) { Int(@words[cell_of(@layouts, slot) + 1]) } else { Int(layout.class) }
+  @words[@start_of(slot)..@start_of(slot) + size]
+}
+
+// Where they start among the words.
+pub spec fn Fields.start_of(self, slot: Slot) -> Int {
+  cell = cell_of(@layouts, slot)
+  if @is_wide(slot) { Int(@words.get(cell) else 0) } else { cell }
+}
+
+pub spec fn Fields.page_count(self) -> Int { @layouts.size }
+
+pub spec fn Fields.class_at(self, page: u32) -> Int {
+  if @layouts.get(page) is some(layout) { layout.class } else { 0 }
+}
+
+pub spec fn Fields.is_wide(self, slot: Slot) -> Bool { @class_at(page_of(slot)) == wide_class }
+
+pub spec fn Fields.has_room(self, slot: Slot) -> Bool { @with_rooms.has(slot) }
+
+// Whether the slot has all the words that an object needs.
+pub spec fn Fields.has(self, slot: Slot) -> Bool {
+  page_of(slot) < @page_count() and (not @is_wide(slot) or @has_room(slot))
+}
+
+pub spec fn Fields.is_blank(self, slot: Slot) -> Bool {
+  every field in @of(slot) { field == nowhere }
+}
+
+pub spec fn Fields.has_pages_of(self, before: Fields) -> Bool {
+  identical(@layouts, before.layouts)
+}
+
+pub spec fn Fields.is_as_in(self, before: Fields, slot: Slot) -> Bool {
+  @of(slot) == before.of(slot) and @has_room(slot) == before.has_room(slot)
+}
+
+// Who owns each word
+
+// A cell is a slot's own words in its page. A free room goes by its order, and its depth in the
+// stack of those.
+spec type Owner = nobody | cell(Int) | room(Int) | free(Int, Int)
+
+spec fn owns(owners: [Owner], start: Int, size: Int, owner: Owner) -> Bool {
+  0 <= start
+    and start + size <= owners.size
+    and every word in start..start + size { owners.get(word) == owner }
+}
+
+// These are the owners once some words have been given to this one.
+spec fn given(owners: [Owner], start: Int, size: Int, owner: Owner) -> [Owner] {
+  opaque
+
+  claim result.size == max(owners.size, start + size)
+  claim every word in 0..result.size {
+    result[word] == if start <= word < start + size { owner } else { owners.get(word) else :nobody }
+  }
+
+  range_list(0, max(owners.size, start + size))
+    .map(word => if start <= word < start + size { owner } else { owners.get(word) else :nobody })
+}
+
+spec fn cell_of(layouts: [Layout], slot: Slot) -> Int {
+  layout = layouts.get(page_of(slot)) else return 0
+  layout.first_word + slot % page_size * stride_of(layout.class)
+}
+
+spec fn cells_of_page(page: u32, stride: Int) -> [Owner] {
+  opaque
+
+  require stride >= 0
+  claim result.size == page_size * stride
+  claim every word in 0..result.size { result[word] == :cell(page * page_size + word / stride) }
+
+  range_list(0, page_size * stride).map(word => Owner.cell(page * page_size + word / stride))
+}
+
+spec fn cells_are_owned(layouts: [Layout], owners: [Owner]) -> Bool {
+  every slot: Slot {
+    if layouts.get(page_of(slot)) is some(layout) {
+      owns(owners, cell_of(layouts, slot), stride_of(layout.class), :cell(slot))
+    }
+  }
+}
+
+spec fn rooms_are_owned(
+  layouts: [Layout],
+  words: [Slot],
+  owners: [Owner],
+  with_rooms: SpecSet<Slot>,
+) -> Bool {
+  every slot: Slot {
+    if with_rooms.has(slot) {
+      layouts.get(page_of(slot)) is some(layout)
+        and layout.class == wide_class
+        and words.get(cell_of(layouts, slot)) is some(start)
+        and words.get(cell_of(layouts, slot) + 1) is some(size)
+        and start != no_room
+        and 0 < size <= room_size(order_of(size))
+        and owns(owners, start, room_size(order_of(size)), :room(slot))
+    }
+  }
+}
+
+spec fn free_rooms_are_owned(
+  tops: [u32],
+  words: [Slot],
+  owners: [Owner],
+  stacks: [List<u32>],
+) -> Bool {
+  every order, stack in stacks {
+    tops.get(order) == (stack.last() else no_room) and every depth, room in stack {
+      room != no_room
+        and words.get(room) == (stack.get(depth - 1) else no_room)
+        and owns(owners, room, room_size(order), :free(order, depth))
+    }
+  }
+}
+
+spec fn empty_stacks() -> [List<u32>] { range_list(0, room_sizes).map(_ => List<u32>()) }
+
+spec fn popped(stacks: [List<u32>], order: Int) -> [List<u32>] {
+  stack = stacks.get(order) else return stacks
+  stacks.with_item_at(order, stack[..max(stack.size - 1, 0)])
+}
+
+spec fn order_of(field_count: Size) -> Int {
+  opaque
+
+  claim result >= 0
+
+  if field_count == 0 { 0 } else { u64(field_count - 1).bit_width() }
+}
+
+spec fn room_size(order: Int) -> Int {
+  opaque
+
+  claim result >= 1
+
+  1 << max(order, 0)
+}
+
+// Whether just the stale slots' words have changed, and those are empty.
+spec fn is_emptied(words: [Slot], before: [Slot], stale: u64, stride: Int) -> Bool {
+  words.size == before.size and every word in 0..words.size {
+    stride > 0 and words[word] == if has_bit(stale, word / stride) { nowhere } else { before[word] }
+  }
+}
+
+proof fn only_stale_cells_change(
+  layouts: [Layout],
+  owners: [Owner],
+  before: [Slot],
+  after: [Slot],
+  page: u32,
+  stale: u64,
+) {
+  spec first = Int(layouts[page].first_word)
+  spec stride = stride_of(layouts[page].class)
+  spec end = first + page_size * stride
+
+  require page < layouts.size, page < max_pages, cells_are_owned(layouts, owners)
+  require owners.size == before.size, after.size == before.size, end <= before.size
+  require is_emptied(after[first..end], before[first..end], stale, stride)
+  require every word in 0..before.size { first <= word < end or after[word] == before[word] }
+
+  claim every word in 0..before.size {
+    is_stale =
+      owners[word] is :cell(slot) and slot / page_size == page and has_bit(stale, slot % page_size)
+    if is_stale and first <= word < end {
+      after[word] == nowhere
+    } else {
+      after[word] == before[word]
+    }
+  } by {
+    if first <= word < end {
+      place = (word - first) / stride
+      slot = u32(page * page_size + place)
+      prove cell_of(layouts, slot) == first + place * stride
+      prove owners[word] == :cell(slot)
+    }
+  }
+
+  claim every slot: Slot {
+    page_of(slot) != page
+      or (first <= cell_of(layouts, slot) and cell_of(layouts, slot) + stride <= end)
+  }
+}
