@@ -8,7 +8,7 @@
 part proofs/fields
 
 import masks
-import ./tags { Slot, is_among, max_pages, nowhere, page_of, page_size }
+import ./tags { Slot, Tags, is_among, max_pages, nowhere, page_of, page_size }
 
 pub const max_narrow_fields = 16
 pub const wide_class = max_narrow_fields + 1

@@ -1,9 +1,12 @@
 // Gives out the slots that objects live in, and takes them back. A slot has a tag (tags.stet) and
 // fields (fields.stet).
 
+part proofs/slots
+
 import masks
+import ./classes { Class }
 import ./fields { Fields, class_count, max_narrow_fields, stride_of, wide_class }
-import ./tags { Slot, Tags, bit_of, page_of, page_size, slot_at }
+import ./tags { Slot, Tags, bit_of, is_among, page_of, page_size, slot_at }
 
 const max_words = 1 << 31
 
@@ -11,30 +14,34 @@ const max_words = 1 << 31
 // have been vacated since the page was last opened, and still have a freed object's fields.
 type Vacancies { vacant: u64, stale: u64 = 0 }
 
-type Class {
-  pages: List<u32> = [],  // Those that had a vacant slot at the last settling, or were added since.
-  opened: Size = 0,       // How many of them have been allocated from in this period.
-
-  // These describe the last page that was opened.
-  unused: u64 = 0,
-  first_slot: u32 = 0,
-}
-
 pub type Slots {
   pub tags: Tags = Tags.new(),
   pub fields: Fields = Fields.new(),
   vacancies: List<Vacancies> = [Vacancies { vacant: 0 }],  // One for each page.
-  classes: [Class; class_count] = [Class {}; class_count],
+  classes: [Class; class_count] = [Class.new(); class_count],
   opened_classes: u64 = 0,
   word_limit: Int = max_words,  // This covers the tags too.
 }
 
-pub fn Slots.new() -> Slots { Slots {} }
+pub fn Slots.new() -> Slots {
+  claim result.is_valid()
+  claim every slot: Slot { not result.tags.is_held(slot) }
+
+  Slots {}
+}
 
 // Allocating
 
 // Makes a new object with empty fields, or returns none if there's no room for it.
 pub inline fn Slots.allocate(edit self, field_count: Size) -> Slot? {
+  proved require @is_valid()
+  claim @is_valid()
+  claim if result is some(slot) {
+    @has_allocated(old self, slot, field_count)
+  } else {
+    identical(self, old self)
+  }
+
   if field_count > max_narrow_fields { return @allocate_wide(field_count) }
   if @classes[field_count].unused == 0 {
     if not @has_room(@words_to_open(field_count)) { return none }
@@ -47,6 +54,14 @@ pub inline fn Slots.allocate(edit self, field_count: Size) -> Slot? {
 // This is the common case of `allocate`. It returns none if the object is wide, or needs another
 // page.
 pub inline fn Slots.allocate_in_open_page(edit self, field_count: Size) -> Slot? {
+  proved require @is_valid()
+  claim @is_valid()
+  claim if result is some(slot) {
+    @has_allocated(old self, slot, field_count)
+  } else {
+    identical(self, old self)
+  }
+
   if field_count > max_narrow_fields or @classes[field_count].unused == 0 { return none }
   @take_slot(field_count)
 }
@@ -58,6 +73,14 @@ pub inline fn Slots.upcoming_pages(self, field_count: Size) -> [u32] {
 }
 
 fn Slots.allocate_wide(edit self, field_count: Size) -> Slot? {
+  proved require @is_valid() and field_count > max_narrow_fields
+  claim @is_valid()
+  claim if result is some(slot) {
+    @has_allocated(old self, slot, field_count)
+  } else {
+    identical(self, old self)
+  }
+
   if field_count >= max_words { return none }
   needs_page = @classes[wide_class].unused == 0
   for_page = if needs_page { @words_to_open(wide_class) } else { 0 }
@@ -80,22 +103,30 @@ fn Slots.words_to_open(self, class: Size) -> Int {
 
 // Returns the lowest unused slot of the class's open page.
 inline fn Slots.take_slot(edit self, class: Size) -> Slot {
-  edit open = @classes[class]
-  slot = open.first_slot | u32(open.unused.trailing_zeros())
-  open.unused = masks.clear_first_set_bit(open.unused)
+  proved require @has_valid_pages() and class < class_count and @classes[class].unused != 0
+  claim @has_valid_pages() and identical(@fields, old @fields)
+  claim (old @tags).is_vacant(result)
+    and @tags.is_update_of(old @tags, result, (old @tags).state(result).born())
+  claim @fields.class_at(page_of(result)) == class
+    and page_of(result) < @fields.page_count()
+    and @fields.is_blank(result)
+
+  slot = @classes[class].take_slot()
   @tags.occupy(slot)
   slot
 }
 
 // Empties the fields of the page's vacant slots, so that allocating needn't touch them.
 fn Slots.open_page(edit self, class: Size) {
+  proved require @is_valid() and class < class_count and @classes[class].unused == 0
+  claim @is_valid() and @classes[class].unused != 0
+  claim every slot: Slot { @is_as_in(old self, slot) }
+
   if @classes[class].opened == @classes[class].pages.size { @add_page(class) }
   @opened_classes |= u64(1) << class
   edit open = @classes[class]
   page = open.pages[open.opened]
-  open.opened += 1
-  open.unused = @vacancies[page].vacant
-  open.first_slot = slot_at(page, 0)
+  open.open_next(@vacancies[page].vacant)
   @fields.empty(page, replace(edit @vacancies[page].stale, 0))
   if open.pages.get(open.opened) is some(next) { @prefetch_vacant(next, stride_of(class)) }
 }
@@ -117,7 +148,11 @@ inline fn Slots.prefetch_vacant(self, page: u32, stride: Size) {
 }
 
 fn Slots.add_page(edit self, class: Size) {
-  @classes[class].pages.push(@fields.add_page(class))
+  proved require @is_valid() and class < class_count
+  claim @is_valid() and @classes[class].unused == old @classes[class].unused
+  claim every slot: Slot { @is_as_in(old self, slot) }
+
+  @classes[class].add(@fields.add_page(class))
   @vacancies.push(Vacancies { vacant: u64.max_value() })
   @tags.add_page()
 }
@@ -127,41 +162,95 @@ fn Slots.add_page(edit self, class: Size) {
 // Frees every object that's still new, and ends the period's allocating. It reports each page that
 // was allocated from, with the slots that were given out and those of them that have survived.
 pub fn Slots.sweep(edit self, report: fn(u32, u64, u64)) {
+  proved require @is_valid()
+  claim @is_valid() and @is_swept()
+  claim every slot: Slot {
+    if (old @tags).state(slot).phase is :new {
+      @has_freed(old self, slot)
+    } else {
+      @is_as_in(old self, slot)
+    }
+  }
+
   while @opened_classes != 0 {
+    invariant @is_valid() and @is_partly_swept(old self)
+
     class = masks.first_set_bit(@opened_classes)
-    @opened_classes = masks.clear_first_set_bit(@opened_classes)
-    opened = replace(edit @classes[class].opened, 0)
-    var unused = replace(edit @classes[class].unused, 0)
 
     // Going backward starts with what's still cached, and lets a full page be swapped out.
-    for position in reverse 0..opened {
-      if @classes[class].pages.get(position - 4) is some(ahead) { @tags.prefetch_page(ahead) }
-      page = @classes[class].pages[position]
-      born = @vacancies[page].vacant & ~replace(edit unused, 0)
-      after = @tags.sweep(page)
-      report(page, born, born & after.held)
-      if class == wide_class { @release_rooms(page, born & ~after.held) }
-      @vacancies[page] = Vacancies { vacant: after.vacant, stale: born & ~after.held }
-      if after.vacant == 0 { @classes[class].pages.swap_remove(position) }
+    while @classes[class].opened > 0 {
+      invariant @is_valid() and @is_partly_swept(old self)
+
+      (page, born, survivors) = @sweep_last_page(class)
+      report(page, born, survivors)
     }
+
+    @opened_classes = masks.clear_first_set_bit(@opened_classes)
   }
 }
 
-// Frees an old object. Call it only between a sweep and the next allocation.
+inline fn Slots.sweep_last_page(edit self, class: Size) -> (u32, u64, u64) {
+  proved require @is_valid() and class < class_count and @classes[class].opened > 0
+  claim @is_valid() and @is_partly_swept(old self) and @opened_classes == old @opened_classes
+
+  position = @classes[class].opened - 1
+  if @classes[class].pages.get(position - 4) is some(ahead) { @tags.prefetch_page(ahead) }
+  page = @classes[class].pages[position]
+  born = @vacancies[page].vacant & ~@classes[class].unused
+  after = @tags.sweep(page)
+  dead = born & ~after.held
+  prove every slot: Slot {
+    is_among(slot, page, dead) == (page_of(slot) == page and (old @tags).state(slot).phase is :new)
+  }
+
+  if class == wide_class { release_rooms(edit @fields, page, dead) }
+  @vacancies[page] = Vacancies { vacant: after.vacant, stale: dead }
+  @classes[class].close_last(is_full: after.vacant == 0)
+  (page, born, born & after.held)
+}
+
+// Frees an old object.
 pub inline fn Slots.release(edit self, slot: Slot) {
+  proved require @is_valid() and @is_swept() and @tags.is_old(slot) and @tags.state(slot).count == 0
+  claim @is_valid() and @is_swept() and @has_freed(old self, slot)
+  claim every other: Slot { other == slot or @is_as_in(old self, other) }
+
   page = page_of(slot)
   class = @fields.class_of(page)
   if class == wide_class { @fields.release_room(slot) }
   if not @tags.vacate(slot) { return }
-  if @vacancies[page].vacant == 0 { @classes[class].pages.push(page) }
+  if @vacancies[page].vacant == 0 { @classes[class].add(page) }
   @vacancies[page].vacant |= bit_of(slot)
   @vacancies[page].stale |= bit_of(slot)
 }
 
-fn Slots.release_rooms(edit self, page: u32, dead: u64) {
+fn release_rooms(edit fields: Fields, page: u32, dead: u64) {
+  proved require every slot: Slot {
+    if is_among(slot, page, dead) { fields.has_room(slot) }
+  }
+
+  claim fields.has_pages_of(old fields)
+  claim every slot: Slot {
+    if is_among(slot, page, dead) {
+      not fields.has_room(slot)
+    } else {
+      fields.is_as_in(old fields, slot)
+    }
+  }
+
   var left = dead
   while left != 0 {
-    @fields.release_room(slot_at(page, masks.first_set_bit(left)))
+    invariant fields.has_pages_of(old fields)
+    invariant every place in 0..page_size { has_bit(dead, place) or not has_bit(left, place) }
+    invariant every slot: Slot {
+      if is_among(slot, page, dead) and not is_among(slot, page, left) {
+        not fields.has_room(slot)
+      } else {
+        fields.is_as_in(old fields, slot)
+      }
+    }
+
+    fields.release_room(slot_at(page, masks.first_set_bit(left)))
     left = masks.clear_first_set_bit(left)
   }
 }

@@ -148,10 +148,7 @@ pub inline fn Tags.unlog(edit self, slot: Slot) {
 // Puts a new object in a vacant slot.
 pub inline fn Tags.occupy(edit self, slot: Slot) {
   proved require @is_vacant(slot)
-  claim @is_update_of(old self, slot, State {
-    generation: (old self).state(slot).generation,
-    phase: :new,
-  })
+  claim @is_update_of(old self, slot, (old self).state(slot).born())
 
   @tags[slot] |= in_use | u32(is_new)
 }

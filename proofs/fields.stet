@@ -39,6 +39,10 @@ pub spec fn Fields.has(self, slot: Slot) -> Bool {
   page_of(slot) < @page_count() and (not @is_wide(slot) or @has_room(slot))
 }
 
+pub spec fn Fields.has_all_of(self, tags: Tags) -> Bool {
+  every slot: Slot { not tags.is_held(slot) or @has(slot) }
+}
+
 pub spec fn Fields.is_blank(self, slot: Slot) -> Bool {
   every field in @of(slot) { field == nowhere }
 }

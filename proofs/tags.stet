@@ -41,6 +41,8 @@ spec fn is_well_formed(tag: u32, excess: u32) -> Bool {
     }
 }
 
+pub spec fn State.born(self) -> State { State { generation: @generation, phase: :new } }
+
 pub spec fn State.freed(self) -> State { State { generation: @generation + 1, phase: :free } }
 
 pub spec fn State.stamp(self) -> Int {
@@ -69,4 +71,13 @@ pub spec fn Tags.is_update_of(self, before: Tags, slot: Slot, state: State) -> B
 // Whether a slot is one of those that a page's mask names.
 pub spec fn is_among(slot: Slot, page: u32, mask: u64) -> Bool {
   page_of(slot) == page and has_bit(mask, slot % page_size)
+}
+
+// Whether every slot has the object that it had, or still has none. No old object has become new.
+pub spec fn Tags.has_objects_of(self, before: Tags) -> Bool {
+  @tags.size == before.tags.size and every slot: Slot {
+    @state(slot).generation == before.state(slot).generation
+      and @is_held(slot) == before.is_held(slot)
+      and (@is_old(slot) or not before.is_old(slot))
+  }
 }
