@@ -4,6 +4,8 @@
 // settling has to keep it too. The search changes no count. It only starts from links that could
 // have closed a cycle, and a tree or a list that's built from one end has none of those.
 
+part proofs/cycles
+
 import ./fields { Fields }
 import ./tags {
   Slot, Tags, had_new_child, had_new_parent, is_new, is_on_path, is_suspect, is_visited, nowhere,
@@ -12,13 +14,34 @@ import ./tags {
 // An object on the search's path, and the next of its fields to follow.
 type Visit { object: Slot, next_field: u32 = 0 }
 
-pub type CycleFinder { suspects: List<Slot> = [], path: List<Visit> = [] }
+pub type CycleFinder {
+  suspects: List<Slot> = [],
+  path: List<Visit> = [],
 
-pub fn CycleFinder.new() -> CycleFinder { CycleFinder {} }
+  // These take no memory. Each link between new objects leads to a higher rank, or to a suspect.
+  ranks: ProofOnly<Ranks> = proof_only(Ranks { ranks: [] }),
+  finished: ProofOnly<List<Slot>> = proof_only([]),  // The objects that the search has left.
+}
+
+pub fn CycleFinder.new() -> CycleFinder {
+  claim result.is_idle()
+
+  CycleFinder {}
+}
 
 // Call this for each link from one new object to another. When a cycle's last link is written, all
 // of its others are in place, so the source has a new parent and the target has a new child.
 pub inline fn CycleFinder.note_link(edit self, edit tags: Tags, source: Slot, target: Slot) {
+  proved require @has_valid_marks(tags) and tags.is_newborn(source) and tags.is_newborn(target)
+  claim @has_valid_marks(tags) and tags.is_but_for_marks(old tags)
+  claim @knows_link(tags, source, target)
+  claim every parent: Slot {
+    every child: Slot {
+      if (old self).knows_link(old tags, parent, child) { @knows_link(tags, parent, child) }
+    }
+  }
+
+  @ranks = proof_only(@ranks.with_link(tags, source, target))
   could_close = tags.has_flag(target, had_new_child) and tags.has_flag(source, had_new_parent)
   tags.set_marks(source, had_new_child)
   tags.set_marks(target, had_new_parent)
@@ -26,47 +49,76 @@ pub inline fn CycleFinder.note_link(edit self, edit tags: Tags, source: Slot, ta
 }
 
 fn CycleFinder.suspect(edit self, edit tags: Tags, object: Slot) {
+  proved require tags.is_newborn(object)
+
   if tags.has_flag(object, is_suspect) { return }
   tags.set_marks(object, is_suspect)
   @suspects.push(object)
 }
 
-// Among the objects that are still new, returns some that are on cycles, from which every cycle can
-// be reached. The list may have repeats.
+// Among the objects that are still new, returns some that are on cycles, with at least one from
+// each cycle. The list may have repeats.
 pub fn CycleFinder.drain(edit self, edit tags: Tags, fields: Fields) -> List<Slot> {
+  proved require @is_valid(tags, fields) and fields.has_all_of(tags)
+  claim @is_idle() and tags.is_but_for_marks(old tags)
+  claim every object in result { tags.is_newborn(object) and holds_itself(fields, object) }
+  claim meets_every_cycle(old tags, fields, result)
+
   var on_cycles = List<Slot>()
+  @finished = proof_only([])
   while @suspects.pop() is some(suspect) {
+    invariant @path.is_empty()
+      and @is_searching(tags, fields, on_cycles)
+      and tags.is_but_for_marks(old tags)
+    invariant @has_visited_popped(old self, tags)
+
     @visit(edit tags, suspect)
-    while @next_link(edit tags, fields) is some(target) {
-      if not tags.has_flag(target, is_new) { continue }
-      if tags.has_flag(target, is_on_path) { on_cycles.push(target) }
-      @visit(edit tags, target)
+    while not @path.is_empty() {
+      invariant @is_searching(tags, fields, on_cycles) and tags.is_but_for_marks(old tags)
+      invariant @has_visited_popped(old self, tags)
+
+      @step(edit tags, fields, edit on_cycles)
     }
   }
 
+  proof search_is_complete(old self, old tags, self, tags, fields, on_cycles)
   on_cycles
+}
+
+// Follows the next link in depth-first order, or backs up if the last object has no more.
+inline fn CycleFinder.step(edit self, edit tags: Tags, fields: Fields, edit on_cycles: List<Slot>) {
+  proved require not @path.is_empty()
+    and @is_searching(tags, fields, on_cycles)
+    and fields.has_all_of(tags)
+  claim @is_searching(tags, fields, on_cycles) and tags.is_but_for_marks(old tags)
+  claim @suspects == old @suspects
+  claim every slot: Slot {
+    tags.marks(slot).visited or not (old tags).marks(slot).visited
+  }
+
+  edit last = @path[@path.size - 1]
+  span = fields.span(last.object)
+  if last.next_field == span.size {
+    tags.clear_marks(last.object, is_on_path)
+    @finished = proof_only(@finished + [last.object])
+    _ = @path.pop()
+    return
+  }
+
+  target = fields.words[span.start + last.next_field]
+  prove target == fields.of(last.object)[last.next_field]
+  last.next_field += 1
+  if not tags.has_flag(target, is_new) { return }
+  if tags.has_flag(target, is_on_path) {
+    proof back_link_closes_cycle(old @path, tags, fields, target)
+    on_cycles.push(target)
+  }
+
+  @visit(edit tags, target)
 }
 
 fn CycleFinder.visit(edit self, edit tags: Tags, object: Slot) {
   if not tags.has_flag(object, is_new) or tags.has_flag(object, is_visited) { return }
   tags.set_marks(object, is_visited | is_on_path)
   @path.push(Visit { object })
-}
-
-// Returns the target of the next link in depth-first order, backing up as far as it has to.
-fn CycleFinder.next_link(edit self, edit tags: Tags, fields: Fields) -> Slot? {
-  while edit @path.last() is some(last) {
-    span = fields.span(last.object)
-    if last.next_field == span.size {
-      tags.clear_marks(last.object, is_on_path)
-      _ = @path.pop()
-      continue
-    }
-
-    target = fields.words[span.start + last.next_field]
-    last.next_field += 1
-    if target != nowhere { return target }
-  }
-
-  none
 }

@@ -165,7 +165,7 @@ pub fn Slots.sweep(edit self, report: fn(u32, u64, u64)) {
   proved require @is_valid()
   claim @is_valid() and @is_swept()
   claim every slot: Slot {
-    if (old @tags).state(slot).phase is :new {
+    if (old @tags).is_newborn(slot) {
       @has_freed(old self, slot)
     } else {
       @is_as_in(old self, slot)
@@ -200,7 +200,7 @@ inline fn Slots.sweep_last_page(edit self, class: Size) -> (u32, u64, u64) {
   after = @tags.sweep(page)
   dead = born & ~after.held
   prove every slot: Slot {
-    is_among(slot, page, dead) == (page_of(slot) == page and (old @tags).state(slot).phase is :new)
+    is_among(slot, page, dead) == (page_of(slot) == page and (old @tags).is_newborn(slot))
   }
 
   if class == wide_class { release_rooms(edit @fields, page, dead) }

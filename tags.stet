@@ -104,10 +104,10 @@ pub inline fn Tags.holds(self, slot: Slot, stamp: u32) -> Bool {
 
 // Whether any of these flags is set.
 pub inline fn Tags.has_flag(self, slot: Slot, flags: u8) -> Bool {
-  claim if flags == is_new { result == (@state(slot).phase is :new) }
+  claim if flags == is_new { result == (@is_newborn(slot)) }
   claim if flags == is_logged { result == (@state(slot).phase is :logged) }
-  claim if flags <= all_marks and @state(slot).phase is :new {
-    result == ((@state(slot).marks & flags) != 0)
+  claim if flags <= all_marks and @is_newborn(slot) {
+    result == (@marks(slot) != @marks(slot).changed(flags, false))
   }
 
   (@tags[slot] & u32(flags)) != 0
@@ -116,8 +116,8 @@ pub inline fn Tags.has_flag(self, slot: Slot, flags: u8) -> Bool {
 pub inline fn Tags.set_marks(edit self, slot: Slot, marks: u8) {
   spec before = (old self).state(slot)
 
-  proved require marks <= all_marks and @state(slot).phase is :new
-  claim @is_update_of(old self, slot, State { ..before, marks: before.marks | marks })
+  proved require marks <= all_marks and @is_newborn(slot)
+  claim @is_update_of(old self, slot, State { ..before, marks: before.marks.changed(marks, true) })
 
   @tags[slot] |= u32(marks)
 }
@@ -125,8 +125,8 @@ pub inline fn Tags.set_marks(edit self, slot: Slot, marks: u8) {
 pub inline fn Tags.clear_marks(edit self, slot: Slot, marks: u8) {
   spec before = (old self).state(slot)
 
-  proved require marks <= all_marks and @state(slot).phase is :new
-  claim @is_update_of(old self, slot, State { ..before, marks: before.marks & ~marks })
+  proved require marks <= all_marks and @is_newborn(slot)
+  claim @is_update_of(old self, slot, State { ..before, marks: before.marks.changed(marks, false) })
 
   @tags[slot] &= ~u32(marks)
 }
@@ -155,7 +155,7 @@ pub inline fn Tags.occupy(edit self, slot: Slot) {
 
 // Turns a new object into an old one whose count is zero.
 pub inline fn Tags.admit(edit self, slot: Slot) {
-  proved require @state(slot).phase is :new
+  proved require @is_newborn(slot)
   claim @is_update_of(old self, slot, State {
     generation: (old self).state(slot).generation,
     phase: :counted,

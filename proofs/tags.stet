@@ -5,7 +5,26 @@ part of tags
 // A counted object is an old one that hasn't changed in this period.
 pub spec type Phase = free | new | counted | logged
 
-pub spec data State { generation: Int, phase: Phase, count: Int = 0, marks: u8 = 0 }
+pub spec data State { generation: Int, phase: Phase, count: Int = 0, marks: Marks = Marks {} }
+
+pub spec data Marks {
+  had_parent: Bool = false,
+  had_child: Bool = false,
+  suspect: Bool = false,
+  visited: Bool = false,
+  on_path: Bool = false,
+}
+
+// These are the marks once some have been set or cleared.
+spec fn Marks.changed(self, bits: u8, to: Bool) -> Marks {
+  Marks {
+    had_parent: if (bits & had_new_parent) != 0 { to } else { @had_parent },
+    had_child: if (bits & had_new_child) != 0 { to } else { @had_child },
+    suspect: if (bits & is_suspect) != 0 { to } else { @suspect },
+    visited: if (bits & is_visited) != 0 { to } else { @visited },
+    on_path: if (bits & is_on_path) != 0 { to } else { @on_path },
+  }
+}
 
 const last_generation = 0x7f_ffff
 
@@ -15,6 +34,7 @@ pub spec fn Tags.state(self, slot: Slot) -> State {
 
   claim 0 <= result.generation <= last_generation and result.count >= 0
   claim result.count == 0 or result.phase is :counted | :logged
+  claim result.marks == Marks {} or result.phase is :new
   claim result.phase is :free or (slot != nowhere and slot < @tags.size)
 
   decoded(@tags.get(slot) else 0, @excess.get(slot) else 0)
@@ -24,7 +44,7 @@ spec fn decoded(tag: u32, excess: u32) -> State {
   generation = Int((tag & generation_bits) >> 8)
   if tag < in_use { return State { generation, phase: :free } }
   if (tag & u32(is_new)) != 0 {
-    return State { generation, phase: :new, marks: u8(tag & 31) }
+    return State { generation, phase: :new, marks: Marks {}.changed(u8(tag & 31), true) }
   }
 
   phase: Phase = if (tag & u32(is_logged)) != 0 { :logged } else { :counted }
@@ -54,6 +74,10 @@ pub spec fn is_stamp(stamp: u32) -> Bool { stamp >= in_use and stamp % generatio
 
 pub spec fn Tags.is_held(self, slot: Slot) -> Bool { @state(slot).phase is not :free }
 
+pub spec fn Tags.is_newborn(self, slot: Slot) -> Bool { @state(slot).phase is :new }
+
+pub spec fn Tags.marks(self, slot: Slot) -> Marks { @state(slot).marks }
+
 pub spec fn Tags.is_old(self, slot: Slot) -> Bool { @state(slot).phase is :counted | :logged }
 
 // Whether the slot is free, and isn't retired.
@@ -79,5 +103,11 @@ pub spec fn Tags.has_objects_of(self, before: Tags) -> Bool {
     @state(slot).generation == before.state(slot).generation
       and @is_held(slot) == before.is_held(slot)
       and (@is_old(slot) or not before.is_old(slot))
+  }
+}
+
+pub spec fn Tags.is_but_for_marks(self, before: Tags) -> Bool {
+  @tags.size == before.tags.size and every slot: Slot {
+    @state(slot) == State { ..before.state(slot), marks: @state(slot).marks }
   }
 }
