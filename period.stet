@@ -2,12 +2,14 @@
 //
 // Counts always describe the heap as it was at the last settling. Writes leave them alone.
 
-import ./cycles { CycleFinder }
+part proofs/period, proofs/sums
+
+import ./cycles { CycleFinder, counts_all_links, holds_itself, is_missed, meets_every_cycle }
 import ./fields { Fields }
 import ./roots { Roots }
 import ./slots { Slots }
 import ./stats { Stats, TaskStats }
-import ./tags { Slot, Tags, is_logged, is_new, nowhere }
+import ./tags { Slot, State, Tags, is_logged, is_new, nowhere }
 import ./values { Values }
 
 // In a large heap, nearly every object that settling visits is a cache miss. So it works on batches
@@ -60,13 +62,31 @@ pub inline fn Period.write(
   word: Size,
   target: Slot,
 ) {
-  spec is_first_change = (old slots.fields.words)[word] != target
-    and not (old slots.tags).has_flag(object, is_new | is_logged)
+  spec field = word - (old slots.fields).start_of(object)
+  spec before = (old slots.fields).of(object)
+  spec is_first_change =
+    before[field] != target and (old slots.tags).state(object).phase is :counted
+
+  proved require @is_valid(slots) and slots.tags.is_held(object) and 0 <= field < before.size
+  proved require target == nowhere or slots.tags.is_held(target)
+  claim @is_valid(slots) and slots.fields.of(object) == before.with_item_at(field, target)
+  claim every other: Slot {
+    other == object or slots.fields.is_as_in(old slots.fields, other)
+  }
+
+  claim has_counts_of(slots.tags, old slots.tags)
+  claim every other: Slot {
+    @from_roots(slots, other) == (old self).from_roots(old slots, other)
+  }
 
   // It logs just the first change of an object that isn't new, and marks it so as not to again.
   claim @logged == if is_first_change { old @logged + [object] } else { old @logged }
   claim share.objects_logged == old share.objects_logged + Int(is_first_change)
-  claim if is_first_change { slots.tags.has_flag(object, is_logged) }
+  claim if is_first_change { slots.tags.state(object).phase is :logged }
+
+  prove slots.fields.words.get(word) == before[field] by {
+    slots.fields.field_is_word(object, field)
+  }
 
   if not @note_write(edit share, slots.fields.words[word], target) { return }
   if not slots.tags.has_flag(object, is_logged) {
@@ -78,6 +98,8 @@ pub inline fn Period.write(
   }
 
   slots.fields.store(object, word, target)
+  proof slots.stays_valid(old slots)
+  proof write_keeps_period(old self, old slots, self, slots, object, field, target)
 }
 
 fn Period.log_and_write(
@@ -88,11 +110,33 @@ fn Period.log_and_write(
   word: Size,
   target: Slot,
 ) {
+  spec field = word - (old slots.fields).start_of(object)
+  spec before = (old slots.fields).of(object)
+
+  proved require @is_valid(slots) and slots.tags.state(object).phase is :counted
+  proved require 0 <= field < before.size and (target == nowhere or slots.tags.is_held(target))
+  claim @is_valid(slots) and slots.fields.of(object) == before.with_item_at(field, target)
+  claim every other: Slot {
+    other == object or slots.fields.is_as_in(old slots.fields, other)
+  }
+
+  claim has_counts_of(slots.tags, old slots.tags) and slots.tags.state(object).phase is :logged
+  claim every other: Slot {
+    @from_roots(slots, other) == (old self).from_roots(old slots, other)
+  }
+
+  claim @logged == old @logged + [object] and share.objects_logged == old share.objects_logged + 1
+
   slots.tags.log(object)
   @logged.push(object)
   slots.fields.append(object, edit @old_fields)
   share.objects_logged += 1
+  proof slots.stays_valid(old slots)
+  proof logging_keeps_period(old self, old slots, self, slots, object)
+  spec once_logged = slots
   slots.fields.store(object, word, target)
+  proof slots.stays_valid(once_logged)
+  proof write_keeps_period(self, once_logged, self, slots, object, field, target)
 }
 
 // Brings the counts up to date, and frees the objects whose count is zero, along with their values.
@@ -102,22 +146,26 @@ pub fn Period.settle<T: Owned>(
   edit roots: Roots,
   edit values: Values<T>,
 ) -> Stats {
+  proved require @is_valid(slots) and @agrees_with(slots, roots)
+  claim @is_valid(slots) and @agrees_with(slots, roots)
+  claim result.objects_logged == old @logged.size and @logged.is_empty()
+  claim is_settled(slots, roots) and only_frees(slots, old slots)
+  claim keeps_what_is_held_up(slots, old slots, roots) and roots.has_roots_of(old roots)
+
   @stats.objects_logged = @logged.size
   @stats.eager_increases = @stats.writes - replace(edit @writes_without_increase, 0)
 
   // Every increase comes first. After that a count only falls, so one that reaches zero stays
   // there.
-  if not @logged.is_empty() { @compare_logged(edit slots.tags, slots.fields) }
-  @compare_roots(edit slots.tags, edit roots)
-  @count_survivors(edit slots.tags, slots.fields)
-  for object in @cycles.drain(edit slots.tags, slots.fields) {
-    @admit_if_new(edit slots.tags, object)
-  }
-
-  @count_survivors(edit slots.tags, slots.fields)
-
+  @apply_increases(edit slots.tags, slots.fields, edit roots)
+  proof slots.stays_valid(old slots)
+  spec increased = slots
+  prove keeps_what_is_held_up(increased, old slots, roots)
   @free_uncounted(edit slots, edit values)
-  @apply_decreases(edit slots, edit values)
+  proof same_counted_fields(increased.tags, increased.fields, slots.tags, slots.fields)
+  proof nothing_held_up_is_freed(increased, slots, roots)
+  @apply_decreases(edit slots, roots, edit values)
+  proof settling_starts_a_period(self, slots, roots)
 
   // Both ways of counting end with the same counts, so each increase that was avoided also avoided
   // a decrease. That saves reading the fields of the objects that were never counted.
@@ -125,30 +173,146 @@ pub fn Period.settle<T: Owned>(
   replace(edit @stats, Stats {})
 }
 
+// Counts every reference that has been gained, and leaves the lost ones in `old_fields`. An object
+// that's still new afterward is one that counting every write would free.
+inline fn Period.apply_increases(edit self, edit tags: Tags, fields: Fields, edit roots: Roots) {
+  proved require @has_valid_log(tags, fields) and is_sound(tags, fields) and has_no_zeros(tags)
+  proved require @cycles.is_valid(tags, fields) and holds_all_roots(tags, roots)
+  proved require every target: Slot {
+    target == nowhere or @surplus(tags, fields, target) == roots.counted(target)
+  }
+
+  claim @is_increased(tags, fields, roots) and @cycles.is_idle() and @logged.is_empty()
+  claim tags.has_objects_of(old tags) and has_no_zeros(tags)
+  claim counts_all_references(tags, fields, roots) and meets_every_cycle(tags, fields, [])
+  claim roots.has_roots_of(old roots) and roots.are_counted()
+  claim @stats.objects_logged == old @stats.objects_logged
+
+  if not @logged.is_empty() { @compare_logged(edit tags, fields) }
+  @compare_roots(edit tags, fields, edit roots)
+  @count_survivors(edit tags, fields)
+  prove @is_increased(tags, fields, roots) and has_grown(tags, old tags)
+  proof growing_keeps_cycles(@cycles, old tags, tags, fields)
+  spec searched = tags
+  on_cycles = @cycles.drain(edit tags, fields)
+  proof same_counted_fields(searched, fields, tags, fields)
+  @admit_all(edit tags, fields, on_cycles)
+  spec admitted = tags
+  @count_survivors(edit tags, fields)
+  prove @is_increased(tags, fields, roots)
+  proof all_references_are_counted(tags, fields, roots)
+  proof cycles_are_kept(searched, tags, fields, on_cycles)
+  prove every object in on_cycles { tags.state(object).count > 0 }
+}
+
 // Counts the references that logged objects have gained, and leaves the ones that they've lost in
 // `old_fields`.
 fn Period.compare_logged(edit self, edit tags: Tags, fields: Fields) {
-  var compared = 0, lost = 0
-  for first in 0..@logged.size by batch_size {
-    batch = @logged[first..min(first + batch_size, @logged.size)]
-    for object in batch { tags.unlog(object) }
+  proved require @has_valid_log(tags, fields) and is_sound(tags, fields)
+  claim @has_increased(old self, tags, old tags) and has_no_logged(tags)
+  claim @logged.is_empty() and @old_fields.count_of(nowhere) == 0
+  claim every target: Slot {
+    target == nowhere
+      or @surplus(tags, fields, target) == (old self).surplus(old tags, fields, target)
+  }
+
+  var first = 0, compared = 0, lost = 0
+  while first < @logged.size {
+    invariant @has_increased(old self, tags, old tags) and @logged == old @logged
+    invariant 0 <= first <= @logged.size and lists_the_logged(@logged[first..], tags)
+    invariant 0 <= lost <= compared
+      and compared + field_total(fields, @logged[first..]) == @old_fields.size
+    invariant @old_fields[..lost].count_of(nowhere) == 0
+    invariant every target: Slot {
+      target == nowhere
+        or balance(tags, fields, @to_scan, target)
+            - @old_fields[..lost].count_of(target)
+            - @old_fields[compared..].count_of(target)
+          == (old self).surplus(old tags, fields, target)
+    }
+
+    end = min(first + batch_size, @logged.size)
+    batch = @logged[first..end]
+    proof sums_split(fields, @logged[first..], end - first)
+    prove @logged[first..][..end - first] == batch
+      and @logged[first..][end - first..] == @logged[end..]
+    prove is_sound(tags, fields)
+    proof only_held_are_referred_to(tags, fields, batch)
+    unlog_all(edit tags, fields, batch)
     gather_fields(fields, batch, edit @targets)
     size = @targets.size
-    lost += keep_differences(edit @old_fields[lost..], compared - lost, edit @targets)
+    lost = keep_differences(edit @old_fields, lost, compared, edit @targets)
     compared += size
-    @increase_targets(edit tags)
+    first = end
+    @increase_targets(edit tags, fields)
   }
 
   @logged.clear()
   @old_fields.truncate(lost)
 }
 
-// Compares `now` with the fields in `before` from `start` on, and moves the references that differ
-// to the front of each. Drops the rest of `now`, and returns how many `before` has.
-fn keep_differences(edit before: [Slot], start: Size, edit now: List<Slot>) -> Size {
-  var gained = 0, lost = 0
+inline fn unlog_all(edit tags: Tags, _fields: Fields, objects: [Slot]) {
+  proved require every slot: Slot {
+    objects.count_of(slot) <= Int(tags.state(slot).phase is :logged)
+  }
+
+  claim has_unlogged(tags, old tags, _fields, objects)
+
+  for at, object in objects {
+    invariant has_unlogged(tags, old tags, _fields, objects[..at])
+
+    spec before = tags
+    proof sums_step(_fields, objects, at)
+    tags.unlog(object)
+    proof one_more_is_counted(before, _fields, tags, _fields, object)
+  }
+}
+
+// Compares `now` with the fields in `before` from `start` on. Of the references that differ, it
+// keeps those of `now`, and moves those of `before` down to `first`. Returns where these end.
+fn keep_differences(edit before: [Slot], first: Size, start: Size, edit now: List<Slot>) -> Size {
+  spec end = start + old now.size
+
+  proved require first <= start and end <= before.size
+  claim before.size == old before.size and result <= end and before[end..] == (old before)[end..]
+  claim now.count_of(nowhere) == 0
+    and before[..result].count_of(nowhere) == (old before)[..first].count_of(nowhere)
+  claim every target: Slot { now.count_of(target) <= (old now).count_of(target) }
+  claim every target: Slot {
+    target == nowhere
+      or before[..result].count_of(target) + before[end..].count_of(target) - now.count_of(target)
+        == (old before)[..first].count_of(target)
+          + (old before)[start..].count_of(target)
+          - (old now).count_of(target)
+  }
+
+  var gained = 0, lost = first
   for at in 0..now.size {
+    invariant 0 <= gained <= at and first <= lost <= start + at
+    invariant now.size == old now.size and before.size == old before.size
+    invariant every later in at..now.size { now[later] == (old now)[later] }
+    invariant every later in start + at..before.size { before[later] == (old before)[later] }
+    invariant now[..gained].count_of(nowhere) == 0
+      and before[..lost].count_of(nowhere) == (old before)[..first].count_of(nowhere)
+    invariant every target: Slot {
+      now[..gained].count_of(target) <= (old now)[..at].count_of(target)
+    }
+
+    invariant every target: Slot {
+      target == nowhere
+        or before[..lost].count_of(target)
+            + (old before)[start + at..].count_of(target)
+            - now[..gained].count_of(target)
+          == (old before)[..first].count_of(target)
+            + (old before)[start..].count_of(target)
+            - (old now)[..at].count_of(target)
+    }
+
     (old_target, new_target) = (before[start + at], now[at])
+    proof count_steps(old before, start + at)
+    proof count_steps(old now, at)
+    proof overwriting_extends(before, lost, old_target)
+    proof overwriting_extends(now, gained, new_target)
     before[lost] = old_target
     now[gained] = new_target
     lost += Int((old_target != new_target) & (old_target != nowhere))
@@ -161,39 +325,139 @@ fn keep_differences(edit before: [Slot], start: Size, edit now: List<Slot>) -> S
 
 // Counts the references that roots have gained, and adds the ones that they've lost to
 // `old_fields`.
-inline fn Period.compare_roots(edit self, edit tags: Tags, edit roots: Roots) {
+inline fn Period.compare_roots(edit self, edit tags: Tags, fields: Fields, edit roots: Roots) {
+  proved require @is_ready(tags)
+    and holds_all_roots(tags, roots)
+    and @old_fields.count_of(nowhere) == 0
+  proved require every target: Slot {
+    target == nowhere or @surplus(tags, fields, target) == roots.counted(target)
+  }
+
+  claim @has_increased(old self, tags, old tags) and @logged == old @logged
+  claim roots.has_roots_of(old roots) and roots.are_counted() and @old_fields.count_of(nowhere) == 0
+  claim every target: Slot {
+    target == nowhere or @surplus(tags, fields, target) == roots.references(target)
+  }
+
   roots.drain_changes(edit @targets, edit @old_fields)
-  @increase_targets(edit tags)
+  @increase_targets(edit tags, fields)
 }
 
 // A new object that survives has its own references counted, which may make more of them survive.
 inline fn Period.count_survivors(edit self, edit tags: Tags, fields: Fields) {
+  proved require @is_ready(tags) and is_sound(tags, fields)
+  claim @has_increased(old self, tags, old tags) and @has_log_of(old self) and @to_scan.is_empty()
+  claim every target: Slot {
+    target == nowhere
+      or @surplus(tags, fields, target) == (old self).surplus(old tags, fields, target)
+  }
+
   while not @to_scan.is_empty() {
-    @to_scan.truncate(@scan_last_batch(fields))
-    @increase_targets(edit tags)
+    invariant @has_increased(old self, tags, old tags) and @has_log_of(old self)
+    invariant every target: Slot {
+      target == nowhere
+        or @surplus(tags, fields, target) == (old self).surplus(old tags, fields, target)
+    }
+
+    prove is_sound(tags, fields)
+    first = scan_last_batch(fields, @to_scan, edit @targets)
+    proof sums_split(fields, @to_scan, first)
+    proof only_held_are_referred_to(tags, fields, @to_scan[first..])
+    @to_scan.truncate(first)
+    @increase_targets(edit tags, fields)
   }
 }
 
-inline fn Period.increase_targets(edit self, edit tags: Tags) {
+inline fn Period.increase_targets(edit self, edit tags: Tags, fields: Fields) {
+  proved require every target: Slot { tags.is_held(target) or @targets.count_of(target) == 0 }
+  proved require holds_all(tags, @to_scan)
+  claim @has_increased(old self, tags, old tags) and @has_log_of(old self)
+  claim every slot: Slot {
+    (tags.state(slot).phase is :logged) == ((old tags).state(slot).phase is :logged)
+  }
+
+  claim every target: Slot {
+    balance(tags, fields, @to_scan, target)
+      == balance(old tags, fields, old @to_scan, target) + (old @targets).count_of(target)
+  }
+
   for at in 0..@targets.size {
+    invariant has_grown(tags, old tags) and holds_all(tags, @to_scan)
+    invariant every slot: Slot {
+      (tags.state(slot).phase is :logged) == ((old tags).state(slot).phase is :logged)
+    }
+
+    invariant every target: Slot {
+      balance(tags, fields, @to_scan, target)
+        == balance(old tags, fields, old @to_scan, target) + @targets[..at].count_of(target)
+    }
+
     if @targets.get(at + lookahead) is some(ahead) { tags.prefetch(ahead) }
     object = @targets[at]
-    @admit_if_new(edit tags, object)
+    proof count_steps(@targets, at)
+    admit_if_new(edit tags, fields, object, edit @to_scan)
+    spec before = tags
     tags.increase(object)
+    proof same_counted_fields(before, fields, tags, fields)
   }
 
   @stats.increases += @targets.size
   @targets.clear()
 }
 
-inline fn Period.admit_if_new(edit self, edit tags: Tags, object: Slot) {
+inline fn Period.admit_all(edit self, edit tags: Tags, fields: Fields, objects: [Slot]) {
+  proved require holds_all(tags, @to_scan)
+  claim identical(self, Period { ..old self, to_scan: @to_scan })
+  claim has_admitted(tags, old tags, objects) and holds_all(tags, @to_scan)
+  claim every target: Slot {
+    balance(tags, fields, @to_scan, target) == balance(old tags, fields, old @to_scan, target)
+  }
+
+  for at, object in objects {
+    invariant has_admitted(tags, old tags, objects[..at]) and holds_all(tags, @to_scan)
+    invariant every target: Slot {
+      balance(tags, fields, @to_scan, target) == balance(old tags, fields, old @to_scan, target)
+    }
+
+    admit_if_new(edit tags, fields, object, edit @to_scan)
+  }
+}
+
+inline fn admit_if_new(edit tags: Tags, _fields: Fields, object: Slot, edit to_scan: List<Slot>) {
+  spec before = (old tags).state(object)
+
+  claim tags.is_update_of(
+    old tags,
+    object,
+    if before.phase is :new { before.admitted() } else { before },
+  )
+  claim to_scan == if before.phase is :new { old to_scan + [object] } else { old to_scan }
+  claim every target: Slot {
+    balance(tags, _fields, to_scan, target) == balance(old tags, _fields, old to_scan, target)
+  }
+
   if not tags.has_flag(object, is_new) { return }
   tags.admit(object)
-  @to_scan.push(object)
+  to_scan.push(object)
+  proof one_more_is_counted(old tags, _fields, tags, _fields, object)
+  proof sums_step(_fields, to_scan, to_scan.size - 1)
 }
 
 // An object that's still new got no increase and gave none, so its fields needn't even be read.
 fn Period.free_uncounted<T: Owned>(edit self, edit slots: Slots, edit values: Values<T>) {
+  proved require slots.is_valid()
+  claim slots.is_valid() and slots.is_swept()
+  claim every slot: Slot {
+    if (old slots.tags).is_newborn(slot) {
+      slots.has_freed(old slots, slot)
+    } else {
+      slots.is_as_in(old slots, slot)
+    }
+  }
+
+  claim identical(self, Period { ..old self, stats: @stats })
+    and @stats.objects_logged == old @stats.objects_logged
+
   slots.sweep((page, born, survivors) => {
     values.keep_only(page, survivors)
     @stats.allocated += born.count_ones()
@@ -203,23 +467,92 @@ fn Period.free_uncounted<T: Owned>(edit self, edit slots: Slots, edit values: Va
   @stats.freed = @stats.freed_uncounted
 }
 
-fn Period.apply_decreases<T: Owned>(edit self, edit slots: Slots, edit values: Values<T>) {
+fn Period.apply_decreases<T: Owned>(
+  edit self,
+  edit slots: Slots,
+  roots: Roots,
+  edit values: Values<T>,
+) {
+  proved require slots.is_valid() and slots.is_swept() and are_all_counted(slots.tags)
+  proved require @is_increased(slots.tags, slots.fields, roots) and has_no_zeros(slots.tags)
+  claim is_decreasing(slots, roots, []) and only_frees(slots, old slots)
+  claim keeps_what_is_held_up(slots, old slots, roots)
+  claim @old_fields.is_empty() and @targets.is_empty() and @to_scan.is_empty()
+  claim @logged == old @logged
+    and identical(@cycles, old @cycles)
+    and @stats.objects_logged == old @stats.objects_logged
+
   @stats.decreases += decrease_all(edit slots.tags, edit @old_fields, edit @to_scan)
+  proof slots.stays_valid(old slots)
+  proof same_counted_fields(old slots.tags, slots.fields, slots.tags, slots.fields)
   while not @to_scan.is_empty() {
-    first = @scan_last_batch(slots.fields)
-    values.drop_all(@to_scan[first..])
-    for object in @to_scan[first..] { slots.release(object) }
-    @stats.freed += @to_scan.size - first
-    @to_scan.truncate(first)
-    @stats.decreases += decrease_all(edit slots.tags, edit @targets, edit @to_scan)
+    invariant is_decreasing(slots, roots, @to_scan)
+      and only_frees(slots, old slots)
+      and @targets.is_empty()
+    invariant keeps_what_is_held_up(slots, old slots, roots)
+
+    @free_last_batch(edit slots, roots, edit values)
+  }
+}
+
+// Frees the last objects of `to_scan`, and adds those that only they held.
+inline fn Period.free_last_batch<T: Owned>(
+  edit self,
+  edit slots: Slots,
+  _roots: Roots,
+  edit values: Values<T>,
+) {
+  proved require is_decreasing(slots, _roots, @to_scan) and @targets.is_empty()
+  claim is_decreasing(slots, _roots, @to_scan)
+    and only_frees(slots, old slots)
+    and @targets.is_empty()
+  claim keeps_what_is_held_up(slots, old slots, _roots)
+  claim @has_log_of(old self)
+    and identical(@cycles, old @cycles)
+    and @stats.objects_logged == old @stats.objects_logged
+
+  prove holds_all(slots.tags, @to_scan)
+  first = scan_last_batch(slots.fields, @to_scan, edit @targets)
+  proof sums_split(slots.fields, @to_scan, first)
+  values.drop_all(@to_scan[first..])
+  release_all(edit slots, @to_scan[first..])
+  @stats.freed += @to_scan.size - first
+  @to_scan.truncate(first)
+  spec released = slots
+  @stats.decreases += decrease_all(edit slots.tags, edit @targets, edit @to_scan)
+  proof slots.stays_valid(released)
+  proof same_counted_fields(released.tags, slots.fields, slots.tags, slots.fields)
+  proof all_references_are_counted(old slots.tags, old slots.fields, _roots)
+  prove meets_every_cycle(old slots.tags, old slots.fields, [])
+  proof nothing_held_up_is_freed(old slots, slots, _roots)
+}
+
+inline fn release_all(edit slots: Slots, objects: [Slot]) {
+  proved require slots.is_valid() and slots.is_swept()
+  proved require every slot: Slot { objects.count_of(slot) <= Int(is_at_zero(slots.tags, slot)) }
+  claim has_released(slots, old slots, objects)
+
+  for at, object in objects {
+    invariant has_released(slots, old slots, objects[..at])
+
+    spec before = slots
+    proof sums_step(old slots.fields, objects, at)
+    slots.release(object)
+    proof one_more_is_counted(slots.tags, slots.fields, before.tags, before.fields, object)
   }
 }
 
 // Empties `targets`, and returns how many it had. Those whose counts reach zero are added to
 // `dead`.
 inline fn decrease_all(edit tags: Tags, edit targets: List<Slot>, edit dead: List<Slot>) -> Size {
+  proved require every target: Slot { targets.count_of(target) <= tags.state(target).count }
+  claim has_decreased(tags, old tags, old targets, dead, old dead) and targets.is_empty()
+
   for at, object in targets {
+    invariant has_decreased(tags, old tags, targets[..at], dead, old dead)
+
     if targets.get(at + lookahead) is some(ahead) { tags.prefetch(ahead) }
+    proof count_steps(targets, at)
     if tags.decrease(object) { dead.push(object) }
   }
 
@@ -228,24 +561,53 @@ inline fn decrease_all(edit tags: Tags, edit targets: List<Slot>, edit dead: Lis
   size
 }
 
-// Puts what the last objects of `to_scan` refer to in `targets`, and returns where they start.
-inline fn Period.scan_last_batch(edit self, fields: Fields) -> Size {
-  first = max(0, @to_scan.size - batch_size)
-  gather_fields(fields, @to_scan[first..], edit @targets)
+// Puts what the last of the objects refer to in `targets`, and returns where those objects start.
+inline fn scan_last_batch(fields: Fields, objects: [Slot], edit targets: List<Slot>) -> Size {
+  proved require targets.is_empty() and every object in objects { fields.has(object) }
+  claim result <= objects.size and targets.count_of(nowhere) == 0
+  claim every target: Slot {
+    target == nowhere
+      or targets.count_of(target) == references_from(fields, objects[result..], target)
+  }
+
+  first = max(0, objects.size - batch_size)
+  gather_fields(fields, objects[first..], edit targets)
+  spec gathered = targets
   var kept = 0
-  for at in 0..@targets.size {
-    target = @targets[at]
-    @targets[kept] = target
+  for at in 0..targets.size {
+    invariant 0 <= kept <= at and targets.size == gathered.size
+    invariant every later in at..targets.size { targets[later] == gathered[later] }
+    invariant every slot: Slot {
+      targets[..kept].count_of(slot)
+        == if slot == nowhere { 0 } else { gathered[..at].count_of(slot) }
+    }
+
+    target = targets[at]
+    proof count_steps(gathered, at)
+    proof overwriting_extends(targets, kept, target)
+    targets[kept] = target
     kept += Int(target != nowhere)
   }
 
-  @targets.truncate(kept)
+  targets.truncate(kept)
   first
 }
 
 inline fn gather_fields(fields: Fields, objects: [Slot], edit out: List<Slot>) {
+  proved require out.is_empty() and every object in objects { fields.has(object) }
+  claim out.size == field_total(fields, objects)
+  claim every target: Slot {
+    out.count_of(target) == references_from(fields, objects, target)
+  }
+
   for at, object in objects {
+    invariant out.size == field_total(fields, objects[..at])
+    invariant every target: Slot {
+      out.count_of(target) == references_from(fields, objects[..at], target)
+    }
+
     if objects.get(at + lookahead) is some(ahead) { fields.prefetch(ahead) }
+    proof sums_step(fields, objects, at)
     fields.append(object, edit out)
   }
 }

@@ -74,10 +74,9 @@ pub fn Roots.is_running(self, task: Task) -> Bool {
 // Adds what the roots have gained and lost since the last settling to these lists. It only looks at
 // the tasks that have set a root or ended since then.
 pub fn Roots.drain_changes(edit self, edit gained: List<Slot>, edit lost: List<Slot>) {
-  claim every task: Task { @is_as_in(old self, task) }
+  claim @has_roots_of(old self) and @are_counted()
   claim gained.count_of(nowhere) == (old gained).count_of(nowhere)
-  claim every target: Slot { @references(target) == (old self).references(target) }
-  claim every target: Slot { target == nowhere or @counted(target) == @references(target) }
+    and lost.count_of(nowhere) == (old lost).count_of(nowhere)
   claim every target: Slot {
     target == nowhere
       or gained.count_of(target) - lost.count_of(target) - @counted(target)
@@ -99,6 +98,7 @@ pub fn Roots.drain_changes(edit self, edit gained: List<Slot>, edit lost: List<S
     }
 
     invariant gained.count_of(nowhere) == (old gained).count_of(nowhere)
+      and lost.count_of(nowhere) == (old lost).count_of(nowhere)
     invariant every target: Slot { @references(target) == (old self).references(target) }
     invariant every target: Slot {
       target == nowhere
@@ -130,6 +130,7 @@ inline fn add_differences(
   edit lost: List<Slot>,
 ) {
   claim gained.count_of(nowhere) == (old gained).count_of(nowhere)
+    and lost.count_of(nowhere) == (old lost).count_of(nowhere)
   claim every target: Slot {
     target == nowhere
       or gained.count_of(target) - lost.count_of(target) - now.count_of(target)
@@ -142,6 +143,7 @@ inline fn add_differences(
 
   for root in 0..max(before.size, now.size) {
     invariant gained.count_of(nowhere) == (old gained).count_of(nowhere)
+      and lost.count_of(nowhere) == (old lost).count_of(nowhere)
     invariant every target: Slot {
       target == nowhere
         or gained.count_of(target)
@@ -215,13 +217,29 @@ pub spec fn Roots.is_as_in(self, before: Roots, task: Task) -> Bool {
     and (not @is_running(task) or @entries[task.index].roots == before.entries[task.index].roots)
 }
 
+pub spec fn Roots.has_roots_of(self, before: Roots) -> Bool {
+  (every task: Task {
+    @is_as_in(before, task) and (@has_ended(task) or not before.has_ended(task))
+  }) and every target: Slot { @references(target) == before.references(target) }
+}
+
+pub spec fn Roots.are_counted(self) -> Bool {
+  every target: Slot { target == nowhere or @counted(target) == @references(target) }
+}
+
 // How many roots refer to the target.
 pub spec fn Roots.references(self, target: Slot) -> Int {
+  opaque
+
+  claim result >= 0
+
   @entries.sum(entry => entry.roots.count_of(target))
 }
 
 // How many referred to it at the last settling.
 pub spec fn Roots.counted(self, target: Slot) -> Int {
+  opaque
+
   @entries.sum(entry => entry.counted.count_of(target))
 }
 

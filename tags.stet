@@ -156,10 +156,7 @@ pub inline fn Tags.occupy(edit self, slot: Slot) {
 // Turns a new object into an old one whose count is zero.
 pub inline fn Tags.admit(edit self, slot: Slot) {
   proved require @is_newborn(slot)
-  claim @is_update_of(old self, slot, State {
-    generation: (old self).state(slot).generation,
-    phase: :counted,
-  })
+  claim @is_update_of(old self, slot, (old self).state(slot).admitted())
 
   @tags[slot] &= stamp_bits
 }

@@ -63,6 +63,8 @@ spec fn is_well_formed(tag: u32, excess: u32) -> Bool {
 
 pub spec fn State.born(self) -> State { State { generation: @generation, phase: :new } }
 
+pub spec fn State.admitted(self) -> State { State { generation: @generation, phase: :counted } }
+
 pub spec fn State.freed(self) -> State { State { generation: @generation + 1, phase: :free } }
 
 pub spec fn State.stamp(self) -> Int {

@@ -1,0 +1,454 @@
+// Why settling leaves every count exact, and frees just what counting every write would.
+//
+// All along, an object's count is the sum of three things: the roots that held it at the last
+// settling, the fields of unchanged old objects that hold it, and its places in `old_fields`.
+
+part of period
+
+// Between calls
+
+pub spec fn Period.is_valid(self, slots: Slots) -> Bool {
+  slots.is_valid()
+    and is_sound(slots.tags, slots.fields)
+    and has_no_zeros(slots.tags)
+    and @has_valid_log(slots.tags, slots.fields)
+    and @cycles.is_valid(slots.tags, slots.fields)
+}
+
+pub spec fn Period.agrees_with(self, slots: Slots, roots: Roots) -> Bool {
+  holds_all_roots(slots.tags, roots) and every target: Slot {
+    target == nowhere or @from_roots(slots, target) == roots.counted(target)
+  }
+}
+
+// The part of a count that no field accounts for.
+pub spec fn Period.from_roots(self, slots: Slots, target: Slot) -> Int {
+  @surplus(slots.tags, slots.fields, target)
+}
+
+// The objects that have been logged in this period, in order.
+pub spec fn Period.log(self) -> [Slot] { @logged }
+
+spec fn Period.has_valid_log(self, tags: Tags, fields: Fields) -> Bool {
+  lists_the_logged(@logged, tags)
+    and @old_fields.size == field_total(fields, @logged)
+    and @targets.is_empty()
+    and @to_scan.is_empty()
+}
+
+spec fn lists_the_logged(objects: [Slot], tags: Tags) -> Bool {
+  every slot: Slot {
+    objects.count_of(slot) == Int(tags.state(slot).phase is :logged)
+  }
+}
+
+// Whether every object has its fields, and none of those refers to a free slot.
+spec fn is_sound(tags: Tags, fields: Fields) -> Bool {
+  fields.has_all_of(tags) and every holder: Slot {
+    every target in fields.of(holder) {
+      not tags.is_held(holder) or target == nowhere or tags.is_held(target)
+    }
+  }
+}
+
+spec fn has_no_zeros(tags: Tags) -> Bool {
+  every slot: Slot { not tags.is_old(slot) or tags.state(slot).count > 0 }
+}
+
+spec fn holds_all(tags: Tags, objects: [Slot]) -> Bool {
+  every object in objects { tags.is_held(object) }
+}
+
+spec fn holds_all_roots(tags: Tags, roots: Roots) -> Bool {
+  every target: Slot {
+    target == nowhere or tags.is_held(target) or roots.references(target) == 0
+  }
+}
+
+// Whether each slot has the same object, with the same count, and it's new if it was.
+pub spec fn has_counts_of(tags: Tags, before: Tags) -> Bool {
+  tags.has_objects_of(before) and every slot: Slot {
+    tags.state(slot).count == before.state(slot).count
+      and tags.is_newborn(slot) == before.is_newborn(slot)
+  }
+}
+
+pub proof fn Period.starts_valid(self, slots: Slots) {
+  require identical(self, Period.new()), slots.is_valid()
+  require every slot: Slot { not slots.tags.is_held(slot) }
+  claim @is_valid(slots) and @logged.is_empty()
+  claim every target: Slot { @from_roots(slots, target) == 0 }
+}
+
+pub proof fn Period.allows_allocating(
+  self,
+  before: Slots,
+  slots: Slots,
+  slot: Slot,
+  field_count: Size,
+) {
+  require @is_valid(before), slots.is_valid(), slots.has_allocated(before, slot, field_count)
+  claim @is_valid(slots)
+  claim every target: Slot { @from_roots(slots, target) == @from_roots(before, target) }
+
+  same_counted_fields(before.tags, before.fields, slots.tags, slots.fields)
+  same_field_total(before.tags, before.fields, slots.fields, @logged)
+}
+
+proof fn same_field_total(tags: Tags, before: Fields, fields: Fields, logged: [Slot]) {
+  require lists_the_logged(logged, tags)
+  require every slot: Slot {
+    not tags.is_held(slot) or fields.of(slot).size == before.of(slot).size
+  }
+
+  claim field_total(fields, logged) == field_total(before, logged)
+
+  prove every object in logged { tags.is_held(object) } by { count_of_positive(logged, object) }
+
+  sum_same(logged, object => fields.of(object).size, object => before.of(object).size)
+}
+
+proof fn logging_keeps_period(
+  earlier: Period,
+  before: Slots,
+  period: Period,
+  slots: Slots,
+  object: Slot,
+) {
+  require earlier.is_valid(before), slots.is_valid(), identical(slots.fields, before.fields)
+  require before.tags.state(object).phase is :counted
+  require slots.tags.is_update_of(before.tags, object, State {
+    ..before.tags.state(object),
+    phase: :logged,
+  })
+
+  require identical(period, Period {
+    ..earlier,
+    logged: period.logged,
+    old_fields: period.old_fields,
+  })
+
+  require period.logged == earlier.logged + [object],
+    period.old_fields == earlier.old_fields + before.fields.of(object)
+  claim period.is_valid(slots)
+  claim every target: Slot {
+    period.from_roots(slots, target) == earlier.from_roots(before, target)
+  }
+
+  one_more_is_counted(slots.tags, slots.fields, before.tags, before.fields, object)
+  sums_step(slots.fields, period.logged, earlier.logged.size)
+}
+
+// The fields of a new or a logged object aren't part of any count.
+proof fn write_keeps_period(
+  earlier: Period,
+  before: Slots,
+  period: Period,
+  slots: Slots,
+  object: Slot,
+  field: Int,
+  target: Slot,
+) {
+  require earlier.is_valid(before), slots.is_valid(), slots.tags.is_but_for_marks(before.tags)
+  require before.tags.state(object).phase is :new | :logged,
+    target == nowhere or before.tags.is_held(target)
+  require 0 <= field < before.fields.of(object).size
+  require slots.fields.of(object) == before.fields.of(object).with_item_at(field, target)
+  require every other: Slot {
+    other == object or slots.fields.of(other) == before.fields.of(other)
+  }
+
+  require period.has_log_of(earlier), period.targets.is_empty(), period.to_scan.is_empty()
+  require period.cycles.has_valid_marks(slots.tags)
+  require if before.tags.is_newborn(object) and before.tags.is_newborn(target) {
+    period.cycles.knows_link(slots.tags, object, target)
+  }
+
+  require every parent: Slot {
+    every child: Slot {
+      if earlier.cycles.knows_link(before.tags, parent, child) {
+        period.cycles.knows_link(slots.tags, parent, child)
+      }
+    }
+  }
+
+  claim period.is_valid(slots)
+  claim every other: Slot {
+    period.from_roots(slots, other) == earlier.from_roots(before, other)
+  }
+
+  same_counted_fields(before.tags, before.fields, slots.tags, slots.fields)
+  same_field_total(before.tags, before.fields, slots.fields, earlier.logged)
+}
+
+// While the increases are applied
+
+// A count, less the fields that it stands for. The objects in `to_scan` aren't part of it yet.
+spec fn balance(tags: Tags, fields: Fields, to_scan: [Slot], target: Slot) -> Int {
+  tags.state(target).count
+    + references_from(fields, to_scan, target)
+    - counted_references(tags, fields, target)
+}
+
+spec fn Period.surplus(self, tags: Tags, fields: Fields, target: Slot) -> Int {
+  balance(tags, fields, @to_scan, target) - @old_fields.count_of(target)
+}
+
+spec fn Period.is_ready(self, tags: Tags) -> Bool {
+  @targets.is_empty() and holds_all(tags, @to_scan)
+}
+
+spec fn Period.has_log_of(self, before: Period) -> Bool {
+  @logged == before.logged and @old_fields == before.old_fields
+}
+
+spec fn Period.has_increased(self, earlier: Period, tags: Tags, before: Tags) -> Bool {
+  @is_ready(tags)
+    and has_grown(tags, before)
+    and identical(@cycles, earlier.cycles)
+    and @stats.objects_logged == earlier.stats.objects_logged
+}
+
+// Whether no count has fallen, and a new object has only become old by getting one.
+spec fn has_grown(tags: Tags, before: Tags) -> Bool {
+  tags.size() == before.size() and every slot: Slot {
+    (now, was) = (tags.state(slot), before.state(slot))
+    now == was
+      or (now.generation == was.generation
+        and before.is_held(slot)
+        and (now.phase is :counted or (now.phase is :logged and was.phase is :logged))
+        and now.count >= if was.phase is :new { 1 } else { was.count })
+  }
+}
+
+spec fn has_no_logged(tags: Tags) -> Bool {
+  every slot: Slot { tags.state(slot).phase is not :logged }
+}
+
+spec fn has_unlogged(tags: Tags, before: Tags, fields: Fields, objects: [Slot]) -> Bool {
+  tags.size() == before.size()
+    and (every slot: Slot {
+      tags.state(slot)
+        == if objects.count_of(slot) > 0 {
+          State { ..before.state(slot), phase: :counted }
+        } else {
+          before.state(slot)
+        }
+    })
+    and every target: Slot {
+      counted_references(tags, fields, target)
+        == counted_references(before, fields, target) + references_from(fields, objects, target)
+    }
+}
+
+spec fn has_admitted(tags: Tags, before: Tags, objects: [Slot]) -> Bool {
+  tags.size() == before.size() and every slot: Slot {
+    tags.state(slot)
+      == if objects.has(slot) and before.is_newborn(slot) {
+        before.state(slot).admitted()
+      } else {
+        before.state(slot)
+      }
+  }
+}
+
+// Whether the counts have all that was gained, and still have all that was lost.
+spec fn Period.is_increased(self, tags: Tags, fields: Fields, roots: Roots) -> Bool {
+  has_no_logged(tags)
+    and @targets.is_empty()
+    and @to_scan.is_empty()
+    and @old_fields.count_of(nowhere) == 0
+    and every target: Slot {
+      target == nowhere or @surplus(tags, fields, target) == roots.references(target)
+    }
+}
+
+spec fn counts_all_references(tags: Tags, fields: Fields, roots: Roots) -> Bool {
+  counts_all_links(tags, fields) and every target: Slot {
+    target == nowhere or tags.state(target).count >= roots.references(target)
+  }
+}
+
+proof fn all_references_are_counted(tags: Tags, fields: Fields, roots: Roots) {
+  require has_no_logged(tags)
+  require every target: Slot {
+    target == nowhere
+      or tags.state(target).count
+        >= counted_references(tags, fields, target) + roots.references(target)
+  }
+
+  claim counts_all_references(tags, fields, roots)
+
+  prove every holder: Slot {
+    every target in counted_fields(tags, fields, holder) {
+      counted_references(tags, fields, target) > 0
+    }
+  } by {
+    counted_field_is_a_reference(tags, fields, holder, target)
+  }
+}
+
+proof fn growing_keeps_cycles(cycles: CycleFinder, before: Tags, tags: Tags, fields: Fields) {
+  require cycles.is_valid(before, fields), has_grown(tags, before)
+  claim cycles.is_valid(tags, fields)
+}
+
+proof fn cycles_are_kept(searched: Tags, tags: Tags, fields: Fields, on_cycles: [Slot]) {
+  require meets_every_cycle(searched, fields, on_cycles)
+  require every slot: Slot {
+    if tags.is_newborn(slot) { searched.is_newborn(slot) and not on_cycles.has(slot) }
+  }
+
+  claim meets_every_cycle(tags, fields, [])
+
+  prove every group: List<Slot> { not is_missed(tags, fields, [], group) } by {
+    prove is_missed(searched, fields, on_cycles, group)
+  }
+}
+
+// While objects are freed
+
+spec fn are_all_counted(tags: Tags) -> Bool {
+  every slot: Slot { tags.state(slot).phase is :free | :counted }
+}
+
+spec fn is_at_zero(tags: Tags, slot: Slot) -> Bool {
+  tags.state(slot).phase is :counted and tags.state(slot).count == 0
+}
+
+// Whether the counts are exact, and the dead are just the objects at zero.
+spec fn is_decreasing(slots: Slots, roots: Roots, dead: [Slot]) -> Bool {
+  slots.is_valid()
+    and slots.is_swept()
+    and are_all_counted(slots.tags)
+    and (every slot: Slot { dead.count_of(slot) == Int(is_at_zero(slots.tags, slot)) })
+    and every target: Slot {
+      target == nowhere
+        or slots.tags.state(target).count
+          == counted_references(slots.tags, slots.fields, target) + roots.references(target)
+    }
+}
+
+spec fn has_released(slots: Slots, before: Slots, objects: [Slot]) -> Bool {
+  slots.is_valid()
+    and slots.is_swept()
+    and (every slot: Slot {
+      if objects.count_of(slot) > 0 {
+        slots.has_freed(before, slot)
+      } else {
+        slots.is_as_in(before, slot)
+      }
+    })
+    and every target: Slot {
+      counted_references(slots.tags, slots.fields, target)
+        == counted_references(before.tags, before.fields, target)
+          - references_from(before.fields, objects, target)
+    }
+}
+
+spec fn has_decreased(
+  tags: Tags,
+  before: Tags,
+  targets: [Slot],
+  dead: [Slot],
+  dead_before: [Slot],
+) -> Bool {
+  tags.size() == before.size() and every slot: Slot {
+    was = before.state(slot)
+    tags.state(slot) == State { ..was, count: was.count - targets.count_of(slot) }
+      and dead.count_of(slot)
+        == dead_before.count_of(slot) + Int(was.count > 0 and tags.state(slot).count == 0)
+  }
+}
+
+// What settling does
+
+// Whether each count is exact, no object is at zero, and none is new or logged.
+pub spec fn is_settled(slots: Slots, roots: Roots) -> Bool {
+  are_all_counted(slots.tags) and has_no_zeros(slots.tags) and every target: Slot {
+    target == nowhere
+      or slots.tags.state(target).count
+        == references_in(slots.tags, slots.fields, target) + roots.references(target)
+  }
+}
+
+// Whether each object either has the fields that it had, or has been freed.
+pub spec fn only_frees(slots: Slots, before: Slots) -> Bool {
+  every slot: Slot {
+    (now, was) = (slots.tags.state(slot), before.tags.state(slot))
+    if slots.tags.is_held(slot) {
+      before.tags.is_held(slot)
+        and now.generation == was.generation
+        and slots.fields.of(slot) == before.fields.of(slot)
+    } else {
+      now.generation == was.generation + Int(before.tags.is_held(slot))
+    }
+  }
+}
+
+// Whether each of these objects is in a root, or in a field of one of them. Counting every write
+// never brings any of them to zero.
+pub spec fn is_held_up(slots: Slots, roots: Roots, group: [Slot]) -> Bool {
+  every object in group {
+    slots.tags.is_held(object)
+      and (roots.references(object) > 0
+        or any holder in group { slots.fields.of(holder).has(object) })
+  }
+}
+
+pub spec fn keeps_what_is_held_up(slots: Slots, before: Slots, roots: Roots) -> Bool {
+  every group: List<Slot> {
+    not is_held_up(before, roots, group) or is_held_up(slots, roots, group)
+  }
+}
+
+proof fn nothing_held_up_is_freed(before: Slots, slots: Slots, roots: Roots) {
+  require counts_all_references(before.tags, before.fields, roots),
+    meets_every_cycle(before.tags, before.fields, [])
+  require every slot: Slot {
+    if before.tags.state(slot).count > 0 {
+      slots.tags.is_held(slot) and slots.fields.of(slot) == before.fields.of(slot)
+    }
+  }
+
+  claim keeps_what_is_held_up(slots, before, roots)
+
+  prove every group: List<Slot> {
+    not is_held_up(before, roots, group) or is_held_up(slots, roots, group)
+  } by {
+    // The group's new objects could only be held by each other.
+    newborn = group.filter(object => before.tags.is_newborn(object))
+    prove every object in newborn {
+      any holder in newborn { before.fields.of(holder).has(object) }
+    } by {
+      if group.first_where(holder => before.fields.of(holder).has(object)) is some(parent) {
+        prove newborn.has(parent)
+      }
+    }
+
+    prove not is_missed(before.tags, before.fields, [], newborn)
+    prove every object in group { before.tags.is_old(object) }
+    prove every object in group { before.tags.state(object).count > 0 }
+  }
+}
+
+proof fn settling_starts_a_period(period: Period, slots: Slots, roots: Roots) {
+  require is_decreasing(slots, roots, []), roots.are_counted(), period.cycles.is_idle()
+  require period.logged.is_empty(),
+    period.old_fields.is_empty(),
+    period.targets.is_empty(),
+    period.to_scan.is_empty()
+  claim period.is_valid(slots) and period.agrees_with(slots, roots) and is_settled(slots, roots)
+
+  all_references_are_counted(slots.tags, slots.fields, roots)
+  prove every target: Slot {
+    references_in(slots.tags, slots.fields, target)
+      == counted_references(slots.tags, slots.fields, target)
+  } by {
+    sum_same(
+      all_slots(),
+      slot => if slots.tags.is_held(slot) { slots.fields.of(slot).count_of(target) } else { 0 },
+      slot => counted_fields(slots.tags, slots.fields, slot).count_of(target),
+    )
+  }
+}
