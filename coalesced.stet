@@ -7,11 +7,13 @@
 
 pub module
 
-import ./period { Period }
+import ./period {
+  Period, is_held_up, keeps_what_is_held_up, only_frees, references_in, write_moves_a_reference,
+}
 import ./roots { Roots }
 import ./slots { Slots }
 import ./stats
-import ./tags { Slot, nowhere, page_of }
+import ./tags { Slot, is_stamp, nowhere, page_of }
 import ./values { Values }
 
 pub type Task = roots.Task
@@ -22,6 +24,8 @@ pub type TaskStats = stats.TaskStats
 // the object is freed, its Ref is refused, even after its memory has been reused. Nothing ties a
 // Ref to one heap, so use it only with the heap that it came from.
 pub type Ref { slot: Slot, stamp: u32 }
+  // So not even another heap's Ref can name a slot that's free.
+  claim is_stamp(@stamp)
 
 Ref is Equal
 
@@ -48,20 +52,35 @@ pub type CountedHeap<T: Owned> {
   period: Period,
   pub readonly totals: Stats = Stats {},  // The sum of all the periods that have been settled.
 }
-  // A task that has ended never runs again.
+  // An object is logged at most once in a period.
+  claim every slot: Slot { @period.log().count_of(slot) <= 1 }
+
+  // The counts and the log account for every reference, and none refers to a freed object.
+  claim @period.is_valid(@slots) and @period.agrees_with(@slots, @roots)
+
+  // A task that has ended never runs again, and an object that has been freed never comes back.
   claim every pub method except [value] {
-    every task: Task {
+    (every task: Task {
       if (old self).has_ended(task) { @has_ended(task) }
+    })
+      and every object: Ref {
+        if (old self).has_freed(object) { @has_freed(object) }
+      }
+  }
+
+  // Only settling frees an object, changes its count or takes it out of the log.
+  claim every pub method except [value, settle] {
+    (old self).log().is_prefix_of(@log()) and every object: Ref {
+      if (old self).has(object) { @count(object) == (old self).count(object) }
     }
   }
 
 pub fn CountedHeap.new() -> CountedHeap<T> {
-  CountedHeap {
-    slots: Slots.new(),
-    values: Values<T>.new(),
-    roots: Roots.new(),
-    period: Period.new(),
-  }
+  claim result.log().is_empty() and every object: Ref { not result.has(object) }
+
+  (slots, period) = (Slots.new(), Period.new())
+  proof period.starts_valid(slots)
+  CountedHeap { slots, values: Values<T>.new(), roots: Roots.new(), period }
 }
 
 // Tasks
@@ -73,8 +92,13 @@ pub fn CountedHeap.start_task(edit self, root_count: Size) -> Task {
   claim @is_running(result)
     and not (old self).is_running(result)
     and not (old self).has_ended(result)
-  claim @roots.of(result).size == root_count and every root in @roots.of(result) { root == nowhere }
+  claim @roots.held_by(result).size == root_count
+    and every root in @roots.held_by(result) { root == nowhere }
   claim every other: Task { other == result or @roots.is_as_in(old @roots, other) }
+  claim identical(self, CountedHeap { ..old self, roots: @roots })
+  claim every object: Ref {
+    if @has(object) { @eager_count(object) == (old self).eager_count(object) }
+  }
 
   @roots.start(root_count)
 }
@@ -89,19 +113,39 @@ pub fn CountedHeap.end_task(edit self, task: Task) fails Refusal {
   }
 
   claim every other: Task { other == task or @roots.is_as_in(old @roots, other) }
+  claim identical(self, CountedHeap { ..old self, roots: @roots })
+  claim every object: Ref {
+    if succeeds {
+      @eager_count(object)
+        == (old self).eager_count(object) - (old @roots).held_by(task).count_of(object.slot)
+    }
+  }
 
   @check_task(task)
   @roots.end(task)
 }
 
 pub inline fn CountedHeap.root(self, task: Task, index: Int) -> Ref? fails Refusal {
+  claim succeeds == @has_root(task, index)
+  claim if succeeds { result == @in_root(task, index) }
+
   @check_root(task, index)
   @ref_to(@roots.of(task)[index])
 }
 
 pub inline fn CountedHeap.set_root(edit self, task: Task, index: Int, target: Ref?) fails Refusal {
   claim succeeds == ((old self).has_root(task, index) and (old self).can_store(target))
-  claim if fails { identical(self, old self) }
+  claim if succeeds { @in_root(task, index) == target } else { identical(self, old self) }
+  claim every other: Task {
+    @is_running(other) == (old self).is_running(other) and every at: Int {
+      (other == task and at == index) or @in_root(other, at) == (old self).in_root(other, at)
+    }
+  }
+
+  claim identical(@slots, old @slots) and @log() == (old self).log()
+  claim if succeeds {
+    @has_counted_write(old self, (old self).in_root(task, index), target)
+  }
 
   @check_root(task, index)
   slot = @slot_of(target)
@@ -110,6 +154,8 @@ pub inline fn CountedHeap.set_root(edit self, task: Task, index: Int, target: Re
 }
 
 pub fn CountedHeap.task_stats(self, task: Task) -> TaskStats fails Refusal {
+  claim succeeds == @is_running(task)
+
   @check_task(task)
   @roots.stats(task)
 }
@@ -120,22 +166,59 @@ pub fn CountedHeap.task_stats(self, task: Task) -> TaskStats fails Refusal {
 // or a field holds it by then.
 pub inline fn CountedHeap.allocate(edit self, take value: T, field_count: Size) -> Ref
     fails Refusal {
-  claim if fails { identical(self, old self) }
+  // It's never an object that this heap has made before.
+  claim if succeeds {
+    @has(result) and not (old self).has(result) and not (old self).has_freed(result)
+  }
 
-  slot = @slots.allocate_in_open_page(field_count) else @allocate_slowly(field_count)
+  claim if succeeds {
+    @field_count(result) == field_count and @eager_count(result) == 0
+  } else {
+    identical(self, old self)
+  }
+
+  claim if succeeds {
+    every field: Int { @in_field(result, field) is none }
+  }
+
+  claim every other: Ref {
+    if (old self).has(other) {
+      @has_fields_of(old self, other) and @eager_count(other) == (old self).eager_count(other)
+    }
+  }
+
+  claim identical(@roots, old @roots) and @log() == (old self).log()
+
+  slot = @slots.allocate_in_open_page(field_count)
+    else allocate_slowly(edit @slots, edit @values, field_count)
+  proof @period.allows_allocating(old @slots, @slots, slot, field_count)
   @values.add(slot, value)
   Ref { slot, stamp: @slots.tags.stamp(slot) }
 }
 
-fn CountedHeap.allocate_slowly(edit self, field_count: Size) -> Slot fails Refusal {
-  slot = @slots.allocate(field_count) else fail :full
-  @values.cover(page_of(slot))
-  @values.prefetch_for_adding(@slots.upcoming_pages(field_count))
+fn allocate_slowly<T: Owned>(edit slots: Slots, edit values: Values<T>, field_count: Size) -> Slot
+    fails Refusal {
+  proved require slots.is_valid()
+  claim if succeeds {
+    slots.is_valid() and slots.has_allocated(old slots, result, field_count)
+  }
+
+  claim if fails {
+    identical(slots, old slots) and identical(values, old values)
+  }
+
+  slot = slots.allocate(field_count) else fail :full
+  values.cover(page_of(slot))
+  values.prefetch_for_adding(slots.upcoming_pages(field_count))
   slot
 }
 
 // Whether the object is still there.
-pub fn CountedHeap.has(self, object: Ref) -> Bool { @slots.tags.holds(object.slot, object.stamp) }
+pub fn CountedHeap.has(self, object: Ref) -> Bool {
+  claim if @has_freed(object) { not result }
+
+  @slots.tags.holds(object.slot, object.stamp)
+}
 
 // Returns the value itself, so "if edit heap.value(object) is some(value)" can change it in place.
 // It's none if the object has been freed. A Ref that's kept inside a value isn't counted.
@@ -157,6 +240,9 @@ pub inline fn CountedHeap.field_count(self, object: Ref) -> Size? {
 }
 
 pub inline fn CountedHeap.read(self, object: Ref, field: Int) -> Ref? fails Refusal {
+  claim succeeds == @has_field(object, field)
+  claim if succeeds { result == @in_field(object, field) }
+
   @ref_to(@slots.fields.words[@word_of(object, field)])
 }
 
@@ -167,12 +253,31 @@ pub inline fn CountedHeap.write(edit self, task: Task, object: Ref, field: Int, 
     == ((old self).is_running(task)
       and (old self).has_field(object, field)
       and (old self).can_store(target))
-  claim if fails { identical(self, old self) }
+  claim if succeeds { @in_field(object, field) == target } else { identical(self, old self) }
+  claim every other: Ref {
+    @has(other) == (old self).has(other) and every at: Int {
+      (other == object and at == field) or @in_field(other, at) == (old self).in_field(other, at)
+    }
+  }
+
+  claim @roots.has_roots_of(old @roots)
+  claim if succeeds {
+    @has_counted_write(old self, (old self).in_field(object, field), target)
+  }
+
+  // It logs just the first change to an object that's older than this period.
+  claim if succeeds {
+    is_first_change = (old self).in_field(object, field) != target
+      and (old self).count(object) != 0
+      and not (old self).log().has(object.slot)
+    @log() == (old self).log() + if is_first_change { [object.slot] } else { [] }
+  }
 
   @check_task(task)
   word = @word_of(object, field)
   slot = @slot_of(target)
   @period.write(edit @slots, edit @roots.stats(task), object.slot, word, slot)
+  proof write_moves_a_reference(old @slots, @slots, object.slot, field, slot)
 }
 
 // Counts
@@ -180,8 +285,41 @@ pub inline fn CountedHeap.write(edit self, task: Task, object: Ref, field: Int, 
 // Ends the period, and returns its statistics. Afterward, each object's count is the number of
 // roots and fields that refer to it, and the objects with none are gone.
 pub fn CountedHeap.settle(edit self) -> Stats {
+  // The counts are those that counting every write would give, and nothing is left at zero.
+  claim every object: Ref {
+    if @has(object) {
+      @count(object) == @eager_count(object) and @eager_count(object) > 0
+    }
+  }
+
+  // It frees nothing that counting every write would keep, not even a cycle.
+  claim every group: List<Ref> {
+    if (old self).are_held_up(group) {
+      every object in group { @has(object) }
+    }
+  }
+
+  // Every root and every survivor's fields refer to what they did, and that's still there.
+  claim @roots.has_roots_of(old @roots)
+  claim every task: Task {
+    every index: Int { @in_root(task, index) == (old self).in_root(task, index) }
+  }
+
+  claim every object: Ref {
+    if @has(object) { @has_fields_of(old self, object) }
+  }
+
+  claim every object: Ref {
+    if (old self).has(object) { @has(object) or @has_freed(object) }
+  }
+
+  // The next period starts with an empty log.
+  claim result.objects_logged == (old self).log().size and @log().is_empty()
+
   settled = @period.settle(edit @slots, edit @roots, edit @values)
   @totals = @totals.plus(settled)
+  proof @keeps_groups(old self)
+  proof @keeps_roots(old self)
   settled
 }
 
@@ -215,6 +353,8 @@ fn CountedHeap.slot_of(self, target: Ref?) -> Slot fails Refusal {
 }
 
 fn CountedHeap.ref_to(self, slot: Slot) -> Ref? {
+  proved require slot == nowhere or @slots.tags.is_held(slot)
+
   if slot == nowhere { none } else { Ref { slot, stamp: @slots.tags.stamp(slot) } }
 }
 
@@ -224,14 +364,115 @@ pub spec fn CountedHeap.is_running(self, task: Task) -> Bool { @roots.is_running
 
 pub spec fn CountedHeap.has_ended(self, task: Task) -> Bool { @roots.has_ended(task) }
 
-spec fn CountedHeap.has_root(self, task: Task, index: Int) -> Bool {
-  @is_running(task) and 0 <= index < @roots.of(task).size
+// Whether the object's slot has moved on to a later generation.
+pub spec fn CountedHeap.has_freed(self, object: Ref) -> Bool {
+  @slots.tags.has_outlived(object.slot, object.stamp)
 }
 
-spec fn CountedHeap.has_field(self, object: Ref, field: Int) -> Bool {
+pub spec fn CountedHeap.has_root(self, task: Task, index: Int) -> Bool {
+  @is_running(task) and 0 <= index < @roots.held_by(task).size
+}
+
+pub spec fn CountedHeap.has_field(self, object: Ref, field: Int) -> Bool {
   @has(object) and 0 <= field < @slots.fields.of(object.slot).size
 }
 
-spec fn CountedHeap.can_store(self, target: Ref?) -> Bool {
+pub spec fn CountedHeap.can_store(self, target: Ref?) -> Bool {
   if target is some(object) { @has(object) } else { true }
+}
+
+// What `root` returns, or none if it's refused. It's never an object that has been freed.
+pub spec fn CountedHeap.in_root(self, task: Task, index: Int) -> Ref? {
+  claim @can_store(result)
+
+  if @has_root(task, index) { @ref_at(@roots.held_by(task)[index]) } else { none }
+}
+
+// The same, for `read`.
+pub spec fn CountedHeap.in_field(self, object: Ref, field: Int) -> Ref? {
+  claim @can_store(result)
+
+  if @has_field(object, field) { @ref_at(@slots.fields.of(object.slot)[field]) } else { none }
+}
+
+spec fn CountedHeap.ref_at(self, slot: Slot) -> Ref? {
+  if not @slots.tags.is_held(slot) { return none }
+  Ref { slot, stamp: u32(@slots.tags.state(slot).stamp()) }
+}
+
+// Whether the object is in both heaps, with the same fields.
+pub spec fn CountedHeap.has_fields_of(self, before: CountedHeap<T>, object: Ref) -> Bool {
+  @has(object)
+    and before.has(object)
+    and @slots.fields.of(object.slot).size == before.slots.fields.of(object.slot).size
+    and every field: Int { @in_field(object, field) == before.in_field(object, field) }
+}
+
+// The slots of the objects that have been logged in this period.
+pub spec fn CountedHeap.log(self) -> [Slot] { @period.log() }
+
+// The count that counting every write would give an object: how many roots and fields refer to it.
+pub spec fn CountedHeap.eager_count(self, object: Ref) -> Int {
+  @roots.references(object.slot) + references_in(@slots.tags, @slots.fields, object.slot)
+}
+
+// Whether those counts have lost one reference and gained another.
+spec fn CountedHeap.has_counted_write(
+  self,
+  before: CountedHeap<T>,
+  lost: Ref?,
+  gained: Ref?,
+) -> Bool {
+  every object: Ref {
+    not @has(object)
+      or @eager_count(object)
+        == before.eager_count(object) - Int(lost == object) + Int(gained == object)
+  }
+}
+
+// Whether each of these objects is in a root, or in a field of one of them. Counting every write
+// never brings any of them to zero.
+pub spec fn CountedHeap.are_held_up(self, group: [Ref]) -> Bool {
+  every object in group {
+    @has(object)
+      and (@roots.references(object.slot) > 0
+        or any holder in group { @slots.fields.of(holder.slot).has(object.slot) })
+  }
+}
+
+proof fn CountedHeap.keeps_groups(self, before: CountedHeap<T>) {
+  require keeps_what_is_held_up(@slots, before.slots, @roots), only_frees(@slots, before.slots)
+  require @roots.has_roots_of(before.roots)
+  claim every group: List<Ref> {
+    if before.are_held_up(group) {
+      every object in group { @has(object) }
+    }
+  }
+
+  prove every group: List<Ref> {
+    not before.are_held_up(group) or every object in group { @has(object) }
+  } by {
+    members = group.map(object => object.slot)
+    prove is_held_up(before.slots, @roots, members)
+    prove is_held_up(@slots, @roots, members)
+  }
+}
+
+proof fn CountedHeap.keeps_roots(self, before: CountedHeap<T>) {
+  require only_frees(@slots, before.slots), @roots.has_roots_of(before.roots)
+  claim every task: Task {
+    every index: Int { @in_root(task, index) == before.in_root(task, index) }
+  }
+
+  prove every task: Task {
+    every index: Int { @in_root(task, index) == before.in_root(task, index) }
+  } by {
+    prove @has_root(task, index) == before.has_root(task, index)
+    if @has_root(task, index) {
+      slot = @roots.held_by(task)[index]
+      prove slot == before.roots.held_by(task)[index]
+      prove slot == nowhere or @slots.tags.is_held(slot)
+      prove @ref_at(slot) == before.ref_at(slot)
+    }
+  }
 }

@@ -48,7 +48,7 @@ pub fn Roots.new() -> Roots {
 pub fn Roots.start(edit self, root_count: Size) -> Task {
   claim @is_running(result)
   claim not (old self).is_running(result) and not (old self).has_ended(result)
-  claim @of(result).size == root_count and every root in @of(result) { root == nowhere }
+  claim @held_by(result).size == root_count and every root in @held_by(result) { root == nowhere }
   claim every other: Task { other == result or @is_as_in(old self, other) }
   claim every target: Slot {
     @counted(target) == (old self).counted(target)
@@ -167,17 +167,24 @@ inline fn add_differences(
 
 // The methods below are for a task that's running.
 
-pub fn Roots.of(self, task: Task) -> [Slot] { @entries[task.index].roots }
+pub fn Roots.of(self, task: Task) -> [Slot] {
+  claim result == @held_by(task)
+
+  @entries[task.index].roots
+}
 
 pub fn Roots.stats(self, task: Task) -> edit TaskStats { @entries[task.index].stats }
 
 pub fn Roots.set(edit self, task: Task, index: Size, target: Slot) {
   proved require @is_running(task)
-  claim @is_running(task) and @of(task) == (old self).of(task).with_item_at(index, target)
+  claim @is_running(task) and @held_by(task) == (old self).held_by(task).with_item_at(index, target)
   claim every other: Task { other == task or @is_as_in(old self, other) }
   claim every other: Slot { @counted(other) == (old self).counted(other) }
   claim every other: Slot {
-    other == target or @references(other) <= (old self).references(other)
+    @references(other)
+      == (old self).references(other)
+        - Int(other == (old self).held_by(task)[index])
+        + Int(other == target)
   }
 
   @mark_changed(task)
@@ -189,7 +196,9 @@ pub fn Roots.end(edit self, task: Task) {
   claim @has_ended(task)
   claim every other: Task { other == task or @is_as_in(old self, other) }
   claim every target: Slot { @counted(target) == (old self).counted(target) }
-  claim every target: Slot { @references(target) <= (old self).references(target) }
+  claim every target: Slot {
+    @references(target) == (old self).references(target) - (old self).held_by(task).count_of(target)
+  }
 
   @mark_changed(task)
   edit entry = @entries[task.index]
@@ -211,10 +220,17 @@ pub spec fn Roots.has_ended(self, task: Task) -> Bool {
   task.index < @entries.size and task.generation < @entries[task.index].generation
 }
 
+// What `of` returns. Claims use this, since it can't panic.
+pub spec fn Roots.held_by(self, task: Task) -> [Slot] {
+  claim every root in result { @references(root) > 0 }
+
+  if task.index < @entries.size { @entries[task.index].roots } else { [] }
+}
+
 // Whether the task is running in both or in neither, and has the same roots.
 pub spec fn Roots.is_as_in(self, before: Roots, task: Task) -> Bool {
   @is_running(task) == before.is_running(task)
-    and (not @is_running(task) or @entries[task.index].roots == before.entries[task.index].roots)
+    and (not @is_running(task) or @held_by(task) == before.held_by(task))
 }
 
 pub spec fn Roots.has_roots_of(self, before: Roots) -> Bool {

@@ -88,7 +88,15 @@ pub proof fn Period.allows_allocating(
   field_count: Size,
 ) {
   require @is_valid(before), slots.is_valid(), slots.has_allocated(before, slot, field_count)
-  claim @is_valid(slots)
+  claim @is_valid(slots) and references_in(slots.tags, slots.fields, slot) == 0
+  claim every target: Slot {
+    target == nowhere
+      or references_in(slots.tags, slots.fields, target)
+        == references_in(before.tags, before.fields, target)
+  } by {
+    one_object_differs(before.tags, before.fields, slots.tags, slots.fields, slot)
+  }
+
   claim every target: Slot { @from_roots(slots, target) == @from_roots(before, target) }
 
   same_counted_fields(before.tags, before.fields, slots.tags, slots.fields)
@@ -179,6 +187,30 @@ proof fn write_keeps_period(
 
   same_counted_fields(before.tags, before.fields, slots.tags, slots.fields)
   same_field_total(before.tags, before.fields, slots.fields, earlier.logged)
+}
+
+pub proof fn write_moves_a_reference(
+  before: Slots,
+  slots: Slots,
+  object: Slot,
+  field: Int,
+  target: Slot,
+) {
+  require slots.tags.has_objects_of(before.tags), before.tags.is_held(object)
+  require 0 <= field < before.fields.of(object).size
+  require slots.fields.of(object) == before.fields.of(object).with_item_at(field, target)
+  require every other: Slot {
+    other == object or slots.fields.of(other) == before.fields.of(other)
+  }
+
+  claim every other: Slot {
+    references_in(slots.tags, slots.fields, other)
+      == references_in(before.tags, before.fields, other)
+        - Int(other == before.fields.of(object)[field])
+        + Int(other == target)
+  }
+
+  one_object_differs(before.tags, before.fields, slots.tags, slots.fields, object)
 }
 
 // While the increases are applied
@@ -447,7 +479,7 @@ proof fn settling_starts_a_period(period: Period, slots: Slots, roots: Roots) {
   } by {
     sum_same(
       all_slots(),
-      slot => if slots.tags.is_held(slot) { slots.fields.of(slot).count_of(target) } else { 0 },
+      slot => held_fields(slots.tags, slots.fields, slot).count_of(target),
       slot => counted_fields(slots.tags, slots.fields, slot).count_of(target),
     )
   }

@@ -6,7 +6,11 @@ part of period
 pub spec fn references_in(tags: Tags, fields: Fields, target: Slot) -> Int {
   opaque
 
-  all_slots().sum(slot => if tags.is_held(slot) { fields.of(slot).count_of(target) } else { 0 })
+  all_slots().sum(slot => held_fields(tags, fields, slot).count_of(target))
+}
+
+spec fn held_fields(tags: Tags, fields: Fields, slot: Slot) -> [Slot] {
+  if tags.is_held(slot) { fields.of(slot) } else { [] }
 }
 
 // The same, for just the objects that are neither new nor logged.
@@ -95,6 +99,32 @@ proof fn one_more_is_counted(
       object,
       slot => counted_fields(tags, fields, slot).count_of(target),
       slot => counted_fields(tags_before, fields_before, slot).count_of(target),
+    )
+  }
+}
+
+proof fn one_object_differs(
+  tags_before: Tags,
+  fields_before: Fields,
+  tags: Tags,
+  fields: Fields,
+  object: Slot,
+) {
+  require every slot: Slot {
+    slot == object
+      or held_fields(tags, fields, slot) == held_fields(tags_before, fields_before, slot)
+  }
+
+  claim every target: Slot {
+    references_in(tags, fields, target) - held_fields(tags, fields, object).count_of(target)
+      == references_in(tags_before, fields_before, target)
+        - held_fields(tags_before, fields_before, object).count_of(target)
+  } by {
+    sum_differs_at(
+      all_slots(),
+      object,
+      slot => held_fields(tags, fields, slot).count_of(target),
+      slot => held_fields(tags_before, fields_before, slot).count_of(target),
     )
   }
 }

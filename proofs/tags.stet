@@ -74,6 +74,11 @@ pub spec fn State.stamp(self) -> Int {
 // Whether some object could have this stamp. No free slot's matches it.
 pub spec fn is_stamp(stamp: u32) -> Bool { stamp >= in_use and stamp % generation_step == 0 }
 
+// Whether the slot has moved on from this stamp's generation.
+pub spec fn Tags.has_outlived(self, slot: Slot, stamp: u32) -> Bool {
+  stamp < 0x8000_0000 + @state(slot).generation * 0x100
+}
+
 pub spec fn Tags.is_held(self, slot: Slot) -> Bool { @state(slot).phase is not :free }
 
 pub spec fn Tags.is_newborn(self, slot: Slot) -> Bool { @state(slot).phase is :new }
