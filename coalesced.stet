@@ -411,6 +411,8 @@ pub spec fn CountedHeap.has_fields_of(self, before: CountedHeap<T>, object: Ref)
 // The slots of the objects that have been logged in this period.
 pub spec fn CountedHeap.log(self) -> [Slot] { @period.log() }
 
+pub spec fn CountedHeap.is_only_one_logged(self, object: Ref) -> Bool { @log() == [object.slot] }
+
 // The count that counting every write would give an object: how many roots and fields refer to it.
 pub spec fn CountedHeap.eager_count(self, object: Ref) -> Int {
   @roots.references(object.slot) + references_in(@slots.tags, @slots.fields, object.slot)

@@ -2,7 +2,7 @@
 //
 // A Call may have any Task or Ref at all, such as a stale one or another heap's.
 
-import ./coalesced { CountedHeap, Ref, Refusal, Task }
+import ./coalesced { CountedHeap, Ref, Refusal, Stats, Task }
 
 pub type Call =
   | start_task(Size)
@@ -33,4 +33,69 @@ pub fn end_then_call(edit heap: CountedHeap<Int>, task: Task, calls: [Call]) fai
 
     make(edit heap, call) catch _ {}
   }
+}
+
+pub fn settle_then_call(edit heap: CountedHeap<Int>, object: Ref, calls: [Call]) -> Bool {
+  // Once an object has been freed, it's refused for good, whichever objects take its place.
+  claim result
+
+  if not heap.has(object) { return true }
+  _ = heap.settle()
+  if heap.has(object) { return true }
+  for call in calls {
+    invariant heap.has_freed(object)
+
+    make(edit heap, call) catch _ {}
+  }
+
+  not heap.has(object)
+}
+
+pub data Write { task: Task, field: Int, target: Ref? }
+
+pub fn write_for_a_period(edit heap: CountedHeap<Int>, object: Ref, writes: [Write]) -> Stats {
+  // However many tasks write to an object, its period logs it at most once.
+  claim result.objects_logged <= 1
+
+  _ = heap.settle()
+  for write in writes {
+    invariant heap.log().is_empty() or heap.is_only_one_logged(object)
+
+    heap.write(write.task, object, write.field, write.target) catch _ {}
+  }
+
+  heap.settle()
+}
+
+pub data Place { object: Ref, field: Int }
+
+pub fn move_then_settle(edit heap: CountedHeap<Int>, task: Task, from: Place, to: Place) -> Bool
+    fails Refusal {
+  // A reference that's moved keeps its target alive, for as long as its new holder lives.
+  claim if succeeds { result }
+
+  target = heap.read(from.object, from.field) else return true
+  heap.write(task, from.object, from.field, none)
+  heap.write(task, to.object, to.field, target)
+  _ = heap.settle()
+  not heap.has(to.object) or (heap.has(target) and heap.read(to.object, to.field) == target)
+}
+
+pub fn settle_under_a_task(edit heap: CountedHeap<Int>, task: Task, root: Int, path: [Int]) {
+  // Nothing that a task can reach is freed, and it's reached by the same path afterward.
+  claim reached(heap, task, root, path) == reached(old heap, task, root, path)
+  claim if reached(old heap, task, root, path) is some(object) { heap.has(object) }
+
+  _ = heap.settle()
+  prove every length in 0..path.size + 1 {
+    reached(heap, task, root, path[..length]) == reached(old heap, task, root, path[..length])
+  }
+}
+
+// The object that's found by starting at a root, and reading each of these fields in turn.
+spec fn reached(heap: CountedHeap<Int>, task: Task, root: Int, path: [Int]) -> Ref? {
+  claim heap.can_store(result)
+
+  field = path.last() else return heap.in_root(task, root)
+  heap.in_field(try reached(heap, task, root, path[..path.size - 1]), field)
 }
