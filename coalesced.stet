@@ -187,6 +187,10 @@ pub inline fn CountedHeap.allocate(edit self, take value: T, field_count: Size) 
     }
   }
 
+  claim if succeeds {
+    every other: Ref { other == result or @has(other) == (old self).has(other) }
+  }
+
   claim identical(@roots, old @roots) and @log() == (old self).log()
 
   slot = @slots.allocate_in_open_page(field_count)
@@ -326,6 +330,8 @@ pub fn CountedHeap.settle(edit self) -> Stats {
 // The object's count at the last settling, which is 0 if it's newer than that. It's none if the
 // object has been freed.
 pub fn CountedHeap.count(self, object: Ref) -> Int? {
+  claim (result is not none) == @has(object)
+
   if @has(object) { @slots.tags.count(object.slot) } else { none }
 }
 

@@ -48,7 +48,7 @@ pub fn settle_then_call(edit heap: CountedHeap<Int>, object: Ref, calls: [Call])
     make(edit heap, call) catch _ {}
   }
 
-  not heap.has(object)
+  not heap.has(object) and heap.value(object) is none and heap.count(object) is none
 }
 
 pub data Write { task: Task, field: Int, target: Ref? }
