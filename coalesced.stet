@@ -7,6 +7,8 @@
 
 pub module
 
+part proofs/coalesced
+
 import ./period {
   Period, is_held_up, keeps_what_is_held_up, only_frees, references_in, write_moves_a_reference,
 }
@@ -445,42 +447,5 @@ pub spec fn CountedHeap.are_held_up(self, group: [Ref]) -> Bool {
     @has(object)
       and (@roots.references(object.slot) > 0
         or any holder in group { @slots.fields.of(holder.slot).has(object.slot) })
-  }
-}
-
-proof fn CountedHeap.keeps_groups(self, before: CountedHeap<T>) {
-  require keeps_what_is_held_up(@slots, before.slots, @roots), only_frees(@slots, before.slots)
-  require @roots.has_roots_of(before.roots)
-  claim every group: List<Ref> {
-    if before.are_held_up(group) {
-      every object in group { @has(object) }
-    }
-  }
-
-  prove every group: List<Ref> {
-    not before.are_held_up(group) or every object in group { @has(object) }
-  } by {
-    members = group.map(object => object.slot)
-    prove is_held_up(before.slots, @roots, members)
-    prove is_held_up(@slots, @roots, members)
-  }
-}
-
-proof fn CountedHeap.keeps_roots(self, before: CountedHeap<T>) {
-  require only_frees(@slots, before.slots), @roots.has_roots_of(before.roots)
-  claim every task: Task {
-    every index: Int { @in_root(task, index) == before.in_root(task, index) }
-  }
-
-  prove every task: Task {
-    every index: Int { @in_root(task, index) == before.in_root(task, index) }
-  } by {
-    prove @has_root(task, index) == before.has_root(task, index)
-    if @has_root(task, index) {
-      slot = @roots.held_by(task)[index]
-      prove slot == before.roots.held_by(task)[index]
-      prove slot == nowhere or @slots.tags.is_held(slot)
-      prove @ref_at(slot) == before.ref_at(slot)
-    }
   }
 }

@@ -75,7 +75,6 @@ pub fn CycleFinder.drain(edit self, edit tags: Tags, fields: Fields) -> List<Slo
     @visit(edit tags, suspect)
     while not @path.is_empty() {
       invariant @is_searching(tags, fields, on_cycles) and tags.is_but_for_marks(old tags)
-      invariant @has_visited_popped(old self, tags)
 
       @step(edit tags, fields, edit on_cycles)
     }

@@ -210,7 +210,6 @@ inline fn empty_each(edit words: [Slot], stale: u64, stride: Size, width: Size) 
 
   var left = stale
   while left != 0 {
-    invariant words.size == (old words).size
     invariant every place in 0..page_size { has_bit(stale, place) or not has_bit(left, place) }
     invariant every word in 0..words.size {
       words[word]

@@ -84,10 +84,6 @@ pub inline fn Period.write(
   claim share.objects_logged == old share.objects_logged + Int(is_first_change)
   claim if is_first_change { slots.tags.state(object).phase is :logged }
 
-  prove slots.fields.words.get(word) == before[field] by {
-    slots.fields.field_is_word(object, field)
-  }
-
   if not @note_write(edit share, slots.fields.words[word], target) { return }
   if not slots.tags.has_flag(object, is_logged) {
     if not slots.tags.has_flag(object, is_new) {
@@ -98,7 +94,6 @@ pub inline fn Period.write(
   }
 
   slots.fields.store(object, word, target)
-  proof slots.stays_valid(old slots)
   proof write_keeps_period(old self, old slots, self, slots, object, field, target)
 }
 
@@ -131,7 +126,6 @@ fn Period.log_and_write(
   @logged.push(object)
   slots.fields.append(object, edit @old_fields)
   share.objects_logged += 1
-  proof slots.stays_valid(old slots)
   proof logging_keeps_period(old self, old slots, self, slots, object)
   spec once_logged = slots
   slots.fields.store(object, word, target)
@@ -192,14 +186,11 @@ inline fn Period.apply_increases(edit self, edit tags: Tags, fields: Fields, edi
   @compare_roots(edit tags, fields, edit roots)
   @count_survivors(edit tags, fields)
   prove @is_increased(tags, fields, roots) and has_grown(tags, old tags)
-  proof growing_keeps_cycles(@cycles, old tags, tags, fields)
   spec searched = tags
   on_cycles = @cycles.drain(edit tags, fields)
   proof same_counted_fields(searched, fields, tags, fields)
   @admit_all(edit tags, fields, on_cycles)
-  spec admitted = tags
   @count_survivors(edit tags, fields)
-  prove @is_increased(tags, fields, roots)
   proof all_references_are_counted(tags, fields, roots)
   proof cycles_are_kept(searched, tags, fields, on_cycles)
   prove every object in on_cycles { tags.state(object).count > 0 }
@@ -222,7 +213,6 @@ fn Period.compare_logged(edit self, edit tags: Tags, fields: Fields) {
     invariant 0 <= first <= @logged.size and lists_the_logged(@logged[first..], tags)
     invariant 0 <= lost <= compared
       and compared + field_total(fields, @logged[first..]) == @old_fields.size
-    invariant @old_fields[..lost].count_of(nowhere) == 0
     invariant every target: Slot {
       target == nowhere
         or balance(tags, fields, @to_scan, target)
@@ -234,8 +224,6 @@ fn Period.compare_logged(edit self, edit tags: Tags, fields: Fields) {
     end = min(first + batch_size, @logged.size)
     batch = @logged[first..end]
     proof sums_split(fields, @logged[first..], end - first)
-    prove @logged[first..][..end - first] == batch
-      and @logged[first..][end - first..] == @logged[end..]
     prove is_sound(tags, fields)
     proof only_held_are_referred_to(tags, fields, batch)
     unlog_all(edit tags, fields, batch)
@@ -288,8 +276,6 @@ fn keep_differences(edit before: [Slot], first: Size, start: Size, edit now: Lis
 
   var gained = 0, lost = first
   for at in 0..now.size {
-    invariant 0 <= gained <= at and first <= lost <= start + at
-    invariant now.size == old now.size and before.size == old before.size
     invariant every later in at..now.size { now[later] == (old now)[later] }
     invariant every later in start + at..before.size { before[later] == (old before)[later] }
     invariant now[..gained].count_of(nowhere) == 0
@@ -310,7 +296,6 @@ fn keep_differences(edit before: [Slot], first: Size, start: Size, edit now: Lis
 
     (old_target, new_target) = (before[start + at], now[at])
     proof count_steps(old before, start + at)
-    proof count_steps(old now, at)
     proof overwriting_extends(before, lost, old_target)
     proof overwriting_extends(now, gained, new_target)
     before[lost] = old_target
@@ -354,12 +339,7 @@ inline fn Period.count_survivors(edit self, edit tags: Tags, fields: Fields) {
 
   while not @to_scan.is_empty() {
     invariant @has_increased(old self, tags, old tags) and @has_log_of(old self)
-    invariant every target: Slot {
-      target == nowhere
-        or @surplus(tags, fields, target) == (old self).surplus(old tags, fields, target)
-    }
 
-    prove is_sound(tags, fields)
     first = scan_last_batch(fields, @to_scan, edit @targets)
     proof sums_split(fields, @to_scan, first)
     proof only_held_are_referred_to(tags, fields, @to_scan[first..])
@@ -383,10 +363,6 @@ inline fn Period.increase_targets(edit self, edit tags: Tags, fields: Fields) {
 
   for at in 0..@targets.size {
     invariant has_grown(tags, old tags) and holds_all(tags, @to_scan)
-    invariant every slot: Slot {
-      (tags.state(slot).phase is :logged) == ((old tags).state(slot).phase is :logged)
-    }
-
     invariant every target: Slot {
       balance(tags, fields, @to_scan, target)
         == balance(old tags, fields, old @to_scan, target) + @targets[..at].count_of(target)
@@ -394,7 +370,6 @@ inline fn Period.increase_targets(edit self, edit tags: Tags, fields: Fields) {
 
     if @targets.get(at + lookahead) is some(ahead) { tags.prefetch(ahead) }
     object = @targets[at]
-    proof count_steps(@targets, at)
     admit_if_new(edit tags, fields, object, edit @to_scan)
     spec before = tags
     tags.increase(object)
@@ -415,9 +390,6 @@ inline fn Period.admit_all(edit self, edit tags: Tags, fields: Fields, objects: 
 
   for at, object in objects {
     invariant has_admitted(tags, old tags, objects[..at]) and holds_all(tags, @to_scan)
-    invariant every target: Slot {
-      balance(tags, fields, @to_scan, target) == balance(old tags, fields, old @to_scan, target)
-    }
 
     admit_if_new(edit tags, fields, object, edit @to_scan)
   }
@@ -440,7 +412,6 @@ inline fn admit_if_new(edit tags: Tags, _fields: Fields, object: Slot, edit to_s
   tags.admit(object)
   to_scan.push(object)
   proof one_more_is_counted(old tags, _fields, tags, _fields, object)
-  proof sums_step(_fields, to_scan, to_scan.size - 1)
 }
 
 // An object that's still new got no increase and gave none, so its fields needn't even be read.
@@ -486,10 +457,8 @@ fn Period.apply_decreases<T: Owned>(
   proof slots.stays_valid(old slots)
   proof same_counted_fields(old slots.tags, slots.fields, slots.tags, slots.fields)
   while not @to_scan.is_empty() {
+    // The counts are exact by now, and `to_scan` has each object that's at zero, once.
     invariant is_decreasing(slots, roots, @to_scan)
-      and only_frees(slots, old slots)
-      and @targets.is_empty()
-    invariant keeps_what_is_held_up(slots, old slots, roots)
 
     @free_last_batch(edit slots, roots, edit values)
   }
@@ -511,9 +480,7 @@ inline fn Period.free_last_batch<T: Owned>(
     and identical(@cycles, old @cycles)
     and @stats.objects_logged == old @stats.objects_logged
 
-  prove holds_all(slots.tags, @to_scan)
   first = scan_last_batch(slots.fields, @to_scan, edit @targets)
-  proof sums_split(slots.fields, @to_scan, first)
   values.drop_all(@to_scan[first..])
   release_all(edit slots, @to_scan[first..])
   @stats.freed += @to_scan.size - first
@@ -552,7 +519,6 @@ inline fn decrease_all(edit tags: Tags, edit targets: List<Slot>, edit dead: Lis
     invariant has_decreased(tags, old tags, targets[..at], dead, old dead)
 
     if targets.get(at + lookahead) is some(ahead) { tags.prefetch(ahead) }
-    proof count_steps(targets, at)
     if tags.decrease(object) { dead.push(object) }
   }
 
@@ -575,7 +541,6 @@ inline fn scan_last_batch(fields: Fields, objects: [Slot], edit targets: List<Sl
   spec gathered = targets
   var kept = 0
   for at in 0..targets.size {
-    invariant 0 <= kept <= at and targets.size == gathered.size
     invariant every later in at..targets.size { targets[later] == gathered[later] }
     invariant every slot: Slot {
       targets[..kept].count_of(slot)
@@ -583,7 +548,6 @@ inline fn scan_last_batch(fields: Fields, objects: [Slot], edit targets: List<Sl
     }
 
     target = targets[at]
-    proof count_steps(gathered, at)
     proof overwriting_extends(targets, kept, target)
     targets[kept] = target
     kept += Int(target != nowhere)
@@ -601,11 +565,6 @@ inline fn gather_fields(fields: Fields, objects: [Slot], edit out: List<Slot>) {
   }
 
   for at, object in objects {
-    invariant out.size == field_total(fields, objects[..at])
-    invariant every target: Slot {
-      out.count_of(target) == references_from(fields, objects[..at], target)
-    }
-
     if objects.get(at + lookahead) is some(ahead) { fields.prefetch(ahead) }
     proof sums_step(fields, objects, at)
     fields.append(object, edit out)

@@ -142,8 +142,6 @@ inline fn add_differences(
   }
 
   for root in 0..max(before.size, now.size) {
-    invariant gained.count_of(nowhere) == (old gained).count_of(nowhere)
-      and lost.count_of(nowhere) == (old lost).count_of(nowhere)
     invariant every target: Slot {
       target == nowhere
         or gained.count_of(target)
@@ -152,10 +150,6 @@ inline fn add_differences(
           == (old gained).count_of(target)
             - (old lost).count_of(target)
             - before[..min(root, before.size)].count_of(target)
-    }
-
-    invariant every target: Slot {
-      now.has(target) or gained.count_of(target) == (old gained).count_of(target)
     }
 
     (old_target, new_target) = (before.get(root) else nowhere, now.get(root) else nowhere)

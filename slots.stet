@@ -179,8 +179,6 @@ pub fn Slots.sweep(edit self, report: fn(u32, u64, u64)) {
 
     // Going backward starts with what's still cached, and lets a full page be swapped out.
     while @classes[class].opened > 0 {
-      invariant @is_valid() and @is_partly_swept(old self)
-
       (page, born, survivors) = @sweep_last_page(class)
       report(page, born, survivors)
     }
@@ -240,7 +238,6 @@ fn release_rooms(edit fields: Fields, page: u32, dead: u64) {
 
   var left = dead
   while left != 0 {
-    invariant fields.has_pages_of(old fields)
     invariant every place in 0..page_size { has_bit(dead, place) or not has_bit(left, place) }
     invariant every slot: Slot {
       if is_among(slot, page, dead) and not is_among(slot, page, left) {

@@ -180,7 +180,6 @@ proof fn search_is_complete(
       }
     }
 
-    prove every object in group { after.finished.has(object) }
     none_was_finished(after.finished, after.finished.size, tags, fields, found, group)
   }
 }

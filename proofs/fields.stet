@@ -55,11 +55,6 @@ pub spec fn Fields.is_as_in(self, before: Fields, slot: Slot) -> Bool {
   @of(slot) == before.of(slot) and @has_room(slot) == before.has_room(slot)
 }
 
-pub proof fn Fields.field_is_word(self, slot: Slot, field: Int) {
-  require 0 <= field < @of(slot).size
-  claim @words.get(@start_of(slot) + field) == @of(slot)[field]
-}
-
 // Who owns each word
 
 // A cell is a slot's own words in its page. A free room goes by its order, and its depth in the
@@ -202,7 +197,6 @@ proof fn only_stale_cells_change(
       place = (word - first) / stride
       slot = u32(page * page_size + place)
       prove cell_of(layouts, slot) == first + place * stride
-      prove owners[word] == :cell(slot)
     }
   }
 

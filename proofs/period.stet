@@ -111,9 +111,7 @@ proof fn same_field_total(tags: Tags, before: Fields, fields: Fields, logged: [S
 
   claim field_total(fields, logged) == field_total(before, logged)
 
-  prove every object in logged { tags.is_held(object) } by { count_of_positive(logged, object) }
-
-  sum_same(logged, object => fields.of(object).size, object => before.of(object).size)
+  prove every object in logged { tags.is_held(object) }
 }
 
 proof fn logging_keeps_period(
@@ -320,11 +318,6 @@ proof fn all_references_are_counted(tags: Tags, fields: Fields, roots: Roots) {
   }
 }
 
-proof fn growing_keeps_cycles(cycles: CycleFinder, before: Tags, tags: Tags, fields: Fields) {
-  require cycles.is_valid(before, fields), has_grown(tags, before)
-  claim cycles.is_valid(tags, fields)
-}
-
 proof fn cycles_are_kept(searched: Tags, tags: Tags, fields: Fields, on_cycles: [Slot]) {
   require meets_every_cycle(searched, fields, on_cycles)
   require every slot: Slot {
@@ -332,10 +325,6 @@ proof fn cycles_are_kept(searched: Tags, tags: Tags, fields: Fields, on_cycles: 
   }
 
   claim meets_every_cycle(tags, fields, [])
-
-  prove every group: List<Slot> { not is_missed(tags, fields, [], group) } by {
-    prove is_missed(searched, fields, on_cycles, group)
-  }
 }
 
 // While objects are freed
@@ -452,15 +441,10 @@ proof fn nothing_held_up_is_freed(before: Slots, slots: Slots, roots: Roots) {
     newborn = group.filter(object => before.tags.is_newborn(object))
     prove every object in newborn {
       any holder in newborn { before.fields.of(holder).has(object) }
-    } by {
-      if group.first_where(holder => before.fields.of(holder).has(object)) is some(parent) {
-        prove newborn.has(parent)
-      }
     }
 
     prove not is_missed(before.tags, before.fields, [], newborn)
     prove every object in group { before.tags.is_old(object) }
-    prove every object in group { before.tags.state(object).count > 0 }
   }
 }
 
@@ -476,11 +460,5 @@ proof fn settling_starts_a_period(period: Period, slots: Slots, roots: Roots) {
   prove every target: Slot {
     references_in(slots.tags, slots.fields, target)
       == counted_references(slots.tags, slots.fields, target)
-  } by {
-    sum_same(
-      all_slots(),
-      slot => held_fields(slots.tags, slots.fields, slot).count_of(target),
-      slot => counted_fields(slots.tags, slots.fields, slot).count_of(target),
-    )
   }
 }

@@ -68,12 +68,6 @@ proof fn same_counted_fields(tags_before: Tags, fields_before: Fields, tags: Tag
   claim every target: Slot {
     counted_references(tags, fields, target)
       == counted_references(tags_before, fields_before, target)
-  } by {
-    sum_same(
-      all_slots(),
-      slot => counted_fields(tags, fields, slot).count_of(target),
-      slot => counted_fields(tags_before, fields_before, slot).count_of(target),
-    )
   }
 }
 
@@ -134,8 +128,6 @@ proof fn counted_field_is_a_reference(tags: Tags, fields: Fields, holder: Slot, 
   claim counted_references(tags, fields, target) > 0
 
   prove all_slots()[holder] == holder
-
-  count_of_positive(counted_fields(tags, fields, holder), target)
 }
 
 proof fn only_held_are_referred_to(tags: Tags, fields: Fields, objects: [Slot]) {
