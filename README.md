@@ -68,14 +68,23 @@ bench/mixed.stet has 8 tasks take 20 million steps on a heap of a million object
 The last is the worst case: few objects change twice in a period, and nearly every access misses the cache. Coalescing pays when periods are long enough for writes to repeat. Even the shortest period costs about 150 ns.
 
 ## What's proved, and what's tested
-Proved, for calls that return:
-- A write logs its object exactly when it changes a field and the object isn't marked as new or logged, and it then marks it as logged. That the marks last for exactly one period is only tested.
-- `write`, `set_root` and `end_task` are refused exactly when the heap's own check of the task, an object or the index fails. That those checks recognize every freed object, and every ended task whose place was reused, is only tested.
-- A refused call changes nothing.
+These are proved for every sequence of calls, with any `Ref` or `Task`, even a stale one or another heap's:
+- **An object is logged at most once in a period,** however many tasks write to it. It's logged by its first change, unless it's new, and only `settle` empties the log.
+- **After settling, each count is what counting every write would give:** the number of roots and fields that refer to the object.
+- **Settling frees just what counting every write would.** No object is left at zero, and any group of objects that are held by roots or by each other survives, even a cycle of new ones. No other call frees an object or changes a count.
+- **Moving a reference never kills its target.** Whatever a task can reach is reached by the same path after settling, and no root or field ever refers to a freed object.
+- **A freed object and an ended task are refused for good,** whatever takes their place.
+- A write changes just the field or the root that it names, and a new object's fields are empty.
+- `read`, `write`, `root`, `set_root`, `end_task` and `task_stats` are refused exactly when the task has ended, an object has been freed or the index is out of range. A Ref or a Task that names nothing in this heap counts as freed or ended. A refused call changes nothing.
 
-Only tested, by comparing the heap with a plain one that counts every write (tests/plain.tests):
-- Counts, fields and the set of freed objects are the same after every settling, and nothing that a task can reach is freed.
-- An object is logged at most once in a period.
-- New objects that die within their period aren't counted, with the exception in NOTES.md, and the statistics are right.
+The claims are on the calls in coalesced.stet, and proved.stet has the laws about several calls. The definitions and lemmas behind them are in proofs/. None of it runs.
 
-That comparison runs on generated steps, on every graph of three objects with two fields each, on crowded heaps of up to a few thousand objects, and with concurrent tasks in varied orders. test/large.stet runs chains of two million objects. Indexes and arithmetic inside the package are checked at run time.
+The proofs cover calls that return. They don't show that a call ends, or that it can't panic: indexes and arithmetic inside the package are checked at run time. They're made for values of type `Int` and `Text`, though no count depends on a value.
+
+These are only tested:
+- An object keeps its own value, which is dropped once, by the settling that frees it.
+- The statistics are exact, and new objects that die within their period aren't counted, with the exception in NOTES.md. Only the number of objects logged is proved.
+- `allocate` is only refused when the heap is full, and freed memory is reused.
+- Which `Refusal` a refused call gives.
+
+Most tests compare the heap with a plain one that counts every write (tests/plain.tests), including every statistic. That comparison runs on generated steps, with another heap's Refs and Tasks mixed in, on every graph of three objects with two fields each, on crowded heaps of up to a few thousand objects, and with concurrent tasks in varied orders. test/large.stet runs chains of two million objects, and uses one slot until its generations run out.
