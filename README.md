@@ -77,7 +77,7 @@ These are proved for every sequence of calls, with any `Ref` or `Task`, even a s
 - A write changes just the field or the root that it names, and a new object's fields are empty.
 - `read`, `write`, `root`, `set_root`, `end_task` and `task_stats` are refused exactly when the task has ended, an object has been freed or the index is out of range. A Ref or a Task that names nothing in this heap counts as freed or ended. A refused call changes nothing.
 
-The claims are on the calls in coalesced.stet, and proved.stet has the laws about several calls. The definitions and lemmas behind them are in proofs/. None of it runs.
+The claims are on the calls in coalesced.stet, and proved.stet has the laws about several calls. The definitions and lemmas behind them are in proofs/. None of it runs. A function with a `proved require` is `internal` and not `pub`, or every program that imports the package would have to repeat these proofs.
 
 The proofs cover calls that return. They don't show that a call ends, or that it can't panic: indexes and arithmetic inside the package are checked at run time. They're made for values of type `Int` and `Text`, though no count depends on a value.
 

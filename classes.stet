@@ -20,7 +20,7 @@ pub type Class {
 
 pub fn Class.new() -> Class { Class {} }
 
-pub inline fn Class.add(edit self, page: u32) {
+internal inline fn Class.add(edit self, page: u32) {
   proved require not @lists(page)
   claim every other: u32 { @lists(other) == (other == page or (old self).lists(other)) }
   claim every other: u32 { @is_open(other) == (old self).is_open(other) }
@@ -31,7 +31,7 @@ pub inline fn Class.add(edit self, page: u32) {
 }
 
 // Opens the next page, which has these vacant slots.
-pub inline fn Class.open_next(edit self, vacant: u64) {
+internal inline fn Class.open_next(edit self, vacant: u64) {
   spec page = (old @pages)[old @opened]
 
   proved require @opened < @pages.size
@@ -49,7 +49,7 @@ pub inline fn Class.open_next(edit self, vacant: u64) {
 }
 
 // Returns the lowest unused slot of the last page that was opened.
-pub inline fn Class.take_slot(edit self) -> Slot {
+internal inline fn Class.take_slot(edit self) -> Slot {
   proved require @unused != 0
   claim (old self).is_unused(result) and @is_open(result / page_size) and @lists(result / page_size)
   claim every slot: Slot {
@@ -64,7 +64,7 @@ pub inline fn Class.take_slot(edit self) -> Slot {
 }
 
 // Closes the last page that was opened, and forgets it if it's full.
-pub inline fn Class.close_last(edit self, is_full: Bool) {
+internal inline fn Class.close_last(edit self, is_full: Bool) {
   spec page = (old @pages)[old @opened - 1]
 
   proved require @opened > 0

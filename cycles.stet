@@ -31,7 +31,7 @@ pub fn CycleFinder.new() -> CycleFinder {
 
 // Call this for each link from one new object to another. When a cycle's last link is written, all
 // of its others are in place, so the source has a new parent and the target has a new child.
-pub inline fn CycleFinder.note_link(edit self, edit tags: Tags, source: Slot, target: Slot) {
+internal inline fn CycleFinder.note_link(edit self, edit tags: Tags, source: Slot, target: Slot) {
   proved require @has_valid_marks(tags) and tags.is_newborn(source) and tags.is_newborn(target)
   claim @has_valid_marks(tags) and tags.is_but_for_marks(old tags)
   claim @knows_link(tags, source, target)
@@ -58,7 +58,7 @@ fn CycleFinder.suspect(edit self, edit tags: Tags, object: Slot) {
 
 // Among the objects that are still new, returns some that are on cycles, with at least one from
 // each cycle. The list may have repeats.
-pub fn CycleFinder.drain(edit self, edit tags: Tags, fields: Fields) -> List<Slot> {
+internal fn CycleFinder.drain(edit self, edit tags: Tags, fields: Fields) -> List<Slot> {
   proved require @is_valid(tags, fields) and fields.has_all_of(tags)
   claim @is_idle() and tags.is_but_for_marks(old tags)
   claim every object in result { tags.is_newborn(object) and holds_itself(fields, object) }

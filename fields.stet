@@ -106,7 +106,7 @@ pub inline fn Fields.word_of(self, slot: Slot, field: Int) -> Size? {
 }
 
 // Writes the field of this object that's at this word.
-pub inline fn Fields.store(edit self, _slot: Slot, word: Size, target: Slot) {
+internal inline fn Fields.store(edit self, _slot: Slot, word: Size, target: Slot) {
   spec field = word - (old self).start_of(_slot)
 
   proved require 0 <= field < @of(_slot).size
@@ -117,7 +117,7 @@ pub inline fn Fields.store(edit self, _slot: Slot, word: Size, target: Slot) {
   @words[word] = target
 }
 
-pub inline fn Fields.append(self, slot: Slot, edit out: List<Slot>) {
+internal inline fn Fields.append(self, slot: Slot, edit out: List<Slot>) {
   proved require @has(slot)
   claim out == old out + @of(slot)
 
@@ -142,7 +142,7 @@ pub inline fn Fields.prefetch(self, slot: Slot) {
 // Pages
 
 // Returns the new page's number.
-pub fn Fields.add_page(edit self, class: Size) -> u32 {
+internal fn Fields.add_page(edit self, class: Size) -> u32 {
   proved require class < class_count
   claim result == old @page_count() and @page_count() == result + 1 and @class_at(result) == class
   claim every other: u32 {
@@ -166,7 +166,7 @@ pub fn Fields.add_page(edit self, class: Size) -> u32 {
 }
 
 // Empties the words of some of a page's slots.
-pub inline fn Fields.empty(edit self, page: u32, stale: u64) {
+internal inline fn Fields.empty(edit self, page: u32, stale: u64) {
   proved require page < max_pages
   proved require every slot: Slot {
     if is_among(slot, page, stale) { not @has_room(slot) }
@@ -236,7 +236,7 @@ pub inline fn Fields.words_for_room(self, field_count: Size) -> Int {
 }
 
 // Gives a wide object its fields, which are empty.
-pub inline fn Fields.give_room(edit self, slot: Slot, field_count: Size) {
+internal inline fn Fields.give_room(edit self, slot: Slot, field_count: Size) {
   proved require @is_wide(slot) and not @has_room(slot) and field_count > max_narrow_fields
   claim @has_room(slot) and @of(slot).size == field_count and @is_blank(slot)
   claim @has_pages_of(old self)
@@ -260,7 +260,7 @@ pub inline fn Fields.give_room(edit self, slot: Slot, field_count: Size) {
   @with_rooms = proof_only(@with_rooms.with_key(slot))
 }
 
-pub fn Fields.release_room(edit self, slot: Slot) {
+internal fn Fields.release_room(edit self, slot: Slot) {
   proved require @has_room(slot)
   claim not @has_room(slot) and @has_pages_of(old self)
   claim every other: Slot { other == slot or @is_as_in(old self, other) }

@@ -54,7 +54,7 @@ pub inline fn Period.note_write(
 }
 
 // The write barrier. A new object is never logged, since all of its old fields are empty.
-pub inline fn Period.write(
+internal inline fn Period.write(
   edit self,
   edit slots: Slots,
   edit share: TaskStats,
@@ -134,7 +134,7 @@ fn Period.log_and_write(
 }
 
 // Brings the counts up to date, and frees the objects whose count is zero, along with their values.
-pub fn Period.settle<T: Owned>(
+internal fn Period.settle<T: Owned>(
   edit self,
   edit slots: Slots,
   edit roots: Roots,

@@ -169,7 +169,7 @@ pub fn Roots.of(self, task: Task) -> [Slot] {
 
 pub fn Roots.stats(self, task: Task) -> edit TaskStats { @entries[task.index].stats }
 
-pub fn Roots.set(edit self, task: Task, index: Size, target: Slot) {
+internal fn Roots.set(edit self, task: Task, index: Size, target: Slot) {
   proved require @is_running(task)
   claim @is_running(task) and @held_by(task) == (old self).held_by(task).with_item_at(index, target)
   claim every other: Task { other == task or @is_as_in(old self, other) }
@@ -185,7 +185,7 @@ pub fn Roots.set(edit self, task: Task, index: Size, target: Slot) {
   @entries[task.index].roots[index] = target
 }
 
-pub fn Roots.end(edit self, task: Task) {
+internal fn Roots.end(edit self, task: Task) {
   proved require @is_running(task)
   claim @has_ended(task)
   claim every other: Task { other == task or @is_as_in(old self, other) }

@@ -33,7 +33,7 @@ pub fn Slots.new() -> Slots {
 // Allocating
 
 // Makes a new object with empty fields, or returns none if there's no room for it.
-pub inline fn Slots.allocate(edit self, field_count: Size) -> Slot? {
+internal inline fn Slots.allocate(edit self, field_count: Size) -> Slot? {
   proved require @is_valid()
   claim @is_valid()
   claim if result is some(slot) {
@@ -53,7 +53,7 @@ pub inline fn Slots.allocate(edit self, field_count: Size) -> Slot? {
 
 // This is the common case of `allocate`. It returns none if the object is wide, or needs another
 // page.
-pub inline fn Slots.allocate_in_open_page(edit self, field_count: Size) -> Slot? {
+internal inline fn Slots.allocate_in_open_page(edit self, field_count: Size) -> Slot? {
   proved require @is_valid()
   claim @is_valid()
   claim if result is some(slot) {
@@ -161,7 +161,7 @@ fn Slots.add_page(edit self, class: Size) {
 
 // Frees every object that's still new, and ends the period's allocating. It reports each page that
 // was allocated from, with the slots that were given out and those of them that have survived.
-pub fn Slots.sweep(edit self, report: fn(u32, u64, u64)) {
+internal fn Slots.sweep(edit self, report: fn(u32, u64, u64)) {
   proved require @is_valid()
   claim @is_valid() and @is_swept()
   claim every slot: Slot {
@@ -208,7 +208,7 @@ inline fn Slots.sweep_last_page(edit self, class: Size) -> (u32, u64, u64) {
 }
 
 // Frees an old object.
-pub inline fn Slots.release(edit self, slot: Slot) {
+internal inline fn Slots.release(edit self, slot: Slot) {
   proved require @is_valid() and @is_swept() and @tags.is_old(slot) and @tags.state(slot).count == 0
   claim @is_valid() and @is_swept() and @has_freed(old self, slot)
   claim every other: Slot { other == slot or @is_as_in(old self, other) }

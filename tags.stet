@@ -113,7 +113,7 @@ pub inline fn Tags.has_flag(self, slot: Slot, flags: u8) -> Bool {
   (@tags[slot] & u32(flags)) != 0
 }
 
-pub inline fn Tags.set_marks(edit self, slot: Slot, marks: u8) {
+internal inline fn Tags.set_marks(edit self, slot: Slot, marks: u8) {
   spec before = (old self).state(slot)
 
   proved require marks <= all_marks and @is_newborn(slot)
@@ -122,7 +122,7 @@ pub inline fn Tags.set_marks(edit self, slot: Slot, marks: u8) {
   @tags[slot] |= u32(marks)
 }
 
-pub inline fn Tags.clear_marks(edit self, slot: Slot, marks: u8) {
+internal inline fn Tags.clear_marks(edit self, slot: Slot, marks: u8) {
   spec before = (old self).state(slot)
 
   proved require marks <= all_marks and @is_newborn(slot)
@@ -131,14 +131,14 @@ pub inline fn Tags.clear_marks(edit self, slot: Slot, marks: u8) {
   @tags[slot] &= ~u32(marks)
 }
 
-pub inline fn Tags.log(edit self, slot: Slot) {
+internal inline fn Tags.log(edit self, slot: Slot) {
   proved require @state(slot).phase is :counted
   claim @is_update_of(old self, slot, State { ..(old self).state(slot), phase: :logged })
 
   @tags[slot] |= u32(is_logged)
 }
 
-pub inline fn Tags.unlog(edit self, slot: Slot) {
+internal inline fn Tags.unlog(edit self, slot: Slot) {
   proved require @state(slot).phase is :logged
   claim @is_update_of(old self, slot, State { ..(old self).state(slot), phase: :counted })
 
@@ -146,7 +146,7 @@ pub inline fn Tags.unlog(edit self, slot: Slot) {
 }
 
 // Puts a new object in a vacant slot.
-pub inline fn Tags.occupy(edit self, slot: Slot) {
+internal inline fn Tags.occupy(edit self, slot: Slot) {
   proved require @is_vacant(slot)
   claim @is_update_of(old self, slot, (old self).state(slot).born())
 
@@ -154,7 +154,7 @@ pub inline fn Tags.occupy(edit self, slot: Slot) {
 }
 
 // Turns a new object into an old one whose count is zero.
-pub inline fn Tags.admit(edit self, slot: Slot) {
+internal inline fn Tags.admit(edit self, slot: Slot) {
   proved require @is_newborn(slot)
   claim @is_update_of(old self, slot, (old self).state(slot).admitted())
 
@@ -162,7 +162,7 @@ pub inline fn Tags.admit(edit self, slot: Slot) {
 }
 
 // Frees an object, so that its stamp never matches again. Returns whether the slot can be reused.
-pub inline fn Tags.vacate(edit self, slot: Slot) -> Bool {
+internal inline fn Tags.vacate(edit self, slot: Slot) -> Bool {
   proved require @is_held(slot) and @state(slot).count == 0
   claim @is_update_of(old self, slot, (old self).state(slot).freed())
   claim result == @is_vacant(slot)
@@ -214,7 +214,7 @@ pub inline fn Tags.count(self, slot: Slot) -> Int {
   if count < count_bits { count } else { Int(count) + Int(@excess.get(slot) else 0) }
 }
 
-pub inline fn Tags.increase(edit self, slot: Slot) {
+internal inline fn Tags.increase(edit self, slot: Slot) {
   spec before = (old self).state(slot)
 
   proved require @is_old(slot)
@@ -229,7 +229,7 @@ pub inline fn Tags.increase(edit self, slot: Slot) {
 }
 
 // Returns whether the count has fallen to zero.
-pub inline fn Tags.decrease(edit self, slot: Slot) -> Bool {
+internal inline fn Tags.decrease(edit self, slot: Slot) -> Bool {
   spec before = (old self).state(slot)
 
   proved require @state(slot).count > 0

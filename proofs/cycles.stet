@@ -170,17 +170,45 @@ proof fn search_is_complete(
   claim meets_every_cycle(tags_before, fields, found)
 
   prove every group: List<Slot> { not is_missed(tags_before, fields, found, group) } by {
-    unvisited = group.filter(object => not tags.marks(object).visited)
-    if unvisited.size > 0 {
-      child = lowest(unvisited, before.ranks)
-      if group.first_where(holder => fields.of(holder).has(child)) is some(parent) {
-        prove before.knows_link(tags_before, parent, child)
-        prove not tags.marks(parent).visited
-        prove unvisited.has(parent)
-      }
-    }
+    missed_group_is_visited(before, tags_before, after, tags, fields, found, group)
+
+    // The path is empty, so the search has left each object that it visited.
+    prove every object in group { after.finished.has(object) }
 
     none_was_finished(after.finished, after.finished.size, tags, fields, found, group)
+  }
+}
+
+proof fn missed_group_is_visited(
+  before: CycleFinder,
+  tags_before: Tags,
+  after: CycleFinder,
+  tags: Tags,
+  fields: Fields,
+  found: [Slot],
+  group: [Slot],
+) {
+  require before.is_valid(tags_before, fields), tags.is_but_for_marks(tags_before)
+  require after.is_searching(tags, fields, found), after.has_visited_popped(before, tags)
+  require after.path.is_empty(), after.suspects.is_empty()
+  require is_missed(tags_before, fields, found, group)
+  claim every object in group { tags.marks(object).visited }
+
+  unvisited = group.filter(object => not tags.marks(object).visited)
+  if unvisited.size > 0 {
+    child = lowest(unvisited, before.ranks)
+
+    // A visited object's children are all visited, so this one's parent would be lower still.
+    prove group.has(child)
+      and not tags.marks(child).visited
+      and not tags_before.marks(child).suspect
+    if group.first_where(holder => fields.of(holder).has(child)) is some(parent) {
+      prove before.knows_link(tags_before, parent, child)
+      prove not tags.marks(parent).visited
+      prove unvisited.has(parent)
+    }
+
+    prove false
   }
 }
 
