@@ -1,7 +1,7 @@
 // The heap's memory follows what's in use, and not how long it has been running. A test fails if
 // its work goes over the limit that it sets.
 
-import coalesced { CountedHeap }
+import coalesced { CountedHeap, Task }
 import tasks { Limits }
 
 // Only one large task runs at a time, and its roots take 40 KB.
@@ -16,6 +16,74 @@ test "a small task doesn't keep the memory of a large one whose place it takes" 
       heap.end_task(large)
       _ = heap.start_task(1)
       _ = heap.settle()
+    }
+  })
+}
+
+// A large thing takes about 8 KB. A small one is never let go of, so it keeps whatever it inherits.
+type Step =
+  | start_large_task
+  | end_large_task
+  | start_small_task
+  | make_wide_object
+  | make_large_value
+  | drop_large_object
+  | make_small_object(Bool)
+  | settle
+
+const large_size = 2048
+
+// Never has more than one large task, and one large object that's held and one that's new.
+type Load {
+  heap: CountedHeap<List<u32>>,
+  keeper: Task,  // Its first root holds the large object, and its second a list of the small ones.
+  large_task: Task? = none,
+  has_new_large_object: Bool = false,
+}
+
+fn Load.take_step(edit self, step: Step) {
+  match step {
+    :start_large_task => if @large_task is none { @large_task = @start_task(large_size) }
+    :end_large_task => if @large_task.take() is some(task) { @heap.end_task(task) }
+    :start_small_task => _ = @start_task(1)
+    :make_wide_object => @make_large_object(0, large_size)
+    :make_large_value => @make_large_object(large_size, 1)
+    :drop_large_object => @heap.set_root(@keeper, 0, none)
+    :make_small_object(is_wide) => {
+      object = @heap.allocate([], if is_wide { 17 } else { 1 })
+      @heap.write(@keeper, object, 0, @heap.root(@keeper, 1))
+      @heap.set_root(@keeper, 1, object)
+
+      // This logs the large object, if it's old.
+      if @heap.root(@keeper, 0) is some(large) { @heap.write(@keeper, large, 0, object) }
+    }
+    :settle => {
+      _ = @heap.settle()
+      @has_new_large_object = false
+    }
+  }
+}
+
+fn Load.start_task(edit self, root_count: Size) -> Task {
+  task = @heap.start_task(root_count)
+  @heap.set_root(task, 0, @heap.allocate([], 0))
+  task
+}
+
+fn Load.make_large_object(edit self, value_size: Size, field_count: Size) {
+  if replace(edit @has_new_large_object, true) { return }
+  @heap.set_root(@keeper, 0, @heap.allocate(List.filled(value_size, 0), field_count))
+}
+
+// The limit has room for every small thing, but not for one large thing in each round.
+test "memory follows what's in use, whichever calls are repeated" (round: [Step; 8]) {
+  tasks.isolated(limits: Limits { memory: 512 << 10 }, () => {
+    var heap = CountedHeap<List<u32>>.new()
+    keeper = heap.start_task(2)
+    var load = Load { heap, keeper }
+    for _ in 0..80 {
+      for step in round { load.take_step(step) }
+      load.take_step(:settle)
     }
   })
 }
