@@ -9,7 +9,8 @@ pub type Task { index: Size, generation: Int }
   claim @generation % 2 == 1
 
 // An entry is reused once its task has ended. Its generation goes up at each start and each end, so
-// it's odd while a task is running.
+// it's odd while a task is running. Its lists are replaced and never just cleared, or each task
+// would keep the memory of the largest one that had the entry before it.
 type Entry {
   generation: Int = 0,
   roots: List<Slot> = [],
@@ -62,7 +63,7 @@ pub fn Roots.start(edit self, root_count: Size) -> Task {
 
   edit entry = @entries[index]
   entry.generation += 1
-  entry.roots.grow_to(root_count, nowhere)
+  entry.roots = List.filled(root_count, nowhere)
   entry.stats = TaskStats {}
   Task { index, generation: entry.generation }
 }
@@ -114,8 +115,7 @@ pub fn Roots.drain_changes(edit self, edit gained: List<Slot>, edit lost: List<S
 
     edit entry = @entries[index]
     add_differences(entry.counted, entry.roots, edit gained, edit lost)
-    entry.counted.clear()
-    entry.counted.extend(entry.roots)
+    entry.counted = copy entry.roots
     entry.is_changed = false
   }
 
@@ -197,7 +197,7 @@ internal fn Roots.end(edit self, task: Task) {
   @mark_changed(task)
   edit entry = @entries[task.index]
   entry.generation += 1
-  entry.roots.clear()
+  entry.roots = []
   @vacant.push(task.index)
 }
 

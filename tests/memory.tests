@@ -7,7 +7,7 @@ import tasks { Limits }
 // Only one large task runs at a time, and its roots take 40 KB.
 test "a small task doesn't keep the memory of a large one whose place it takes" {
   is_settled_while_running = each(true, false)
-  tasks.isolated(limits: Limits { memory: 1 << 20 }, () => {
+  freed = tasks.isolated(limits: Limits { memory: 1 << 20 }, () => {
     var heap = CountedHeap<Int>.new()
     for _ in 0..200 {
       large = heap.start_task(10_000)
@@ -17,7 +17,11 @@ test "a small task doesn't keep the memory of a large one whose place it takes" 
       _ = heap.start_task(1)
       _ = heap.settle()
     }
+
+    heap.totals.freed
   })
+
+  expect freed == 200
 }
 
 // A large thing takes about 8 KB. A small one is never let go of, so it keeps whatever it inherits.
@@ -77,7 +81,7 @@ fn Load.make_large_object(edit self, value_size: Size, field_count: Size) {
 
 // The limit has room for every small thing, but not for one large thing in each round.
 test "memory follows what's in use, whichever calls are repeated" (round: [Step; 8]) {
-  tasks.isolated(limits: Limits { memory: 512 << 10 }, () => {
+  expect tasks.isolated(limits: Limits { memory: 512 << 10 }, () => {
     var heap = CountedHeap<List<u32>>.new()
     keeper = heap.start_task(2)
     var load = Load { heap, keeper }
@@ -85,5 +89,5 @@ test "memory follows what's in use, whichever calls are repeated" (round: [Step;
       for step in round { load.take_step(step) }
       load.take_step(:settle)
     }
-  })
+  }) succeeds
 }
