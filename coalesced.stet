@@ -70,6 +70,20 @@ pub type CountedHeap<T: Owned> {
       }
   }
 
+  // An object keeps its number of fields, and a task its number of roots.
+  claim every pub method except [value] {
+    (every object: Ref {
+      if (old self).has(object) and @has(object) {
+        @field_count(object) == (old self).field_count(object)
+      }
+    })
+      and every task: Task {
+        if (old self).is_running(task) and @is_running(task) {
+          @roots.held_by(task).size == (old @roots).held_by(task).size
+        }
+      }
+  }
+
   // Only settling frees an object, changes its count or takes it out of the log.
   claim every pub method except [value, settle] {
     (old self).log().is_prefix_of(@log()) and every object: Ref {
@@ -174,7 +188,7 @@ pub inline fn CountedHeap.allocate(edit self, take value: T, field_count: Size) 
   }
 
   claim if succeeds {
-    @field_count(result) == field_count and @eager_count(result) == 0
+    @field_count(result) == field_count and @count(result) == 0 and @eager_count(result) == 0
   } else {
     identical(self, old self)
   }
