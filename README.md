@@ -50,7 +50,10 @@ For a freed object, `value`, `field_count` and `count` return none, and `has` re
 - **You choose when to settle.** Nothing is freed until then.
 - **Cycles aren't collected,** even new ones. Empty one of a cycle's fields before you let go of it.
 - **Each call is one indivisible step.** To share a heap among real tasks, put it behind a port, as tests/tasks.tests does.
-- **Objects can take up 8 GiB in all,** apart from their values. Each takes 4 bytes and 4 for each field, and its value takes one byte more than its own size. Room is set aside for 64 objects of a size at a time.
+- **Use a `Ref` or a `Task` only with its own heap.** Another heap may take it for one of its own.
+- **Objects can take up 8 GiB in all,** apart from their values. Each takes 4 bytes and 4 for each field, and its value takes one byte more than its own size. Above 16 fields, their room is rounded up to a power of two. Room is set aside for 64 objects of a size at a time.
+- **Freed room is only reused for objects of the same size,** and still counts toward the 8 GiB. So a heap whose sizes keep changing can be `full` while little is alive.
+- **Roots and settling need memory beyond that.** A root takes 8 bytes. A period can need room for two more copies of the fields that it logs, and keeps that room for later periods.
 
 ## Speed
 A write takes constant time, except that an object's first change in a period copies its fields. Settling looks only at new objects and their neighbors in memory, logged ones, the ones whose counts change, and the roots of tasks that set one or ended.
@@ -74,17 +77,18 @@ These are proved for every sequence of calls, with any `Ref` or `Task`, even a s
 - **Settling frees just what counting every write would.** No object is left at zero, and any group of objects that are held by roots or by each other survives, even a cycle of new ones. No other call frees an object or changes a count.
 - **Moving a reference never kills its target.** Whatever a task can reach is reached by the same path after settling, and no root or field ever refers to a freed object.
 - **A freed object and an ended task are refused for good,** whatever takes their place.
-- A write changes just the field or the root that it names, and a new object's fields are empty.
+- A write changes just the field or the root that it names, and a new object's fields are empty. An object keeps its number of fields, and a task its number of roots.
 - `read`, `write`, `root`, `set_root`, `end_task` and `task_stats` are refused exactly when the task has ended, an object has been freed or the index is out of range. A Ref or a Task that names nothing in this heap counts as freed or ended. A refused call changes nothing.
 
 The claims are on the calls in coalesced.stet, and proved.stet has the laws about several calls. The definitions and lemmas behind them are in proofs/. None of it runs. A function with a `proved require` is `internal` and not `pub`, or every program that imports the package would have to repeat these proofs.
 
-The proofs cover calls that return. They don't show that a call ends, or that it can't panic: indexes and arithmetic inside the package are checked at run time. They're made for values of type `Int` and `Text`, though no count depends on a value.
+The proofs cover calls that return. They don't show that a call ends, or that it can't panic: indexes and arithmetic inside the package are checked at run time. Each is made for one type of value, `Int` or `Text`, though no count depends on a value.
 
 These are only tested:
 - An object keeps its own value, which is dropped once, by the settling that frees it.
-- The statistics are exact, and new objects that die within their period aren't counted, with the exception in NOTES.md. Only the number of objects logged is proved.
-- `allocate` is only refused when the heap is full, and freed memory is reused.
+- The statistics are exact, and new objects that die within their period aren't counted, with the exception in NOTES.md. The one number that's proved is the `objects_logged` that `settle` returns, and not that of `totals` or `task_stats`.
+- `allocate` is only refused when the 8 GiB has no room for an object of that size, and freed room is reused.
+- An ended task's roots take no memory after the next settling.
 - Which `Refusal` a refused call gives.
 
-Most tests compare the heap with a plain one that counts every write (tests/plain.tests), including every statistic. That comparison runs on generated steps, with another heap's Refs and Tasks mixed in, on every graph of three objects with two fields each, on crowded heaps of up to a few thousand objects, and with concurrent tasks in varied orders. test/large.stet runs chains of two million objects, and uses one slot until its generations run out.
+Most tests compare the heap with a plain one that counts every write (tests/plain.tests), including every statistic. That comparison runs on generated steps, with another heap's Refs and Tasks mixed in, on every graph of three objects with two fields each, on crowded heaps of up to a few thousand objects, and with concurrent tasks in varied orders. tests/memory.tests repeats generated calls under a limit on memory. test/large.stet runs chains of two million objects, and uses one slot until its generations run out.
