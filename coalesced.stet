@@ -48,12 +48,16 @@ Refusal is Shown {
 
 // Each object has a value of type T, and a fixed number of fields that may refer to other objects.
 pub type CountedHeap<T: Owned> {
+  pub readonly number: u8,
   slots: Slots,
   values: Values<T>,
   roots: Roots,
   period: Period,
   pub readonly totals: Stats = Stats {},  // The sum of all the periods that have been settled.
 }
+  // A heap's number never changes.
+  claim every pub method except [value] { @number == old @number }
+
   // An object is logged at most once in a period.
   claim every slot: Slot { @period.log().count_of(slot) <= 1 }
 
@@ -91,12 +95,13 @@ pub type CountedHeap<T: Owned> {
     }
   }
 
-pub fn CountedHeap.new() -> CountedHeap<T> {
+pub fn CountedHeap.new(number: u8 = 0) -> CountedHeap<T> {
+  claim result.number == number
   claim result.log().is_empty() and every object: Ref { not result.has(object) }
 
   (slots, period) = (Slots.new(), Period.new())
   proof period.starts_valid(slots)
-  CountedHeap { slots, values: Values<T>.new(), roots: Roots.new(), period }
+  CountedHeap { number, slots, values: Values<T>.new(), roots: Roots.new(), period }
 }
 
 // Tasks
