@@ -32,7 +32,7 @@ pub type Ref { slot: Slot, stamp: u32 }
 Ref is Equal
 
 // Why a call was refused. A refused call changes nothing.
-pub type Refusal = freed | no_such_field | no_such_root | task_ended | full
+pub type Refusal = freed | no_such_field | no_such_root | task_ended | full | wrong_heap
 
 Refusal is Shown {
   fn text(self) -> Text {
@@ -42,6 +42,7 @@ Refusal is Shown {
       :no_such_root => "the task has no such root"
       :task_ended => "the task has ended"
       :full => "the object doesn't fit in the heap's 8 GiB"
+      :wrong_heap => "the object or the task belongs to another heap"
     }
   }
 }
