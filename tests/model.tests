@@ -1,4 +1,4 @@
-import coalesced { Refusal }
+import coalesced { CountedHeap, Refusal }
 import random
 import ./pair { Pair }
 
@@ -19,8 +19,8 @@ fn pick(items: [Int], number: u8?) -> Int? {
 
 // Takes the steps on a new pair of heaps, and calls `after_step` after each, and while an ended
 // task's place is free.
-fn run(steps: [Step], after_step: fn(edit Pair) fails Refusal) -> Pair {
-  var pair = Pair {}
+fn run(heap_number: u8, steps: [Step], after_step: fn(edit Pair) fails Refusal) -> Pair {
+  var pair = Pair { heap: CountedHeap<Int>.new(heap_number) }
   var running = List.filled_by(3, _ => pair.start_task())
   for step in steps {
     alive = pair.alive()
@@ -65,7 +65,7 @@ fn run(steps: [Step], after_step: fn(edit Pair) fails Refusal) -> Pair {
 }
 
 test "it agrees with counting every write" (steps: List<Step>) {
-  _ = run(steps, (edit _) => {})
+  _ = run(0, steps, (edit _) => {})
 }
 
 // Generated lists are short, so this makes long runs with dense graphs. `reach` sets how far back
@@ -89,17 +89,30 @@ fn long_run(edit rng: random.Rng) -> List<Step> {
 
 test "it agrees with counting every write over long runs" (seed: u64) {
   var rng = random.new(seed)
-  _ = run(long_run(edit rng), (edit _) => {})
+  _ = run(0, long_run(edit rng), (edit _) => {})
 }
 
-test "another heap's Refs and Tasks are refused, or act as this one's own" (seed: u64) {
+test "the names of a heap with the same number are refused, or act as this one's own" (seed: u64) {
   var rng = random.new(seed)
-  other = run(long_run(edit rng), (edit _) => {})
-  _ = run(long_run(edit rng), (edit pair) => {
+  number = u8(rng.below(256))
+  other = run(number, long_run(edit rng), (edit _) => {})
+  _ = run(number, long_run(edit rng), (edit pair) => {
     task = other.tasks[rng.below(other.tasks.size)]
     object = other.refs[rng.below(other.refs.size)]
     pair.use_strangers(task, object, other.refs[rng.below(other.refs.size)])
   })
+}
+
+// Twins take the same steps, so nothing but their numbers tells their names apart.
+test "a heap with another number has its names refused, in the arguments' order" (seed: u64) {
+  var rng = random.new(seed)
+  number = u8(rng.below(256))
+  difference = if rng.chance(0.5) { 1 << rng.below(8) } else { 1 + rng.below(255) }
+  steps = long_run(edit rng)
+  are_twins = rng.chance(0.5)
+  other =
+    run(number ^ u8(difference), if are_twins { steps } else { long_run(edit rng) }, (edit _) => {})
+  _ = run(number, steps, (edit pair) => pair.mix_in_names_of(other, edit rng))
 }
 
 // The runs above seldom fill a page or push a count past what a tag holds. Here a few hundred

@@ -1,6 +1,7 @@
 // Makes each call on both the real heap and the plain one, and compares them at each settling.
 
-import coalesced { CountedHeap, Ref, Stats, Task, TaskStats }
+import coalesced { CountedHeap, Ref, Refusal, Stats, Task, TaskStats }
+import random
 import ./plain { PlainHeap }
 
 // Objects and tasks go by the plain heap's numbers, and an object's value is its number.
@@ -66,8 +67,9 @@ pub fn Pair.write(edit self, task: Int, object: Int, field: Int, target: Int?) {
   expect @heap.read(@refs[object], field) == @ref_of(target)
 }
 
-// Makes calls with a Task and Refs that may be another heap's. One that names a running task or a
-// live object here has to act as that one does. Any other has to be refused, and change nothing.
+// Makes calls with a Task and Refs from a heap with the same number. One that names a running task
+// or a live object here has to act as that one does. Any other has to be refused, and change
+// nothing.
 pub fn Pair.use_strangers(edit self, task: Task, object: Ref, target: Ref) {
   own_task = @running.first_where(id => @tasks[id] == task)
   alive = @alive()
@@ -103,6 +105,64 @@ pub fn Pair.use_strangers(edit self, task: Task, object: Ref, target: Ref) {
   } else {
     expect @heap.write(task, object, 0, target) fails :freed
   }
+}
+
+// Makes calls whose arguments are each this heap's or the other's, and are current or stale. The
+// first that's at fault has to decide the refusal. The next settling shows that nothing changed.
+pub fn Pair.mix_in_names_of(edit self, other: Pair, edit rng: random.Rng) {
+  if @refs.is_empty() { return }
+  index = rng.below(3)
+  (task, task_fault, root_count) = @pick_task(other, edit rng)
+  (object, object_fault, field_count) = @pick_object(other, edit rng)
+  (target, target_fault, _) = @pick_object(other, edit rng)
+  root_fault: Refusal? = task_fault else if index < root_count { none } else { :no_such_root }
+  field_fault: Refusal? = object_fault else if index < field_count { none } else { :no_such_field }
+
+  is_refused = object_fault is not none
+  expect @heap.has(object) != is_refused and (@heap.value(object) is none) == is_refused
+  expect (@heap.count(object) is none) == is_refused
+  expect (@heap.field_count(object) is none) == is_refused
+  expect refusal_of(() => { _ = @heap.read(object, index) }) == field_fault
+  expect refusal_of(() => { _ = @heap.root(task, index) }) == root_fault
+  expect refusal_of(() => { _ = @heap.task_stats(task) }) == task_fault
+  if task_fault is some(fault) { expect refusal_of(() => @heap.end_task(task)) == fault }
+  if (root_fault else target_fault) is some(fault) {
+    expect refusal_of(() => @heap.set_root(task, index, target)) == fault
+  }
+
+  if (task_fault else field_fault else target_fault) is some(fault) {
+    expect refusal_of(() => @heap.write(task, object, index, target)) == fault
+  }
+}
+
+// Returns a Task, what's wrong with it and its number of roots.
+fn Pair.pick_task(self, other: Pair, edit rng: random.Rng) -> (Task, Refusal?, Size) {
+  id = @tasks.size - 1 - rng.below(min(@tasks.size, 5))
+  if rng.chance(0.3) {
+    stranger = other.tasks[id % other.tasks.size]
+    expect stranger != @tasks[id]
+    return (stranger, :wrong_heap, 0)
+  }
+
+  (@tasks[id], if @running.has(id) { none } else { :task_ended }, @plain.roots[id].size)
+}
+
+// The same, for a Ref and its fields.
+fn Pair.pick_object(self, other: Pair, edit rng: random.Rng) -> (Ref, Refusal?, Size) {
+  id = @refs.size - 1 - rng.below(min(@refs.size, 10))
+  if rng.chance(0.3) {
+    stranger = other.refs[id % other.refs.size]
+    expect stranger != @refs[id]
+    return (stranger, :wrong_heap, 0)
+  }
+
+  object = @plain.objects[id]
+  (@refs[id], if object.is_freed { :freed } else { none }, object.fields.size)
+}
+
+fn refusal_of(call: fn() fails Refusal) -> Refusal? {
+  call() catch refusal { return refusal }
+  none
 }
 
 pub fn Pair.settle(edit self) {
