@@ -4,10 +4,9 @@
 1. **Should a cycle of new objects that nothing else refers to be freed?** Its members are unreachable, so they could be said to "die within their period". But counting every write never brings them to zero, and the counts have to equal those. We keep the counts equal: such a cycle is counted and kept, like any other cycle. Freeing it would save memory, but what survives would then depend on where the periods end.
 2. **What about a new object whose holder is an older object that dies in the same period?** The holder isn't known to be dead until the decreases are applied, and all increases have to come first. So that new object is counted, and then freed by the same settling. It's the one case in which a new object that dies in its period is counted, but it extends to all that the object holds: a new list of 1,000 under a dying holder is counted in full. Avoiding that would take a trial of the decreases before the increases.
 3. **Should freed room be reusable for objects of any size?** It isn't, so `allocate` can be refused in a heap with nothing alive. Allocating and freeing objects of 2^5, 2^6, … fields in turn is refused at 2^30, which fits in a fresh heap. Sharing room among sizes would mean splitting and merging it, or moving objects.
-4. **Should another heap's `Ref` or `Task` always be refused?** It isn't: two heaps give out equal ones, so a mix-up silently reads or writes the wrong object. Refusing it needs an id for each heap, from the caller or from a port, and a larger `Ref`.
-5. **Should roots be logged one by one?** Setting one root makes the next settling compare all of that task's, which takes about 1 ms for a million. That hurts a program with a huge task and short periods. Logging each root would add work to `set_root`.
-6. **Should `start_task` have a limit?** It's never refused, so asking for more roots than memory holds ends the program, where `allocate` fails with `full`. A limit would make it a call that can fail.
-7. **Should an importer be able to compare Tasks?** It can compare Refs and use them as keys, but not Tasks, so it has to number its tasks itself. `Task is Equal` would allow it.
+4. **Should roots be logged one by one?** Setting one root makes the next settling compare all of that task's, which takes about 1 ms for a million. That hurts a program with a huge task and short periods. Logging each root would add work to `set_root`.
+5. **Should `start_task` have a limit?** It's never refused, so asking for more roots than memory holds ends the program, where `allocate` fails with `full`. A limit would make it a call that can fail.
+6. **Should an importer be able to compare Tasks?** It can compare Refs and use them as keys, but not Tasks, so it has to number its tasks itself. `Task is Equal` would allow it.
 
 ## Rules that must always hold
 1. An object is logged at most once per period, however many tasks write to it.
@@ -17,6 +16,7 @@
 5. A new object that dies within its period costs no logging and no counting (but see question 2).
 6. A reference to a freed object is refused, and never finds the object that took its place. A refused call changes nothing.
 7. The statistics are exact: the work avoided is what counting every write would have done, less what was done.
+8. A heap never reads or changes anything for a Ref or a Task from a heap with a different number.
 
 ## Other rules
 - "Counting every write" means that counts change at once, roots included, and that objects at zero are freed at the period's end.
@@ -27,4 +27,6 @@
 - Any running task may write to any object that hasn't been freed, whether or not its roots reach it.
 - A value is dropped during the settling that frees its object, in no promised order. One that's given to a refused `allocate` is dropped by that call, and the rest are dropped with the heap.
 - Above 16 fields, an object's room is rounded up to a power of two, so the largest has 2^30 fields. Freed room is reused only for objects with as many fields or, above 16, the same rounded room, and is kept until the heap is dropped.
-- A `Ref` or a `Task` from another heap is either refused or names some object or task of this one. It can't corrupt the counts.
+- A `Ref` or a `Task` from a heap with a different number gets `wrong_heap`, even if it has been freed or has ended there, and never equals one of this heap's.
+- Arguments are checked from left to right: the task, the object, the field or root, and then the target.
+- A `Ref` or a `Task` from another heap with the same number is either refused or names some object or task of this one. It can't corrupt the counts.

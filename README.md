@@ -35,6 +35,7 @@ demo/main.stet is a longer example. Build and run it with `stet build demo/main.
 ## Calls
 | Call | What it does |
 |-|-|
+| `new(number)`, `number` | Makes a heap with a number from 0 to 255, or reads that number. `new()` gives 0, and a copy keeps its original's. |
 | `start_task(root_count)`, `end_task(task)` | Starts a task with empty roots, or ends it and lets go of them. |
 | `root(task, index)`, `set_root(task, index, target)` | Reads or writes a root. A target is a `Ref` or `none`. |
 | `allocate(value, field_count)` | Makes an object with empty fields, and returns its `Ref`. |
@@ -44,13 +45,13 @@ demo/main.stet is a longer example. Build and run it with `stet build demo/main.
 | `count(object)` | The number of roots and fields that referred to it at the last settling. |
 | `totals`, `task_stats(task)` | The sum of all settled periods, and a running task's share of the writes and logging. |
 
-For a freed object, `value`, `field_count` and `count` return none, and `has` returns false. Other calls fail with a `Refusal`: `freed`, `no_such_field`, `no_such_root`, `task_ended` or `full`.
+For a freed object or another heap's, `value`, `field_count` and `count` return none, and `has` returns false. Other calls fail with a `Refusal`: `freed`, `no_such_field`, `no_such_root`, `task_ended`, `full` or `wrong_heap`. The first argument that's at fault decides which.
 
 - **Only roots and fields keep an object alive.** A `Ref` in your own variable, or inside a value, is good until the next `settle`, and after that only if something else holds its object.
 - **You choose when to settle.** Nothing is freed until then.
 - **Cycles aren't collected,** even new ones. Empty one of a cycle's fields before you let go of it.
 - **Each call is one indivisible step.** To share a heap among real tasks, put it behind a port, as tests/tasks.tests does.
-- **Use a `Ref` or a `Task` only with its own heap.** Another heap may take it for one of its own.
+- **Give each heap its own number.** A `Ref` or a `Task` from a heap with a different number is refused with `wrong_heap`. Heaps with the same number, such as two from `new()` or a heap and its copy, may take each other's for their own.
 - **Objects can take up 8 GiB in all,** apart from their values. Each takes 4 bytes and 4 for each field, and its value takes one byte more than its own size. Above 16 fields, their room is rounded up to a power of two. Room is set aside for 64 objects of a size at a time.
 - **Freed room is only reused for objects of the same size,** and still counts toward the 8 GiB. So a heap whose sizes keep changing can be `full` while little is alive.
 - **Roots and settling need memory beyond that.** A root takes 8 bytes. A period can need room for two more copies of the fields that it logs, and keeps that room for later periods.
@@ -77,8 +78,9 @@ These are proved for every sequence of calls, with any `Ref` or `Task`, even a s
 - **Settling frees just what counting every write would.** No object is left at zero, and any group of objects that are held by roots or by each other survives, even a cycle of new ones. No other call frees an object or changes a count.
 - **Moving a reference never kills its target.** Whatever a task can reach is reached by the same path after settling, and no root or field ever refers to a freed object.
 - **A freed object and an ended task are refused for good,** whatever takes their place.
+- **A `Ref` or a `Task` from a heap with a different number is refused,** with `wrong_heap` unless an earlier argument is at fault. `has` is false for such a Ref, and `value`, `field_count` and `count` are none. A heap's number never changes, and heaps with different numbers never give out equal names.
 - A write changes just the field or the root that it names, and a new object's fields are empty. An object keeps its number of fields, and a task its number of roots.
-- `read`, `write`, `root`, `set_root`, `end_task` and `task_stats` are refused exactly when the task has ended, an object has been freed or the index is out of range. A Ref or a Task that names nothing in this heap counts as freed or ended. A refused call changes nothing.
+- `read`, `write`, `root`, `set_root`, `end_task` and `task_stats` are refused exactly when the task has ended, an object has been freed or the index is out of range. A Ref or a Task that names nothing in this heap is refused too. A refused call changes nothing.
 
 The claims are on the calls in coalesced.stet, and proved.stet has the laws about several calls. The definitions and lemmas behind them are in proofs/. None of it runs. A function with a `proved require` is `internal` and not `pub`, or every program that imports the package would have to repeat these proofs.
 
@@ -89,6 +91,6 @@ These are only tested:
 - The statistics are exact, and new objects that die within their period aren't counted, with the exception in NOTES.md. The one number that's proved is the `objects_logged` that `settle` returns, and not that of `totals` or `task_stats`.
 - `allocate` is only refused when the 8 GiB has no room for an object of that size, and freed room is reused.
 - An ended task's roots take no memory after the next settling.
-- Which `Refusal` a refused call gives.
+- Which `Refusal` a call gives when it's refused for any other reason than another heap's number.
 
 Most tests compare the heap with a plain one that counts every write (tests/plain.tests), including every statistic. That comparison runs on generated steps, with another heap's Refs and Tasks mixed in, on every graph of three objects with two fields each, on crowded heaps of up to a few thousand objects, and with concurrent tasks in varied orders. tests/memory.tests repeats generated calls under a limit on memory. test/large.stet runs chains of two million objects, and uses one slot until its generations run out.

@@ -23,13 +23,20 @@ pub type Stats = stats.Stats
 pub type TaskStats = stats.TaskStats
 
 // Refers to an object. Holding a Ref doesn't keep its object alive: only roots and fields do. Once
-// the object is freed, its Ref is refused, even after its memory has been reused. Nothing ties a
-// Ref to one heap, so use it only with the heap that it came from.
-pub type Ref { slot: Slot, stamp: u32 }
-  // So not even another heap's Ref can name a slot that's free.
-  claim is_stamp(@stamp)
+// the object is freed, its Ref is refused, even after its memory has been reused. A heap with a
+// different number refuses it too.
+pub type Ref {
+  slot: Slot,
+  seal: u32,  // The object's stamp, whose low byte is free to hold the heap's number.
+}
+  // So not even a Ref from another heap with the same number can name a slot that's free.
+  claim is_stamp(@stamp())
 
 Ref is Equal
+
+inline fn Ref.heap_number(self) -> u8 { u8(@seal % 256) }
+
+spec fn Ref.stamp(self) -> u32 { @seal - @seal % 256 }
 
 // Why a call was refused. A refused call changes nothing.
 pub type Refusal = freed | no_such_field | no_such_root | task_ended | full | wrong_heap
@@ -56,7 +63,8 @@ pub type CountedHeap<T: Owned> {
   period: Period,
   pub readonly totals: Stats = Stats {},  // The sum of all the periods that have been settled.
 }
-  // A heap's number never changes.
+  // A heap's number never changes, and its tasks have the same one.
+  claim @roots.heap_number == @number
   claim every pub method except [value] { @number == old @number }
 
   // An object is logged at most once in a period.
@@ -96,13 +104,14 @@ pub type CountedHeap<T: Owned> {
     }
   }
 
+// Give each heap its own number, and they'll refuse each other's Refs and Tasks.
 pub fn CountedHeap.new(number: u8 = 0) -> CountedHeap<T> {
   claim result.number == number
   claim result.log().is_empty() and every object: Ref { not result.has(object) }
 
   (slots, period) = (Slots.new(), Period.new())
   proof period.starts_valid(slots)
-  CountedHeap { number, slots, values: Values<T>.new(), roots: Roots.new(), period }
+  CountedHeap { number, slots, values: Values<T>.new(), roots: Roots.new(number), period }
 }
 
 // Tasks
@@ -110,6 +119,8 @@ pub fn CountedHeap.new(number: u8 = 0) -> CountedHeap<T> {
 // Starts a task whose roots are all empty. Roots are the task's variables: each one keeps an object
 // alive, and counts as a reference to it.
 pub fn CountedHeap.start_task(edit self, root_count: Size) -> Task {
+  claim result.heap_number() == @number
+
   // It's never a task that this heap has started before.
   claim @is_running(result)
     and not (old self).is_running(result)
@@ -128,6 +139,7 @@ pub fn CountedHeap.start_task(edit self, root_count: Size) -> Task {
 // Ends a task, and lets go of what its roots held.
 pub fn CountedHeap.end_task(edit self, task: Task) fails Refusal {
   claim fails == not (old self).is_running(task)
+  claim if task.heap_number() != @number { fails :wrong_heap }
   claim if succeeds {
     @has_ended(task) and not @is_running(task)
   } else {
@@ -149,6 +161,7 @@ pub fn CountedHeap.end_task(edit self, task: Task) fails Refusal {
 
 pub inline fn CountedHeap.root(self, task: Task, index: Int) -> Ref? fails Refusal {
   claim succeeds == @has_root(task, index)
+  claim if task.heap_number() != @number { fails :wrong_heap }
   claim if succeeds { result == @in_root(task, index) }
 
   @check_root(task, index)
@@ -157,6 +170,12 @@ pub inline fn CountedHeap.root(self, task: Task, index: Int) -> Ref? fails Refus
 
 pub inline fn CountedHeap.set_root(edit self, task: Task, index: Int, target: Ref?) fails Refusal {
   claim succeeds == ((old self).has_root(task, index) and (old self).can_store(target))
+  claim if task.heap_number() != @number
+      or ((old self).has_root(task, index) and @is_foreign(target)) {
+    fails :wrong_heap
+  }
+
+  claim if @is_foreign(target) { fails }
   claim if succeeds { @in_root(task, index) == target } else { identical(self, old self) }
   claim every other: Task {
     @is_running(other) == (old self).is_running(other) and every at: Int {
@@ -177,6 +196,7 @@ pub inline fn CountedHeap.set_root(edit self, task: Task, index: Int, target: Re
 
 pub fn CountedHeap.task_stats(self, task: Task) -> TaskStats fails Refusal {
   claim succeeds == @is_running(task)
+  claim if task.heap_number() != @number { fails :wrong_heap }
 
   @check_task(task)
   @roots.stats(task)
@@ -188,6 +208,8 @@ pub fn CountedHeap.task_stats(self, task: Task) -> TaskStats fails Refusal {
 // or a field holds it by then.
 pub inline fn CountedHeap.allocate(edit self, take value: T, field_count: Size) -> Ref
     fails Refusal {
+  claim if succeeds { result.heap_number() == @number }
+
   // It's never an object that this heap has made before.
   claim if succeeds {
     @has(result) and not (old self).has(result) and not (old self).has_freed(result)
@@ -219,7 +241,7 @@ pub inline fn CountedHeap.allocate(edit self, take value: T, field_count: Size) 
     else allocate_slowly(edit @slots, edit @values, field_count)
   proof @period.allows_allocating(old @slots, @slots, slot, field_count)
   @values.add(slot, value)
-  Ref { slot, stamp: @slots.tags.stamp(slot) }
+  @ref_in(slot)
 }
 
 fn allocate_slowly<T: Owned>(edit slots: Slots, edit values: Values<T>, field_count: Size) -> Slot
@@ -239,21 +261,24 @@ fn allocate_slowly<T: Owned>(edit slots: Slots, edit values: Values<T>, field_co
   slot
 }
 
-// Whether the object is still there.
+// Whether the object is this heap's, and is still there.
 pub fn CountedHeap.has(self, object: Ref) -> Bool {
+  claim result
+    == (not @is_foreign(object) and @slots.tags.state(object.slot).stamp() == object.stamp())
   claim if @has_freed(object) { not result }
 
-  @slots.tags.holds(object.slot, object.stamp)
+  // Another heap's number leaves something in the low byte, and then no stamp matches.
+  @slots.tags.holds(object.slot, object.seal ^ u32(@number))
 }
 
 // Returns the value itself, so "if edit heap.value(object) is some(value)" can change it in place.
-// It's none if the object has been freed. A Ref that's kept inside a value isn't counted.
+// It's none unless the heap has the object. A Ref that's kept inside a value isn't counted.
 pub fn CountedHeap.value(self, object: Ref) -> edit T? {
   if not @has(object) { return none }
   @values.of(object.slot)
 }
 
-// This is none if the object has been freed.
+// This is none unless the heap has the object.
 pub inline fn CountedHeap.field_count(self, object: Ref) -> Size? {
   claim result == if @has(object) { @slots.fields.of(object.slot).size } else { none }
 
@@ -267,6 +292,7 @@ pub inline fn CountedHeap.field_count(self, object: Ref) -> Size? {
 
 pub inline fn CountedHeap.read(self, object: Ref, field: Int) -> Ref? fails Refusal {
   claim succeeds == @has_field(object, field)
+  claim if @is_foreign(object) { fails :wrong_heap }
   claim if succeeds { result == @in_field(object, field) }
 
   @ref_to(@slots.fields.words[@word_of(object, field)])
@@ -279,6 +305,14 @@ pub inline fn CountedHeap.write(edit self, task: Task, object: Ref, field: Int, 
     == ((old self).is_running(task)
       and (old self).has_field(object, field)
       and (old self).can_store(target))
+  claim if task.heap_number() != @number or @is_foreign(object) or @is_foreign(target) { fails }
+  claim if task.heap_number() != @number
+      or ((old self).is_running(task)
+        and (@is_foreign(object)
+          or ((old self).has_field(object, field) and @is_foreign(target)))) {
+    fails :wrong_heap
+  }
+
   claim if succeeds { @in_field(object, field) == target } else { identical(self, old self) }
   claim every other: Ref {
     @has(other) == (old self).has(other) and every at: Int {
@@ -349,8 +383,8 @@ pub fn CountedHeap.settle(edit self) -> Stats {
   settled
 }
 
-// The object's count at the last settling, which is 0 if it's newer than that. It's none if the
-// object has been freed.
+// The object's count at the last settling, which is 0 if it's newer than that. It's none unless the
+// heap has the object.
 pub fn CountedHeap.count(self, object: Ref) -> Int? {
   claim (result is not none) == @has(object)
 
@@ -360,7 +394,13 @@ pub fn CountedHeap.count(self, object: Ref) -> Int? {
 // Checks and conversions
 
 fn CountedHeap.check_task(self, task: Task) fails Refusal {
-  if not @roots.is_running(task) { fail :task_ended }
+  if @roots.is_running(task) { return }
+  fail if task.heap_number() == @number { :task_ended } else { :wrong_heap }
+}
+
+inline fn CountedHeap.check_object(self, object: Ref) fails Refusal {
+  if @has(object) { return }
+  fail if object.heap_number() == @number { :freed } else { :wrong_heap }
 }
 
 fn CountedHeap.check_root(self, task: Task, index: Int) fails Refusal {
@@ -370,20 +410,26 @@ fn CountedHeap.check_root(self, task: Task, index: Int) fails Refusal {
 
 // Returns a field's position among the words.
 inline fn CountedHeap.word_of(self, object: Ref, field: Int) -> Size fails Refusal {
-  if not @has(object) { fail :freed }
+  @check_object(object)
   @slots.fields.word_of(object.slot, field) else fail :no_such_field
 }
 
 fn CountedHeap.slot_of(self, target: Ref?) -> Slot fails Refusal {
   object = target else return nowhere
-  if not @has(object) { fail :freed }
+  @check_object(object)
   object.slot
 }
 
 fn CountedHeap.ref_to(self, slot: Slot) -> Ref? {
   proved require slot == nowhere or @slots.tags.is_held(slot)
 
-  if slot == nowhere { none } else { Ref { slot, stamp: @slots.tags.stamp(slot) } }
+  if slot == nowhere { none } else { @ref_in(slot) }
+}
+
+inline fn CountedHeap.ref_in(self, slot: Slot) -> Ref {
+  proved require @slots.tags.is_held(slot)
+
+  Ref { slot, seal: @slots.tags.stamp(slot) + u32(@number) }
 }
 
 // The claims above are written in terms of these definitions, which are never compiled.
@@ -392,9 +438,14 @@ pub spec fn CountedHeap.is_running(self, task: Task) -> Bool { @roots.is_running
 
 pub spec fn CountedHeap.has_ended(self, task: Task) -> Bool { @roots.has_ended(task) }
 
+// Whether it's a Ref from a heap with a different number.
+pub spec fn CountedHeap.is_foreign(self, target: Ref?) -> Bool {
+  target is some(object) and object.heap_number() != @number
+}
+
 // Whether the object's slot has moved on to a later generation.
 pub spec fn CountedHeap.has_freed(self, object: Ref) -> Bool {
-  @slots.tags.has_outlived(object.slot, object.stamp)
+  not @is_foreign(object) and @slots.tags.has_outlived(object.slot, object.stamp())
 }
 
 pub spec fn CountedHeap.has_root(self, task: Task, index: Int) -> Bool {
@@ -425,7 +476,7 @@ pub spec fn CountedHeap.in_field(self, object: Ref, field: Int) -> Ref? {
 
 spec fn CountedHeap.ref_at(self, slot: Slot) -> Ref? {
   if not @slots.tags.is_held(slot) { return none }
-  Ref { slot, stamp: u32(@slots.tags.state(slot).stamp()) }
+  Ref { slot, seal: u32(@slots.tags.state(slot).stamp() + @number) }
 }
 
 // Whether the object is in both heaps, with the same fields.

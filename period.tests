@@ -8,7 +8,7 @@ fn Slots.add(edit self, edit values: Values<Int>, field_count: Size) -> Slot {
 }
 
 test "only an old object's first change in each period is logged, with its old fields" {
-  var slots = Slots.new(), roots = Roots.new(), period = Period.new()
+  var slots = Slots.new(), roots = Roots.new(0), period = Period.new()
   var values = Values<Int>.new(), share = TaskStats {}
   holder = slots.add(edit values, 2)
   leaf = slots.add(edit values, 0)

@@ -51,6 +51,28 @@ pub fn settle_then_call(edit heap: CountedHeap<Int>, object: Ref, calls: [Call])
   not heap.has(object) and heap.value(object) is none and heap.count(object) is none
 }
 
+pub fn make_in_two_heaps(
+  edit first: CountedHeap<Int>,
+  edit second: CountedHeap<Int>,
+  calls: [Call],
+) -> Bool fails Refusal {
+  // Heaps with different numbers never give out equal names, or take each other's.
+  claim if succeeds and (old first).number != (old second).number { result }
+
+  (task, object) = (first.start_task(1), first.allocate(0, 1))
+  for call in calls {
+    invariant second.number == (old second).number
+
+    make(edit second, call) catch _ {}
+  }
+
+  second.start_task(1) != task
+    and second.allocate(0, 1) != object
+    and second.value(object) is none
+    and second.field_count(object) is none
+    and second.count(object) is none
+}
+
 pub data Write { task: Task, field: Int, target: Ref? }
 
 pub fn write_for_a_period(edit heap: CountedHeap<Int>, object: Ref, writes: [Write]) -> Stats {

@@ -3,27 +3,40 @@
 import ./stats { TaskStats }
 import ./tags { Slot, nowhere }
 
-// Names a task. Use it only with the heap that started it.
-pub type Task { index: Size, generation: Int }
-  // So not even another heap's Task can name an entry that's vacant.
-  claim @generation % 2 == 1
+// A generation starts at its heap's number and goes up by this much, so no heap with a different
+// number ever has the same one.
+const step = 256
 
-// An entry is reused once its task has ended. Its generation goes up at each start and each end, so
-// it's odd while a task is running. Its lists are replaced and never just cleared, or each task
-// would keep the memory of the largest one that had the entry before it.
+// Names a task. A heap with a different number refuses it.
+pub type Task { index: Size, generation: Int }
+  // So not even a Task from another heap with the same number can name an entry that's vacant.
+  claim is_odd_step(@generation)
+
+internal inline fn Task.heap_number(self) -> Int { @generation % step }
+
+// An entry is reused once its task has ended. Its generation takes a step at each start and each
+// end, so it's at an odd one while a task is running. Its lists are replaced and never just
+// cleared, or each task would keep the memory of the largest one that had the entry before it.
 type Entry {
-  generation: Int = 0,
+  generation: Int,
   roots: List<Slot> = [],
   counted: List<Slot> = [],  // The roots as they were at the last settling.
   is_changed: Bool = false,
   stats: TaskStats = TaskStats {},
 }
 
-pub type Roots { entries: List<Entry> = [], vacant: List<Size> = [], changed: List<Size> = [] }
-  claim every entry in @entries { entry.generation >= 0 }
-  claim every entry in @entries { entry.generation % 2 == 1 or entry.roots.is_empty() }
+pub type Roots {
+  pub readonly heap_number: u8,
+  entries: List<Entry> = [],
+  vacant: List<Size> = [],
+  changed: List<Size> = [],
+}
+  claim every entry in @entries {
+    entry.generation >= 0 and entry.generation % step == @heap_number
+  }
+  claim every entry in @entries { is_odd_step(entry.generation) or entry.roots.is_empty() }
   claim every index in @vacant {
-    index < @entries.size and @entries[index].generation % 2 == 0
+    index < @entries.size and not is_odd_step(@entries[index].generation)
   }
   claim every j in 0..@vacant.size {
     every i in 0..j { @vacant[i] != @vacant[j] }
@@ -38,12 +51,13 @@ pub type Roots { entries: List<Entry> = [], vacant: List<Size> = [], changed: Li
     }
   }
 
-pub fn Roots.new() -> Roots {
+pub fn Roots.new(heap_number: u8) -> Roots {
+  claim result.heap_number == heap_number
   claim every target: Slot {
     result.references(target) == 0 and result.counted(target) == 0
   }
 
-  Roots {}
+  Roots { heap_number }
 }
 
 pub fn Roots.start(edit self, root_count: Size) -> Task {
@@ -57,18 +71,20 @@ pub fn Roots.start(edit self, root_count: Size) -> Task {
   }
 
   index = @vacant.pop() else {
-    @entries.push(Entry {})
+    @entries.push(Entry { generation: @heap_number })
     @entries.size - 1
   }
 
   edit entry = @entries[index]
-  entry.generation += 1
+  entry.generation += step
   entry.roots = List.filled(root_count, nowhere)
   entry.stats = TaskStats {}
   Task { index, generation: entry.generation }
 }
 
 pub fn Roots.is_running(self, task: Task) -> Bool {
+  claim if result { task.heap_number() == @heap_number }
+
   task.index < @entries.size and @entries[task.index].generation == task.generation
 }
 
@@ -196,7 +212,7 @@ internal fn Roots.end(edit self, task: Task) {
 
   @mark_changed(task)
   edit entry = @entries[task.index]
-  entry.generation += 1
+  entry.generation += step
   entry.roots = []
   @vacant.push(task.index)
 }
@@ -209,9 +225,13 @@ fn Roots.mark_changed(edit self, task: Task) {
 
 // The claims are written in terms of these definitions, which are never compiled.
 
+spec fn is_odd_step(generation: Int) -> Bool { generation % (2 * step) >= step }
+
 // Whether the task's entry has moved on to a later generation.
 pub spec fn Roots.has_ended(self, task: Task) -> Bool {
-  task.index < @entries.size and task.generation < @entries[task.index].generation
+  task.heap_number() == @heap_number
+    and task.index < @entries.size
+    and task.generation < @entries[task.index].generation
 }
 
 // What `of` returns. Claims use this, since it can't panic.

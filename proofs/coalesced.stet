@@ -4,7 +4,7 @@ part of coalesced
 
 proof fn CountedHeap.keeps_groups(self, before: CountedHeap<T>) {
   require keeps_what_is_held_up(@slots, before.slots, @roots), only_frees(@slots, before.slots)
-  require @roots.has_roots_of(before.roots)
+  require @roots.has_roots_of(before.roots), @number == before.number
   claim every group: List<Ref> {
     if before.are_held_up(group) {
       every object in group { @has(object) }
@@ -16,11 +16,13 @@ proof fn CountedHeap.keeps_groups(self, before: CountedHeap<T>) {
   } by {
     members = group.map(object => object.slot)
     prove is_held_up(before.slots, @roots, members)
+    prove every object in group { @slots.tags.is_held(object.slot) }
   }
 }
 
 proof fn CountedHeap.keeps_roots(self, before: CountedHeap<T>) {
   require only_frees(@slots, before.slots), @roots.has_roots_of(before.roots)
+  require @number == before.number
   claim every task: Task {
     every index: Int { @in_root(task, index) == before.in_root(task, index) }
   }
