@@ -6,7 +6,6 @@
 3. **Should freed room be reusable for objects of any size?** It isn't, so `allocate` can be refused in a heap with nothing alive. Allocating and freeing objects of 2^5, 2^6, … fields in turn is refused at 2^30, which fits in a fresh heap. Sharing room among sizes would mean splitting and merging it, or moving objects.
 4. **Should roots be logged one by one?** Setting one root makes the next settling compare all of that task's, which takes about 1 ms for a million. That hurts a program with a huge task and short periods. Logging each root would add work to `set_root`.
 5. **Should `start_task` have a limit?** It's never refused, so asking for more roots than memory holds ends the program, where `allocate` fails with `full`. A limit would make it a call that can fail.
-6. **Should an importer be able to compare Tasks?** It can compare Refs and use them as keys, but not Tasks, so it has to number its tasks itself. `Task is Equal` would allow it.
 
 ## Rules that must always hold
 1. An object is logged at most once per period, however many tasks write to it.

@@ -51,6 +51,7 @@ For a freed object or another heap's, `value`, `field_count` and `count` return 
 - **You choose when to settle.** Nothing is freed until then.
 - **Cycles aren't collected,** even new ones. Empty one of a cycle's fields before you let go of it.
 - **Each call is one indivisible step.** To share a heap among real tasks, put it behind a port, as tests/tasks.tests does.
+- **Refs and Tasks can be compared, and used as keys.** Two of one heap are equal just when they came from the same `allocate` or `start_task`.
 - **Give each heap its own number.** A `Ref` or a `Task` from a heap with a different number is refused with `wrong_heap`. Heaps with the same number, such as two from `new()` or a heap and its copy, may take each other's for their own.
 - **Objects can take up 8 GiB in all,** apart from their values. Each takes 4 bytes and 4 for each field, and its value takes one byte more than its own size. Above 16 fields, their room is rounded up to a power of two. Room is set aside for 64 objects of a size at a time.
 - **Freed room is only reused for objects of the same size,** and still counts toward the 8 GiB. So a heap whose sizes keep changing can be `full` while little is alive.

@@ -7,10 +7,13 @@ import ./tags { Slot, nowhere }
 // number ever has the same one.
 const step = 256
 
-// Names a task. A heap with a different number refuses it.
+// Names a task. Two Tasks of one heap are equal just when they came from the same `start_task`. A
+// heap with a different number refuses it.
 pub type Task { index: Size, generation: Int }
   // So not even a Task from another heap with the same number can name an entry that's vacant.
   claim is_odd_step(@generation)
+
+Task is Equal
 
 internal inline fn Task.heap_number(self) -> Int { @generation % step }
 
