@@ -1,27 +1,27 @@
 # Notes
 
 ## Open questions about the spec
-1. **Should a cycle of new objects that nothing else refers to be freed?** Its members are unreachable, so they could be said to "die within their period". But counting every write never brings them to zero, and the counts have to equal those. We keep the counts equal: such a cycle is counted and kept, like any other cycle. Freeing it would save memory, but what survives would then depend on where the periods end.
-2. **What about a new object whose holder is an older object that dies in the same period?** The holder isn't known to be dead until the decreases are applied, and all increases have to come first. So that new object is counted, and then freed by the same settling. It's the one case in which a new object that dies in its period is counted, but it extends to all that the object holds: a new list of 1,000 under a dying holder is counted in full. Avoiding that would take a trial of the decreases before the increases.
-3. **Should freed room be reusable for objects of any size?** It isn't, so `allocate` can be refused in a heap with nothing alive. Allocating and freeing objects of 2^5, 2^6, … fields in turn is refused at 2^30, which fits in a fresh heap. Sharing room among sizes would mean splitting and merging it, or moving objects.
-4. **Should roots be logged one by one?** Setting one root makes the next settling compare all of that task's, which takes about 1 ms for a million. That hurts a program with a huge task and short periods. Logging each root would add work to `set_root`.
-5. **Should `start_task` have a limit?** It's never refused, so asking for more roots than memory holds ends the program, where `allocate` fails with `full`. A limit would make it a call that can fail.
+1. **Should freed room be reusable for objects of any size?** It isn't, so `allocate` can be refused in a heap with nothing alive. Allocating and freeing objects of 2^5, 2^6, … fields in turn is refused at 2^30, which fits in a fresh heap. Sharing room among sizes would mean splitting and merging it, or moving objects.
 
 ## Rules that must always hold
 1. An object is logged at most once per period, however many tasks write to it.
 2. After settling, counts equal those that counting every write would give.
 3. Moving a reference never kills its target. Nothing that a task can reach is ever freed.
 4. Whatever has fallen to zero is freed by the end of that settling, along with all that only it held.
-5. A new object that dies within its period costs no logging and no counting (but see question 2).
+5. A new object that dies within its period costs no logging and no counting, unless an older object that dies in the same period holds it.
 6. A reference to a freed object is refused, and never finds the object that took its place. A refused call changes nothing.
 7. The statistics are exact: the work avoided is what counting every write would have done, less what was done.
 8. A heap never reads or changes anything for a Ref or a Task from a heap with a different number.
 
 ## Other rules
 - "Counting every write" means that counts change at once, roots included, and that objects at zero are freed at the period's end.
+- `settle` keeps and counts a cycle that nothing else refers to, even if all its members are new.
+- New objects under an old holder that dies in the same period are counted, and then freed by the same settling. That extends to all that they hold.
 - A write that stores what's already there isn't a change, so it doesn't log its object.
 - Old and current fields are compared one by one. A reference that ends the period in another field costs one increase and one decrease.
 - Roots are coalesced like fields, but they aren't objects, so they never add to `objects_logged`.
+- Roots are compared a task at a time. Setting one root makes the next settling compare all of that task's.
+- `start_task` is never refused.
 - A task that starts takes the place of the last one to end whose place is still free. Roots are compared place by place, so if it sets a root to what that root held at the last settling, no count changes.
 - Any running task may write to any object that hasn't been freed, whether or not its roots reach it.
 - A value is dropped during the settling that frees its object, in no promised order. One that's given to a refused `allocate` is dropped by that call, and the rest are dropped with the heap.

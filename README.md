@@ -55,7 +55,7 @@ For a freed object or another heap's, `value`, `field_count` and `count` return 
 - **Give each heap its own number.** A `Ref` or a `Task` from a heap with a different number is refused with `wrong_heap`. Heaps with the same number, such as two from `new()` or a heap and its copy, may take each other's for their own.
 - **Objects can take up 8 GiB in all,** apart from their values. Each takes 4 bytes and 4 for each field, and its value takes one byte more than its own size. Above 16 fields, their room is rounded up to a power of two. Room is set aside for 64 objects of a size at a time.
 - **Freed room is only reused for objects of the same size,** and still counts toward the 8 GiB. So a heap whose sizes keep changing can be `full` while little is alive.
-- **Roots and settling need memory beyond that.** A root takes 8 bytes. A period can need room for two more copies of the fields that it logs, and keeps that room for later periods.
+- **Roots and settling need memory beyond that.** A root takes 8 bytes. `start_task` is never refused, so asking for more roots than memory holds ends the program. A period can need room for two more copies of the fields that it logs, and keeps that room for later periods.
 
 ## Speed
 A write takes constant time, except that an object's first change in a period copies its fields. Settling looks only at new objects and their neighbors in memory, logged ones, the ones whose counts change, and the roots of tasks that set one or ended.
