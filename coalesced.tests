@@ -212,3 +212,37 @@ test "a period in which nothing happens does no work" {
   totals = s.heap.totals
   expect s.heap.settle() == Stats {} and s.heap.totals == totals
 }
+
+test "room that has changed size starts empty, and revives no Ref" {
+  var heap = CountedHeap<Int>.new()
+  task = heap.start_task(1)
+  hub = heap.allocate(0, 0)
+  heap.set_root(task, 0, hub)
+  freed = List.filled_by(10_000, _ => heap.allocate(3, 3))
+  for object in freed {
+    for field in 0..3 { heap.write(task, object, field, hub) }
+  }
+
+  expect heap.settle().freed == 10_000
+
+  var later = Set<Ref>()
+  for (size, times) in [(7, 10_000), (40, 1000)] {
+    for _ in 0..times {
+      object = heap.allocate(size, size)
+      for field in 0..size { expect heap.read(object, field) is none }
+      later.add(object)
+    }
+  }
+
+  for object in freed {
+    expect not heap.has(object) and not later.has(object)
+    expect heap.read(object, 0) fails :freed
+  }
+
+  _ = heap.settle()
+  expect heap.count(hub) == 1
+
+  // The new objects did take the freed ones' slots.
+  slots = Set.of(later.map(object => object.slot))
+  expect freed.count(object => slots.has(object.slot)) == 10_000
+}

@@ -91,3 +91,21 @@ test "memory follows what's in use, whichever calls are repeated" (round: [Step;
     }
   }) succeeds
 }
+
+// The last round needs the most. Its objects take 2 MB, and all the rounds' sizes would take 8.
+test "rounds of growing objects need no more memory than rounds of the largest" {
+  is_growing = each(false, true)
+  freed = tasks.isolated(limits: Limits { memory: 5 << 20 }, () => {
+    var heap = CountedHeap<Int>.new()
+    task = heap.start_task(64)
+    for round in 1..=64 {
+      objects = List.filled_by(7000, _ => heap.allocate(round, if is_growing { round } else { 64 }))
+      heap.set_root(task, round - 1, objects[3500])
+      _ = heap.settle()
+    }
+
+    heap.totals.freed
+  })
+
+  expect freed == 64 * 6999
+}

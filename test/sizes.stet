@@ -1,0 +1,51 @@
+// Changes the objects' size from period to period, with the largest objects and with millions.
+
+import coalesced { CountedHeap }
+
+fn check(holds: Bool, what: Str) {
+  if not holds { panic("expected that {what}") }
+}
+
+// This takes 4 GiB.
+fn check_doubling_sizes() {
+  var heap = CountedHeap<Int>.new()
+  small = heap.allocate(0, 1)
+  heap.set_root(heap.start_task(1), 0, small)
+  for order in 5..=30 {
+    _ = heap.allocate(order, 1 << order)
+    _ = heap.settle()
+  }
+
+  check(heap.totals.allocated == 27 and heap.totals.freed == 26, "each large object is freed")
+  check(heap.count(small) == 1, "the small object is kept")
+}
+
+fn check_growing_rounds() {
+  var heap = CountedHeap<Int>.new()
+  task = heap.start_task(64)
+  for round in 1..=64 {
+    for number in 1..=1_000_000 {
+      object = heap.allocate(round, round)
+      if number == 500_001 { heap.set_root(task, round - 1, object) }
+    }
+
+    _ = heap.settle()
+  }
+
+  totals = heap.totals
+  check(totals.allocated == 64_000_000 and totals.freed == 63_999_936, "a round leaves one object")
+  check(totals.freed_uncounted == totals.freed, "the rest are never counted")
+  for round in 1..=64 {
+    kept = heap.root(task, round - 1) else panic("expected that the root is set")
+    check(heap.value(kept) == round and heap.count(kept) == 1, "it keeps its value and count")
+    check(heap.field_count(kept) == round, "it keeps its size")
+    for field in 0..round {
+      check(heap.read(kept, field) is none, "its fields stay empty")
+    }
+  }
+}
+
+fn main() {
+  check_growing_rounds()
+  check_doubling_sizes()
+}
