@@ -1,3 +1,4 @@
+import random
 import ./tags { is_new, nowhere }
 
 fn Slots.add(edit self, field_count: Size) -> Slot {
@@ -113,6 +114,64 @@ test "objects never overlap, and only their own stamps match" (steps: List<Step>
   expect Set.of(used.map(((slot, _)) => slot)).size == used.size
   for (slot, stamp) in used {
     expect slots.tags.holds(slot, stamp) and slots.fields_of(slot).all(field => field == slot)
+  }
+}
+
+// What these objects, each a slot and a size, would need if all other room were given back.
+fn words_needed(objects: [(Slot, Size)]) -> Int {
+  pages = Map.of(objects, ((slot, size)) => (page_of(slot), size))
+  pages.values().sum(size => words_for_page(size))
+    + objects.sum(((_, size)) => words_for_room(size))
+}
+
+fn words_for_page(field_count: Size) -> Int {
+  64 * (1 + if field_count > 16 { 2 } else { field_count })
+}
+
+fn words_for_room(field_count: Size) -> Int {
+  if field_count <= 16 { return 0 }
+  var room = 32
+  while room < field_count { room *= 2 }
+  room
+}
+
+// Each period makes objects of a few sizes, and then frees some or all of the new and old ones.
+test "whatever sizes came before, room is only lacking if living objects take it up" (seed: u64) {
+  var rng = random.new(seed), slots = Slots.new(), living = List<(Slot, Size)>(), most = 0
+  at_first = slots.fields.words.size + slots.tags.size()
+  limit = rng.between(2000, 40_000)
+  slots.word_limit = at_first + limit
+  for _ in 0..20 {
+    old_count = living.size
+    for _ in 0..rng.below(4) {
+      size = if rng.chance(0.6) { rng.below(17) } else { 17 + rng.below(1 << rng.below(13)) }
+      for _ in 0..rng.below(200) {
+        slot = slots.allocate(size) else {
+          expect words_needed(living) + words_for_page(size) + words_for_room(size) > limit
+          break
+        }
+
+        expect slots.fields_of(slot) == List.filled(size, nowhere)
+        slots.fill_fields(slot)
+        living.push((slot, size))
+      }
+    }
+
+    most = max(most, words_needed(living))
+    expect most <= limit and slots.fields.words.size <= at_first + min(limit, most * 5 / 4)
+
+    chances = [0.0, 0.01, 0.5, 1.0]
+    (old_chance, new_chance) = (chances[rng.below(4)], chances[rng.below(4)])
+    born = living.split_off(old_count).filter(_ => rng.chance(new_chance))
+    slots.keep(born.map(((slot, _)) => slot))
+    living.retain(((slot, _)) => {
+      if rng.chance(old_chance) { return true }
+      slots.release(slot)
+      false
+    })
+
+    living.append(born)
+    expect living.all(((slot, size)) => slots.fields_of(slot) == List.filled(size, slot))
   }
 }
 

@@ -1,7 +1,7 @@
 // The heap's memory follows what's in use, and not how long it has been running. A test fails if
 // its work goes over the limit that it sets.
 
-import coalesced { CountedHeap, Task }
+import coalesced { CountedHeap, Ref, Task }
 import tasks { Limits }
 
 // Only one large task runs at a time, and its roots take 40 KB.
@@ -108,4 +108,31 @@ test "rounds of growing objects need no more memory than rounds of the largest" 
   })
 
   expect freed == 64 * 6999
+}
+
+// The objects of a round take about 200 KB with their values. One of them is kept, and the rest die
+// new or old.
+test "memory follows what's in use, whichever sizes follow each other" (rounds: [(u8, Bool); 16]) {
+  expect tasks.isolated(limits: Limits { memory: 1280 << 10 }, () => {
+    var heap = CountedHeap<Int>.new()
+    task = heap.start_task(rounds.size + 1)
+    for round, (choice, dies_old) in rounds {
+      size = if choice % 24 <= 16 { 1 + Int(choice % 24) } else { 32 << (choice % 24 - 17) }
+      var last: Ref? = none
+      for _ in 0..50_000 / (size + 4) {
+        object = heap.allocate(round, size)
+        heap.write(task, object, 0, last)
+        last = object
+      }
+
+      heap.set_root(task, round + 1, heap.allocate(round, size))
+      if dies_old {
+        heap.set_root(task, 0, last)
+        _ = heap.settle()
+        heap.set_root(task, 0, none)
+      }
+
+      _ = heap.settle()
+    }
+  }) succeeds
 }
