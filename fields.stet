@@ -8,7 +8,7 @@
 part proofs/fields
 
 import masks
-import ./tags { Slot, Tags, is_among, max_pages, nowhere, page_of, page_size }
+import ./tags { Slot, Tags, is_among, max_pages, nowhere, page_of, page_size, slot_at }
 
 pub const max_narrow_fields = 16
 pub const wide_class = max_narrow_fields + 1
@@ -23,9 +23,11 @@ const room_sizes = 32
 const no_room: u32 = 0
 
 // A page of wide objects has a size of 0 here, so that one test finds any field of a narrow one.
+// A page that has no words starts at word 0, where packing can leave it.
 type Layout { first_word: u32, narrow_size: u16, class: u16 }
   where class != wide_class or narrow_size == 0
   claim @class == wide_class or (@class <= max_narrow_fields and @narrow_size == @class)
+  claim (@first_word == 0) == (stride_of(@class) == 0)
 
 // Where an object's fields are among the words.
 pub data Span { start: Size, size: Size }
@@ -37,6 +39,7 @@ pub type Fields {
 
   // The first free room of each size. Its first word links to the next.
   free_rooms: [u32; room_sizes] = [no_room; room_sizes],
+  pub readonly free_words: Int = 0,  // How many the free rooms have in all.
 
   // These take no memory. They're what the claims below check the words against.
   owners: ProofOnly<List<Owner>> = proof_only([:nobody]),
@@ -158,8 +161,9 @@ internal fn Fields.add_page(edit self, class: Size) -> u32 {
   }
 
   page = u32(@layouts.size)
+  first_word = if stride_of(class) == 0 { 0 } else { u32(@words.size) }
   narrow_size = if class == wide_class { 0 } else { u16(class) }
-  @layouts.push(Layout { first_word: u32(@words.size), narrow_size, class: u16(class) })
+  @layouts.push(Layout { first_word, narrow_size, class: u16(class) })
   @words.grow_by(page_size * stride_of(class), nowhere)
   @owners = proof_only(@owners + cells_of_page(page, stride_of(class)))
   page
@@ -229,10 +233,11 @@ inline fn empty_each(edit words: [Slot], stale: u64, stride: Size, width: Size) 
 
 // Rooms
 
-// How many words `give_room` would add.
-pub inline fn Fields.words_for_room(self, field_count: Size) -> Int {
-  order = room_order(field_count)
-  if @free_rooms[order] == no_room { 1 << order } else { 0 }
+pub inline fn words_in_room(field_count: Size) -> Size { 1 << room_order(field_count) }
+
+// Whether `give_room` can do without adding words.
+pub inline fn Fields.has_free_room(self, field_count: Size) -> Bool {
+  @free_rooms[room_order(field_count)] != no_room
 }
 
 // Gives a wide object its fields, which are empty.
@@ -249,6 +254,7 @@ internal inline fn Fields.give_room(edit self, slot: Slot, field_count: Size) {
     @words.grow_by(1 << order, nowhere)
   } else {
     @free_rooms[order] = @words[room]
+    @free_words -= 1 << order
     @words[room..Int(room) + field_count].fill(nowhere)
     @free_stacks = proof_only(popped(@free_stacks, order))
   }
@@ -268,6 +274,7 @@ internal fn Fields.release_room(edit self, slot: Slot) {
   span = @span(slot)
   order = room_order(span.size)
   @words[span.start] = replace(edit @free_rooms[order], u32(span.start))
+  @free_words += 1 << order
   @owners =
     proof_only(given(@owners, span.start, room_size(order), :free(order, @free_stacks[order].size)))
   @with_rooms = proof_only(@with_rooms.without(slot))
@@ -280,4 +287,61 @@ fn room_order(field_count: Size) -> Int {
   claim result == order_of(field_count) and field_count <= room_size(result)
 
   u64(field_count - 1).bit_width()
+}
+
+// Packing
+
+// Words that are in use, and have to stay together.
+type Block = page(u32) | room(Slot)
+
+// Slides the words that are in use down over the gaps between them, and forgets the free rooms.
+// Objects refer to each other by their slots, so no field changes.
+internal fn Fields.pack(edit self, tags: Tags) {
+  var blocks = @blocks(tags)
+  blocks.sort_by_int(block => @span_of(block).start)
+  @free_rooms = [no_room; room_sizes]
+  @free_words = 0
+
+  var end = 1
+  for block in blocks { end += @slide(block, end) }
+
+  @words.truncate(end)
+}
+
+fn Fields.blocks(self, tags: Tags) -> List<Block> {
+  var blocks = List<Block>()
+  for number, layout in @layouts {
+    page = u32(number)
+    if stride_of(layout.class) > 0 { blocks.push(:page(page)) }
+    if layout.class != wide_class { continue }
+    for place in 0..page_size {
+      slot = slot_at(page, place)
+      if tags.has_object(slot) { blocks.push(:room(slot)) }
+    }
+  }
+
+  blocks
+}
+
+inline fn Fields.span_of(self, block: Block) -> Span {
+  match block {
+    :page(page) => Span { start: @first_word(page), size: page_size * stride_of(@class_of(page)) }
+    :room(slot) => {
+      span = @span(slot)
+      Span { start: span.start, size: words_in_room(span.size) }
+    }
+  }
+}
+
+// Moves a block down to this word, and returns its size.
+inline fn Fields.slide(edit self, block: Block, to: Size) -> Size {
+  span = @span_of(block)
+  if span.start == to { return span.size }
+  match block {
+    :page(page) => @layouts[page].first_word = u32(to)
+    :room(slot) => @words[@layouts[page_of(slot)].wide_start(slot)] = u32(to)
+  }
+
+  @words.copy_items(span.start, to, span.size)
+  span.size
 }

@@ -5,7 +5,7 @@ part proofs/slots
 
 import masks
 import ./classes { Class }
-import ./fields { Fields, class_count, max_narrow_fields, stride_of, wide_class }
+import ./fields { Fields, class_count, max_narrow_fields, stride_of, wide_class, words_in_room }
 import ./tags { Slot, Tags, bit_of, is_among, page_of, page_size, slot_at }
 
 const max_words = 1 << 31
@@ -44,7 +44,8 @@ internal inline fn Slots.allocate(edit self, field_count: Size) -> Slot? {
 
   if field_count > max_narrow_fields { return @allocate_wide(field_count) }
   if @classes[field_count].unused == 0 {
-    if not @has_room(@words_to_open(field_count)) { return none }
+    added = @words_to_open(field_count)
+    if not @make_room(added, needed: added) { return none }
     @open_page(field_count)
   }
 
@@ -82,18 +83,29 @@ fn Slots.allocate_wide(edit self, field_count: Size) -> Slot? {
   }
 
   if field_count >= max_words { return none }
-  needs_page = @classes[wide_class].unused == 0
-  for_page = if needs_page { @words_to_open(wide_class) } else { 0 }
-  if not @has_room(for_page + @fields.words_for_room(field_count)) { return none }
+  for_page = if @classes[wide_class].unused == 0 { @words_to_open(wide_class) } else { 0 }
+  for_room = words_in_room(field_count)
+  added = for_page + if @fields.has_free_room(field_count) { 0 } else { for_room }
+  if not @make_room(added, needed: for_page + for_room) { return none }
 
-  if needs_page { @open_page(wide_class) }
+  if @classes[wide_class].unused == 0 { @open_page(wide_class) }
   slot = @take_slot(wide_class)
   @fields.give_room(slot, field_count)
   slot
 }
 
-fn Slots.has_room(self, words: Int) -> Bool {
-  words <= @word_limit - @fields.words.size - @tags.size()
+// Returns whether an object fits. As things are, it would add some words to the heap. If the idle
+// room is pooled first, it can't reuse any, and so adds all that it needs.
+inline fn Slots.make_room(edit self, added: Int, needed: Int) -> Bool {
+  if added == 0 { return true }
+  taken = @fields.words.size + @tags.size()
+  idle = @fields.free_words
+  in_use = taken - idle
+  if in_use + needed > @word_limit { return false }
+
+  // Pooling takes time for each word in use, so it waits for enough idle room to pay for that.
+  if idle > in_use / 4 or taken + added > @word_limit { @fields.pack(@tags) }
+  true
 }
 
 fn Slots.words_to_open(self, class: Size) -> Int {

@@ -213,6 +213,20 @@ test "a wide object needs both a slot and room" {
   expect slots.allocate(32) == wide
 }
 
+test "a wide object fits in room that smaller ones have freed, around others that live" {
+  var slots = Slots.new()
+  all = List.filled_by(40, at => slots.add(if at % 4 == 0 { at / 4 } else { 32 }))
+  for slot in all { slots.fill_fields(slot) }
+  kept = all.filter(slot => slot % 8 == 0)
+  before = kept.map(slot => slots.fields_of(slot))
+  slots.keep(kept)
+  slots.word_limit = slots.fields.words.size + slots.tags.size()
+
+  expect slots.allocate(1024) is none
+  expect slots.fields_of(slots.add(512)) == List.filled(512, nowhere)
+  expect kept.map(slot => slots.fields_of(slot)) == before
+}
+
 test "an object that could never fit is refused" {
   var slots = Slots.new()
   expect slots.allocate(each((1 << 30) + 1, max_words, 1 << 56)) is none

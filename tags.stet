@@ -102,6 +102,12 @@ pub inline fn Tags.holds(self, slot: Slot, stamp: u32) -> Bool {
   slot < @tags.size and @stamp(slot) == stamp
 }
 
+pub inline fn Tags.has_object(self, slot: Slot) -> Bool {
+  claim result == @is_held(slot)
+
+  @tags[slot] >= in_use
+}
+
 // Whether any of these flags is set.
 pub inline fn Tags.has_flag(self, slot: Slot, flags: u8) -> Bool {
   claim if flags == is_new { result == (@is_newborn(slot)) }
