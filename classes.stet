@@ -30,6 +30,18 @@ internal inline fn Class.add(edit self, page: u32) {
   @pages.push(page)
 }
 
+// Returns the last page, and forgets it.
+internal inline fn Class.remove_last(edit self) -> u32 {
+  @pages.pop() else panic("the class has a page")
+}
+
+// Forgets the pages that haven't been opened, unless they're to be kept.
+internal fn Class.keep_only(edit self, is_kept: fn(u32) -> Bool) {
+  var unopened = @pages.split_off(@opened)
+  unopened.retain(is_kept)
+  @pages.append(unopened)
+}
+
 // Opens the next page, which has these vacant slots.
 internal inline fn Class.open_next(edit self, vacant: u64) {
   spec page = (old @pages)[old @opened]

@@ -12,7 +12,10 @@ import ./tags { Slot, Tags, is_among, max_pages, nowhere, page_of, page_size, sl
 
 pub const max_narrow_fields = 16
 pub const wide_class = max_narrow_fields + 1
-pub const class_count = wide_class + 1
+
+// A spare page has no objects and no words. Any class can take it.
+pub const spare_class = wide_class + 1
+pub const class_count = spare_class + 1
 
 // Up to this many fields are copied in one piece.
 const copy_width = 8
@@ -26,8 +29,10 @@ const no_room: u32 = 0
 // A page that has no words starts at word 0, where packing can leave it.
 type Layout { first_word: u32, narrow_size: u16, class: u16 }
   where class != wide_class or narrow_size == 0
-  claim @class == wide_class or (@class <= max_narrow_fields and @narrow_size == @class)
+  claim @class < class_count and (@class == wide_class or @narrow_size == stride_of(@class))
   claim (@first_word == 0) == (stride_of(@class) == 0)
+
+const spare_layout = Layout { first_word: 0, narrow_size: 0, class: spare_class }
 
 // Where an object's fields are among the words.
 pub data Span { start: Size, size: Size }
@@ -35,7 +40,7 @@ pub data Span { start: Size, size: Size }
 pub type Fields {
   pub readonly words: List<Slot> = [nowhere],
   // One for each page.
-  layouts: List<Layout> = [Layout { first_word: 0, narrow_size: 0, class: 0 }],
+  layouts: List<Layout> = [spare_layout],
 
   // The first free room of each size. Its first word links to the next.
   free_rooms: [u32; room_sizes] = [no_room; room_sizes],
@@ -69,7 +74,7 @@ pub inline fn Fields.first_word(self, page: u32) -> Size { @layouts[page].first_
 
 // How many words each slot of a class has.
 pub inline fn stride_of(class: Size) -> Size {
-  if class == wide_class { 2 } else { class }
+  if class <= max_narrow_fields { class } else if class == wide_class { 2 } else { 0 }
 }
 
 pub inline fn Fields.span(self, slot: Slot) -> Span {
@@ -144,30 +149,23 @@ pub inline fn Fields.prefetch(self, slot: Slot) {
 
 // Pages
 
-// Returns the new page's number.
-internal fn Fields.add_page(edit self, class: Size) -> u32 {
-  proved require class < class_count
-  claim result == old @page_count() and @page_count() == result + 1 and @class_at(result) == class
-  claim every other: u32 {
-    other == result or @class_at(other) == (old self).class_at(other)
-  }
+// Adds a spare page, and returns its number.
+internal fn Fields.add_page(edit self) -> u32 {
+  @layouts.push(spare_layout)
+  u32(@layouts.size - 1)
+}
 
-  claim every slot: Slot {
-    if page_of(slot) == result {
-      @is_blank(slot) and not @has_room(slot)
-    } else {
-      @is_as_in(old self, slot)
-    }
-  }
-
-  page = u32(@layouts.size)
+// Gives a spare page the words that a class needs.
+internal fn Fields.assign_page(edit self, page: u32, class: Size) {
   first_word = if stride_of(class) == 0 { 0 } else { u32(@words.size) }
   narrow_size = if class == wide_class { 0 } else { u16(class) }
-  @layouts.push(Layout { first_word, narrow_size, class: u16(class) })
+  @layouts[page] = Layout { first_word, narrow_size, class: u16(class) }
   @words.grow_by(page_size * stride_of(class), nowhere)
   @owners = proof_only(@owners + cells_of_page(page, stride_of(class)))
-  page
 }
+
+// Makes a page spare. Its words are a gap until they're packed.
+internal fn Fields.release_page(edit self, page: u32) { @layouts[page] = spare_layout }
 
 // Empties the words of some of a page's slots.
 internal inline fn Fields.empty(edit self, page: u32, stale: u64) {

@@ -1,18 +1,28 @@
 // Gives out the slots that objects live in, and takes them back. A slot has a tag (tags.stet) and
 // fields (fields.stet).
+//
+// A freed slot or room is first offered to objects of its own size. Empty pages and free rooms are
+// idle, and are pooled for all sizes when the heap would otherwise have to grow. A page keeps its
+// tags through that, so its slots' generations only ever go up.
 
 part proofs/slots
 
 import masks
 import ./classes { Class }
-import ./fields { Fields, class_count, max_narrow_fields, stride_of, wide_class, words_in_room }
+import ./fields {
+  Fields, class_count, max_narrow_fields, spare_class, stride_of, wide_class, words_in_room,
+}
 import ./tags { Slot, Tags, bit_of, is_among, page_of, page_size, slot_at }
 
 const max_words = 1 << 31
 
 // Allocating doesn't change a page's vacant slots until the settling. The stale ones are those that
 // have been vacated since the page was last opened, and still have a freed object's fields.
-type Vacancies { vacant: u64, stale: u64 = 0 }
+type Vacancies {
+  vacant: u64,
+  stale: u64 = 0,
+  taken: u64 = 0,  // The slots that hold objects, or may in this period. An empty page has none.
+}
 
 pub type Slots {
   pub tags: Tags = Tags.new(),
@@ -20,7 +30,8 @@ pub type Slots {
   vacancies: List<Vacancies> = [Vacancies { vacant: 0 }],  // One for each page.
   classes: [Class; class_count] = [Class.new(); class_count],
   opened_classes: u64 = 0,
-  word_limit: Int = max_words,  // This covers the tags too.
+  empty_page_words: Int = 0,    // How many the empty pages have, other than the spare ones.
+  word_limit: Int = max_words,  // This covers the tags too, other than those of spare pages.
 }
 
 pub fn Slots.new() -> Slots {
@@ -44,8 +55,7 @@ internal inline fn Slots.allocate(edit self, field_count: Size) -> Slot? {
 
   if field_count > max_narrow_fields { return @allocate_wide(field_count) }
   if @classes[field_count].unused == 0 {
-    added = @words_to_open(field_count)
-    if not @make_room(added, needed: added) { return none }
+    if not @make_room(@words_to_open(field_count), words_in_page(field_count)) { return none }
     @open_page(field_count)
   }
 
@@ -83,35 +93,42 @@ fn Slots.allocate_wide(edit self, field_count: Size) -> Slot? {
   }
 
   if field_count >= max_words { return none }
-  for_page = if @classes[wide_class].unused == 0 { @words_to_open(wide_class) } else { 0 }
-  for_room = words_in_room(field_count)
-  added = for_page + if @fields.has_free_room(field_count) { 0 } else { for_room }
-  if not @make_room(added, needed: for_page + for_room) { return none }
+  needs_page = @classes[wide_class].unused == 0
+  room = words_in_room(field_count)
+  for_page = if needs_page { @words_to_open(wide_class) } else { 0 }
+  for_room = if @fields.has_free_room(field_count) { 0 } else { room }
+  at_most = room + if needs_page { words_in_page(wide_class) } else { 0 }
+  if not @make_room(for_page + for_room, at_most) { return none }
 
-  if @classes[wide_class].unused == 0 { @open_page(wide_class) }
+  if needs_page { @open_page(wide_class) }
   slot = @take_slot(wide_class)
   @fields.give_room(slot, field_count)
   slot
 }
 
-// Returns whether an object fits. As things are, it would add some words to the heap. If the idle
-// room is pooled first, it can't reuse any, and so adds all that it needs.
-inline fn Slots.make_room(edit self, added: Int, needed: Int) -> Bool {
+// Returns whether an object fits. As things are, it would add `added` words to the heap. Pooling
+// may take away the page or the room that it would have reused, and then it adds `at_most`.
+inline fn Slots.make_room(edit self, added: Int, at_most: Int) -> Bool {
   if added == 0 { return true }
-  taken = @fields.words.size + @tags.size()
-  idle = @fields.free_words
-  in_use = taken - idle
-  if in_use + needed > @word_limit { return false }
+  size = @fields.words.size + @tags.size() - page_size * @classes[spare_class].pages.size
+  idle = @empty_page_words + @fields.free_words
+  in_use = size - idle
+  fits_as_is = size + added <= @word_limit
+  if not fits_as_is and in_use + at_most > @word_limit { return false }
 
-  // Pooling takes time for each word in use, so it waits for enough idle room to pay for that.
-  if idle > in_use / 4 or taken + added > @word_limit { @fields.pack(@tags) }
+  // Pooling takes time for each word in use and each page, so it waits until enough has been freed
+  // to pay for that.
+  if not fits_as_is or idle > max(in_use, @vacancies.size) / 4 { @pool_idle_room() }
   true
 }
 
 fn Slots.words_to_open(self, class: Size) -> Int {
   is_added = @classes[class].opened == @classes[class].pages.size
-  if is_added { page_size * (1 + stride_of(class)) } else { 0 }
+  if is_added { words_in_page(class) } else { 0 }
 }
+
+// This includes its tags.
+inline fn words_in_page(class: Size) -> Int { page_size * (1 + stride_of(class)) }
 
 // Returns the lowest unused slot of the class's open page.
 inline fn Slots.take_slot(edit self, class: Size) -> Slot {
@@ -138,8 +155,11 @@ fn Slots.open_page(edit self, class: Size) {
   @opened_classes |= u64(1) << class
   edit open = @classes[class]
   page = open.pages[open.opened]
-  open.open_next(@vacancies[page].vacant)
-  @fields.empty(page, replace(edit @vacancies[page].stale, 0))
+  edit vacancies = @vacancies[page]
+  if vacancies.taken == 0 { @empty_page_words -= words_in_page(class) }
+  vacancies.taken |= vacancies.vacant
+  open.open_next(vacancies.vacant)
+  @fields.empty(page, replace(edit vacancies.stale, 0))
   if open.pages.get(open.opened) is some(next) { @prefetch_vacant(next, stride_of(class)) }
 }
 
@@ -159,14 +179,42 @@ inline fn Slots.prefetch_vacant(self, page: u32, stride: Size) {
   }
 }
 
+// Gives the class a spare page, or a new one if there's none.
 fn Slots.add_page(edit self, class: Size) {
   proved require @is_valid() and class < class_count
   claim @is_valid() and @classes[class].unused == old @classes[class].unused
   claim every slot: Slot { @is_as_in(old self, slot) }
 
-  @classes[class].add(@fields.add_page(class))
+  if @classes[spare_class].pages.is_empty() { @add_spare_page() }
+  page = @classes[spare_class].remove_last()
+  @fields.assign_page(page, class)
+  @classes[class].add(page)
+  @vacancies[page].stale = 0
+  @empty_page_words += words_in_page(class)
+}
+
+fn Slots.add_spare_page(edit self) {
+  @classes[spare_class].add(@fields.add_page())
   @vacancies.push(Vacancies { vacant: u64.max_value() })
   @tags.add_page()
+}
+
+// Makes every empty page spare, and closes the gaps that they and the free rooms leave.
+fn Slots.pool_idle_room(edit self) {
+  for class in 0..spare_class {
+    @classes[class].keep_only(page => @vacancies[page].taken != 0)
+  }
+
+  // Spare pages are taken from the end of their list, so this has the lowest one reused first.
+  for number in reverse 0..@vacancies.size {
+    page = u32(number)
+    if @vacancies[page].taken != 0 or @fields.class_of(page) == spare_class { continue }
+    @fields.release_page(page)
+    if @vacancies[page].vacant != 0 { @classes[spare_class].add(page) }
+  }
+
+  @empty_page_words = 0
+  @fields.pack(@tags)
 }
 
 // Freeing
@@ -214,7 +262,8 @@ inline fn Slots.sweep_last_page(edit self, class: Size) -> (u32, u64, u64) {
   }
 
   if class == wide_class { release_rooms(edit @fields, page, dead) }
-  @vacancies[page] = Vacancies { vacant: after.vacant, stale: dead }
+  @vacancies[page] = Vacancies { vacant: after.vacant, stale: dead, taken: after.held }
+  if after.held == 0 { @empty_page_words += words_in_page(class) }
   @classes[class].close_last(is_full: after.vacant == 0)
   (page, born, born & after.held)
 }
@@ -228,6 +277,8 @@ internal inline fn Slots.release(edit self, slot: Slot) {
   page = page_of(slot)
   class = @fields.class_of(page)
   if class == wide_class { @fields.release_room(slot) }
+  @vacancies[page].taken &= ~bit_of(slot)
+  if @vacancies[page].taken == 0 { @empty_page_words += words_in_page(class) }
   if not @tags.vacate(slot) { return }
   if @vacancies[page].vacant == 0 { @classes[class].add(page) }
   @vacancies[page].vacant |= bit_of(slot)

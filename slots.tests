@@ -82,6 +82,26 @@ test "a slot is never given out again once its last generation has been freed" {
   }
 }
 
+test "a page that changes size keeps its worn-out slots retired" {
+  var slots = Slots.new()
+  worn = List.filled_by(page_size, _ => slots.add(1))[..each(1, page_size)].list()
+  slots.keep([])
+
+  // This leaves each of them just one more object.
+  for slot in worn {
+    for _ in 0..(1 << 23) - 3 { _ = slots.tags.vacate(slot) }
+  }
+
+  expect List.filled_by(worn.size, _ => slots.add(1)) == worn
+  slots.keep([])
+  later = List.filled_by(page_size, _ => slots.add(2))
+  expect later.all(slot => not worn.has(slot))
+
+  // Even a page with no slot left gives up its words.
+  pages = Set.of(later.map(slot => page_of(slot)))
+  expect slots.fields.words.size == 1 + pages.size * 2 * page_size
+}
+
 // An allocation is repeated up to 99 times, so that pages fill up. A settling keeps one in every
 // few of the new objects, and then releases one of the old ones.
 type Step = allocate(u8, u8) | settle(u8, u8)

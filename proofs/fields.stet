@@ -7,14 +7,19 @@ pub spec fn Fields.of(self, slot: Slot) -> [Slot] {
   opaque
 
   claim if page_of(slot) < @page_count() and not @is_wide(slot) {
-    result.size == @class_at(page_of(slot))
+    result.size == stride_of(@class_at(page_of(slot)))
   }
 
   claim @has(slot) or result.size == 0
 
   if not @has(slot) { return [] }
   layout = @layouts[page_of(slot)]
-  size = if @is_wide(slot) { Int(@words[cell_of(@layouts, slot) + 1]) } else { Int(layout.class) }
+  size = if @is_wide(slot) {
+    Int(@words[cell_of(@layouts, slot) + 1])
+  } else {
+    stride_of(layout.class)
+  }
+
   @words[@start_of(slot)..@start_of(slot) + size]
 }
 
