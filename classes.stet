@@ -32,11 +32,25 @@ internal inline fn Class.add(edit self, page: u32) {
 
 // Returns the last page, and forgets it.
 internal inline fn Class.remove_last(edit self) -> u32 {
+  proved require @opened == 0
+  claim (old self).lists(result) and @opened == 0
+  claim every other: u32 {
+    @lists(other) == (other != result and (old self).lists(other))
+  }
+
   @pages.pop() else panic("the class has a page")
 }
 
 // Forgets the pages that haven't been opened, unless they're to be kept.
 internal fn Class.keep_only(edit self, is_kept: fn(u32) -> Bool) {
+  claim every page: u32 {
+    @lists(page) == ((old self).lists(page) and ((old self).is_open(page) or is_kept(page)))
+  }
+
+  claim every page: u32 { @is_open(page) == (old self).is_open(page) }
+  claim every slot: Slot { @is_unused(slot) == (old self).is_unused(slot) }
+  claim @opened == old @opened and @unused == old @unused
+
   var unopened = @pages.split_off(@opened)
   unopened.retain(is_kept)
   @pages.append(unopened)

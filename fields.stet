@@ -51,6 +51,8 @@ pub type Fields {
   with_rooms: ProofOnly<SpecSet<Slot>> = proof_only(SpecSet<Slot>()),
   free_stacks: ProofOnly<List<List<u32>>> = proof_only(empty_stacks()),
 }
+  claim @layouts.size <= max_pages
+
   // Each word has one owner, so no two objects overlap, and none overlaps a free room.
   claim @owners.size == @words.size and @words.size > 0 and @free_stacks.size == room_sizes
   claim cells_are_owned(@layouts, @owners)
@@ -58,7 +60,7 @@ pub type Fields {
   claim free_rooms_are_owned(@free_rooms, @words, @owners, @free_stacks)
 
 pub fn Fields.new() -> Fields {
-  claim result.page_count() == 1
+  claim result.page_count() == 1 and result.class_at(0) == spare_class
   claim every slot: Slot { not result.has_room(slot) }
 
   Fields {}
@@ -151,12 +153,23 @@ pub inline fn Fields.prefetch(self, slot: Slot) {
 
 // Adds a spare page, and returns its number.
 internal fn Fields.add_page(edit self) -> u32 {
+  require @layouts.size < max_pages
+  claim result == old @page_count() and @page_count() == result + 1
+  claim every page: u32 {
+    @class_at(page) == if page == result { spare_class } else { (old self).class_at(page) }
+  }
+
+  claim every slot: Slot { @is_as_in(old self, slot) }
+
   @layouts.push(spare_layout)
   u32(@layouts.size - 1)
 }
 
 // Gives a spare page the words that a class needs.
 internal fn Fields.assign_page(edit self, page: u32, class: Size) {
+  proved require page < @page_count() and @class_at(page) == spare_class and class < spare_class
+  claim @has_changed_class(old self, page, class)
+
   first_word = if stride_of(class) == 0 { 0 } else { u32(@words.size) }
   narrow_size = if class == wide_class { 0 } else { u16(class) }
   @layouts[page] = Layout { first_word, narrow_size, class: u16(class) }
@@ -165,7 +178,12 @@ internal fn Fields.assign_page(edit self, page: u32, class: Size) {
 }
 
 // Makes a page spare. Its words are a gap until they're packed.
-internal fn Fields.release_page(edit self, page: u32) { @layouts[page] = spare_layout }
+internal fn Fields.release_page(edit self, page: u32) {
+  proved require every slot: Slot { page_of(slot) != page or not @has_room(slot) }
+  claim @has_changed_class(old self, page, spare_class)
+
+  @layouts[page] = spare_layout
+}
 
 // Empties the words of some of a page's slots.
 internal inline fn Fields.empty(edit self, page: u32, stale: u64) {
@@ -295,24 +313,56 @@ type Block = page(u32) | room(Slot)
 // Slides the words that are in use down over the gaps between them, and forgets the free rooms.
 // Objects refer to each other by their slots, so no field changes.
 internal fn Fields.pack(edit self, tags: Tags) {
+  proved require @has_rooms_for(tags)
+  claim @has_contents_of(old self)
+
   var blocks = @blocks(tags)
   blocks.sort_by_int(block => @span_of(block).start)
   @free_rooms = [no_room; room_sizes]
   @free_words = 0
+  @free_stacks = proof_only(empty_stacks())
+  proof @blocks_are_in_order(blocks)
 
   var end = 1
-  for block in blocks { end += @slide(block, end) }
+  for at, block in blocks {
+    invariant @has_contents_of(old self) and @has_no_free_rooms() and 1 <= end <= @words.size
+    invariant every later in blocks[at..] {
+      end <= @block_start(later)
+        and @block_start(later) == (old self).block_start(later)
+        and @block_end(later) == (old self).block_end(later)
+    }
 
-  @words.truncate(end)
+    invariant every other: Block {
+      not @has_block(other) or @block_end(other) <= end or blocks[at..].has(other)
+    }
+
+    prove @has_block(block) and @block_end(block) == (old self).block_end(block)
+    prove every later in blocks[at + 1..] { @block_end(block) <= @block_start(later) }
+    end += @slide(block, end)
+  }
+
+  @drop_words_from(end)
 }
 
 fn Fields.blocks(self, tags: Tags) -> List<Block> {
+  proved require @has_rooms_for(tags)
+  claim every block: Block { result.count_of(block) == Int(@has_block(block)) }
+
   var blocks = List<Block>()
   for number, layout in @layouts {
+    invariant every block: Block {
+      blocks.count_of(block) == Int(@has_block(block) and block.is_before(number, 0))
+    }
+
     page = u32(number)
     if stride_of(layout.class) > 0 { blocks.push(:page(page)) }
     if layout.class != wide_class { continue }
     for place in 0..page_size {
+      invariant every block: Block {
+        blocks.count_of(block)
+          == Int(@has_block(block) and (block == :page(page) or block.is_before(number, place)))
+      }
+
       slot = slot_at(page, place)
       if tags.has_object(slot) { blocks.push(:room(slot)) }
     }
@@ -322,6 +372,10 @@ fn Fields.blocks(self, tags: Tags) -> List<Block> {
 }
 
 inline fn Fields.span_of(self, block: Block) -> Span {
+  claim if @has_block(block) {
+    result.start == @block_start(block) and result.start + result.size == @block_end(block)
+  }
+
   match block {
     :page(page) => Span { start: @first_word(page), size: page_size * stride_of(@class_of(page)) }
     :room(slot) => {
@@ -332,14 +386,47 @@ inline fn Fields.span_of(self, block: Block) -> Span {
 }
 
 // Moves a block down to this word, and returns its size.
-inline fn Fields.slide(edit self, block: Block, to: Size) -> Size {
+fn Fields.slide(edit self, block: Block, to: Size) -> Size {
+  proved require @has_block(block) and 1 <= to <= @block_start(block) and @has_no_free_rooms()
+  proved require every other: Block {
+    other == block
+      or not @has_block(other)
+      or @block_end(other) <= to
+      or @block_end(block) <= @block_start(other)
+  }
+
+  claim @has_contents_of(old self) and @has_no_free_rooms() and @words.size == old @words.size
+  claim @block_start(block) == to
+    and @block_end(block) == to + result
+    and to + result <= (old self).block_end(block) <= @words.size
+  claim every other: Block { @has_block(other) == (old self).has_block(other) }
+  claim every other: Block {
+    other == block
+      or not @has_block(other)
+      or (@block_start(other) == (old self).block_start(other)
+        and @block_end(other) == (old self).block_end(other))
+  }
+
   span = @span_of(block)
+  proof @block_is_owned(block, span.start + span.size - 1)
   if span.start == to { return span.size }
+  proof @others_are_clear(block, to)
   match block {
     :page(page) => @layouts[page].first_word = u32(to)
     :room(slot) => @words[@layouts[page_of(slot)].wide_start(slot)] = u32(to)
   }
 
   @words.copy_items(span.start, to, span.size)
+  @owners = proof_only(moved(@owners, span.start, to, span.size))
   span.size
+}
+
+fn Fields.drop_words_from(edit self, end: Size) {
+  proved require 1 <= end <= @words.size and @has_no_free_rooms()
+  proved require every block: Block { not @has_block(block) or @block_end(block) <= end }
+  claim @has_contents_of(old self)
+
+  proof @slots_are_in_blocks()
+  @words.truncate(end)
+  @owners = proof_only(@owners[..end])
 }

@@ -109,6 +109,9 @@ fn Slots.allocate_wide(edit self, field_count: Size) -> Slot? {
 // Returns whether an object fits. As things are, it would add `added` words to the heap. Pooling
 // may take away the page or the room that it would have reused, and then it adds `at_most`.
 inline fn Slots.make_room(edit self, added: Int, at_most: Int) -> Bool {
+  proved require @is_valid()
+  claim if result { @has_rearranged(old self) } else { identical(self, old self) }
+
   if added == 0 { return true }
   size = @fields.words.size + @tags.size() - page_size * @classes[spare_class].pages.size
   idle = @empty_page_words + @fields.free_words
@@ -132,7 +135,7 @@ inline fn words_in_page(class: Size) -> Int { page_size * (1 + stride_of(class))
 
 // Returns the lowest unused slot of the class's open page.
 inline fn Slots.take_slot(edit self, class: Size) -> Slot {
-  proved require @has_valid_pages() and class < class_count and @classes[class].unused != 0
+  proved require @has_valid_pages() and class < spare_class and @classes[class].unused != 0
   claim @has_valid_pages() and identical(@fields, old @fields)
   claim (old @tags).is_vacant(result)
     and @tags.is_update_of(old @tags, result, (old @tags).state(result).born())
@@ -147,7 +150,7 @@ inline fn Slots.take_slot(edit self, class: Size) -> Slot {
 
 // Empties the fields of the page's vacant slots, so that allocating needn't touch them.
 fn Slots.open_page(edit self, class: Size) {
-  proved require @is_valid() and class < class_count and @classes[class].unused == 0
+  proved require @is_valid() and class < spare_class and @classes[class].unused == 0
   claim @is_valid() and @classes[class].unused != 0
   claim every slot: Slot { @is_as_in(old self, slot) }
 
@@ -181,9 +184,8 @@ inline fn Slots.prefetch_vacant(self, page: u32, stride: Size) {
 
 // Gives the class a spare page, or a new one if there's none.
 fn Slots.add_page(edit self, class: Size) {
-  proved require @is_valid() and class < class_count
-  claim @is_valid() and @classes[class].unused == old @classes[class].unused
-  claim every slot: Slot { @is_as_in(old self, slot) }
+  proved require @is_valid() and class < spare_class
+  claim @has_rearranged(old self)
 
   if @classes[spare_class].pages.is_empty() { @add_spare_page() }
   page = @classes[spare_class].remove_last()
@@ -194,6 +196,9 @@ fn Slots.add_page(edit self, class: Size) {
 }
 
 fn Slots.add_spare_page(edit self) {
+  proved require @is_valid()
+  claim @has_rearranged(old self)
+
   @classes[spare_class].add(@fields.add_page())
   @vacancies.push(Vacancies { vacant: u64.max_value() })
   @tags.add_page()
@@ -201,12 +206,21 @@ fn Slots.add_spare_page(edit self) {
 
 // Makes every empty page spare, and closes the gaps that they and the free rooms leave.
 fn Slots.pool_idle_room(edit self) {
+  proved require @is_valid()
+  claim @has_rearranged(old self)
+
   for class in 0..spare_class {
+    invariant every other in 0..class_count {
+      @has_forgotten_empty_pages(old self, other, other < class)
+    }
+
     @classes[class].keep_only(page => @vacancies[page].taken != 0)
   }
 
   // Spare pages are taken from the end of their list, so this has the lowest one reused first.
   for number in reverse 0..@vacancies.size {
+    invariant @is_pooled_from(old self, number)
+
     page = u32(number)
     if @vacancies[page].taken != 0 or @fields.class_of(page) == spare_class { continue }
     @fields.release_page(page)

@@ -60,6 +60,32 @@ pub spec fn Fields.is_as_in(self, before: Fields, slot: Slot) -> Bool {
   @of(slot) == before.of(slot) and @has_room(slot) == before.has_room(slot)
 }
 
+pub spec fn Fields.has_rooms_for(self, tags: Tags) -> Bool {
+  every slot: Slot { @has_room(slot) == (@is_wide(slot) and tags.is_held(slot)) }
+}
+
+// Whether the only change is that this page is now of this class, with empty fields.
+pub spec fn Fields.has_changed_class(self, before: Fields, page: u32, class: Int) -> Bool {
+  @page_count() == before.page_count()
+    and (every other: u32 {
+      @class_at(other) == if other == page { class } else { before.class_at(other) }
+    })
+    and every slot: Slot {
+      if page_of(slot) == page {
+        @is_blank(slot) and not @has_room(slot)
+      } else {
+        @is_as_in(before, slot)
+      }
+    }
+}
+
+// Whether nothing has changed but where the words are.
+pub spec fn Fields.has_contents_of(self, before: Fields) -> Bool {
+  @page_count() == before.page_count()
+    and (every page: u32 { @class_at(page) == before.class_at(page) })
+    and every slot: Slot { @is_as_in(before, slot) }
+}
+
 // Who owns each word
 
 // A cell is a slot's own words in its page. A free room goes by its order, and its depth in the
@@ -209,4 +235,143 @@ proof fn only_stale_cells_change(
     page_of(slot) != page
       or (first <= cell_of(layouts, slot) and cell_of(layouts, slot) + stride <= end)
   }
+}
+
+// Packing
+
+spec fn Fields.has_block(self, block: Block) -> Bool {
+  match block {
+    :page(page) => stride_of(@class_at(page)) > 0
+    :room(slot) => @has_room(slot)
+  }
+}
+
+spec fn Fields.block_start(self, block: Block) -> Int {
+  match block {
+    :page(page) => if @layouts.get(page) is some(layout) { Int(layout.first_word) } else { 0 }
+    :room(slot) => @start_of(slot)
+  }
+}
+
+spec fn Fields.block_end(self, block: Block) -> Int {
+  @block_start(block) + match block {
+    :page(page) => page_size * stride_of(@class_at(page))
+    :room(slot) => room_size(order_of(@words.get(cell_of(@layouts, slot) + 1) else 0))
+  }
+}
+
+// Whether `blocks` finds it before it comes to this place in this page.
+spec fn Block.is_before(self, page: Int, place: Int) -> Bool {
+  match self {
+    :page(number) => number < page
+    :room(slot) => slot < page * page_size + place
+  }
+}
+
+spec fn Fields.has_no_free_rooms(self) -> Bool {
+  every stack in @free_stacks { stack.is_empty() }
+}
+
+// These are the owners once some words have been copied.
+spec fn moved(owners: [Owner], from: Int, to: Int, size: Int) -> [Owner] {
+  opaque
+
+  claim result.size == owners.size
+  claim every word in 0..result.size {
+    result[word]
+      == if to <= word < to + size {
+        owners.get(word - to + from) else :nobody
+      } else {
+        owners[word]
+      }
+  }
+
+  range_list(0, owners.size).map(
+    word => owners.get(if to <= word < to + size { word - to + from } else { word }) else :nobody
+  )
+}
+
+spec fn Owner.is_in(self, block: Block) -> Bool {
+  match block {
+    :page(page) => self is :cell(slot) and slot / page_size == page
+    :room(slot) => self == :room(slot)
+  }
+}
+
+proof fn Fields.block_is_owned(self, block: Block, word: Int) {
+  require @has_block(block), @block_start(block) <= word < @block_end(block)
+  claim 0 < word < @owners.size and @owners[word].is_in(block)
+
+  if block is :page(page) {
+    stride = stride_of(@class_at(page))
+    place = (word - @block_start(block)) / stride
+    slot = u32(page * page_size + place)
+    prove cell_of(@layouts, slot) == @block_start(block) + place * stride
+  }
+}
+
+proof fn Fields.blocks_are_in_order(self, blocks: [Block]) {
+  require every block: Block { blocks.count_of(block) == Int(@has_block(block)) }
+  require every j in 0..blocks.size {
+    every i in 0..j { @block_start(blocks[i]) <= @block_start(blocks[j]) }
+  }
+
+  claim every j in 0..blocks.size {
+    every i in 0..j { @block_end(blocks[i]) <= @block_start(blocks[j]) }
+  } by {
+    prove blocks[i] != blocks[j]
+    @block_is_owned(blocks[j], @block_start(blocks[j]))
+    if @block_start(blocks[j]) < @block_end(blocks[i]) {
+      @block_is_owned(blocks[i], @block_start(blocks[j]))
+    }
+  }
+}
+
+proof fn Fields.slots_are_in_blocks(self) {
+  claim every slot: Slot {
+    page = page_of(slot)
+    stride = stride_of(@class_at(page))
+    cell = cell_of(@layouts, slot)
+    if stride == 0 {
+      cell == 0
+    } else {
+      @has_block(:page(page))
+        and @block_start(:page(page)) <= cell
+        and cell + stride <= @block_end(:page(page))
+    }
+  }
+
+  claim every slot: Slot { @has_room(slot) == @has_block(:room(slot)) }
+}
+
+// Whether these words are outside the ones from `to` to the block's end.
+spec fn Fields.are_clear(self, start: Int, end: Int, block: Block, to: Int) -> Bool {
+  end <= to or @block_end(block) <= start
+}
+
+proof fn Fields.others_are_clear(self, block: Block, to: Int) {
+  require to >= 0,
+    every other: Block {
+      other == block
+        or not @has_block(other)
+        or @are_clear(@block_start(other), @block_end(other), block, to)
+    }
+
+  claim every slot: Slot {
+    cell = cell_of(@layouts, slot)
+    end = cell + stride_of(@class_at(page_of(slot)))
+    if block == :page(page_of(slot)) and @has_block(block) {
+      @block_start(block) <= cell and end <= @block_end(block)
+    } else {
+      @are_clear(cell, end, block, to)
+    }
+  }
+
+  claim every slot: Slot {
+    not @has_room(slot)
+      or block == :room(slot)
+      or @are_clear(@start_of(slot), @block_end(:room(slot)), block, to)
+  }
+
+  @slots_are_in_blocks()
 }
