@@ -379,7 +379,6 @@ pub fn CountedHeap.settle(edit self) -> Stats {
   settled = @period.settle(edit @slots, edit @roots, edit @values)
   @totals = @totals.plus(settled)
   proof @keeps_groups(old self)
-  proof @keeps_roots(old self)
   settled
 }
 

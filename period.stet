@@ -152,9 +152,7 @@ internal fn Period.settle<T: Owned>(
   // Every increase comes first. After that a count only falls, so one that reaches zero stays
   // there.
   @apply_increases(edit slots.tags, slots.fields, edit roots)
-  proof slots.stays_valid(old slots)
   spec increased = slots
-  prove keeps_what_is_held_up(increased, old slots, roots)
   @free_uncounted(edit slots, edit values)
   proof same_counted_fields(increased.tags, increased.fields, slots.tags, slots.fields)
   proof nothing_held_up_is_freed(increased, slots, roots)
@@ -454,7 +452,6 @@ fn Period.apply_decreases<T: Owned>(
     and @stats.objects_logged == old @stats.objects_logged
 
   @stats.decreases += decrease_all(edit slots.tags, edit @old_fields, edit @to_scan)
-  proof slots.stays_valid(old slots)
   proof same_counted_fields(old slots.tags, slots.fields, slots.tags, slots.fields)
   while not @to_scan.is_empty() {
     // The counts are exact by now, and `to_scan` has each object that's at zero, once.

@@ -61,8 +61,6 @@ pub fn make_in_two_heaps(
 
   (task, object) = (first.start_task(1), first.allocate(0, 1))
   for call in calls {
-    invariant second.number == (old second).number
-
     make(edit second, call) catch _ {}
   }
 

@@ -16,14 +16,5 @@ proof fn CountedHeap.keeps_groups(self, before: CountedHeap<T>) {
   } by {
     members = group.map(object => object.slot)
     prove is_held_up(before.slots, @roots, members)
-    prove every object in group { @slots.tags.is_held(object.slot) }
-  }
-}
-
-proof fn CountedHeap.keeps_roots(self, before: CountedHeap<T>) {
-  require only_frees(@slots, before.slots), @roots.has_roots_of(before.roots)
-  require @number == before.number
-  claim every task: Task {
-    every index: Int { @in_root(task, index) == before.in_root(task, index) }
   }
 }

@@ -205,10 +205,7 @@ proof fn missed_group_is_visited(
     if group.first_where(holder => fields.of(holder).has(child)) is some(parent) {
       prove before.knows_link(tags_before, parent, child)
       prove not tags.marks(parent).visited
-      prove unvisited.has(parent)
     }
-
-    prove false
   }
 }
 

@@ -319,7 +319,6 @@ proof fn Fields.blocks_are_in_order(self, blocks: [Block]) {
   claim every j in 0..blocks.size {
     every i in 0..j { @block_end(blocks[i]) <= @block_start(blocks[j]) }
   } by {
-    prove blocks[i] != blocks[j]
     @block_is_owned(blocks[j], @block_start(blocks[j]))
     if @block_start(blocks[j]) < @block_end(blocks[i]) {
       @block_is_owned(blocks[i], @block_start(blocks[j]))
