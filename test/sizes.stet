@@ -45,7 +45,20 @@ fn check_growing_rounds() {
   }
 }
 
+// This would take hours if each change of size moved or looked at the objects that are alive.
+fn check_short_periods_in_a_large_heap() {
+  var heap = CountedHeap<Int>.new()
+  task = heap.start_task(1_000_000)
+  for index in 0..1_000_000 { heap.set_root(task, index, heap.allocate(index, index % 40)) }
+  _ = heap.settle()
+  for period in 0..2_000_000 {
+    _ = heap.allocate(0, period % 100)
+    check(heap.settle().freed == 1, "a period frees just its own object")
+  }
+}
+
 fn main() {
+  check_short_periods_in_a_large_heap()
   check_growing_rounds()
   check_doubling_sizes()
 }

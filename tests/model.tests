@@ -135,6 +135,31 @@ test "it agrees with counting every write on a crowded heap" (seed: u64) {
   }
 }
 
+// Each burst has its own size, so room is pooled in the middle of periods, while some objects are
+// logged and others are new. The survivors are held by older objects, whose words have to move.
+test "it agrees with counting every write while the sizes keep changing" (seed: u64) {
+  var rng = random.new(seed), pair = Pair {}
+  task = pair.start_task(4)
+  for _ in 0..12 {
+    size = if rng.chance(0.6) { rng.below(17) } else { 17 + rng.below(60) }
+    for _ in 0..rng.below(100) { _ = pair.allocate(size) }
+    alive = pair.alive()
+    for _ in 0..min(alive.size, 10) {
+      (holder, target) = (alive[rng.below(min(alive.size, 10))], alive[rng.below(alive.size)])
+      field_count = pair.plain.objects[holder].fields.size
+      if field_count > 0 and rng.chance(0.8) {
+        pair.write(task, holder, rng.below(field_count), target)
+      } else {
+        pair.set_root(task, rng.below(4), target)
+      }
+    }
+
+    if rng.chance(0.6) { pair.settle() }
+  }
+
+  pair.settle()
+}
+
 // Three objects with two fields each make 4^6 graphs. Each is built in one period, and then shifted
 // by one field in the next.
 test "it agrees with counting every write on every graph of three objects" {
