@@ -71,6 +71,13 @@ pub fn make_in_two_heaps(
     and second.count(object) is none
 }
 
+pub fn has_value(heap: CountedHeap<Int>, object: Ref) -> Bool {
+  // No Ref from a heap with a different number finds a value. `value` can't claim this itself.
+  claim result == (heap.has(object) and not heap.is_foreign(object))
+
+  heap.value(object) is not none
+}
+
 pub data Write { task: Task, field: Int, target: Ref? }
 
 pub fn write_for_a_period(edit heap: CountedHeap<Int>, object: Ref, writes: [Write]) -> Stats {
