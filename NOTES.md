@@ -1,7 +1,7 @@
 # Notes
 
 ## Open questions about the spec
-1. **Should freed room be reusable for objects of any size?** It isn't, so `allocate` can be refused in a heap with nothing alive. Allocating and freeing objects of 2^5, 2^6, … fields in turn is refused at 2^30, which fits in a fresh heap. Sharing room among sizes would mean splitting and merging it, or moving objects.
+None.
 
 ## Rules that must always hold
 1. An object is logged at most once per period, however many tasks write to it.
@@ -12,6 +12,8 @@
 6. A reference to a freed object is refused, and never finds the object that took its place. A refused call changes nothing.
 7. The statistics are exact: the work avoided is what counting every write would have done, less what was done.
 8. A heap never reads or changes anything for a Ref or a Task from a heap with a different number.
+9. Reusing room never changes a living object's value, fields or count, and never revives a freed object's Ref.
+10. Averaged over many periods, a settling's time follows what changed, and not the size of the heap.
 
 ## Other rules
 - "Counting every write" means that counts change at once, roots included, and that objects at zero are freed at the period's end.
@@ -25,7 +27,9 @@
 - A task that starts takes the place of the last one to end whose place is still free. Roots are compared place by place, so if it sets a root to what that root held at the last settling, no count changes.
 - Any running task may write to any object that hasn't been freed, whether or not its roots reach it.
 - A value is dropped during the settling that frees its object, in no promised order. One that's given to a refused `allocate` is dropped by that call, and the rest are dropped with the heap.
-- Above 16 fields, an object's room is rounded up to a power of two, so the largest has 2^30 fields. Freed room is reused only for objects with as many fields or, above 16, the same rounded room, and is kept until the heap is dropped.
+- Above 16 fields, an object's room is rounded up to a power of two, so the largest has 2^30 fields.
+- Freed memory is kept for later objects until the heap is dropped.
+- `allocate` is refused with `full` only if the object and one more page of its size wouldn't fit in 8 GiB, beside the pages and rooms that living objects are in.
 - A `Ref` or a `Task` from a heap with a different number gets `wrong_heap`, even if it has been freed or has ended there, and never equals one of this heap's.
 - Arguments are checked from left to right: the task, the object, the field or root, and then the target.
 - A `Ref` or a `Task` from another heap with the same number is either refused or names some object or task of this one. It can't corrupt the counts.

@@ -53,12 +53,14 @@ For a freed object or another heap's, `value`, `field_count` and `count` return 
 - **Each call is one indivisible step.** To share a heap among real tasks, put it behind a port, as tests/tasks.tests does.
 - **Refs and Tasks can be compared, and used as keys.** Two of one heap are equal just when they came from the same `allocate` or `start_task`.
 - **Give each heap its own number.** A `Ref` or a `Task` from a heap with a different number is refused with `wrong_heap`. Heaps with the same number, such as two from `new()` or a heap and its copy, may take each other's for their own.
-- **Objects can take up 8 GiB in all,** apart from their values. Each takes 4 bytes and 4 for each field, and its value takes one byte more than its own size. Above 16 fields, their room is rounded up to a power of two. Room is set aside for 64 objects of a size at a time.
-- **Freed room is only reused for objects of the same size,** and still counts toward the 8 GiB. So a heap whose sizes keep changing can be `full` while little is alive.
-- **Roots and settling need memory beyond that.** A root takes 8 bytes. `start_task` is never refused, so asking for more roots than memory holds ends the program. A period can need room for two more copies of the fields that it logs, and keeps that room for later periods.
+- **Objects can take up 8 GiB in all,** apart from their values. Each takes 4 bytes and 4 for each field, and its value takes one byte more than its own size. Above 16 fields, their room is rounded up to a power of two.
+- **Freed room serves objects of any size, unless it's in a page where an object still lives.** A page has places for 64 objects of one size, and keeps that size until it's empty. Objects of more than 16 fields all share pages, at 12 bytes a place, and their fields' room is never tied to a page.
+- **Roots and settling need memory beyond that.** A root takes 8 bytes. `start_task` is never refused, so asking for more roots than memory holds ends the program. A period can need room for two more copies of the fields that it logs, and keeps that room for later periods. An empty page keeps the memory for its 64 values and 4-byte tags, for whichever objects come next.
 
 ## Speed
 A write takes constant time, except that an object's first change in a period copies its fields. Settling looks only at new objects and their neighbors in memory, logged ones, the ones whose counts change, and the roots of tasks that set one or ended.
+
+Freed room goes first to objects of its own size. When `allocate` finds none of those, and the room that could change size is more than a quarter of what's in use, it slides the living objects' fields together instead of growing the heap. That call takes time in proportion to the heap, and briefly needs a few dozen bytes for each page and each object of more than 16 fields. On average it costs a constant for each field that was freed. Close to the 8 GiB, it's done whenever that saves a refusal, so there it can happen in every period.
 
 These are from one core of a busy, shared x86-64 machine, with 100,000 steps in a period. The times include the reads, allocation and settling.
 
@@ -79,6 +81,7 @@ These are proved for every sequence of calls, with any `Ref` or `Task`, even a s
 - **Settling frees just what counting every write would.** No object is left at zero, and any group of objects that are held by roots or by each other survives, even a cycle of new ones. No other call frees an object or changes a count.
 - **Moving a reference never kills its target.** Whatever a task can reach is reached by the same path after settling, and no root or field ever refers to a freed object.
 - **A freed object and an ended task are refused for good,** whatever takes their place.
+- **Reusing room leaves every living object's fields and count as they were,** even when the fields are moved.
 - **A `Ref` or a `Task` from a heap with a different number is refused,** with `wrong_heap` unless an earlier argument is at fault. `has` is false for such a Ref, and `value`, `field_count` and `count` are none. A heap's number never changes, and heaps with different numbers never give out equal names.
 - A write changes just the field or the root that it names, and a new object's fields are empty. An object keeps its number of fields, and a task its number of roots.
 - `read`, `write`, `root`, `set_root`, `end_task` and `task_stats` are refused exactly when the task has ended, an object has been freed or the index is out of range. A Ref or a Task that names nothing in this heap is refused too. A refused call changes nothing.
@@ -88,10 +91,10 @@ The claims are on the calls in coalesced.stet, and proved.stet has the laws abou
 The proofs cover calls that return. They don't show that a call ends, or that it can't panic: indexes and arithmetic inside the package are checked at run time. Each is made for one type of value, `Int` or `Text`, though no count depends on a value.
 
 These are only tested:
-- An object keeps its own value, which is dropped once, by the settling that frees it.
+- An object keeps its own value, whatever room is reused, and it is dropped once, by the settling that frees it.
 - The statistics are exact, and new objects that die within their period aren't counted, with the exception in NOTES.md. The one number that's proved is the `objects_logged` that `settle` returns, and not that of `totals` or `task_stats`.
-- `allocate` is only refused when the 8 GiB has no room for an object of that size, and freed room is reused.
+- `allocate` is only refused when the 8 GiB has no room for an object of that size. Freed room is reused at any size, and short periods in a large heap stay quick.
 - An ended task's roots take no memory after the next settling.
 - Which `Refusal` a call gives when it's refused for any other reason than another heap's number.
 
-Most tests compare the heap with a plain one that counts every write (tests/plain.tests), including every statistic. That comparison runs on generated steps, with another heap's Refs and Tasks mixed in, on every graph of three objects with two fields each, on crowded heaps of up to a few thousand objects, and with concurrent tasks in varied orders. tests/memory.tests repeats generated calls under a limit on memory. test/large.stet runs chains of two million objects, and uses one slot until its generations run out.
+Most tests compare the heap with a plain one that counts every write (tests/plain.tests), including every statistic. That comparison runs on generated steps, with another heap's Refs and Tasks mixed in, on every graph of three objects with two fields each, on crowded heaps of up to a few thousand objects, with sizes that keep changing, and with concurrent tasks in varied orders. tests/memory.tests repeats generated calls under a limit on memory. test/large.stet runs chains of two million objects, and uses one slot until its generations run out. test/sizes.stet changes the objects' size in each period, up to 2^30 fields, and needs over 4 GiB. test/importer.sh compares Tasks from another project.
