@@ -240,6 +240,7 @@ pub inline fn CountedHeap.allocate(edit self, take value: T, field_count: Size) 
   slot = @slots.allocate_in_open_page(field_count)
     else allocate_slowly(edit @slots, edit @values, field_count)
   proof @period.allows_allocating(old @slots, @slots, slot, field_count)
+  @period.note_allocation()
   @values.add(slot, value)
   @ref_in(slot)
 }
@@ -388,6 +389,21 @@ pub fn CountedHeap.count(self, object: Ref) -> Int? {
   claim (result is not none) == @has(object)
 
   if @has(object) { @slots.tags.count(object.slot) } else { none }
+}
+
+// Figures for deciding when to end a period. Each takes constant time.
+
+// How many objects the heap has, including new ones and unreachable ones that aren't yet freed.
+pub fn CountedHeap.object_count(self) -> Int {
+  @totals.allocated - @totals.freed + @allocated_this_period()
+}
+
+pub fn CountedHeap.allocated_this_period(self) -> Int { @period.allocated_count() }
+
+pub fn CountedHeap.logged_this_period(self) -> Int {
+  claim result == @log().size
+
+  @period.logged_count()
 }
 
 // Checks and conversions

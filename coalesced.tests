@@ -76,6 +76,10 @@ fn scene() -> Scene {
   Scene { heap, task, left, right, leaf }
 }
 
+fn Scene.figures(self) -> (Int, Int, Int) {
+  (@heap.object_count(), @heap.allocated_this_period(), @heap.logged_this_period())
+}
+
 test "counts only change when a period is settled" {
   var s = scene()
   s.heap.write(s.task, s.left, 1, s.leaf)
@@ -211,6 +215,21 @@ test "a period in which nothing happens does no work" {
   var s = scene()
   totals = s.heap.totals
   expect s.heap.settle() == Stats {} and s.heap.totals == totals
+}
+
+test "the figures follow each call, and a refused one changes none" {
+  var s = scene()
+  expect s.figures() == (3, 0, 0)
+  scrap = s.heap.allocate("scrap", 1)
+  expect s.heap.allocate("huge", 1 << 31) fails :full
+  s.heap.write(s.task, scrap, 0, s.leaf)
+  s.heap.set_root(s.task, 1, none)
+  expect s.figures() == (4, 1, 0)
+  s.heap.write(s.task, s.left, 0, none)
+  s.heap.write(s.task, s.left, 1, s.leaf)
+  expect s.figures() == (4, 1, 1)
+  _ = s.heap.settle()
+  expect s.figures() == (2, 0, 0)
 }
 
 test "room that has changed size starts empty, and revives no Ref" {

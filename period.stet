@@ -35,6 +35,12 @@ pub type Period {
 
 pub fn Period.new() -> Period { Period {} }
 
+pub fn Period.allocated_count(self) -> Int { @stats.allocated }
+
+pub fn Period.logged_count(self) -> Int { @logged.size }
+
+pub inline fn Period.note_allocation(edit self) { @stats.allocated += 1 }
+
 // Keeps the statistics for a write to a field or a root, and returns whether it's a change.
 pub inline fn Period.note_write(
   edit self,
@@ -429,7 +435,6 @@ fn Period.free_uncounted<T: Owned>(edit self, edit slots: Slots, edit values: Va
 
   slots.sweep((page, born, survivors) => {
     values.keep_only(page, survivors)
-    @stats.allocated += born.count_ones()
     @stats.freed_uncounted += (born & ~survivors).count_ones()
   })
 

@@ -56,6 +56,7 @@ fn run(heap_number: u8, steps: [Step], after_step: fn(edit Pair) fails Refusal) 
     }
 
     after_step(edit pair)
+    pair.check_figures()
   }
 
   pair.settle()

@@ -165,6 +165,12 @@ fn refusal_of(call: fn() fails Refusal) -> Refusal? {
   none
 }
 
+pub fn Pair.check_figures(self) {
+  expect @heap.object_count() == @plain.objects.size - @plain.freed()
+  expect @heap.allocated_this_period() == @plain.objects.size - @at_start.objects.size
+  expect @heap.logged_this_period() == @changed.size
+}
+
 pub fn Pair.settle(edit self) {
   expect @alive().all(id => @heap.value(@refs[id]) == id)
   reachable = @plain.reachable()
