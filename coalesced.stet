@@ -2,15 +2,17 @@
 //
 // Tasks write references freely, and no write touches a count. The first time that an object
 // changes in a period, its old fields are logged. `settle` ends the period: it compares old and
-// current fields, applies the differences to the counts, and frees what has fallen to zero. Nothing
-// is freed at any other time. As with any reference counting, cycles aren't collected.
+// current fields, applies the differences to the counts, and frees what has fallen to zero. As with
+// any reference counting, that keeps cycles. `collect` settles, and then frees whatever no task can
+// reach. Nothing is freed at any other time.
 
 pub module
 
 part proofs/coalesced
 
 import ./period {
-  Period, is_held_up, keeps_what_is_held_up, only_frees, references_in, write_moves_a_reference,
+  Period, free_unreachable, is_held_up, keeps_what_is_held_up, only_frees, references_in,
+  write_moves_a_reference,
 }
 import ./roots { Roots }
 import ./slots { Slots }
@@ -97,8 +99,8 @@ pub type CountedHeap<T: Owned> {
       }
   }
 
-  // Only settling frees an object, changes its count or takes it out of the log.
-  claim every pub method except [value, settle] {
+  // Only settling and collecting free an object, change its count or take it out of the log.
+  claim every pub method except [value, settle, collect] {
     (old self).log().is_prefix_of(@log()) and every object: Ref {
       if (old self).has(object) { @count(object) == (old self).count(object) }
     }
@@ -381,6 +383,15 @@ pub fn CountedHeap.settle(edit self) -> Stats {
   @totals = @totals.plus(settled)
   proof @keeps_groups(old self)
   settled
+}
+
+// Ends the period as `settle` does, and then frees every object that no task can reach. It returns
+// the statistics of both parts, and takes time in proportion to the heap.
+pub fn CountedHeap.collect(edit self) -> Stats {
+  settled = @settle()
+  collected = free_unreachable(edit @slots, @roots, edit @values)
+  @totals = @totals.plus(collected)
+  settled.plus(collected)
 }
 
 // The object's count at the last settling, which is 0 if it's newer than that. It's none unless the

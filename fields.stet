@@ -94,6 +94,12 @@ pub inline fn Fields.span(self, slot: Slot) -> Span {
   Span { start: @words[start], size: @words[start + 1] }
 }
 
+// What an object's fields refer to, with `nowhere` for an empty one.
+pub inline fn Fields.targets(self, slot: Slot) -> [Slot] {
+  span = @span(slot)
+  @words[span.start..][..span.size]
+}
+
 inline fn Layout.narrow_span(self, slot: Slot) -> Span {
   Span { start: Int(@first_word) + Int(slot % page_size) * Int(@narrow_size), size: @narrow_size }
 }

@@ -91,6 +91,13 @@ pub fn Roots.is_running(self, task: Task) -> Bool {
   task.index < @entries.size and @entries[task.index].generation == task.generation
 }
 
+// The roots of all the running tasks, as they are now.
+pub fn Roots.all(self) -> List<Slot> {
+  var all = List<Slot>()
+  for entry in @entries { all.extend(entry.roots) }
+  all
+}
+
 // Adds what the roots have gained and lost since the last settling to these lists. It only looks at
 // the tasks that have set a root or ended since then.
 pub fn Roots.drain_changes(edit self, edit gained: List<Slot>, edit lost: List<Slot>) {

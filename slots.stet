@@ -41,6 +41,8 @@ pub fn Slots.new() -> Slots {
   Slots {}
 }
 
+pub inline fn Slots.may_have_objects(self, page: u32) -> Bool { @vacancies[page].taken != 0 }
+
 // Allocating
 
 // Makes a new object with empty fields, or returns none if there's no room for it.

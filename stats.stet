@@ -10,6 +10,9 @@ pub data Stats {
   // Those of the freed objects that died within their period and were never counted.
   freed_uncounted: Int = 0,
 
+  // Those of the freed objects that a plain settling would have kept. None of these is uncounted.
+  collected: Int = 0,
+
   // The changes that were made to counts.
   increases: Int = 0,
   decreases: Int = 0,
@@ -33,6 +36,7 @@ pub fn Stats.plus(self, other: Stats) -> Stats {
     allocated: @allocated + other.allocated,
     freed: @freed + other.freed,
     freed_uncounted: @freed_uncounted + other.freed_uncounted,
+    collected: @collected + other.collected,
     increases: @increases + other.increases,
     decreases: @decreases + other.decreases,
     eager_increases: @eager_increases + other.eager_increases,
@@ -42,8 +46,9 @@ pub fn Stats.plus(self, other: Stats) -> Stats {
 
 Stats is Shown {
   fn text(self) -> Text {
+    collected = if @collected > 0 { ", {@collected} collected" } else { "" }
     "{@writes} writes, {@objects_logged} logged, {@allocated} allocated, "
-      + "{@freed} freed ({@freed_uncounted} uncounted), "
+      + "{@freed} freed ({@freed_uncounted} uncounted{collected}), "
       + "{@count_changes_avoided()} of {@eager_count_changes()} count changes avoided"
   }
 }
