@@ -118,3 +118,25 @@ test "a Ref in a value doesn't save a cycle, and its room is reused without revi
   expect s.heap.read(c, 0) fails :freed
   expect copied.heap.read(c, 0) == d and copied.heap.read(d, 0) == c
 }
+
+// A count of more than 63 doesn't fit in its object's tag.
+test "large counts are exact after a collection, and start afresh in reused room" {
+  var s = scene("kg", [])
+  (kept, garbage) = (s.ref('k'), s.ref('g'))
+  s.heap.set_root(s.task, 0, kept)
+  holder = s.heap.allocate(none, 201)
+  s.heap.write(s.task, holder, 200, holder)
+  for field in 0..200 {
+    s.heap.write(s.task, holder, field, if field < 100 { kept } else { garbage })
+  }
+
+  _ = s.heap.settle()
+  expect s.counts() == "k=101 g=100"
+  expect s.heap.collect().decreases == 201 and s.counts() == "k=1"
+
+  heir = s.heap.allocate(none, 0)
+  holders = s.heap.start_task(63)
+  for index in 0..63 { s.heap.set_root(holders, index, heir) }
+  _ = s.heap.settle()
+  expect s.heap.count(heir) == 63
+}

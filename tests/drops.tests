@@ -37,3 +37,27 @@ test "each value is dropped once, by the settling that frees its object" {
   _ = heap.settle()
   expect Bin.ids.sorted() == List.filled_by(2 * dying, id => id)
 }
+
+test "each collected value is dropped once, by the collection" {
+  dying = each(1, 63, 64, 2500)
+  dies_old = each(true, false)
+  var heap = CountedHeap<Token>.new()
+  task = heap.start_task(1)
+  objects = List.filled_by(2 * dying, id => heap.allocate(Token { id }, 1 + 10 * (id % 3)))
+
+  // The even objects make one ring and the odd ones another, so they share their pages.
+  for id, object in objects {
+    heap.write(task, object, 0, objects[(id + 2) % objects.size])
+  }
+
+  heap.set_root(task, 0, objects[1])
+  if dies_old { _ = heap.settle() }
+  expect Bin.ids.is_empty()
+  expect heap.collect().collected == dying
+  expect Bin.ids.sorted() == List.filled_by(dying, half => 2 * half)
+  for id in 1..2 * dying by 2 { expect heap.value(objects[id])?.id == id }
+
+  heap.end_task(task)
+  _ = heap.collect()
+  expect Bin.ids.sorted() == List.filled_by(2 * dying, id => id)
+}

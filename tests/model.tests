@@ -10,6 +10,7 @@ type Step =
   | replace_task(u8)
   | replace_two_tasks(u8, u8, u8)
   | settle
+  | collect
 
 const field_counts = [2, 1, 0, 3, 2, 1, 17, 20]
 
@@ -53,6 +54,7 @@ fn run(heap_number: u8, steps: [Step], after_step: fn(edit Pair) fails Refusal) 
         running[second] = pair.start_task(second_roots % 5)
       }
       :settle => pair.settle()
+      :collect => pair.collect()
     }
 
     after_step(edit pair)
@@ -62,6 +64,8 @@ fn run(heap_number: u8, steps: [Step], after_step: fn(edit Pair) fails Refusal) 
   pair.settle()
   for task in running { pair.end_task(task) }
   pair.settle()
+  pair.collect()
+  expect pair.heap.object_count() == 0
   pair
 }
 
@@ -70,14 +74,19 @@ test "it agrees with counting every write" (steps: List<Step>) {
 }
 
 // Generated lists are short, so this makes long runs with dense graphs. `reach` sets how far back
-// among the objects a step looks, and `period` how many steps a period has on average.
+// among the objects a step looks, and `period` how many steps a period has on average. In half of
+// the runs, some periods end with a collection.
 fn long_run(edit rng: random.Rng) -> List<Step> {
   reach = rng.between(2, 40)
   period = rng.between(3, 80)
+  collects = rng.chance(0.5)
   List.filled_by(300, _ => {
     task = u8(rng.below(3))
     target: u8? = if rng.chance(0.25) { none } else { u8(rng.below(reach)) }
-    if rng.below(period) == 0 { return Step.settle }
+    if rng.below(period) == 0 {
+      return if collects and rng.chance(0.4) { Step.collect } else { Step.settle }
+    }
+
     match rng.below(20) {
       0..=4 => Step.allocate(u8(rng.below(8)))
       5..=15 => Step.write(task, u8(rng.below(reach)), u8(rng.below(20)), target)
@@ -120,6 +129,7 @@ test "a heap with another number has its names refused, in the arguments' order"
 // objects of two sizes refer to each other, and most often to the oldest one.
 test "it agrees with counting every write on a crowded heap" (seed: u64) {
   var rng = random.new(seed), pair = Pair {}
+  collects = each(false, true)
   task = pair.start_task()
   sizes = [1 + rng.below(20), 1 + rng.below(9)]
   pair.set_root(task, 0, pair.allocate(100))
@@ -132,7 +142,7 @@ test "it agrees with counting every write on a crowded heap" (seed: u64) {
       pair.write(task, holder, rng.below(pair.plain.objects[holder].fields.size), target)
     }
 
-    pair.settle()
+    pair.end_period(collects and rng.chance(0.6))
   }
 }
 
@@ -140,6 +150,7 @@ test "it agrees with counting every write on a crowded heap" (seed: u64) {
 // logged and others are new. The survivors are held by older objects, whose words have to move.
 test "it agrees with counting every write while the sizes keep changing" (seed: u64) {
   var rng = random.new(seed), pair = Pair {}
+  collects = each(false, true)
   task = pair.start_task(4)
   for _ in 0..12 {
     size = if rng.chance(0.6) { rng.below(17) } else { 17 + rng.below(60) }
@@ -155,7 +166,7 @@ test "it agrees with counting every write while the sizes keep changing" (seed: 
       }
     }
 
-    if rng.chance(0.6) { pair.settle() }
+    if rng.chance(0.6) { pair.end_period(collects and rng.chance(0.5)) }
   }
 
   pair.settle()
@@ -165,6 +176,7 @@ test "it agrees with counting every write while the sizes keep changing" (seed: 
 // by one field in the next.
 test "it agrees with counting every write on every graph of three objects" {
   is_rooted = each(false, true)
+  collects = each(false, true)
   for graph in 0..4096 {
     var pair = Pair {}
     task = pair.start_task()
@@ -179,7 +191,7 @@ test "it agrees with counting every write on every graph of three objects" {
         }
       }
 
-      pair.settle()
+      pair.end_period(collects)
     }
   }
 }

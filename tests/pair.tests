@@ -1,4 +1,4 @@
-// Makes each call on both the real heap and the plain one, and compares them at each settling.
+// Makes each call on both the real heap and the plain one, and compares them as each period ends.
 
 import coalesced { CountedHeap, Ref, Refusal, Stats, Task, TaskStats }
 import random
@@ -17,6 +17,7 @@ pub data Pair {
   changed: Set<Int> = Set(),           // The older objects that have changed in this period.
   shares: List<TaskStats> = [],
   freed_uncounted: Int = 0,
+  collected: Int = 0,
   increases: Int = 0,
 
   // A task takes the place of the last one to end whose place is free, as NOTES.md says. This has
@@ -171,12 +172,17 @@ pub fn Pair.check_figures(self) {
   expect @heap.logged_this_period() == @changed.size
 }
 
-pub fn Pair.settle(edit self) {
+pub fn Pair.settle(edit self) { @end_period(collects: false) }
+
+pub fn Pair.collect(edit self) { @end_period(collects: true) }
+
+pub fn Pair.end_period(edit self, collects: Bool) {
   expect @alive().all(id => @heap.value(@refs[id]) == id)
   reachable = @plain.reachable()
   unsettled = @plain
-  stats = @heap.settle()
+  stats = if collects { @heap.collect() } else { @heap.settle() }
   @plain.settle()
+  collected = if collects { @plain.free_unreachable() } else { 0 }
   expect reachable.all(id => @heap.has(@refs[id]))
 
   for id, object in @plain.objects {
@@ -190,15 +196,23 @@ pub fn Pair.settle(edit self) {
     for field, target in object.fields { expect @heap.read(ref, field) == @ref_of(target) }
   }
 
-  @check_period(stats, unsettled)
+  for task in @running {
+    expect @heap.task_stats(@tasks[task]) == @shares[task]
+    for index, target in @plain.roots[task] {
+      expect @heap.root(@tasks[task], index) == @ref_of(target)
+    }
+  }
+
+  @check_period(stats, unsettled, collected)
   @freed_uncounted += stats.freed_uncounted
+  @collected += collected
   @increases += stats.increases
   @check_totals()
   @at_start = @plain
   @changed.clear()
 }
 
-fn Pair.check_period(self, stats: Stats, unsettled: PlainHeap) {
+fn Pair.check_period(self, stats: Stats, unsettled: PlainHeap, collected: Int) {
   old_size = @at_start.objects.size
 
   // A new object may only be counted if it's still held once the new ones that nothing holds are
@@ -219,6 +233,7 @@ fn Pair.check_period(self, stats: Stats, unsettled: PlainHeap) {
     allocated: @plain.objects.size - old_size,
     freed: @plain.freed() - @at_start.freed(),
     freed_uncounted: trial.objects[old_size..].count(object => object.is_freed),
+    collected,
     increases: gained,
     decreases: lost + held_by_the_dead,
     eager_increases: @plain.increases - @at_start.increases,
@@ -251,7 +266,7 @@ fn Pair.check_totals(self) {
   expect totals.writes == @shares.sum(share => share.writes)
   expect totals.objects_logged == @shares.sum(share => share.objects_logged)
   expect totals.allocated == @plain.objects.size
-  expect totals.freed == @plain.freed()
+  expect totals.freed == @plain.freed() and totals.collected == @collected
   expect totals.freed_uncounted == @freed_uncounted and totals.increases == @increases
   expect totals.increases - totals.decreases == @plain.objects.sum(object => object.count)
   expect totals.eager_increases == @plain.increases and totals.eager_decreases == @plain.decreases

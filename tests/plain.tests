@@ -56,11 +56,25 @@ fn PlainHeap.count_write(edit self, before: Int?, now: Int?) {
 // The counts are already right, so this only frees.
 pub fn PlainHeap.settle(edit self) {
   while @objects.find_where(object => object.count == 0 and not object.is_freed) is some(id) {
-    @objects[id].is_freed = true
-    for field in 0..@objects[id].fields.size {
-      before = replace(edit @objects[id].fields[field], none)
-      @count_write(before, none)
-    }
+    @free(id)
+  }
+}
+
+// Frees every object that isn't reachable, and returns how many there were.
+pub fn PlainHeap.free_unreachable(edit self) -> Int {
+  (reachable, freed_before) = (@reachable(), @freed())
+  for id in 0..@objects.size {
+    if not reachable.has(id) { @free(id) }
+  }
+
+  @freed() - freed_before
+}
+
+fn PlainHeap.free(edit self, id: Int) {
+  @objects[id].is_freed = true
+  for field in 0..@objects[id].fields.size {
+    before = replace(edit @objects[id].fields[field], none)
+    @count_write(before, none)
   }
 }
 

@@ -8,7 +8,7 @@ import ./pair { Pair }
 // The players all write to one object with two fields, the board.
 type Game { pair: Pair, board: Int }
 
-shared port Table = Game { join, leave, swap_in, clear, settle }
+shared port Table = Game { join, leave, swap_in, clear, tie, settle, collect }
 
 fn Game.new() -> Game {
   var pair = Pair {}
@@ -33,6 +33,18 @@ fn Game.swap_in(edit self, task: Int, field: Int) fails Refusal {
 
 fn Game.clear(edit self, task: Int, field: Int) fails Refusal {
   @pair.write(task, @board, field, none)
+}
+
+// Has the piece in a field, if there is one, refer to itself. Only a collection can free it then.
+fn Game.tie(edit self, task: Int, field: Int) fails Refusal {
+  piece = @pair.plain.objects[@board].fields[field] else return
+  @pair.write(task, piece, 0, piece)
+}
+
+// Compares the two heaps, and returns how many objects are left.
+fn Game.collect(edit self) -> Int fails Refusal {
+  @pair.collect()
+  @pair.heap.object_count()
 }
 
 // Compares the two heaps, and returns how many objects have been logged so far.
@@ -73,5 +85,22 @@ test "counts agree with the plain heap's wherever the periods end among the task
     }))
 
     expect Table.settle() >= 1
+  }
+}
+
+test "collections among the tasks' writes free just the cycles that they've dropped" {
+  with Table = Game.new() {
+    simulate(only: [], () => tasks.each_index(4, index => {
+      if index > 1 { return play() }
+      task = Table.join()
+      for _ in 0..6 {
+        if index == 0 { _ = Table.collect() } else { Table.tie(task, Sim.below(2)) }
+        _ = tasks.sleep(0s)
+      }
+    }))
+
+    last = Table.join()
+    for field in 0..2 { Table.clear(last, field) }
+    expect Table.collect() == 1
   }
 }
