@@ -10,10 +10,12 @@ pub module
 
 part proofs/coalesced
 
+import ./leaks { cycles_among }
 import ./period {
   Period, free_unreachable, is_held_up, keeps_what_is_held_up, only_frees, references_in,
   write_moves_a_reference,
 }
+import ./reach { unreachable_objects }
 import ./roots { Roots }
 import ./slots { Slots }
 import ./stats
@@ -392,6 +394,14 @@ pub fn CountedHeap.collect(edit self) -> Stats {
   collected = free_unreachable(edit @slots, @roots, edit @values)
   @totals = @totals.plus(collected)
   settled.plus(collected)
+}
+
+// Lists the cycles that no task can reach, by the roots and fields as they are now. Two objects are
+// in one group just when each leads to the other, and one is a group by itself only if it refers to
+// itself. No order is promised. It takes time in proportion to the heap.
+pub fn CountedHeap.unreachable_cycles(self) -> List<List<Ref>> {
+  cycles = cycles_among(@slots.fields, unreachable_objects(@slots, @roots))
+  cycles.map(cycle => cycle.map(slot => @ref_in(slot)))
 }
 
 // The object's count at the last settling, which is 0 if it's newer than that. It's none unless the

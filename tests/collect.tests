@@ -1,4 +1,4 @@
-// Collecting the objects that no task can reach, as a program that imports the package sees it.
+// Finding and collecting what no task can reach, as a program that imports the package sees it.
 
 import coalesced { CountedHeap, Ref, Stats, Task, TaskStats }
 
@@ -30,6 +30,13 @@ fn Scene.counts(self) -> Text {
   @refs.filter_map((name, ref) => "{name}={try @heap.count(ref)}").join(" ")
 }
 
+// The names in each group that's found, in alphabetical order.
+fn Scene.cycles(self) -> Text {
+  names = Map.of_pairs(@refs.map((name, ref) => (ref, "{name}")))
+  groups = @heap.unreachable_cycles().map(group => group.map(ref => names.get(ref) else "?"))
+  groups.map(group => group.sorted().join("")).sorted().join(" ")
+}
+
 fn Scene.figures(self) -> (Int, Int, Int) {
   (@heap.object_count(), @heap.allocated_this_period(), @heap.logged_this_period())
 }
@@ -40,18 +47,19 @@ test "a dropped cycle is kept by settling, and freed by collecting" {
   _ = s.heap.settle()
   s.heap.set_root(s.task, 0, none)
   expect s.heap.settle().freed == 0 and s.counts() == "a=1 b=1"
+  expect s.cycles() == "ab"
 
   expect "{s.heap.collect()}"
     == "0 writes, 0 logged, 0 allocated, 2 freed (0 uncounted, 2 collected), "
       + "0 of 2 count changes avoided"
-  expect s.heap.object_count() == 0
+  expect s.heap.object_count() == 0 and s.heap.unreachable_cycles().is_empty()
   expect s.heap.collect() == Stats {}
 }
 
 test "a new cycle is counted, and then collected with what only it held" {
   var s = scene("sabtx", ["ab", "as", "ba", "bt", "ts"])
   s.heap.set_root(s.task, 0, s.ref('s'))
-  expect s.figures() == (5, 5, 0)
+  expect s.figures() == (5, 5, 0) and s.cycles() == "ab"
 
   stats = s.heap.collect()
   expect stats == Stats {
@@ -80,7 +88,7 @@ test "a cycle that one task hands to another is only collected once both have en
   _ = s.heap.settle()
   s.heap.write(heir, s.ref('h'), 0, s.ref('b'))
   s.heap.end_task(s.task)
-  expect s.heap.logged_this_period() == 1
+  expect s.heap.logged_this_period() == 1 and s.heap.unreachable_cycles().is_empty()
   expect s.heap.collect().freed == 0 and s.counts() == "a=1 b=2 h=1"
 
   s.heap.end_task(heir)
@@ -88,9 +96,10 @@ test "a cycle that one task hands to another is only collected once both have en
   expect stats.freed == 3 and stats.collected == 2 and stats.decreases == 4
 }
 
-test "cycles are collected with what lies between them, and a rooted one is kept" {
+test "what lies between two cycles is collected but isn't listed, and a rooted cycle is kept" {
   var s = scene("pabmcders", ["pp", "ab", "ba", "bm", "mc", "cd", "de", "ec", "ee", "rs", "sr"])
   s.heap.set_root(s.task, 0, s.ref('r'))
+  for _ in 0..2 { expect s.cycles() == "ab cde p" }
 
   settled = s.heap.settle()
   expect settled.writes == 12 and settled.allocated == 9

@@ -102,6 +102,36 @@ test "it agrees with counting every write over long runs" (seed: u64) {
   _ = run(0, long_run(edit rng), (edit _) => {})
 }
 
+test "it finds the same cycles as the plain heap after every step" (seed: u64) {
+  var rng = random.new(seed)
+  _ = run(u8(rng.below(256)), long_run(edit rng), (edit pair) => pair.check_cycles())
+}
+
+// With few fields and roots, and links that mostly stay close, there are many groups, and they lie
+// in many pages among reachable objects.
+test "it finds and collects the same cycles as the plain heap when there are many" (seed: u64) {
+  var rng = random.new(seed), pair = Pair {}
+  task = pair.start_task(4)
+  for _ in 0..3 {
+    for _ in 0..rng.below(300) { _ = pair.allocate(field_counts[rng.below(8)]) }
+    alive = pair.alive()
+    for at, holder in alive {
+      field_count = pair.plain.objects[holder].fields.size
+      for _ in 0..min(field_count, 2) {
+        target =
+          alive.get(if rng.chance(0.03) { rng.below(alive.size) } else { at + 3 - rng.below(7) })
+        pair.write(task, holder, rng.below(field_count), target)
+      }
+    }
+
+    for index in 0..4 {
+      pair.set_root(task, index, alive.get(rng.below(alive.size + 1)))
+    }
+
+    pair.end_period(collects: rng.chance(0.5))
+  }
+}
+
 test "the names of a heap with the same number are refused, or act as this one's own" (seed: u64) {
   var rng = random.new(seed)
   number = u8(rng.below(256))

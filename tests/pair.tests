@@ -172,12 +172,21 @@ pub fn Pair.check_figures(self) {
   expect @heap.logged_this_period() == @changed.size
 }
 
+pub fn Pair.check_cycles(self) {
+  groups = @heap.unreachable_cycles().map(group => {
+    group.map(ref => @heap.value(ref) else panic("a listed object is in the heap")).sorted()
+  })
+
+  expect groups.sorted() == @plain.unreachable_cycles()
+}
+
 pub fn Pair.settle(edit self) { @end_period(collects: false) }
 
 pub fn Pair.collect(edit self) { @end_period(collects: true) }
 
 pub fn Pair.end_period(edit self, collects: Bool) {
   expect @alive().all(id => @heap.value(@refs[id]) == id)
+  @check_cycles()
   reachable = @plain.reachable()
   unsettled = @plain
   stats = if collects { @heap.collect() } else { @heap.settle() }

@@ -82,7 +82,30 @@ pub fn PlainHeap.freed(self) -> Int { @objects.count(object => object.is_freed) 
 
 // Every object that some task can reach. This looks at no count.
 pub fn PlainHeap.reachable(self) -> Set<Int> {
-  var found = Set<Int>(), waiting = @roots.flat_map(roots => roots.filter_map(root => root))
+  @reached_from(@roots.flat_map(roots => roots.filter_map(root => root)))
+}
+
+// The groups of unreachable objects that lead to each other. It's all in ascending order.
+pub fn PlainHeap.unreachable_cycles(self) -> List<List<Int>> {
+  reachable = @reachable()
+  var leads_to = Map<Int, Set<Int>>()
+  for id, object in @objects {
+    if not reachable.has(id) {
+      leads_to[id] = @reached_from(object.fields.filter_map(field => field))
+    }
+  }
+
+  var groups = List<List<Int>>()
+  for id, targets in leads_to {
+    group = targets.keys().filter(other => leads_to.get(other) is some(back) and back.has(id))
+    if group.min() == id { groups.push(group.sorted()) }
+  }
+
+  groups
+}
+
+fn PlainHeap.reached_from(self, take waiting: List<Int>) -> Set<Int> {
+  var found = Set<Int>()
   while waiting.pop() is some(id) {
     if found.has(id) { continue }
     found.add(id)
