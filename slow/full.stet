@@ -1,0 +1,27 @@
+// Finds and collects cycles in a heap that's full. This needs about 16 GiB.
+
+import coalesced { CountedHeap, Ref }
+
+fn check(holds: Bool, what: Str) {
+  if not holds { panic("expected that {what}") }
+}
+
+fn main() {
+  var heap = CountedHeap<Int>.new(), objects = List<Ref>()
+  task = heap.start_task(0)
+  size = 1 << 20
+
+  // Every field is used, and each object is settled alone, so that settling needs little memory.
+  loop {
+    object = heap.allocate(0, size) catch _ { break }
+    for field in 0..size { heap.write(task, object, field, object) }
+    objects.push(object)
+    _ = heap.settle()
+  }
+
+  check(objects.size == 2047, "the heap fills up at 8 GiB")
+  check(heap.unreachable_cycles().size == objects.size, "each object is a cycle")
+  stats = heap.collect()
+  check(stats.collected == objects.size and stats.decreases == objects.size * size, "all is freed")
+  _ = heap.allocate(0, 1 << 30)
+}
