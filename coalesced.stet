@@ -12,10 +12,9 @@ part proofs/coalesced
 
 import ./leaks { cycles_among }
 import ./period {
-  Period, free_unreachable, is_held_up, keeps_what_is_held_up, only_frees, references_in,
-  write_moves_a_reference,
+  Period, is_held_up, keeps_what_is_held_up, only_frees, references_in, write_moves_a_reference,
 }
-import ./reach { unreachable_objects }
+import ./reach { Route, end_of, is_reachable, same_are_reachable, unreachable_objects }
 import ./roots { Roots }
 import ./slots { Slots }
 import ./stats
@@ -390,16 +389,48 @@ pub fn CountedHeap.settle(edit self) -> Stats {
 // Ends the period as `settle` does, and then frees every object that no task can reach. It returns
 // the statistics of both parts, and takes time in proportion to the heap.
 pub fn CountedHeap.collect(edit self) -> Stats {
-  settled = @settle()
-  collected = free_unreachable(edit @slots, @roots, edit @values)
-  @totals = @totals.plus(collected)
-  settled.plus(collected)
+  // It keeps exactly the objects that were reachable, and frees the rest for good.
+  claim every object: Ref { @has(object) == (old self).is_reachable(object) }
+  claim every object: Ref {
+    if (old self).has(object) { @has(object) or @has_freed(object) }
+  }
+
+  // Each count is the number of roots and survivors' fields that refer to the object.
+  claim every object: Ref {
+    if @has(object) {
+      @count(object) == @eager_count(object) and @eager_count(object) > 0
+    }
+  }
+
+  // Every root and every survivor's fields refer to what they did, and that's still there.
+  claim @roots.has_roots_of(old @roots)
+  claim every task: Task {
+    every index: Int { @in_root(task, index) == (old self).in_root(task, index) }
+  }
+
+  claim every object: Ref {
+    if @has(object) { @has_fields_of(old self, object) }
+  }
+
+  // It adds no logging, and the next period starts with an empty log.
+  claim result.objects_logged == (old self).log().size and @log().is_empty()
+
+  settled = @period.settle(edit @slots, edit @roots, edit @values)
+  proof same_are_reachable(old @slots, old @roots, @slots, @roots)
+  stats = settled.plus(@period.free_unreachable(edit @slots, @roots, edit @values))
+  @totals = @totals.plus(stats)
+  stats
 }
 
 // Lists the cycles that no task can reach, by the roots and fields as they are now. Two objects are
 // in one group just when each leads to the other, and one is a group by itself only if it refers to
 // itself. No order is promised. It takes time in proportion to the heap.
 pub fn CountedHeap.unreachable_cycles(self) -> List<List<Ref>> {
+  // It never lists an object that a task can reach, or one that has been freed.
+  claim every cycle in result {
+    every object in cycle { @has(object) and not @is_reachable(object) }
+  }
+
   cycles = cycles_among(@slots.fields, unreachable_objects(@slots, @roots))
   cycles.map(cycle => cycle.map(slot => @ref_in(slot)))
 }
@@ -521,6 +552,25 @@ pub spec fn CountedHeap.has_fields_of(self, before: CountedHeap<T>, object: Ref)
     and before.has(object)
     and @slots.fields.of(object.slot).size == before.slots.fields.of(object.slot).size
     and every field: Int { @in_field(object, field) == before.in_field(object, field) }
+}
+
+// Whether a running task's root refers to it, or a field of a reachable object does.
+pub spec fn CountedHeap.is_reachable(self, object: Ref) -> Bool {
+  opaque
+
+  claim result == (@has(object) and is_reachable(@slots.fields, @roots, object.slot)) by {
+    @routes_agree()
+  }
+
+  any route: Route { @reached(route.task, route.root, route.path) == object }
+}
+
+// The object that's found by starting at a root, and reading each of these fields in turn.
+pub spec fn CountedHeap.reached(self, task: Task, root: Int, path: [Int]) -> Ref? {
+  claim @can_store(result)
+
+  field = path.last() else return @in_root(task, root)
+  @in_field(try @reached(task, root, path[..path.size - 1]), field)
 }
 
 // The slots of the objects that have been logged in this period.

@@ -96,6 +96,8 @@ pub inline fn Fields.span(self, slot: Slot) -> Span {
 
 // What an object's fields refer to, with `nowhere` for an empty one.
 pub inline fn Fields.targets(self, slot: Slot) -> [Slot] {
+  claim if @has(slot) { result == @of(slot) }
+
   span = @span(slot)
   @words[span.start..][..span.size]
 }

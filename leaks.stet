@@ -7,6 +7,11 @@ import ./tags { Slot, bit_of, page_of }
 // Returns each largest group of these objects that all lead to each other through fields. A group
 // of one has to refer to itself. The objects have to be in the order of their slots.
 internal fn cycles_among(fields: Fields, take objects: List<Slot>) -> List<List<Slot>> {
+  proved require every object in objects { fields.has(object) }
+  claim every cycle in result {
+    every object in cycle { (old objects).has(object) }
+  }
+
   // Those with no fields are on no cycle. Without them, even a full heap fits a Graph's 2^30 nodes.
   objects.retain(object => not fields.targets(object).is_empty())
   links = links_among(fields, objects)

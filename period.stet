@@ -2,11 +2,14 @@
 //
 // Counts always describe the heap as it was at the last settling. Writes leave them alone.
 
-part proofs/period, proofs/sums
+part proofs/collect, proofs/period, proofs/sums
 
 import ./cycles { CycleFinder, counts_all_links, holds_itself, is_missed, meets_every_cycle }
 import ./fields { Fields }
-import ./reach { unreachable_objects }
+import ./reach {
+  has_no_dangling, is_reachable, lists_the_unreachable, reachable_has_a_holder, reachable_is_held,
+  roots_are_reachable, targets_are_reachable, unreachable_objects,
+}
 import ./roots { Roots }
 import ./slots { Slots }
 import ./stats { Stats, TaskStats }
@@ -150,7 +153,7 @@ internal fn Period.settle<T: Owned>(
   proved require @is_valid(slots) and @agrees_with(slots, roots)
   claim @is_valid(slots) and @agrees_with(slots, roots)
   claim result.objects_logged == old @logged.size and @logged.is_empty()
-  claim is_settled(slots, roots) and only_frees(slots, old slots)
+  claim is_settled(slots, roots) and only_frees(slots, old slots) and @is_at_start(slots, roots)
   claim keeps_what_is_held_up(slots, old slots, roots) and roots.has_roots_of(old roots)
 
   @stats.objects_logged = @logged.size
@@ -513,28 +516,75 @@ inline fn release_all(edit slots: Slots, objects: [Slot]) {
 }
 
 // Frees the objects that no task can reach, along with their values. Call it just after a settling.
-internal fn free_unreachable<T: Owned>(
+internal fn Period.free_unreachable<T: Owned>(
+  self,
   edit slots: Slots,
   roots: Roots,
   edit values: Values<T>,
 ) -> Stats {
+  proved require @is_valid(slots) and @agrees_with(slots, roots)
+  proved require is_settled(slots, roots) and @is_at_start(slots, roots)
+  claim @is_valid(slots) and @agrees_with(slots, roots)
+  claim is_settled(slots, roots) and only_frees(slots, old slots) and result.objects_logged == 0
+  claim every slot: Slot {
+    slots.tags.is_held(slot) == is_reachable(old slots.fields, roots, slot)
+  }
+
+  proof settled_counts_are_exact(slots, roots)
+
   // Only they refer to each other, so this brings them all to zero, and no other object.
   garbage = unreachable_objects(slots, roots)
   lost = discount_fields(edit slots.tags, slots.fields, garbage)
+  proof slots.stays_valid(old slots)
+  proof only_garbage_is_at_zero(old slots, roots, garbage)
+  proof reachable_is_held(old slots, roots)
   values.drop_all(garbage)
   release_all(edit slots, garbage)
+  proof only_the_rest_are_counted(old slots, slots, garbage)
+  proof settling_starts_a_period(self, slots, roots)
   Stats { freed: garbage.size, collected: garbage.size, decreases: lost, eager_decreases: lost }
 }
 
 // Takes these objects' fields out of the counts, and returns how many of them weren't empty.
 fn discount_fields(edit tags: Tags, fields: Fields, objects: [Slot]) -> Int {
+  proved require fields.has_all_of(tags)
+  proved require every slot: Slot {
+    objects.count_of(slot) <= Int(tags.state(slot).phase is :counted)
+  }
+
+  proved require every target: Slot {
+    target == nowhere or tags.state(target).count >= counted_references(tags, fields, target)
+  }
+
+  claim has_discounted(tags, old tags, fields, objects)
+
   var lost = 0
-  for object in objects {
-    for target in fields.targets(object) {
-      if target == nowhere { continue }
-      _ = tags.decrease(target)
-      lost += 1
-    }
+  proof none_is_left_out(tags, fields, objects[..0])
+  for at, object in objects {
+    invariant has_discounted(tags, old tags, fields, objects[..at])
+
+    proof one_more_is_left_out(old tags, fields, objects, at)
+    lost += discount(edit tags, fields.targets(object))
+  }
+
+  lost
+}
+
+inline fn discount(edit tags: Tags, targets: [Slot]) -> Int {
+  proved require every target: Slot {
+    target == nowhere or targets.count_of(target) <= tags.state(target).count
+  }
+
+  claim has_lost(tags, old tags, targets)
+
+  var lost = 0
+  for at, target in targets {
+    invariant has_lost(tags, old tags, targets[..at])
+
+    proof count_steps(targets, at)
+    if target == nowhere { continue }
+    _ = tags.decrease(target)
+    lost += 1
   }
 
   lost

@@ -11,6 +11,7 @@ pub type Call =
   | allocate(Int, Size)
   | write(Task, Ref, Int, Ref?)
   | settle
+  | collect
 
 inline fn make(edit heap: CountedHeap<Int>, call: Call) fails Refusal {
   match call {
@@ -20,6 +21,7 @@ inline fn make(edit heap: CountedHeap<Int>, call: Call) fails Refusal {
     :allocate(value, field_count) => _ = heap.allocate(value, field_count)
     :write(task, object, field, target) => heap.write(task, object, field, target)
     :settle => _ = heap.settle()
+    :collect => _ = heap.collect()
   }
 }
 
@@ -94,6 +96,15 @@ pub fn write_for_a_period(edit heap: CountedHeap<Int>, object: Ref, writes: [Wri
   heap.settle()
 }
 
+pub fn read_logged_then_end(edit heap: CountedHeap<Int>, collects: Bool) -> Bool {
+  // The figure for this period is the one that its statistics will have, and then it starts again.
+  claim result
+
+  logged = heap.logged_this_period()
+  stats = if collects { heap.collect() } else { heap.settle() }
+  stats.objects_logged == logged and heap.logged_this_period() == 0
+}
+
 pub data Place { object: Ref, field: Int }
 
 pub fn move_then_settle(edit heap: CountedHeap<Int>, task: Task, from: Place, to: Place) -> Bool
@@ -110,19 +121,46 @@ pub fn move_then_settle(edit heap: CountedHeap<Int>, task: Task, from: Place, to
 
 pub fn settle_under_a_task(edit heap: CountedHeap<Int>, task: Task, root: Int, path: [Int]) {
   // Nothing that a task can reach is freed, and it's reached by the same path afterward.
-  claim reached(heap, task, root, path) == reached(old heap, task, root, path)
-  claim if reached(old heap, task, root, path) is some(object) { heap.has(object) }
+  claim heap.reached(task, root, path) == (old heap).reached(task, root, path)
+  claim if (old heap).reached(task, root, path) is some(object) { heap.has(object) }
 
   _ = heap.settle()
   prove every length in 0..path.size + 1 {
-    reached(heap, task, root, path[..length]) == reached(old heap, task, root, path[..length])
+    heap.reached(task, root, path[..length]) == (old heap).reached(task, root, path[..length])
   }
 }
 
-// The object that's found by starting at a root, and reading each of these fields in turn.
-spec fn reached(heap: CountedHeap<Int>, task: Task, root: Int, path: [Int]) -> Ref? {
-  claim heap.can_store(result)
+pub fn collect_under_a_task(edit heap: CountedHeap<Int>, task: Task, root: Int, path: [Int]) {
+  // The same goes for a collection.
+  claim heap.reached(task, root, path) == (old heap).reached(task, root, path)
+  claim if (old heap).reached(task, root, path) is some(object) { heap.has(object) }
 
-  field = path.last() else return heap.in_root(task, root)
-  heap.in_field(try reached(heap, task, root, path[..path.size - 1]), field)
+  _ = heap.collect()
+  prove every length in 0..path.size + 1 {
+    heap.reached(task, root, path[..length]) == (old heap).reached(task, root, path[..length])
+  }
+}
+
+pub fn collect_then_call(edit heap: CountedHeap<Int>, object: Ref, calls: [Call]) {
+  // An object that no task can reach is collected, and then refused for good.
+  claim if (old heap).has(object) and not (old heap).is_reachable(object) { not heap.has(object) }
+
+  spec is_garbage = heap.has(object) and not heap.is_reachable(object)
+  _ = heap.collect()
+  for call in calls {
+    invariant not is_garbage or heap.has_freed(object)
+
+    make(edit heap, call) catch _ {}
+  }
+}
+
+pub fn find_then_collect(edit heap: CountedHeap<Int>) -> List<List<Ref>> {
+  // Whatever is listed as a leak is in the heap, and the next collection frees it.
+  claim every cycle in result {
+    every object in cycle { (old heap).has(object) and heap.has_freed(object) }
+  }
+
+  cycles = heap.unreachable_cycles()
+  _ = heap.collect()
+  cycles
 }

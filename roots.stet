@@ -93,8 +93,17 @@ pub fn Roots.is_running(self, task: Task) -> Bool {
 
 // The roots of all the running tasks, as they are now.
 pub fn Roots.all(self) -> List<Slot> {
+  claim every target: Slot { result.count_of(target) == @references(target) }
+
   var all = List<Slot>()
-  for entry in @entries { all.extend(entry.roots) }
+  for at, entry in @entries {
+    invariant every target: Slot {
+      all.count_of(target) == @entries[..at].sum(each => each.roots.count_of(target))
+    }
+
+    all.extend(entry.roots)
+  }
+
   all
 }
 
@@ -286,5 +295,15 @@ pub spec fn Roots.counted(self, target: Slot) -> Int {
 spec fn Entry.is_counted(self) -> Bool {
   every target: Slot {
     target == nowhere or @counted.count_of(target) == @roots.count_of(target)
+  }
+}
+
+pub proof fn Roots.some_task_holds(self, target: Slot) {
+  require @references(target) > 0
+  claim any task: Task { @is_running(task) and @held_by(task).has(target) }
+
+  if @entries.find_where(entry => entry.roots.has(target)) is some(index) {
+    task = Task { index, generation: @entries[index].generation }
+    prove @is_running(task) and @held_by(task).has(target)
   }
 }

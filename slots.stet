@@ -41,7 +41,19 @@ pub fn Slots.new() -> Slots {
   Slots {}
 }
 
-pub inline fn Slots.may_have_objects(self, page: u32) -> Bool { @vacancies[page].taken != 0 }
+pub fn Slots.page_count(self) -> Size {
+  claim if @is_valid() { result * page_size == @tags.size() }
+
+  @vacancies.size
+}
+
+pub inline fn Slots.may_have_objects(self, page: u32) -> Bool {
+  claim if @is_valid() and not result {
+    every slot: Slot { page_of(slot) != page or not @tags.is_held(slot) }
+  }
+
+  @vacancies[page].taken != 0
+}
 
 // Allocating
 

@@ -43,7 +43,7 @@ spec fn lists_the_logged(objects: [Slot], tags: Tags) -> Bool {
 }
 
 // Whether every object has its fields, and none of those refers to a free slot.
-spec fn is_sound(tags: Tags, fields: Fields) -> Bool {
+pub spec fn is_sound(tags: Tags, fields: Fields) -> Bool {
   fields.has_all_of(tags) and every holder: Slot {
     every target in fields.of(holder) {
       not tags.is_held(holder) or target == nowhere or tags.is_held(target)
@@ -59,7 +59,7 @@ spec fn holds_all(tags: Tags, objects: [Slot]) -> Bool {
   every object in objects { tags.is_held(object) }
 }
 
-spec fn holds_all_roots(tags: Tags, roots: Roots) -> Bool {
+pub spec fn holds_all_roots(tags: Tags, roots: Roots) -> Bool {
   every target: Slot {
     target == nowhere or tags.is_held(target) or roots.references(target) == 0
   }
@@ -391,6 +391,11 @@ pub spec fn is_settled(slots: Slots, roots: Roots) -> Bool {
       or slots.tags.state(target).count
         == references_in(slots.tags, slots.fields, target) + roots.references(target)
   }
+}
+
+// Whether nothing has been done in this period yet.
+pub spec fn Period.is_at_start(self, slots: Slots, roots: Roots) -> Bool {
+  @logged.is_empty() and @old_fields.is_empty() and slots.is_swept() and roots.are_counted()
 }
 
 // Whether each object either has the fields that it had, or has been freed.
