@@ -7,8 +7,8 @@ part proofs/collect, proofs/period, proofs/sums
 import ./cycles { CycleFinder, counts_all_links, holds_itself, is_missed, meets_every_cycle }
 import ./fields { Fields }
 import ./reach {
-  has_no_dangling, is_reachable, lists_the_unreachable, reachable_has_a_holder, reachable_is_held,
-  roots_are_reachable, targets_are_reachable, unreachable_objects,
+  has_no_dangling, is_reachable, lists_the_unreachable, reachable_is_held, roots_are_reachable,
+  targets_are_reachable, unreachable_objects,
 }
 import ./roots { Roots }
 import ./slots { Slots }
@@ -559,7 +559,6 @@ fn discount_fields(edit tags: Tags, fields: Fields, objects: [Slot]) -> Int {
   claim has_discounted(tags, old tags, fields, objects)
 
   var lost = 0
-  proof none_is_left_out(tags, fields, objects[..0])
   for at, object in objects {
     invariant has_discounted(tags, old tags, fields, objects[..at])
 
@@ -581,7 +580,6 @@ inline fn discount(edit tags: Tags, targets: [Slot]) -> Int {
   for at, target in targets {
     invariant has_lost(tags, old tags, targets[..at])
 
-    proof count_steps(targets, at)
     if target == nowhere { continue }
     _ = tags.decrease(target)
     lost += 1

@@ -39,9 +39,7 @@ fn reachable_objects(slots: Slots, roots: Roots) -> BitSet {
 inline fn reach_all(targets: [Slot], edit reached: BitSet, edit to_scan: List<Slot>) {
   claim has_reached(reached, to_scan, old reached, old to_scan, targets)
 
-  for at, target in targets {
-    invariant has_reached(reached, to_scan, old reached, old to_scan, targets[..at])
-
+  for target in targets {
     if target != nowhere and reached.add(target) { to_scan.push(target) }
   }
 }
@@ -52,8 +50,6 @@ fn objects_outside(slots: Slots, reached: BitSet) -> List<Slot> {
 
   var objects = List<Slot>()
   for number in 0..slots.page_count() {
-    invariant lists_those_outside(objects, slots.tags, reached, number * page_size)
-
     page = u32(number)
 
     // A heap keeps its pages, so most of them are empty if it was once much larger.

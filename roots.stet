@@ -96,13 +96,7 @@ pub fn Roots.all(self) -> List<Slot> {
   claim every target: Slot { result.count_of(target) == @references(target) }
 
   var all = List<Slot>()
-  for at, entry in @entries {
-    invariant every target: Slot {
-      all.count_of(target) == @entries[..at].sum(each => each.roots.count_of(target))
-    }
-
-    all.extend(entry.roots)
-  }
+  for entry in @entries { all.extend(entry.roots) }
 
   all
 }

@@ -15,13 +15,6 @@ spec fn fields_outside(tags: Tags, fields: Fields, objects: [Slot], slot: Slot) 
   if objects.count_of(slot) > 0 { [] } else { counted_fields(tags, fields, slot) }
 }
 
-proof fn none_is_left_out(tags: Tags, fields: Fields, objects: [Slot]) {
-  require objects.is_empty()
-  claim every target: Slot {
-    references_outside(tags, fields, objects, target) == counted_references(tags, fields, target)
-  }
-}
-
 proof fn one_more_is_left_out(tags: Tags, fields: Fields, objects: [Slot], at: Int) {
   require 0 <= at < objects.size
   require objects.count_of(objects[at]) == 1 and tags.state(objects[at]).phase is :counted
@@ -30,7 +23,6 @@ proof fn one_more_is_left_out(tags: Tags, fields: Fields, objects: [Slot], at: I
       == references_outside(tags, fields, objects[..at + 1], target)
         + fields.of(objects[at]).count_of(target)
   } by {
-    count_steps(objects, at)
     sum_differs_at(
       all_slots(),
       objects[at],
@@ -91,7 +83,6 @@ proof fn only_garbage_is_at_zero(slots: Slots, roots: Roots, garbage: [Slot]) {
   } by {
     if is_reachable(slots.fields, roots, slot) {
       reachable_is_held(slots, roots)
-      reachable_has_a_holder(slots.fields, roots, slot)
       prove every holder: Slot {
         if is_reachable(slots.fields, roots, holder) and slots.fields.of(holder).has(slot) {
           references_outside(slots.tags, slots.fields, garbage, slot) > 0
@@ -108,8 +99,6 @@ proof fn only_garbage_is_at_zero(slots: Slots, roots: Roots, garbage: [Slot]) {
           targets_are_reachable(slots.fields, roots, holder)
         }
       }
-
-      prove references_outside(slots.tags, slots.fields, garbage, slot) == 0
     }
   }
 }
