@@ -36,7 +36,7 @@ None.
 - Any running task may write to any object that hasn't been freed, whether or not its roots reach it.
 - A value is dropped during the settling or the collection that frees its object, in no promised order. One that's given to a refused `allocate` is dropped by that call, and the rest are dropped with the heap.
 - Above 16 fields, an object's room is rounded up to a power of two, so the largest has 2^30 fields.
-- Freed memory is kept for later objects until the heap is dropped.
+- Freed memory is kept for later objects until the heap is dropped. So for the time that collecting and finding take, the heap includes its empty pages.
 - `allocate` is refused with `full` only if the object and one more page of its size wouldn't fit in 8 GiB, beside the pages and rooms that living objects are in.
 - A `Ref` or a `Task` from a heap with a different number gets `wrong_heap`, even if it has been freed or has ended there, and never equals one of this heap's.
 - Arguments are checked from left to right: the task, the object, the field or root, and then the target.

@@ -435,8 +435,8 @@ pub fn CountedHeap.unreachable_cycles(self) -> List<List<Ref>> {
   cycles.map(cycle => cycle.map(slot => @ref_in(slot)))
 }
 
-// The object's count at the last settling, which is 0 if it's newer than that. It's none unless the
-// heap has the object.
+// The object's count after the last settling or collection, which is 0 if it's newer than that.
+// It's none unless the heap has the object.
 pub fn CountedHeap.count(self, object: Ref) -> Int? {
   claim (result is not none) == @has(object)
 
