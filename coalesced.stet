@@ -4,7 +4,7 @@
 // changes in a period, its old fields are logged. `settle` ends the period: it compares old and
 // current fields, applies the differences to the counts, and frees what has fallen to zero. As with
 // any reference counting, that keeps cycles. `collect` settles, and then frees whatever no task can
-// reach. Nothing is freed at any other time.
+// reach, and `empty` frees everything. Nothing is freed at any other time.
 
 pub module
 
@@ -64,7 +64,9 @@ pub type CountedHeap<T: Owned> {
   values: Values<T>,
   roots: Roots,
   period: Period,
-  pub readonly totals: Stats = Stats {},  // The sum of all the periods that have been settled.
+
+  // The sum of the periods that have been settled since the heap was made or last emptied.
+  pub readonly totals: Stats = Stats {},
 }
   // A heap's number never changes, and its tasks have the same one.
   claim @roots.heap_number == @number
@@ -100,8 +102,8 @@ pub type CountedHeap<T: Owned> {
       }
   }
 
-  // Only settling and collecting free an object, change its count or take it out of the log.
-  claim every pub method except [value, settle, collect] {
+  // Only settling, collecting and emptying free an object, change its count or unlog it.
+  claim every pub method except [value, settle, collect, empty] {
     (old self).log().is_prefix_of(@log()) and every object: Ref {
       if (old self).has(object) { @count(object) == (old self).count(object) }
     }
@@ -420,6 +422,19 @@ pub fn CountedHeap.collect(edit self) -> Stats {
   stats = settled.plus(@period.free_unreachable(edit @slots, @roots, edit @values))
   @totals = @totals.plus(stats)
   stats
+}
+
+// Ends every task and frees every object, and returns how many objects there were. The statistics
+// start again, but earlier Refs and Tasks stay refused, so it keeps about 5 bytes for each place in
+// a page. It gives back the rest of the memory, and takes time in proportion to the heap.
+pub fn CountedHeap.empty(edit self) -> Int {
+  freed = @object_count()
+  @totals = Stats {}
+  @period = Period.new()
+  @roots.end_all()
+  @values = Values<T>.new()
+  @slots.free_all()
+  freed
 }
 
 // Lists the cycles that no task can reach, by the roots and fields as they are now. Two objects are

@@ -66,6 +66,11 @@ pub fn Fields.new() -> Fields {
   Fields {}
 }
 
+// Makes every page spare, and gives back the words' memory.
+pub fn Fields.release_all(edit self) {
+  self = Fields { layouts: List.filled(@layouts.size, spare_layout) }
+}
+
 pub inline fn Fields.class_of(self, page: u32) -> Size {
   claim result == @class_at(page) and result < class_count
 

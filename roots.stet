@@ -30,6 +30,7 @@ type Entry {
 
 pub type Roots {
   pub readonly heap_number: u8,
+  first_generation: Int,  // A new entry's. It's later than that of any task whose entry is gone.
   entries: List<Entry> = [],
   vacant: List<Size> = [],
   changed: List<Size> = [],
@@ -60,7 +61,7 @@ pub fn Roots.new(heap_number: u8) -> Roots {
     result.references(target) == 0 and result.counted(target) == 0
   }
 
-  Roots { heap_number }
+  Roots { heap_number, first_generation: heap_number }
 }
 
 pub fn Roots.start(edit self, root_count: Size) -> Task {
@@ -74,7 +75,7 @@ pub fn Roots.start(edit self, root_count: Size) -> Task {
   }
 
   index = @vacant.pop() else {
-    @entries.push(Entry { generation: @heap_number })
+    @entries.push(Entry { generation: @first_generation })
     @entries.size - 1
   }
 
@@ -83,6 +84,14 @@ pub fn Roots.start(edit self, root_count: Size) -> Task {
   entry.roots = List.filled(root_count, nowhere)
   entry.stats = TaskStats {}
   Task { index, generation: entry.generation }
+}
+
+// Ends every task, forgets what the roots held at the last settling, and keeps no memory.
+pub fn Roots.end_all(edit self) {
+  var latest = @first_generation
+  for entry in @entries { latest = max(latest, entry.generation) }
+  first_generation = latest.round_up(2 * step) + @heap_number
+  self = Roots { heap_number: @heap_number, first_generation }
 }
 
 pub fn Roots.is_running(self, task: Task) -> Bool {
@@ -243,8 +252,7 @@ spec fn is_odd_step(generation: Int) -> Bool { generation % (2 * step) >= step }
 // Whether the task's entry has moved on to a later generation.
 pub spec fn Roots.has_ended(self, task: Task) -> Bool {
   task.heap_number() == @heap_number
-    and task.index < @entries.size
-    and task.generation < @entries[task.index].generation
+    and task.generation < (@entries.get(task.index)?.generation else @first_generation)
 }
 
 // What `of` returns. Claims use this, since it can't panic.

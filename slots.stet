@@ -313,6 +313,27 @@ internal inline fn Slots.release(edit self, slot: Slot) {
   @vacancies[page].stale |= bit_of(slot)
 }
 
+// Frees every object, makes every page spare, and gives back the fields' memory. The tags are kept,
+// since starting them over would revive the freed objects' stamps.
+internal fn Slots.free_all(edit self) {
+  @fields.release_all()
+  @tags.shrink()
+  @vacancies.shrink_to_fit()
+  @classes = [Class.new(); class_count]
+  @opened_classes = 0
+  @empty_page_words = 0
+
+  // As in pooling, this has the lowest page reused first.
+  for number in reverse 0..@vacancies.size {
+    page = u32(number)
+    if @may_have_objects(page) {
+      @vacancies[page] = Vacancies { vacant: @tags.free_page(page) }
+    }
+
+    if @vacancies[page].vacant != 0 { @classes[spare_class].add(page) }
+  }
+}
+
 fn release_rooms(edit fields: Fields, page: u32, dead: u64) {
   proved require every slot: Slot {
     if is_among(slot, page, dead) { fields.has_room(slot) }

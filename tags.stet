@@ -210,6 +210,24 @@ pub simd fn Tags.sweep(edit self, page: u32) -> Occupancy {
   }
 }
 
+// Keeps only the memory that the tags themselves need. That cuts the large counts short, so it's
+// for when every object is about to be freed.
+pub fn Tags.shrink(edit self) {
+  @excess = []
+  @tags.shrink_to_fit()
+}
+
+// Frees all of a page's objects, whatever their counts, and returns the slots that can be given
+// out. Call `shrink` first.
+internal simd fn Tags.free_page(edit self, page: u32) -> u64 {
+  edit tags = @tags[Int(page) * page_size..][..page_size]
+  for k in 0..page_size {
+    tags[k] = if tags[k] >= in_use { vacated(tags[k]) } else { tags[k] }
+  }
+
+  masks.bitmask_x64(k => tags[k] < retired)
+}
+
 // Counts
 
 pub inline fn Tags.count(self, slot: Slot) -> Int {

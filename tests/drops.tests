@@ -61,3 +61,21 @@ test "each collected value is dropped once, by the collection" {
   _ = heap.collect()
   expect Bin.ids.sorted() == List.filled_by(2 * dying, id => id)
 }
+
+test "emptying drops each value, and the heap doesn't drop it again" {
+  var heap = CountedHeap<Token>.new()
+  task = heap.start_task(1)
+  (a, b) = (heap.allocate(Token { id: 0 }, 1), heap.allocate(Token { id: 1 }, 1))
+  heap.write(task, a, 0, b)
+  heap.write(task, b, 0, a)
+  heap.set_root(task, 0, heap.allocate(Token { id: 2 }, 40))
+  _ = heap.settle()
+  _ = heap.allocate(Token { id: 3 }, 0)
+  expect Bin.ids.is_empty()
+  expect heap.empty() == 4 and Bin.ids.sorted() == [0, 1, 2, 3]
+  expect heap.unreachable_cycles().is_empty()
+
+  // This drops the emptied heap.
+  heap = CountedHeap<Token>.new()
+  expect Bin.ids.size == 4 and heap.object_count() == 0
+}
