@@ -102,6 +102,36 @@ test "a page that changes size keeps its worn-out slots retired" {
   expect slots.fields.words.size == 1 + pages.size * 2 * page_size
 }
 
+test "emptying retires a worn-out slot, and doesn't wear its neighbors" {
+  var slots = Slots.new()
+  worn = List.filled_by(page_size, _ => slots.add(1))[..each(1, page_size)].list()
+  slots.keep([])
+
+  // This leaves each of them just one more object.
+  for slot in worn {
+    for _ in 0..(1 << 23) - 3 { _ = slots.tags.vacate(slot) }
+  }
+
+  expect List.filled_by(worn.size, _ => slots.add(1)) == worn
+  if each(true, false) { slots.keep(worn) }
+  for _ in 0..3 {
+    slots.free_all()
+    later = List.filled_by(page_size, _ => slots.add(2))
+    expect later == List.filled_by(page_size, at => worn[0] + u32(worn.size + at))
+  }
+}
+
+test "after emptying, as many objects fit as in a new heap" {
+  var slots = Slots.new()
+  slots.word_limit = 5000
+  var fresh = copy slots
+  (before, after) = (each(0, 3, 40), each(0, 16, 17, 1000))
+  while slots.allocate(before) is not none {}
+  slots.free_all()
+  while fresh.allocate(after) is not none { expect slots.allocate(after) is not none }
+  expect slots.allocate(after) is none
+}
+
 // An allocation is repeated up to 99 times, so that pages fill up. A settling keeps one in every
 // few of the new objects, and then releases one of the old ones.
 type Step = allocate(u8, u8) | settle(u8, u8)

@@ -11,6 +11,7 @@ type Step =
   | replace_two_tasks(u8, u8, u8)
   | settle
   | collect
+  | empty
 
 const field_counts = [2, 1, 0, 3, 2, 1, 17, 20]
 
@@ -55,6 +56,10 @@ fn run(heap_number: u8, steps: [Step], after_step: fn(edit Pair) fails Refusal) 
       }
       :settle => pair.settle()
       :collect => pair.collect()
+      :empty => {
+        pair.empty()
+        running = List.filled_by(3, _ => pair.start_task())
+      }
     }
 
     after_step(edit pair)
@@ -100,6 +105,35 @@ fn long_run(edit rng: random.Rng) -> List<Step> {
 test "it agrees with counting every write over long runs" (seed: u64) {
   var rng = random.new(seed)
   _ = run(0, long_run(edit rng), (edit _) => {})
+}
+
+test "each batch goes as in a new heap, wherever the one before it was cut off" (seed: u64) {
+  var rng = random.new(seed), steps = long_run(edit rng)
+  number = u8(rng.below(256))
+  other = run(number ^ 1, steps[..100], (edit _) => {})
+  for _ in 0..4 { steps.insert(rng.below(steps.size), :empty) }
+  _ = run(number, steps, (edit pair) => pair.mix_in_names_of(other, edit rng))
+}
+
+// Each batch takes over the pages of earlier ones that had other sizes, and pools them in its turn.
+test "batches of many pages go as in a new heap" (seed: u64) {
+  var rng = random.new(seed), pair = Pair {}
+  for _ in 0..3 {
+    task = pair.start_task(1)
+    for _ in 0..rng.below(4) {
+      size = 1 + rng.below(24)
+      for _ in 0..rng.below(150) {
+        object = pair.allocate(size)
+        pair.write(task, object, size - 1, pair.plain.roots[task][0])
+        if rng.chance(0.9) { pair.set_root(task, 0, object) }
+      }
+
+      if rng.chance(0.3) { pair.set_root(task, 0, none) }
+      if rng.chance(0.7) { pair.end_period(collects: rng.chance(0.3)) }
+    }
+
+    pair.empty()
+  }
 }
 
 test "it finds the same cycles as the plain heap after every step" (seed: u64) {

@@ -24,6 +24,10 @@ pub data Pair {
   // the first task that each one's place had.
   places: List<Int> = [],
   free_places: List<Int> = [],
+
+  // The names from before the heap was last emptied.
+  earlier_refs: Set<Ref> = Set(),
+  earlier_tasks: Set<Task> = Set(),
 }
 
 pub fn Pair.start_task(edit self, root_count: Size = 2) -> Int {
@@ -180,6 +184,26 @@ pub fn Pair.check_cycles(self) {
   expect groups.sorted() == @plain.unreachable_cycles()
 }
 
+// From here on, the emptied heap is compared with a plain one that's new.
+pub fn Pair.empty(edit self) {
+  number = @heap.number
+  expect @heap.empty() == @alive().size and @heap.number == number
+  @earlier_refs.extend(@refs)
+  @earlier_tasks.extend(@tasks)
+  self = Pair { heap: @heap, earlier_refs: @earlier_refs, earlier_tasks: @earlier_tasks }
+  expect @heap.totals == Stats {}
+  @check_figures()
+  @check_cycles()
+  @check_earlier_names()
+}
+
+fn Pair.check_earlier_names(self) {
+  for ref in @earlier_refs { expect @heap.read(ref, 0) fails :freed }
+  for task in @earlier_tasks { expect @heap.task_stats(task) fails :task_ended }
+  expect not @refs.any(ref => @earlier_refs.has(ref))
+  expect not @tasks.any(task => @earlier_tasks.has(task))
+}
+
 pub fn Pair.settle(edit self) { @end_period(collects: false) }
 
 pub fn Pair.collect(edit self) { @end_period(collects: true) }
@@ -187,6 +211,7 @@ pub fn Pair.collect(edit self) { @end_period(collects: true) }
 pub fn Pair.end_period(edit self, collects: Bool) {
   expect @alive().all(id => @heap.value(@refs[id]) == id)
   @check_cycles()
+  @check_earlier_names()
   reachable = @plain.reachable()
   unsettled = @plain
   stats = if collects { @heap.collect() } else { @heap.settle() }

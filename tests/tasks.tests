@@ -1,6 +1,6 @@
 // Several real tasks share one heap, and the simulation varies the order of their calls.
 
-import coalesced { Refusal }
+import coalesced { Refusal, Task }
 import sim
 import tasks
 import ./pair { Pair }
@@ -102,5 +102,52 @@ test "collections among the tasks' writes free just the cycles that they've drop
     last = Table.join()
     for field in 0..2 { Table.clear(last, field) }
     expect Table.collect() == 1
+  }
+}
+
+// Workers build chains, and one of them may empty the heap under the others.
+type Workshop { pair: Pair = Pair {} }
+
+shared port Bench = Workshop { hire, add_link, end_period, empty }
+
+fn Workshop.hire(edit self) -> Task { @pair.tasks[@pair.start_task(1)] }
+
+// Returns false if the task was ended by an emptying.
+fn Workshop.add_link(edit self, name: Task) -> Bool fails Refusal {
+  task = @pair.tasks.find(name) else {
+    expect @pair.heap.set_root(name, 0, none) fails :task_ended
+    return false
+  }
+
+  link = @pair.allocate(1)
+  @pair.write(task, link, 0, @pair.plain.roots[task][0])
+  @pair.set_root(task, 0, link)
+  true
+}
+
+fn Workshop.end_period(edit self) fails Refusal { @pair.settle() }
+
+// Returns how many objects there were.
+fn Workshop.empty(edit self) -> Int fails Refusal {
+  count = @pair.heap.object_count()
+  @pair.empty()
+  count
+}
+
+test "emptying among the tasks' writes ends them all, and frees each of their objects once" {
+  with Bench = Workshop {} {
+    freed = simulate(only: [], () => tasks.map([0, 1, 2, 3], index => {
+      var task = Bench.hire(), freed_here = 0
+      for _ in 0..4 {
+        while not Bench.add_link(task) { task = Bench.hire() }
+        if index == 0 { freed_here += Bench.empty() }
+        if index == 1 { Bench.end_period() }
+        _ = tasks.sleep(0s)
+      }
+
+      freed_here
+    }))
+
+    expect freed.sum() + Bench.empty() == 16
   }
 }
