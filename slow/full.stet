@@ -1,4 +1,4 @@
-// Finds and collects cycles in a heap that's full. This needs about 16 GiB.
+// Finds and collects cycles in a heap that's full, and then empties one. This needs about 16 GiB.
 
 import coalesced { CountedHeap, Ref }
 
@@ -24,4 +24,13 @@ fn main() {
   stats = heap.collect()
   check(stats.collected == objects.size and stats.decreases == objects.size * size, "all is freed")
   _ = heap.allocate(0, 1 << 30)
+
+  // Narrow objects fill the other half. Afterward, the first batch has to fit again.
+  loop {
+    _ = heap.allocate(0, 16) catch _ { break }
+  }
+
+  count = heap.object_count()
+  check(count > 60_000_000 and heap.empty() == count, "a full heap is emptied")
+  for _ in objects { _ = heap.allocate(0, size) }
 }

@@ -136,3 +136,21 @@ test "memory follows what's in use, whichever sizes follow each other" (rounds: 
     }
   }) succeeds
 }
+
+// Each kind of batch takes over 1 MB, in few objects, so the limit has room for just a few of them.
+test "an emptied heap keeps nothing for its tasks, rooms, values or log" {
+  kind = each("tasks", "roots", "rooms", "values", "log")
+  expect tasks.isolated(limits: Limits { memory: 8 << 20 }, () => {
+    var heaps = List.filled_by(32, _ => CountedHeap<List<u32>>.new())
+    for edit heap in heaps {
+      for _ in 0..if kind == "tasks" { 15_000 } else { 0 } { _ = heap.start_task(0) }
+      task = heap.start_task(if kind == "roots" { 300_000 } else { 1 })
+      value = List.filled(if kind == "values" { 300_000 } else { 0 }, u32(0))
+      object = heap.allocate(value, if kind == "rooms" or kind == "log" { 1 << 18 } else { 1 })
+      heap.set_root(task, 0, object)
+      _ = heap.settle()
+      if kind == "log" { heap.write(task, object, 0, object) }
+      expect heap.empty() == 1
+    }
+  }) succeeds
+}

@@ -1,0 +1,63 @@
+// Gives several long-lived heaps a large batch each, and empties them in between.
+
+import coalesced { CountedHeap, Ref }
+import tasks { Limits }
+
+const length = 2_000_000
+
+fn check(holds: Bool, what: Str) {
+  if not holds { panic("expected that {what}") }
+}
+
+// Returns the head of the batch's chain.
+fn run_batch(edit heap: CountedHeap<Int>) -> Ref {
+  task = heap.start_task(1)
+  var head = heap.allocate(0, 16)
+  for number in 1..length {
+    object = heap.allocate(number, 16)
+    heap.write(task, object, 0, head)
+    head = object
+  }
+
+  heap.set_root(task, 0, head)
+  check(heap.settle().increases == length, "the chain survives")
+  check(heap.empty() == length, "emptying frees the whole chain")
+  head
+}
+
+fn batches_fit_in(memory: Int, heap_count: Size, rounds: Size) -> Bool {
+  tasks.isolated(limits: Limits { memory }, () => {
+    var heaps = List.filled_by(heap_count, number => CountedHeap<Int>.new(u8(number)))
+    for _ in 0..rounds {
+      for edit heap in heaps { _ = run_batch(edit heap) }
+    }
+  }) catch tasks.StopReport(report) {
+    check(report.reason is :memory, "nothing but memory stops it: {report}")
+    return false
+  }
+
+  true
+}
+
+fn check_memory() {
+  too_little = 128 << 20
+  check(not batches_fit_in(too_little, heap_count: 1, rounds: 1), "one heap needs more than this")
+  check(batches_fit_in(2 * too_little, heap_count: 8, rounds: 2), "eight fit in twice that")
+}
+
+// This would take many minutes if short periods paid for the pages that an emptied heap keeps.
+fn check_short_periods_afterward() {
+  var heap = CountedHeap<Int>.new()
+  head = run_batch(edit heap)
+  for period in 0..length {
+    _ = heap.allocate(0, period % 100)
+    check(heap.settle().freed == 1, "a period frees just its own object")
+  }
+
+  check(heap.empty() == 0 and run_batch(edit heap) != head, "the next batch has its own Refs")
+}
+
+fn main() {
+  check_memory()
+  check_short_periods_afterward()
+}
