@@ -428,12 +428,25 @@ pub fn CountedHeap.collect(edit self) -> Stats {
 // start again, but earlier Refs and Tasks stay refused, so it keeps about 5 bytes for each place in
 // a page. It gives back the rest of the memory, and takes time in proportion to the heap.
 pub fn CountedHeap.empty(edit self) -> Int {
+  // No object and no running task is left, and those that there were are gone for good.
+  claim every object: Ref {
+    not @has(object) and (@has_freed(object) or not (old self).has(object))
+  }
+
+  claim every task: Task {
+    not @is_running(task) and (@has_ended(task) or not (old self).is_running(task))
+  }
+
+  // The totals and this period's figures start again.
+  claim @totals == Stats {} and @allocated_this_period() == 0 and @log().is_empty()
+
   freed = @object_count()
   @totals = Stats {}
   @period = Period.new()
   @roots.end_all()
   @values = Values<T>.new()
   @slots.free_all()
+  proof @period.starts_valid(@slots)
   freed
 }
 

@@ -12,6 +12,7 @@ pub type Call =
   | write(Task, Ref, Int, Ref?)
   | settle
   | collect
+  | empty
 
 inline fn make(edit heap: CountedHeap<Int>, call: Call) fails Refusal {
   match call {
@@ -22,6 +23,7 @@ inline fn make(edit heap: CountedHeap<Int>, call: Call) fails Refusal {
     :write(task, object, field, target) => heap.write(task, object, field, target)
     :settle => _ = heap.settle()
     :collect => _ = heap.collect()
+    :empty => _ = heap.empty()
   }
 }
 
@@ -163,4 +165,21 @@ pub fn find_then_collect(edit heap: CountedHeap<Int>) -> List<List<Ref>> {
   cycles = heap.unreachable_cycles()
   _ = heap.collect()
   cycles
+}
+
+pub fn empty_then_call(edit heap: CountedHeap<Int>, task: Task, object: Ref, calls: [Call]) {
+  // A task or an object from one batch is never mistaken for a later batch's.
+  spec had_task = (old heap).is_running(task) or (old heap).has_ended(task)
+  spec had_object = (old heap).has(object) or (old heap).has_freed(object)
+
+  claim if had_task { not heap.is_running(task) }
+  claim if had_object { not heap.has(object) }
+
+  _ = heap.empty()
+  for call in calls {
+    invariant not had_task or heap.has_ended(task)
+    invariant not had_object or heap.has_freed(object)
+
+    make(edit heap, call) catch _ {}
+  }
 }

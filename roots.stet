@@ -35,6 +35,7 @@ pub type Roots {
   vacant: List<Size> = [],
   changed: List<Size> = [],
 }
+  claim @first_generation >= 0 and @first_generation % (2 * step) == @heap_number
   claim every entry in @entries {
     entry.generation >= 0 and entry.generation % step == @heap_number
   }
@@ -88,6 +89,13 @@ pub fn Roots.start(edit self, root_count: Size) -> Task {
 
 // Ends every task, forgets what the roots held at the last settling, and keeps no memory.
 pub fn Roots.end_all(edit self) {
+  claim @heap_number == old @heap_number
+  claim every task: Task {
+    not @is_running(task) and (@has_ended(task) or not (old self).is_running(task))
+  }
+
+  claim every target: Slot { @references(target) == 0 and @counted(target) == 0 }
+
   var latest = @first_generation
   for entry in @entries { latest = max(latest, entry.generation) }
   first_generation = latest.round_up(2 * step) + @heap_number

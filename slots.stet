@@ -316,6 +316,10 @@ internal inline fn Slots.release(edit self, slot: Slot) {
 // Frees every object, makes every page spare, and gives back the fields' memory. The tags are kept,
 // since starting them over would revive the freed objects' stamps.
 internal fn Slots.free_all(edit self) {
+  proved require @is_valid()
+  claim @is_valid()
+  claim every slot: Slot { @tags.state(slot) == (old @tags).state(slot).emptied() }
+
   @fields.release_all()
   @tags.shrink()
   @vacancies.shrink_to_fit()
@@ -325,8 +329,10 @@ internal fn Slots.free_all(edit self) {
 
   // As in pooling, this has the lowest page reused first.
   for number in reverse 0..@vacancies.size {
+    invariant @is_emptied_from(old self, number)
+
     page = u32(number)
-    if @may_have_objects(page) {
+    if @vacancies[page].taken != 0 {
       @vacancies[page] = Vacancies { vacant: @tags.free_page(page) }
     }
 

@@ -213,6 +213,8 @@ pub simd fn Tags.sweep(edit self, page: u32) -> Occupancy {
 // Keeps only the memory that the tags themselves need. That cuts the large counts short, so it's
 // for when every object is about to be freed.
 pub fn Tags.shrink(edit self) {
+  claim @has_objects_of(old self) and @is_shrunk()
+
   @excess = []
   @tags.shrink_to_fit()
 }
@@ -220,6 +222,17 @@ pub fn Tags.shrink(edit self) {
 // Frees all of a page's objects, whatever their counts, and returns the slots that can be given
 // out. Call `shrink` first.
 internal simd fn Tags.free_page(edit self, page: u32) -> u64 {
+  proved require @is_shrunk()
+  claim @size() == old @size() and @is_shrunk()
+  claim every slot: Slot {
+    before = (old self).state(slot)
+    @state(slot) == if page_of(slot) == page { before.emptied() } else { before }
+  }
+
+  claim every slot: Slot {
+    if page_of(slot) == page { has_bit(result, slot % page_size) == @is_vacant(slot) }
+  }
+
   edit tags = @tags[Int(page) * page_size..][..page_size]
   for k in 0..page_size {
     tags[k] = if tags[k] >= in_use { vacated(tags[k]) } else { tags[k] }

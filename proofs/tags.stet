@@ -67,6 +67,10 @@ pub spec fn State.admitted(self) -> State { State { generation: @generation, pha
 
 pub spec fn State.freed(self) -> State { State { generation: @generation + 1, phase: :free } }
 
+pub spec fn State.emptied(self) -> State {
+  if @phase is :free { self } else { @freed() }
+}
+
 pub spec fn State.stamp(self) -> Int {
   @generation * 0x100 + if @phase is :free { 0 } else { 0x8000_0000 }
 }
@@ -91,6 +95,8 @@ pub spec fn Tags.is_old(self, slot: Slot) -> Bool { @state(slot).phase is :count
 pub spec fn Tags.is_vacant(self, slot: Slot) -> Bool {
   @state(slot).phase is :free and @state(slot).generation < last_generation
 }
+
+pub spec fn Tags.is_shrunk(self) -> Bool { @excess.is_empty() }
 
 // Whether this slot has this state, and the others are as they were.
 pub spec fn Tags.is_update_of(self, before: Tags, slot: Slot, state: State) -> Bool {
