@@ -1,6 +1,6 @@
 # coalesced
 
-A heap with coalesced reference counting, as a Stet package. Simulated tasks write references freely, and no write touches a count. The first time that an object changes in a period, its old fields are logged. `settle` ends the period: it compares old and current fields, applies the differences, and frees what has fallen to zero. New objects that die within their period aren't counted. `collect` also frees the cycles that no task can reach.
+A heap with coalesced reference counting, as a Stet package. Simulated tasks write references freely, and no write touches a count. The first time that an object changes in a period, its old fields are logged. `settle` ends the period: it compares old and current fields, applies the differences, and frees what has fallen to zero. New objects that die within their period aren't counted. `collect` also frees the cycles that no task can reach, and `empty` frees everything.
 
 Add it to your program with `stet add PATH/TO/THIS/FOLDER local/coalesced`.
 
@@ -65,6 +65,35 @@ fn main() {
 72 cycles are waiting
 ```
 
+## Batches
+`empty` gets a heap ready for its next batch. It ends every task, frees every object and starts the statistics again, at any point in a period. Start new tasks afterward: the last batch's `Task`s and `Ref`s are refused for good, with `task_ended` and `freed`.
+
+```stet
+import local/coalesced { CountedHeap }
+
+fn main() {
+  var heap = CountedHeap<Text>.new()
+  for name in ["first", "second"] {
+    task = heap.start_task(1)
+    object = heap.allocate(name, 0)
+    heap.set_root(task, 0, object)
+    _ = heap.settle()
+    Console.print("{name}: {heap.totals.allocated} allocated")
+    Console.print("  {heap.empty()} freed, and still there: {heap.has(object)}")
+  }
+}
+```
+```text
+first: 1 allocated
+  1 freed, and still there: false
+second: 1 allocated
+  1 freed, and still there: false
+```
+
+**An emptied heap keeps about 4.6 bytes for each object that it had places for** at its largest, or just under 300 bytes for each page of 64 places. That's how it tells an earlier batch's `Ref` from a later one's, and later batches reuse those places. The memory for fields, values, tasks, roots and the log is all given back to your program's allocator, which may hold some of it instead of returning it to the system. So the larger the objects, the larger the share that's given back.
+
+A batch of two million objects with 16 fields and an `Int` each peaks at 160 MB, and leaves its heap with 9 MB. Eight heaps that take such batches in turn peak at 225 MB.
+
 ## Calls
 | Call | What it does |
 |-|-|
@@ -76,16 +105,17 @@ fn main() {
 | `value(object)`, `field_count(object)`, `has(object)` | Looks at an object. The value can be edited in place. |
 | `settle()` | Ends the period, and returns its `Stats` (see stats.stet). |
 | `collect()` | Ends the period as `settle` does, and then frees every object that isn't reachable. It's never refused. It returns one `Stats` for both parts, whose `collected` is how many of the freed objects `settle` would have kept. |
+| `empty()` | Ends every task, frees every object, and returns how many objects that was. It's never refused. A new period begins, with the totals and its own figures at 0, and the period that was cut short is in no statistics. The heap keeps its number. |
 | `unreachable_cycles()` | Lists the cycles that no task can reach, as lists of `Ref`s in no promised order. It goes by the roots and fields as they are now, and changes nothing. |
 | `object_count()` | How many objects the heap has, including new ones and unreachable ones that aren't yet freed. It takes constant time. |
 | `allocated_this_period()`, `logged_this_period()` | How many objects this period has allocated or logged so far. These take constant time too. |
 | `count(object)` | The number of roots and fields that referred to it after the last settling or collection. |
-| `totals`, `task_stats(task)` | The sum of all the periods that have ended, and a running task's share of the writes and logging. |
+| `totals`, `task_stats(task)` | The sum of the periods that have ended since the heap was made or last emptied, and a running task's share of the writes and logging. |
 
 For a freed object or another heap's, `value`, `field_count` and `count` return none, and `has` returns false. Other calls fail with a `Refusal`: `freed`, `no_such_field`, `no_such_root`, `task_ended`, `full` or `wrong_heap`. The first argument that's at fault decides which.
 
-- **Only roots and fields keep an object alive.** A `Ref` in your own variable, or inside a value, is good until the next `settle` or `collect`, and after that only if something else holds its object.
-- **You choose when to settle or collect.** Nothing is freed until then.
+- **Only roots and fields keep an object alive.** A `Ref` in your own variable, or inside a value, is good until the next `settle` or `collect`, and after that only if something else holds its object. None outlasts `empty`.
+- **You choose when to settle, collect or empty.** Nothing is freed until then.
 - **`settle` keeps cycles,** even new ones. Call `collect`, or empty one of a cycle's fields before you let go of it.
 - **Two unreachable objects are listed in one group just when each leads to the other.** An object is a group by itself only if it refers to itself. One that merely hangs from a cycle, or lies between two, is collected but isn't listed.
 - **Each call is one indivisible step.** To share a heap among real tasks, put it behind a port, as tests/tasks.tests does.
@@ -93,7 +123,7 @@ For a freed object or another heap's, `value`, `field_count` and `count` return 
 - **Give each heap its own number.** A `Ref` or a `Task` from a heap with a different number is refused with `wrong_heap`. Heaps with the same number, such as two from `new()` or a heap and its copy, may take each other's for their own.
 - **Objects can take up 8 GiB in all,** apart from their values. Each takes 4 bytes and 4 for each field, and its value takes one byte more than its own size. Above 16 fields, their room is rounded up to a power of two.
 - **Freed room serves objects of any size, unless it's in a page where an object still lives.** A page has places for 64 objects of one size, and keeps that size until it's empty. Objects of more than 16 fields all share pages, at 12 bytes a place, and their fields' room is never tied to a page.
-- **Roots and settling need memory beyond that.** A root takes 8 bytes. `start_task` is never refused, so asking for more roots than memory holds ends the program. A period can need room for two more copies of the fields that it logs, and keeps that room for later periods. An empty page keeps the memory for its 64 values and 4-byte tags, for whichever objects come next.
+- **Roots and settling need memory beyond that.** A root takes 8 bytes. `start_task` is never refused, so asking for more roots than memory holds ends the program. A period can need room for two more copies of the fields that it logs, and keeps that room for later periods. An empty page keeps the memory for its 64 values and 4-byte tags, for whichever objects come next. `empty` gives back all of that but the tags.
 - **Collecting needs up to 4 bytes for each object and each root,** and a bit for each place in a page, beyond what its settling needs. A list that's growing may reserve twice its size. It's all given back before the call returns.
 - **Finding needs that too, and about 50 bytes for each unreachable object that has fields.** Add 4 for each field that links two of those, 30 for each group and 16 for each page. Only the result is kept, at 8 bytes a `Ref` and a list for each group.
 
@@ -103,6 +133,8 @@ A write takes constant time, except that an object's first change in a period co
 Freed room goes first to objects of its own size. When `allocate` finds none of those, and the room that could change size is more than a quarter of what's in use, it slides the living objects' fields together instead of growing the heap. That call takes time in proportion to the heap, and briefly needs a few dozen bytes for each page and each object of more than 16 fields. On average it costs a constant for each field that was freed. Close to the 8 GiB, it's done whenever that saves a refusal, so there it can happen in every period.
 
 Collecting and finding take time in proportion to the heap's objects, fields and roots, whatever their shape or depth. A ring of two million objects takes about 70 ms to find and 45 ms to collect. The heap keeps its empty pages and its ended tasks' places, and those are looked at too, so once that ring is gone a collection still takes 30 µs. A collection doesn't make later settlings any slower.
+
+Emptying takes time in proportion to the heap too, including its empty pages, and briefly needs a second copy of what it keeps. It takes about 5 ms for the batch of two million objects above, and 1 ms to empty that heap again.
 
 These are from one core of a busy, shared x86-64 machine, with 100,000 steps in a period. The times include the reads, allocation and settling.
 
@@ -118,13 +150,14 @@ The last is the worst case: few objects change twice in a period, and nearly eve
 
 ## What's proved, and what's tested
 These are proved for every sequence of calls, with any `Ref` or `Task`, even a stale one or another heap's:
-- **An object is logged at most once in a period,** however many tasks write to it. It's logged by its first change, unless it's new, and only `settle` and `collect` empty the log. `logged_this_period` is the size of that log.
-- **After settling or collecting, each count is what counting every write would give:** the number of roots and fields that refer to the object.
-- **Settling frees just what counting every write would.** No object is left at zero, and any group of objects that are held by roots or by each other survives, even a cycle of new ones. No other call but `collect` frees an object or changes a count.
+- **An object is logged at most once in a period,** however many tasks write to it. It's logged by its first change, unless it's new, and only `settle`, `collect` and `empty` clear the log. `logged_this_period` is the size of that log.
+- **After settling or collecting, each count is what counting every write would give:** the number of roots and fields that refer to the object. That includes a heap that was emptied earlier.
+- **Settling frees just what counting every write would.** No object is left at zero, and any group of objects that are held by roots or by each other survives, even a cycle of new ones. No other call but `collect` and `empty` frees an object or changes a count.
 - **After a collection, the heap has exactly the objects that were reachable before it.** They keep their Refs and fields.
+- **Straight after emptying, the heap has no object and no running task.** Its totals and this period's figures are 0.
 - **`unreachable_cycles` lists only objects that are in the heap and that no task can reach,** so a collection straight afterward frees them all. That it misses no cycle, and groups them rightly, is only tested.
 - **Moving a reference never kills its target.** Whatever a task can reach is reached by the same path after settling or collecting, and no root or field ever refers to a freed object.
-- **A freed object and an ended task are refused for good,** whatever takes their place.
+- **A freed object and an ended task are refused for good,** whatever takes their place, and however often the heap is emptied.
 - **Reusing room leaves every living object's fields and count as they were,** even when the fields are moved.
 - **A `Ref` or a `Task` from a heap with a different number is refused,** with `wrong_heap` unless an earlier argument is at fault. `has` is false for such a Ref, and `value`, `field_count` and `count` are none. A heap's number never changes, and heaps with different numbers never give out equal names.
 - A write changes just the field or the root that it names, and a new object's fields are empty. An object keeps its number of fields, and a task its number of roots.
@@ -135,12 +168,13 @@ The claims are on the calls in coalesced.stet, and proved.stet has the laws abou
 The proofs cover calls that return. They don't show that a call ends, or that it can't panic: indexes and arithmetic inside the package are checked at run time. Each is made for one type of value, `Int` or `Text`, though no count depends on a value.
 
 These are only tested:
-- An object keeps its own value, whatever room is reused, and it is dropped once, by the settling or the collection that frees it.
-- The statistics are exact, and new objects that die within their period aren't counted, with the exception in NOTES.md. The one number that's proved is the `objects_logged` that `settle` and `collect` return, and not that of `totals` or `task_stats`.
-- `object_count` and `allocated_this_period` are exact.
+- An object keeps its own value, whatever room is reused, and it is dropped once, by the settling, the collection or the emptying that frees it.
+- The statistics are exact, and new objects that die within their period aren't counted, with the exception in NOTES.md. Apart from the zeros after emptying, the one number that's proved is the `objects_logged` that `settle` and `collect` return, and not that of `totals` or `task_stats`.
+- `object_count`, `allocated_this_period` and the number that `empty` returns are exact.
+- After emptying, a batch gets the same statistics as in a new heap, and as many objects fit. The memory is given back.
 - Collecting and finding stay quick on deep and wide shapes. Collecting a cache of trees with parent pointers takes at most three times the memory of settling one without them.
 - `allocate` is only refused when the 8 GiB has no room for an object of that size. Freed room is reused at any size, and short periods in a large heap stay quick.
 - An ended task's roots take no memory after the next settling.
 - Which `Refusal` a call gives when it's refused for any other reason than another heap's number.
 
-Most tests compare the heap with a plain one that counts every write (tests/plain.tests), including every statistic, with and without collections, and the cycles that are found. That comparison runs on generated steps, with another heap's Refs and Tasks mixed in, on every graph of three objects with two fields each, on crowded heaps of up to a few thousand objects, with sizes that keep changing, and with concurrent tasks in varied orders. tests/memory.tests repeats generated calls under a limit on memory. test/large.stet runs chains of two million objects, and uses one slot until its generations run out. test/cycles.stet finds and collects cycles among two million objects, and refills that cache. slow/full.stet finds and collects in a full heap, and needs 16 GiB, so run it by hand with `stet build slow/full.stet -o tmp/full && tmp/full`. test/sizes.stet changes the objects' size in each period, up to 2^30 fields, and needs over 4 GiB. test/importer.sh compares Tasks from another project.
+Most tests compare the heap with a plain one that counts every write (tests/plain.tests), including every statistic, with and without collections, and the cycles that are found. After an emptying, the plain heap is a new one. That comparison runs on generated steps, with another heap's Refs and Tasks mixed in, on every graph of three objects with two fields each, on crowded heaps of up to a few thousand objects, with sizes that keep changing, and with concurrent tasks in varied orders. tests/memory.tests repeats generated calls under a limit on memory. test/large.stet runs chains of two million objects, and uses one slot until its generations run out. test/cycles.stet finds and collects cycles among two million objects, and refills that cache. test/empty.stet gives eight heaps batches of two million objects, under a limit on memory. slow/full.stet finds, collects and empties in a full heap, and needs 16 GiB, so run it by hand with `stet build slow/full.stet -o tmp/full && tmp/full`. test/sizes.stet changes the objects' size in each period, up to 2^30 fields, and needs over 4 GiB. test/importer.sh compares Tasks from another project.
