@@ -149,32 +149,37 @@ bench/mixed.stet has 8 tasks take 20 million steps on a heap of a million object
 The last is the worst case: few objects change twice in a period, and nearly every access misses the cache. Coalescing pays when periods are long enough for writes to repeat. Even the shortest period costs about 150 ns.
 
 ## What's proved, and what's tested
-These are proved for every sequence of calls, with any `Ref` or `Task`, even a stale one or another heap's:
+These are proved for every sequence of calls:
 - **An object is logged at most once in a period,** however many tasks write to it. It's logged by its first change, unless it's new, and only `settle`, `collect` and `empty` clear the log. `logged_this_period` is the size of that log.
 - **After settling or collecting, each count is what counting every write would give:** the number of roots and fields that refer to the object. That includes a heap that was emptied earlier.
-- **Settling frees just what counting every write would.** No object is left at zero, and any group of objects that are held by roots or by each other survives, even a cycle of new ones. No other call but `collect` and `empty` frees an object or changes a count.
+- **Settling frees just what counting every write would.** No object is left with a count of zero. An object survives if a root or another survivor holds it, and so does every cycle, even a new one. Only `settle`, `collect` and `empty` free an object or change a count.
 - **After a collection, the heap has exactly the objects that were reachable before it.** They keep their Refs and fields.
 - **Straight after emptying, the heap has no object and no running task.** Its totals and this period's figures are 0.
 - **`unreachable_cycles` lists only objects that are in the heap and that no task can reach,** so a collection straight afterward frees them all. That it misses no cycle, and groups them rightly, is only tested.
 - **Moving a reference never kills its target.** Whatever a task can reach is reached by the same path after settling or collecting, and no root or field ever refers to a freed object.
 - **A freed object and an ended task are refused for good,** whatever takes their place, and however often the heap is emptied.
 - **Reusing room leaves every living object's fields and count as they were,** even when the fields are moved.
-- **A `Ref` or a `Task` from a heap with a different number is refused,** with `wrong_heap` unless an earlier argument is at fault. `has` is false for such a Ref, and `value`, `field_count` and `count` are none. A heap's number never changes, and heaps with different numbers never give out equal names.
+- **A `Ref` or a `Task` from a heap with a different number is refused,** with `wrong_heap` unless an earlier argument is at fault. `has` is false for such a Ref, and `value`, `field_count` and `count` are none. A heap's number never changes, and Refs or Tasks from heaps with different numbers are never equal.
 - A write changes just the field or the root that it names, and a new object's fields are empty. An object keeps its number of fields, and a task its number of roots.
-- `read`, `write`, `root`, `set_root`, `end_task` and `task_stats` are refused exactly when the task has ended, an object has been freed or the index is out of range. A Ref or a Task that names nothing in this heap is refused too. A refused call changes nothing.
+- `read`, `write`, `root`, `set_root`, `end_task` and `task_stats` are refused exactly when the task isn't running in this heap, an object isn't in it, or the index is out of range.
+- A refused call changes nothing.
 
-The claims are on the calls in coalesced.stet, and proved.stet has the laws about several calls. The definitions and lemmas behind them are in proofs/. None of it runs. A function with a `proved require` is `internal` and not `pub`, or every program that imports the package would have to repeat these proofs.
-
-The proofs cover calls that return. They don't show that a call ends, or that it can't panic: indexes and arithmetic inside the package are checked at run time. Each is made for one type of value, `Int` or `Text`, though no count depends on a value.
+The proofs have these limits:
+- **They don't stop you from mixing up two heaps with the same number,** such as two from `new()`. One may take the other's `Ref` or `Task` for its own. Its counts stay right, but the call acts on the wrong object or task.
+- **They say nothing of what an object's value is.** They're made for a heap of `Int`s, though no count depends on a value.
+- **They don't show that a call ends, or that it can't panic,** or how much time or memory it takes. Indexes and arithmetic inside the package are checked at run time.
 
 These are only tested:
 - An object keeps its own value, whatever room is reused, and it is dropped once, by the settling, the collection or the emptying that frees it.
-- The statistics are exact, and new objects that die within their period aren't counted, with the exception in NOTES.md. Apart from the zeros after emptying, the one number that's proved is the `objects_logged` that `settle` and `collect` return, and not that of `totals` or `task_stats`.
+- The statistics are exact, including `totals` and `task_stats`. Just two parts of that are proved: the zeros after emptying, and the `objects_logged` that `settle` and `collect` return.
+- A new object that dies within its period isn't counted, unless it's collected or hangs from an older object that dies in the same period.
 - `object_count`, `allocated_this_period` and the number that `empty` returns are exact.
 - After emptying, a batch gets the same statistics as in a new heap, and as many objects fit. The memory is given back.
 - Collecting and finding stay quick on deep and wide shapes. Collecting a cache of trees with parent pointers takes at most three times the memory of settling one without them.
 - `allocate` is only refused when the 8 GiB has no room for an object of that size. Freed room is reused at any size, and short periods in a large heap stay quick.
 - An ended task's roots take no memory after the next settling.
-- Which `Refusal` a call gives when it's refused for any other reason than another heap's number.
+- A refused call gives the right `Refusal`. That's only proved for `wrong_heap`.
+
+If you change the package, you'll find the claims on the calls in coalesced.stet, those about several calls in proved.stet, and their definitions and lemmas in proofs/. None of that runs. Keep a function with a `proved require` `internal` and not `pub`, or every program that imports the package would have to repeat these proofs.
 
 Most tests compare the heap with a plain one that counts every write (tests/plain.tests), including every statistic, with and without collections, and the cycles that are found. After an emptying, the plain heap is a new one. That comparison runs on generated steps, with another heap's Refs and Tasks mixed in, on every graph of three objects with two fields each, on crowded heaps of up to a few thousand objects, with sizes that keep changing, and with concurrent tasks in varied orders. tests/memory.tests repeats generated calls under a limit on memory. test/large.stet runs chains of two million objects, and uses one slot until its generations run out. test/cycles.stet finds and collects cycles among two million objects, and refills that cache. test/empty.stet gives eight heaps batches of two million objects, under a limit on memory. slow/full.stet finds, collects and empties in a full heap, and needs 16 GiB, so run it by hand with `stet build slow/full.stet -o tmp/full && tmp/full`. test/sizes.stet changes the objects' size in each period, up to 2^30 fields, and needs over 4 GiB. test/importer.sh compares Tasks from another project.
