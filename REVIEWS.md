@@ -17,3 +17,32 @@
 - Two heaps from `new()` take each other's names. One returned its own value for the other's Ref, and ended its own task for the other's Task.
 - A task with 1,000,000 roots makes 10,000 periods of one `set_root` take 18 s. `start_task` with 2^50 roots ends the program.
 - A page with one living object keeps its size. Keeping every 64th of a million objects in each of 16 rounds takes 747 MB if the sizes go from 1 to 16 fields, and 99 MB if they're all 16.
+
+## 2027-01-07, second review, at 315a831
+**One bug found, in the use of memory.** No count, value or statistic was wrong. This review looked where the first didn't, mostly from a project that imports the package:
+- The README's memory figures for roots, for reused room, and for finding among ten million objects. Finding stays within its figures.
+- A heap filled with 2,147,483,520 objects of no fields, then collected and used again. Changing sizes in a heap of 8 GiB.
+- 8.4 million periods that wear out a whole page, with narrow and wide objects that die new, die old or are collected. No stale Ref came back.
+- Three million Refs and Tasks as keys, and an importer's use of `Stats`, `TaskStats` and `Refusal`.
+- slow/full.stet, the demo, both benchmarks, an importer's `stet prove deps`, and those tests that can run as JavaScript and as Wasm. All passed.
+
+### Bug
+1. **An ended task's roots still take 8 bytes each after the next settling, if they were set.**
+   - **Input:**
+     ```stet
+     var heap = CountedHeap<Int>.new()
+     object = heap.allocate(0, 0)
+     task = heap.start_task(50_000_000)
+     for index in 0..50_000_000 { heap.set_root(task, index, object) }
+     _ = heap.settle()
+     heap.end_task(task)
+     _ = heap.settle()
+     // Read VmRSS here, and use the heap afterward so that it isn't dropped.
+     ```
+   - **Right answer:** about 2 MB, which is what it takes if only the first root is set. The README says "An ended task's roots take no memory after the next settling." The room that it lets a period keep is for logged fields, and both settlings print "0 logged".
+   - **What it did:** it keeps 386 MB, with no task and no object, even after 1,000 collections. Only emptying or dropping the heap gives that back. The peak is 577 MB, or 12 bytes a root, where the README says "A root takes 8 bytes".
+   - **It adds up over heaps.** Eight heaps that each run one such task of 10,000,000 roots in turn keep 643 MB, against 2 MB with one root set. With 1,000,000 roots each, under `tasks.isolated` with a limit of 40 MB, they're stopped for lack of memory, and with one root set they finish.
+
+### Gaps for the owner to decide
+1. **Beside large living objects, freed values' memory doesn't serve other sizes.** In a heap of `[u8; 1024]` values, root 1,024 objects of 65,536 fields (256 MB), settling after each. Then run 17 periods that each allocate 100,000 objects and keep none. The peak is 1,988 MB if their sizes go from 0 to 16 fields, and 366 MB if they're all 16. Without the large objects, the changing sizes take 112 MB. The README's "Speed" allows idle room of a quarter of what's in use, but doesn't say that this leaves out values, and elsewhere it says that an empty page's memory is "for whichever objects come next". Should values count toward that quarter?
+2. **In a full heap, a change of size costs over a second a period.** Root 2,047 objects of 2^20 fields. In each period, let go of the oldest, settle, and root two new ones of 2^19 fields. 100 periods take 115 s, against 0.3 s when it starts with 1,900 objects. The README says that sliding can happen in every period there, but not how long it takes. Is that wait better than a refusal?
