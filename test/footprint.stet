@@ -1,0 +1,84 @@
+// Measures the whole program's memory, as the system reports it. The script runs itself again for
+// each load, so that each has a process of its own.
+
+import coalesced { CountedHeap, Stats }
+import exec
+import io
+
+const status_file = "/proc/self/status"
+
+fn check(holds: Bool, what: Str) {
+  if not holds { panic("expected that {what}") }
+}
+
+fn check_stats(stats: Stats, expected: Str) {
+  check("{stats}" == expected, "\"{stats}\" is \"{expected}\"")
+}
+
+// Reads one of the system's figures for this process.
+fn megabytes(name: Str) -> Int {
+  status = io.read_text(status_file)
+  line = status.lines().first_where(line => line.starts_with(name)) else panic("it's reported")
+  (line.words().get(1)?.to_int() else panic("it's in kilobytes")) / 1024
+}
+
+type Load = same_sizes | changing_sizes
+
+fn Load.run(self) {
+  match self {
+    :same_sizes => churn_beside_large_objects(_ => 16)
+    :changing_sizes => churn_beside_large_objects(round => round)
+  }
+}
+
+// In megabytes.
+fn Load.peak(self) -> Int {
+  printed = exec.output("/proc/self/exe {exec.any_argument(@name)}")
+  Console.print("{@name}: {printed.trim()} MB")
+  printed.trim().to_int() else panic("a load prints its peak")
+}
+
+type Kilobyte = [u8; 1024]
+
+fn numbered(number: Size) -> Kilobyte {
+  var value = [u8(number % 256); 1024]
+  value[0] = u8(number / 256)
+  value
+}
+
+fn churn_beside_large_objects(size_in: fn(Size) -> Size) {
+  var heap = CountedHeap<Kilobyte>.new()
+  task = heap.start_task(1024)
+  for index in 0..1024 {
+    heap.set_root(task, index, heap.allocate(numbered(index), 65_536))
+    _ = heap.settle()
+  }
+
+  for round in 0..=16 {
+    for _ in 0..100_000 { _ = heap.allocate(numbered(9999), size_in(round)) }
+    _ = heap.settle()
+  }
+
+  check_stats(
+    heap.totals,
+    "1024 writes, 0 logged, 1701024 allocated, 1700000 freed (1700000 uncounted), "
+      + "0 of 1024 count changes avoided",
+  )
+  for index in 0..1024 {
+    large = heap.root(task, index) else panic("expected that the root is set")
+    check(heap.value(large) == numbered(index), "a large object keeps its value")
+  }
+}
+
+fn main() {
+  if not io.exists(status_file) {
+    return io.save("{Env.get("SKIP_FILE") else panic("it's set")}", "this system has no /proc")
+  }
+
+  if Env.args() is [name] {
+    (Load.from_name("{name}") else panic("it names a load")).run()
+    return Console.print("{megabytes("VmHWM:")}")
+  }
+
+  check(Load.changing_sizes.peak() <= 2 * Load.same_sizes.peak(), "freed values serve any size")
+}
