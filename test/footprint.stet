@@ -22,12 +22,13 @@ fn megabytes(name: Str) -> Int {
   (line.words().get(1)?.to_int() else panic("it's in kilobytes")) / 1024
 }
 
-type Load = same_sizes | changing_sizes
+type Load = same_sizes | changing_sizes | values_then_fields
 
 fn Load.run(self) {
   match self {
     :same_sizes => churn_beside_large_objects(_ => 16)
     :changing_sizes => churn_beside_large_objects(round => round)
+    :values_then_fields => follow_values_with_fields()
   }
 }
 
@@ -70,6 +71,15 @@ fn churn_beside_large_objects(size_in: fn(Size) -> Size) {
   }
 }
 
+// Each period takes 128 MB, in values or in fields.
+fn follow_values_with_fields() {
+  var heap = CountedHeap<Kilobyte>.new()
+  for (count, field_count) in [(1 << 17, 0), (1, 1 << 25)] {
+    for _ in 0..count { _ = heap.allocate(numbered(0), field_count) }
+    check(heap.settle().freed == count, "a period keeps nothing")
+  }
+}
+
 fn main() {
   if not io.exists(status_file) {
     return io.save("{Env.get("SKIP_FILE") else panic("it's set")}", "this system has no /proc")
@@ -81,4 +91,5 @@ fn main() {
   }
 
   check(Load.changing_sizes.peak() <= 2 * Load.same_sizes.peak(), "freed values serve any size")
+  check(Load.values_then_fields.peak() < 160, "freed values serve later fields")
 }

@@ -1,0 +1,67 @@
+// Holds the heap to the README's figures for memory, on generated loads.
+
+import coalesced { CountedHeap, Ref, Task }
+import runtime
+import tasks { Limits }
+
+const limit = 1 << 30
+
+// Runs a load whose memory is counted.
+fn metered(load: fn()) {
+  tasks.isolated(limits: Limits { memory: limit }, load) catch tasks.StopReport(report) {
+    panic("the load was stopped: {report}")
+  }
+}
+
+// How many bytes the load has now. That includes what its lists have only reserved.
+fn used() -> Int {
+  limit - (runtime.read(:memory_left) else panic("the load has a limit"))
+}
+
+type Death = new | old | collected
+
+// Makes objects, and ends periods until they've all been freed. Returns the most memory in use.
+fn churn<T: Owned + Copy>(
+  edit heap: CountedHeap<T>,
+  value: T,
+  count: Size,
+  field_count: Size,
+  death: Death,
+) -> Int {
+  task = heap.start_task(count)
+  for index in 0..count {
+    object = heap.allocate(value, field_count)
+    if death is not :new { heap.set_root(task, index, object) }
+    if death is :collected and field_count > 0 { heap.write(task, object, 0, object) }
+  }
+
+  _ = heap.settle()
+  most = used()
+  heap.end_task(task)
+  _ = if death is :collected { heap.collect() } else { heap.settle() }
+  most
+}
+
+// The living object has 2 MB of fields, and its list has reserved enough for all the rest.
+fn check_idle_room<T: Owned + Copy>(value: T, value_size: Size, rounds: [(u8, Death)]) {
+  metered(() => {
+    var heap = CountedHeap<T>.new()
+    living = 2 << 20
+    heap.set_root(heap.start_task(1), 0, heap.allocate(value, living / 4))
+    _ = churn(edit heap, value, 1, 1, :new)
+    at_first = used()
+    count = 256
+    for (choice, death) in rounds {
+      size = Int(choice % 20)
+      needed = count * (value_size + 1 + 4 + 4 * size)
+      expect churn(edit heap, value, count, size, death) - at_first <= needed + living / 4
+    }
+
+    expect heap.object_count() == 1
+  })
+}
+
+test "idle room is at most a quarter of what's in use, with values" (rounds: [(u8, Death); 20]) {
+  check_idle_room([u8(0); 256], 256, rounds)
+  check_idle_room([u8(0); 1024], 1024, rounds)
+}
