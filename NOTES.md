@@ -12,7 +12,7 @@ None.
 6. A reference to a freed object is refused, and never finds the object that took its place, even after the heap has been emptied. The same goes for a task that has ended. A refused call changes nothing.
 7. The statistics are exact: the work avoided is what counting every write would have done, less what was done.
 8. A heap never reads or changes anything for a Ref or a Task from a heap with a different number.
-9. Reusing room never changes a living object's value, fields or count, and never revives a freed object's Ref.
+9. Reusing or giving back memory never changes a living object's value, fields or count, and never revives a freed object or an ended task.
 10. Averaged over many periods, a plain settling's time follows what changed, and not the size of the heap, also after a collection or an emptying.
 11. After a collection, the heap has exactly the objects that were reachable before it, and every task reaches the same objects by the same paths.
 12. After every settling or collection, whatever was collected or emptied before it, each count is the number of roots and fields that refer to the object.
@@ -20,6 +20,7 @@ None.
 14. Collecting and finding take time in proportion to the heap and no more, whatever the shape or depth of its objects. So does emptying.
 15. Straight after emptying, the heap has no object and no running task.
 16. After emptying, a batch gets the same counts and statistics as it would in a new heap.
+17. A heap needs and keeps no more memory than README.md says.
 
 ## Other rules
 - "Counting every write" means that counts change at once, roots included, and that objects at zero are freed at the period's end.
@@ -40,7 +41,7 @@ None.
 - Above 16 fields, an object's room is rounded up to a power of two, so the largest has 2^30 fields.
 - `empty` doesn't settle first, so the period that it cuts short appears in no statistics.
 - A `Ref` or a `Task` from before an emptying gets `freed` or `task_ended`, and never equals a later one.
-- Freed memory is kept for later objects until the heap is emptied or dropped. An emptied heap still keeps each page's tags, since rule 6 needs them. So for the time that collecting, finding and emptying take, the heap includes its empty pages.
+- Freed fields' memory is kept for later fields until the heap is emptied or dropped. Freed values' memory is kept for later values, until the fields need more than they've ever had. An emptied heap still keeps each page's tags, since rule 6 needs them. So for the time that collecting, finding and emptying take, the heap includes its empty pages.
 - `allocate` is refused with `full` only if the object and one more page of its size wouldn't fit in 8 GiB, beside the pages and rooms that living objects are in.
 - A `Ref` or a `Task` from a heap with a different number gets `wrong_heap`, even if it has been freed or has ended there, and never equals one of this heap's.
 - Arguments are checked from left to right: the task, the object, the field or root, and then the target.

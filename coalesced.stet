@@ -261,7 +261,8 @@ fn allocate_slowly<T: Owned>(edit slots: Slots, edit values: Values<T>, field_co
     identical(slots, old slots) and identical(values, old values)
   }
 
-  slot = slots.allocate(field_count) else fail :full
+  // Fields can only use freed values' memory by way of the program's allocator.
+  slot = slots.allocate(field_count, before_growing: () => values.release_spare()) else fail :full
   values.cover(page_of(slot))
   values.prefetch_for_adding(slots.upcoming_pages(field_count))
   slot

@@ -31,6 +31,7 @@ pub type Slots {
   classes: [Class; class_count] = [Class.new(); class_count],
   opened_classes: u64 = 0,
   empty_page_words: Int = 0,    // How many the empty pages have, other than the spare ones.
+  most_words: Int = 0,          // The fields have had memory for about this many.
   word_limit: Int = max_words,  // This covers the tags too, other than those of spare pages.
 }
 
@@ -57,8 +58,9 @@ pub inline fn Slots.may_have_objects(self, page: u32) -> Bool {
 
 // Allocating
 
-// Makes a new object with empty fields, or returns none if there's no room for it.
-internal inline fn Slots.allocate(edit self, field_count: Size) -> Slot? {
+// Makes a new object with empty fields, or returns none if there's no room for it. It calls
+// `before_growing` if the fields are about to take more memory than they've ever had.
+internal inline fn Slots.allocate(edit self, field_count: Size, before_growing: fn()) -> Slot? {
   proved require @is_valid()
   claim @is_valid()
   claim if result is some(slot) {
@@ -67,9 +69,10 @@ internal inline fn Slots.allocate(edit self, field_count: Size) -> Slot? {
     identical(self, old self)
   }
 
-  if field_count > max_narrow_fields { return @allocate_wide(field_count) }
+  if field_count > max_narrow_fields { return @allocate_wide(field_count, before_growing) }
   if @classes[field_count].unused == 0 {
-    if not @make_room(@words_to_open(field_count), words_in_page(field_count)) { return none }
+    added = @words_to_open(field_count)
+    if not @make_room(added, words_in_page(field_count), before_growing) { return none }
     @open_page(field_count)
   }
 
@@ -97,7 +100,7 @@ pub inline fn Slots.upcoming_pages(self, field_count: Size) -> [u32] {
   class.pages[class.opened..]
 }
 
-fn Slots.allocate_wide(edit self, field_count: Size) -> Slot? {
+fn Slots.allocate_wide(edit self, field_count: Size, before_growing: fn()) -> Slot? {
   proved require @is_valid() and field_count > max_narrow_fields
   claim @is_valid()
   claim if result is some(slot) {
@@ -112,7 +115,7 @@ fn Slots.allocate_wide(edit self, field_count: Size) -> Slot? {
   for_page = if needs_page { @words_to_open(wide_class) } else { 0 }
   for_room = if @fields.has_free_room(field_count) { 0 } else { room }
   at_most = room + if needs_page { words_in_page(wide_class) } else { 0 }
-  if not @make_room(for_page + for_room, at_most) { return none }
+  if not @make_room(for_page + for_room, at_most, before_growing) { return none }
 
   if needs_page { @open_page(wide_class) }
   slot = @take_slot(wide_class)
@@ -122,7 +125,7 @@ fn Slots.allocate_wide(edit self, field_count: Size) -> Slot? {
 
 // Returns whether an object fits. As things are, it would add `added` words to the heap. Pooling
 // may take away the page or the room that it would have reused, and then it adds `at_most`.
-inline fn Slots.make_room(edit self, added: Int, at_most: Int) -> Bool {
+inline fn Slots.make_room(edit self, added: Int, at_most: Int, before_growing: fn()) -> Bool {
   proved require @is_valid()
   claim if result { @has_rearranged(old self) } else { identical(self, old self) }
 
@@ -135,7 +138,15 @@ inline fn Slots.make_room(edit self, added: Int, at_most: Int) -> Bool {
 
   // Pooling takes time for each word in use and each page, so it waits until enough has been freed
   // to pay for that.
-  if not fits_as_is or idle > max(in_use, @vacancies.size) / 4 { @pool_idle_room() }
+  pools = not fits_as_is or idle > max(in_use, @vacancies.size) / 4
+  if pools { @pool_idle_room() }
+
+  needed = @fields.words.size + if pools { at_most } else { added }
+  if needed > @most_words {
+    @most_words = needed
+    before_growing()
+  }
+
   true
 }
 
@@ -326,6 +337,7 @@ internal fn Slots.free_all(edit self) {
   @classes = [Class.new(); class_count]
   @opened_classes = 0
   @empty_page_words = 0
+  @most_words = 0
 
   // As in pooling, this has the lowest page reused first.
   for number in reverse 0..@vacancies.size {

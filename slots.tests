@@ -1,8 +1,12 @@
 import random
 import ./tags { is_new, nowhere }
 
+fn Slots.try_add(edit self, field_count: Size) -> Slot? {
+  @allocate(field_count, () => {})
+}
+
 fn Slots.add(edit self, field_count: Size) -> Slot {
-  @allocate(field_count) else panic("the test's objects fit")
+  @try_add(field_count) else panic("the test's objects fit")
 }
 
 // Ends the period, which frees the new objects other than these.
@@ -126,10 +130,10 @@ test "after emptying, as many objects fit as in a new heap" {
   slots.word_limit = 5000
   var fresh = copy slots
   (before, after) = (each(0, 3, 40), each(0, 16, 17, 1000))
-  while slots.allocate(before) is not none {}
+  while slots.try_add(before) is not none {}
   slots.free_all()
-  while fresh.allocate(after) is not none { expect slots.allocate(after) is not none }
-  expect slots.allocate(after) is none
+  while fresh.try_add(after) is not none { expect slots.try_add(after) is not none }
+  expect slots.try_add(after) is none
 }
 
 // An allocation is repeated up to 99 times, so that pages fill up. A settling keeps one in every
@@ -196,7 +200,7 @@ test "whatever sizes came before, room is only lacking if living objects take it
     for _ in 0..rng.below(4) {
       size = if rng.chance(0.6) { rng.below(17) } else { 17 + rng.below(1 << rng.below(13)) }
       for _ in 0..rng.below(200) {
-        slot = slots.allocate(size) else {
+        slot = slots.try_add(size) else {
           expect words_needed(living) + words_for_page(size) + words_for_room(size) > limit
           break
         }
@@ -241,26 +245,26 @@ test "full memory refuses an object, until one is released" {
   var slots = Slots.new()
   all = List.filled_by(page_size, _ => slots.add(1))
   slots.word_limit = slots.fields.words.size + slots.tags.size() + 2 * page_size - 1
-  expect slots.allocate(each(1, 2, 17)) is none
+  expect slots.try_add(each(1, 2, 17)) is none
   slots.keep(all)
   slots.release(all[5])
-  expect slots.allocate(1) == all[5]
-  expect slots.allocate(1) is none
+  expect slots.try_add(1) == all[5]
+  expect slots.try_add(1) is none
   slots.word_limit += 1
-  expect slots.allocate(1) is not none
+  expect slots.try_add(1) is not none
 }
 
 test "a wide object needs both a slot and room" {
   var slots = Slots.new()
   slots.word_limit = slots.fields.words.size + slots.tags.size() + 3 * page_size + 32 - 1
   before = slots
-  expect slots.allocate(17) is none
+  expect slots.try_add(17) is none
   expect slots.fields.words == before.fields.words and slots.tags.size() == before.tags.size()
   slots.word_limit += 1
   wide = slots.add(17)
-  expect slots.allocate(17) is none
+  expect slots.try_add(17) is none
   slots.keep([])
-  expect slots.allocate(32) == wide
+  expect slots.try_add(32) == wide
 }
 
 test "a wide object fits in room that smaller ones have freed, around others that live" {
@@ -272,12 +276,12 @@ test "a wide object fits in room that smaller ones have freed, around others tha
   slots.keep(kept)
   slots.word_limit = slots.fields.words.size + slots.tags.size()
 
-  expect slots.allocate(1024) is none
+  expect slots.try_add(1024) is none
   expect slots.fields_of(slots.add(512)) == List.filled(512, nowhere)
   expect kept.map(slot => slots.fields_of(slot)) == before
 }
 
 test "an object that could never fit is refused" {
   var slots = Slots.new()
-  expect slots.allocate(each((1 << 30) + 1, max_words, 1 << 56)) is none
+  expect slots.try_add(each((1 << 30) + 1, max_words, 1 << 56)) is none
 }

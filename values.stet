@@ -13,9 +13,12 @@ type Page<T: Owned> {
 pub type Values<T: Owned> {
   pages: List<Page<T>>,
   places: List<u8>,  // For each slot that holds an object, where its value is in the page's list.
+
+  // A page that loses its last value leaves its list's memory here, for a page of any size.
+  spare: List<List<T>>,
 }
 
-pub fn Values.new() -> Values<T> { Values { pages: [], places: [] } }
+pub fn Values.new() -> Values<T> { Values { pages: [], places: [], spare: [] } }
 
 // Call this before a page's first value is added.
 pub inline fn Values.cover(edit self, page: u32) {
@@ -25,8 +28,12 @@ pub inline fn Values.cover(edit self, page: u32) {
   }
 
   edit values = @pages[page].values
+  if values.is_empty() and @spare.pop() is some(room) { values = room }
   values.reserve_exact(page_size - values.size)
 }
+
+// Gives the memory that no page is using back to the program's allocator.
+pub fn Values.release_spare(edit self) { @spare = [] }
 
 pub inline fn Values.add(edit self, slot: Slot, take value: T) {
   edit values = @pages[page_of(slot)].values
@@ -61,6 +68,7 @@ pub inline fn Values.keep_only(edit self, page: u32, survivors: u64) {
   }
 
   entry.values.truncate(size)
+  if size == 0 { @spare.push(entry.values.take()) }
 }
 
 // Drops the values of old objects. Call it only while there are no new ones.
@@ -91,6 +99,7 @@ inline fn Values.drop(edit self, slot: Slot) {
   places[masks.first_set_bit(moved)] = gap
   _ = entry.values.swap_remove(gap)
   entry.settled &= ~bit_of(slot)
+  if entry.settled == 0 { @spare.push(entry.values.take()) }
 }
 
 // How many values are being kept.
