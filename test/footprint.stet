@@ -22,13 +22,24 @@ fn megabytes(name: Str) -> Int {
   (line.words().get(1)?.to_int() else panic("it's in kilobytes")) / 1024
 }
 
-type Load = same_sizes | changing_sizes | values_then_fields
+type Load =
+  | same_sizes
+  | changing_sizes
+  | values_then_fields
+  | large_objects
+  | large_objects_one_by_one
+  | large_objects_collected
+  | huge_object
 
 fn Load.run(self) {
   match self {
     :same_sizes => churn_beside_large_objects(_ => 16)
     :changing_sizes => churn_beside_large_objects(round => round)
     :values_then_fields => follow_values_with_fields()
+    :large_objects => root_large_objects(is_one_by_one: false, collects: false)
+    :large_objects_one_by_one => root_large_objects(is_one_by_one: true, collects: false)
+    :large_objects_collected => root_large_objects(is_one_by_one: false, collects: true)
+    :huge_object => root_huge_object()
   }
 }
 
@@ -80,6 +91,46 @@ fn follow_values_with_fields() {
   }
 }
 
+fn root_large_objects(is_one_by_one: Bool, collects: Bool) {
+  var heap = CountedHeap<Int>.new()
+  task = heap.start_task(1024)
+  for index in 0..1024 {
+    heap.set_root(task, index, heap.allocate(index, 65_536))
+    if is_one_by_one or index == 1023 {
+      _ = if collects { heap.collect() } else { heap.settle() }
+    }
+  }
+
+  check_stats(
+    heap.totals,
+    "1024 writes, 0 logged, 1024 allocated, 0 freed (0 uncounted), 0 of 1024 count changes avoided",
+  )
+  heap.end_task(task)
+  check_stats(
+    if collects { heap.collect() } else { heap.settle() },
+    "0 writes, 0 logged, 0 allocated, 1024 freed (0 uncounted), 0 of 1024 count changes avoided",
+  )
+}
+
+fn root_huge_object() {
+  var heap = CountedHeap<Int>.new()
+  task = heap.start_task(1)
+  (hub, wide) = (heap.allocate(0, 0), heap.allocate(1, 1 << 26))
+  for field in 0..1 << 26 { heap.write(task, wide, field, hub) }
+  heap.set_root(task, 0, wide)
+  check_stats(
+    heap.settle(),
+    "67108865 writes, 0 logged, 2 allocated, 0 freed (0 uncounted), "
+      + "0 of 67108865 count changes avoided",
+  )
+  check(heap.count(hub) == 67_108_864, "each field is counted")
+  heap.end_task(task)
+  check_stats(
+    heap.settle(),
+    "0 writes, 0 logged, 0 allocated, 2 freed (0 uncounted), 0 of 67108865 count changes avoided",
+  )
+}
+
 fn main() {
   if not io.exists(status_file) {
     return io.save("{Env.get("SKIP_FILE") else panic("it's set")}", "this system has no /proc")
@@ -92,4 +143,12 @@ fn main() {
 
   check(Load.changing_sizes.peak() <= 2 * Load.same_sizes.peak(), "freed values serve any size")
   check(Load.values_then_fields.peak() < 160, "freed values serve later fields")
+  for load in [
+    Load.large_objects,
+    :large_objects_one_by_one,
+    :large_objects_collected,
+    :huge_object,
+  ] {
+    check(load.peak() < 320, "settling makes no copy of 256 MB of fields")
+  }
 }
