@@ -65,3 +65,48 @@ test "idle room is at most a quarter of what's in use, with values" (rounds: [(u
   check_idle_room([u8(0); 256], 256, rounds)
   check_idle_room([u8(0); 1024], 1024, rounds)
 }
+
+// What settling may need for itself, and keep, whatever the heap holds.
+const fixed_room = 160 << 10
+
+// Ends the period with only this much memory to spare.
+fn end_period_within(room: Int, edit heap: CountedHeap<Int>, collects: Bool) {
+  var ballast = List<u8>()
+  ballast.reserve_exact(limit - used() - room)
+  _ = if collects { heap.collect() } else { heap.settle() }
+  expect ballast.is_empty()
+}
+
+// Where all of an object's fields point.
+type Links = nowhere | itself | first | next | each_in_turn
+
+data Shape { width: u8, links: Links, is_rooted: Bool }
+
+// The objects have 2^17 fields in all, so a copy of those would take 512 KB.
+test "only logged fields are ever copied" (shape: Shape, collects: Bool) {
+  metered(() => {
+    var heap = CountedHeap<Int>.new()
+    count = 1 << (shape.width % 11)
+    field_count = (1 << 17) / count
+    task = heap.start_task(count)
+    objects = List.filled_by(count, number => heap.allocate(number, field_count))
+    for at, object in objects {
+      if shape.is_rooted { heap.set_root(task, at, object) }
+      for field in 0..field_count {
+        heap.write(task, object, field, match shape.links {
+          :nowhere => none
+          :itself => object
+          :first => objects[0]
+          :next => objects.get(at + 1)
+          :each_in_turn => objects[field % count]
+        })
+      }
+    }
+
+    room = fixed_room + 64 * count
+    end_period_within(room, edit heap, collects)
+    heap.end_task(task)
+    end_period_within(room, edit heap, collects)
+    expect heap.totals.objects_logged == 0
+  })
+}
