@@ -21,6 +21,7 @@ None.
 15. Straight after emptying, the heap has no object and no running task.
 16. After emptying, a batch gets the same counts and statistics as it would in a new heap.
 17. A heap needs and keeps no more memory than README.md says.
+18. Settling and collecting need no second copy of the fields of objects that weren't logged.
 
 ## Other rules
 - "Counting every write" means that counts change at once, roots included, and that objects at zero are freed at the period's end.

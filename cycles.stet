@@ -57,7 +57,7 @@ fn CycleFinder.suspect(edit self, edit tags: Tags, object: Slot) {
 }
 
 // Among the objects that are still new, returns some that are on cycles, with at least one from
-// each cycle. The list may have repeats.
+// each cycle.
 internal fn CycleFinder.drain(edit self, edit tags: Tags, fields: Fields) -> List<Slot> {
   proved require @is_valid(tags, fields) and fields.has_all_of(tags)
   claim @is_idle() and tags.is_but_for_marks(old tags)
@@ -111,6 +111,9 @@ inline fn CycleFinder.step(edit self, edit tags: Tags, fields: Fields, edit on_c
   if tags.has_flag(target, is_on_path) {
     proof back_link_closes_cycle(old @path, tags, fields, target)
     on_cycles.push(target)
+
+    // Otherwise it would be listed again for every field that leads back to it.
+    tags.clear_marks(target, is_on_path)
   }
 
   @visit(edit tags, target)

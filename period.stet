@@ -21,6 +21,9 @@ import ./values { Values }
 const batch_size = 1024
 const lookahead = 24
 
+// No more than this many fields are copied at once, unless they were logged.
+const batch_fields = 8192
+
 // The lists are emptied at each settling, but keep their memory.
 pub type Period {
   logged: List<Slot> = [],
@@ -348,10 +351,26 @@ inline fn Period.count_survivors(edit self, edit tags: Tags, fields: Fields) {
   while not @to_scan.is_empty() {
     invariant @has_increased(old self, tags, old tags) and @has_log_of(old self)
 
+    if is_last_too_large(fields, @to_scan) {
+      @count_large_survivor(edit tags, fields)
+      continue
+    }
+
     first = scan_last_batch(fields, @to_scan, edit @targets)
     proof sums_split(fields, @to_scan, first)
     proof only_held_are_referred_to(tags, fields, @to_scan[first..])
     @to_scan.truncate(first)
+    @increase_targets(edit tags, fields)
+  }
+}
+
+// Counts the references of the last object in `to_scan`, which has too many fields for one batch.
+fn Period.count_large_survivor(edit self, edit tags: Tags, fields: Fields) {
+  object = @to_scan.pop() else panic("there's an object to scan")
+  all = fields.targets(object)
+  var scanned = 0
+  while scanned < all.size {
+    scanned = scan_part(all, scanned, edit @targets)
     @increase_targets(edit tags, fields)
   }
 }
@@ -466,7 +485,11 @@ fn Period.apply_decreases<T: Owned>(
     // The counts are exact by now, and `to_scan` has each object that's at zero, once.
     invariant is_decreasing(slots, roots, @to_scan)
 
-    @free_last_batch(edit slots, roots, edit values)
+    if is_last_too_large(slots.fields, @to_scan) {
+      @free_large_object(edit slots, roots, edit values)
+    } else {
+      @free_last_batch(edit slots, roots, edit values)
+    }
   }
 }
 
@@ -498,6 +521,27 @@ inline fn Period.free_last_batch<T: Owned>(
   proof all_references_are_counted(old slots.tags, old slots.fields, _roots)
   prove meets_every_cycle(old slots.tags, old slots.fields, [])
   proof nothing_held_up_is_freed(old slots, slots, _roots)
+}
+
+// Frees the last object in `to_scan`, which has too many fields for one batch. They're read where
+// they are, so it's released last.
+fn Period.free_large_object<T: Owned>(
+  edit self,
+  edit slots: Slots,
+  _roots: Roots,
+  edit values: Values<T>,
+) {
+  object = @to_scan.pop() else panic("there's an object to free")
+  all = slots.fields.targets(object)
+  var scanned = 0
+  while scanned < all.size {
+    scanned = scan_part(all, scanned, edit @targets)
+    @stats.decreases += decrease_all(edit slots.tags, edit @targets, edit @to_scan)
+  }
+
+  values.drop_all([object])
+  slots.release(object)
+  @stats.freed += 1
 }
 
 inline fn release_all(edit slots: Slots, objects: [Slot]) {
@@ -606,6 +650,10 @@ inline fn decrease_all(edit tags: Tags, edit targets: List<Slot>, edit dead: Lis
   size
 }
 
+inline fn is_last_too_large(fields: Fields, objects: [Slot]) -> Bool {
+  fields.span(objects[objects.size - 1]).size > batch_fields
+}
+
 // Puts what the last of the objects refer to in `targets`, and returns where those objects start.
 inline fn scan_last_batch(fields: Fields, objects: [Slot], edit targets: List<Slot>) -> Size {
   proved require targets.is_empty() and every object in objects { fields.has(object) }
@@ -615,8 +663,31 @@ inline fn scan_last_batch(fields: Fields, objects: [Slot], edit targets: List<Sl
       or targets.count_of(target) == references_from(fields, objects[result..], target)
   }
 
-  first = max(0, objects.size - batch_size)
+  var first = objects.size, field_count = 0
+  while first > max(0, objects.size - batch_size) {
+    field_count += fields.span(objects[first - 1]).size
+    if field_count > batch_fields { break }
+    first -= 1
+  }
+
   gather_fields(fields, objects[first..], edit targets)
+  drop_empty_fields(edit targets)
+  first
+}
+
+// Puts what a batch of these fields refer to in `targets`, and returns where the next batch starts.
+inline fn scan_part(fields: [Slot], start: Size, edit targets: List<Slot>) -> Size {
+  end = min(start + batch_fields, fields.size)
+  targets.extend(fields[start..end])
+  drop_empty_fields(edit targets)
+  end
+}
+
+inline fn drop_empty_fields(edit targets: List<Slot>) {
+  claim every slot: Slot {
+    targets.count_of(slot) == if slot == nowhere { 0 } else { (old targets).count_of(slot) }
+  }
+
   spec gathered = targets
   var kept = 0
   for at in 0..targets.size {
@@ -633,7 +704,6 @@ inline fn scan_last_batch(fields: Fields, objects: [Slot], edit targets: List<Sl
   }
 
   targets.truncate(kept)
-  first
 }
 
 inline fn gather_fields(fields: Fields, objects: [Slot], edit out: List<Slot>) {

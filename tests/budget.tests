@@ -67,7 +67,7 @@ test "idle room is at most a quarter of what's in use, with values" (rounds: [(u
 }
 
 // What settling may need for itself, and keep, whatever the heap holds.
-const fixed_room = 160 << 10
+const fixed_room = 100 << 10
 
 // Ends the period with only this much memory to spare.
 fn end_period_within(room: Int, edit heap: CountedHeap<Int>, collects: Bool) {

@@ -260,6 +260,33 @@ test "it agrees with counting every write on every graph of three objects" {
   }
 }
 
+// A batch has at most 8,192 fields. These objects fill one exactly, or need two or three each.
+test "it agrees with counting every write when objects are too large for a batch" {
+  var rng = random.new(1), pair = Pair {}
+  size = each(8191, 8192, 8193, 16_385)
+  collects = each(false, true)
+  task = pair.start_task()
+  for _ in 0..2 {
+    // Each object only refers to later ones, so the first one takes them all with it.
+    objects = List.filled_by(40, at => pair.allocate(if at % 14 == 0 { size } else { at % 3 }))
+    for at, holder in objects {
+      field_count = pair.plain.objects[holder].fields.size
+      for field in 0..field_count {
+        if field % 8192 is 0 | 8191 or field == field_count - 1 or rng.chance(0.05) {
+          pair.write(task, holder, field, objects.get(at + 1 + rng.below(40 - at)))
+        }
+      }
+    }
+
+    pair.set_root(task, 0, objects[0])
+    pair.end_period(collects)
+  }
+
+  pair.end_task(task)
+  pair.end_period(collects)
+  expect pair.alive().is_empty()
+}
+
 // Settling takes 1,024 objects at a time. Here more than that survive, are logged and die at once.
 test "it agrees with counting every write when a settling takes several batches" {
   var rng = random.new(1), pair = Pair {}
