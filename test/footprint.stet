@@ -30,6 +30,9 @@ type Load =
   | large_objects_one_by_one
   | large_objects_collected
   | huge_object
+  | huge_task
+  | one_heap_of_roots
+  | eight_heaps_of_roots
 
 fn Load.run(self) {
   match self {
@@ -40,6 +43,9 @@ fn Load.run(self) {
     :large_objects_one_by_one => root_large_objects(is_one_by_one: true, collects: false)
     :large_objects_collected => root_large_objects(is_one_by_one: false, collects: true)
     :huge_object => root_huge_object()
+    :huge_task => run_tasks_in_heaps(heap_count: 1, root_count: 50_000_000)
+    :one_heap_of_roots => run_tasks_in_heaps(heap_count: 1, root_count: 10_000_000)
+    :eight_heaps_of_roots => run_tasks_in_heaps(heap_count: 8, root_count: 10_000_000)
   }
 }
 
@@ -131,6 +137,29 @@ fn root_huge_object() {
   )
 }
 
+fn run_tasks_in_heaps(heap_count: Size, root_count: Size) {
+  var heaps = List.filled_by(heap_count, _ => CountedHeap<Int>.new())
+  for edit heap in heaps {
+    task = heap.start_task(root_count)
+    object = heap.allocate(0, 0)
+    for index in 0..root_count { heap.set_root(task, index, object) }
+    _ = heap.settle()
+    check(heap.count(object) == root_count, "each root is counted")
+    heap.end_task(task)
+    check_stats(
+      heap.settle(),
+      "0 writes, 0 logged, 0 allocated, 1 freed (0 uncounted), "
+        + "0 of {root_count} count changes avoided",
+    )
+  }
+
+  if root_count == 50_000_000 {
+    check(megabytes("VmRSS:") < 20, "the roots' memory is given back")
+  }
+
+  for edit heap in heaps { check(heap.collect().freed == 0, "the heap is still in use") }
+}
+
 fn main() {
   if not io.exists(status_file) {
     return io.save("{Env.get("SKIP_FILE") else panic("it's set")}", "this system has no /proc")
@@ -151,4 +180,7 @@ fn main() {
   ] {
     check(load.peak() < 320, "settling makes no copy of 256 MB of fields")
   }
+
+  check(Load.huge_task.peak() < 8 * 50_000_000 / (1 << 20) + 20, "a root takes 8 bytes")
+  check(2 * Load.eight_heaps_of_roots.peak() <= 3 * Load.one_heap_of_roots.peak(), "heaps share")
 }
