@@ -13,7 +13,8 @@ fn metered(load: fn()) {
   }
 }
 
-// How many bytes the load has now. That includes what its lists have only reserved.
+// How many bytes the load has now. That includes what its lists have only reserved. A
+// heap is dropped after its last use, so use it again after this.
 fn used() -> Int {
   limit - (runtime.read(:memory_left) else panic("the load has a limit"))
 }
@@ -108,5 +109,70 @@ test "only logged fields are ever copied" (shape: Shape, collects: Bool) {
     heap.end_task(task)
     end_period_within(room, edit heap, collects)
     expect heap.totals.objects_logged == 0
+  })
+}
+
+const most_roots = 100_000
+
+// A number picks among the tasks, or says how many roots. Each step sets every root or every other.
+type TaskStep = start(u8) | set(u8, Bool) | clear(u8) | end(u8) | settle | collect
+
+test "only running tasks' roots take memory after a period, at 8 bytes each" (
+  steps: [TaskStep; 10],
+) {
+  metered(() => {
+    var heap = CountedHeap<Int>.new(), running = List<(Task, Size)>()
+    at_first = used()
+    for step in steps {
+      match step {
+        :start(size) => {
+          root_count = most_roots >> (size % 4)
+          running.push((heap.start_task(root_count), root_count))
+          set_roots(edit heap, running[running.size - 1], heap.allocate(0, 0), 1)
+        }
+        :set(pick, is_all) if not running.is_empty() => {
+          spacing = if is_all { 1 } else { 2 }
+          set_roots(edit heap, running[pick % running.size], heap.allocate(0, 0), spacing)
+        }
+        :clear(pick) if not running.is_empty() => {
+          set_roots(edit heap, running[pick % running.size], none, 1)
+        }
+        :end(pick) if not running.is_empty() => heap.end_task(running.remove(pick % running.size).0)
+        else => {
+          _ = if step is :collect { heap.collect() } else { heap.settle() }
+          expect used() - at_first <= fixed_room + 8 * running.sum(task => task.1)
+        }
+      }
+    }
+
+    for (task, _) in running { heap.end_task(task) }
+    _ = heap.settle()
+    expect used() - at_first <= fixed_room and heap.object_count() == 0
+  })
+}
+
+fn set_roots(edit heap: CountedHeap<Int>, task: (Task, Size), target: Ref?, spacing: Size) {
+  for index in 0..task.1 by spacing { heap.set_root(task.0, index, target) }
+}
+
+// Every object is a new cycle, or a link in one ring that the search has to follow to its end.
+test "a period that logs nothing keeps no memory for the objects that it handled" {
+  metered(() => {
+    (is_ring, is_rooted) = (each(false, true), each(false, true))
+    count = 50_000
+    var heap = CountedHeap<Int>.new()
+    _ = churn(edit heap, 0, count, 1, :new)
+    at_first = used()
+    task = heap.start_task(count)
+    objects = List.filled_by(count, number => heap.allocate(number, 1))
+    for at, object in objects {
+      if is_rooted { heap.set_root(task, at, object) }
+      heap.write(task, object, 0, if is_ring { objects[(at + 1) % count] } else { object })
+    }
+
+    _ = heap.settle()
+    heap.end_task(task)
+    expect heap.collect().collected == count
+    expect used() - at_first <= fixed_room and heap.object_count() == 0
   })
 }
