@@ -22,6 +22,7 @@ None.
 16. After emptying, a batch gets the same counts and statistics as it would in a new heap.
 17. A heap needs and keeps no more memory than README.md says.
 18. Settling and collecting need no second copy of the fields of objects that weren't logged.
+19. After the next settling or collection, an ended task's roots take no memory, however many were set.
 
 ## Other rules
 - "Counting every write" means that counts change at once, roots included, and that objects at zero are freed at the period's end.

@@ -10,7 +10,7 @@ import ./reach {
   has_no_dangling, is_reachable, lists_the_unreachable, reachable_is_held, roots_are_reachable,
   targets_are_reachable, unreachable_objects,
 }
-import ./roots { Roots }
+import ./roots { Change, Roots }
 import ./slots { Slots }
 import ./stats { Stats, TaskStats }
 import ./tags { Slot, State, Tags, is_logged, is_new, nowhere }
@@ -21,10 +21,10 @@ import ./values { Values }
 const batch_size = 1024
 const lookahead = 24
 
-// No more than this many fields are copied at once, unless they were logged.
+// No more than this many roots or fields are copied at once, unless they were logged.
 const batch_fields = 8192
 
-// The lists are emptied at each settling, but keep their memory.
+// The lists are emptied at each settling. They keep the memory that the log and a batch need.
 pub type Period {
   logged: List<Slot> = [],
   old_fields: List<Slot> = [],  // Those of each logged object, in the same order.
@@ -161,15 +161,25 @@ internal fn Period.settle<T: Owned>(
 
   @stats.objects_logged = @logged.size
   @stats.eager_increases = @stats.writes - replace(edit @writes_without_increase, 0)
+  logged_fields = @old_fields.size
 
   // Every increase comes first. After that a count only falls, so one that reaches zero stays
   // there.
   @apply_increases(edit slots.tags, slots.fields, edit roots)
+  has_outgrown_log = @old_fields.size > logged_fields + batch_size
   spec increased = slots
   @free_uncounted(edit slots, edit values)
   proof same_counted_fields(increased.tags, increased.fields, slots.tags, slots.fields)
   proof nothing_held_up_is_freed(increased, slots, roots)
   @apply_decreases(edit slots, roots, edit values)
+
+  // Many lost roots, or many objects, would otherwise leave these lists large for good.
+  if has_outgrown_log { @old_fields = [] }
+  if @stats.allocated + @stats.freed > batch_size {
+    @to_scan = []
+    @cycles = CycleFinder.new()
+  }
+
   proof settling_starts_a_period(self, slots, roots)
 
   // Both ways of counting end with the same counts, so each increase that was avoided also avoided
@@ -335,8 +345,24 @@ inline fn Period.compare_roots(edit self, edit tags: Tags, fields: Fields, edit 
     target == nowhere or @surplus(tags, fields, target) == roots.references(target)
   }
 
-  roots.drain_changes(edit @targets, edit @old_fields)
+  while roots.has_changes() {
+    @compare_change(edit tags, fields, roots.last_change())
+    roots.forget_last_change()
+  }
+
   @increase_targets(edit tags, fields)
+}
+
+// Leaves the last of the gains in `targets`. A root that doesn't exist holds nothing.
+inline fn Period.compare_change(edit self, edit tags: Tags, fields: Fields, change: Change) {
+  (before, now) = (change.before, change.now)
+  for root in 0..max(before.size, now.size) {
+    (old_target, new_target) = (before.get(root) else nowhere, now.get(root) else nowhere)
+    if old_target == new_target { continue }
+    if old_target != nowhere { @old_fields.push(old_target) }
+    if new_target != nowhere { @targets.push(new_target) }
+    if @targets.size == batch_fields { @increase_targets(edit tags, fields) }
+  }
 }
 
 // A new object that survives has its own references counted, which may make more of them survive.

@@ -118,91 +118,26 @@ pub fn Roots.all(self) -> List<Slot> {
   all
 }
 
-// Adds what the roots have gained and lost since the last settling to these lists. It only looks at
-// the tasks that have set a root or ended since then.
-pub fn Roots.drain_changes(edit self, edit gained: List<Slot>, edit lost: List<Slot>) {
-  claim @has_roots_of(old self) and @are_counted()
-  claim gained.count_of(nowhere) == (old gained).count_of(nowhere)
-    and lost.count_of(nowhere) == (old lost).count_of(nowhere)
-  claim every target: Slot {
-    target == nowhere
-      or gained.count_of(target) - lost.count_of(target) - @counted(target)
-        == (old gained).count_of(target) - (old lost).count_of(target) - (old self).counted(target)
-  }
+// Whether a task has set a root or ended since its roots were last counted.
+pub inline fn Roots.has_changes(self) -> Bool { not @changed.is_empty() }
 
-  claim every target: Slot {
-    @references(target) > 0 or gained.count_of(target) == (old gained).count_of(target)
-  }
+// One place's roots, as they were counted and as they are now. The sizes differ if a task has
+// started or ended there.
+pub data Change { before: [Slot], now: [Slot] }
 
-  for at, index in @changed {
-    invariant @entries.size == (old @entries).size
-    invariant every i, entry in @entries {
-      entry.generation == (old @entries)[i].generation and entry.roots == (old @entries)[i].roots
-    }
-
-    invariant every i, entry in @entries {
-      if entry.is_changed { @changed[at..].has(i) } else { entry.is_counted() }
-    }
-
-    invariant gained.count_of(nowhere) == (old gained).count_of(nowhere)
-      and lost.count_of(nowhere) == (old lost).count_of(nowhere)
-    invariant every target: Slot { @references(target) == (old self).references(target) }
-    invariant every target: Slot {
-      target == nowhere
-        or gained.count_of(target) - lost.count_of(target) - @counted(target)
-          == (old gained).count_of(target)
-            - (old lost).count_of(target)
-            - (old self).counted(target)
-    }
-
-    invariant every target: Slot {
-      @references(target) > 0 or gained.count_of(target) == (old gained).count_of(target)
-    }
-
-    edit entry = @entries[index]
-    add_differences(entry.counted, entry.roots, edit gained, edit lost)
-    entry.counted = copy entry.roots
-    entry.is_changed = false
-  }
-
-  @changed.clear()
+pub inline fn Roots.last_change(self) -> Change {
+  entry = @entries[@changed[@changed.size - 1]]
+  Change { before: entry.counted, now: entry.roots }
 }
 
-// The sizes differ if a task has started or ended. A root that doesn't exist holds nothing.
-inline fn add_differences(
-  before: [Slot],
-  now: [Slot],
-  edit gained: List<Slot>,
-  edit lost: List<Slot>,
-) {
-  claim gained.count_of(nowhere) == (old gained).count_of(nowhere)
-    and lost.count_of(nowhere) == (old lost).count_of(nowhere)
-  claim every target: Slot {
-    target == nowhere
-      or gained.count_of(target) - lost.count_of(target) - now.count_of(target)
-        == (old gained).count_of(target) - (old lost).count_of(target) - before.count_of(target)
-  }
+// Call this once the last change has been compared.
+pub inline fn Roots.forget_last_change(edit self) {
+  edit entry = @entries[@changed.pop() else panic("there's a change")]
+  entry.is_changed = false
 
-  claim every target: Slot {
-    now.has(target) or gained.count_of(target) == (old gained).count_of(target)
-  }
-
-  for root in 0..max(before.size, now.size) {
-    invariant every target: Slot {
-      target == nowhere
-        or gained.count_of(target)
-            - lost.count_of(target)
-            - now[..min(root, now.size)].count_of(target)
-          == (old gained).count_of(target)
-            - (old lost).count_of(target)
-            - before[..min(root, before.size)].count_of(target)
-    }
-
-    (old_target, new_target) = (before.get(root) else nowhere, now.get(root) else nowhere)
-    if old_target == new_target { continue }
-    if new_target != nowhere { gained.push(new_target) }
-    if old_target != nowhere { lost.push(old_target) }
-  }
+  // The old copy goes first, or a root would briefly take 12 bytes.
+  entry.counted = []
+  entry.counted = copy entry.roots
 }
 
 // The methods below are for a task that's running.
