@@ -57,7 +57,25 @@ fn check_short_periods_afterward() {
   check(heap.empty() == 0 and run_batch(edit heap) != head, "the next batch has its own Refs")
 }
 
+fn check_small_batches_afterward() {
+  var heap = CountedHeap<Int>.new()
+  first_batch = List.filled_by(length, number => heap.allocate(number, 16))
+  check(heap.empty() == length, "emptying frees the large batch")
+
+  start = Clock.monotonic()
+  for _ in 0..10_000 {
+    for number in 0..10 { _ = heap.allocate(number, 2) }
+    check(heap.empty() == 10, "emptying frees a small batch")
+  }
+
+  check(Clock.monotonic() - start < 500ms, "small batches don't pay for the large one")
+  for number in 0..length { _ = heap.allocate(number, 16) }
+  check(not first_batch.any(object => heap.has(object)), "the first batch stays freed")
+  check(heap.empty() == length, "emptying frees the last batch")
+}
+
 fn main() {
   check_memory()
   check_short_periods_afterward()
+  check_small_batches_afterward()
 }
