@@ -1,4 +1,4 @@
-// Holds the heap to the README's figures for memory, on generated loads.
+// Holds the heap to the README's figures for memory and time, on generated loads.
 
 import coalesced { CountedHeap, Ref, Task }
 import runtime
@@ -174,5 +174,58 @@ test "a period that logs nothing keeps no memory for the objects that it handled
     heap.end_task(task)
     expect heap.collect().collected == count
     expect used() - at_first <= fixed_room and heap.object_count() == 0
+  })
+}
+
+data Batch { object_count: u8, field_count: u8, task_count: u8, ending: Ending }
+
+type Ending = cut_short | settled | collected
+
+// Every root refers to the last object, whose count can outgrow its tag.
+fn run_batch(edit heap: CountedHeap<Int>, batch: Batch, scale: Size) {
+  objects = List.filled_by(scale * (1 + Int(batch.object_count)), number => {
+    heap.allocate(number, (number % 2) * Int(batch.field_count % 24))
+  })
+
+  for _ in 0..scale * Int(batch.task_count % 8) {
+    set_roots(edit heap, (heap.start_task(20), 20), objects[objects.size - 1], 1)
+  }
+
+  match batch.ending {
+    :cut_short => {}
+    :settled => _ = heap.settle()
+    :collected => _ = heap.collect()
+  }
+
+  expect heap.object_count() == heap.empty()
+}
+
+fn steps_for(edit heap: CountedHeap<Int>, batch: Batch) -> Int {
+  before = steps_so_far()
+  run_batch(edit heap, batch, scale: 1)
+  steps_so_far() - before
+}
+
+fn steps_so_far() -> Int { runtime.read(:test_steps) else panic("this is a test") }
+
+test "a batch takes about as long as in a new heap, whatever came before" (
+  large: Batch,
+  later: [Batch; 3],
+) {
+  var heap = CountedHeap<Int>.new()
+  run_batch(edit heap, large, scale: 100)
+  for batch in later {
+    var fresh = CountedHeap<Int>.new()
+    expect steps_for(edit heap, batch) <= 2 * steps_for(edit fresh, batch)
+  }
+}
+
+test "an emptied heap keeps no more than its tags" (batch: Batch) {
+  metered(() => {
+    var heap = CountedHeap<Int>.new()
+    at_first = used()
+    run_batch(edit heap, batch, scale: 100)
+    places = 100 * (1 + Int(batch.object_count)) + 2 * 64
+    expect used() - at_first <= 5 * places and heap.object_count() == 0
   })
 }
