@@ -17,7 +17,7 @@ None.
 11. After a collection, the heap has exactly the objects that were reachable before it, and every task reaches the same objects by the same paths.
 12. After every settling or collection, whatever was collected or emptied before it, each count is the number of roots and fields that refer to the object.
 13. Finding cycles changes nothing, and lists no object that a task can reach.
-14. Collecting and finding take time in proportion to the heap and no more, whatever the shape or depth of its objects. So does emptying.
+14. Collecting and finding take time in proportion to the heap and no more, whatever the shape or depth of its objects. An emptying's time follows what the heap has held since it was last emptied.
 15. Straight after emptying, the heap has no object and no running task.
 16. After emptying, a batch gets the same counts and statistics as it would in a new heap.
 17. A heap needs and keeps no more memory than README.md says.
@@ -43,7 +43,7 @@ None.
 - Above 16 fields, an object's room is rounded up to a power of two, so the largest has 2^30 fields.
 - `empty` doesn't settle first, so the period that it cuts short appears in no statistics.
 - A `Ref` or a `Task` from before an emptying gets `freed` or `task_ended`, and never equals a later one.
-- Freed fields' memory is kept for later fields until the heap is emptied or dropped. Freed values' memory is kept for later values, until the fields need more than they've ever had. An emptied heap still keeps each page's tags, since rule 6 needs them. So for the time that collecting, finding and emptying take, the heap includes its empty pages.
+- Freed fields' memory is kept for later fields until the heap is emptied or dropped. Freed values' memory is kept for later values, until the fields need more than they've ever had. An emptied heap still keeps each page's tags, since rule 6 needs them. For the time that collecting, finding and emptying take, the heap includes the empty pages that it has used since it was last emptied.
 - `allocate` is refused with `full` only if the object and one more page of its size wouldn't fit in 8 GiB, beside the pages and rooms that living objects are in.
 - A `Ref` or a `Task` from a heap with a different number gets `wrong_heap`, even if it has been freed or has ended there, and never equals one of this heap's.
 - Arguments are checked from left to right: the task, the object, the field or root, and then the target.

@@ -426,8 +426,9 @@ pub fn CountedHeap.collect(edit self) -> Stats {
 }
 
 // Ends every task and frees every object, and returns how many objects there were. The statistics
-// start again, but earlier Refs and Tasks stay refused, so it keeps about 5 bytes for each place in
-// a page. It gives back the rest of the memory, and takes time in proportion to the heap.
+// start again, but earlier Refs and Tasks stay refused, so it keeps 4 bytes for each place in a
+// page. It gives back the rest of the memory, and takes time in proportion to what the heap has
+// held since it was last emptied.
 pub fn CountedHeap.empty(edit self) -> Int {
   // No object and no running task is left, and those that there were are gone for good.
   claim every object: Ref {

@@ -66,15 +66,6 @@ pub fn Fields.new() -> Fields {
   Fields {}
 }
 
-// Makes every page spare, and gives back the words' memory.
-pub fn Fields.release_all(edit self) {
-  claim @page_count() == old @page_count()
-  claim every page: u32 { page >= @page_count() or @class_at(page) == spare_class }
-  claim every slot: Slot { not @has_room(slot) and @is_blank(slot) }
-
-  self = Fields { layouts: List.filled(@layouts.size, spare_layout) }
-}
-
 pub inline fn Fields.class_of(self, page: u32) -> Size {
   claim result == @class_at(page) and result < class_count
 

@@ -3,7 +3,8 @@
 //
 // A freed slot or room is first offered to objects of its own size. Empty pages and free rooms are
 // idle, and are pooled for all sizes when the heap would otherwise have to grow. A page keeps its
-// tags through that, so its slots' generations only ever go up.
+// tags through that, so its slots' generations only ever go up. The tags outlast an emptying
+// too, but nothing else does, and they aren't looked at until a later batch needs that many pages.
 
 part proofs/slots
 
@@ -43,7 +44,9 @@ pub fn Slots.new() -> Slots {
 }
 
 pub fn Slots.page_count(self) -> Size {
-  claim if @is_valid() { result * page_size == @tags.size() }
+  claim if @is_valid() {
+    every slot: Slot { page_of(slot) < result or not @tags.is_held(slot) }
+  }
 
   @vacancies.size
 }
@@ -130,7 +133,7 @@ inline fn Slots.make_room(edit self, added: Int, at_most: Int, before_growing: f
   claim if result { @has_rearranged(old self) } else { identical(self, old self) }
 
   if added == 0 { return true }
-  size = @fields.words.size + @tags.size() - page_size * @classes[spare_class].pages.size
+  size = @fields.words.size + page_size * (@vacancies.size - @classes[spare_class].pages.size)
   idle = @empty_page_words + @fields.free_words
   in_use = size - idle
   fits_as_is = size + added <= @word_limit
@@ -212,7 +215,7 @@ fn Slots.add_page(edit self, class: Size) {
   proved require @is_valid() and class < spare_class
   claim @has_rearranged(old self)
 
-  if @classes[spare_class].pages.is_empty() { @add_spare_page() }
+  while @classes[spare_class].pages.is_empty() { @add_spare_page() }
   page = @classes[spare_class].remove_last()
   @fields.assign_page(page, class)
   @classes[class].add(page)
@@ -220,13 +223,16 @@ fn Slots.add_page(edit self, class: Size) {
   @empty_page_words += words_in_page(class)
 }
 
+// The page's tags may be an earlier batch's, and then some or all of its slots may be worn out.
 fn Slots.add_spare_page(edit self) {
   proved require @is_valid()
   claim @has_rearranged(old self)
 
-  @classes[spare_class].add(@fields.add_page())
-  @vacancies.push(Vacancies { vacant: u64.max_value() })
-  @tags.add_page()
+  page = @fields.add_page()
+  if @tags.size() == page_size * @vacancies.size { @tags.add_page() }
+  vacant = @tags.vacant_slots(page)
+  @vacancies.push(Vacancies { vacant })
+  if vacant != 0 { @classes[spare_class].add(page) }
 }
 
 // Makes every empty page spare, and closes the gaps that they and the free rooms leave.
@@ -324,32 +330,17 @@ internal inline fn Slots.release(edit self, slot: Slot) {
   @vacancies[page].stale |= bit_of(slot)
 }
 
-// Frees every object, makes every page spare, and gives back the fields' memory. The tags are kept,
-// since starting them over would revive the freed objects' stamps.
+// Frees every object, and starts again with no pages. The tags are kept, since starting them over
+// would revive the freed objects' stamps.
 internal fn Slots.free_all(edit self) {
   proved require @is_valid()
   claim @is_valid()
   claim every slot: Slot { @tags.state(slot) == (old @tags).state(slot).emptied() }
 
-  @fields.release_all()
-  @tags.shrink()
-  @vacancies.shrink_to_fit()
-  @classes = [Class.new(); class_count]
-  @opened_classes = 0
-  @empty_page_words = 0
-  @most_words = 0
-
-  // As in pooling, this has the lowest page reused first.
-  for number in reverse 0..@vacancies.size {
-    invariant @is_emptied_from(old self, number)
-
-    page = u32(number)
-    if @vacancies[page].taken != 0 {
-      @vacancies[page] = Vacancies { vacant: @tags.free_page(page) }
-    }
-
-    if @vacancies[page].vacant != 0 { @classes[spare_class].add(page) }
-  }
+  page_count = @page_count()
+  self = Slots { tags: replace(edit @tags, Tags.new()), word_limit: @word_limit }
+  @tags.shrink(page_count)
+  for page in 0..page_count { @tags.free_page(u32(page)) }
 }
 
 fn release_rooms(edit fields: Fields, page: u32, dead: u64) {

@@ -211,17 +211,19 @@ pub simd fn Tags.sweep(edit self, page: u32) -> Occupancy {
 }
 
 // Keeps only the memory that the tags themselves need. That cuts the large counts short, so it's
-// for when every object is about to be freed.
-pub fn Tags.shrink(edit self) {
+// for when every object is about to be freed. Only the first pages have been used since the last
+// call.
+pub fn Tags.shrink(edit self, used_pages: Size) {
   claim @has_objects_of(old self) and @is_shrunk()
 
   @excess = []
-  @tags.shrink_to_fit()
+
+  // This always copies the list, which can only have grown if all of it was used.
+  if used_pages * page_size == @tags.size { @tags.shrink_to_fit() }
 }
 
-// Frees all of a page's objects, whatever their counts, and returns the slots that can be given
-// out. Call `shrink` first.
-internal simd fn Tags.free_page(edit self, page: u32) -> u64 {
+// Frees all of a page's objects, whatever their counts. Call `shrink` first.
+internal simd fn Tags.free_page(edit self, page: u32) {
   proved require @is_shrunk()
   claim @size() == old @size() and @is_shrunk()
   claim every slot: Slot {
@@ -229,15 +231,19 @@ internal simd fn Tags.free_page(edit self, page: u32) -> u64 {
     @state(slot) == if page_of(slot) == page { before.emptied() } else { before }
   }
 
-  claim every slot: Slot {
-    if page_of(slot) == page { has_bit(result, slot % page_size) == @is_vacant(slot) }
-  }
-
   edit tags = @tags[Int(page) * page_size..][..page_size]
   for k in 0..page_size {
     tags[k] = if tags[k] >= in_use { vacated(tags[k]) } else { tags[k] }
   }
+}
 
+// The slots of a page that can be given out.
+pub simd fn Tags.vacant_slots(self, page: u32) -> u64 {
+  claim every slot: Slot {
+    if page_of(slot) == page { has_bit(result, slot % page_size) == @is_vacant(slot) }
+  }
+
+  tags = @tags[Int(page) * page_size..][..page_size]
   masks.bitmask_x64(k => tags[k] < retired)
 }
 

@@ -117,34 +117,6 @@ spec fn Slots.is_pooled_from(self, before: Slots, first: Int) -> Bool {
     }
 }
 
-// Whether the pages from this one on have been emptied and listed, and the others are still to do.
-spec fn Slots.is_emptied_from(self, before: Slots, first: Int) -> Bool {
-  @tags.is_shrunk()
-    and @tags.size() == before.tags.size()
-    and @vacancies.size == before.vacancies.size
-    and (every class in 0..class_count {
-      @classes[class].opened == 0 and every page: u32 {
-        @classes[class].lists(page)
-          == (class == spare_class
-            and first <= page < @vacancies.size
-            and @vacancies[page].vacant != 0)
-      }
-    })
-    and (every page, vacancies in @vacancies {
-      if page < first { vacancies == before.vacancies[page] } else { vacancies.taken == 0 }
-    })
-    and every slot: Slot {
-      (now, was) = (@tags.state(slot), before.tags.state(slot))
-      if page_of(slot) < first {
-        now.generation == was.generation and @tags.is_held(slot) == before.tags.is_held(slot)
-      } else {
-        now == was.emptied()
-          and (slot >= @tags.size()
-            or has_bit(@vacancies[page_of(slot)].vacant, slot % page_size) == @tags.is_vacant(slot))
-      }
-    }
-}
-
 // Whether the only change is a new object, in a slot that was neither held nor retired.
 pub spec fn Slots.has_allocated(self, before: Slots, slot: Slot, field_count: Size) -> Bool {
   before.tags.is_vacant(slot)

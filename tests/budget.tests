@@ -226,6 +226,6 @@ test "an emptied heap keeps no more than its tags" (batch: Batch) {
     at_first = used()
     run_batch(edit heap, batch, scale: 100)
     places = 100 * (1 + Int(batch.object_count)) + 2 * 64
-    expect used() - at_first <= 5 * places and heap.object_count() == 0
+    expect used() - at_first <= 4 * places + 100 and heap.object_count() == 0
   })
 }
