@@ -346,6 +346,12 @@ inline fn Period.compare_roots(edit self, edit tags: Tags, fields: Fields, edit 
   }
 
   while roots.has_changes() {
+    invariant @is_gathering(old self, tags, old tags) and roots.has_roots_of(old roots)
+    invariant every target: Slot {
+      target == nowhere
+        or @surplus(tags, fields, target) + @targets.count_of(target) == roots.counted(target)
+    }
+
     @compare_change(edit tags, fields, roots.last_change())
     roots.forget_last_change()
   }
@@ -355,8 +361,30 @@ inline fn Period.compare_roots(edit self, edit tags: Tags, fields: Fields, edit 
 
 // Leaves the last of the gains in `targets`. A root that doesn't exist holds nothing.
 inline fn Period.compare_change(edit self, edit tags: Tags, fields: Fields, change: Change) {
+  proved require @is_gathering(self, tags, tags)
+  proved require every target in change.now { target == nowhere or tags.is_held(target) }
+  claim @is_gathering(old self, tags, old tags)
+  claim every target: Slot {
+    target == nowhere
+      or @surplus(tags, fields, target) + @targets.count_of(target) - change.now.count_of(target)
+        == (old self).surplus(old tags, fields, target)
+          + (old @targets).count_of(target)
+          - change.before.count_of(target)
+  }
+
   (before, now) = (change.before, change.now)
   for root in 0..max(before.size, now.size) {
+    invariant @is_gathering(old self, tags, old tags)
+    invariant every target: Slot {
+      target == nowhere
+        or @surplus(tags, fields, target)
+            + @targets.count_of(target)
+            - now[..min(root, now.size)].count_of(target)
+          == (old self).surplus(old tags, fields, target)
+            + (old @targets).count_of(target)
+            - before[..min(root, before.size)].count_of(target)
+    }
+
     (old_target, new_target) = (before.get(root) else nowhere, now.get(root) else nowhere)
     if old_target == new_target { continue }
     if old_target != nowhere { @old_fields.push(old_target) }
@@ -392,10 +420,25 @@ inline fn Period.count_survivors(edit self, edit tags: Tags, fields: Fields) {
 
 // Counts the references of the last object in `to_scan`, which has too many fields for one batch.
 fn Period.count_large_survivor(edit self, edit tags: Tags, fields: Fields) {
+  proved require @is_ready(tags) and is_sound(tags, fields) and not @to_scan.is_empty()
+  claim @has_increased(old self, tags, old tags) and @has_log_of(old self)
+  claim every target: Slot {
+    target == nowhere
+      or @surplus(tags, fields, target) == (old self).surplus(old tags, fields, target)
+  }
+
+  proof sums_step(fields, @to_scan, @to_scan.size - 1)
   object = @to_scan.pop() else panic("there's an object to scan")
   all = fields.targets(object)
   var scanned = 0
   while scanned < all.size {
+    invariant @has_increased(old self, tags, old tags) and @has_log_of(old self)
+    invariant 0 <= scanned <= all.size and every target: Slot {
+      target == nowhere
+        or @surplus(tags, fields, target) + all[scanned..].count_of(target)
+          == (old self).surplus(old tags, fields, target)
+    }
+
     scanned = scan_part(all, scanned, edit @targets)
     @increase_targets(edit tags, fields)
   }
@@ -557,17 +600,42 @@ fn Period.free_large_object<T: Owned>(
   _roots: Roots,
   edit values: Values<T>,
 ) {
+  proved require is_decreasing(slots, _roots, @to_scan) and @targets.is_empty()
+  proved require not @to_scan.is_empty()
+  claim is_decreasing(slots, _roots, @to_scan)
+    and only_frees(slots, old slots)
+    and @targets.is_empty()
+  claim keeps_what_is_held_up(slots, old slots, _roots)
+  claim @has_log_of(old self)
+    and identical(@cycles, old @cycles)
+    and @stats.objects_logged == old @stats.objects_logged
+
   object = @to_scan.pop() else panic("there's an object to free")
+  prove is_at_zero(slots.tags, object)
+  proof fields_are_among_references(slots.tags, slots.fields, object)
   all = slots.fields.targets(object)
   var scanned = 0
   while scanned < all.size {
+    invariant 0 <= scanned <= all.size and @targets.is_empty()
+    invariant has_lost(slots.tags, old slots.tags, all[..scanned])
+    invariant every slot: Slot {
+      @to_scan.count_of(slot) == Int(slot != object and is_at_zero(slots.tags, slot))
+    }
+
     scanned = scan_part(all, scanned, edit @targets)
     @stats.decreases += decrease_all(edit slots.tags, edit @targets, edit @to_scan)
   }
 
+  proof slots.stays_valid(old slots)
+  proof same_counted_fields(old slots.tags, slots.fields, slots.tags, slots.fields)
+  spec decreased = slots
   values.drop_all([object])
   slots.release(object)
   @stats.freed += 1
+  proof one_more_is_counted(slots.tags, slots.fields, decreased.tags, decreased.fields, object)
+  proof all_references_are_counted(old slots.tags, old slots.fields, _roots)
+  prove meets_every_cycle(old slots.tags, old slots.fields, [])
+  proof nothing_held_up_is_freed(old slots, slots, _roots)
 }
 
 inline fn release_all(edit slots: Slots, objects: [Slot]) {
@@ -703,6 +771,16 @@ inline fn scan_last_batch(fields: Fields, objects: [Slot], edit targets: List<Sl
 
 // Puts what a batch of these fields refer to in `targets`, and returns where the next batch starts.
 inline fn scan_part(fields: [Slot], start: Size, edit targets: List<Slot>) -> Size {
+  proved require targets.is_empty() and start <= fields.size
+  claim start <= result <= fields.size and targets.count_of(nowhere) == 0
+  claim every target: Slot {
+    target == nowhere
+      or (fields[..result].count_of(target)
+          == fields[..start].count_of(target) + targets.count_of(target)
+        and fields[start..].count_of(target)
+          == fields[result..].count_of(target) + targets.count_of(target))
+  }
+
   end = min(start + batch_fields, fields.size)
   targets.extend(fields[start..end])
   drop_empty_fields(edit targets)

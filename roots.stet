@@ -43,6 +43,7 @@ pub type Roots {
   claim every index in @vacant {
     index < @entries.size and not is_odd_step(@entries[index].generation)
   }
+  claim every index in @changed { index < @entries.size }
   claim every j in 0..@vacant.size {
     every i in 0..j { @vacant[i] != @vacant[j] }
   }
@@ -119,19 +120,35 @@ pub fn Roots.all(self) -> List<Slot> {
 }
 
 // Whether a task has set a root or ended since its roots were last counted.
-pub inline fn Roots.has_changes(self) -> Bool { not @changed.is_empty() }
+pub inline fn Roots.has_changes(self) -> Bool {
+  claim result or @are_counted()
+
+  not @changed.is_empty()
+}
 
 // One place's roots, as they were counted and as they are now. The sizes differ if a task has
 // started or ended there.
 pub data Change { before: [Slot], now: [Slot] }
 
 pub inline fn Roots.last_change(self) -> Change {
+  require @has_changes()
+  claim every root in result.now { @references(root) > 0 }
+
   entry = @entries[@changed[@changed.size - 1]]
   Change { before: entry.counted, now: entry.roots }
 }
 
 // Call this once the last change has been compared.
 pub inline fn Roots.forget_last_change(edit self) {
+  spec change = (old self).last_change()
+
+  require @has_changes()
+  claim @has_roots_of(old self)
+  claim every target: Slot {
+    @counted(target)
+      == (old self).counted(target) - change.before.count_of(target) + change.now.count_of(target)
+  }
+
   edit entry = @entries[@changed.pop() else panic("there's a change")]
   entry.is_changed = false
 

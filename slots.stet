@@ -215,7 +215,12 @@ fn Slots.add_page(edit self, class: Size) {
   proved require @is_valid() and class < spare_class
   claim @has_rearranged(old self)
 
-  while @classes[spare_class].pages.is_empty() { @add_spare_page() }
+  while @classes[spare_class].pages.is_empty() {
+    invariant @has_rearranged(old self)
+
+    @add_spare_page()
+  }
+
   page = @classes[spare_class].remove_last()
   @fields.assign_page(page, class)
   @classes[class].add(page)
@@ -340,7 +345,19 @@ internal fn Slots.free_all(edit self) {
   page_count = @page_count()
   self = Slots { tags: replace(edit @tags, Tags.new()), word_limit: @word_limit }
   @tags.shrink(page_count)
-  for page in 0..page_count { @tags.free_page(u32(page)) }
+  for page in 0..page_count {
+    invariant @tags.is_shrunk() and @tags.size() == (old @tags).size()
+    invariant every slot: Slot {
+      (now, was) = (@tags.state(slot), (old @tags).state(slot))
+      if page_of(slot) < page {
+        now == was.emptied()
+      } else {
+        now.generation == was.generation and @tags.is_held(slot) == (old @tags).is_held(slot)
+      }
+    }
+
+    @tags.free_page(u32(page))
+  }
 }
 
 fn release_rooms(edit fields: Fields, page: u32, dead: u64) {

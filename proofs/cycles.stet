@@ -103,7 +103,7 @@ spec fn CycleFinder.is_searching(self, tags: Tags, fields: Fields, found: [Slot]
       if tags.marks(slot).on_path {
         tags.marks(slot).visited
       } else {
-        not tags.marks(slot).visited or @finished.has(slot)
+        not tags.marks(slot).visited or @finished.has(slot) or found.has(slot)
       }
     })
     and (every at, visit in @path {

@@ -239,6 +239,17 @@ spec fn Period.has_increased(self, earlier: Period, tags: Tags, before: Tags) ->
     and @stats.objects_logged == earlier.stats.objects_logged
 }
 
+// The same, while `targets` has gains that are still to be counted.
+spec fn Period.is_gathering(self, earlier: Period, tags: Tags, before: Tags) -> Bool {
+  (every target: Slot { tags.is_held(target) or @targets.count_of(target) == 0 })
+    and holds_all(tags, @to_scan)
+    and @old_fields.count_of(nowhere) == 0
+    and @logged == earlier.logged
+    and has_grown(tags, before)
+    and identical(@cycles, earlier.cycles)
+    and @stats.objects_logged == earlier.stats.objects_logged
+}
+
 // Whether no count has fallen, and a new object has only become old by getting one.
 spec fn has_grown(tags: Tags, before: Tags) -> Bool {
   tags.size() == before.size() and every slot: Slot {

@@ -130,6 +130,15 @@ proof fn counted_field_is_a_reference(tags: Tags, fields: Fields, holder: Slot, 
   prove all_slots()[holder] == holder
 }
 
+proof fn fields_are_among_references(tags: Tags, fields: Fields, holder: Slot) {
+  claim every target: Slot {
+    counted_fields(tags, fields, holder).count_of(target)
+      <= counted_references(tags, fields, target)
+  }
+
+  prove all_slots()[holder] == holder
+}
+
 proof fn only_held_are_referred_to(tags: Tags, fields: Fields, objects: [Slot]) {
   require is_sound(tags, fields), holds_all(tags, objects)
   claim every target: Slot {
