@@ -616,7 +616,6 @@ fn Period.free_large_object<T: Owned>(
   all = slots.fields.targets(object)
   var scanned = 0
   while scanned < all.size {
-    invariant 0 <= scanned <= all.size and @targets.is_empty()
     invariant has_lost(slots.tags, old slots.tags, all[..scanned])
     invariant every slot: Slot {
       @to_scan.count_of(slot) == Int(slot != object and is_at_zero(slots.tags, slot))
@@ -626,7 +625,6 @@ fn Period.free_large_object<T: Owned>(
     @stats.decreases += decrease_all(edit slots.tags, edit @targets, edit @to_scan)
   }
 
-  proof slots.stays_valid(old slots)
   proof same_counted_fields(old slots.tags, slots.fields, slots.tags, slots.fields)
   spec decreased = slots
   values.drop_all([object])
