@@ -48,7 +48,8 @@ pub inline fn Values.prefetch_for_adding(self, pages: [u32]) {
   if pages.get(1) is some(later) { @pages.prefetch(later) }
   next = pages.first() else return
   @places.prefetch(slot_at(next, 0))
-  values = @pages[next].values
+  own = @pages[next].values
+  values = if own.is_empty() and @spare.last() is some(room) { room } else { own }
   for place in values.size..page_size by 8 { values.prefetch(place) }
 }
 
