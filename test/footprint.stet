@@ -31,6 +31,7 @@ type Load =
   | large_objects_collected
   | huge_object
   | huge_task
+  | replaced_roots
   | one_heap_of_roots
   | eight_heaps_of_roots
 
@@ -44,6 +45,7 @@ fn Load.run(self) {
     :large_objects_collected => root_large_objects(is_one_by_one: false, collects: true)
     :huge_object => root_huge_object()
     :huge_task => run_tasks_in_heaps(heap_count: 1, root_count: 50_000_000)
+    :replaced_roots => replace_every_root()
     :one_heap_of_roots => run_tasks_in_heaps(heap_count: 1, root_count: 10_000_000)
     :eight_heaps_of_roots => run_tasks_in_heaps(heap_count: 8, root_count: 10_000_000)
   }
@@ -160,6 +162,17 @@ fn run_tasks_in_heaps(heap_count: Size, root_count: Size) {
   for edit heap in heaps { check(heap.collect().freed == 0, "the heap is still in use") }
 }
 
+fn replace_every_root() {
+  var heap = CountedHeap<Int>.new()
+  task = heap.start_task(50_000_000)
+  for round in 0..3 {
+    object = heap.allocate(round, 0)
+    for index in 0..50_000_000 { heap.set_root(task, index, object) }
+    _ = if round == 2 { heap.collect() } else { heap.settle() }
+    check(heap.object_count() == 1, "the roots let go of the last object")
+  }
+}
+
 fn main() {
   if not io.exists(status_file) {
     return io.save("{Env.get("SKIP_FILE") else panic("it's set")}", "this system has no /proc")
@@ -182,5 +195,6 @@ fn main() {
   }
 
   check(Load.huge_task.peak() < 8 * 50_000_000 / (1 << 20) + 20, "a root takes 8 bytes")
-  check(2 * Load.eight_heaps_of_roots.peak() <= 3 * Load.one_heap_of_roots.peak(), "heaps share")
+  check(Load.replaced_roots.peak() < 12 * 50_000_000 / (1 << 20) + 20, "letting go takes 4 more")
+  check(2 * Load.eight_heaps_of_roots.peak() <= 3 * Load.one_heap_of_roots.peak(), "heaps reuse it")
 }

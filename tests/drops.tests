@@ -38,6 +38,19 @@ test "each value is dropped once, by the settling that frees its object" {
   expect Bin.ids.sorted() == List.filled_by(2 * dying, id => id)
 }
 
+// Settling frees an object of more than 8,192 fields by itself.
+test "a very wide object's value is dropped once, and its neighbors keep theirs" {
+  var heap = CountedHeap<Token>.new()
+  task = heap.start_task(3)
+  objects = List.filled_by(3, id => heap.allocate(Token { id }, 8193))
+  for id, object in objects { heap.set_root(task, id, object) }
+  _ = heap.settle()
+  dying = each(0..3)
+  heap.set_root(task, dying, none)
+  expect heap.settle().freed == 1 and Bin.ids == [dying]
+  for id, object in objects { expect id == dying or heap.value(object)?.id == id }
+}
+
 test "each collected value is dropped once, by the collection" {
   dying = each(1, 63, 64, 2500)
   dies_old = each(true, false)
