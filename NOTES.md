@@ -43,7 +43,7 @@ None.
 - Above 16 fields, an object's room is rounded up to a power of two, so the largest has 2^30 fields.
 - `empty` doesn't settle first, so the period that it cuts short appears in no statistics.
 - A `Ref` or a `Task` from before an emptying gets `freed` or `task_ended`, and never equals a later one.
-- Freed fields' memory is kept for later fields until the heap is emptied or dropped. Freed values' memory is kept for later values, until the fields need more than they've ever had. An emptied heap still keeps each page's tags, since rule 6 needs them. For the time that collecting, finding and emptying take, the heap includes the empty pages that it has used since it was last emptied.
+- An emptied heap keeps each page's tags, since rule 6 needs them. For the time that collecting, finding and emptying take, the heap includes the empty pages that it has used since it was last emptied.
 - `allocate` is refused with `full` only if the object and one more page of its size wouldn't fit in 8 GiB, beside the pages and rooms that living objects are in.
 - A `Ref` or a `Task` from a heap with a different number gets `wrong_heap`, even if it has been freed or has ended there, and never equals one of this heap's.
 - Arguments are checked from left to right: the task, the object, the field or root, and then the target.

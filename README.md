@@ -90,9 +90,9 @@ second: 1 allocated
   1 freed, and still there: false
 ```
 
-**An emptied heap keeps about 4.6 bytes for each object that it had places for** at its largest, or just under 300 bytes for each page of 64 places. That's how it tells an earlier batch's `Ref` from a later one's, and later batches reuse those places. The memory for fields, values, tasks, roots and the log is all given back to your program's allocator, which may hold some of it instead of returning it to the system. So the larger the objects, the larger the share that's given back.
+**An emptied heap keeps 4 bytes for each object that it had places for** at its largest, or 256 bytes for each page of 64 places. That's how it tells an earlier batch's `Ref` from a later one's, and later batches reuse those places. The memory for fields, values, tasks, roots and the log is all given back to your program's allocator, which may hold some of it instead of returning it to the system. So the larger the objects, the larger the share that's given back.
 
-A batch of two million objects with 16 fields and an `Int` each peaks at 160 MB, and leaves its heap with 9 MB. Eight heaps that take such batches in turn peak at 225 MB.
+A batch of two million objects with 16 fields and an `Int` each peaks at 160 MB, and leaves its heap with 8 MB. Eight heaps that take such batches in turn peak at 215 MB.
 
 ## Calls
 | Call | What it does |
@@ -121,20 +121,51 @@ For a freed object or another heap's, `value`, `field_count` and `count` return 
 - **Each call is one indivisible step.** To share a heap among real tasks, put it behind a port, as tests/tasks.tests does.
 - **Refs and Tasks can be compared, and used as keys.** Two of one heap are equal just when they came from the same `allocate` or `start_task`.
 - **Give each heap its own number.** A `Ref` or a `Task` from a heap with a different number is refused with `wrong_heap`. Heaps with the same number, such as two from `new()` or a heap and its copy, may take each other's for their own.
-- **Objects can take up 8 GiB in all,** apart from their values. Each takes 4 bytes and 4 for each field, and its value takes one byte more than its own size. Above 16 fields, their room is rounded up to a power of two.
-- **Freed room serves objects of any size, unless it's in a page where an object still lives.** A page has places for 64 objects of one size, and keeps that size until it's empty. Objects of more than 16 fields all share pages, at 12 bytes a place, and their fields' room is never tied to a page.
-- **Roots and settling need memory beyond that.** A root takes 8 bytes. `start_task` is never refused, so asking for more roots than memory holds ends the program. A period can need room for two more copies of the fields that it logs, and keeps that room for later periods. An empty page keeps the memory for its 64 values and 4-byte tags, for whichever objects come next. `empty` gives back all of that but the tags.
-- **Collecting needs up to 4 bytes for each object and each root,** and a bit for each place in a page, beyond what its settling needs. A list that's growing may reserve twice its size. It's all given back before the call returns.
-- **Finding needs that too, and about 50 bytes for each unreachable object that has fields.** Add 4 for each field that links two of those, 30 for each group and 16 for each page. Only the result is kept, at 8 bytes a `Ref` and a list for each group.
+- **Objects can take up 8 GiB in all,** apart from their values. `start_task` is never refused, so asking for more roots than memory holds ends the program.
+
+## Memory
+**Objects.** Each takes 4 bytes and 4 for each field. Above 16 fields, their room is rounded up to a power of two. Outside the 8 GiB, a value takes one byte more than its own size, and a page about 100 bytes. Once a count has passed 63, add up to 4 bytes for each place in a page.
+
+**Freed room serves objects of any size, unless it's in a page where an object still lives.** A page has places for 64 objects of one size and their values, and keeps that size until it's empty. Objects of more than 16 fields all share pages, at 12 bytes a place, and their fields' room is never tied to a page.
+- The memory of an empty page's values goes to the next page that needs some, whatever its size. When the fields are about to need more memory than they've ever had, it's given back first, so it serves them too. So neither values nor fields grow while it's idle.
+- The fields only grow while the idle room that could change size is at most a quarter of what's in use. Their memory is kept for later fields, and doesn't serve values.
+- An empty page keeps about 420 bytes for whichever objects come next. Its 4-byte tags count toward that quarter, and the rest doesn't.
+- So take the peaks of your fields, your values and your pages separately, add them up, and allow for that quarter on top.
+
+**Roots.** A root takes 8 bytes, and a task about 100, which are kept for later tasks. After the next settling or collection, an ended task's roots take no memory, however many were set.
+
+**Periods.** Nothing copies the fields of an object that wasn't logged, whether it's new or being freed. This is all that they need:
+
+| For | Bytes | Kept afterward |
+|-|-|-|
+| Each object that a period logs | 4, and 8 for each of its fields | As much as the largest log needed, for later periods |
+| Each root of a running task that has let go of its object, while settling | 4, so 12 for that root in all. An ended task's roots stay within their 8 | No |
+| Each new object that survives, or that's searched for cycles, while settling | Up to 20 | No |
+| Each old object that a settling frees | 4 | No |
+| Settling itself | Under 100 KB for each heap | Yes |
+| Collecting, beyond its settling | Up to 4 for each object and each root, and a bit for each place in a page | No |
+| Finding cycles | As for collecting, and about 50 for each unreachable object that has fields. Add 4 for each field that links two of those, 30 for each group and 16 for each page | Only the result, at 8 for each `Ref` and a list for each group |
+
+`empty` gives back everything but the 4-byte tags. A list that's growing may reserve twice its size, which the system only counts once it's used. What's given back goes to your program's allocator, which was seen to hold up to 60 MB of it for reuse.
 
 ## Speed
 A write takes constant time, except that an object's first change in a period copies its fields. Settling looks only at new objects and their neighbors in memory, logged ones, the ones whose counts change, and the roots of tasks that set one or ended.
 
-Freed room goes first to objects of its own size. When `allocate` finds none of those, and the room that could change size is more than a quarter of what's in use, it slides the living objects' fields together instead of growing the heap. That call takes time in proportion to the heap, and briefly needs a few dozen bytes for each page and each object of more than 16 fields. On average it costs a constant for each field that was freed. Close to the 8 GiB, it's done whenever that saves a refusal, so there it can happen in every period.
+Freed fields' room goes first to objects of its own size. When `allocate` finds none of those, and the room that could change size is more than a quarter of what's in use, it slides the living objects' fields together instead of growing the heap. That call takes time in proportion to the heap, and briefly needs a few dozen bytes for each page and each object of more than 16 fields. On average it costs a constant for each field that was freed.
 
-Collecting and finding take time in proportion to the heap's objects, fields and roots, whatever their shape or depth. A ring of two million objects takes about 70 ms to find and 45 ms to collect. The heap keeps its empty pages and its ended tasks' places, and those are looked at too, so once that ring is gone a collection still takes 30 µs. A collection doesn't make later settlings any slower.
+**In a nearly full heap, one `allocate` can take a second or more in every period,** because there it slides the fields whenever that saves a refusal. Sliding 8 GiB takes 1 to 2 s if the objects are large or have at most 16 fields. The worst case is 60 million objects of 17 fields, which takes 3 s, or 36 s if their rooms have been reused in a scattered order.
 
-Emptying takes time in proportion to the heap too, including its empty pages, and briefly needs a second copy of what it keeps. It takes about 5 ms for the batch of two million objects above, and 1 ms to empty that heap again.
+**To avoid that, leave a fifth of the 8 GiB free,** so that the living objects' pages and rooms take at most 6.4 GiB. The limit then causes no slide of its own. A slide is still a long wait, but it only comes once a quarter of what's in use has been freed and not reused. With less free, it comes each time that objects of other sizes have used up what's free. Here each period lets go of one object of 2^20 fields, and allocates two of half that size:
+
+| Objects at first | Free | Periods for each slide | Average period |
+|-:|-:|-:|-:|
+| 2,047 | 4 MiB | 1 | 1 to 1.5 s |
+| 1,900 | 0.6 GiB | 150 | 15 ms |
+| 1,638 | 1.6 GiB | 400 | 6 ms |
+
+Collecting and finding take time in proportion to the heap's objects, fields and roots, whatever their shape or depth. A ring of two million objects takes about 70 ms to find and 45 ms to collect. Until it's emptied, the heap keeps its empty pages and its ended tasks' places, and those are looked at too, so once that ring is gone a collection still takes 30 µs. A collection doesn't make later settlings any slower.
+
+Emptying takes time in proportion to what the heap has held since it was last emptied. After a batch that's the largest so far, it briefly needs a second copy of what it keeps. It takes about 6 ms for the batch of two million objects above, and a batch of ten then takes under 1 µs, as in a new heap. A place wears out after 8 million objects, and a batch also steps over the pages whose places all have.
 
 These are from one core of a busy, shared x86-64 machine, with 100,000 steps in a period. The times include the reads, allocation and settling.
 
@@ -177,9 +208,10 @@ These are only tested:
 - After emptying, a batch gets the same statistics as in a new heap, and as many objects fit. The memory is given back.
 - Collecting and finding stay quick on deep and wide shapes. Collecting a cache of trees with parent pointers takes at most three times the memory of settling one without them.
 - `allocate` is only refused when the 8 GiB has no room for an object of that size. Freed room is reused at any size, and short periods in a large heap stay quick.
-- An ended task's roots take no memory after the next settling.
+- Freed values' memory serves other sizes, settling and collecting copy no fields but the logged ones, and an ended task's roots take no memory after the next settling or collection.
+- A batch takes about as long as in a new heap, whatever batches came before it.
 - A refused call gives the right `Refusal`. That's only proved for `wrong_heap`.
 
 If you change the package, you'll find the claims on the calls in coalesced.stet, those about several calls in proved.stet, and their definitions and lemmas in proofs/. None of that runs. Keep a function with a `proved require` `internal` and not `pub`, or every program that imports the package would have to repeat these proofs.
 
-Most tests compare the heap with a plain one that counts every write (tests/plain.tests), including every statistic, with and without collections, and the cycles that are found. After an emptying, the plain heap is a new one. That comparison runs on generated steps, with another heap's Refs and Tasks mixed in, on every graph of three objects with two fields each, on crowded heaps of up to a few thousand objects, with sizes that keep changing, and with concurrent tasks in varied orders. tests/memory.tests repeats generated calls under a limit on memory. test/large.stet runs chains of two million objects, and uses one slot until its generations run out. test/cycles.stet finds and collects cycles among two million objects, and refills that cache. test/empty.stet gives eight heaps batches of two million objects, under a limit on memory. slow/full.stet finds, collects and empties in a full heap, and needs 16 GiB, so run it by hand with `stet build slow/full.stet -o tmp/full && tmp/full`. test/sizes.stet changes the objects' size in each period, up to 2^30 fields, and needs over 4 GiB. test/importer.sh compares Tasks from another project.
+Most tests compare the heap with a plain one that counts every write (tests/plain.tests), including every statistic, with and without collections, and the cycles that are found. After an emptying, the plain heap is a new one. That comparison runs on generated steps, with another heap's Refs and Tasks mixed in, on every graph of three objects with two fields each, on crowded heaps of up to a few thousand objects, with sizes that keep changing, and with concurrent tasks in varied orders. tests/memory.tests repeats generated calls under a limit on memory. tests/budget.tests counts the bytes and steps of generated loads, and test/footprint.stet reads the system's figures for large ones. test/large.stet runs chains of two million objects, and uses one slot until its generations run out. test/cycles.stet finds and collects cycles among two million objects, and refills that cache. test/empty.stet gives eight heaps batches of two million objects, under a limit on memory, and times small batches after a large one. slow/full.stet finds, collects and empties in a full heap, and needs 16 GiB, so run it by hand with `stet build slow/full.stet -o tmp/full && tmp/full`. test/sizes.stet changes the objects' size in each period, up to 2^30 fields, and needs over 4 GiB. test/importer.sh compares Tasks from another project.
