@@ -92,3 +92,14 @@ test "emptying drops each value, and the heap doesn't drop it again" {
   heap = CountedHeap<Token>.new()
   expect Bin.ids.size == 4 and heap.object_count() == 0
 }
+
+test "a refused allocation drops its value, and dropping the heap drops the rest" {
+  var heap = CountedHeap<Token>.new()
+  _ = heap.allocate(Token { id: 1 }, 0)
+  expect heap.allocate(Token { id: 2 }, (1 << 30) + 1) fails :full
+  expect Bin.ids == [2] and heap.object_count() == 1
+
+  // This drops the first heap, whose period hasn't been settled.
+  heap = CountedHeap<Token>.new()
+  expect Bin.ids == [2, 1] and heap.object_count() == 0
+}
