@@ -1,17 +1,14 @@
 // Finds and collects cycles in a heap that's full, and then empties one. This needs about 16 GiB.
 
 import coalesced { CountedHeap, Ref }
-
-fn check(holds: Bool, what: Str) {
-  if not holds { panic("expected that {what}") }
-}
+import /test/checks { check }
 
 fn main() {
   var heap = CountedHeap<Int>.new(), objects = List<Ref>()
   task = heap.start_task(0)
   size = 1 << 20
 
-  // Every field is used, and each object is settled alone, so that settling needs little memory.
+  // Every field of each object refers to that object, so settling keeps it as a cycle.
   loop {
     object = heap.allocate(0, size) catch _ { break }
     for field in 0..size { heap.write(task, object, field, object) }

@@ -1,13 +1,9 @@
 // Finds and collects cycles in shapes that would break recursion or anything quadratic.
 
 import coalesced { CountedHeap, Ref, Task }
-import tasks { Limits }
+import ./checks { check, fits_in }
 
 const length = 2_000_000
-
-fn check(holds: Bool, what: Str) {
-  if not holds { panic("expected that {what}") }
-}
 
 port Bin {
   put(id: Int)
@@ -102,23 +98,12 @@ fn refill_cache(has_parents: Bool) {
   check(heap.object_count() == 63_000, "just the last trees are left")
 }
 
-fn cache_fits_in(memory: Int, has_parents: Bool) -> Bool {
-  tasks.isolated(
-    limits: Limits { memory },
-    () => refill_cache(has_parents),
-  ) catch tasks.StopReport(report) {
-    check(report.reason is :memory, "nothing but memory stops it: {report}")
-    return false
-  }
-
-  true
-}
-
 fn check_cache_of_trees() {
   too_little = 3 << 20
-  check(not cache_fits_in(too_little, has_parents: false), "plain trees need more than this")
-  check(cache_fits_in(3 * too_little, has_parents: false), "plain trees fit in three times that")
-  check(cache_fits_in(3 * too_little, has_parents: true), "so do trees with parent pointers")
+  enough = 3 * too_little
+  check(not fits_in(too_little, () => refill_cache(has_parents: false)), "plain trees need more")
+  check(fits_in(enough, () => refill_cache(has_parents: false)), "they fit in three times that")
+  check(fits_in(enough, () => refill_cache(has_parents: true)), "so do trees with parent pointers")
 }
 
 fn main() {

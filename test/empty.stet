@@ -1,13 +1,9 @@
 // Gives several long-lived heaps a large batch each, and empties them in between.
 
 import coalesced { CountedHeap, Ref }
-import tasks { Limits }
+import ./checks { check, fits_in }
 
 const length = 2_000_000
-
-fn check(holds: Bool, what: Str) {
-  if not holds { panic("expected that {what}") }
-}
 
 // Returns the head of the batch's chain.
 fn run_batch(edit heap: CountedHeap<Int>) -> Ref {
@@ -25,24 +21,18 @@ fn run_batch(edit heap: CountedHeap<Int>) -> Ref {
   head
 }
 
-fn batches_fit_in(memory: Int, heap_count: Size, rounds: Size) -> Bool {
-  tasks.isolated(limits: Limits { memory }, () => {
-    var heaps = List.filled_by(heap_count, number => CountedHeap<Int>.new(u8(number)))
-    for _ in 0..rounds {
-      for edit heap in heaps { _ = run_batch(edit heap) }
-    }
-  }) catch tasks.StopReport(report) {
-    check(report.reason is :memory, "nothing but memory stops it: {report}")
-    return false
+fn run_batches(heap_count: Size, rounds: Size) {
+  var heaps = List.filled_by(heap_count, number => CountedHeap<Int>.new(u8(number)))
+  for _ in 0..rounds {
+    for edit heap in heaps { _ = run_batch(edit heap) }
   }
-
-  true
 }
 
 fn check_memory() {
   too_little = 128 << 20
-  check(not batches_fit_in(too_little, heap_count: 1, rounds: 1), "one heap needs more than this")
-  check(batches_fit_in(2 * too_little, heap_count: 8, rounds: 2), "eight fit in twice that")
+  enough = 2 * too_little
+  check(not fits_in(too_little, () => run_batches(heap_count: 1, rounds: 1)), "one heap needs more")
+  check(fits_in(enough, () => run_batches(heap_count: 8, rounds: 2)), "eight fit in twice that")
 }
 
 // This would take many minutes if short periods paid for the pages that an emptied heap keeps.

@@ -4,12 +4,9 @@
 import coalesced { CountedHeap, Stats }
 import exec
 import io
+import ./checks { check }
 
 const status_file = "/proc/self/status"
-
-fn check(holds: Bool, what: Str) {
-  if not holds { panic("expected that {what}") }
-}
 
 fn check_stats(stats: Stats, expected: Str) {
   check("{stats}" == expected, "\"{stats}\" is \"{expected}\"")
@@ -44,10 +41,10 @@ fn Load.run(self) {
     :large_objects_one_by_one => root_large_objects(is_one_by_one: true, collects: false)
     :large_objects_collected => root_large_objects(is_one_by_one: false, collects: true)
     :huge_object => root_huge_object()
-    :huge_task => run_tasks_in_heaps(heap_count: 1, root_count: 50_000_000)
+    :huge_task => run_huge_task()
     :replaced_roots => replace_every_root()
-    :one_heap_of_roots => run_tasks_in_heaps(heap_count: 1, root_count: 10_000_000)
-    :eight_heaps_of_roots => run_tasks_in_heaps(heap_count: 8, root_count: 10_000_000)
+    :one_heap_of_roots => run_tasks_in_heaps(heap_count: 1)
+    :eight_heaps_of_roots => run_tasks_in_heaps(heap_count: 8)
   }
 }
 
@@ -139,26 +136,31 @@ fn root_huge_object() {
   )
 }
 
-fn run_tasks_in_heaps(heap_count: Size, root_count: Size) {
+// Sets all of a new task's roots, and then ends it.
+fn run_task(edit heap: CountedHeap<Int>, root_count: Size) {
+  task = heap.start_task(root_count)
+  object = heap.allocate(0, 0)
+  for index in 0..root_count { heap.set_root(task, index, object) }
+  _ = heap.settle()
+  check(heap.count(object) == root_count, "each root is counted")
+  heap.end_task(task)
+  check_stats(
+    heap.settle(),
+    "0 writes, 0 logged, 0 allocated, 1 freed (0 uncounted), "
+      + "0 of {root_count} count changes avoided",
+  )
+}
+
+fn run_huge_task() {
+  var heap = CountedHeap<Int>.new()
+  run_task(edit heap, 50_000_000)
+  check(megabytes("VmRSS:") < 20, "the roots' memory is given back")
+  check(heap.collect().freed == 0, "the heap is still in use")
+}
+
+fn run_tasks_in_heaps(heap_count: Size) {
   var heaps = List.filled_by(heap_count, _ => CountedHeap<Int>.new())
-  for edit heap in heaps {
-    task = heap.start_task(root_count)
-    object = heap.allocate(0, 0)
-    for index in 0..root_count { heap.set_root(task, index, object) }
-    _ = heap.settle()
-    check(heap.count(object) == root_count, "each root is counted")
-    heap.end_task(task)
-    check_stats(
-      heap.settle(),
-      "0 writes, 0 logged, 0 allocated, 1 freed (0 uncounted), "
-        + "0 of {root_count} count changes avoided",
-    )
-  }
-
-  if root_count == 50_000_000 {
-    check(megabytes("VmRSS:") < 20, "the roots' memory is given back")
-  }
-
+  for edit heap in heaps { run_task(edit heap, 10_000_000) }
   for edit heap in heaps { check(heap.collect().freed == 0, "the heap is still in use") }
 }
 

@@ -1,12 +1,9 @@
 // Runs shapes that would break recursion or anything quadratic, at a size that tests can't afford.
 
 import coalesced { CountedHeap, Ref, Task }
+import ./checks { check }
 
 const length = 2_000_000
-
-fn check(holds: Bool, what: Str) {
-  if not holds { panic("expected that {what}") }
-}
 
 // Returns the first and last objects of a new chain.
 fn add_chain(edit heap: CountedHeap<Int>, task: Task) -> (Ref, Ref) {

@@ -1,10 +1,7 @@
 // Changes the objects' size from period to period, with the largest objects and with millions.
 
 import coalesced { CountedHeap }
-
-fn check(holds: Bool, what: Str) {
-  if not holds { panic("expected that {what}") }
-}
+import ./checks { check }
 
 // This takes 4 GiB.
 fn check_doubling_sizes() {
