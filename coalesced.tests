@@ -61,9 +61,9 @@ test "another heap's Ref can't point to a slot that's vacant or doesn't exist" {
 
 // A settled heap in which a task's two roots hold `left` and `right`, and left's first field holds
 // `leaf`.
-type Scene { heap: CountedHeap<Text>, task: Task, left: Ref, right: Ref, leaf: Ref }
+type TwoHolders { heap: CountedHeap<Text>, task: Task, left: Ref, right: Ref, leaf: Ref }
 
-fn scene() -> Scene {
+fn TwoHolders.new() -> TwoHolders {
   var heap = CountedHeap<Text>.new()
   task = heap.start_task(2)
   left = heap.allocate("left", 2)
@@ -73,15 +73,15 @@ fn scene() -> Scene {
   heap.set_root(task, 1, right)
   heap.write(task, left, 0, leaf)
   _ = heap.settle()
-  Scene { heap, task, left, right, leaf }
+  TwoHolders { heap, task, left, right, leaf }
 }
 
-fn Scene.figures(self) -> (Int, Int, Int) {
+fn TwoHolders.figures(self) -> (Int, Int, Int) {
   (@heap.object_count(), @heap.allocated_this_period(), @heap.logged_this_period())
 }
 
 test "counts only change when a period is settled" {
-  var s = scene()
+  var s = TwoHolders.new()
   s.heap.write(s.task, s.left, 1, s.leaf)
   s.heap.write(s.task, s.right, 0, s.leaf)
   expect s.heap.count(s.leaf) == 1
@@ -90,7 +90,7 @@ test "counts only change when a period is settled" {
 }
 
 test "moving the only reference doesn't kill its target, whichever write comes first" {
-  var s = scene()
+  var s = TwoHolders.new()
   clears_first = each(true, false)
   if clears_first { s.heap.write(s.task, s.left, 0, none) }
   s.heap.write(s.task, s.right, 1, s.leaf)
@@ -100,7 +100,7 @@ test "moving the only reference doesn't kill its target, whichever write comes f
 }
 
 test "a reference can move from a dying object into a new one" {
-  var s = scene()
+  var s = TwoHolders.new()
   holder = s.heap.allocate("holder", 1)
   s.heap.set_root(s.task, 0, holder)
   s.heap.write(s.task, holder, 0, s.leaf)
@@ -109,7 +109,7 @@ test "a reference can move from a dying object into a new one" {
 }
 
 test "freeing an object frees what only it held, by its current fields" {
-  var s = scene()
+  var s = TwoHolders.new()
   extra = s.heap.allocate("extra", 0)
   s.heap.write(s.task, s.left, 0, extra)
   s.heap.write(s.task, s.left, 1, s.right)
@@ -121,7 +121,7 @@ test "freeing an object frees what only it held, by its current fields" {
 }
 
 test "a task can hand an object to another as it ends" {
-  var s = scene()
+  var s = TwoHolders.new()
   s.heap.end_task(s.task)
   heir = s.heap.start_task(each(1, 2, 3))
   s.heap.set_root(heir, 0, s.leaf)
@@ -130,7 +130,7 @@ test "a task can hand an object to another as it ends" {
 }
 
 test "a freed object isn't mistaken for the one that takes its place" {
-  var s = scene()
+  var s = TwoHolders.new()
   s.heap.set_root(s.task, 1, none)
   _ = s.heap.settle()
   next = s.heap.allocate("next", 2)
@@ -145,7 +145,7 @@ test "a freed object isn't mistaken for the one that takes its place" {
 }
 
 test "a new cycle is kept with what it holds, as counting every write would keep it" {
-  var s = scene()
+  var s = TwoHolders.new()
   length = each(1, 2, 3)
   ring = List.filled_by(length, _ => s.heap.allocate("ring", 2))
   for i, member in ring { s.heap.write(s.task, member, 0, ring[(i + 1) % length]) }
@@ -158,7 +158,7 @@ test "a new cycle is kept with what it holds, as counting every write would keep
 }
 
 test "a new cycle that's broken in time is freed" {
-  var s = scene()
+  var s = TwoHolders.new()
   first = s.heap.allocate("first", 1)
   second = s.heap.allocate("second", 1)
   s.heap.write(s.task, first, 0, second)
@@ -169,7 +169,7 @@ test "a new cycle that's broken in time is freed" {
 }
 
 test "writes that cancel out change no count" {
-  var s = scene()
+  var s = TwoHolders.new()
   for _ in 0..500 {
     s.heap.write(s.task, s.left, 0, s.right)
     s.heap.write(s.task, s.left, 0, s.leaf)
@@ -185,7 +185,7 @@ test "writes that cancel out change no count" {
 }
 
 test "new objects that die within their period aren't logged or counted" {
-  var s = scene()
+  var s = TwoHolders.new()
   worker = s.heap.start_task(1)
   for _ in 0..100 {
     node = s.heap.allocate("node", 2)
@@ -203,7 +203,7 @@ test "new objects that die within their period aren't logged or counted" {
 }
 
 test "a new object is counted if its holder is an older one that dies in the same period" {
-  var s = scene()
+  var s = TwoHolders.new()
   s.heap.write(s.task, s.right, 0, s.heap.allocate("late", 0))
   s.heap.set_root(s.task, 1, none)
   stats = s.heap.settle()
@@ -212,13 +212,13 @@ test "a new object is counted if its holder is an older one that dies in the sam
 }
 
 test "a period in which nothing happens does no work" {
-  var s = scene()
+  var s = TwoHolders.new()
   totals = s.heap.totals
   expect s.heap.settle() == Stats {} and s.heap.totals == totals
 }
 
 test "the figures follow each call, and a refused one changes none" {
-  var s = scene()
+  var s = TwoHolders.new()
   expect s.figures() == (3, 0, 0)
   scrap = s.heap.allocate("scrap", 1)
   expect s.heap.allocate("huge", 1 << 31) fails :full

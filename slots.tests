@@ -26,6 +26,14 @@ fn Slots.fill_fields(edit self, slot: Slot) {
   for word in span.start..span.start + span.size { @fields.store(slot, word, slot) }
 }
 
+// Takes slots that have had one object, and leaves each of them just one more. A tag has 23 bits
+// for its generation.
+fn Slots.wear_out(edit self, worn: [Slot]) {
+  for slot in worn {
+    for _ in 0..(1 << 23) - 3 { _ = @tags.vacate(slot) }
+  }
+}
+
 test "a reused slot starts empty, and its old stamp doesn't match" {
   var slots = Slots.new()
   field_count = each(0, 1, 2, 3, 4, 5, 8, 9, 16, 17, 32)
@@ -69,9 +77,7 @@ test "a slot is never given out again once its last generation has been freed" {
   worn = slots.add(field_count)
   first_stamp = slots.tags.stamp(worn)
   slots.keep([])
-
-  // A tag has 23 bits for its generation, and this leaves the slot just one more object.
-  for _ in 0..(1 << 23) - 3 { _ = slots.tags.vacate(worn) }
+  slots.wear_out([worn])
   expect slots.add(field_count) == worn
   last_stamp = slots.tags.stamp(worn)
 
@@ -90,11 +96,7 @@ test "a page that changes size keeps its worn-out slots retired" {
   var slots = Slots.new()
   worn = List.filled_by(page_size, _ => slots.add(1))[..each(1, page_size)].list()
   slots.keep([])
-
-  // This leaves each of them just one more object.
-  for slot in worn {
-    for _ in 0..(1 << 23) - 3 { _ = slots.tags.vacate(slot) }
-  }
+  slots.wear_out(worn)
 
   expect List.filled_by(worn.size, _ => slots.add(1)) == worn
   slots.keep([])
@@ -110,11 +112,7 @@ test "emptying retires a worn-out slot, and doesn't wear its neighbors" {
   var slots = Slots.new()
   worn = List.filled_by(page_size, _ => slots.add(1))[..each(1, page_size)].list()
   slots.keep([])
-
-  // This leaves each of them just one more object.
-  for slot in worn {
-    for _ in 0..(1 << 23) - 3 { _ = slots.tags.vacate(slot) }
-  }
+  slots.wear_out(worn)
 
   expect List.filled_by(worn.size, _ => slots.add(1)) == worn
   if each(true, false) { slots.keep(worn) }

@@ -3,18 +3,18 @@
 import coalesced { CountedHeap, Ref, Stats, Task, TaskStats }
 
 // Objects are named by letters. The task has two roots.
-type Scene { heap: CountedHeap<Ref?>, task: Task, refs: Map<Char, Ref> }
+type Diagram { heap: CountedHeap<Ref?>, task: Task, refs: Map<Char, Ref> }
 
 // Makes an object for each name, and writes the arrows, where "ab" has a field of a refer to b. An
 // object has just the fields that its arrows need.
-fn scene(names: Str, arrows: [Str]) -> Scene {
+fn Diagram.new(names: Str, arrows: [Str]) -> Diagram {
   var heap = CountedHeap<Ref?>.new(), refs = Map<Char, Ref>()
   task = heap.start_task(2)
   for name in names.chars {
     refs[name] = heap.allocate(none, arrows.count(arrow => Char(arrow[0]) == name))
   }
 
-  var s = Scene { heap, task, refs }
+  var s = Diagram { heap, task, refs }
   for at, arrow in arrows {
     field = arrows[..at].count(earlier => earlier[0] == arrow[0])
     s.heap.write(task, s.ref(Char(arrow[0])), field, s.ref(Char(arrow[1])))
@@ -23,26 +23,26 @@ fn scene(names: Str, arrows: [Str]) -> Scene {
   s
 }
 
-fn Scene.ref(self, name: Char) -> Ref { @refs.get(name) else panic("the scene has that name") }
+fn Diagram.ref(self, name: Char) -> Ref { @refs.get(name) else panic("the diagram has that name") }
 
 // Each object that's left, with its count.
-fn Scene.counts(self) -> Text {
+fn Diagram.counts(self) -> Text {
   @refs.filter_map((name, ref) => "{name}={try @heap.count(ref)}").join(" ")
 }
 
 // The names in each group that's found, in alphabetical order.
-fn Scene.cycles(self) -> Text {
+fn Diagram.cycles(self) -> Text {
   names = Map.of_pairs(@refs.map((name, ref) => (ref, "{name}")))
   groups = @heap.unreachable_cycles().map(group => group.map(ref => names.get(ref) else "?"))
   groups.map(group => group.sorted().join("")).sorted().join(" ")
 }
 
-fn Scene.figures(self) -> (Int, Int, Int) {
+fn Diagram.figures(self) -> (Int, Int, Int) {
   (@heap.object_count(), @heap.allocated_this_period(), @heap.logged_this_period())
 }
 
 test "a dropped cycle is kept by settling, and freed by collecting" {
-  var s = scene("ab", ["ab", "ba"])
+  var s = Diagram.new("ab", ["ab", "ba"])
   s.heap.set_root(s.task, 0, s.ref('a'))
   _ = s.heap.settle()
   s.heap.set_root(s.task, 0, none)
@@ -57,7 +57,7 @@ test "a dropped cycle is kept by settling, and freed by collecting" {
 }
 
 test "a new cycle is counted, and then collected with what only it held" {
-  var s = scene("sabtx", ["ab", "as", "ba", "bt", "ts"])
+  var s = Diagram.new("sabtx", ["ab", "as", "ba", "bt", "ts"])
   s.heap.set_root(s.task, 0, s.ref('s'))
   expect s.figures() == (5, 5, 0) and s.cycles() == "ab"
 
@@ -80,7 +80,7 @@ test "a new cycle is counted, and then collected with what only it held" {
 }
 
 test "a cycle that one task hands to another is only collected once both have ended" {
-  var s = scene("ab", ["ab", "ba"])
+  var s = Diagram.new("ab", ["ab", "ba"])
   s.heap.set_root(s.task, 0, s.ref('a'))
   heir = s.heap.start_task(1)
   s.refs['h'] = s.heap.allocate(none, 1)
@@ -97,7 +97,8 @@ test "a cycle that one task hands to another is only collected once both have en
 }
 
 test "what lies between two cycles is collected but isn't listed, and a rooted cycle is kept" {
-  var s = scene("pabmcders", ["pp", "ab", "ba", "bm", "mc", "cd", "de", "ec", "ee", "rs", "sr"])
+  var s =
+    Diagram.new("pabmcders", ["pp", "ab", "ba", "bm", "mc", "cd", "de", "ec", "ee", "rs", "sr"])
   s.heap.set_root(s.task, 0, s.ref('r'))
   for _ in 0..2 { expect s.cycles() == "ab cde p" }
 
@@ -109,7 +110,7 @@ test "what lies between two cycles is collected but isn't listed, and a rooted c
 }
 
 test "a Ref in a value doesn't save a cycle, and its room is reused without reviving it" {
-  var s = scene("abcd", ["ab", "ba", "cd", "dc"])
+  var s = Diagram.new("abcd", ["ab", "ba", "cd", "dc"])
   (c, d) = (s.ref('c'), s.ref('d'))
   keeper = s.heap.allocate(c, 0)
   s.heap.set_root(s.task, 0, keeper)
@@ -130,7 +131,7 @@ test "a Ref in a value doesn't save a cycle, and its room is reused without revi
 
 // A count of more than 63 doesn't fit in its object's tag.
 test "large counts are exact after a collection, and start afresh in reused room" {
-  var s = scene("kg", [])
+  var s = Diagram.new("kg", [])
   (kept, garbage) = (s.ref('k'), s.ref('g'))
   s.heap.set_root(s.task, 0, kept)
   holder = s.heap.allocate(none, 201)

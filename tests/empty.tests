@@ -5,10 +5,10 @@ import coalesced { CountedHeap, Ref, Stats, Task }
 const nothing_done =
   "0 writes, 0 logged, 0 allocated, 0 freed (0 uncounted), 0 of 0 count changes avoided"
 
-type Batch { heap: CountedHeap<Text>, task: Task, objects: List<Ref> }
+type UnfinishedBatch { heap: CountedHeap<Text>, task: Task, objects: List<Ref> }
 
 // A root holds the chain a, b, c. The period isn't over: b is logged, and c is new.
-fn unfinished_batch() -> Batch {
+fn UnfinishedBatch.new() -> UnfinishedBatch {
   var heap = CountedHeap<Text>.new()
   task = heap.start_task(1)
   (a, b) = (heap.allocate("a", 1), heap.allocate("b", 1))
@@ -17,11 +17,11 @@ fn unfinished_batch() -> Batch {
   _ = heap.settle()
   c = heap.allocate("c", 1)
   heap.write(task, b, 0, c)
-  Batch { heap, task, objects: [a, b, c] }
+  UnfinishedBatch { heap, task, objects: [a, b, c] }
 }
 
 test "emptying frees old and new objects, and starts the statistics again" {
-  var heap = unfinished_batch().heap
+  var heap = UnfinishedBatch.new().heap
   expect heap.empty() == 3
   expect heap.object_count() == 0
   expect heap.allocated_this_period() == 0 and heap.logged_this_period() == 0
@@ -30,7 +30,7 @@ test "emptying frees old and new objects, and starts the statistics again" {
 }
 
 test "the next batch gets the counts and statistics of a new heap" {
-  var heap = unfinished_batch().heap
+  var heap = UnfinishedBatch.new().heap
   _ = heap.empty()
   if each(true, false) { _ = heap.settle() }
   task = heap.start_task(1)
@@ -51,14 +51,14 @@ test "a heap with nothing in it can be emptied, and keeps its number" {
 }
 
 test "emptying a heap leaves its copy alone" {
-  var batch = unfinished_batch(), copied = copy batch.heap
+  var batch = UnfinishedBatch.new(), copied = copy batch.heap
   expect batch.heap.empty() == 3 and copied.object_count() == 3
   expect "{copied.settle()}"
     == "1 writes, 1 logged, 1 allocated, 0 freed (0 uncounted), 0 of 1 count changes avoided"
 }
 
 test "an earlier batch's Refs and Task are refused, though later batches make the same calls" {
-  var batch = unfinished_batch()
+  var batch = UnfinishedBatch.new()
   (ended, freed) = (batch.task, batch.objects)
   edit heap = batch.heap
   for _ in 0..3 {

@@ -12,20 +12,20 @@ test "a heap has the number that it was given, or else 0, and so does its copy" 
 }
 
 // A settled heap in which a task's one root holds an object of one field.
-type Scene { heap: CountedHeap<Text>, task: Task, object: Ref }
+type OneObject { heap: CountedHeap<Text>, task: Task, object: Ref }
 
-fn scene(number: u8, value: Str) -> Scene {
+fn OneObject.new(number: u8, value: Str) -> OneObject {
   var heap = CountedHeap<Text>.new(number)
   task = heap.start_task(1)
   object = heap.allocate(value, 1)
   heap.set_root(task, 0, object)
   _ = heap.settle()
-  Scene { heap, task, object }
+  OneObject { heap, task, object }
 }
 
 test "another heap's Ref and Task are refused, and change nothing" {
-  a = scene(1, "a")
-  var b = scene(2, "b")
+  a = OneObject.new(1, "a")
+  var b = OneObject.new(2, "b")
   expect a.object != b.object and a.task != b.task
 
   expect not b.heap.has(a.object) and b.heap.value(a.object) is none
@@ -46,7 +46,7 @@ test "another heap's Ref and Task are refused, and change nothing" {
 }
 
 test "a freed Ref is still another heap's, and the first argument at fault decides" {
-  var a = scene(1, "a"), b = scene(2, "b")
+  var a = OneObject.new(1, "a"), b = OneObject.new(2, "b")
   a.heap.end_task(a.task)
   expect a.heap.settle().freed == 1
   expect a.heap.read(a.object, 0) fails :freed
@@ -60,7 +60,7 @@ test "a freed Ref is still another heap's, and the first argument at fault decid
 }
 
 test "heap 255's Ref is refused by a heap from new(), and taken by a copy of its own" {
-  last = scene(255, "last")
+  last = OneObject.new(255, "last")
   var unnumbered = CountedHeap<Text>.new()
   _ = unnumbered.allocate("first", 1)
   expect unnumbered.read(last.object, 0) fails :wrong_heap
