@@ -10,7 +10,7 @@ pub module
 
 part proofs/coalesced
 
-import ./leaks { cycles_among }
+import ./unreachable_cycles { cycles_among }
 import ./period {
   Period, is_held_up, keeps_what_is_held_up, only_frees, references_in, write_moves_a_reference,
 }

@@ -193,8 +193,8 @@ internal fn Fields.release_page(edit self, page: u32) {
   @layouts[page] = spare_layout
 }
 
-// Empties the words of some of a page's slots.
-internal inline fn Fields.empty(edit self, page: u32, stale: u64) {
+// Writes `nowhere` to the words of some of a page's slots.
+internal inline fn Fields.blank_out(edit self, page: u32, stale: u64) {
   proved require page < max_pages
   proved require every slot: Slot {
     if is_among(slot, page, stale) { not @has_room(slot) }
@@ -210,31 +210,31 @@ internal inline fn Fields.empty(edit self, page: u32, stale: u64) {
   }
 
   stride = stride_of(@class_of(page))
-  empty_slots(edit @words[@layouts[page].first_word..][..page_size * stride], stale, stride)
+  blank_out_slots(edit @words[@layouts[page].first_word..][..page_size * stride], stale, stride)
   proof only_stale_cells_change(@layouts, @owners, old @words, @words, page, stale)
 }
 
-inline fn empty_slots(edit words: [Slot], stale: u64, stride: Size) {
+inline fn blank_out_slots(edit words: [Slot], stale: u64, stride: Size) {
   proved require words.size == page_size * stride and stride <= max_narrow_fields
-  claim is_emptied(words, old words, stale, stride)
+  claim is_blanked_out(words, old words, stale, stride)
 
   if stale == u64.max_value() { return words.fill(nowhere) }
 
   match stride {
     0 => {}
-    1 => empty_each(edit words, stale, 1, 1)
-    2 => empty_each(edit words, stale, 2, 2)
-    3..=4 => empty_each(edit words, stale, stride, 2)
-    5..=8 => empty_each(edit words, stale, stride, 4)
-    else => empty_each(edit words, stale, stride, 8)
+    1 => blank_out_each(edit words, stale, 1, 1)
+    2 => blank_out_each(edit words, stale, 2, 2)
+    3..=4 => blank_out_each(edit words, stale, stride, 2)
+    5..=8 => blank_out_each(edit words, stale, stride, 4)
+    else => blank_out_each(edit words, stale, stride, 8)
   }
 }
 
-// Empties `width` words at each end of each slot. With a constant width, that's just two stores.
-inline fn empty_each(edit words: [Slot], stale: u64, stride: Size, width: Size) {
+// Does `width` words at each end of each slot. With a constant width, that's just two stores.
+inline fn blank_out_each(edit words: [Slot], stale: u64, stride: Size, width: Size) {
   require width <= stride <= 2 * width
   proved require words.size == page_size * stride and 0 < stride <= max_narrow_fields
-  claim is_emptied(words, old words, stale, stride)
+  claim is_blanked_out(words, old words, stale, stride)
 
   var left = stale
   while left != 0 {

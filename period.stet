@@ -4,7 +4,7 @@
 
 part proofs/collect, proofs/period, proofs/sums
 
-import ./cycles { CycleFinder, counts_all_links, holds_itself, is_missed, meets_every_cycle }
+import ./new_cycles { NewCycleFinder, counts_all_links, holds_itself, is_missed, meets_every_cycle }
 import ./fields { Fields }
 import ./reach {
   has_no_dangling, is_reachable, lists_the_unreachable, reachable_is_held, roots_are_reachable,
@@ -16,19 +16,19 @@ import ./stats { Stats, TaskStats }
 import ./tags { Slot, State, Tags, is_logged, is_new, nowhere }
 import ./values { Values }
 
-// In a large heap, nearly every object that settling visits is a cache miss. So it works on batches
+// In a large heap, nearly every object that settling visits is a cache miss. So it works on chunks
 // of objects, and asks for the memory of each one this many items early.
-const batch_size = 1024
+const chunk_objects = 1024
 const lookahead = 24
 
 // No more than this many roots or fields are copied at once, unless they were logged.
-const batch_fields = 8192
+const chunk_fields = 8192
 
-// The lists are emptied at each settling. They keep the memory that the log and a batch need.
+// The lists are emptied at each settling. They keep the memory that the log and a chunk need.
 pub type Period {
   logged: List<Slot> = [],
   old_fields: List<Slot> = [],  // Those of each logged object, in the same order.
-  cycles: CycleFinder = CycleFinder.new(),
+  cycles: NewCycleFinder = NewCycleFinder.new(),
   stats: Stats = Stats {},
 
   // The writes that counting every write would make no increase for. There are usually fewer of
@@ -166,7 +166,7 @@ internal fn Period.settle<T: Owned>(
   // Every increase comes first. After that a count only falls, so one that reaches zero stays
   // there.
   @apply_increases(edit slots.tags, slots.fields, edit roots)
-  has_outgrown_log = @old_fields.size > logged_fields + batch_size
+  has_outgrown_log = @old_fields.size > logged_fields + chunk_objects
   spec increased = slots
   @free_uncounted(edit slots, edit values)
   proof same_counted_fields(increased.tags, increased.fields, slots.tags, slots.fields)
@@ -175,9 +175,9 @@ internal fn Period.settle<T: Owned>(
 
   // Many lost roots, or many objects, would otherwise leave these lists large for good.
   if has_outgrown_log { @old_fields = [] }
-  if @stats.allocated + @stats.freed > batch_size {
+  if @stats.allocated + @stats.freed > chunk_objects {
     @to_scan = []
-    @cycles = CycleFinder.new()
+    @cycles = NewCycleFinder.new()
   }
 
   proof settling_starts_a_period(self, slots, roots)
@@ -242,13 +242,13 @@ fn Period.compare_logged(edit self, edit tags: Tags, fields: Fields) {
           == (old self).surplus(old tags, fields, target)
     }
 
-    end = min(first + batch_size, @logged.size)
-    batch = @logged[first..end]
+    end = min(first + chunk_objects, @logged.size)
+    chunk = @logged[first..end]
     proof sums_split(fields, @logged[first..], end - first)
     prove is_sound(tags, fields)
-    proof only_held_are_referred_to(tags, fields, batch)
-    unlog_all(edit tags, fields, batch)
-    gather_fields(fields, batch, edit @targets)
+    proof only_held_are_referred_to(tags, fields, chunk)
+    unlog_all(edit tags, fields, chunk)
+    gather_fields(fields, chunk, edit @targets)
     size = @targets.size
     lost = keep_differences(edit @old_fields, lost, compared, edit @targets)
     compared += size
@@ -389,7 +389,7 @@ inline fn Period.compare_change(edit self, edit tags: Tags, fields: Fields, chan
     if old_target == new_target { continue }
     if old_target != nowhere { @old_fields.push(old_target) }
     if new_target != nowhere { @targets.push(new_target) }
-    if @targets.size == batch_fields { @increase_targets(edit tags, fields) }
+    if @targets.size == chunk_fields { @increase_targets(edit tags, fields) }
   }
 }
 
@@ -410,7 +410,7 @@ inline fn Period.count_survivors(edit self, edit tags: Tags, fields: Fields) {
       continue
     }
 
-    first = scan_last_batch(fields, @to_scan, edit @targets)
+    first = scan_last_chunk(fields, @to_scan, edit @targets)
     proof sums_split(fields, @to_scan, first)
     proof only_held_are_referred_to(tags, fields, @to_scan[first..])
     @to_scan.truncate(first)
@@ -418,7 +418,7 @@ inline fn Period.count_survivors(edit self, edit tags: Tags, fields: Fields) {
   }
 }
 
-// Counts the references of the last object in `to_scan`, which has too many fields for one batch.
+// Counts the references of the last object in `to_scan`, which has too many fields for one chunk.
 fn Period.count_large_survivor(edit self, edit tags: Tags, fields: Fields) {
   proved require @is_ready(tags) and is_sound(tags, fields) and not @to_scan.is_empty()
   claim @has_increased(old self, tags, old tags) and @has_log_of(old self)
@@ -557,13 +557,13 @@ fn Period.apply_decreases<T: Owned>(
     if is_last_too_large(slots.fields, @to_scan) {
       @free_large_object(edit slots, roots, edit values)
     } else {
-      @free_last_batch(edit slots, roots, edit values)
+      @free_last_chunk(edit slots, roots, edit values)
     }
   }
 }
 
 // Frees the last objects of `to_scan`, and adds those that only they held.
-inline fn Period.free_last_batch<T: Owned>(
+inline fn Period.free_last_chunk<T: Owned>(
   edit self,
   edit slots: Slots,
   _roots: Roots,
@@ -578,7 +578,7 @@ inline fn Period.free_last_batch<T: Owned>(
     and identical(@cycles, old @cycles)
     and @stats.objects_logged == old @stats.objects_logged
 
-  first = scan_last_batch(slots.fields, @to_scan, edit @targets)
+  first = scan_last_chunk(slots.fields, @to_scan, edit @targets)
   values.drop_all(@to_scan[first..])
   release_all(edit slots, @to_scan[first..])
   @stats.freed += @to_scan.size - first
@@ -592,7 +592,7 @@ inline fn Period.free_last_batch<T: Owned>(
   proof nothing_held_up_is_freed(old slots, slots, _roots)
 }
 
-// Frees the last object in `to_scan`, which has too many fields for one batch. They're read where
+// Frees the last object in `to_scan`, which has too many fields for one chunk. They're read where
 // they are, so it's released last.
 fn Period.free_large_object<T: Owned>(
   edit self,
@@ -743,11 +743,11 @@ inline fn decrease_all(edit tags: Tags, edit targets: List<Slot>, edit dead: Lis
 }
 
 inline fn is_last_too_large(fields: Fields, objects: [Slot]) -> Bool {
-  fields.span(objects[objects.size - 1]).size > batch_fields
+  fields.span(objects[objects.size - 1]).size > chunk_fields
 }
 
 // Puts what the last of the objects refer to in `targets`, and returns where those objects start.
-inline fn scan_last_batch(fields: Fields, objects: [Slot], edit targets: List<Slot>) -> Size {
+inline fn scan_last_chunk(fields: Fields, objects: [Slot], edit targets: List<Slot>) -> Size {
   proved require targets.is_empty() and every object in objects { fields.has(object) }
   claim result <= objects.size and targets.count_of(nowhere) == 0
   claim every target: Slot {
@@ -756,9 +756,9 @@ inline fn scan_last_batch(fields: Fields, objects: [Slot], edit targets: List<Sl
   }
 
   var first = objects.size, field_count = 0
-  while first > max(0, objects.size - batch_size) {
+  while first > max(0, objects.size - chunk_objects) {
     field_count += fields.span(objects[first - 1]).size
-    if field_count > batch_fields { break }
+    if field_count > chunk_fields { break }
     first -= 1
   }
 
@@ -767,7 +767,7 @@ inline fn scan_last_batch(fields: Fields, objects: [Slot], edit targets: List<Sl
   first
 }
 
-// Puts what a batch of these fields refer to in `targets`, and returns where the next batch starts.
+// Puts what a chunk of these fields refer to in `targets`, and returns where the next chunk starts.
 inline fn scan_part(fields: [Slot], start: Size, edit targets: List<Slot>) -> Size {
   proved require targets.is_empty() and start <= fields.size
   claim start <= result <= fields.size and targets.count_of(nowhere) == 0
@@ -779,7 +779,7 @@ inline fn scan_part(fields: [Slot], start: Size, edit targets: List<Slot>) -> Si
           == fields[result..].count_of(target) + targets.count_of(target))
   }
 
-  end = min(start + batch_fields, fields.size)
+  end = min(start + chunk_fields, fields.size)
   targets.extend(fields[start..end])
   drop_empty_fields(edit targets)
   end

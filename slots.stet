@@ -17,9 +17,10 @@ import ./tags { Slot, Tags, bit_of, is_among, page_of, page_size, slot_at }
 
 const max_words = 1 << 31
 
-// Allocating doesn't change a page's vacant slots until the settling. The stale ones are those that
-// have been vacated since the page was last opened, and still have a freed object's fields.
-type Vacancies {
+// Each mask has a bit for each of a page's slots. Allocating doesn't change the vacant ones until
+// the settling. The stale ones have been vacated since the page was last opened, and still have a
+// freed object's fields.
+type PageState {
   vacant: u64,
   stale: u64 = 0,
   taken: u64 = 0,  // The slots that hold objects, or may in this period. An empty page has none.
@@ -28,7 +29,7 @@ type Vacancies {
 pub type Slots {
   pub tags: Tags = Tags.new(),
   pub fields: Fields = Fields.new(),
-  vacancies: List<Vacancies> = [Vacancies { vacant: 0 }],  // One for each page.
+  pages: List<PageState> = [PageState { vacant: 0 }],
   classes: [Class; class_count] = [Class.new(); class_count],
   opened_classes: u64 = 0,
   empty_page_words: Int = 0,    // How many the empty pages have, other than the spare ones.
@@ -48,7 +49,7 @@ pub fn Slots.page_count(self) -> Size {
     every slot: Slot { page_of(slot) < result or not @tags.is_held(slot) }
   }
 
-  @vacancies.size
+  @pages.size
 }
 
 pub inline fn Slots.may_have_objects(self, page: u32) -> Bool {
@@ -56,7 +57,7 @@ pub inline fn Slots.may_have_objects(self, page: u32) -> Bool {
     every slot: Slot { page_of(slot) != page or not @tags.is_held(slot) }
   }
 
-  @vacancies[page].taken != 0
+  @pages[page].taken != 0
 }
 
 // Allocating
@@ -133,7 +134,7 @@ inline fn Slots.make_room(edit self, added: Int, at_most: Int, before_growing: f
   claim if result { @has_rearranged(old self) } else { identical(self, old self) }
 
   if added == 0 { return true }
-  size = @fields.words.size + page_size * (@vacancies.size - @classes[spare_class].pages.size)
+  size = @fields.words.size + page_size * (@pages.size - @classes[spare_class].pages.size)
   idle = @empty_page_words + @fields.free_words
   in_use = size - idle
   fits_as_is = size + added <= @word_limit
@@ -141,7 +142,7 @@ inline fn Slots.make_room(edit self, added: Int, at_most: Int, before_growing: f
 
   // Pooling takes time for each word in use and each page, so it waits until enough has been freed
   // to pay for that.
-  pools = not fits_as_is or idle > max(in_use, @vacancies.size) / 4
+  pools = not fits_as_is or idle > max(in_use, @pages.size) / 4
   if pools { @pool_idle_room() }
 
   needed = @fields.words.size + if pools { at_most } else { added }
@@ -186,17 +187,17 @@ fn Slots.open_page(edit self, class: Size) {
   @opened_classes |= u64(1) << class
   edit open = @classes[class]
   page = open.pages[open.opened]
-  edit vacancies = @vacancies[page]
-  if vacancies.taken == 0 { @empty_page_words -= words_in_page(class) }
-  vacancies.taken |= vacancies.vacant
-  open.open_next(vacancies.vacant)
-  @fields.empty(page, replace(edit vacancies.stale, 0))
+  edit state = @pages[page]
+  if state.taken == 0 { @empty_page_words -= words_in_page(class) }
+  state.taken |= state.vacant
+  open.open_next(state.vacant)
+  @fields.blank_out(page, replace(edit state.stale, 0))
   if open.pages.get(open.opened) is some(next) { @prefetch_vacant(next, stride_of(class)) }
 }
 
 // Starts to load the tags and fields of a page's vacant slots.
 inline fn Slots.prefetch_vacant(self, page: u32, stride: Size) {
-  var left = @vacancies[page].vacant
+  var left = @pages[page].vacant
   start = @fields.first_word(page)
 
   // This skips the slots that are near the last one, since they're likely to share its cache line.
@@ -224,7 +225,7 @@ fn Slots.add_page(edit self, class: Size) {
   page = @classes[spare_class].remove_last()
   @fields.assign_page(page, class)
   @classes[class].add(page)
-  @vacancies[page].stale = 0
+  @pages[page].stale = 0
   @empty_page_words += words_in_page(class)
 }
 
@@ -234,9 +235,9 @@ fn Slots.add_spare_page(edit self) {
   claim @has_rearranged(old self)
 
   page = @fields.add_page()
-  if @tags.size() == page_size * @vacancies.size { @tags.add_page() }
+  if @tags.size() == page_size * @pages.size { @tags.add_page() }
   vacant = @tags.vacant_slots(page)
-  @vacancies.push(Vacancies { vacant })
+  @pages.push(PageState { vacant })
   if vacant != 0 { @classes[spare_class].add(page) }
 }
 
@@ -250,17 +251,17 @@ fn Slots.pool_idle_room(edit self) {
       @has_forgotten_empty_pages(old self, other, other < class)
     }
 
-    @classes[class].keep_only(page => @vacancies[page].taken != 0)
+    @classes[class].keep_only(page => @pages[page].taken != 0)
   }
 
   // Spare pages are taken from the end of their list, so this has the lowest one reused first.
-  for number in reverse 0..@vacancies.size {
+  for number in reverse 0..@pages.size {
     invariant @is_pooled_from(old self, number)
 
     page = u32(number)
-    if @vacancies[page].taken != 0 or @fields.class_of(page) == spare_class { continue }
+    if @pages[page].taken != 0 or @fields.class_of(page) == spare_class { continue }
     @fields.release_page(page)
-    if @vacancies[page].vacant != 0 { @classes[spare_class].add(page) }
+    if @pages[page].vacant != 0 { @classes[spare_class].add(page) }
   }
 
   @empty_page_words = 0
@@ -304,7 +305,7 @@ inline fn Slots.sweep_last_page(edit self, class: Size) -> (u32, u64, u64) {
   position = @classes[class].opened - 1
   if @classes[class].pages.get(position - 4) is some(ahead) { @tags.prefetch_page(ahead) }
   page = @classes[class].pages[position]
-  born = @vacancies[page].vacant & ~@classes[class].unused
+  born = @pages[page].vacant & ~@classes[class].unused
   after = @tags.sweep(page)
   dead = born & ~after.held
   prove every slot: Slot {
@@ -312,7 +313,7 @@ inline fn Slots.sweep_last_page(edit self, class: Size) -> (u32, u64, u64) {
   }
 
   if class == wide_class { release_rooms(edit @fields, page, dead) }
-  @vacancies[page] = Vacancies { vacant: after.vacant, stale: dead, taken: after.held }
+  @pages[page] = PageState { vacant: after.vacant, stale: dead, taken: after.held }
   if after.held == 0 { @empty_page_words += words_in_page(class) }
   @classes[class].close_last(is_full: after.vacant == 0)
   (page, born, born & after.held)
@@ -327,12 +328,12 @@ internal inline fn Slots.release(edit self, slot: Slot) {
   page = page_of(slot)
   class = @fields.class_of(page)
   if class == wide_class { @fields.release_room(slot) }
-  @vacancies[page].taken &= ~bit_of(slot)
-  if @vacancies[page].taken == 0 { @empty_page_words += words_in_page(class) }
+  @pages[page].taken &= ~bit_of(slot)
+  if @pages[page].taken == 0 { @empty_page_words += words_in_page(class) }
   if not @tags.vacate(slot) { return }
-  if @vacancies[page].vacant == 0 { @classes[class].add(page) }
-  @vacancies[page].vacant |= bit_of(slot)
-  @vacancies[page].stale |= bit_of(slot)
+  if @pages[page].vacant == 0 { @classes[class].add(page) }
+  @pages[page].vacant |= bit_of(slot)
+  @pages[page].stale |= bit_of(slot)
 }
 
 // Frees every object, and starts again with no pages. The tags are kept, since starting them over

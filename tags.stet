@@ -35,13 +35,16 @@ pub const is_new: u8 = 128
 // The fields that the object had at the start of the period are in the log.
 pub const is_logged: u8 = 64
 
-// These marks are for cycles.stet, and only mean anything beside `is_new`. The first two say that
-// at some point in the period, the object was linked from a new one, or to a new one.
+// These marks are for new_cycles.stet, and only mean anything beside `is_new`. The first two say
+// that at some point in the period, the object was linked from a new one, or to a new one.
 pub const had_new_parent: u8 = 1
 pub const had_new_child: u8 = 2
 pub const is_suspect: u8 = 4
 pub const is_visited: u8 = 8
-pub const is_on_path: u8 = 16
+
+// The object is on the search's path, and no link has led back to it yet.
+pub const awaits_back_link: u8 = 16
+
 const all_marks: u8 = 31
 
 const in_use: u32 = 0x8000_0000

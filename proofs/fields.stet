@@ -192,7 +192,7 @@ spec fn room_size(order: Int) -> Int {
 }
 
 // Whether just the stale slots' words have changed, and those are empty.
-spec fn is_emptied(words: [Slot], before: [Slot], stale: u64, stride: Int) -> Bool {
+spec fn is_blanked_out(words: [Slot], before: [Slot], stale: u64, stride: Int) -> Bool {
   words.size == before.size and every word in 0..words.size {
     stride > 0 and words[word] == if has_bit(stale, word / stride) { nowhere } else { before[word] }
   }
@@ -212,7 +212,7 @@ proof fn only_stale_cells_change(
 
   require page < layouts.size, page < max_pages, cells_are_owned(layouts, owners)
   require owners.size == before.size, after.size == before.size, end <= before.size
-  require is_emptied(after[first..end], before[first..end], stale, stride)
+  require is_blanked_out(after[first..end], before[first..end], stale, stride)
   require every word in 0..before.size { first <= word < end or after[word] == before[word] }
 
   claim every word in 0..before.size {

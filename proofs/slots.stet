@@ -11,8 +11,8 @@ pub spec fn Slots.is_valid(self) -> Bool {
 }
 
 spec fn Slots.has_valid_pages(self) -> Bool {
-  0 < @vacancies.size == @fields.page_count()
-    and @tags.size() >= page_size * @vacancies.size
+  0 < @pages.size == @fields.page_count()
+    and @tags.size() >= page_size * @pages.size
     and @tags.size() % page_size == 0
     and (every class in 0..class_count { @is_valid_class(class) })
     and @classes[spare_class].opened == 0
@@ -26,17 +26,15 @@ spec fn Slots.is_valid_class(self, class: Int) -> Bool {
 
   (@classes[class].opened == 0 or has_bit(@opened_classes, class)) and every page: u32 {
     @classes[class].lists(page)
-      == (page < @vacancies.size
-        and @fields.class_at(page) == class
-        and @vacancies[page].vacant != 0)
+      == (page < @pages.size and @fields.class_at(page) == class and @pages[page].vacant != 0)
   }
 }
 
 // A spare page is empty, and an open one never counts as empty.
 spec fn Slots.is_valid_page(self, page: u32) -> Bool {
-  vacancies = @vacancies.get(page) else return true
+  state = @pages.get(page) else return true
   class = @classes.get(@fields.class_at(page)) else return false
-  if vacancies.taken == 0 { not class.is_open(page) } else { @fields.class_at(page) != spare_class }
+  if state.taken == 0 { not class.is_open(page) } else { @fields.class_at(page) != spare_class }
 }
 
 // Only a vacant slot can be given out, and its fields are empty by then. A new object is in an open
@@ -44,13 +42,13 @@ spec fn Slots.is_valid_page(self, page: u32) -> Bool {
 // one hold no objects.
 spec fn Slots.is_valid_slot(self, slot: Slot) -> Bool {
   page = page_of(slot)
-  vacancies = @vacancies.get(page) else return not @tags.is_held(slot)
+  state = @pages.get(page) else return not @tags.is_held(slot)
   class = @classes.get(@fields.class_at(page)) else return false
-  is_listed = has_bit(vacancies.vacant, slot % page_size)
-  is_stale = has_bit(vacancies.stale, slot % page_size)
+  is_listed = has_bit(state.vacant, slot % page_size)
+  is_stale = has_bit(state.stale, slot % page_size)
   is_vacant = @tags.is_vacant(slot)
   is_new = @tags.is_newborn(slot)
-  is_taken = has_bit(vacancies.taken, slot % page_size)
+  is_taken = has_bit(state.taken, slot % page_size)
   if page == 0 and (is_vacant or @tags.is_held(slot)) { return false }
   if (is_stale or not is_taken) and @tags.is_held(slot) { return false }
   if is_vacant and not is_stale and not @fields.is_blank(slot) { return false }
@@ -78,7 +76,7 @@ spec fn Slots.has_rearranged(self, before: Slots) -> Bool {
 }
 
 spec fn Slots.is_empty_page(self, page: u32) -> Bool {
-  @vacancies.get(page) is some(vacancies) and vacancies.taken == 0
+  @pages.get(page) is some(state) and state.taken == 0
 }
 
 spec fn Slots.has_forgotten_empty_pages(self, before: Slots, class: Int, is_done: Bool) -> Bool {
@@ -109,9 +107,9 @@ spec fn Slots.is_pooled_from(self, before: Slots, first: Int) -> Bool {
     })
     and (every page: u32 {
       @classes[spare_class].lists(page)
-        == (page < @vacancies.size
+        == (page < @pages.size
           and @fields.class_at(page) == spare_class
-          and @vacancies[page].vacant != 0)
+          and @pages[page].vacant != 0)
     })
     and every slot: Slot {
       @fields.has_room(slot) == before.fields.has_room(slot)

@@ -12,7 +12,7 @@ pub spec data Marks {
   had_child: Bool = false,
   suspect: Bool = false,
   visited: Bool = false,
-  on_path: Bool = false,
+  awaits_back_link: Bool = false,
 }
 
 // These are the marks once some have been set or cleared.
@@ -22,7 +22,7 @@ spec fn Marks.changed(self, bits: u8, to: Bool) -> Marks {
     had_child: if (bits & had_new_child) != 0 { to } else { @had_child },
     suspect: if (bits & is_suspect) != 0 { to } else { @suspect },
     visited: if (bits & is_visited) != 0 { to } else { @visited },
-    on_path: if (bits & is_on_path) != 0 { to } else { @on_path },
+    awaits_back_link: if (bits & awaits_back_link) != 0 { to } else { @awaits_back_link },
   }
 }
 

@@ -23,10 +23,10 @@ type Load =
   | same_sizes
   | changing_sizes
   | values_then_fields
-  | large_objects
-  | large_objects_one_by_one
-  | large_objects_collected
-  | huge_object
+  | wide_objects
+  | wide_objects_one_by_one
+  | wide_objects_collected
+  | one_wide_object
   | huge_task
   | replaced_roots
   | one_heap_of_roots
@@ -34,13 +34,13 @@ type Load =
 
 fn Load.run(self) {
   match self {
-    :same_sizes => churn_beside_large_objects(_ => 16)
-    :changing_sizes => churn_beside_large_objects(round => round)
+    :same_sizes => churn_beside_wide_objects(_ => 16)
+    :changing_sizes => churn_beside_wide_objects(round => round)
     :values_then_fields => follow_values_with_fields()
-    :large_objects => root_large_objects(is_one_by_one: false, collects: false)
-    :large_objects_one_by_one => root_large_objects(is_one_by_one: true, collects: false)
-    :large_objects_collected => root_large_objects(is_one_by_one: false, collects: true)
-    :huge_object => root_huge_object()
+    :wide_objects => root_wide_objects(is_one_by_one: false, collects: false)
+    :wide_objects_one_by_one => root_wide_objects(is_one_by_one: true, collects: false)
+    :wide_objects_collected => root_wide_objects(is_one_by_one: false, collects: true)
+    :one_wide_object => root_one_wide_object()
     :huge_task => run_huge_task()
     :replaced_roots => replace_every_root()
     :one_heap_of_roots => run_tasks_in_heaps(heap_count: 1)
@@ -63,7 +63,7 @@ fn numbered(number: Size) -> Kilobyte {
   value
 }
 
-fn churn_beside_large_objects(size_in: fn(Size) -> Size) {
+fn churn_beside_wide_objects(size_in: fn(Size) -> Size) {
   var heap = CountedHeap<Kilobyte>.new()
   task = heap.start_task(1024)
   for index in 0..1024 {
@@ -82,8 +82,8 @@ fn churn_beside_large_objects(size_in: fn(Size) -> Size) {
       + "0 of 1024 count changes avoided",
   )
   for index in 0..1024 {
-    large = heap.root(task, index) else panic("expected that the root is set")
-    check(heap.value(large) == numbered(index), "a large object keeps its value")
+    wide = heap.root(task, index) else panic("expected that the root is set")
+    check(heap.value(wide) == numbered(index), "a wide object keeps its value")
   }
 }
 
@@ -96,7 +96,7 @@ fn follow_values_with_fields() {
   }
 }
 
-fn root_large_objects(is_one_by_one: Bool, collects: Bool) {
+fn root_wide_objects(is_one_by_one: Bool, collects: Bool) {
   var heap = CountedHeap<Int>.new()
   task = heap.start_task(1024)
   for index in 0..1024 {
@@ -117,7 +117,7 @@ fn root_large_objects(is_one_by_one: Bool, collects: Bool) {
   )
 }
 
-fn root_huge_object() {
+fn root_one_wide_object() {
   var heap = CountedHeap<Int>.new()
   task = heap.start_task(1)
   (hub, wide) = (heap.allocate(0, 0), heap.allocate(1, 1 << 26))
@@ -188,10 +188,10 @@ fn main() {
   check(Load.changing_sizes.peak() <= 2 * Load.same_sizes.peak(), "freed values serve any size")
   check(Load.values_then_fields.peak() < 160, "freed values serve later fields")
   for load in [
-    Load.large_objects,
-    :large_objects_one_by_one,
-    :large_objects_collected,
-    :huge_object,
+    Load.wide_objects,
+    :wide_objects_one_by_one,
+    :wide_objects_collected,
+    :one_wide_object,
   ] {
     check(load.peak() < 320, "settling makes no copy of 256 MB of fields")
   }

@@ -13,7 +13,7 @@ fn check_doubling_sizes() {
     _ = heap.settle()
   }
 
-  check(heap.totals.allocated == 27 and heap.totals.freed == 26, "each large object is freed")
+  check(heap.totals.allocated == 27 and heap.totals.freed == 26, "each wide object is freed")
   check(heap.count(small) == 1, "the small object is kept")
 }
 

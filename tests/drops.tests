@@ -38,8 +38,8 @@ test "each value is dropped once, by the settling that frees its object" {
   expect Bin.ids.sorted() == List.filled_by(2 * dying, id => id)
 }
 
-// Settling frees an object of more than 8,192 fields by itself.
-test "a very wide object's value is dropped once, and its neighbors keep theirs" {
+// Settling reads at most 8,192 fields in a chunk.
+test "an object of several chunks has its value dropped once, and its neighbors keep theirs" {
   var heap = CountedHeap<Token>.new()
   task = heap.start_task(3)
   objects = List.filled_by(3, id => heap.allocate(Token { id }, 8193))

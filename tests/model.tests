@@ -260,8 +260,8 @@ test "it agrees with counting every write on every graph of three objects" {
   }
 }
 
-// A batch has at most 8,192 fields. These objects fill one exactly, or need two or three each.
-test "it agrees with counting every write when objects are too large for a batch" {
+// Settling reads at most 8,192 fields in a chunk. These objects fill one, or need two or three.
+test "it agrees with counting every write when an object has more fields than a chunk" {
   var rng = random.new(1), pair = Pair {}
   size = each(8191, 8192, 8193, 16_385)
   collects = each(false, true)
@@ -288,7 +288,7 @@ test "it agrees with counting every write when objects are too large for a batch
 }
 
 // Settling takes 1,024 objects at a time. Here more than that survive, are logged and die at once.
-test "it agrees with counting every write when a settling takes several batches" {
+test "it agrees with counting every write when a settling takes several chunks" {
   var rng = random.new(1), pair = Pair {}
   task = pair.start_task()
   size = 1100

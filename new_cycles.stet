@@ -4,17 +4,18 @@
 // settling has to keep it too. The search changes no count. It only starts from links that could
 // have closed a cycle, and a tree or a list that's built from one end has none of those.
 
-part proofs/cycles
+part proofs/new_cycles
 
 import ./fields { Fields }
 import ./tags {
-  Slot, Tags, had_new_child, had_new_parent, is_new, is_on_path, is_suspect, is_visited, nowhere,
+  Slot, Tags, had_new_child, had_new_parent, is_new, awaits_back_link, is_suspect, is_visited,
+  nowhere,
 }
 
 // An object on the search's path, and the next of its fields to follow.
 type Visit { object: Slot, next_field: u32 = 0 }
 
-pub type CycleFinder {
+pub type NewCycleFinder {
   suspects: List<Slot> = [],
   path: List<Visit> = [],
 
@@ -23,15 +24,20 @@ pub type CycleFinder {
   finished: ProofOnly<List<Slot>> = proof_only([]),  // The objects that the search has left.
 }
 
-pub fn CycleFinder.new() -> CycleFinder {
+pub fn NewCycleFinder.new() -> NewCycleFinder {
   claim result.is_idle()
 
-  CycleFinder {}
+  NewCycleFinder {}
 }
 
 // Call this for each link from one new object to another. When a cycle's last link is written, all
 // of its others are in place, so the source has a new parent and the target has a new child.
-internal inline fn CycleFinder.note_link(edit self, edit tags: Tags, source: Slot, target: Slot) {
+internal inline fn NewCycleFinder.note_link(
+  edit self,
+  edit tags: Tags,
+  source: Slot,
+  target: Slot,
+) {
   proved require @has_valid_marks(tags) and tags.is_newborn(source) and tags.is_newborn(target)
   claim @has_valid_marks(tags) and tags.is_but_for_marks(old tags)
   claim @knows_link(tags, source, target)
@@ -48,7 +54,7 @@ internal inline fn CycleFinder.note_link(edit self, edit tags: Tags, source: Slo
   if could_close or source == target { @suspect(edit tags, target) }
 }
 
-fn CycleFinder.suspect(edit self, edit tags: Tags, object: Slot) {
+fn NewCycleFinder.suspect(edit self, edit tags: Tags, object: Slot) {
   proved require tags.is_newborn(object)
 
   if tags.has_flag(object, is_suspect) { return }
@@ -58,7 +64,7 @@ fn CycleFinder.suspect(edit self, edit tags: Tags, object: Slot) {
 
 // Among the objects that are still new, returns some that are on cycles, with at least one from
 // each cycle.
-internal fn CycleFinder.drain(edit self, edit tags: Tags, fields: Fields) -> List<Slot> {
+internal fn NewCycleFinder.drain(edit self, edit tags: Tags, fields: Fields) -> List<Slot> {
   proved require @is_valid(tags, fields) and fields.has_all_of(tags)
   claim @is_idle() and tags.is_but_for_marks(old tags)
   claim every object in result { tags.is_newborn(object) and holds_itself(fields, object) }
@@ -85,7 +91,12 @@ internal fn CycleFinder.drain(edit self, edit tags: Tags, fields: Fields) -> Lis
 }
 
 // Follows the next link in depth-first order, or backs up if the last object has no more.
-inline fn CycleFinder.step(edit self, edit tags: Tags, fields: Fields, edit on_cycles: List<Slot>) {
+inline fn NewCycleFinder.step(
+  edit self,
+  edit tags: Tags,
+  fields: Fields,
+  edit on_cycles: List<Slot>,
+) {
   proved require not @path.is_empty()
     and @is_searching(tags, fields, on_cycles)
     and fields.has_all_of(tags)
@@ -98,7 +109,7 @@ inline fn CycleFinder.step(edit self, edit tags: Tags, fields: Fields, edit on_c
   edit last = @path[@path.size - 1]
   span = fields.span(last.object)
   if last.next_field == span.size {
-    tags.clear_marks(last.object, is_on_path)
+    tags.clear_marks(last.object, awaits_back_link)
     @finished = proof_only(@finished + [last.object])
     _ = @path.pop()
     return
@@ -108,19 +119,19 @@ inline fn CycleFinder.step(edit self, edit tags: Tags, fields: Fields, edit on_c
   prove target == fields.of(last.object)[last.next_field]
   last.next_field += 1
   if not tags.has_flag(target, is_new) { return }
-  if tags.has_flag(target, is_on_path) {
+  if tags.has_flag(target, awaits_back_link) {
     proof back_link_closes_cycle(old @path, tags, fields, target)
     on_cycles.push(target)
 
     // Otherwise it would be listed again for every field that leads back to it.
-    tags.clear_marks(target, is_on_path)
+    tags.clear_marks(target, awaits_back_link)
   }
 
   @visit(edit tags, target)
 }
 
-fn CycleFinder.visit(edit self, edit tags: Tags, object: Slot) {
+fn NewCycleFinder.visit(edit self, edit tags: Tags, object: Slot) {
   if not tags.has_flag(object, is_new) or tags.has_flag(object, is_visited) { return }
-  tags.set_marks(object, is_visited | is_on_path)
+  tags.set_marks(object, is_visited | awaits_back_link)
   @path.push(Visit { object })
 }

@@ -1,6 +1,6 @@
 // Why the search finds an object on every cycle of new objects, and no others.
 
-part of cycles
+part of new_cycles
 
 // Whether each of these objects is in a field of one of them.
 pub spec fn hold_each_other(fields: Fields, objects: [Slot]) -> Bool {
@@ -42,9 +42,9 @@ pub spec fn counts_all_links(tags: Tags, fields: Fields) -> Bool {
 
 // During a period
 
-pub spec fn CycleFinder.is_idle(self) -> Bool { @path.is_empty() }
+pub spec fn NewCycleFinder.is_idle(self) -> Bool { @path.is_empty() }
 
-pub spec fn CycleFinder.is_valid(self, tags: Tags, fields: Fields) -> Bool {
+pub spec fn NewCycleFinder.is_valid(self, tags: Tags, fields: Fields) -> Bool {
   @has_valid_marks(tags) and every parent: Slot {
     every child in fields.of(parent) {
       if tags.is_newborn(parent) and tags.is_newborn(child) { @knows_link(tags, parent, child) }
@@ -52,15 +52,15 @@ pub spec fn CycleFinder.is_valid(self, tags: Tags, fields: Fields) -> Bool {
   }
 }
 
-pub spec fn CycleFinder.has_valid_marks(self, tags: Tags) -> Bool {
+pub spec fn NewCycleFinder.has_valid_marks(self, tags: Tags) -> Bool {
   @is_idle() and every slot: Slot {
     not tags.marks(slot).visited
-      and not tags.marks(slot).on_path
+      and not tags.marks(slot).awaits_back_link
       and (not tags.marks(slot).suspect or @suspects.has(slot))
   }
 }
 
-pub spec fn CycleFinder.knows_link(self, tags: Tags, parent: Slot, child: Slot) -> Bool {
+pub spec fn NewCycleFinder.knows_link(self, tags: Tags, parent: Slot, child: Slot) -> Bool {
   tags.marks(parent).had_child
     and tags.marks(child).had_parent
     and (tags.marks(child).suspect or @ranks.of(parent) < @ranks.of(child))
@@ -97,10 +97,10 @@ spec fn Ranks.with_link(self, tags: Tags, source: Slot, target: Slot) -> Ranks {
 
 // During the search
 
-spec fn CycleFinder.is_searching(self, tags: Tags, fields: Fields, found: [Slot]) -> Bool {
+spec fn NewCycleFinder.is_searching(self, tags: Tags, fields: Fields, found: [Slot]) -> Bool {
   is_path(@path, tags, fields)
     and (every slot: Slot {
-      if tags.marks(slot).on_path {
+      if tags.marks(slot).awaits_back_link {
         tags.marks(slot).visited
       } else {
         not tags.marks(slot).visited or @finished.has(slot) or found.has(slot)
@@ -125,7 +125,7 @@ spec fn is_path(path: [Visit], tags: Tags, fields: Fields) -> Bool {
   })
     and (every at in 1..path.size { fields.of(path[at - 1].object).has(path[at].object) })
     and every slot: Slot {
-      not tags.marks(slot).on_path or any visit in path { visit.object == slot }
+      not tags.marks(slot).awaits_back_link or any visit in path { visit.object == slot }
     }
 }
 
@@ -134,14 +134,14 @@ spec fn is_dealt_with(object: Slot, tags: Tags, finished: [Slot], found: [Slot])
     or (tags.marks(object).visited and (finished.has(object) or found.has(object)))
 }
 
-spec fn CycleFinder.has_visited_popped(self, before: CycleFinder, tags: Tags) -> Bool {
+spec fn NewCycleFinder.has_visited_popped(self, before: NewCycleFinder, tags: Tags) -> Bool {
   every suspect in before.suspects {
     not tags.is_newborn(suspect) or tags.marks(suspect).visited or @suspects.has(suspect)
   }
 }
 
 proof fn back_link_closes_cycle(path: [Visit], tags: Tags, fields: Fields, target: Slot) {
-  require is_path(path, tags, fields), tags.marks(target).on_path
+  require is_path(path, tags, fields), tags.marks(target).awaits_back_link
   require path.size > 0 and fields.of(path[path.size - 1].object).has(target)
   claim holds_itself(fields, target)
 
@@ -157,9 +157,9 @@ proof fn back_link_closes_cycle(path: [Visit], tags: Tags, fields: Fields, targe
 // A group that was missed has no unvisited member, since the lowest in rank could have no holder.
 // Nor has it a visited one, since the last to be finished could have none.
 proof fn search_is_complete(
-  before: CycleFinder,
+  before: NewCycleFinder,
   tags_before: Tags,
-  after: CycleFinder,
+  after: NewCycleFinder,
   tags: Tags,
   fields: Fields,
   found: [Slot],
@@ -180,9 +180,9 @@ proof fn search_is_complete(
 }
 
 proof fn missed_group_is_visited(
-  before: CycleFinder,
+  before: NewCycleFinder,
   tags_before: Tags,
-  after: CycleFinder,
+  after: NewCycleFinder,
   tags: Tags,
   fields: Fields,
   found: [Slot],
