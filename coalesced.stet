@@ -261,8 +261,11 @@ fn allocate_slowly<T: Owned>(edit slots: Slots, edit values: Values<T>, field_co
     identical(slots, old slots) and identical(values, old values)
   }
 
-  // Fields can only use freed values' memory by way of the program's allocator.
-  slot = slots.allocate(field_count, before_growing: () => values.release_spare()) else fail :full
+  growth = slots.growth_for(field_count)
+  if not slots.fits(growth) { fail :full }
+  field_words = slots.make_room(growth)
+  values.make_way_for_fields(field_words)
+  slot = slots.allocate(field_count)
   values.cover(page_of(slot))
   values.prefetch_for_adding(slots.upcoming_pages(field_count))
   slot

@@ -1,7 +1,7 @@
 import ./tags { page_of }
 
 fn Slots.add(edit self, edit values: Values<Int>, field_count: Size) -> Slot {
-  slot = @allocate(field_count, () => {}) else panic("it fits")
+  slot = @allocate(field_count)
   values.cover(page_of(slot))
   values.add(slot, 0)
   slot

@@ -33,7 +33,6 @@ pub type Slots {
   classes: [Class; class_count] = [Class.new(); class_count],
   opened_classes: u64 = 0,
   empty_page_words: Int = 0,    // How many the empty pages have, other than the spare ones.
-  most_words: Int = 0,          // The fields have had memory for about this many.
   word_limit: Int = max_words,  // This covers the tags too, other than those of spare pages.
 }
 
@@ -60,31 +59,84 @@ pub inline fn Slots.may_have_objects(self, page: u32) -> Bool {
   @pages[page].taken != 0
 }
 
-// Allocating
+// Finding room
 
-// Makes a new object with empty fields, or returns none if there's no room for it. It calls
-// `before_growing` if the fields are about to take more memory than they've ever had.
-internal inline fn Slots.allocate(edit self, field_count: Size, before_growing: fn()) -> Slot? {
-  proved require @is_valid()
-  claim @is_valid()
-  claim if result is some(slot) {
-    @has_allocated(old self, slot, field_count)
-  } else {
-    identical(self, old self)
+// How many words an object would add to the heap. Pooling may take away the page or the room that
+// it would have reused, so it may add more after that.
+pub data Growth { as_is: Int = 0, once_pooled: Int = 0 }
+
+pub inline fn Slots.growth_for(self, field_count: Size) -> Growth {
+  var growth = Growth {}
+  class = class_for(field_count)
+  if @classes[class].unused == 0 {
+    growth.once_pooled = words_in_page(class)
+    if @upcoming_pages(field_count).is_empty() { growth.as_is = words_in_page(class) }
   }
 
-  if field_count > max_narrow_fields { return @allocate_wide(field_count, before_growing) }
-  if @classes[field_count].unused == 0 {
-    added = @words_to_open(field_count)
-    if not @make_room(added, words_in_page(field_count), before_growing) { return none }
-    @open_page(field_count)
+  if class == wide_class {
+    growth.once_pooled += words_in_room(field_count)
+    if not @fields.has_free_room(field_count) { growth.as_is += words_in_room(field_count) }
   }
 
-  @take_slot(field_count)
+  growth
 }
 
-// This is the common case of `allocate`. It returns none if the object is wide, or needs another
-// page.
+// Whether the object can be allocated, with or without pooling.
+pub inline fn Slots.fits(self, growth: Growth) -> Bool {
+  @fits_as_is(growth) or @used_words() + growth.once_pooled <= @word_limit
+}
+
+inline fn Slots.fits_as_is(self, growth: Growth) -> Bool {
+  growth.as_is == 0 or @total_words() + growth.as_is <= @word_limit
+}
+
+// Pooling takes time for each word in use and each page. So unless it saves a refusal, it waits
+// until a quarter as many words are idle, which pays for that.
+inline fn Slots.should_pool(self, growth: Growth) -> Bool {
+  if growth.as_is == 0 { return false }
+  not @fits_as_is(growth) or @idle_words() > max(@used_words(), @pages.size) / 4
+}
+
+// Pools the idle room if that's due. Returns how many words the fields may have with the object.
+internal inline fn Slots.make_room(edit self, growth: Growth) -> Int {
+  proved require @is_valid()
+  claim @is_valid() and every slot: Slot { @is_as_in(old self, slot) }
+
+  if not @should_pool(growth) { return @fields.words.size + growth.as_is }
+  @pool_idle_room()
+  @fields.words.size + growth.once_pooled
+}
+
+// The words that count toward the limit.
+inline fn Slots.total_words(self) -> Int {
+  @fields.words.size + page_size * (@pages.size - @classes[spare_class].pages.size)
+}
+
+inline fn Slots.idle_words(self) -> Int { @empty_page_words + @fields.free_words }
+
+inline fn Slots.used_words(self) -> Int { @total_words() - @idle_words() }
+
+// This includes its tags.
+inline fn words_in_page(class: Size) -> Int { page_size * (1 + stride_of(class)) }
+
+inline fn class_for(field_count: Size) -> Size { min(field_count, wide_class) }
+
+// Allocating
+
+// Makes a new object with empty fields. See that it `fits`, and call `make_room`, first.
+internal inline fn Slots.allocate(edit self, field_count: Size) -> Slot {
+  proved require @is_valid()
+  claim @is_valid() and @has_allocated(old self, result, field_count)
+
+  class = class_for(field_count)
+  if @classes[class].unused == 0 { @open_page(class) }
+  slot = @take_slot(class)
+  if class == wide_class { @fields.give_room(slot, field_count) }
+  slot
+}
+
+// This is the common case, which needs no room to be found. It returns none if the object is wide,
+// or needs another page.
 internal inline fn Slots.allocate_in_open_page(edit self, field_count: Size) -> Slot? {
   proved require @is_valid()
   claim @is_valid()
@@ -100,67 +152,9 @@ internal inline fn Slots.allocate_in_open_page(edit self, field_count: Size) -> 
 
 // The pages that will be opened next for objects of this size.
 pub inline fn Slots.upcoming_pages(self, field_count: Size) -> [u32] {
-  class = @classes[min(field_count, wide_class)]
+  class = @classes[class_for(field_count)]
   class.pages[class.opened..]
 }
-
-fn Slots.allocate_wide(edit self, field_count: Size, before_growing: fn()) -> Slot? {
-  proved require @is_valid() and field_count > max_narrow_fields
-  claim @is_valid()
-  claim if result is some(slot) {
-    @has_allocated(old self, slot, field_count)
-  } else {
-    identical(self, old self)
-  }
-
-  if field_count >= max_words { return none }
-  needs_page = @classes[wide_class].unused == 0
-  room = words_in_room(field_count)
-  for_page = if needs_page { @words_to_open(wide_class) } else { 0 }
-  for_room = if @fields.has_free_room(field_count) { 0 } else { room }
-  at_most = room + if needs_page { words_in_page(wide_class) } else { 0 }
-  if not @make_room(for_page + for_room, at_most, before_growing) { return none }
-
-  if needs_page { @open_page(wide_class) }
-  slot = @take_slot(wide_class)
-  @fields.give_room(slot, field_count)
-  slot
-}
-
-// Returns whether an object fits. As things are, it would add `added` words to the heap. Pooling
-// may take away the page or the room that it would have reused, and then it adds `at_most`.
-inline fn Slots.make_room(edit self, added: Int, at_most: Int, before_growing: fn()) -> Bool {
-  proved require @is_valid()
-  claim if result { @has_rearranged(old self) } else { identical(self, old self) }
-
-  if added == 0 { return true }
-  size = @fields.words.size + page_size * (@pages.size - @classes[spare_class].pages.size)
-  idle = @empty_page_words + @fields.free_words
-  in_use = size - idle
-  fits_as_is = size + added <= @word_limit
-  if not fits_as_is and in_use + at_most > @word_limit { return false }
-
-  // Pooling takes time for each word in use and each page, so it waits until enough has been freed
-  // to pay for that.
-  pools = not fits_as_is or idle > max(in_use, @pages.size) / 4
-  if pools { @pool_idle_room() }
-
-  needed = @fields.words.size + if pools { at_most } else { added }
-  if needed > @most_words {
-    @most_words = needed
-    before_growing()
-  }
-
-  true
-}
-
-fn Slots.words_to_open(self, class: Size) -> Int {
-  is_added = @classes[class].opened == @classes[class].pages.size
-  if is_added { words_in_page(class) } else { 0 }
-}
-
-// This includes its tags.
-inline fn words_in_page(class: Size) -> Int { page_size * (1 + stride_of(class)) }
 
 // Returns the lowest unused slot of the class's open page.
 inline fn Slots.take_slot(edit self, class: Size) -> Slot {

@@ -2,7 +2,10 @@ import random
 import ./tags { is_new, nowhere }
 
 fn Slots.try_add(edit self, field_count: Size) -> Slot? {
-  @allocate(field_count, () => {})
+  growth = @growth_for(field_count)
+  if not @fits(growth) { return none }
+  _ = @make_room(growth)
+  @allocate(field_count)
 }
 
 fn Slots.add(edit self, field_count: Size) -> Slot {

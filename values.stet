@@ -16,6 +16,7 @@ pub type Values<T: Owned> {
 
   // A page that loses its last value leaves its list's memory here, for a page of any size.
   spare: List<List<T>>,
+  most_field_words: Int = 0,  // The most that the spare memory has made way for.
 }
 
 pub fn Values.new() -> Values<T> { Values { pages: [], places: [], spare: [] } }
@@ -32,8 +33,13 @@ pub inline fn Values.cover(edit self, page: u32) {
   values.reserve_exact(page_size - values.size)
 }
 
-// Gives the memory that no page is using back to the program's allocator.
-pub fn Values.release_spare(edit self) { @spare = [] }
+// Fields can only use freed values' memory by way of the program's allocator. So if they're about
+// to have more words than they've ever had, this gives it the memory that no page is using.
+pub inline fn Values.make_way_for_fields(edit self, field_words: Int) {
+  if field_words <= @most_field_words { return }
+  @most_field_words = field_words
+  @spare = []
+}
 
 pub inline fn Values.add(edit self, slot: Slot, take value: T) {
   edit values = @pages[page_of(slot)].values
