@@ -337,22 +337,8 @@ internal fn Slots.free_all(edit self) {
   claim @is_valid()
   claim every slot: Slot { @tags.state(slot) == (old @tags).state(slot).emptied() }
 
-  page_count = @page_count()
+  @tags.free_all(@page_count())
   self = Slots { tags: replace(edit @tags, Tags.new()), word_limit: @word_limit }
-  @tags.shrink(page_count)
-  for page in 0..page_count {
-    invariant @tags.is_shrunk() and @tags.size() == (old @tags).size()
-    invariant every slot: Slot {
-      (now, was) = (@tags.state(slot), (old @tags).state(slot))
-      if page_of(slot) < page {
-        now == was.emptied()
-      } else {
-        now.generation == was.generation and @tags.is_held(slot) == (old @tags).is_held(slot)
-      }
-    }
-
-    @tags.free_page(u32(page))
-  }
 }
 
 fn release_rooms(edit fields: Fields, page: u32, dead: u64) {

@@ -213,31 +213,21 @@ pub simd fn Tags.sweep(edit self, page: u32) -> Occupancy {
   }
 }
 
-// Keeps only the memory that the tags themselves need. That cuts the large counts short, so it's
-// for when every object is about to be freed. Only the first pages have been used since the last
-// call.
-pub fn Tags.shrink(edit self, used_pages: Size) {
-  claim @has_objects_of(old self) and @is_shrunk()
+// Frees every object, whatever its count, and keeps only the memory that the tags themselves need.
+// It only looks at the first pages, which have all the objects.
+internal simd fn Tags.free_all(edit self, page_count: Size) {
+  proved require every slot: Slot { page_of(slot) < page_count or not @is_held(slot) }
+  claim @size() == old @size()
+  claim every slot: Slot { @state(slot) == (old self).state(slot).emptied() }
+
+  for edit tag in @tags[..page_count * page_size] {
+    tag = if tag >= in_use { vacated(tag) } else { tag }
+  }
 
   @excess = []
 
   // This always copies the list, which can only have grown if all of it was used.
-  if used_pages * page_size == @tags.size { @tags.shrink_to_fit() }
-}
-
-// Frees all of a page's objects, whatever their counts. Call `shrink` first.
-internal simd fn Tags.free_page(edit self, page: u32) {
-  proved require @is_shrunk()
-  claim @size() == old @size() and @is_shrunk()
-  claim every slot: Slot {
-    before = (old self).state(slot)
-    @state(slot) == if page_of(slot) == page { before.emptied() } else { before }
-  }
-
-  edit tags = @tags[Int(page) * page_size..][..page_size]
-  for k in 0..page_size {
-    tags[k] = if tags[k] >= in_use { vacated(tags[k]) } else { tags[k] }
-  }
+  if page_count * page_size == @tags.size { @tags.shrink_to_fit() }
 }
 
 // The slots of a page that can be given out.

@@ -96,8 +96,6 @@ pub spec fn Tags.is_vacant(self, slot: Slot) -> Bool {
   @state(slot).phase is :free and @state(slot).generation < last_generation
 }
 
-pub spec fn Tags.is_shrunk(self) -> Bool { @excess.is_empty() }
-
 // Whether this slot has this state, and the others are as they were.
 pub spec fn Tags.is_update_of(self, before: Tags, slot: Slot, state: State) -> Bool {
   @tags.size == before.tags.size
