@@ -15,7 +15,7 @@ import ./period {
   Period, is_held_up, keeps_what_is_held_up, only_frees, references_in, write_moves_a_reference,
 }
 import ./reach { Route, end_of, is_reachable, same_are_reachable, unreachable_objects }
-import ./roots { Roots }
+import ./roots { Roots, heap_numbers }
 import ./slots { Slots }
 import ./stats
 import ./tags { Slot, is_stamp, nowhere, page_of }
@@ -37,9 +37,9 @@ pub type Ref {
 
 Ref is Equal
 
-inline fn Ref.heap_number(self) -> u8 { u8(@seal % 256) }
+inline fn Ref.heap_number(self) -> u8 { u8(@seal % heap_numbers) }
 
-spec fn Ref.stamp(self) -> u32 { @seal - @seal % 256 }
+spec fn Ref.stamp(self) -> u32 { @seal - @seal % heap_numbers }
 
 // Why a call was refused. A refused call changes nothing.
 pub type Refusal = freed | no_such_field | no_such_root | task_ended | full | wrong_heap

@@ -3,9 +3,9 @@
 import ./stats { TaskStats }
 import ./tags { Slot, nowhere }
 
-// A generation starts at its heap's number and goes up by this much, so no heap with a different
-// number ever has the same one.
-const step = 256
+// How many different numbers a heap can have. A Task's generation and a Ref's seal are each a
+// multiple of this plus their heap's number, so no heap with a different one ever has the same.
+pub const heap_numbers = 256
 
 // Names a task. Two Tasks of one heap are equal just when they came from the same `start_task`. A
 // heap with a different number refuses it.
@@ -15,11 +15,11 @@ pub type Task { index: Size, generation: Int }
 
 Task is Equal
 
-internal inline fn Task.heap_number(self) -> Int { @generation % step }
+internal inline fn Task.heap_number(self) -> Int { @generation % heap_numbers }
 
-// An entry is reused once its task has ended. Its generation takes a step at each start and each
-// end, so it's at an odd one while a task is running. Its lists are replaced and never just
-// cleared, or each task would keep the memory of the largest one that had the entry before it.
+// An entry is reused once its task has ended. Its generation takes a step of `heap_numbers` at each
+// start and each end, so it's at an odd step while a task is running. Its lists are replaced and
+// never just cleared, or each task would keep the memory of the largest one that had it before.
 type Entry {
   generation: Int,
   roots: List<Slot> = [],
@@ -35,9 +35,9 @@ pub type Roots {
   vacant: List<Size> = [],
   changed: List<Size> = [],
 }
-  claim @first_generation >= 0 and @first_generation % (2 * step) == @heap_number
+  claim @first_generation >= 0 and @first_generation % (2 * heap_numbers) == @heap_number
   claim every entry in @entries {
-    entry.generation >= 0 and entry.generation % step == @heap_number
+    entry.generation >= 0 and entry.generation % heap_numbers == @heap_number
   }
   claim every entry in @entries { is_odd_step(entry.generation) or entry.roots.is_empty() }
   claim every index in @vacant {
@@ -82,7 +82,7 @@ pub fn Roots.start(edit self, root_count: Size) -> Task {
   }
 
   edit entry = @entries[index]
-  entry.generation += step
+  entry.generation += heap_numbers
   entry.roots = List.filled(root_count, nowhere)
   entry.stats = TaskStats {}
   Task { index, generation: entry.generation }
@@ -99,7 +99,7 @@ pub fn Roots.end_all(edit self) {
 
   var latest = @first_generation
   for entry in @entries { latest = max(latest, entry.generation) }
-  first_generation = latest.round_up(2 * step) + @heap_number
+  first_generation = latest.round_up(2 * heap_numbers) + @heap_number
   self = Roots { heap_number: @heap_number, first_generation }
 }
 
@@ -194,7 +194,7 @@ internal fn Roots.end(edit self, task: Task) {
 
   @mark_changed(task)
   edit entry = @entries[task.index]
-  entry.generation += step
+  entry.generation += heap_numbers
   entry.roots = []
   @vacant.push(task.index)
 }
@@ -207,7 +207,7 @@ fn Roots.mark_changed(edit self, task: Task) {
 
 // The claims are written in terms of these definitions, which are never compiled.
 
-spec fn is_odd_step(generation: Int) -> Bool { generation % (2 * step) >= step }
+spec fn is_odd_step(generation: Int) -> Bool { generation % (2 * heap_numbers) >= heap_numbers }
 
 // Whether the task's entry has moved on to a later generation.
 pub spec fn Roots.has_ended(self, task: Task) -> Bool {

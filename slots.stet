@@ -15,7 +15,10 @@ import ./fields {
 }
 import ./tags { Slot, Tags, bit_of, is_among, page_of, page_size, slot_at }
 
-const max_words = 1 << 31
+const max_words = 1 << 31  // That's 8 GiB.
+
+// Sweeping asks for a page's tags this many pages early, so that it needn't wait for them.
+const sweep_lookahead = 4
 
 // Each mask has a bit for each of a page's slots. Allocating doesn't change the vacant ones until
 // the settling. The stale ones have been vacated since the page was last opened, and still have a
@@ -297,7 +300,10 @@ inline fn Slots.sweep_last_page(edit self, class: Size) -> (u32, u64, u64) {
   claim @is_valid() and @is_partly_swept(old self) and @opened_classes == old @opened_classes
 
   position = @classes[class].opened - 1
-  if @classes[class].pages.get(position - 4) is some(ahead) { @tags.prefetch_page(ahead) }
+  if @classes[class].pages.get(position - sweep_lookahead) is some(ahead) {
+    @tags.prefetch_page(ahead)
+  }
+
   page = @classes[class].pages[position]
   born = @pages[page].vacant & ~@classes[class].unused
   after = @tags.sweep(page)

@@ -5,6 +5,14 @@
 import masks
 import ./tags { Slot, bit_of, page_of, page_size, slot_at }
 
+// Dropping a value takes two loads, and the first says where the second is. So a page's entry and
+// a slot's place are asked for this many objects early, and the values at half that distance.
+const place_lookahead = 16
+const value_lookahead = place_lookahead / 2
+
+// This is for values of 8 bytes, such as Ints. Larger ones are only partly prefetched.
+const values_per_cache_line = 8
+
 type Page<T: Owned> {
   values: List<T>,
   settled: u64,  // The slots whose objects are older than this period. Their values come first.
@@ -56,7 +64,7 @@ pub inline fn Values.prefetch_for_adding(self, pages: [u32]) {
   @places.prefetch(slot_at(next, 0))
   own = @pages[next].values
   values = if own.is_empty() and @spare.last() is some(room) { room } else { own }
-  for place in values.size..page_size by 8 { values.prefetch(place) }
+  for place in values.size..page_size by values_per_cache_line { values.prefetch(place) }
 }
 
 // Drops the values of a page's new objects, other than the ones that have survived.
@@ -81,12 +89,12 @@ pub inline fn Values.keep_only(edit self, page: u32, survivors: u64) {
 // Drops the values of old objects. Call it only while there are no new ones.
 pub simd fn Values.drop_all(edit self, slots: [Slot]) {
   for at, slot in slots {
-    if slots.get(at + 16) is some(later) {
+    if slots.get(at + place_lookahead) is some(later) {
       @pages.prefetch(page_of(later))
       @places.prefetch(later)
     }
 
-    if slots.get(at + 8) is some(next) {
+    if slots.get(at + value_lookahead) is some(next) {
       values = @pages[page_of(next)].values
       values.prefetch(@places[next])
       values.prefetch(values.size - 1)
