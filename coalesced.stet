@@ -10,15 +10,16 @@ pub module
 
 part proofs/coalesced
 
-import ./unreachable_cycles { cycles_among }
-import ./period {
-  Period, is_held_up, keeps_what_is_held_up, only_frees, references_in, write_moves_a_reference,
+import ./counts {
+  is_held_up, keeps_what_is_held_up, only_frees, references_in, write_moves_a_reference,
 }
+import ./period { Period }
 import ./reach { Route, end_of, is_reachable, same_are_reachable, unreachable_objects }
 import ./roots { Roots, heap_numbers }
 import ./slots { Slots }
 import ./stats
 import ./tags { Slot, is_stamp, nowhere, page_of }
+import ./unreachable_cycles { cycles_among }
 import ./values { Values }
 
 pub type Task = roots.Task

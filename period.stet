@@ -2,10 +2,18 @@
 //
 // Counts always describe the heap as it was at the last settling. Writes leave them alone.
 
-part proofs/collect, proofs/period, proofs/sums
+part proofs/collect, proofs/period
 
-import ./new_cycles { NewCycleFinder, counts_all_links, holds_itself, is_missed, meets_every_cycle }
+import ./counts {
+  all_references_are_counted, all_slots, are_all_counted, count_steps, counted_fields,
+  counted_references, counts_all_references, field_total, fields_are_among_references,
+  has_counts_of, has_no_logged, has_no_zeros, holds_all, holds_all_roots, is_at_zero, is_decreasing,
+  is_settled, is_sound, keeps_what_is_held_up, nothing_held_up_is_freed, one_more_is_counted,
+  one_object_differs, only_frees, only_held_are_referred_to, overwriting_extends, references_from,
+  references_in, same_counted_fields, sums_split, sums_step,
+}
 import ./fields { Fields }
+import ./new_cycles { NewCycleFinder, meets_every_cycle }
 import ./reach {
   has_no_dangling, is_reachable, lists_the_unreachable, reachable_is_held, roots_are_reachable,
   targets_are_reachable, unreachable_objects,

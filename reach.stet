@@ -4,8 +4,8 @@
 part proofs/reach
 
 import bitset { BitSet }
+import ./counts { holds_all_roots, is_sound }
 import ./fields { Fields }
-import ./period { holds_all_roots, is_sound }
 import ./roots { Roots, Task }
 import ./slots { Slots }
 import ./tags { Slot, Tags, nowhere, page_size, slot_at }

@@ -42,37 +42,6 @@ spec fn lists_the_logged(objects: [Slot], tags: Tags) -> Bool {
   }
 }
 
-// Whether every object has its fields, and none of those refers to a free slot.
-pub spec fn is_sound(tags: Tags, fields: Fields) -> Bool {
-  fields.has_all_of(tags) and every holder: Slot {
-    every target in fields.of(holder) {
-      not tags.is_held(holder) or target == nowhere or tags.is_held(target)
-    }
-  }
-}
-
-spec fn has_no_zeros(tags: Tags) -> Bool {
-  every slot: Slot { not tags.is_old(slot) or tags.state(slot).count > 0 }
-}
-
-spec fn holds_all(tags: Tags, objects: [Slot]) -> Bool {
-  every object in objects { tags.is_held(object) }
-}
-
-pub spec fn holds_all_roots(tags: Tags, roots: Roots) -> Bool {
-  every target: Slot {
-    target == nowhere or tags.is_held(target) or roots.references(target) == 0
-  }
-}
-
-// Whether each slot has the same object, with the same count, and it's new if it was.
-pub spec fn has_counts_of(tags: Tags, before: Tags) -> Bool {
-  tags.has_objects_of(before) and every slot: Slot {
-    tags.state(slot).count == before.state(slot).count
-      and tags.is_newborn(slot) == before.is_newborn(slot)
-  }
-}
-
 pub proof fn Period.starts_valid(self, slots: Slots) {
   require identical(self, Period.new()), slots.is_valid()
   require every slot: Slot { not slots.tags.is_held(slot) }
@@ -187,30 +156,6 @@ proof fn write_keeps_period(
   same_field_total(before.tags, before.fields, slots.fields, earlier.logged)
 }
 
-pub proof fn write_moves_a_reference(
-  before: Slots,
-  slots: Slots,
-  object: Slot,
-  field: Int,
-  target: Slot,
-) {
-  require slots.tags.has_objects_of(before.tags), before.tags.is_held(object)
-  require 0 <= field < before.fields.of(object).size
-  require slots.fields.of(object) == before.fields.of(object).with_item_at(field, target)
-  require every other: Slot {
-    other == object or slots.fields.of(other) == before.fields.of(other)
-  }
-
-  claim every other: Slot {
-    references_in(slots.tags, slots.fields, other)
-      == references_in(before.tags, before.fields, other)
-        - Int(other == before.fields.of(object)[field])
-        + Int(other == target)
-  }
-
-  one_object_differs(before.tags, before.fields, slots.tags, slots.fields, object)
-}
-
 // While the increases are applied
 
 // A count, less the fields that it stands for. The objects in `to_scan` aren't part of it yet.
@@ -262,10 +207,6 @@ spec fn has_grown(tags: Tags, before: Tags) -> Bool {
   }
 }
 
-spec fn has_no_logged(tags: Tags) -> Bool {
-  every slot: Slot { tags.state(slot).phase is not :logged }
-}
-
 spec fn has_unlogged(tags: Tags, before: Tags, fields: Fields, objects: [Slot]) -> Bool {
   tags.size() == before.size()
     and (every slot: Slot {
@@ -304,31 +245,6 @@ spec fn Period.is_increased(self, tags: Tags, fields: Fields, roots: Roots) -> B
     }
 }
 
-spec fn counts_all_references(tags: Tags, fields: Fields, roots: Roots) -> Bool {
-  counts_all_links(tags, fields) and every target: Slot {
-    target == nowhere or tags.state(target).count >= roots.references(target)
-  }
-}
-
-proof fn all_references_are_counted(tags: Tags, fields: Fields, roots: Roots) {
-  require has_no_logged(tags)
-  require every target: Slot {
-    target == nowhere
-      or tags.state(target).count
-        >= counted_references(tags, fields, target) + roots.references(target)
-  }
-
-  claim counts_all_references(tags, fields, roots)
-
-  prove every holder: Slot {
-    every target in counted_fields(tags, fields, holder) {
-      counted_references(tags, fields, target) > 0
-    }
-  } by {
-    counted_field_is_a_reference(tags, fields, holder, target)
-  }
-}
-
 proof fn cycles_are_kept(searched: Tags, tags: Tags, fields: Fields, on_cycles: [Slot]) {
   require meets_every_cycle(searched, fields, on_cycles)
   require every slot: Slot {
@@ -339,27 +255,6 @@ proof fn cycles_are_kept(searched: Tags, tags: Tags, fields: Fields, on_cycles: 
 }
 
 // While objects are freed
-
-spec fn are_all_counted(tags: Tags) -> Bool {
-  every slot: Slot { tags.state(slot).phase is :free | :counted }
-}
-
-spec fn is_at_zero(tags: Tags, slot: Slot) -> Bool {
-  tags.state(slot).phase is :counted and tags.state(slot).count == 0
-}
-
-// Whether the counts are exact, and the dead are just the objects at zero.
-spec fn is_decreasing(slots: Slots, roots: Roots, dead: [Slot]) -> Bool {
-  slots.is_valid()
-    and slots.is_swept()
-    and are_all_counted(slots.tags)
-    and (every slot: Slot { dead.count_of(slot) == Int(is_at_zero(slots.tags, slot)) })
-    and every target: Slot {
-      target == nowhere
-        or slots.tags.state(target).count
-          == counted_references(slots.tags, slots.fields, target) + roots.references(target)
-    }
-}
 
 spec fn has_released(slots: Slots, before: Slots, objects: [Slot]) -> Bool {
   slots.is_valid()
@@ -395,73 +290,9 @@ spec fn has_decreased(
 
 // What settling does
 
-// Whether each count is exact, no object is at zero, and none is new or logged.
-pub spec fn is_settled(slots: Slots, roots: Roots) -> Bool {
-  are_all_counted(slots.tags) and has_no_zeros(slots.tags) and every target: Slot {
-    target == nowhere
-      or slots.tags.state(target).count
-        == references_in(slots.tags, slots.fields, target) + roots.references(target)
-  }
-}
-
 // Whether nothing has been done in this period yet.
 pub spec fn Period.is_at_start(self, slots: Slots, roots: Roots) -> Bool {
   @logged.is_empty() and @old_fields.is_empty() and slots.is_swept() and roots.are_counted()
-}
-
-// Whether each object either has the fields that it had, or has been freed.
-pub spec fn only_frees(slots: Slots, before: Slots) -> Bool {
-  every slot: Slot {
-    (now, was) = (slots.tags.state(slot), before.tags.state(slot))
-    if slots.tags.is_held(slot) {
-      before.tags.is_held(slot)
-        and now.generation == was.generation
-        and slots.fields.of(slot) == before.fields.of(slot)
-    } else {
-      now.generation == was.generation + Int(before.tags.is_held(slot))
-    }
-  }
-}
-
-// Whether each of these objects is in a root, or in a field of one of them. Counting every write
-// never brings any of them to zero.
-pub spec fn is_held_up(slots: Slots, roots: Roots, group: [Slot]) -> Bool {
-  every object in group {
-    slots.tags.is_held(object)
-      and (roots.references(object) > 0
-        or any holder in group { slots.fields.of(holder).has(object) })
-  }
-}
-
-pub spec fn keeps_what_is_held_up(slots: Slots, before: Slots, roots: Roots) -> Bool {
-  every group: List<Slot> {
-    not is_held_up(before, roots, group) or is_held_up(slots, roots, group)
-  }
-}
-
-proof fn nothing_held_up_is_freed(before: Slots, slots: Slots, roots: Roots) {
-  require counts_all_references(before.tags, before.fields, roots),
-    meets_every_cycle(before.tags, before.fields, [])
-  require every slot: Slot {
-    if before.tags.state(slot).count > 0 {
-      slots.tags.is_held(slot) and slots.fields.of(slot) == before.fields.of(slot)
-    }
-  }
-
-  claim keeps_what_is_held_up(slots, before, roots)
-
-  prove every group: List<Slot> {
-    not is_held_up(before, roots, group) or is_held_up(slots, roots, group)
-  } by {
-    // The group's new objects could only be held by each other.
-    newborn = group.filter(object => before.tags.is_newborn(object))
-    prove every object in newborn {
-      any holder in newborn { before.fields.of(holder).has(object) }
-    }
-
-    prove not is_missed(before.tags, before.fields, [], newborn)
-    prove every object in group { before.tags.is_old(object) }
-  }
 }
 
 proof fn settling_starts_a_period(period: Period, slots: Slots, roots: Roots) {

@@ -1,6 +1,6 @@
 // Numbers of references, and how they change.
 
-part of period
+part of counts
 
 // How many fields of the objects in the heap refer to the target.
 pub spec fn references_in(tags: Tags, fields: Fields, target: Slot) -> Int {
@@ -14,7 +14,7 @@ spec fn held_fields(tags: Tags, fields: Fields, slot: Slot) -> [Slot] {
 }
 
 // The same, for just the objects that are neither new nor logged.
-spec fn counted_references(tags: Tags, fields: Fields, target: Slot) -> Int {
+pub spec fn counted_references(tags: Tags, fields: Fields, target: Slot) -> Int {
   opaque
 
   claim result >= 0
@@ -22,12 +22,12 @@ spec fn counted_references(tags: Tags, fields: Fields, target: Slot) -> Int {
   all_slots().sum(slot => counted_fields(tags, fields, slot).count_of(target))
 }
 
-spec fn counted_fields(tags: Tags, fields: Fields, slot: Slot) -> [Slot] {
+pub spec fn counted_fields(tags: Tags, fields: Fields, slot: Slot) -> [Slot] {
   if tags.state(slot).phase is :counted { fields.of(slot) } else { [] }
 }
 
 // The same, for these objects.
-spec fn references_from(fields: Fields, objects: [Slot], target: Slot) -> Int {
+pub spec fn references_from(fields: Fields, objects: [Slot], target: Slot) -> Int {
   opaque
 
   claim result >= 0 and (objects.size > 0 or result == 0)
@@ -35,7 +35,7 @@ spec fn references_from(fields: Fields, objects: [Slot], target: Slot) -> Int {
   objects.sum(object => fields.of(object).count_of(target))
 }
 
-spec fn field_total(fields: Fields, objects: [Slot]) -> Int {
+pub spec fn field_total(fields: Fields, objects: [Slot]) -> Int {
   opaque
 
   claim result >= 0 and (objects.size > 0 or result == 0)
@@ -43,7 +43,7 @@ spec fn field_total(fields: Fields, objects: [Slot]) -> Int {
   objects.sum(object => fields.of(object).size)
 }
 
-spec fn all_slots() -> [Slot] {
+pub spec fn all_slots() -> [Slot] {
   opaque
 
   claim result.size == 1 << 32 and every at in 0..result.size { result[at] == at }
@@ -60,7 +60,12 @@ spec fn slots_below(end: Int) -> [Slot] {
   if end == 0 { [] } else { slots_below(end - 1) + [u32(end - 1)] }
 }
 
-proof fn same_counted_fields(tags_before: Tags, fields_before: Fields, tags: Tags, fields: Fields) {
+pub proof fn same_counted_fields(
+  tags_before: Tags,
+  fields_before: Fields,
+  tags: Tags,
+  fields: Fields,
+) {
   require every slot: Slot {
     counted_fields(tags, fields, slot) == counted_fields(tags_before, fields_before, slot)
   }
@@ -71,7 +76,7 @@ proof fn same_counted_fields(tags_before: Tags, fields_before: Fields, tags: Tag
   }
 }
 
-proof fn one_more_is_counted(
+pub proof fn one_more_is_counted(
   tags_before: Tags,
   fields_before: Fields,
   tags: Tags,
@@ -97,7 +102,7 @@ proof fn one_more_is_counted(
   }
 }
 
-proof fn one_object_differs(
+pub proof fn one_object_differs(
   tags_before: Tags,
   fields_before: Fields,
   tags: Tags,
@@ -130,7 +135,7 @@ proof fn counted_field_is_a_reference(tags: Tags, fields: Fields, holder: Slot, 
   prove all_slots()[holder] == holder
 }
 
-proof fn fields_are_among_references(tags: Tags, fields: Fields, holder: Slot) {
+pub proof fn fields_are_among_references(tags: Tags, fields: Fields, holder: Slot) {
   claim every target: Slot {
     counted_fields(tags, fields, holder).count_of(target)
       <= counted_references(tags, fields, target)
@@ -139,14 +144,14 @@ proof fn fields_are_among_references(tags: Tags, fields: Fields, holder: Slot) {
   prove all_slots()[holder] == holder
 }
 
-proof fn only_held_are_referred_to(tags: Tags, fields: Fields, objects: [Slot]) {
+pub proof fn only_held_are_referred_to(tags: Tags, fields: Fields, objects: [Slot]) {
   require is_sound(tags, fields), holds_all(tags, objects)
   claim every target: Slot {
     target == nowhere or tags.is_held(target) or references_from(fields, objects, target) == 0
   }
 }
 
-proof fn sums_split(fields: Fields, objects: [Slot], at: Int) {
+pub proof fn sums_split(fields: Fields, objects: [Slot], at: Int) {
   require 0 <= at <= objects.size
   claim field_total(fields, objects)
     == field_total(fields, objects[..at]) + field_total(fields, objects[at..])
@@ -161,7 +166,7 @@ proof fn sums_split(fields: Fields, objects: [Slot], at: Int) {
   }
 }
 
-proof fn sums_step(fields: Fields, objects: [Slot], at: Int) {
+pub proof fn sums_step(fields: Fields, objects: [Slot], at: Int) {
   require 0 <= at < objects.size
   claim field_total(fields, objects[..at + 1])
     == field_total(fields, objects[..at]) + fields.of(objects[at]).size
@@ -177,7 +182,7 @@ proof fn sums_step(fields: Fields, objects: [Slot], at: Int) {
   claim objects[..at].count_of(objects[at]) < objects.count_of(objects[at])
 }
 
-proof fn count_steps(items: [Slot], at: Int) {
+pub proof fn count_steps(items: [Slot], at: Int) {
   require 0 <= at < items.size
   claim every slot: Slot {
     items[..at + 1].count_of(slot) == items[..at].count_of(slot) + Int(slot == items[at])
@@ -191,7 +196,7 @@ proof fn count_steps(items: [Slot], at: Int) {
 }
 
 // Settling filters a list with no branch. It writes each item after the ones that it has kept.
-proof fn overwriting_extends(items: [Slot], kept: Int, item: Slot) {
+pub proof fn overwriting_extends(items: [Slot], kept: Int, item: Slot) {
   require 0 <= kept < items.size
   claim items.with_item_at(kept, item)[..kept] == items[..kept]
   claim items.with_item_at(kept, item)[..kept + 1] == items[..kept] + [item]
