@@ -10,6 +10,7 @@ pub module
 
 part proofs/coalesced
 
+import ./collect { free_unreachable }
 import ./counts {
   is_held_up, keeps_what_is_held_up, only_frees, references_in, write_moves_a_reference,
 }
@@ -424,7 +425,8 @@ pub fn CountedHeap.collect(edit self) -> Stats {
 
   settled = @period.settle(edit @slots, edit @roots, edit @values)
   proof same_are_reachable(old @slots, old @roots, @slots, @roots)
-  stats = settled.plus(@period.free_unreachable(edit @slots, @roots, edit @values))
+  stats = settled.plus(free_unreachable(edit @slots, @roots, edit @values))
+  proof @period.starts_settled(@slots, @roots)
   @totals = @totals.plus(stats)
   stats
 }

@@ -7,7 +7,7 @@ import ./fields { Fields }
 import ./new_cycles { counts_all_links, is_missed, meets_every_cycle }
 import ./roots { Roots }
 import ./slots { Slots }
-import ./tags { Slot, Tags, nowhere }
+import ./tags { Slot, State, Tags, nowhere }
 
 // Whether every object has its fields, and none of those refers to a free slot.
 pub spec fn is_sound(tags: Tags, fields: Fields) -> Bool {
@@ -107,5 +107,17 @@ pub spec fn is_held_up(slots: Slots, roots: Roots, group: [Slot]) -> Bool {
 pub spec fn keeps_what_is_held_up(slots: Slots, before: Slots, roots: Roots) -> Bool {
   every group: List<Slot> {
     not is_held_up(before, roots, group) or is_held_up(slots, roots, group)
+  }
+}
+
+pub spec fn has_lost(tags: Tags, before: Tags, targets: [Slot]) -> Bool {
+  tags.size() == before.size() and every slot: Slot {
+    was = before.state(slot)
+    tags.state(slot)
+      == if slot == nowhere {
+        was
+      } else {
+        State { ..was, count: was.count - targets.count_of(slot) }
+      }
   }
 }

@@ -1,6 +1,6 @@
 // Why collecting frees just the unreachable objects, and leaves every count exact.
 
-part of period
+part of collect
 
 // How many fields refer to the target, among the counted objects other than these.
 spec fn references_outside(tags: Tags, fields: Fields, objects: [Slot], target: Slot) -> Int {
@@ -39,28 +39,6 @@ spec fn has_discounted(tags: Tags, before: Tags, fields: Fields, objects: [Slot]
       and (slot == nowhere
         or tags.state(slot).count - references_outside(before, fields, objects, slot)
           == before.state(slot).count - counted_references(before, fields, slot))
-  }
-}
-
-spec fn has_lost(tags: Tags, before: Tags, targets: [Slot]) -> Bool {
-  tags.size() == before.size() and every slot: Slot {
-    was = before.state(slot)
-    tags.state(slot)
-      == if slot == nowhere {
-        was
-      } else {
-        State { ..was, count: was.count - targets.count_of(slot) }
-      }
-  }
-}
-
-proof fn settled_counts_are_exact(slots: Slots, roots: Roots) {
-  require slots.is_valid(), slots.is_swept(), is_settled(slots, roots)
-  claim is_decreasing(slots, roots, [])
-
-  prove every target: Slot {
-    references_in(slots.tags, slots.fields, target)
-      == counted_references(slots.tags, slots.fields, target)
   }
 }
 

@@ -69,3 +69,23 @@ pub proof fn nothing_held_up_is_freed(before: Slots, slots: Slots, roots: Roots)
     prove every object in group { before.tags.is_old(object) }
   }
 }
+
+pub proof fn settled_counts_are_exact(slots: Slots, roots: Roots) {
+  require slots.is_valid(), slots.is_swept(), is_settled(slots, roots)
+  claim is_decreasing(slots, roots, [])
+
+  prove every target: Slot {
+    references_in(slots.tags, slots.fields, target)
+      == counted_references(slots.tags, slots.fields, target)
+  }
+}
+
+pub proof fn exact_counts_are_settled(slots: Slots, roots: Roots) {
+  require is_decreasing(slots, roots, [])
+  claim is_settled(slots, roots)
+
+  prove every target: Slot {
+    references_in(slots.tags, slots.fields, target)
+      == counted_references(slots.tags, slots.fields, target)
+  }
+}

@@ -292,20 +292,19 @@ spec fn has_decreased(
 
 // Whether nothing has been done in this period yet.
 pub spec fn Period.is_at_start(self, slots: Slots, roots: Roots) -> Bool {
-  @logged.is_empty() and @old_fields.is_empty() and slots.is_swept() and roots.are_counted()
+  @logged.is_empty()
+    and @old_fields.is_empty()
+    and @targets.is_empty()
+    and @to_scan.is_empty()
+    and @cycles.is_idle()
+    and slots.is_swept()
+    and roots.are_counted()
 }
 
-proof fn settling_starts_a_period(period: Period, slots: Slots, roots: Roots) {
-  require is_decreasing(slots, roots, []), roots.are_counted(), period.cycles.is_idle()
-  require period.logged.is_empty(),
-    period.old_fields.is_empty(),
-    period.targets.is_empty(),
-    period.to_scan.is_empty()
-  claim period.is_valid(slots) and period.agrees_with(slots, roots) and is_settled(slots, roots)
+pub proof fn Period.starts_settled(self, slots: Slots, roots: Roots) {
+  require @is_at_start(slots, roots), slots.is_valid(), is_settled(slots, roots)
+  claim @is_valid(slots) and @agrees_with(slots, roots)
 
+  settled_counts_are_exact(slots, roots)
   all_references_are_counted(slots.tags, slots.fields, roots)
-  prove every target: Slot {
-    references_in(slots.tags, slots.fields, target)
-      == counted_references(slots.tags, slots.fields, target)
-  }
 }
