@@ -7,8 +7,8 @@ import ./counts {
   all_slots, are_all_counted, counted_fields, counted_references, exact_counts_are_settled,
   has_lost, is_settled, only_frees, settled_counts_are_exact,
 }
+import ./decreases { release_all }
 import ./fields { Fields }
-import ./period { release_all }
 import ./reach {
   has_no_dangling, is_reachable, lists_the_unreachable, reachable_is_held, roots_are_reachable,
   targets_are_reachable, unreachable_objects,

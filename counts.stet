@@ -58,6 +58,15 @@ pub spec fn counts_all_references(tags: Tags, fields: Fields, roots: Roots) -> B
   }
 }
 
+// Whether the counts have all that was gained, and still have all that was lost.
+pub spec fn is_increased(tags: Tags, fields: Fields, roots: Roots, lost: [Slot]) -> Bool {
+  has_no_logged(tags) and lost.count_of(nowhere) == 0 and every target: Slot {
+    target == nowhere
+      or tags.state(target).count - lost.count_of(target)
+        == counted_references(tags, fields, target) + roots.references(target)
+  }
+}
+
 // Whether the counts are exact, and the dead are just the objects at zero.
 pub spec fn is_decreasing(slots: Slots, roots: Roots, dead: [Slot]) -> Bool {
   slots.is_valid()

@@ -4,15 +4,19 @@
 
 part proofs/period
 
-import ./counts {
-  all_references_are_counted, are_all_counted, count_steps, counted_references,
-  counts_all_references, exact_counts_are_settled, field_total, fields_are_among_references,
-  has_counts_of, has_lost, has_no_logged, has_no_zeros, holds_all, holds_all_roots, is_at_zero,
-  is_decreasing, is_settled, is_sound, keeps_what_is_held_up, nothing_held_up_is_freed,
-  one_more_is_counted, one_object_differs, only_frees, only_held_are_referred_to,
-  overwriting_extends, references_from, references_in, same_counted_fields,
-  settled_counts_are_exact, sums_split, sums_step,
+import ./chunks {
+  Work, chunk_fields, chunk_objects, gather_fields, is_last_too_large, lookahead, scan_last_chunk,
+  scan_part,
 }
+import ./counts {
+  all_references_are_counted, count_steps, counted_references, counts_all_references,
+  exact_counts_are_settled, field_total, has_counts_of, has_no_logged, has_no_zeros, holds_all,
+  holds_all_roots, is_increased, is_settled, is_sound, keeps_what_is_held_up,
+  nothing_held_up_is_freed, one_more_is_counted, one_object_differs, only_frees,
+  only_held_are_referred_to, overwriting_extends, references_from, references_in,
+  same_counted_fields, settled_counts_are_exact, sums_split, sums_step,
+}
+import ./decreases { apply_decreases, free_uncounted }
 import ./fields { Fields }
 import ./new_cycles { NewCycleFinder, meets_every_cycle }
 import ./roots { Change, Roots }
@@ -20,14 +24,6 @@ import ./slots { Slots }
 import ./stats { Stats, TaskStats }
 import ./tags { Slot, State, Tags, is_logged, is_new, nowhere }
 import ./values { Values }
-
-// In a large heap, nearly every object that settling visits is a cache miss. So it works on chunks
-// of objects, and asks for the memory of each one this many items early.
-const chunk_objects = 1024
-const lookahead = 24
-
-// No more than this many roots or fields are copied at once, unless they were logged.
-const chunk_fields = 8192
 
 // The lists are emptied at each settling. They keep the memory that the log and a chunk need.
 pub type Period {
@@ -40,9 +36,7 @@ pub type Period {
   // these, so they're the ones that are tallied.
   writes_without_increase: Int = 0,
 
-  // These two are only used while settling.
-  targets: List<Slot> = [],  // References that are about to be counted or discounted.
-  to_scan: List<Slot> = [],  // Objects just found to survive or to die, whose fields are next.
+  work: Work = Work {},
 }
 
 pub fn Period.new() -> Period { Period {} }
@@ -173,15 +167,17 @@ internal fn Period.settle<T: Owned>(
   @apply_increases(edit slots.tags, slots.fields, edit roots)
   has_outgrown_log = @old_fields.size > logged_fields + chunk_objects
   spec increased = slots
-  @free_uncounted(edit slots, edit values)
+  free_uncounted(edit @work, edit slots, edit values)
   proof same_counted_fields(increased.tags, increased.fields, slots.tags, slots.fields)
   proof nothing_held_up_is_freed(increased, slots, roots)
-  @apply_decreases(edit slots, roots, edit values)
+  apply_decreases(edit @work, @old_fields, edit slots, roots, edit values)
+  @old_fields.clear()
+  @stats = @stats.plus(replace(edit @work.done, Stats {}))
 
   // Many lost roots, or many objects, would otherwise leave these lists large for good.
   if has_outgrown_log { @old_fields = [] }
   if @stats.allocated + @stats.freed > chunk_objects {
-    @to_scan = []
+    @work.to_scan = []
     @cycles = NewCycleFinder.new()
   }
 
@@ -203,7 +199,8 @@ inline fn Period.apply_increases(edit self, edit tags: Tags, fields: Fields, edi
     target == nowhere or @surplus(tags, fields, target) == roots.counted(target)
   }
 
-  claim @is_increased(tags, fields, roots) and @cycles.is_idle() and @logged.is_empty()
+  claim is_increased(tags, fields, roots, @old_fields) and @work.is_idle()
+  claim @cycles.is_idle() and @logged.is_empty()
   claim tags.has_objects_of(old tags) and has_no_zeros(tags)
   claim counts_all_references(tags, fields, roots) and meets_every_cycle(tags, fields, [])
   claim roots.has_roots_of(old roots) and roots.are_counted()
@@ -212,7 +209,7 @@ inline fn Period.apply_increases(edit self, edit tags: Tags, fields: Fields, edi
   if not @logged.is_empty() { @compare_logged(edit tags, fields) }
   @compare_roots(edit tags, fields, edit roots)
   @count_survivors(edit tags, fields)
-  prove @is_increased(tags, fields, roots) and has_grown(tags, old tags)
+  prove is_increased(tags, fields, roots, @old_fields) and has_grown(tags, old tags)
   spec searched = tags
   on_cycles = @cycles.drain(edit tags, fields)
   proof same_counted_fields(searched, fields, tags, fields)
@@ -242,7 +239,7 @@ fn Period.compare_logged(edit self, edit tags: Tags, fields: Fields) {
       and compared + field_total(fields, @logged[first..]) == @old_fields.size
     invariant every target: Slot {
       target == nowhere
-        or balance(tags, fields, @to_scan, target)
+        or balance(tags, fields, @work.to_scan, target)
             - @old_fields[..lost].count_of(target)
             - @old_fields[compared..].count_of(target)
           == (old self).surplus(old tags, fields, target)
@@ -254,9 +251,9 @@ fn Period.compare_logged(edit self, edit tags: Tags, fields: Fields) {
     prove is_sound(tags, fields)
     proof only_held_are_referred_to(tags, fields, chunk)
     unlog_all(edit tags, fields, chunk)
-    gather_fields(fields, chunk, edit @targets)
-    size = @targets.size
-    lost = keep_differences(edit @old_fields, lost, compared, edit @targets)
+    gather_fields(fields, chunk, edit @work.targets)
+    size = @work.targets.size
+    lost = keep_differences(edit @old_fields, lost, compared, edit @work.targets)
     compared += size
     first = end
     @increase_targets(edit tags, fields)
@@ -355,7 +352,7 @@ inline fn Period.compare_roots(edit self, edit tags: Tags, fields: Fields, edit 
     invariant @is_gathering(old self, tags, old tags) and roots.has_roots_of(old roots)
     invariant every target: Slot {
       target == nowhere
-        or @surplus(tags, fields, target) + @targets.count_of(target) == roots.counted(target)
+        or @surplus(tags, fields, target) + @work.targets.count_of(target) == roots.counted(target)
     }
 
     @compare_change(edit tags, fields, roots.last_change())
@@ -372,9 +369,11 @@ inline fn Period.compare_change(edit self, edit tags: Tags, fields: Fields, chan
   claim @is_gathering(old self, tags, old tags)
   claim every target: Slot {
     target == nowhere
-      or @surplus(tags, fields, target) + @targets.count_of(target) - change.now.count_of(target)
+      or @surplus(tags, fields, target)
+          + @work.targets.count_of(target)
+          - change.now.count_of(target)
         == (old self).surplus(old tags, fields, target)
-          + (old @targets).count_of(target)
+          + (old @work.targets).count_of(target)
           - change.before.count_of(target)
   }
 
@@ -384,57 +383,59 @@ inline fn Period.compare_change(edit self, edit tags: Tags, fields: Fields, chan
     invariant every target: Slot {
       target == nowhere
         or @surplus(tags, fields, target)
-            + @targets.count_of(target)
+            + @work.targets.count_of(target)
             - now[..min(root, now.size)].count_of(target)
           == (old self).surplus(old tags, fields, target)
-            + (old @targets).count_of(target)
+            + (old @work.targets).count_of(target)
             - before[..min(root, before.size)].count_of(target)
     }
 
     (old_target, new_target) = (before.get(root) else nowhere, now.get(root) else nowhere)
     if old_target == new_target { continue }
     if old_target != nowhere { @old_fields.push(old_target) }
-    if new_target != nowhere { @targets.push(new_target) }
-    if @targets.size == chunk_fields { @increase_targets(edit tags, fields) }
+    if new_target != nowhere { @work.targets.push(new_target) }
+    if @work.targets.size == chunk_fields { @increase_targets(edit tags, fields) }
   }
 }
 
 // A new object that survives has its own references counted, which may make more of them survive.
 inline fn Period.count_survivors(edit self, edit tags: Tags, fields: Fields) {
   proved require @is_ready(tags) and is_sound(tags, fields)
-  claim @has_increased(old self, tags, old tags) and @has_log_of(old self) and @to_scan.is_empty()
+  claim @has_increased(old self, tags, old tags)
+    and @has_log_of(old self)
+    and @work.to_scan.is_empty()
   claim every target: Slot {
     target == nowhere
       or @surplus(tags, fields, target) == (old self).surplus(old tags, fields, target)
   }
 
-  while not @to_scan.is_empty() {
+  while not @work.to_scan.is_empty() {
     invariant @has_increased(old self, tags, old tags) and @has_log_of(old self)
 
-    if is_last_too_large(fields, @to_scan) {
+    if is_last_too_large(fields, @work.to_scan) {
       @count_large_survivor(edit tags, fields)
       continue
     }
 
-    first = scan_last_chunk(fields, @to_scan, edit @targets)
-    proof sums_split(fields, @to_scan, first)
-    proof only_held_are_referred_to(tags, fields, @to_scan[first..])
-    @to_scan.truncate(first)
+    first = scan_last_chunk(fields, @work.to_scan, edit @work.targets)
+    proof sums_split(fields, @work.to_scan, first)
+    proof only_held_are_referred_to(tags, fields, @work.to_scan[first..])
+    @work.to_scan.truncate(first)
     @increase_targets(edit tags, fields)
   }
 }
 
 // Counts the references of the last object in `to_scan`, which has too many fields for one chunk.
 fn Period.count_large_survivor(edit self, edit tags: Tags, fields: Fields) {
-  proved require @is_ready(tags) and is_sound(tags, fields) and not @to_scan.is_empty()
+  proved require @is_ready(tags) and is_sound(tags, fields) and not @work.to_scan.is_empty()
   claim @has_increased(old self, tags, old tags) and @has_log_of(old self)
   claim every target: Slot {
     target == nowhere
       or @surplus(tags, fields, target) == (old self).surplus(old tags, fields, target)
   }
 
-  proof sums_step(fields, @to_scan, @to_scan.size - 1)
-  object = @to_scan.pop() else panic("there's an object to scan")
+  proof sums_step(fields, @work.to_scan, @work.to_scan.size - 1)
+  object = @work.to_scan.pop() else panic("there's an object to scan")
   all = fields.targets(object)
   var scanned = 0
   while scanned < all.size {
@@ -445,55 +446,57 @@ fn Period.count_large_survivor(edit self, edit tags: Tags, fields: Fields) {
           == (old self).surplus(old tags, fields, target)
     }
 
-    scanned = scan_part(all, scanned, edit @targets)
+    scanned = scan_part(all, scanned, edit @work.targets)
     @increase_targets(edit tags, fields)
   }
 }
 
 inline fn Period.increase_targets(edit self, edit tags: Tags, fields: Fields) {
-  proved require every target: Slot { tags.is_held(target) or @targets.count_of(target) == 0 }
-  proved require holds_all(tags, @to_scan)
+  proved require every target: Slot { tags.is_held(target) or @work.targets.count_of(target) == 0 }
+  proved require holds_all(tags, @work.to_scan)
   claim @has_increased(old self, tags, old tags) and @has_log_of(old self)
   claim every slot: Slot {
     (tags.state(slot).phase is :logged) == ((old tags).state(slot).phase is :logged)
   }
 
   claim every target: Slot {
-    balance(tags, fields, @to_scan, target)
-      == balance(old tags, fields, old @to_scan, target) + (old @targets).count_of(target)
+    balance(tags, fields, @work.to_scan, target)
+      == balance(old tags, fields, old @work.to_scan, target) + (old @work.targets).count_of(target)
   }
 
-  for at in 0..@targets.size {
-    invariant has_grown(tags, old tags) and holds_all(tags, @to_scan)
+  for at in 0..@work.targets.size {
+    invariant has_grown(tags, old tags) and holds_all(tags, @work.to_scan)
     invariant every target: Slot {
-      balance(tags, fields, @to_scan, target)
-        == balance(old tags, fields, old @to_scan, target) + @targets[..at].count_of(target)
+      balance(tags, fields, @work.to_scan, target)
+        == balance(old tags, fields, old @work.to_scan, target)
+          + @work.targets[..at].count_of(target)
     }
 
-    if @targets.get(at + lookahead) is some(ahead) { tags.prefetch(ahead) }
-    object = @targets[at]
-    admit_if_new(edit tags, fields, object, edit @to_scan)
+    if @work.targets.get(at + lookahead) is some(ahead) { tags.prefetch(ahead) }
+    object = @work.targets[at]
+    admit_if_new(edit tags, fields, object, edit @work.to_scan)
     spec before = tags
     tags.increase(object)
     proof same_counted_fields(before, fields, tags, fields)
   }
 
-  @stats.increases += @targets.size
-  @targets.clear()
+  @work.done.increases += @work.targets.size
+  @work.targets.clear()
 }
 
 inline fn Period.admit_all(edit self, edit tags: Tags, fields: Fields, objects: [Slot]) {
-  proved require holds_all(tags, @to_scan)
-  claim identical(self, Period { ..old self, to_scan: @to_scan })
-  claim has_admitted(tags, old tags, objects) and holds_all(tags, @to_scan)
+  proved require holds_all(tags, @work.to_scan)
+  claim identical(self, Period { ..old self, work: @work }) and @work.targets == (old @work.targets)
+  claim has_admitted(tags, old tags, objects) and holds_all(tags, @work.to_scan)
   claim every target: Slot {
-    balance(tags, fields, @to_scan, target) == balance(old tags, fields, old @to_scan, target)
+    balance(tags, fields, @work.to_scan, target)
+      == balance(old tags, fields, old @work.to_scan, target)
   }
 
   for at, object in objects {
-    invariant has_admitted(tags, old tags, objects[..at]) and holds_all(tags, @to_scan)
+    invariant has_admitted(tags, old tags, objects[..at]) and holds_all(tags, @work.to_scan)
 
-    admit_if_new(edit tags, fields, object, edit @to_scan)
+    admit_if_new(edit tags, fields, object, edit @work.to_scan)
   }
 }
 
@@ -514,243 +517,4 @@ inline fn admit_if_new(edit tags: Tags, _fields: Fields, object: Slot, edit to_s
   tags.admit(object)
   to_scan.push(object)
   proof one_more_is_counted(old tags, _fields, tags, _fields, object)
-}
-
-// An object that's still new got no increase and gave none, so its fields needn't even be read.
-fn Period.free_uncounted<T: Owned>(edit self, edit slots: Slots, edit values: Values<T>) {
-  proved require slots.is_valid()
-  claim slots.is_valid() and slots.is_swept()
-  claim every slot: Slot {
-    if (old slots.tags).is_newborn(slot) {
-      slots.has_freed(old slots, slot)
-    } else {
-      slots.is_as_in(old slots, slot)
-    }
-  }
-
-  claim identical(self, Period { ..old self, stats: @stats })
-    and @stats.objects_logged == old @stats.objects_logged
-
-  slots.sweep((page, born, survivors) => {
-    values.keep_only(page, survivors)
-    @stats.freed_uncounted += (born & ~survivors).count_ones()
-  })
-
-  @stats.freed = @stats.freed_uncounted
-}
-
-fn Period.apply_decreases<T: Owned>(
-  edit self,
-  edit slots: Slots,
-  roots: Roots,
-  edit values: Values<T>,
-) {
-  proved require slots.is_valid() and slots.is_swept() and are_all_counted(slots.tags)
-  proved require @is_increased(slots.tags, slots.fields, roots) and has_no_zeros(slots.tags)
-  claim is_decreasing(slots, roots, []) and only_frees(slots, old slots)
-  claim keeps_what_is_held_up(slots, old slots, roots)
-  claim @old_fields.is_empty() and @targets.is_empty() and @to_scan.is_empty()
-  claim @logged == old @logged
-    and identical(@cycles, old @cycles)
-    and @stats.objects_logged == old @stats.objects_logged
-
-  @stats.decreases += decrease_all(edit slots.tags, edit @old_fields, edit @to_scan)
-  proof same_counted_fields(old slots.tags, slots.fields, slots.tags, slots.fields)
-  while not @to_scan.is_empty() {
-    // The counts are exact by now, and `to_scan` has each object that's at zero, once.
-    invariant is_decreasing(slots, roots, @to_scan)
-
-    if is_last_too_large(slots.fields, @to_scan) {
-      @free_large_object(edit slots, roots, edit values)
-    } else {
-      @free_last_chunk(edit slots, roots, edit values)
-    }
-  }
-}
-
-// Frees the last objects of `to_scan`, and adds those that only they held.
-inline fn Period.free_last_chunk<T: Owned>(
-  edit self,
-  edit slots: Slots,
-  _roots: Roots,
-  edit values: Values<T>,
-) {
-  proved require is_decreasing(slots, _roots, @to_scan) and @targets.is_empty()
-  claim is_decreasing(slots, _roots, @to_scan)
-    and only_frees(slots, old slots)
-    and @targets.is_empty()
-  claim keeps_what_is_held_up(slots, old slots, _roots)
-  claim @has_log_of(old self)
-    and identical(@cycles, old @cycles)
-    and @stats.objects_logged == old @stats.objects_logged
-
-  first = scan_last_chunk(slots.fields, @to_scan, edit @targets)
-  values.drop_all(@to_scan[first..])
-  release_all(edit slots, @to_scan[first..])
-  @stats.freed += @to_scan.size - first
-  @to_scan.truncate(first)
-  spec released = slots
-  @stats.decreases += decrease_all(edit slots.tags, edit @targets, edit @to_scan)
-  proof slots.stays_valid(released)
-  proof same_counted_fields(released.tags, slots.fields, slots.tags, slots.fields)
-  proof all_references_are_counted(old slots.tags, old slots.fields, _roots)
-  prove meets_every_cycle(old slots.tags, old slots.fields, [])
-  proof nothing_held_up_is_freed(old slots, slots, _roots)
-}
-
-// Frees the last object in `to_scan`, which has too many fields for one chunk. They're read where
-// they are, so it's released last.
-fn Period.free_large_object<T: Owned>(
-  edit self,
-  edit slots: Slots,
-  _roots: Roots,
-  edit values: Values<T>,
-) {
-  proved require is_decreasing(slots, _roots, @to_scan) and @targets.is_empty()
-  proved require not @to_scan.is_empty()
-  claim is_decreasing(slots, _roots, @to_scan)
-    and only_frees(slots, old slots)
-    and @targets.is_empty()
-  claim keeps_what_is_held_up(slots, old slots, _roots)
-  claim @has_log_of(old self)
-    and identical(@cycles, old @cycles)
-    and @stats.objects_logged == old @stats.objects_logged
-
-  object = @to_scan.pop() else panic("there's an object to free")
-  prove is_at_zero(slots.tags, object)
-  proof fields_are_among_references(slots.tags, slots.fields, object)
-  all = slots.fields.targets(object)
-  var scanned = 0
-  while scanned < all.size {
-    invariant has_lost(slots.tags, old slots.tags, all[..scanned])
-    invariant every slot: Slot {
-      @to_scan.count_of(slot) == Int(slot != object and is_at_zero(slots.tags, slot))
-    }
-
-    scanned = scan_part(all, scanned, edit @targets)
-    @stats.decreases += decrease_all(edit slots.tags, edit @targets, edit @to_scan)
-  }
-
-  proof same_counted_fields(old slots.tags, slots.fields, slots.tags, slots.fields)
-  spec decreased = slots
-  values.drop_all([object])
-  slots.release(object)
-  @stats.freed += 1
-  proof one_more_is_counted(slots.tags, slots.fields, decreased.tags, decreased.fields, object)
-  proof all_references_are_counted(old slots.tags, old slots.fields, _roots)
-  prove meets_every_cycle(old slots.tags, old slots.fields, [])
-  proof nothing_held_up_is_freed(old slots, slots, _roots)
-}
-
-internal inline fn release_all(edit slots: Slots, objects: [Slot]) {
-  proved require slots.is_valid() and slots.is_swept()
-  proved require every slot: Slot { objects.count_of(slot) <= Int(is_at_zero(slots.tags, slot)) }
-  claim has_released(slots, old slots, objects)
-
-  for at, object in objects {
-    invariant has_released(slots, old slots, objects[..at])
-
-    spec before = slots
-    proof sums_step(old slots.fields, objects, at)
-    slots.release(object)
-    proof one_more_is_counted(slots.tags, slots.fields, before.tags, before.fields, object)
-  }
-}
-
-// Empties `targets`, and returns how many it had. Those whose counts reach zero are added to
-// `dead`.
-inline fn decrease_all(edit tags: Tags, edit targets: List<Slot>, edit dead: List<Slot>) -> Size {
-  proved require every target: Slot { targets.count_of(target) <= tags.state(target).count }
-  claim has_decreased(tags, old tags, old targets, dead, old dead) and targets.is_empty()
-
-  for at, object in targets {
-    invariant has_decreased(tags, old tags, targets[..at], dead, old dead)
-
-    if targets.get(at + lookahead) is some(ahead) { tags.prefetch(ahead) }
-    if tags.decrease(object) { dead.push(object) }
-  }
-
-  size = targets.size
-  targets.clear()
-  size
-}
-
-inline fn is_last_too_large(fields: Fields, objects: [Slot]) -> Bool {
-  fields.span(objects[objects.size - 1]).size > chunk_fields
-}
-
-// Puts what the last of the objects refer to in `targets`, and returns where those objects start.
-inline fn scan_last_chunk(fields: Fields, objects: [Slot], edit targets: List<Slot>) -> Size {
-  proved require targets.is_empty() and every object in objects { fields.has(object) }
-  claim result <= objects.size and targets.count_of(nowhere) == 0
-  claim every target: Slot {
-    target == nowhere
-      or targets.count_of(target) == references_from(fields, objects[result..], target)
-  }
-
-  var first = objects.size, field_count = 0
-  while first > max(0, objects.size - chunk_objects) {
-    field_count += fields.span(objects[first - 1]).size
-    if field_count > chunk_fields { break }
-    first -= 1
-  }
-
-  gather_fields(fields, objects[first..], edit targets)
-  drop_empty_fields(edit targets)
-  first
-}
-
-// Puts what a chunk of these fields refer to in `targets`, and returns where the next chunk starts.
-inline fn scan_part(fields: [Slot], start: Size, edit targets: List<Slot>) -> Size {
-  proved require targets.is_empty() and start <= fields.size
-  claim start <= result <= fields.size and targets.count_of(nowhere) == 0
-  claim every target: Slot {
-    target == nowhere
-      or (fields[..result].count_of(target)
-          == fields[..start].count_of(target) + targets.count_of(target)
-        and fields[start..].count_of(target)
-          == fields[result..].count_of(target) + targets.count_of(target))
-  }
-
-  end = min(start + chunk_fields, fields.size)
-  targets.extend(fields[start..end])
-  drop_empty_fields(edit targets)
-  end
-}
-
-inline fn drop_empty_fields(edit targets: List<Slot>) {
-  claim every slot: Slot {
-    targets.count_of(slot) == if slot == nowhere { 0 } else { (old targets).count_of(slot) }
-  }
-
-  spec gathered = targets
-  var kept = 0
-  for at in 0..targets.size {
-    invariant every later in at..targets.size { targets[later] == gathered[later] }
-    invariant every slot: Slot {
-      targets[..kept].count_of(slot)
-        == if slot == nowhere { 0 } else { gathered[..at].count_of(slot) }
-    }
-
-    target = targets[at]
-    proof overwriting_extends(targets, kept, target)
-    targets[kept] = target
-    kept += Int(target != nowhere)
-  }
-
-  targets.truncate(kept)
-}
-
-inline fn gather_fields(fields: Fields, objects: [Slot], edit out: List<Slot>) {
-  proved require out.is_empty() and every object in objects { fields.has(object) }
-  claim out.size == field_total(fields, objects)
-  claim every target: Slot {
-    out.count_of(target) == references_from(fields, objects, target)
-  }
-
-  for at, object in objects {
-    if objects.get(at + lookahead) is some(ahead) { fields.prefetch(ahead) }
-    proof sums_step(fields, objects, at)
-    fields.append(object, edit out)
-  }
 }

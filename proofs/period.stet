@@ -32,8 +32,7 @@ pub spec fn Period.log(self) -> [Slot] { @logged }
 spec fn Period.has_valid_log(self, tags: Tags, fields: Fields) -> Bool {
   lists_the_logged(@logged, tags)
     and @old_fields.size == field_total(fields, @logged)
-    and @targets.is_empty()
-    and @to_scan.is_empty()
+    and @work.is_idle()
 }
 
 spec fn lists_the_logged(objects: [Slot], tags: Tags) -> Bool {
@@ -133,7 +132,7 @@ proof fn write_keeps_period(
     other == object or slots.fields.of(other) == before.fields.of(other)
   }
 
-  require period.has_log_of(earlier), period.targets.is_empty(), period.to_scan.is_empty()
+  require period.has_log_of(earlier), period.work.is_idle()
   require period.cycles.has_valid_marks(slots.tags)
   require if before.tags.is_newborn(object) and before.tags.is_newborn(target) {
     period.cycles.knows_link(slots.tags, object, target)
@@ -166,11 +165,11 @@ spec fn balance(tags: Tags, fields: Fields, to_scan: [Slot], target: Slot) -> In
 }
 
 spec fn Period.surplus(self, tags: Tags, fields: Fields, target: Slot) -> Int {
-  balance(tags, fields, @to_scan, target) - @old_fields.count_of(target)
+  balance(tags, fields, @work.to_scan, target) - @old_fields.count_of(target)
 }
 
 spec fn Period.is_ready(self, tags: Tags) -> Bool {
-  @targets.is_empty() and holds_all(tags, @to_scan)
+  @work.targets.is_empty() and holds_all(tags, @work.to_scan)
 }
 
 spec fn Period.has_log_of(self, before: Period) -> Bool {
@@ -186,8 +185,8 @@ spec fn Period.has_increased(self, earlier: Period, tags: Tags, before: Tags) ->
 
 // The same, while `targets` has gains that are still to be counted.
 spec fn Period.is_gathering(self, earlier: Period, tags: Tags, before: Tags) -> Bool {
-  (every target: Slot { tags.is_held(target) or @targets.count_of(target) == 0 })
-    and holds_all(tags, @to_scan)
+  (every target: Slot { tags.is_held(target) or @work.targets.count_of(target) == 0 })
+    and holds_all(tags, @work.to_scan)
     and @old_fields.count_of(nowhere) == 0
     and @logged == earlier.logged
     and has_grown(tags, before)
@@ -234,17 +233,6 @@ spec fn has_admitted(tags: Tags, before: Tags, objects: [Slot]) -> Bool {
   }
 }
 
-// Whether the counts have all that was gained, and still have all that was lost.
-spec fn Period.is_increased(self, tags: Tags, fields: Fields, roots: Roots) -> Bool {
-  has_no_logged(tags)
-    and @targets.is_empty()
-    and @to_scan.is_empty()
-    and @old_fields.count_of(nowhere) == 0
-    and every target: Slot {
-      target == nowhere or @surplus(tags, fields, target) == roots.references(target)
-    }
-}
-
 proof fn cycles_are_kept(searched: Tags, tags: Tags, fields: Fields, on_cycles: [Slot]) {
   require meets_every_cycle(searched, fields, on_cycles)
   require every slot: Slot {
@@ -254,48 +242,13 @@ proof fn cycles_are_kept(searched: Tags, tags: Tags, fields: Fields, on_cycles: 
   claim meets_every_cycle(tags, fields, [])
 }
 
-// While objects are freed
-
-spec fn has_released(slots: Slots, before: Slots, objects: [Slot]) -> Bool {
-  slots.is_valid()
-    and slots.is_swept()
-    and (every slot: Slot {
-      if objects.count_of(slot) > 0 {
-        slots.has_freed(before, slot)
-      } else {
-        slots.is_as_in(before, slot)
-      }
-    })
-    and every target: Slot {
-      counted_references(slots.tags, slots.fields, target)
-        == counted_references(before.tags, before.fields, target)
-          - references_from(before.fields, objects, target)
-    }
-}
-
-spec fn has_decreased(
-  tags: Tags,
-  before: Tags,
-  targets: [Slot],
-  dead: [Slot],
-  dead_before: [Slot],
-) -> Bool {
-  tags.size() == before.size() and every slot: Slot {
-    was = before.state(slot)
-    tags.state(slot) == State { ..was, count: was.count - targets.count_of(slot) }
-      and dead.count_of(slot)
-        == dead_before.count_of(slot) + Int(was.count > 0 and tags.state(slot).count == 0)
-  }
-}
-
 // What settling does
 
 // Whether nothing has been done in this period yet.
 pub spec fn Period.is_at_start(self, slots: Slots, roots: Roots) -> Bool {
   @logged.is_empty()
     and @old_fields.is_empty()
-    and @targets.is_empty()
-    and @to_scan.is_empty()
+    and @work.is_idle()
     and @cycles.is_idle()
     and slots.is_swept()
     and roots.are_counted()
