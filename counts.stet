@@ -52,6 +52,22 @@ pub spec fn has_counts_of(tags: Tags, before: Tags) -> Bool {
   }
 }
 
+pub spec fn lists_the_logged(objects: [Slot], tags: Tags) -> Bool {
+  every slot: Slot {
+    objects.count_of(slot) == Int(tags.state(slot).phase is :logged)
+  }
+}
+
+// Whether it lists each logged object once, with as many old fields as they have.
+pub spec fn is_log(logged: [Slot], old_fields: [Slot], tags: Tags, fields: Fields) -> Bool {
+  lists_the_logged(logged, tags) and old_fields.size == field_total(fields, logged)
+}
+
+// The part of a count that's left without the fields of unchanged old objects, and these others.
+pub spec fn surplus(tags: Tags, fields: Fields, others: [Slot], target: Slot) -> Int {
+  tags.state(target).count - counted_references(tags, fields, target) - others.count_of(target)
+}
+
 pub spec fn counts_all_references(tags: Tags, fields: Fields, roots: Roots) -> Bool {
   counts_all_links(tags, fields) and every target: Slot {
     target == nowhere or tags.state(target).count >= roots.references(target)

@@ -1,17 +1,16 @@
-// Why settling leaves every count exact, and frees just what counting every write would.
+// Why the counts and the log account for every reference between calls.
 //
 // All along, an object's count is the sum of three things: the roots that held it at the last
 // settling, the fields of unchanged old objects that hold it, and its places in `old_fields`.
 
 part of period
 
-// Between calls
-
 pub spec fn Period.is_valid(self, slots: Slots) -> Bool {
   slots.is_valid()
     and is_sound(slots.tags, slots.fields)
     and has_no_zeros(slots.tags)
-    and @has_valid_log(slots.tags, slots.fields)
+    and is_log(@logged, @old_fields, slots.tags, slots.fields)
+    and @work.is_idle()
     and @cycles.is_valid(slots.tags, slots.fields)
 }
 
@@ -23,23 +22,11 @@ pub spec fn Period.agrees_with(self, slots: Slots, roots: Roots) -> Bool {
 
 // The part of a count that no field accounts for.
 pub spec fn Period.from_roots(self, slots: Slots, target: Slot) -> Int {
-  @surplus(slots.tags, slots.fields, target)
+  surplus(slots.tags, slots.fields, @old_fields, target)
 }
 
 // The objects that have been logged in this period, in order.
 pub spec fn Period.log(self) -> [Slot] { @logged }
-
-spec fn Period.has_valid_log(self, tags: Tags, fields: Fields) -> Bool {
-  lists_the_logged(@logged, tags)
-    and @old_fields.size == field_total(fields, @logged)
-    and @work.is_idle()
-}
-
-spec fn lists_the_logged(objects: [Slot], tags: Tags) -> Bool {
-  every slot: Slot {
-    objects.count_of(slot) == Int(tags.state(slot).phase is :logged)
-  }
-}
 
 pub proof fn Period.starts_valid(self, slots: Slots) {
   require identical(self, Period.new()), slots.is_valid()
@@ -132,7 +119,9 @@ proof fn write_keeps_period(
     other == object or slots.fields.of(other) == before.fields.of(other)
   }
 
-  require period.has_log_of(earlier), period.work.is_idle()
+  require period.logged == earlier.logged,
+    period.old_fields == earlier.old_fields,
+    period.work.is_idle()
   require period.cycles.has_valid_marks(slots.tags)
   require if before.tags.is_newborn(object) and before.tags.is_newborn(target) {
     period.cycles.knows_link(slots.tags, object, target)
@@ -154,95 +143,6 @@ proof fn write_keeps_period(
   same_counted_fields(before.tags, before.fields, slots.tags, slots.fields)
   same_field_total(before.tags, before.fields, slots.fields, earlier.logged)
 }
-
-// While the increases are applied
-
-// A count, less the fields that it stands for. The objects in `to_scan` aren't part of it yet.
-spec fn balance(tags: Tags, fields: Fields, to_scan: [Slot], target: Slot) -> Int {
-  tags.state(target).count
-    + references_from(fields, to_scan, target)
-    - counted_references(tags, fields, target)
-}
-
-spec fn Period.surplus(self, tags: Tags, fields: Fields, target: Slot) -> Int {
-  balance(tags, fields, @work.to_scan, target) - @old_fields.count_of(target)
-}
-
-spec fn Period.is_ready(self, tags: Tags) -> Bool {
-  @work.targets.is_empty() and holds_all(tags, @work.to_scan)
-}
-
-spec fn Period.has_log_of(self, before: Period) -> Bool {
-  @logged == before.logged and @old_fields == before.old_fields
-}
-
-spec fn Period.has_increased(self, earlier: Period, tags: Tags, before: Tags) -> Bool {
-  @is_ready(tags)
-    and has_grown(tags, before)
-    and identical(@cycles, earlier.cycles)
-    and @stats.objects_logged == earlier.stats.objects_logged
-}
-
-// The same, while `targets` has gains that are still to be counted.
-spec fn Period.is_gathering(self, earlier: Period, tags: Tags, before: Tags) -> Bool {
-  (every target: Slot { tags.is_held(target) or @work.targets.count_of(target) == 0 })
-    and holds_all(tags, @work.to_scan)
-    and @old_fields.count_of(nowhere) == 0
-    and @logged == earlier.logged
-    and has_grown(tags, before)
-    and identical(@cycles, earlier.cycles)
-    and @stats.objects_logged == earlier.stats.objects_logged
-}
-
-// Whether no count has fallen, and a new object has only become old by getting one.
-spec fn has_grown(tags: Tags, before: Tags) -> Bool {
-  tags.size() == before.size() and every slot: Slot {
-    (now, was) = (tags.state(slot), before.state(slot))
-    now == was
-      or (now.generation == was.generation
-        and before.is_held(slot)
-        and (now.phase is :counted or (now.phase is :logged and was.phase is :logged))
-        and now.count >= if was.phase is :new { 1 } else { was.count })
-  }
-}
-
-spec fn has_unlogged(tags: Tags, before: Tags, fields: Fields, objects: [Slot]) -> Bool {
-  tags.size() == before.size()
-    and (every slot: Slot {
-      tags.state(slot)
-        == if objects.count_of(slot) > 0 {
-          State { ..before.state(slot), phase: :counted }
-        } else {
-          before.state(slot)
-        }
-    })
-    and every target: Slot {
-      counted_references(tags, fields, target)
-        == counted_references(before, fields, target) + references_from(fields, objects, target)
-    }
-}
-
-spec fn has_admitted(tags: Tags, before: Tags, objects: [Slot]) -> Bool {
-  tags.size() == before.size() and every slot: Slot {
-    tags.state(slot)
-      == if objects.has(slot) and before.is_newborn(slot) {
-        before.state(slot).admitted()
-      } else {
-        before.state(slot)
-      }
-  }
-}
-
-proof fn cycles_are_kept(searched: Tags, tags: Tags, fields: Fields, on_cycles: [Slot]) {
-  require meets_every_cycle(searched, fields, on_cycles)
-  require every slot: Slot {
-    if tags.is_newborn(slot) { searched.is_newborn(slot) and not on_cycles.has(slot) }
-  }
-
-  claim meets_every_cycle(tags, fields, [])
-}
-
-// What settling does
 
 // Whether nothing has been done in this period yet.
 pub spec fn Period.is_at_start(self, slots: Slots, roots: Roots) -> Bool {
