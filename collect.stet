@@ -5,7 +5,7 @@ part proofs/collect
 
 import ./counts {
   all_slots, are_all_counted, counted_fields, counted_references, exact_counts_are_settled,
-  has_lost, is_settled, only_frees, settled_counts_are_exact,
+  is_settled, only_frees, settled_counts_are_exact,
 }
 import ./decreases { release_all }
 import ./fields { Fields }

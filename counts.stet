@@ -83,12 +83,12 @@ pub spec fn is_increased(tags: Tags, fields: Fields, roots: Roots, lost: [Slot])
   }
 }
 
-// Whether the counts are exact, and the dead are just the objects at zero.
-pub spec fn is_decreasing(slots: Slots, roots: Roots, dead: [Slot]) -> Bool {
+// Whether each count is the number of roots and counted fields, and no object is at zero.
+pub spec fn has_exact_counts(slots: Slots, roots: Roots) -> Bool {
   slots.is_valid()
     and slots.is_swept()
     and are_all_counted(slots.tags)
-    and (every slot: Slot { dead.count_of(slot) == Int(is_at_zero(slots.tags, slot)) })
+    and has_no_zeros(slots.tags)
     and every target: Slot {
       target == nowhere
         or slots.tags.state(target).count
@@ -132,17 +132,5 @@ pub spec fn is_held_up(slots: Slots, roots: Roots, group: [Slot]) -> Bool {
 pub spec fn keeps_what_is_held_up(slots: Slots, before: Slots, roots: Roots) -> Bool {
   every group: List<Slot> {
     not is_held_up(before, roots, group) or is_held_up(slots, roots, group)
-  }
-}
-
-pub spec fn has_lost(tags: Tags, before: Tags, targets: [Slot]) -> Bool {
-  tags.size() == before.size() and every slot: Slot {
-    was = before.state(slot)
-    tags.state(slot)
-      == if slot == nowhere {
-        was
-      } else {
-        State { ..was, count: was.count - targets.count_of(slot) }
-      }
   }
 }

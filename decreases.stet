@@ -3,17 +3,16 @@
 
 part proofs/decreases
 
-import ./chunks { Work, is_last_too_large, lookahead, scan_last_chunk, scan_part }
+import ./chunks { Scan, Work, lookahead }
 import ./counts {
-  all_references_are_counted, are_all_counted, counted_references, fields_are_among_references,
-  has_lost, has_no_zeros, is_at_zero, is_decreasing, is_increased, keeps_what_is_held_up,
-  nothing_held_up_is_freed, one_more_is_counted, only_frees, references_from, same_counted_fields,
-  sums_step,
+  are_all_counted, counted_field_is_a_reference, counted_fields, counted_references,
+  fields_are_among_references, has_exact_counts, has_no_zeros, is_at_zero, is_increased,
+  keeps_what_is_held_up, one_more_is_counted, only_frees, references_from, same_counted_fields,
+  sums_split, sums_step,
 }
-import ./new_cycles { meets_every_cycle }
 import ./roots { Roots }
 import ./slots { Slots }
-import ./tags { Slot, State, Tags }
+import ./tags { Slot, State, Tags, nowhere }
 import ./values { Values }
 
 // An object that's still new got no increase and gave none, so its fields needn't even be read.
@@ -49,91 +48,50 @@ internal fn apply_decreases<T: Owned>(
   proved require slots.is_valid() and slots.is_swept() and are_all_counted(slots.tags)
   proved require is_increased(slots.tags, slots.fields, roots, lost) and has_no_zeros(slots.tags)
   proved require work.is_idle()
-  claim is_decreasing(slots, roots, []) and only_frees(slots, old slots)
+  claim has_exact_counts(slots, roots) and only_frees(slots, old slots)
   claim keeps_what_is_held_up(slots, old slots, roots) and work.is_idle()
 
   work.done.decreases += decrease_all(edit slots.tags, lost, edit work.to_scan)
   proof same_counted_fields(old slots.tags, slots.fields, slots.tags, slots.fields)
-  while not work.to_scan.is_empty() {
-    // The counts are exact by now, and `to_scan` has each object that's at zero, once.
-    invariant is_decreasing(slots, roots, work.to_scan)
+  var scan = Scan.new()
+  while scan.has_more(work.to_scan) {
+    invariant is_freeing(slots, roots, work.to_scan, scan) and work.targets.is_empty()
+    invariant only_frees(slots, old slots) and keeps_what_is_held_up(slots, old slots, roots)
 
-    if is_last_too_large(slots.fields, work.to_scan) {
-      free_large_object(edit work, edit slots, roots, edit values)
-    } else {
-      free_last_chunk(edit work, edit slots, roots, edit values)
-    }
+    free_chunk(edit work, edit scan, edit slots, roots, edit values)
   }
 }
 
-// Frees the last objects of `to_scan`, and adds those that only they held.
-inline fn free_last_chunk<T: Owned>(
+// Frees the dead objects that the next chunk finishes reading, and lists those that it leaves at
+// zero.
+inline fn free_chunk<T: Owned>(
   edit work: Work,
+  edit scan: Scan,
   edit slots: Slots,
   _roots: Roots,
   edit values: Values<T>,
 ) {
-  proved require is_decreasing(slots, _roots, work.to_scan) and work.targets.is_empty()
-  claim is_decreasing(slots, _roots, work.to_scan)
-    and only_frees(slots, old slots)
-    and work.targets.is_empty()
-  claim keeps_what_is_held_up(slots, old slots, _roots)
+  proved require is_freeing(slots, _roots, work.to_scan, scan) and work.targets.is_empty()
+  proved require scan.has_more(work.to_scan)
+  claim is_freeing(slots, _roots, work.to_scan, scan) and work.targets.is_empty()
+  claim only_frees(slots, old slots) and keeps_what_is_held_up(slots, old slots, _roots)
 
-  first = scan_last_chunk(slots.fields, work.to_scan, edit work.targets)
+  first = scan.read_chunk(slots.fields, edit work.to_scan, edit work.targets)
+  proof sums_split(slots.fields, work.to_scan, first)
   values.drop_all(work.to_scan[first..])
   release_all(edit slots, work.to_scan[first..])
   work.done.freed += work.to_scan.size - first
   work.to_scan.truncate(first)
   spec released = slots
+  proof if scan.begun is some(object) {
+    fields_are_among_references(slots.tags, slots.fields, object)
+  }
+
   work.done.decreases += decrease_all(edit slots.tags, work.targets, edit work.to_scan)
   work.targets.clear()
   proof slots.stays_valid(released)
   proof same_counted_fields(released.tags, slots.fields, slots.tags, slots.fields)
-  proof all_references_are_counted(old slots.tags, old slots.fields, _roots)
-  prove meets_every_cycle(old slots.tags, old slots.fields, [])
-  proof nothing_held_up_is_freed(old slots, slots, _roots)
-}
-
-// Frees the last object in `to_scan`, which has too many fields for one chunk. They're read where
-// they are, so it's released last.
-fn free_large_object<T: Owned>(
-  edit work: Work,
-  edit slots: Slots,
-  _roots: Roots,
-  edit values: Values<T>,
-) {
-  proved require is_decreasing(slots, _roots, work.to_scan) and work.targets.is_empty()
-  proved require not work.to_scan.is_empty()
-  claim is_decreasing(slots, _roots, work.to_scan)
-    and only_frees(slots, old slots)
-    and work.targets.is_empty()
-  claim keeps_what_is_held_up(slots, old slots, _roots)
-
-  object = work.to_scan.pop() else panic("there's an object to free")
-  prove is_at_zero(slots.tags, object)
-  proof fields_are_among_references(slots.tags, slots.fields, object)
-  all = slots.fields.targets(object)
-  var scanned = 0
-  while scanned < all.size {
-    invariant has_lost(slots.tags, old slots.tags, all[..scanned])
-    invariant every slot: Slot {
-      work.to_scan.count_of(slot) == Int(slot != object and is_at_zero(slots.tags, slot))
-    }
-
-    scanned = scan_part(all, scanned, edit work.targets)
-    work.done.decreases += decrease_all(edit slots.tags, work.targets, edit work.to_scan)
-    work.targets.clear()
-  }
-
-  proof same_counted_fields(old slots.tags, slots.fields, slots.tags, slots.fields)
-  spec decreased = slots
-  values.drop_all([object])
-  slots.release(object)
-  work.done.freed += 1
-  proof one_more_is_counted(slots.tags, slots.fields, decreased.tags, decreased.fields, object)
-  proof all_references_are_counted(old slots.tags, old slots.fields, _roots)
-  prove meets_every_cycle(old slots.tags, old slots.fields, [])
-  proof nothing_held_up_is_freed(old slots, slots, _roots)
+  proof only_the_unreferenced_are_freed(old slots, slots, _roots)
 }
 
 internal inline fn release_all(edit slots: Slots, objects: [Slot]) {

@@ -3,10 +3,7 @@
 
 part proofs/increases
 
-import ./chunks {
-  Work, chunk_fields, chunk_objects, gather_fields, is_last_too_large, lookahead, scan_last_chunk,
-  scan_part,
-}
+import ./chunks { Scan, Work, chunk_fields, chunk_objects, gather_fields, lookahead }
 import ./counts {
   all_references_are_counted, count_steps, counted_references, counts_all_references, field_total,
   has_no_logged, has_no_zeros, holds_all, holds_all_roots, is_increased, is_log, is_sound,
@@ -256,45 +253,19 @@ inline fn count_survivors(edit work: Work, edit tags: Tags, fields: Fields) {
         == balance(old tags, fields, old work.to_scan, target)
   }
 
-  while not work.to_scan.is_empty() {
-    invariant has_increased(work, tags, old tags)
-
-    if is_last_too_large(fields, work.to_scan) {
-      count_large_survivor(edit work, edit tags, fields)
-      continue
-    }
-
-    first = scan_last_chunk(fields, work.to_scan, edit work.targets)
-    proof sums_split(fields, work.to_scan, first)
-    proof only_held_are_referred_to(tags, fields, work.to_scan[first..])
-    work.to_scan.truncate(first)
-    increase_targets(edit work, edit tags, fields)
-  }
-}
-
-// Counts the references of the last object in `to_scan`, which has too many fields for one chunk.
-fn count_large_survivor(edit work: Work, edit tags: Tags, fields: Fields) {
-  proved require is_ready(work, tags) and is_sound(tags, fields) and not work.to_scan.is_empty()
-  claim has_increased(work, tags, old tags)
-  claim every target: Slot {
-    target == nowhere
-      or balance(tags, fields, work.to_scan, target)
-        == balance(old tags, fields, old work.to_scan, target)
-  }
-
-  proof sums_step(fields, work.to_scan, work.to_scan.size - 1)
-  object = work.to_scan.pop() else panic("there's an object to scan")
-  all = fields.targets(object)
-  var scanned = 0
-  while scanned < all.size {
-    invariant has_increased(work, tags, old tags)
-    invariant 0 <= scanned <= all.size and every target: Slot {
+  var scan = Scan.new()
+  while scan.has_more(work.to_scan) {
+    invariant has_increased(work, tags, old tags) and scan.is_valid(fields)
+    invariant if scan.begun is some(object) { tags.is_held(object) }
+    invariant every target: Slot {
       target == nowhere
-        or balance(tags, fields, work.to_scan, target) + all[scanned..].count_of(target)
+        or balance(tags, fields, work.to_scan, target) + scan.unread(fields, target)
           == balance(old tags, fields, old work.to_scan, target)
     }
 
-    scanned = scan_part(all, scanned, edit work.targets)
+    proof only_held_are_referred_to(tags, fields, work.to_scan)
+    first = scan.read_chunk(fields, edit work.to_scan, edit work.targets)
+    work.to_scan.truncate(first)
     increase_targets(edit work, edit tags, fields)
   }
 }

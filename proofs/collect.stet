@@ -105,3 +105,15 @@ proof fn only_the_rest_are_counted(before: Slots, slots: Slots, garbage: [Slot])
       == references_outside(before.tags, before.fields, garbage, target)
   }
 }
+
+spec fn has_lost(tags: Tags, before: Tags, targets: [Slot]) -> Bool {
+  tags.size() == before.size() and every slot: Slot {
+    was = before.state(slot)
+    tags.state(slot)
+      == if slot == nowhere {
+        was
+      } else {
+        State { ..was, count: was.count - targets.count_of(slot) }
+      }
+  }
+}

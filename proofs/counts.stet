@@ -72,7 +72,7 @@ pub proof fn nothing_held_up_is_freed(before: Slots, slots: Slots, roots: Roots)
 
 pub proof fn settled_counts_are_exact(slots: Slots, roots: Roots) {
   require slots.is_valid(), slots.is_swept(), is_settled(slots, roots)
-  claim is_decreasing(slots, roots, [])
+  claim has_exact_counts(slots, roots)
 
   prove every target: Slot {
     references_in(slots.tags, slots.fields, target)
@@ -81,7 +81,7 @@ pub proof fn settled_counts_are_exact(slots: Slots, roots: Roots) {
 }
 
 pub proof fn exact_counts_are_settled(slots: Slots, roots: Roots) {
-  require is_decreasing(slots, roots, [])
+  require has_exact_counts(slots, roots)
   claim is_settled(slots, roots)
 
   prove every target: Slot {

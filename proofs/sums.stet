@@ -128,7 +128,7 @@ pub proof fn one_object_differs(
   }
 }
 
-proof fn counted_field_is_a_reference(tags: Tags, fields: Fields, holder: Slot, target: Slot) {
+pub proof fn counted_field_is_a_reference(tags: Tags, fields: Fields, holder: Slot, target: Slot) {
   require counted_fields(tags, fields, holder).has(target)
   claim counted_references(tags, fields, target) > 0
 
