@@ -259,9 +259,9 @@ inline fn blank_out_each(edit words: [Slot], stale: u64, stride: Size, width: Si
 
 pub inline fn words_in_room(field_count: Size) -> Size { 1 << room_order(field_count) }
 
-// Whether `give_room` can do without adding words. The object may be too large for any room.
+// Whether `give_room` can do without adding words.
 pub inline fn Fields.has_free_room(self, field_count: Size) -> Bool {
-  @free_rooms.get(room_order(field_count)) is some(room) and room != no_room
+  @free_rooms[room_order(field_count)] != no_room
 }
 
 // Gives a wide object its fields, which are empty.

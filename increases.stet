@@ -46,8 +46,11 @@ internal inline fn apply_increases(
   spec searched = tags
   on_cycles = cycles.drain(edit tags, fields)
   proof same_counted_fields(searched, fields, tags, fields)
-  admit_all(edit work, edit tags, fields, on_cycles)
-  count_survivors(edit work, edit tags, fields)
+  if not on_cycles.is_empty() {
+    admit_all(edit work, edit tags, fields, on_cycles)
+    count_survivors(edit work, edit tags, fields)
+  }
+
   proof all_references_are_counted(tags, fields, roots)
   proof cycles_are_kept(searched, tags, fields, on_cycles)
   prove every object in on_cycles { tags.state(object).count > 0 }
@@ -73,6 +76,7 @@ inline fn compare_logged(
         == surplus(old tags, fields, old old_fields, target)
   }
 
+  if logged.is_empty() { return old_fields }
   var first = 0, compared = 0, lost = 0
   while first < logged.size {
     invariant has_increased(work, tags, old tags)

@@ -64,7 +64,7 @@ fn NewCycleFinder.suspect(edit self, edit tags: Tags, object: Slot) {
 
 // Among the objects that are still new, returns some that are on cycles, with at least one from
 // each cycle.
-internal fn NewCycleFinder.drain(edit self, edit tags: Tags, fields: Fields) -> List<Slot> {
+internal inline fn NewCycleFinder.drain(edit self, edit tags: Tags, fields: Fields) -> List<Slot> {
   proved require @is_valid(tags, fields) and fields.has_all_of(tags)
   claim @is_idle() and tags.is_but_for_marks(old tags)
   claim every object in result { tags.is_newborn(object) and holds_itself(fields, object) }

@@ -176,31 +176,14 @@ internal fn Period.settle<T: Owned>(
   apply_decreases(edit @work, lost, edit slots, roots, edit values)
   proof exact_counts_are_settled(slots, roots)
 
-  stats = @statistics()
-  @start_next(lost, logged_fields)
+  @give_back_memory(lost, logged_fields)
+  stats = @start_next()
   proof @starts_settled(slots, roots)
   stats
 }
 
-// Call this once both halves of the settling are done.
-inline fn Period.statistics(self) -> Stats {
-  eager_increases = @writes - @writes_without_increase
-  Stats {
-    ..@work.done,
-    writes: @writes,
-    objects_logged: @logged.size,
-    allocated: @allocated,
-    eager_increases,
-
-    // Both ways of counting end with the same counts, so each increase that was avoided also
-    // avoided a decrease. That saves reading the fields of the objects that were never counted.
-    eager_decreases: @work.done.decreases + (eager_increases - @work.done.increases),
-  }
-}
-
-// Empties the log and the tallies. The next period keeps the memory that a log or a chunk needed,
-// and the rest is given back.
-inline fn Period.start_next(edit self, take lost: List<Slot>, logged_fields: Size) {
+// The next period keeps the memory that a log or a chunk needed, and the rest is given back.
+inline fn Period.give_back_memory(edit self, take lost: List<Slot>, logged_fields: Size) {
   // The lost references were listed in the old fields' memory, which lost roots may have grown.
   if lost.size <= logged_fields + chunk_objects {
     lost.clear()
@@ -212,10 +195,19 @@ inline fn Period.start_next(edit self, take lost: List<Slot>, logged_fields: Siz
     @work.to_scan = []
     @cycles = NewCycleFinder.new()
   }
+}
 
+// Empties the log and the tallies, and returns the statistics of the period that has been settled.
+inline fn Period.start_next(edit self) -> Stats {
+  var stats = replace(edit @work.done, Stats {})
+  stats.objects_logged = @logged.size
   @logged.clear()
-  @work.done = Stats {}
-  @allocated = 0
-  @writes = 0
-  @writes_without_increase = 0
+  stats.allocated = replace(edit @allocated, 0)
+  stats.writes = replace(edit @writes, 0)
+  stats.eager_increases = stats.writes - replace(edit @writes_without_increase, 0)
+
+  // Both ways of counting end with the same counts, so each increase that was avoided also avoided
+  // a decrease. That saves reading the fields of the objects that were never counted.
+  stats.eager_decreases = stats.decreases + (stats.eager_increases - stats.increases)
+  stats
 }

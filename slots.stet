@@ -17,6 +17,9 @@ import ./tags { Slot, Tags, bit_of, is_among, page_of, page_size, slot_at }
 
 const max_words = 1 << 31  // That's 8 GiB.
 
+// An object with more fields than this would need a room of all those words, so it never fits.
+pub const max_fields = max_words / 2
+
 // Sweeping asks for a page's tags this many pages early, so that it needn't wait for them.
 const sweep_lookahead = 4
 
@@ -66,22 +69,24 @@ pub inline fn Slots.may_have_objects(self, page: u32) -> Bool {
 
 // How many words an object would add to the heap. Pooling may take away the page or the room that
 // it would have reused, so it may add more after that.
-pub data Growth { as_is: Int = 0, once_pooled: Int = 0 }
+pub data Growth { as_is: Int, once_pooled: Int }
 
-pub inline fn Slots.growth_for(self, field_count: Size) -> Growth {
-  var growth = Growth {}
+// Returns none if the object can reuse what's there.
+pub inline fn Slots.growth_for(self, field_count: Size) -> Growth? {
+  require field_count <= max_fields
+
   class = class_for(field_count)
-  if @classes[class].unused == 0 {
-    growth.once_pooled = words_in_page(class)
-    if @upcoming_pages(field_count).is_empty() { growth.as_is = words_in_page(class) }
-  }
+  opens_page = @classes[class].unused == 0
+  adds_page = opens_page and @upcoming_pages(field_count).is_empty()
+  adds_room = class == wide_class and not @fields.has_free_room(field_count)
+  if not adds_page and not adds_room { return none }
 
-  if class == wide_class {
-    growth.once_pooled += words_in_room(field_count)
-    if not @fields.has_free_room(field_count) { growth.as_is += words_in_room(field_count) }
+  page = words_in_page(class)
+  room = if class == wide_class { words_in_room(field_count) } else { 0 }
+  Growth {
+    as_is: page * Int(adds_page) + room * Int(adds_room),
+    once_pooled: page * Int(opens_page) + room,
   }
-
-  growth
 }
 
 // Whether the object can be allocated, with or without pooling.
@@ -90,13 +95,12 @@ pub inline fn Slots.fits(self, growth: Growth) -> Bool {
 }
 
 inline fn Slots.fits_as_is(self, growth: Growth) -> Bool {
-  growth.as_is == 0 or @total_words() + growth.as_is <= @word_limit
+  @total_words() + growth.as_is <= @word_limit
 }
 
 // Pooling takes time for each word in use and each page. So unless it saves a refusal, it waits
 // until a quarter as many words are idle, which pays for that.
 inline fn Slots.should_pool(self, growth: Growth) -> Bool {
-  if growth.as_is == 0 { return false }
   not @fits_as_is(growth) or @idle_words() > max(@used_words(), @pages.size) / 4
 }
 
@@ -126,15 +130,20 @@ inline fn class_for(field_count: Size) -> Size { min(field_count, wide_class) }
 
 // Allocating
 
-// Makes a new object with empty fields. See that it `fits`, and call `make_room`, first.
+// Makes a new object with empty fields. If that grows the heap, first see that it `fits`, and call
+// `make_room`.
 internal inline fn Slots.allocate(edit self, field_count: Size) -> Slot {
   proved require @is_valid()
   claim @is_valid() and @has_allocated(old self, result, field_count)
 
-  class = class_for(field_count)
-  if @classes[class].unused == 0 { @open_page(class) }
-  slot = @take_slot(class)
-  if class == wide_class { @fields.give_room(slot, field_count) }
+  if field_count <= max_narrow_fields {
+    if @classes[field_count].unused == 0 { @open_page(field_count) }
+    return @take_slot(field_count)
+  }
+
+  if @classes[wide_class].unused == 0 { @open_page(wide_class) }
+  slot = @take_slot(wide_class)
+  @fields.give_room(slot, field_count)
   slot
 }
 

@@ -2,9 +2,12 @@ import random
 import ./tags { is_new, nowhere }
 
 fn Slots.try_add(edit self, field_count: Size) -> Slot? {
-  growth = @growth_for(field_count)
-  if not @fits(growth) { return none }
-  _ = @make_room(growth)
+  if field_count > max_fields { return none }
+  if @growth_for(field_count) is some(growth) {
+    if not @fits(growth) { return none }
+    _ = @make_room(growth)
+  }
+
   @allocate(field_count)
 }
 
