@@ -17,7 +17,7 @@ import ./counts {
 import ./period { Period }
 import ./reach { Route, end_of, is_reachable, same_are_reachable, unreachable_objects }
 import ./roots { Roots, heap_numbers }
-import ./slots { Slots, max_fields }
+import ./slots { Slots }
 import ./stats
 import ./tags { Slot, is_stamp, nowhere, page_of }
 import ./unreachable_cycles { cycles_among }
@@ -263,13 +263,8 @@ fn allocate_slowly<T: Owned>(edit slots: Slots, edit values: Values<T>, field_co
     identical(slots, old slots) and identical(values, old values)
   }
 
-  if field_count > max_fields { fail :full }
-  if slots.growth_for(field_count) is some(growth) {
-    if not slots.fits(growth) { fail :full }
-    field_words = slots.make_room(growth)
-    values.make_way_for_fields(field_words)
-  }
-
+  field_words = slots.make_room(field_count) else fail :full
+  values.make_way_for_fields(field_words)
   slot = slots.allocate(field_count)
   values.cover(page_of(slot))
   values.prefetch_for_adding(slots.upcoming_pages(field_count))

@@ -18,7 +18,7 @@ import ./tags { Slot, Tags, bit_of, is_among, page_of, page_size, slot_at }
 const max_words = 1 << 31  // That's 8 GiB.
 
 // An object with more fields than this would need a room of all those words, so it never fits.
-pub const max_fields = max_words / 2
+const max_fields = max_words / 2
 
 // Sweeping asks for a page's tags this many pages early, so that it needn't wait for them.
 const sweep_lookahead = 4
@@ -67,14 +67,27 @@ pub inline fn Slots.may_have_objects(self, page: u32) -> Bool {
 
 // Finding room
 
+// Gets ready for an object, and returns how many words the fields may have once it's allocated. If
+// it doesn't fit, this changes nothing and returns none.
+internal inline fn Slots.make_room(edit self, field_count: Size) -> Int? {
+  proved require @is_valid()
+  claim if result is none { identical(self, old self) }
+  claim @is_valid() and every slot: Slot { @is_as_in(old self, slot) }
+
+  if field_count > max_fields { return none }
+  growth = @growth_for(field_count) else return @fields.words.size
+  if not @fits(growth) { return none }
+  if not @should_pool(growth) { return @fields.words.size + growth.as_is }
+  @pool_idle_room()
+  @fields.words.size + growth.once_pooled
+}
+
 // How many words an object would add to the heap. Pooling may take away the page or the room that
 // it would have reused, so it may add more after that.
-pub data Growth { as_is: Int, once_pooled: Int }
+type Growth { as_is: Int, once_pooled: Int }
 
 // Returns none if the object can reuse what's there.
-pub inline fn Slots.growth_for(self, field_count: Size) -> Growth? {
-  require field_count <= max_fields
-
+inline fn Slots.growth_for(self, field_count: Size) -> Growth? {
   class = class_for(field_count)
   opens_page = @classes[class].unused == 0
   adds_page = opens_page and @upcoming_pages(field_count).is_empty()
@@ -90,7 +103,7 @@ pub inline fn Slots.growth_for(self, field_count: Size) -> Growth? {
 }
 
 // Whether the object can be allocated, with or without pooling.
-pub inline fn Slots.fits(self, growth: Growth) -> Bool {
+inline fn Slots.fits(self, growth: Growth) -> Bool {
   @fits_as_is(growth) or @used_words() + growth.once_pooled <= @word_limit
 }
 
@@ -102,16 +115,6 @@ inline fn Slots.fits_as_is(self, growth: Growth) -> Bool {
 // until a quarter as many words are idle, which pays for that.
 inline fn Slots.should_pool(self, growth: Growth) -> Bool {
   not @fits_as_is(growth) or @idle_words() > max(@used_words(), @pages.size) / 4
-}
-
-// Pools the idle room if that's due. Returns how many words the fields may have with the object.
-internal inline fn Slots.make_room(edit self, growth: Growth) -> Int {
-  proved require @is_valid()
-  claim @is_valid() and every slot: Slot { @is_as_in(old self, slot) }
-
-  if not @should_pool(growth) { return @fields.words.size + growth.as_is }
-  @pool_idle_room()
-  @fields.words.size + growth.once_pooled
 }
 
 // The words that count toward the limit.
@@ -130,8 +133,7 @@ inline fn class_for(field_count: Size) -> Size { min(field_count, wide_class) }
 
 // Allocating
 
-// Makes a new object with empty fields. If that grows the heap, first see that it `fits`, and call
-// `make_room`.
+// Makes a new object with empty fields. Call `make_room` first.
 internal inline fn Slots.allocate(edit self, field_count: Size) -> Slot {
   proved require @is_valid()
   claim @is_valid() and @has_allocated(old self, result, field_count)

@@ -2,12 +2,7 @@ import random
 import ./tags { is_new, nowhere }
 
 fn Slots.try_add(edit self, field_count: Size) -> Slot? {
-  if field_count > max_fields { return none }
-  if @growth_for(field_count) is some(growth) {
-    if not @fits(growth) { return none }
-    _ = @make_room(growth)
-  }
-
+  _ = try @make_room(field_count)
   @allocate(field_count)
 }
 
