@@ -56,6 +56,8 @@ internal fn apply_decreases<T: Owned>(
   var scan = Scan.new()
   while scan.has_more(work.to_scan) {
     invariant is_freeing(slots, roots, work.to_scan, scan) and work.targets.is_empty()
+
+    // No chunk frees an object that anything refers to, so each keeps what's held up.
     invariant only_frees(slots, old slots) and keeps_what_is_held_up(slots, old slots, roots)
 
     free_chunk(edit work, edit scan, edit slots, roots, edit values)

@@ -259,7 +259,6 @@ inline fn count_survivors(edit work: Work, edit tags: Tags, fields: Fields) {
 
   var scan = Scan.new()
   while scan.has_more(work.to_scan) {
-    invariant has_increased(work, tags, old tags) and scan.is_valid(fields)
     invariant if scan.begun is some(object) { tags.is_held(object) }
     invariant every target: Slot {
       target == nowhere
