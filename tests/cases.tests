@@ -87,3 +87,24 @@ test "a cycle that's found can be cut, and a plain settling then frees it" {
   expect "{heap.settle()}"
     == "1 writes, 1 logged, 0 allocated, 2 freed (0 uncounted), 0 of 2 count changes avoided"
 }
+
+test "a task's last root is compared, and so are those that the next task in its place lacks" {
+  var heap = CountedHeap<Int>.new()
+  task = heap.start_task(20_000)
+  x = heap.allocate(0, 0)
+  for index in 0..20_000 { heap.set_root(task, index, x) }
+  _ = heap.settle()
+
+  heap.set_root(task, 19_999, heap.allocate(1, 0))
+  expect "{heap.settle()}"
+    == "1 writes, 0 logged, 1 allocated, 0 freed (0 uncounted), 0 of 2 count changes avoided"
+  expect heap.count(x) == 19_999
+
+  heap.end_task(task)
+  next = heap.start_task(10_000)
+  for index in 0..10_000 { heap.set_root(next, index, x) }
+  expect "{heap.settle()}"
+    == "10000 writes, 0 logged, 0 allocated, 1 freed (0 uncounted), "
+      + "20000 of 30000 count changes avoided"
+  expect heap.count(x) == 10_000
+}
