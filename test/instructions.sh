@@ -33,13 +33,28 @@ check_totals() {
 }
 
 million=1000000
-run_within $((7360 * million)) 3000 1000 200
+run_within $((7360 * million)) 3000 1000 200 1
 check_totals 600000 597000 1197000
-run_within $((6810 * million)) 1 3000000 200
+run_within $((6810 * million)) 1 3000000 200 1
 check_totals 200 199 399
-run_within $((5310 * million)) 10000 100 300
+run_within $((5310 * million)) 10000 100 300 1
 check_totals 3000000 2990000 5990000
-run_within $((4950 * million)) 8 1000 50000
+run_within $((4950 * million)) 8 1000 50000 1
 check_totals 400000 399992 799992
+
+# However the roots are shared among tasks, however many are set, and whether or not the tasks are
+# replaced, a period has this many instructions for each root, each write and each task.
+per_root=11
+per_write=125
+per_task=850
+periods=40
+for tasks in 1 50 5000; do
+  roots=$((50000 / tasks))
+  for set_count in 1 $((roots / 5)) $((roots / 2)); do
+    budget=$((periods * tasks * (roots * per_root + set_count * per_write + per_task)))
+    run_within $budget $tasks $roots $periods $set_count
+    run_within $budget $tasks $roots $periods $set_count replaced
+  done
+done
 
 exit $status
