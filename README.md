@@ -188,7 +188,7 @@ When `allocate` finds no freed memory of the right size, and the idle memory is 
 Coalescing pays when periods are long enough for writes to repeat. In bench/main.stet, on a shared x86-64 machine, shuffling references among 1,000 objects takes 14 ns a write, and avoids 98% of the count changes. Among a million objects, it takes 260 ns and avoids 2%. Even the shortest period costs about 150 ns. bench/mixed.stet takes 20 million mixed steps on a heap of a million objects, in about 5 s and 46 MB, of which 8 MB is its own list of objects.
 
 - **A write** takes constant time, except that an object's first change in a period copies its fields.
-- **Settling** looks only at new objects and their neighbors in memory, logged objects, and those whose counts change. It also compares all the roots of each task that set one or ended.
+- **Settling** looks only at new objects and their neighbors in memory, logged objects, and those whose counts change. It also compares all the roots of each task that set one or ended. In bench/roots.stet, that takes about 8 instructions for each root that hasn't changed.
 - **Collecting and finding cycles** take time in proportion to the heap, including this batch's empty pages and ended tasks. A ring of two million objects takes about 45 ms to collect.
 - **Emptying** takes time in proportion to what the batch has held, which is about 6 ms for two million objects. A place wears out after 8 million objects, and a batch also steps over the pages whose places all have.
 

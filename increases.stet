@@ -211,7 +211,7 @@ inline fn compare_roots(
   increase_targets(edit work, edit tags, fields)
 }
 
-// Leaves the last of the gains in `targets`. A root that doesn't exist holds nothing.
+// Leaves the last of the gains in `targets`.
 inline fn compare_change(
   edit work: Work,
   edit lost: List<Slot>,
@@ -228,23 +228,62 @@ inline fn compare_change(
         == from_roots(old work, old lost, old tags, fields, target) - change.before.count_of(target)
   }
 
+  // Most roots haven't changed, so this loop does as little as it can to pass over one.
   (before, now) = (change.before, change.now)
-  for root in 0..max(before.size, now.size) {
+  in_both = min(before.size, now.size)
+  for root in 0..in_both {
     invariant is_gathering(work, lost, tags, old tags)
     invariant every target: Slot {
       target == nowhere
-        or from_roots(work, lost, tags, fields, target)
-            - now[..min(root, now.size)].count_of(target)
+        or from_roots(work, lost, tags, fields, target) - now[..root].count_of(target)
           == from_roots(old work, old lost, old tags, fields, target)
-            - before[..min(root, before.size)].count_of(target)
+            - before[..root].count_of(target)
     }
 
-    (old_target, new_target) = (before.get(root) else nowhere, now.get(root) else nowhere)
+    (old_target, new_target) = (before[root], now[root])
     if old_target == new_target { continue }
     if old_target != nowhere { lost.push(old_target) }
-    if new_target != nowhere { work.targets.push(new_target) }
-    if work.targets.size == chunk_fields { increase_targets(edit work, edit tags, fields) }
+    gather_gain(edit work, edit tags, fields, new_target)
   }
+
+  // The rest are roots that went with a task that has ended, or came with one that has started.
+  for root in in_both..before.size {
+    invariant lost.count_of(nowhere) == 0
+    invariant every target: Slot {
+      target == nowhere
+        or from_roots(work, lost, tags, fields, target) - now[..in_both].count_of(target)
+          == from_roots(old work, old lost, old tags, fields, target)
+            - before[..root].count_of(target)
+    }
+
+    if before[root] != nowhere { lost.push(before[root]) }
+  }
+
+  for root in in_both..now.size {
+    invariant is_gathering(work, lost, tags, old tags)
+    invariant every target: Slot {
+      target == nowhere
+        or from_roots(work, lost, tags, fields, target) - now[..root].count_of(target)
+          == from_roots(old work, old lost, old tags, fields, target) - before.count_of(target)
+    }
+
+    gather_gain(edit work, edit tags, fields, now[root])
+  }
+}
+
+// Adds what a root has gained, if anything, to `targets`, and counts those once they fill a chunk.
+inline fn gather_gain(edit work: Work, edit tags: Tags, fields: Fields, gained: Slot) {
+  proved require is_gathering(work, [], tags, tags) and (gained == nowhere or tags.is_held(gained))
+  claim is_gathering(work, [], tags, old tags)
+  claim every target: Slot {
+    target == nowhere
+      or from_roots(work, [], tags, fields, target)
+        == from_roots(old work, [], old tags, fields, target) + Int(target == gained)
+  }
+
+  if gained == nowhere { return }
+  work.targets.push(gained)
+  if work.targets.size == chunk_fields { increase_targets(edit work, edit tags, fields) }
 }
 
 // A new object that survives has its own references counted, which may make more of them survive.

@@ -154,7 +154,9 @@ pub inline fn Roots.forget_last_change(edit self) {
 
   // The old copy goes first, or a root would briefly take 12 bytes.
   entry.counted = []
-  entry.counted = copy entry.roots
+
+  // For a task with few roots, copying a slice is quicker than copying the list.
+  if not entry.roots.is_empty() { entry.counted = copy entry.roots[..] }
 }
 
 // The methods below are for a task that's running.
