@@ -261,11 +261,6 @@ inline fn compare_change(
 
   for root in in_both..now.size {
     invariant is_gathering(work, lost, tags, old tags)
-    invariant every target: Slot {
-      target == nowhere
-        or from_roots(work, lost, tags, fields, target) - now[..root].count_of(target)
-          == from_roots(old work, old lost, old tags, fields, target) - before.count_of(target)
-    }
 
     gather_gain(edit work, edit tags, fields, now[root])
   }
